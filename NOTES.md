@@ -1,0 +1,18 @@
+# Notes
+
+## Open questions
+SPEC.md doesn't settle these. Each has the answer that the program uses until the owner gives one.
+
+- **What is one cut?** One straight pass across a tile. A piece that's smaller than its tile in one direction takes one cut, and in both directions two. Pieces are rectangles, so no tile is notched around a fixture.
+- **Are offcuts used again?** No. Each piece comes from a tile of its own, so the shopping list is never short.
+- **May a cut piece lie in the open floor?** Yes, anywhere. Keeping cut edges against the walls could take more cuts.
+- **May a tile be turned?** Yes, by a quarter turn, so 2x3 and 3x2 are the same tile.
+- **Is the corner of a wall or a fixture a tile corner?** No. Three tiles may meet there. A cut piece's corners count like any tile's.
+
+## Rules that must always hold
+1. Every floor square is covered exactly once.
+2. No tile covers a fixture, or anything outside the room.
+3. Four tile corners never meet at one point.
+4. A tile is only cut if I said that it may be, and the shopping list has a tile for every piece.
+5. A layout is called the fewest cuts only when no edge states were dropped to save memory, and then no layout has fewer. The same goes for telling me that there's no layout.
+6. The program stays within the memory limit that I state.
