@@ -1,0 +1,53 @@
+// The room, as the fitter drew it. Rows and columns count from 0, at the top left of the drawing.
+
+pub type Square = floor | fixture | outside
+
+// A row may be shorter than the width. The rest of it is outside.
+pub type Room { rows: List<List<Square>>, pub readonly width: Size }
+
+pub type DrawingError = unknown_symbol(line: Int, column: Int) | no_floor
+
+pub DrawingError is Shown {
+  fn text(self) -> LogLine {
+    match self {
+      :unknown_symbol(line, column) => "line {line}, column {column}: draw floor as '.', a fixture or wall as '#', and outside as a space"
+      :no_floor => "the drawing has no floor, which is drawn as '.'"
+    }
+  }
+}
+
+pub fn Room.parse(drawing: Str) -> Room {
+  var rows = List<List<Square>>(), width: Size = 0
+  for row, line in drawing.trim_end().lines() {
+    var squares = List<Square>()
+    for column, symbol in line.trim_end().bytes {
+      squares.push(square_for(symbol) else fail DrawingError.unknown_symbol(row + 1, column + 1))
+    }
+
+    width = max(width, squares.size)
+    rows.push(squares)
+  }
+
+  if not rows.any(squares => squares.has(:floor)) { fail DrawingError.no_floor }
+  Room { rows, width }
+}
+
+table square_for(symbol: u8) -> Square? {
+  '.'  => :floor
+  '#'  => :fixture
+  ' '  => :outside
+  else => none
+}
+
+pub fn Room.height(self) -> Size { @rows.size }
+
+// Takes any position, since everything beyond the drawing is outside.
+pub fn Room.at(self, row: Int, column: Int) -> Square {
+  if 0 <= row < @rows.size and 0 <= column < min(@width, @rows[row].size) {
+    @rows[row][column]
+  } else {
+    :outside
+  }
+}
+
+pub fn Room.is_floor(self, row: Int, column: Int) -> Bool { @at(row, column) is :floor }
