@@ -1,0 +1,83 @@
+// The room as the sweep sees it: cropped to its floor, and flipped over its diagonal if that makes
+// the rows shorter. The edge runs along a row, and each column multiplies the number of edges.
+import ./layout { Piece }
+import ./room { Room }
+import ./tiles { Shape }
+
+pub type Floor {
+  room: read Room,
+  top: Size,
+  left: Size,
+  is_flipped: Bool,
+  pub readonly height: Size,
+  pub readonly width: Size,
+  pub readonly square_count: Size,
+}
+
+pub fn Floor.of(room: Room) -> Floor {
+  claim result.width <= result.height
+
+  var top = room.height(), left = room.width, bottom = 0, right = 0, square_count = 0
+  for row in 0..room.height() {
+    for column in 0..room.width {
+      if not room.is_floor(row, column) { continue }
+      (top, bottom) = (min(top, row), max(bottom, row + 1))
+      (left, right) = (min(left, column), max(right, column + 1))
+      square_count += 1
+    }
+  }
+
+  (rows, columns) = (bottom - top, right - left)
+  Floor {
+    room,
+    top,
+    left,
+    is_flipped: columns > rows,
+    height: max(rows, columns),
+    width: min(rows, columns),
+    square_count,
+  }
+}
+
+pub fn Floor.has(self, row: Int, column: Int) -> Bool {
+  if @is_flipped {
+    @room.is_floor(@top + column, @left + row)
+  } else {
+    @room.is_floor(@top + row, @left + column)
+  }
+}
+
+pub fn Floor.has_all(self, top: Int, left: Int, height: Int, width: Int) -> Bool {
+  for row in top..top + height {
+    for column in left..left + width {
+      if not @has(row, column) { return false }
+    }
+  }
+
+  true
+}
+
+// Lays each shape in turn on the first bare square, and returns the pieces in the drawing's
+// coordinates and reading order.
+pub fn Floor.pieces(self, shapes: [Shape]) -> List<Piece> {
+  var pieces = List<Piece>(), covered_to = List.filled(@width, 0)
+  for row in 0..@height {
+    for column in 0..@width {
+      if not @has(row, column) or covered_to[column] > row { continue }
+      shape = shapes[pieces.size]
+      covered_to[column..column + shape.width].fill(row + shape.height)
+      pieces.push(@piece(row, column, shape))
+    }
+  }
+
+  pieces.sorted_by(piece => (piece.row, piece.column))
+}
+
+fn Floor.piece(self, row: Size, column: Size, shape: Shape) -> Piece {
+  if not @is_flipped {
+    return Piece { row: @top + row, column: @left + column, shape }
+  }
+
+  flipped = Shape { ..shape, height: shape.width, width: shape.height }
+  Piece { row: @top + column, column: @left + row, shape: flipped }
+}
