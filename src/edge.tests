@@ -1,0 +1,63 @@
+import ./helpers { cuttable }
+import ./room { Room }
+import ./tiles
+
+// Lays pieces of these heights and widths in turn. Returns the edge just after the last of them, or
+// none if one is refused. Each column is one octal digit: twice its depth, plus its seam.
+fn edge_after(drawing: Str, sizes: [(Int, Int)]) -> Edge? {
+  room = Room.parse(drawing)
+  floor = Floor.of(room)
+  shapes = tiles.shapes([cuttable(3, 3)], 3, 3)
+  var edge: Edge = 0, laid = 0
+  for row in 0..floor.height {
+    for column in 0..floor.width {
+      if laid == sizes.size or not floor.has(row, column) { continue }
+      step = Step.new(floor, Packing.new(3), shapes, row, column)
+      if step.is_covered(edge) {
+        edge = step.pass(edge)
+        continue
+      }
+
+      index = try shapes.find_where(shape => (shape.height, shape.width) == sizes[laid])
+      move = try step.moves.first_where(move => move.shape == index and move.fits(edge))
+      edge = move.apply(edge)
+      laid += 1
+    }
+  }
+
+  edge
+}
+
+const open = "...\n...\n...\n..."
+
+test "a column takes as few bits as the tallest piece allows" {
+  expect [1, 2, 3, 4, 7, 8, 127].map(side => Packing.new(side).column_bits) == [2, 3, 3, 4, 4, 5, 8]
+  expect Packing.new(3).max_columns() == 21
+}
+
+test "a piece sets the depth of its columns" {
+  expect edge_after(open, [(3, 2)]) == 0o064
+  expect edge_after(open, [(3, 2), (2, 1)]) == 0o244
+}
+
+test "a seam is marked when a piece ends level with either neighbor" {
+  expect edge_after(open, [(2, 1), (2, 1)]) == 0o032
+  expect edge_after(open, [(1, 1), (2, 2), (1, 1)]) == 0o230
+}
+
+test "a seam that ends at a wall or a fixture isn't marked" {
+  expect edge_after(".\n.\n.", [(1, 1), (1, 1)]) == 0
+  expect edge_after("..\n..", [(2, 1), (2, 1)]) == 0o22
+  expect edge_after("..\n.#", [(1, 1), (1, 1), (1, 1)]) == 0
+}
+
+test "the next piece has to bridge a seam, which clears it" {
+  expect edge_after(open, [(1, 1), (1, 2), (1, 1)]) is none
+  expect edge_after(open, [(1, 1), (1, 2), (1, 2)]) == 0o020
+}
+
+test "a piece can't overlap another, a fixture or a wall" {
+  expect edge_after(open, [(1, 1), (2, 2), (1, 2)]) is none
+  expect edge_after("..\n.#", [(2, 2)]) is none
+  expect edge_after("..\n..", [each((3, 1), (1, 3))]) is none
+}
