@@ -10,15 +10,27 @@
 // Two corners already meet at the foot of such a seam, so a single piece has to cover both squares
 // below it. That's the whole of the rule against crossroads. The bit is clear everywhere else, so
 // that two layouts with the same future have the same edge.
+import ./cost { Cost }
 import ./floor { Floor }
 import ./tiles { Shape, Side }
 
 pub type Edge = u64
 
-pub type Packing { tallest: Side, column_bits: Int } where 2 <= column_bits <= 8
+// The factor is 2^64 over the golden ratio.
+pub fn hash(edge: Edge) -> u64 {
+  factor = u64(0x9e37_79b9_7f4a_7c15)
+  (edge *% factor) ^ edge.mul_high(factor)
+}
 
-pub fn Packing.new(tallest: Side) -> Packing {
-  Packing { tallest, column_bits: u64(tallest).bit_width() + 1 }
+pub type Packing { column_bits: Int, widest: Side } where 2 <= column_bits <= 8
+
+pub fn Packing.new(shapes: [Shape]) -> Packing {
+  var tallest: Side = 1, widest: Side = 1
+  for shape in shapes {
+    (tallest, widest) = (max(tallest, shape.height), max(widest, shape.width))
+  }
+
+  Packing { column_bits: u64(tallest).bit_width() + 1, widest }
 }
 
 pub fn Packing.max_columns(self) -> Int { 64 / @column_bits }
@@ -33,7 +45,14 @@ fn Packing.seam(self, column: Int) -> Edge { u64(1) << (column * @column_bits) }
 
 // All that can happen to an edge at one floor square. The room is only consulted to build this, so
 // the work for each edge is a few masks.
-pub type Step { depth_mask: Edge, one_square: Edge, pub readonly moves: List<Move> }
+pub type Step {
+  depth_mask: Edge,
+  one_square: Edge,
+  field_shift: Int,
+  field_mask: Edge,
+  reach: Edge,
+  pub readonly moves: List<Move>,
+} where 0 <= field_shift < 64
 
 // The moves are in the same order as the shapes.
 pub fn Step.new(floor: Floor, packing: Packing, shapes: [Shape], row: Int, column: Int) -> Step {
@@ -44,8 +63,26 @@ pub fn Step.new(floor: Floor, packing: Packing, shapes: [Shape], row: Int, colum
     }
   }
 
-  Step { depth_mask: packing.depth_mask(column), one_square: packing.depth(column, 1), moves }
+  var reach: Edge = 0
+  for near in column..min(column + packing.widest + 1, floor.width) {
+    reach |= packing.depth_mask(near) | packing.seam(near)
+  }
+
+  Step {
+    depth_mask: packing.depth_mask(column),
+    one_square: packing.depth(column, 1),
+    field_shift: column * packing.column_bits,
+    field_mask: packing.depth_mask(column) | packing.seam(column),
+    reach,
+    moves,
+  }
 }
+
+// Returns the field of the step's own column.
+pub fn Step.field(self, edge: Edge) -> u8 { u8((edge & @field_mask) >> @field_shift) }
+
+// Returns the fields that no piece can reach from this square.
+pub fn Step.far_fields(self, edge: Edge) -> Edge { edge & ~@reach }
 
 pub fn Step.is_covered(self, edge: Edge) -> Bool { edge & @depth_mask != 0 }
 
@@ -55,6 +92,7 @@ pub fn Step.pass(self, edge: Edge) -> Edge { edge - @one_square }
 // Lays a shape with its top left corner on the step's square.
 pub type Move {
   pub readonly shape: u32,  // its position in the list of shapes
+  pub readonly cost: Cost,
   blockers: Edge,
   bridged_seams: Edge,
   depths: Edge,
@@ -86,7 +124,15 @@ fn Move.new(floor: Floor, packing: Packing, shape: Shape, index: u32, row: Int, 
     on_right = Neighbor.new(packing, right, shape.height, packing.seam(right))
   }
 
-  Move { shape: index, blockers, bridged_seams, depths, left: on_left, right: on_right }
+  Move {
+    shape: index,
+    cost: cost.of_piece(shape.cuts),
+    blockers,
+    bridged_seams,
+    depths,
+    left: on_left,
+    right: on_right,
+  }
 }
 
 pub fn Move.fits(self, edge: Edge) -> Bool { edge & @blockers == 0 }

@@ -12,7 +12,7 @@ fn edge_after(drawing: Str, sizes: [(Int, Int)]) -> Edge? {
   for row in 0..floor.height {
     for column in 0..floor.width {
       if laid == sizes.size or not floor.has(row, column) { continue }
-      step = Step.new(floor, Packing.new(3), shapes, row, column)
+      step = Step.new(floor, Packing.new(shapes), shapes, row, column)
       if step.is_covered(edge) {
         edge = step.pass(edge)
         continue
@@ -31,8 +31,9 @@ fn edge_after(drawing: Str, sizes: [(Int, Int)]) -> Edge? {
 const open = "...\n...\n...\n..."
 
 test "a column takes as few bits as the tallest piece allows" {
-  expect [1, 2, 3, 4, 7, 8, 127].map(side => Packing.new(side).column_bits) == [2, 3, 3, 4, 4, 5, 8]
-  expect Packing.new(3).max_columns() == 21
+  (side, bits) = each((1, 2), (2, 3), (3, 3), (4, 4), (7, 4), (8, 5), (127, 8))
+  packing = Packing.new(tiles.shapes([cuttable(1, side)], 127, 1))
+  expect packing.column_bits == bits and packing.max_columns() == 64 / bits
 }
 
 test "a piece sets the depth of its columns" {

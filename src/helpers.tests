@@ -1,4 +1,27 @@
+import random
 import ./tiles { Side, Tile, TileSize }
 
 pub fn whole(a: Side, b: Side) -> Tile { Tile { size: TileSize.of_sides(a, b), may_cut: false } }
 pub fn cuttable(a: Side, b: Side) -> Tile { Tile { size: TileSize.of_sides(a, b), may_cut: true } }
+
+pub fn rectangle(height: Int, width: Int) -> Text { "{".".repeat(width)}\n".repeat(height) }
+
+// Draws a room of up to this many squares each way. About one square in seven is a fixture.
+pub fn random_drawing(edit rng: random.Rng, max_side: Int) -> Text {
+  (height, width) = (1 + rng.below(max_side), 1 + rng.below(max_side))
+  always_floor = rng.below(height * width)
+  var drawing = ""
+  for at in 0..height * width {
+    drawing.push(if at != always_floor and rng.below(7) == 0 { '#' } else { '.' })
+    if (at + 1) % width == 0 { drawing.push('\n') }
+  }
+
+  drawing
+}
+
+pub fn random_stock(edit rng: random.Rng) -> List<Tile> {
+  List.filled_by(1 + rng.below(3), _ => Tile {
+    size: TileSize.of_sides(1 + rng.below(2 + rng.below(3)), 1 + rng.below(4)),
+    may_cut: rng.below(2) == 0,
+  })
+}

@@ -1,0 +1,44 @@
+import random
+import ./helpers { cuttable, random_drawing, random_stock, rectangle, whole }
+import ./model
+
+fn cuts_and_pieces(drawing: Str, stock: [Tile]) -> (Int, Int)? {
+  layout = try solve(Room.parse(drawing), stock)
+  (layout.cuts(), layout.pieces.size)
+}
+
+test "it agrees with a search of every layout" (seed: u64) {
+  var rng = random.new(seed)
+  drawing = random_drawing(edit rng, 5)
+  stock = random_stock(edit rng)
+  expect cuts_and_pieces(drawing, stock) == model.fewest(drawing, stock)
+}
+
+test "it agrees on every room that fits in 3 by 4 squares" {
+  stock: List<Tile> = each([whole(1, 2)], [cuttable(2, 2)], [whole(1, 1), cuttable(2, 3)])
+  for fixtures in 0..(1 << 12) - 1 {
+    squares = List.filled_by(12, at => if (fixtures >> at) & 1 == 1 { u8('#') } else { u8('.') })
+    drawing = squares.chunks(4).map(row => row.utf8_lossy()).join("\n")
+    expect cuts_and_pieces(drawing, stock) == model.fewest(drawing, stock)
+  }
+}
+
+// It's a known result that 7 by 10 is the smallest room of even area that tatami mats can't cover.
+test "the rule against crossroads can force a cut" {
+  for height in 1..=8 {
+    for width in height..=70 / height {
+      is_possible = height * width % 2 == 0 and (height, width) != (7, 10)
+      expect (cuts_and_pieces(rectangle(height, width), [whole(1, 2)]) is not none) == is_possible
+    }
+  }
+
+  expect cuts_and_pieces(rectangle(7, 10), [cuttable(1, 2)]) == (2, 36)
+}
+
+test "a room that's wider than the edge is refused" {
+  expect cuts_and_pieces(rectangle(21, 22), [whole(1, 2)]) == (0, 231)
+  expect solve(Room.parse(rectangle(22, 22)), [whole(1, 2)]) fails TooWide {
+    width: 22,
+    max_width: 21,
+  }
+}
