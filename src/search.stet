@@ -8,6 +8,12 @@ import ./tiles { Tile }
 
 pub data TooWide { width: Int, max_width: Int }
 
+pub TooWide is Shown {
+  fn text(self) -> LogLine {
+    "the floor is {@width} squares across, and the edge holds {@max_width} with these tiles. Draw it with larger squares"
+  }
+}
+
 // Returns none if the room can't be tiled.
 pub fn solve(room: Room, stock: [Tile]) -> Layout? {
   floor = Floor.of(room)

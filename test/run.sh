@@ -19,10 +19,14 @@ expect_text() {
 }
 
 printf '...\n..#\n' > room
-expect_exit 0 "$PROGRAM" room
-expect_text out '2 rows and 3 columns'
+expect_exit 0 "$PROGRAM" room --cuttable 1x2
+expect_text out '1x2: 3 tiles (2 whole, 1 to cut)'
+expect_text out 'the fewest cuts'
 
-expect_exit 2 "$PROGRAM" missing
+expect_exit 1 "$PROGRAM" room --tile 1x2
+expect_text err 'no layout exists'
+
+expect_exit 2 "$PROGRAM" missing --tile 1x2
 expect_text err 'no such file or folder'
 
 expect_exit 0 "$PROGRAM" --help
