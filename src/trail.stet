@@ -38,3 +38,63 @@ pub fn Trail.shapes(self, path: Path) -> List<u32> {
   shapes.reverse()
   shapes
 }
+
+pub fn Trail.size(self) -> Size { @nodes.size }
+
+// The nodes that are still needed, one bit for each. To collect the rest, pass every live path to
+// `keep`, call `Trail.compact`, and then replace each path with what `renumbered` returns.
+pub type Marks { words: List<u64> }
+
+pub fn Trail.marks(self) -> Marks {
+  Marks { words: List.filled(@nodes.size.ceil_div(64), u64(0)) }
+}
+
+pub fn Marks.keep(edit self, path: Path) { @mark(path.parent) }
+
+fn Marks.mark(edit self, node: u32) { @words[node / 64] |= u64(1) << (node % 64) }
+
+// A node's new number is the count of marks before it, so nodes need no forwarding address.
+pub type Renumbering { words: List<u64>, marks_before: List<u32> }
+
+pub fn Renumbering.renumbered(self, path: Path) -> Path {
+  Path { ..path, parent: @new_number(path.parent) }
+}
+
+fn Renumbering.new_number(self, node: u32) -> u32 {
+  below = (u64(1) << (node % 64)) - 1
+  @marks_before[node / 64] + u32((@words[node / 64] & below).count_ones())
+}
+
+// Keeps only the marked nodes and their ancestors, in the same order.
+pub fn Trail.compact(edit self, take marks: Marks) -> Renumbering {
+  // Parents come first, so one pass backward finds every ancestor.
+  marks.mark(root)
+  for word in reverse 0..marks.words.size {
+    var unvisited = marks.words[word]
+    while unvisited != 0 {
+      bit = unvisited.bit_width() - 1
+      marks.mark(@nodes[64 * word + bit].parent)
+      unvisited = marks.words[word] & ((u64(1) << bit) - 1)
+    }
+  }
+
+  var renumbering = Renumbering {
+    marks_before: List.filled(marks.words.size, u32(0)),
+    words: take marks.words,
+  }
+
+  var kept = 0
+  for word in 0..renumbering.words.size {
+    renumbering.marks_before[word] = u32(kept)
+    var unmoved = renumbering.words[word]
+    while unmoved != 0 {
+      node = @nodes[64 * word + unmoved.trailing_zeros()]
+      @nodes[kept] = Node { ..node, parent: renumbering.new_number(node.parent) }
+      kept += 1
+      unmoved &= unmoved - 1
+    }
+  }
+
+  @nodes.truncate(kept)
+  renumbering
+}
