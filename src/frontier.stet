@@ -11,17 +11,34 @@ import ./trail { Path, Trail }
 
 pub data State { edge: Edge, cost: Cost, path: Path }
 
-pub type Frontier { states: List<State>, next: Successors, trail: Trail }
+const slots_per_state = 2
+const nodes_per_state = 4
 
-pub fn Frontier.new() -> Frontier {
-  Frontier {
-    states: [State { edge: 0, cost: 0, path: Path.empty() }],
-    next: Successors { states: [], slots: [], group_start: 0 },
-    trail: Trail.new(),
-  }
+// A state in each of two lists, its slots and its nodes, and a byte for their marks.
+pub const bytes_per_state = 2 * 24 + slots_per_state * 4 + nodes_per_state * 8 + 1
+
+// A path has up to one node for each floor square, so one state always fits with room to spare.
+pub fn trail_capacity(max_states: Size, square_count: Size) -> Size {
+  nodes_per_state * max_states + 2 * (square_count + 2)
 }
 
+pub type Frontier { states: List<State>, next: Successors, trail: Trail, max_nodes: Size }
+
+pub fn Frontier.new(max_states: Size, square_count: Size) -> Frontier {
+  require max_states > 0
+
+  var states = List<State>()
+  states.reserve_exact(max_states)
+  states.push(State { edge: 0, cost: 0, path: Path.empty() })
+  max_nodes = trail_capacity(max_states, square_count)
+  Frontier { states, next: Successors.new(max_states), trail: Trail.new(max_nodes), max_nodes }
+}
+
+// Returns true if any state has been dropped to save memory.
+pub fn Frontier.has_dropped(self) -> Bool { @next.has_dropped }
+
 pub fn Frontier.advance(edit self, step: Step) {
+  if @trail.size() + @states.size > @max_nodes { @make_room_in_trail() }
   @next.clear()
   var group: Edge = 0
   for state in @states {
@@ -46,6 +63,21 @@ pub fn Frontier.advance(edit self, step: Step) {
   sort_by_field(@next.states, step, edit @states)
 }
 
+// Frees a quarter of the trail beyond what the next step needs, so that collections stay rare.
+fn Frontier.make_room_in_trail(edit self) {
+  loop {
+    var marks = @trail.marks()
+    for state in @states { marks.keep(state.path) }
+    renumbering = @trail.compact(marks)
+    for edit state in @states { state.path = renumbering.renumbered(state.path) }
+    if @trail.size() + @states.size <= @max_nodes - @max_nodes / 4 { return }
+
+    cutoff = choose_cutoff(@states)
+    @states.retain(state => state.rank() < cutoff)
+    @next.has_dropped = true
+  }
+}
+
 // Returns the shapes of the cheapest state, or none if there are no states left.
 pub fn Frontier.best_shapes(self) -> List<u32>? {
   best = try @states.min_by(state => state.cost)
@@ -67,22 +99,55 @@ fn sort_by_field(states: [State], step: Step, edit sorted: List<State>) {
   }
 }
 
+// When states have to be dropped, those with the highest ranks go. Ties are broken by a hash, since
+// going by position would keep edges that all look alike.
+type Rank = (Cost, u32)
+
+fn State.rank(self) -> Rank { (@cost, u32.wrap(hash(@edge))) }
+
+const sample_size = 64
+
+// Returns a rank that about two thirds of the states are below. At least one isn't.
+fn choose_cutoff(states: [State]) -> Rank {
+  count = min(states.size, sample_size)
+  ranks = List.filled_by(count, i => states[i * states.size / count].rank()).sorted()
+  ranks[2 * count / 3]
+}
+
 const initial_slots = 1024
 
 // The states for the next square, with a hash table of those in the latest group. A slot holds one
 // more than a state's position. It counts as free if that's before the group, so beginning a group
 // empties the table without touching it.
-type Successors { states: List<State>, slots: List<u32>, group_start: Size }
+type Successors {
+  max_states: Size,
+  states: List<State> = [],
+  slots: List<u32> = [],
+  group_start: Size = 0,
+  cutoff: Rank? = none,  // set once this step has had to drop states
+  has_dropped: Bool = false,
+}
+
+fn Successors.new(max_states: Size) -> Successors {
+  var next = Successors { max_states }
+  next.states.reserve_exact(max_states + 1)
+  next.slots.reserve_exact(next.max_slots())
+  next
+}
+
+fn Successors.max_slots(self) -> Size { slots_per_state * (@max_states + 1) }
 
 fn Successors.clear(edit self) {
   @states.clear()
   @group_start = 0
+  @cutoff = none
   @rebuild_table(initial_slots)
 }
 
 fn Successors.begin_group(edit self) { @group_start = @states.size }
 
 inline fn Successors.add(edit self, state: State) {
+  if @cutoff is some(cutoff) and state.rank() >= cutoff { return }
   slot = @find_slot(state.edge)
   if @slots[slot] > @group_start {
     edit known = @states[@slots[slot] - 1]
@@ -92,7 +157,19 @@ inline fn Successors.add(edit self, state: State) {
 
   @states.push(state)
   @slots[slot] = u32(@states.size)
-  if 2 * (@states.size - @group_start) > @slots.size { @rebuild_table(4 * @slots.size) }
+  if @states.size > @max_states { @drop_worst() }
+  if slots_per_state * (@states.size - @group_start) > @slots.size {
+    @rebuild_table(4 * @slots.size)
+  }
+}
+
+fn Successors.drop_worst(edit self) {
+  cutoff = choose_cutoff(@states)
+  @group_start = @states[..@group_start].count(state => state.rank() < cutoff)
+  @states.retain(state => state.rank() < cutoff)
+  @rebuild_table(@slots.size)
+  @cutoff = cutoff
+  @has_dropped = true
 }
 
 // Returns the slot that has this edge, or else the free one where it belongs.
@@ -107,6 +184,6 @@ inline fn Successors.find_slot(self, edge: Edge) -> Int {
 
 fn Successors.rebuild_table(edit self, slot_count: Size) {
   @slots.clear()
-  @slots.grow_to(slot_count, 0)
+  @slots.grow_to(min(slot_count, @max_slots()), 0)
   for at in @group_start..@states.size { @slots[@find_slot(@states[at].edge)] = u32(at + 1) }
 }

@@ -11,7 +11,7 @@ test "merging within groups leaves no edge twice" {
   )
   floor = Floor.of(room)
   shapes = tiles.shapes(each([cuttable(2, 2)], [cuttable(2, 3)]), floor.height, floor.width)
-  var frontier = Frontier.new()
+  var frontier = Frontier.new(each(50, 1_000_000), floor.square_count)
   for row in 0..floor.height {
     for column in 0..floor.width {
       if not floor.has(row, column) { continue }
@@ -24,7 +24,7 @@ test "merging within groups leaves no edge twice" {
 }
 
 test "the table grows, and keeps the cheapest state for each edge" {
-  var next = Frontier.new().next
+  var next = Successors.new(5000)
   next.clear()
   for cost in [2, 1, 3] {
     for edge in 0..5000 {
@@ -32,5 +32,32 @@ test "the table grows, and keeps the cheapest state for each edge" {
     }
   }
 
+  expect not next.has_dropped
   expect next.states.size == 5000 and next.states.all(state => state.cost == 1)
+}
+
+test "one state too many drops the dearest, and says so" {
+  var next = Successors.new(100)
+  next.clear()
+  for n in 0..101 {
+    next.add(State { edge: u64(n), cost: n, path: Path.empty() })
+  }
+
+  expect next.has_dropped and 50 < next.states.size < 100
+  expect next.states.map(state => state.cost) == List.filled_by(next.states.size, n => n)
+}
+
+// These paths share nothing, so collecting can't free any of the trail.
+test "a trail that stays full drops states, and says so" {
+  var frontier = Frontier.new(10, 20)
+  frontier.states = List.filled_by(10, n => State { edge: u64(n), cost: n, path: Path.empty() })
+  for _ in 0..8 {
+    for edit state in frontier.states {
+      state.path = frontier.trail.fork(state.path).then(u32(state.edge))
+    }
+  }
+
+  frontier.make_room_in_trail()
+  expect frontier.has_dropped() and frontier.trail.size() + frontier.states.size <= 63
+  expect frontier.best_shapes() == List.filled(8, u32(0))
 }

@@ -1,9 +1,10 @@
-// floor-tiles [ROOM] --tile SIZE... --cuttable SIZE...
+// floor-tiles [ROOM] --tile SIZE... --cuttable SIZE... [--memory SIZE]
 //
 // Reads a drawing of a room from the named file, or from standard input if there's none, and prints
 // a layout and a shopping list.
 import cli
 import io
+import ./memory
 import ./report
 import ./room { Room }
 import ./search
@@ -15,14 +16,18 @@ import ./tiles { Tile, TileSize }
 // squares of that drawing, as in 2x3.
 data Options {
   room: cli.File?,
-  whole: List<TileSize>,     // a tile that mustn't be cut
-  cuttable: List<TileSize>,  // a tile that may be cut
+  whole: List<TileSize>,                                    // a tile that mustn't be cut
+  cuttable: List<TileSize>,                                 // a tile that may be cut
+  memory: memory.Limit = memory.Limit { bytes: 64 << 20 },  // the most memory to use
 }
   where whole.size + cuttable.size > 0, "give at least one --tile or --cuttable",
     Set.of(whole + cuttable).size == whole.size + cuttable.size, "give each size of tile only once"
 
 Options is cli.Cli {
-  room as "ROOM", whole as "-t --tile SIZE", cuttable as "-c --cuttable SIZE"
+  room as "ROOM",
+  whole as "-t --tile SIZE",
+  cuttable as "-c --cuttable SIZE",
+  memory as "-m --memory SIZE"
 }
 
 fn Options.stock(self) -> List<Tile> {
@@ -30,27 +35,54 @@ fn Options.stock(self) -> List<Tile> {
     + @cuttable.map(size => Tile { size, may_cut: true })
 }
 
-const no_layout: u8 = 1
-const bad_input: u8 = 2
-const output_lost: u8 = 3
+type Failure =
+  | no_layout
+  | bad_input(LogLine)
+  | output_lost(LogLine)
+  | drawing_too_large
+  | none_found
 
-fn read_room(file: cli.File?) -> Room {
-  Room.parse(io.reader_or_stdin(file?.path()).read_all().utf8_lossy())
+// A square's symbol, and a line's ending and trailing blanks.
+const max_input_bytes_per_square = 4
+
+fn read_room(file: cli.File?, max_squares: Size) -> Room {
+  max_bytes = max_input_bytes_per_square * max_squares
+  drawing = io.reader_or_stdin(file?.path()).read_all(max_bytes) catch e {
+    fail if e.reason is :too_large { Failure.drawing_too_large } else { Failure.bad_input("{e}") }
+  }
+
+  room = Room.parse(drawing.utf8_lossy()) catch e { fail Failure.bad_input("{e}") }
+  if room.height() * room.width > max_squares { fail Failure.drawing_too_large }
+  room
+}
+
+fn run(options: Options) {
+  (stock, limit) = (options.stock(), options.memory)
+  room = read_room(options.room, limit.max_squares())
+  max_states = limit.max_states(room.height() * room.width)
+  outcome = search.solve(room, stock, max_states) catch e { fail Failure.bad_input("{e}") }
+  some(layout) = outcome.layout else {
+    fail if outcome.has_dropped { Failure.none_found } else { Failure.no_layout }
+  }
+
+  text = report.write(layout, stock, outcome.has_dropped, limit)
+  io.with_stdout(add => add(text)) catch e { fail Failure.output_lost("{e}") }
 }
 
 fn main() -> u8 {
   options = cli.read<Options>("floor-tiles") catch e { return cli.report(e) }
-  stock = options.stock()
-  room = read_room(options.room) catch e { return io.report(bad_input, "floor-tiles: {e}") }
-  found = search.solve(room, stock) catch e { return io.report(bad_input, "floor-tiles: {e}") }
-  layout = found else return io.report(
-    no_layout,
-    "floor-tiles: no layout exists. Try a smaller tile, or let one be cut",
-  )
-
-  io.with_stdout(add => add(report.write(layout, stock))) catch e {
-    return io.report(output_lost, "floor-tiles: the output is incomplete: {e}")
+  run(options) catch failure {
+    return match failure {
+      :no_layout => stop(1, "no layout exists. Try a smaller tile, or let one be cut")
+      :bad_input(message) => stop(2, message)
+      :output_lost(message) => stop(3, "the output is incomplete: {message}")
+      :drawing_too_large => stop(4, "the drawing is too large for {options.memory}. Raise --memory")
+      :none_found =>
+        stop(4, "no layout was found within {options.memory}, but one may exist. Raise --memory")
+    }
   }
 
   0
 }
+
+fn stop(exit_code: u8, message: LogLine) -> u8 { io.report(exit_code, "floor-tiles: {message}") }

@@ -1,5 +1,6 @@
 // These tests run the real main on a simulated machine.
 import server/scenarios { CommandResult, run_command, start_command }
+import ./helpers { rectangle }
 
 const drawing = "....#\n.....\n"
 
@@ -27,7 +28,7 @@ test "it prints a layout, a shopping list and the cuts" with scenarios {
     Pieces to cut, marked *
       row 2, column 5: 1 across by 1 down, from a 1x3 tile, 1 cut
 
-    1 cut. No layout has fewer: this is the fewest cuts.
+    1 cut: the fewest cuts possible. No edge states were dropped to stay within 64M of memory.
 
     """
   with_tool(() => {
@@ -51,11 +52,12 @@ test "a missing or bad drawing is refused" with scenarios {
   })
 }
 
-test "missing, bad or repeated tiles are refused" with scenarios {
+test "a bad command line is refused" with scenarios {
   (arguments, message) = each(
     ("room", "give at least one"),
     ("room -t 0x2", "must be a size in squares"),
     ("room -t 1x2 -c 2x1", "only once"),
+    ("room -t 1x2 -m 1M", "at least 8M"),
   )
   with_tool(() => {
     result = run_command(arguments)
@@ -68,5 +70,31 @@ test "a reader that goes away ends the tool with 141" with scenarios {
     process = start_command("room -c 1x2")
     process.close_output()
     expect process.wait_for_exit(1m) == 141
+  })
+}
+
+test "a layout isn't called the fewest cuts if states were dropped" with scenarios {
+  with_tool(() => {
+    result = run_command("-c 2x3 -t 3x3 -m 8M", input: rectangle(13, 13))
+    expect result.exit_code == 0 and not result.stdout.contains("fewest")
+    expect result.stdout.ends_with(
+      ": the best found. Edge states were dropped to stay within 8M of memory.\n"
+    )
+  })
+}
+
+// Every one of these tiles has an even area, and the room's is odd.
+test "a room isn't called impossible if states were dropped" with scenarios {
+  with_tool(() => {
+    expect run_command("-t 1x2 -t 2x2 -t 2x3 -m 8M", input: rectangle(13, 13))
+      == refusal(4, "no layout was found within 8M, but one may exist. Raise --memory")
+  })
+}
+
+test "a drawing that doesn't fit in the memory is refused" with scenarios {
+  input = each(rectangle(2000, 1), rectangle(1, 9000), rectangle(1, 50) + rectangle(50, 1))
+  with_tool(() => {
+    expect run_command("-c 1x2 -m 8M", input: input)
+      == refusal(4, "the drawing is too large for 8M. Raise --memory")
   })
 }

@@ -1,9 +1,10 @@
 // What the fitter reads: the picture, the shopping list, the cuts to make and the verdict.
 import ./layout { Layout }
+import ./memory
 import ./picture
 import ./tiles { Tile }
 
-pub fn write(layout: Layout, stock: [Tile]) -> Text {
+pub fn write(layout: Layout, stock: [Tile], has_dropped: Bool, limit: memory.Limit) -> Text {
   var report = picture.draw(layout)
   report.add("\nShopping list\n")
   for purchase in shopping_list(layout, stock) {
@@ -19,10 +20,17 @@ pub fn write(layout: Layout, stock: [Tile]) -> Text {
     report.add("from a {shape.tile.size} tile, {shape.cuts.with_noun("cut", "cuts")}\n")
   }
 
-  report.add(
-    "\n{layout.cuts().with_noun("cut", "cuts")}. No layout has fewer: this is the fewest cuts.\n"
-  )
+  report.add("\n{verdict(layout.cuts(), has_dropped, limit)}\n")
   report
+}
+
+fn verdict(cuts: Int, has_dropped: Bool, limit: memory.Limit) -> Text {
+  count = cuts.with_noun("cut", "cuts")
+  if has_dropped {
+    "{count}: the best found. Edge states were dropped to stay within {limit} of memory."
+  } else {
+    "{count}: the fewest cuts possible. No edge states were dropped to stay within {limit} of memory."
+  }
 }
 
 // The count includes the tiles that will be cut.

@@ -1,4 +1,4 @@
-// Sweeps across the floor, and returns the layout with the fewest cuts.
+// Sweeps across the floor, and returns the best layout that it can find in the memory that it has.
 import ./edge { Packing, Step }
 import ./floor { Floor }
 import ./frontier { Frontier }
@@ -14,8 +14,11 @@ pub TooWide is Shown {
   }
 }
 
-// Returns none if the room can't be tiled.
-pub fn solve(room: Room, stock: [Tile]) -> Layout? {
+// If no edge states were dropped, the layout has the fewest cuts, and none means that there's no
+// layout at all.
+pub data Outcome { layout: Layout?, has_dropped: Bool }
+
+pub fn solve(room: Room, stock: [Tile], max_states: Size) -> Outcome {
   floor = Floor.of(room)
   shapes = tiles.shapes(stock, floor.height, floor.width)
   packing = Packing.new(shapes)
@@ -23,7 +26,7 @@ pub fn solve(room: Room, stock: [Tile]) -> Layout? {
     fail TooWide { width: floor.width, max_width: packing.max_columns() }
   }
 
-  var frontier = Frontier.new()
+  var frontier = Frontier.new(max_states, floor.square_count)
   for row in 0..floor.height {
     for column in 0..floor.width {
       if floor.has(row, column) {
@@ -32,7 +35,10 @@ pub fn solve(room: Room, stock: [Tile]) -> Layout? {
     }
   }
 
-  chosen = try frontier.best_shapes()
-  pieces = floor.pieces(chosen.map(index => shapes[index]))
-  Layout.checked(room, stock, pieces) else panic("the sweep's layout breaks a rule")
+  layout = frontier.best_shapes().map(chosen => {
+    pieces = floor.pieces(chosen.map(index => shapes[index]))
+    Layout.checked(room, stock, pieces) else panic("the sweep's layout breaks a rule")
+  })
+
+  Outcome { layout, has_dropped: frontier.has_dropped() }
 }

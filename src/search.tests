@@ -3,7 +3,9 @@ import ./helpers { cuttable, random_drawing, random_stock, rectangle, whole }
 import ./model
 
 fn cuts_and_pieces(drawing: Str, stock: [Tile]) -> (Int, Int)? {
-  layout = try solve(Room.parse(drawing), stock)
+  outcome = solve(Room.parse(drawing), stock, 1_000_000)
+  expect not outcome.has_dropped
+  layout = try outcome.layout
   (layout.cuts(), layout.pieces.size)
 }
 
@@ -37,8 +39,23 @@ test "the rule against crossroads can force a cut" {
 
 test "a room that's wider than the edge is refused" {
   expect cuts_and_pieces(rectangle(21, 22), [whole(1, 2)]) == (0, 231)
-  expect solve(Room.parse(rectangle(22, 22)), [whole(1, 2)]) fails TooWide {
+  expect solve(Room.parse(rectangle(22, 22)), [whole(1, 2)], 5000) fails TooWide {
     width: 22,
     max_width: 21,
+  }
+}
+
+test "with little memory, it either finds the fewest cuts or admits that it dropped states" (
+  seed: u64,
+) {
+  var rng = random.new(seed)
+  drawing = random_drawing(edit rng, 5)
+  stock = random_stock(edit rng)
+  fewest = model.fewest(drawing, stock)
+  for max_states in [1, 2, 3, 10, 30, 100] {
+    outcome = solve(Room.parse(drawing), stock, max_states)
+    found = outcome.layout.map(layout => (layout.cuts(), layout.pieces.size))
+    expect outcome.has_dropped or found == fewest
+    if found is some(cost) { expect fewest is some(least) and cost >= least }
   }
 }

@@ -13,7 +13,12 @@ pub type Trail { nodes: List<Node> }
 // The root is its own parent. It and the empty path have shapes that are never read.
 const root: u32 = 0
 
-pub fn Trail.new() -> Trail { Trail { nodes: [Node { parent: root, shape: 0 }] } }
+pub fn Trail.new(capacity: Size) -> Trail {
+  var nodes = List<Node>()
+  nodes.reserve_exact(capacity)
+  nodes.push(Node { parent: root, shape: 0 })
+  Trail { nodes }
+}
 
 pub fn Path.empty() -> Path { Path { parent: root, shape: 0 } }
 

@@ -8,7 +8,7 @@ fn collect(edit trail: Trail, edit paths: [Path]) {
 }
 
 test "collecting changes no live path" (seed: u64) {
-  var rng = random.new(seed), trail = Trail.new()
+  var rng = random.new(seed), trail = Trail.new(500)
   var paths = List.filled(8, Path.empty()), model = List.filled(8, List<u32>())
   for shape in 0..400 {
     (from, to) = (rng.below(8), rng.below(8))
@@ -22,7 +22,7 @@ test "collecting changes no live path" (seed: u64) {
 }
 
 test "collecting frees every node that no path needs" {
-  var trail = Trail.new()
+  var trail = Trail.new(500)
   fork = trail.fork(Path.empty())
   for _ in 0..200 { _ = trail.fork(fork.then(1)) }
   var paths = [trail.fork(fork.then(2)).then(3)]

@@ -1,0 +1,51 @@
+// Shares out the memory limit. All that grows with the search is allocated before it starts, at a
+// size that's worked out here.
+import settings
+import ./frontier
+
+// The program itself, its stack and buffers, and the moves for one square.
+const program_bytes = 6 << 20
+
+// The drawing, the pieces, the check and the report, for each square of the drawing's rectangle.
+const bytes_per_square = 640
+
+const min_bytes = 8 << 20
+
+// With more than this, a node of the trail couldn't be numbered by a u32.
+const max_used_bytes = 64 << 30
+
+// A limit on the whole process.
+pub data Limit { bytes: Int } where bytes >= min_bytes
+
+pub Limit is Shown {
+  fn text(self) -> Text {
+    for (unit, shift) in [("G", 30), ("M", 20), ("K", 10)] {
+      if @bytes % (1 << shift) == 0 { return "{@bytes >> shift}{unit}" }
+    }
+
+    "{@bytes}"
+  }
+}
+
+pub Limit is FromText {
+  misfit = "must be a size of at least 8M, such as 500M or 2G"
+
+  fn read(text: Str) -> Limit? {
+    bytes = try settings.SizeBase.binary.parse_size(text)
+    if bytes >= min_bytes { Limit { bytes } } else { none }
+  }
+}
+
+fn Limit.spare_bytes(self) -> Int { min(@bytes, max_used_bytes) - program_bytes }
+
+// The largest drawing. It leaves at least half of the spare memory for the search.
+pub fn Limit.max_squares(self) -> Size { @spare_bytes() / 2 / bytes_per_square }
+
+// Returns how many edge states the sweep may keep at once.
+pub fn Limit.max_states(self, squares: Size) -> Size {
+  require squares <= @max_squares()
+  claim result > 0
+  claim program_bytes + squares * bytes_per_square + result * frontier.bytes_per_state <= @bytes
+
+  (@spare_bytes() - squares * bytes_per_square) / frontier.bytes_per_state
+}
