@@ -7,3 +7,5 @@ pub type Cost = Int
 const piece_bits = 32
 
 pub fn of_piece(cuts: Cuts) -> Cost { (cuts << piece_bits) + 1 }
+
+pub const unlimited: Cost = Int.max_value()

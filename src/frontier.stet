@@ -37,7 +37,9 @@ pub fn Frontier.new(max_states: Size, square_count: Size) -> Frontier {
 // Returns true if any state has been dropped to save memory.
 pub fn Frontier.has_dropped(self) -> Bool { @next.has_dropped }
 
-pub fn Frontier.advance(edit self, step: Step) {
+// Moves past one square, leaving out whatever would cost more than max_cost. The step's moves have
+// to be in order of cost.
+pub fn Frontier.advance(edit self, step: Step, max_cost: Cost) {
   if @trail.size() + @states.size > @max_nodes { @make_room_in_trail() }
   @next.clear()
   var group: Edge = 0
@@ -54,8 +56,9 @@ pub fn Frontier.advance(edit self, step: Step) {
 
     fork = @trail.fork(state.path)
     for move in step.moves {
-      if not move.fits(state.edge) { continue }
       cost = state.cost + move.cost
+      if cost > max_cost { break }
+      if not move.fits(state.edge) { continue }
       @next.add(State { edge: move.apply(state.edge), cost, path: fork.then(move.shape) })
     }
   }
@@ -78,10 +81,12 @@ fn Frontier.make_room_in_trail(edit self) {
   }
 }
 
-// Returns the shapes of the cheapest state, or none if there are no states left.
-pub fn Frontier.best_shapes(self) -> List<u32>? {
+pub data Solution { cost: Cost, shapes: List<u32> }
+
+// Returns the cheapest state's solution, or none if there are no states left.
+pub fn Frontier.best(self) -> Solution? {
   best = try @states.min_by(state => state.cost)
-  @trail.shapes(best.path)
+  Solution { cost: best.cost, shapes: @trail.shapes(best.path) }
 }
 
 // A counting sort, which is stable.

@@ -15,7 +15,7 @@ test "merging within groups leaves no edge twice" {
   for row in 0..floor.height {
     for column in 0..floor.width {
       if not floor.has(row, column) { continue }
-      frontier.advance(Step.new(floor, Packing.new(shapes), shapes, row, column))
+      frontier.advance(Step.new(floor, Packing.new(shapes), shapes, row, column), cost.unlimited)
       expect Set.of(frontier.states.map(state => state.edge)).size == frontier.states.size
     }
   }
@@ -59,5 +59,5 @@ test "a trail that stays full drops states, and says so" {
 
   frontier.make_room_in_trail()
   expect frontier.has_dropped() and frontier.trail.size() + frontier.states.size <= 63
-  expect frontier.best_shapes() == List.filled(8, u32(0))
+  expect frontier.best()?.shapes == List.filled(8, u32(0))
 }

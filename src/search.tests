@@ -59,3 +59,34 @@ test "with little memory, it either finds the fewest cuts or admits that it drop
     if found is some(cost) { expect fewest is some(least) and cost >= least }
   }
 }
+
+test "the sweeps widen up to the limit" {
+  expect sweep_sizes(1) == [1] and sweep_sizes(4095) == [4095]
+  expect sweep_sizes(700_000) == [2734, 43_750, 700_000]
+}
+
+// The model is too slow for rooms that take more than one sweep.
+test "ignoring dearer states doesn't change the best cost" (seed: u64) {
+  var rng = random.new(seed)
+  drawing = random_drawing(edit rng, 8)
+  stock = random_stock(edit rng)
+  room = Room.parse(drawing)
+  floor = Floor.of(room)
+  shapes = tiles.shapes(stock, floor.height, floor.width)
+  plain = sweep(floor, Packing.new(shapes), shapes, 1 << 20, cost.unlimited)
+  expect not plain.has_dropped()
+
+  outcome = solve(room, stock, 1 << 20)
+  expect not outcome.has_dropped
+  expect outcome.layout.map(layout => layout.pieces.sum(piece => cost.of_piece(piece.shape.cuts)))
+    == plain.best()?.cost
+}
+
+test "a narrow sweep's cost lets a wider one finish without dropping" {
+  room = Room.parse(rectangle(10, 10))
+  floor = Floor.of(room)
+  stock = [cuttable(2, 3), whole(3, 3)]
+  shapes = tiles.shapes(stock, 10, 10)
+  expect sweep(floor, Packing.new(shapes), shapes, 8000, cost.unlimited).has_dropped()
+  expect not solve(room, stock, 8000).has_dropped
+}
