@@ -10,112 +10,134 @@
 // Two corners already meet at the foot of such a seam, so a single piece has to cover both squares
 // below it. That's the whole of the rule against crossroads. The bit is clear everywhere else, so
 // that two layouts with the same future have the same edge.
+//
+// The edge of most rooms fits in one word. A wider room's takes n words.
+import ./bits { Bits, Place }
 import ./cost { Cost }
 import ./floor { Floor }
 import ./tiles { Shape, Side }
 
-pub type Edge = u64
+pub type Edge<n> = Bits<n>
 
-// The factor is 2^64 over the golden ratio.
-pub fn hash(edge: Edge) -> u64 {
-  factor = u64(0x9e37_79b9_7f4a_7c15)
-  (edge *% factor) ^ edge.mul_high(factor)
+type ColumnBits = Int where 2 <= it <= 8
+
+fn column_bits(shapes: [Shape]) -> ColumnBits {
+  tallest = shapes.map(shape => shape.height).max() else 1
+  u64(tallest).bit_width() + 1
 }
 
-pub type Packing { column_bits: Int, widest: Side } where 2 <= column_bits <= 8
+pub fn columns_per_word(shapes: [Shape]) -> Int { 64 / column_bits(shapes) }
 
-pub fn Packing.new(shapes: [Shape]) -> Packing {
-  var tallest: Side = 1, widest: Side = 1
-  for shape in shapes {
-    (tallest, widest) = (max(tallest, shape.height), max(widest, shape.width))
+pub type Packing<n> { column_bits: ColumnBits, widest: Side }
+
+pub fn Packing.new<n>(shapes: [Shape]) -> Packing<n> {
+  Packing {
+    column_bits: column_bits(shapes),
+    widest: shapes.map(shape => shape.width).max() else 1,
   }
-
-  Packing { column_bits: u64(tallest).bit_width() + 1, widest }
 }
 
-pub fn Packing.max_columns(self) -> Int { 64 / @column_bits }
-
-fn Packing.depth(self, column: Int, depth: Int) -> Edge {
-  u64(depth) << (column * @column_bits + 1)
+fn Packing.place(self, column: Int) -> Place {
+  per_word = 64 / @column_bits
+  Place { word: column / per_word, shift: column % per_word * @column_bits }
 }
 
-fn Packing.depth_mask(self, column: Int) -> Edge { @depth(column, (1 << (@column_bits - 1)) - 1) }
+fn Packing.field_ones(self) -> u8 { u8((1 << @column_bits) - 1) }
 
-fn Packing.seam(self, column: Int) -> Edge { u64(1) << (column * @column_bits) }
+fn Packing.depth(self, column: Int, depth: Int) -> Edge<n> {
+  Bits.of_field<n>(@place(column), u64(depth) << 1)
+}
+
+fn Packing.depth_mask(self, column: Int) -> Edge<n> { @depth(column, @field_ones() >> 1) }
+
+fn Packing.seam(self, column: Int) -> Edge<n> { Bits.of_field<n>(@place(column), 1) }
 
 // All that can happen to an edge at one floor square. The room is only consulted to build this, so
 // the work for each edge is a few masks.
-pub type Step {
-  depth_mask: Edge,
-  one_square: Edge,
-  field_shift: Int,
-  field_mask: Edge,
-  reach: Edge,
-  pub readonly moves: List<Move>,
-} where 0 <= field_shift < 64
+pub type Step<n> {
+  depth_mask: Edge<n>,
+  one_square: Edge<n>,
+  place: Place,
+  field_ones: u8,
+  reach: Edge<n>,
+  pub readonly moves: List<Move<n>>,
+}
 
 // The moves are in the same order as the shapes.
-pub fn Step.new(floor: Floor, packing: Packing, shapes: [Shape], row: Int, column: Int) -> Step {
-  var moves = List<Move>()
+pub fn Step.new<n>(
+  floor: Floor,
+  packing: Packing<n>,
+  shapes: [Shape],
+  row: Int,
+  column: Int,
+) -> Step<n> {
+  var moves = List<Move<n>>()
   for index, shape in shapes {
     if floor.has_all(row, column, shape.height, shape.width) {
       moves.push(Move.new(floor, packing, shape, u32(index), row, column))
     }
   }
 
-  var reach: Edge = 0
+  var reach = Bits.zero<n>()
   for near in column..min(column + packing.widest + 1, floor.width) {
-    reach |= packing.depth_mask(near) | packing.seam(near)
+    reach = reach.union(packing.depth_mask(near)).union(packing.seam(near))
   }
 
   Step {
     depth_mask: packing.depth_mask(column),
     one_square: packing.depth(column, 1),
-    field_shift: column * packing.column_bits,
-    field_mask: packing.depth_mask(column) | packing.seam(column),
+    place: packing.place(column),
+    field_ones: packing.field_ones(),
     reach,
     moves,
   }
 }
 
 // Returns the field of the step's own column.
-pub fn Step.field(self, edge: Edge) -> u8 { u8((edge & @field_mask) >> @field_shift) }
+pub fn Step.field(self, edge: Edge<n>) -> u8 { edge.byte_at(@place) & @field_ones }
 
 // Returns the fields that no piece can reach from this square.
-pub fn Step.far_fields(self, edge: Edge) -> Edge { edge & ~@reach }
+pub fn Step.far_fields(self, edge: Edge<n>) -> Edge<n> { edge.without(@reach) }
 
-pub fn Step.is_covered(self, edge: Edge) -> Bool { edge & @depth_mask != 0 }
+pub fn Step.is_covered(self, edge: Edge<n>) -> Bool { edge.overlaps(@depth_mask) }
 
 // Steps over a square that's already covered.
-pub fn Step.pass(self, edge: Edge) -> Edge { edge - @one_square }
+pub fn Step.pass(self, edge: Edge<n>) -> Edge<n> { edge.minus(@one_square) }
 
 // Lays a shape with its top left corner on the step's square.
-pub type Move {
+pub type Move<n> {
   pub readonly shape: u32,  // its position in the list of shapes
   pub readonly cost: Cost,
-  blockers: Edge,
-  bridged_seams: Edge,
-  depths: Edge,
-  left: Neighbor,
-  right: Neighbor,
+  blockers: Edge<n>,
+  bridged_seams: Edge<n>,
+  depths: Edge<n>,
+  left: Neighbor<n>,
+  right: Neighbor<n>,
 }
 
-fn Move.new(floor: Floor, packing: Packing, shape: Shape, index: u32, row: Int, left: Int) -> Move {
+fn Move.new<n>(
+  floor: Floor,
+  packing: Packing<n>,
+  shape: Shape,
+  index: u32,
+  row: Int,
+  left: Int,
+) -> Move<n> {
   (right, bottom) = (left + shape.width, row + shape.height)
 
   // The sweep leaves the first column at once, so one of its squares is already behind.
   var blockers = packing.depth_mask(left), depths = packing.depth(left, shape.height - 1)
-  var bridged_seams: Edge = 0
+  var bridged_seams = Bits.zero<n>()
   for column in left + 1..right {
-    blockers |= packing.depth_mask(column)
-    depths |= packing.depth(column, shape.height)
-    bridged_seams |= packing.seam(column)
+    blockers = blockers.union(packing.depth_mask(column))
+    depths = depths.union(packing.depth(column, shape.height))
+    bridged_seams = bridged_seams.union(packing.seam(column))
   }
 
   // A piece can't end at the foot of a seam. So none can begin at one either.
-  if right < floor.width { blockers |= packing.seam(right) }
+  if right < floor.width { blockers = blockers.union(packing.seam(right)) }
 
-  var on_left = Neighbor {}, on_right = Neighbor {}
+  var on_left = Neighbor.wall<n>(), on_right = Neighbor.wall<n>()
   if floor.has_all(bottom - 1, left - 1, 2, 2) {
     on_left = Neighbor.new(packing, left - 1, shape.height - 1, packing.seam(left))
   }
@@ -135,17 +157,22 @@ fn Move.new(floor: Floor, packing: Packing, shape: Shape, index: u32, row: Int, 
   }
 }
 
-pub fn Move.fits(self, edge: Edge) -> Bool { edge & @blockers == 0 }
+pub fn Move.fits(self, edge: Edge<n>) -> Bool { not edge.overlaps(@blockers) }
 
-pub fn Move.apply(self, edge: Edge) -> Edge {
-  (edge & ~@bridged_seams) | @depths | @left.new_seam(edge) | @right.new_seam(edge)
+pub inline fn Move.apply(self, edge: Edge<n>) -> Edge<n> {
+  new_seams = @left.new_seam(edge).union(@right.new_seam(edge))
+  edge.without(@bridged_seams).union(@depths).union(new_seams)
 }
 
-// The column beside a new piece. The default never makes a seam, and stands for a corner at a wall
-// or a fixture.
-type Neighbor { depth_mask: Edge = 0, level_depth: Edge = 0, seam: Edge = 0 }
+// The column beside a new piece.
+type Neighbor<n> { depth_mask: Edge<n>, level_depth: Edge<n>, seam: Edge<n> }
 
-fn Neighbor.new(packing: Packing, column: Int, level_depth: Int, seam: Edge) -> Neighbor {
+fn Neighbor.new<n>(
+  packing: Packing<n>,
+  column: Int,
+  level_depth: Int,
+  seam: Edge<n>,
+) -> Neighbor<n> {
   Neighbor {
     depth_mask: packing.depth_mask(column),
     level_depth: packing.depth(column, level_depth),
@@ -153,6 +180,12 @@ fn Neighbor.new(packing: Packing, column: Int, level_depth: Int, seam: Edge) -> 
   }
 }
 
-fn Neighbor.new_seam(self, edge: Edge) -> Edge {
-  if edge & @depth_mask == @level_depth { @seam } else { 0 }
+// Stands for a corner at a wall or a fixture, which never makes a seam.
+fn Neighbor.wall<n>() -> Neighbor<n> {
+  zero = Bits.zero<n>()
+  Neighbor { depth_mask: zero, level_depth: zero, seam: zero }
+}
+
+inline fn Neighbor.new_seam(self, edge: Edge<n>) -> Edge<n> {
+  if edge.within(@depth_mask) == @level_depth { @seam } else { Bits.zero<n>() }
 }

@@ -4,15 +4,15 @@ import ./tiles
 
 // Lays pieces of these heights and widths in turn. Returns the edge just after the last of them, or
 // none if one is refused. Each column is one octal digit: twice its depth, plus its seam.
-fn edge_after(drawing: Str, sizes: [(Int, Int)]) -> Edge? {
+fn edge_after(drawing: Str, sizes: [(Int, Int)]) -> u64? {
   room = Room.parse(drawing)
   floor = Floor.of(room)
   shapes = tiles.shapes([cuttable(3, 3)], 3, 3)
-  var edge: Edge = 0, laid = 0
+  var edge = Bits.zero<1>(), laid = 0
   for row in 0..floor.height {
     for column in 0..floor.width {
       if laid == sizes.size or not floor.has(row, column) { continue }
-      step = Step.new(floor, Packing.new(shapes), shapes, row, column)
+      step = Step.new(floor, Packing.new<1>(shapes), shapes, row, column)
       if step.is_covered(edge) {
         edge = step.pass(edge)
         continue
@@ -25,15 +25,15 @@ fn edge_after(drawing: Str, sizes: [(Int, Int)]) -> Edge? {
     }
   }
 
-  edge
+  edge.words[0]
 }
 
 const open = "...\n...\n...\n..."
 
 test "a column takes as few bits as the tallest piece allows" {
   (side, bits) = each((1, 2), (2, 3), (3, 3), (4, 4), (7, 4), (8, 5), (127, 8))
-  packing = Packing.new(tiles.shapes([cuttable(1, side)], 127, 1))
-  expect packing.column_bits == bits and packing.max_columns() == 64 / bits
+  shapes = tiles.shapes([cuttable(1, side)], 127, 1)
+  expect column_bits(shapes) == bits and columns_per_word(shapes) == 64 / bits
 }
 
 test "a piece sets the depth of its columns" {
@@ -61,4 +61,10 @@ test "a piece can't overlap another, a fixture or a wall" {
   expect edge_after(open, [(1, 1), (2, 2), (1, 2)]) is none
   expect edge_after("..\n.#", [(2, 2)]) is none
   expect edge_after("..\n..", [each((3, 1), (1, 3))]) is none
+}
+
+test "a field that wouldn't fit in one word goes in the next" {
+  packing = Packing.new<2>(tiles.shapes([cuttable(3, 3)], 3, 3))
+  expect packing.depth_mask(20).words == [6 << 60, 0]
+  expect packing.depth_mask(21).words == [0, 6] and packing.seam(22).words == [0, 8]
 }

@@ -4,6 +4,14 @@ import ./helpers { cuttable, rectangle, whole }
 import ./room { Room }
 import ./tiles
 
+fn state_of(edge: Int, cost: Cost) -> State<1> {
+  State {
+    edge: Bits.of_field<1>(bits.Place { word: 0, shift: 0 }, u64(edge)),
+    cost,
+    path: Path.empty(),
+  }
+}
+
 // A duplicate would do no harm to the answer, so no other test would notice one.
 test "merging within groups leaves no edge twice" {
   room = Room.parse(
@@ -11,25 +19,23 @@ test "merging within groups leaves no edge twice" {
   )
   floor = Floor.of(room)
   shapes = tiles.shapes(each([cuttable(2, 2)], [cuttable(2, 3)]), floor.height, floor.width)
-  var frontier = Frontier.new(each(50, 1_000_000), floor.square_count)
+  var frontier = Frontier.new<1>(each(50, 1_000_000), floor.square_count)
   for row in 0..floor.height {
     for column in 0..floor.width {
       if not floor.has(row, column) { continue }
-      frontier.advance(Step.new(floor, Packing.new(shapes), shapes, row, column), cost.unlimited)
+      frontier.advance(Step.new(floor, Packing.new<1>(shapes), shapes, row, column), cost.unlimited)
       expect Set.of(frontier.states.map(state => state.edge)).size == frontier.states.size
     }
   }
 
-  expect frontier.states.map(state => state.edge) == [0]
+  expect frontier.states.map(state => state.edge) == [Bits.zero<1>()]
 }
 
 test "the table grows, and keeps the cheapest state for each edge" {
-  var next = Successors.new(5000)
+  var next = Successors.new<1>(5000)
   next.clear()
   for cost in [2, 1, 3] {
-    for edge in 0..5000 {
-      next.add(State { edge: u64(edge), cost, path: Path.empty() })
-    }
+    for edge in 0..5000 { next.add(state_of(edge, cost)) }
   }
 
   expect not next.has_dropped
@@ -37,11 +43,9 @@ test "the table grows, and keeps the cheapest state for each edge" {
 }
 
 test "one state too many drops the dearest, and says so" {
-  var next = Successors.new(100)
+  var next = Successors.new<1>(100)
   next.clear()
-  for n in 0..101 {
-    next.add(State { edge: u64(n), cost: n, path: Path.empty() })
-  }
+  for n in 0..101 { next.add(state_of(n, n)) }
 
   expect next.has_dropped and 50 < next.states.size < 100
   expect next.states.map(state => state.cost) == List.filled_by(next.states.size, n => n)
@@ -49,11 +53,11 @@ test "one state too many drops the dearest, and says so" {
 
 // These paths share nothing, so collecting can't free any of the trail.
 test "a trail that stays full drops states, and says so" {
-  var frontier = Frontier.new(10, 20)
-  frontier.states = List.filled_by(10, n => State { edge: u64(n), cost: n, path: Path.empty() })
+  var frontier = Frontier.new<1>(10, 20)
+  frontier.states = List.filled_by(10, n => state_of(n, n))
   for _ in 0..8 {
     for edit state in frontier.states {
-      state.path = frontier.trail.fork(state.path).then(u32(state.edge))
+      state.path = frontier.trail.fork(state.path).then(u32(state.cost))
     }
   }
 

@@ -59,8 +59,8 @@ fn read_room(file: cli.File?, max_squares: Size) -> Room {
 fn run(options: Options) {
   (stock, limit) = (options.stock(), options.memory)
   room = read_room(options.room, limit.max_squares())
-  max_states = limit.max_states(room.height() * room.width)
-  outcome = search.solve(room, stock, max_states) catch e { fail Failure.bad_input("{e}") }
+  max_bytes = limit.search_bytes(room.height() * room.width)
+  outcome = search.solve(room, stock, max_bytes) catch e { fail Failure.bad_input("{e}") }
   some(layout) = outcome.layout else {
     fail if outcome.has_dropped { Failure.none_found } else { Failure.no_layout }
   }

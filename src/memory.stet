@@ -1,7 +1,6 @@
 // Shares out the memory limit. All that grows with the search is allocated before it starts, at a
 // size that's worked out here.
 import settings
-import ./frontier
 
 // The program itself, its stack and buffers, and the moves for one square.
 const program_bytes = 6 << 20
@@ -41,11 +40,11 @@ fn Limit.spare_bytes(self) -> Int { min(@bytes, max_used_bytes) - program_bytes 
 // The largest drawing. It leaves at least half of the spare memory for the search.
 pub fn Limit.max_squares(self) -> Size { @spare_bytes() / 2 / bytes_per_square }
 
-// Returns how many edge states the sweep may keep at once.
-pub fn Limit.max_states(self, squares: Size) -> Size {
+// Returns what's left for the edge states and their trail.
+pub fn Limit.search_bytes(self, squares: Size) -> Size {
   require squares <= @max_squares()
-  claim result > 0
-  claim program_bytes + squares * bytes_per_square + result * frontier.bytes_per_state <= @bytes
+  claim result >= 1 << 20
+  claim program_bytes + squares * bytes_per_square + result <= @bytes
 
-  (@spare_bytes() - squares * bytes_per_square) / frontier.bytes_per_state
+  @spare_bytes() - squares * bytes_per_square
 }

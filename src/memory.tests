@@ -1,3 +1,5 @@
+import ./frontier
+
 test "a limit is read in powers of 1,024, and printed in its largest whole unit" {
   expect Limit.read(each("64M", "64MB", "64MiB", "65536K", "67108864")) == Limit { bytes: 64 << 20 }
   expect ["2G", "1.5G", "8193K", "9000001"].map(text => Limit.read(text)?.text())
@@ -10,5 +12,6 @@ test "a limit that's too small to start in is refused" {
 
 test "the largest limit leaves every node a u32" {
   limit = Limit { bytes: Int.max_value() }
-  expect frontier.trail_capacity(limit.max_states(0), limit.max_squares()) < 1 << 32
+  max_states = limit.search_bytes(0) / frontier.bytes_per_state(1)
+  expect frontier.trail_capacity(max_states, limit.max_squares()) < 1 << 32
 }

@@ -22,23 +22,16 @@ pub data Outcome { layout: Layout?, has_dropped: Bool }
 const min_sweep_size = 256
 const widening = 16
 
-// Sweeps with more and more states, until one sweep drops none or has used all that are allowed.
-// The narrow sweeps take little time, and the cost of their best layout lets a later sweep ignore
-// whatever is already dearer. That's not a drop, since it can't hide a better layout.
-pub fn solve(room: Room, stock: [Tile], max_states: Size) -> Outcome {
+// Gives the edge as few words as it can, since each one takes time and memory.
+pub fn solve(room: Room, stock: [Tile], max_bytes: Size) -> Outcome {
   floor = Floor.of(room)
   shapes = tiles.shapes(stock, floor.height, floor.width)
-  packing = Packing.new(shapes)
-  if floor.width > packing.max_columns() {
-    fail TooWide { width: floor.width, max_width: packing.max_columns() }
-  }
-
-  var best: Solution? = none, has_dropped = true
-  for states in sweep_sizes(max_states) {
-    frontier = sweep(floor, packing, shapes, states, best?.cost else cost.unlimited)
-    if frontier.best() is some(solution) { best = solution }
-    has_dropped = frontier.has_dropped()
-    if not has_dropped { break }
+  per_word = edge.columns_per_word(shapes)
+  (best, has_dropped) = match floor.width.ceil_div(per_word) {
+    1 => widen<1>(floor, shapes, max_bytes)
+    2 => widen<2>(floor, shapes, max_bytes)
+    3 | 4 => widen<4>(floor, shapes, max_bytes)
+    else => fail TooWide { width: floor.width, max_width: 4 * per_word }
   }
 
   layout = best.map(solution => {
@@ -47,6 +40,22 @@ pub fn solve(room: Room, stock: [Tile], max_states: Size) -> Outcome {
   })
 
   Outcome { layout, has_dropped }
+}
+
+// Sweeps with more and more states, until one sweep drops none or has used all of the memory.
+// Returns the best solution, and whether the last sweep dropped states.
+//
+// The narrow sweeps take little time, and the cost of their best solution lets a later sweep ignore
+// whatever is already dearer. That's not a drop, since it can't hide a better layout.
+fn widen<n>(floor: Floor, shapes: [Shape], max_bytes: Size) -> (Solution?, Bool) {
+  var best: Solution? = none
+  for max_states in sweep_sizes(max_bytes / frontier.bytes_per_state(n)) {
+    swept = sweep<n>(floor, shapes, max_states, best?.cost else cost.unlimited)
+    if swept.best() is some(solution) { best = solution }
+    if not swept.has_dropped() { return (best, false) }
+  }
+
+  (best, true)
 }
 
 // Counts down from the largest, so that the others add little to its time.
@@ -60,14 +69,9 @@ fn sweep_sizes(max_states: Size) -> List<Size> {
   sizes.reversed()
 }
 
-fn sweep(
-  floor: Floor,
-  packing: Packing,
-  shapes: [Shape],
-  max_states: Size,
-  max_cost: Cost,
-) -> Frontier {
-  var frontier = Frontier.new(max_states, floor.square_count)
+fn sweep<n>(floor: Floor, shapes: [Shape], max_states: Size, max_cost: Cost) -> Frontier<n> {
+  packing = Packing.new<n>(shapes)
+  var frontier = Frontier.new<n>(max_states, floor.square_count)
   for row in 0..floor.height {
     for column in 0..floor.width {
       if not floor.has(row, column) { continue }

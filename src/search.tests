@@ -2,8 +2,12 @@ import random
 import ./helpers { cuttable, random_drawing, random_stock, rectangle, whole }
 import ./model
 
+const plenty = 128 << 20
+
+fn bytes_for(states: Size) -> Size { states * frontier.bytes_per_state(1) }
+
 fn cuts_and_pieces(drawing: Str, stock: [Tile]) -> (Int, Int)? {
-  outcome = solve(Room.parse(drawing), stock, 1_000_000)
+  outcome = solve(Room.parse(drawing), stock, plenty)
   expect not outcome.has_dropped
   layout = try outcome.layout
   (layout.cuts(), layout.pieces.size)
@@ -37,12 +41,35 @@ test "the rule against crossroads can force a cut" {
   expect cuts_and_pieces(rectangle(7, 10), [cuttable(1, 2)]) == (2, 36)
 }
 
-test "a room that's wider than the edge is refused" {
+test "a room that's wider than four words is refused" {
   expect cuts_and_pieces(rectangle(21, 22), [whole(1, 2)]) == (0, 231)
-  expect solve(Room.parse(rectangle(22, 22)), [whole(1, 2)], 5000) fails TooWide {
-    width: 22,
-    max_width: 21,
+  expect cuts_and_pieces(rectangle(84, 84), [whole(2, 2)]) is none
+  expect solve(Room.parse(rectangle(85, 85)), [whole(1, 2)], plenty) fails TooWide {
+    width: 85,
+    max_width: 84,
   }
+}
+
+// Two far corners stretch the floor, and the room between them slides across the ends of the words.
+// The three parts don't touch, so their costs add up.
+test "it agrees with the model when the edge takes several words" (seed: u64) {
+  var rng = random.new(seed)
+  small = random_drawing(edit rng, 5)
+  stock = random_stock(edit rng) + [cuttable(1, 2)]
+  per_word = edge.columns_per_word(tiles.shapes(stock, 99, 99))
+  words = 2 + rng.below(3)
+  side = words * per_word
+  indent = " ".repeat((1 + rng.below(words - 1)) * per_word - rng.below(5))
+  var lines: List<Text> = [".", ""]
+  for line in small.lines() { lines.push(indent + line) }
+  lines.grow_to(side - 1, "")
+  lines.push(".".pad_start(side))
+
+  expect cuts_and_pieces(lines.join("\n"), stock)
+    == model.fewest(small, stock).map(((cuts, pieces)) => {
+      (corner_cuts, _) = model.fewest(".", stock) else panic("a 1x2 can be cut to fit")
+      (cuts + 2 * corner_cuts, pieces + 2)
+    })
 }
 
 test "with little memory, it either finds the fewest cuts or admits that it dropped states" (
@@ -53,7 +80,7 @@ test "with little memory, it either finds the fewest cuts or admits that it drop
   stock = random_stock(edit rng)
   fewest = model.fewest(drawing, stock)
   for max_states in [1, 2, 3, 10, 30, 100] {
-    outcome = solve(Room.parse(drawing), stock, max_states)
+    outcome = solve(Room.parse(drawing), stock, bytes_for(max_states))
     found = outcome.layout.map(layout => (layout.cuts(), layout.pieces.size))
     expect outcome.has_dropped or found == fewest
     if found is some(cost) { expect fewest is some(least) and cost >= least }
@@ -73,10 +100,10 @@ test "ignoring dearer states doesn't change the best cost" (seed: u64) {
   room = Room.parse(drawing)
   floor = Floor.of(room)
   shapes = tiles.shapes(stock, floor.height, floor.width)
-  plain = sweep(floor, Packing.new(shapes), shapes, 1 << 20, cost.unlimited)
+  plain = sweep<1>(floor, shapes, 1 << 20, cost.unlimited)
   expect not plain.has_dropped()
 
-  outcome = solve(room, stock, 1 << 20)
+  outcome = solve(room, stock, plenty)
   expect not outcome.has_dropped
   expect outcome.layout.map(layout => layout.pieces.sum(piece => cost.of_piece(piece.shape.cuts)))
     == plain.best()?.cost
@@ -87,6 +114,6 @@ test "a narrow sweep's cost lets a wider one finish without dropping" {
   floor = Floor.of(room)
   stock = [cuttable(2, 3), whole(3, 3)]
   shapes = tiles.shapes(stock, 10, 10)
-  expect sweep(floor, Packing.new(shapes), shapes, 8000, cost.unlimited).has_dropped()
-  expect not solve(room, stock, 8000).has_dropped
+  expect sweep<1>(floor, shapes, 8000, cost.unlimited).has_dropped()
+  expect not solve(room, stock, bytes_for(8000)).has_dropped
 }
