@@ -1,7 +1,7 @@
 // A finished layout. The search only proposes pieces, and the check in this module decides whether
 // they may be shown to anyone.
 import ./room { Room }
-import ./tiles { Shape, Tile }
+import ./tiles { Shape, Tile, TileSize }
 
 // The row and column are those of the piece's top left square.
 pub data Piece { row: Size, column: Size, shape: Shape }
@@ -17,6 +17,22 @@ pub fn Layout.checked(room: Room, tiles: [Tile], take pieces: List<Piece>) -> La
       and has_no_crossroads(old pieces)
       and every piece in old pieces { can_be_made(piece.shape, tiles) })
   claim if result is some(layout) { layout.room == room and layout.pieces == old pieces }
+
+  // The fitter is never told to tile over a fixture, or to cut a tile that mustn't be cut.
+  claim if result is some(layout) {
+    every piece in layout.pieces {
+      every row: Int, column: Int {
+        if room.at(row, column) is :fixture { not covers(piece, row, column) }
+      }
+    }
+  }
+
+  claim if result is some(layout) {
+    every piece in layout.pieces {
+      piece.shape.tile.may_cut
+        or piece.shape.tile.size == TileSize.of_sides(piece.shape.height, piece.shape.width)
+    }
+  }
 
   if not pieces.all(piece => can_be_made(piece.shape, tiles)) { return none }
   if pieces.first_where(piece => not is_inside(piece, room.height(), room.width)) is some(stray) {
