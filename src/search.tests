@@ -1,4 +1,5 @@
 import random
+import tasks
 import ./helpers { cuttable, random_drawing, random_stock, rectangle, whole }
 import ./model
 
@@ -116,4 +117,14 @@ test "a narrow sweep's cost lets a wider one finish without dropping" {
   shapes = tiles.shapes(stock, 10, 10)
   expect sweep<1>(floor, shapes, 8000, cost.unlimited).has_dropped()
   expect not solve(room, stock, bytes_for(8000)).has_dropped
+}
+
+// The margin is for the moves, the pieces and their check, which memory.stet allows for separately.
+test "a search that drops states stays within its bytes" {
+  side = each(15, 17)  // These take one word and two.
+  room = Room.parse(rectangle(side, side))
+  stock = [cuttable(2, 4)]
+  max_bytes = 4 << 20
+  limits = tasks.Limits { memory: max_bytes + (256 << 10) }
+  expect tasks.isolated(limits: limits, () => solve(room, stock, max_bytes).has_dropped)
 }
