@@ -115,7 +115,6 @@ fn check_corners(room: Room, pieces: [Piece]) -> Bool {
 
   var corners = Tally.new(room.height() + 1, room.width + 1)
   for at, piece in pieces {
-    invariant corners.height == room.height() + 1 and corners.width == room.width + 1
     invariant every row: Int, column: Int {
       corners.at(row, column) == pieces[..at].count(laid => has_corner(laid, row, column))
     }
@@ -167,10 +166,6 @@ fn Tally.add_rectangle(edit self, top: Size, left: Size, height: Size, width: Si
   }
 
   for row in top..top + height {
-    invariant every r: Int, c: Int {
-      @at(r, c) == (old self).at(r, c) + Int(top <= r < row and left <= c < left + width)
-    }
-
     for column in left..left + width {
       invariant every r: Int, c: Int {
         @at(r, c)
