@@ -128,3 +128,13 @@ test "a search that drops states stays within its bytes" {
   limits = tasks.Limits { memory: max_bytes + (256 << 10) }
   expect tasks.isolated(limits: limits, () => solve(room, stock, max_bytes).has_dropped)
 }
+
+// So a layout that's called the fewest cuts comes from the very sweep that dropped nothing.
+test "a sweep finds a layout that costs exactly its limit, and none under the best" {
+  room = Room.parse(rectangle(5, 5))
+  floor = Floor.of(room)
+  shapes = tiles.shapes([cuttable(1, 2)], 5, 5)
+  best = cost.of_piece(1) + 12 * cost.of_piece(0)
+  expect sweep<1>(floor, shapes, 1000, best).best()?.cost == best
+  expect sweep<1>(floor, shapes, 1000, best - 1).best() is none
+}
