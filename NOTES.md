@@ -16,3 +16,14 @@ SPEC.md doesn't settle these. Each has the answer that the program uses until th
 4. A tile is only cut if I said that it may be, and the shopping list has a tile for every piece.
 5. A layout is called the fewest cuts only when no edge states were dropped to save memory, and then no layout has fewer. The same goes for telling me that there's no layout.
 6. The program stays within the memory limit that I state.
+
+## Other rules
+- Among layouts with the fewest cuts, the one with the fewest pieces is chosen.
+- A cut piece comes from the tile that takes the fewest cuts, and then from the smallest.
+- Even a layout with 0 cuts is only called the best found if its sweep dropped states.
+- Quick, narrow sweeps run first, to get a cost to beat. The verdict goes by the last sweep alone, which starts afresh. Ignoring a state that already costs more than a known layout isn't dropping it.
+- Each size of tile may be given only once. One that the layout doesn't use is left off the shopping list, and the list has no spares.
+- Rows and columns are numbered from 1 as in the drawing, and a cut piece is listed by its top left square.
+- The drawing's rectangle may have about 800 squares for each megabyte of the limit beyond the first six, which is 47,513 by default.
+- K, M and G are powers of 1,024. No more than 64G is used, whatever the limit.
+- The same input and limit always give the same layout.
