@@ -1,0 +1,16 @@
+...####...
+...####...
+...####...
+...####...
+...####...
+...####...
+...####...
+..........
+..........
+..........
+.......###
+.......###
+.......###
+.......###
+..........
+..........

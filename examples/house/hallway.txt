@@ -1,0 +1,80 @@
+............
+............
+............
+............
+............
+............
+............
+............
+............
+............
+............
+............
+............
+............
+............
+............
+............
+............
+............
+............
+............
+............
+............
+............
+............
+........####
+........####
+........####
+........####
+........####
+........####
+........####
+........####
+........####
+........####
+........####
+........####
+........####
+........####
+........####
+........####
+........####
+........####
+........####
+........####
+........####
+........####
+........####
+........####
+........####
+........####
+........####
+........####
+........####
+........####
+............
+............
+............
+............
+............
+............
+............
+............
+............
+............
+............
+............
+............
+............
+............
+............
+............
+............
+............
+............
+............
+............
+............
+............
+............

@@ -1,0 +1,41 @@
+######........................
+######........................
+######........................
+######........................
+######........................
+######........................
+######........................
+######........................
+######........................
+######........................
+######........................
+######........................
+######........................
+######........................
+######........................
+######........................
+######........................
+######........................
+######........................
+######........................
+######........................
+######........................
+######........................
+######........................
+######........................
+######........................
+######........................
+######........................
+######........................
+######........................
+######........................
+..............................
+..............................
+..............................
+..............................
+..............................
+..............................
+..............................
+..............................
+..............................
+..............................

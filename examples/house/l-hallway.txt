@@ -1,0 +1,50 @@
+...........
+...........
+...........
+...........
+...........
+...........
+...........
+...........
+...........
+...........
+...........
+...........
+...........
+...........
+...........
+...........
+...........
+...........
+...........
+...........
+...........
+...........
+...........
+...........
+...........
+...........
+...........
+...........
+...........
+...........
+...........
+...........
+...........
+...........
+...........
+...........
+...........
+...........
+...........
+........................................
+........................................
+........................................
+........................................
+........................................
+........................................
+........................................
+........................................
+........................................
+........................................
+........................................
