@@ -2,6 +2,7 @@ import random
 import tasks
 import ./helpers { cuttable, random_drawing, random_stock, rectangle, whole }
 import ./model
+import ./plain
 
 const plenty = 128 << 20
 
@@ -19,6 +20,33 @@ test "it agrees with a search of every layout" (seed: u64) {
   drawing = random_drawing(edit rng, 5)
   stock = random_stock(edit rng)
   expect cuts_and_pieces(drawing, stock) == model.fewest(drawing, stock)
+}
+
+fn expect_plain_layout(drawing: Str, stock: [Tile]) {
+  room = Room.parse(drawing)
+  outcome = solve(room, stock, plenty)
+  expect not outcome.has_dropped
+  expect outcome.layout?.pieces == plain.best_pieces(room, stock)
+}
+
+test "it lays the same pieces as the plain sweep" (seed: u64) {
+  var rng = random.new(seed)
+  drawing = random_drawing(edit rng, 7)
+  expect_plain_layout(drawing, random_stock(edit rng))
+}
+
+const cloakroom: [u8] = embed "../examples/house/cloakroom.txt"
+
+const house_stocks: List<List<Tile>> = [
+  [cuttable(3, 6)],
+  [whole(3, 3), cuttable(3, 6)],
+  [whole(2, 2), whole(4, 4), cuttable(2, 4), cuttable(4, 6)],
+]
+
+// The plain sweep is too slow for the whole width.
+test "it lays the same pieces as the plain sweep in part of the cloakroom" {
+  drawing = cloakroom.utf8_lossy().lines().map(line => line[5..]).join("\n")
+  expect_plain_layout(drawing, house_stocks[each(0..3)])
 }
 
 test "it agrees on every room that fits in 3 by 4 squares" {
