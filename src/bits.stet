@@ -24,6 +24,9 @@ pub inline fn Bits.without(self, mask: Bits<n>) -> Bits<n> { @zip(mask, (a, b) =
 // Subtracts field from field. None of the other's may be larger.
 pub inline fn Bits.minus(self, other: Bits<n>) -> Bits<n> { @zip(other, (a, b) => a - b) }
 
+// Multiplies each field. Each product has to fit in its field.
+pub inline fn Bits.times(self, factor: u64) -> Bits<n> { @zip(self, (a, _) => a * factor) }
+
 pub inline fn Bits.overlaps(self, mask: Bits<n>) -> Bool { @within(mask) != Bits.zero<n>() }
 
 inline fn Bits.zip(self, other: Bits<n>, combine: fn(u64, u64) -> u64) -> Bits<n> {

@@ -28,29 +28,37 @@ fn column_bits(shapes: [Shape]) -> ColumnBits {
 
 pub fn columns_per_word(shapes: [Shape]) -> Int { 64 / column_bits(shapes) }
 
-pub type Packing<n> { column_bits: ColumnBits, widest: Side }
+pub type Packing<n> {
+  field_ones: u8,
+  widest: Side,
+  places: List<Place>,
+  ones_before: List<Edge<n>>,  // for each column, a 1 in every field on its left
+}
 
-pub fn Packing.new<n>(shapes: [Shape]) -> Packing<n> {
-  Packing {
-    column_bits: column_bits(shapes),
-    widest: shapes.map(shape => shape.width).max() else 1,
+pub fn Packing.new<n>(shapes: [Shape], width: Size) -> Packing<n> {
+  (size, per_word) = (column_bits(shapes), columns_per_word(shapes))
+  places = List.filled_by(width, at => Place { word: at / per_word, shift: at % per_word * size })
+  var ones_before: List<Edge<n>> = [Bits.zero<n>()]
+  for column, place in places {
+    ones_before.push(ones_before[column].union(Bits.of_field<n>(place, 1)))
   }
+
+  widest = shapes.map(shape => shape.width).max() else 1
+  Packing { field_ones: u8((1 << size) - 1), widest, places, ones_before }
 }
 
-fn Packing.place(self, column: Int) -> Place {
-  per_word = 64 / @column_bits
-  Place { word: column / per_word, shift: column % per_word * @column_bits }
+// Each of these sets the same bits in a run of columns.
+inline fn Packing.seams(self, first: Int, count: Int = 1) -> Edge<n> {
+  @ones_before[first + count].without(@ones_before[first])
 }
 
-fn Packing.field_ones(self) -> u8 { u8((1 << @column_bits) - 1) }
-
-fn Packing.depth(self, column: Int, depth: Int) -> Edge<n> {
-  Bits.of_field<n>(@place(column), u64(depth) << 1)
+inline fn Packing.depths(self, depth: Int, first: Int, count: Int = 1) -> Edge<n> {
+  @seams(first, count).times(u64(depth) << 1)
 }
 
-fn Packing.depth_mask(self, column: Int) -> Edge<n> { @depth(column, @field_ones() >> 1) }
-
-fn Packing.seam(self, column: Int) -> Edge<n> { Bits.of_field<n>(@place(column), 1) }
+inline fn Packing.depth_masks(self, first: Int, count: Int = 1) -> Edge<n> {
+  @depths(@field_ones >> 1, first, count)
+}
 
 // All that can happen to an edge at one floor square. The room is only consulted to build this, so
 // the work for each edge is a few masks.
@@ -58,7 +66,7 @@ pub type Step<n> {
   depth_mask: Edge<n>,
   one_square: Edge<n>,
   place: Place,
-  field_ones: u8,
+  pub readonly field_ones: u8,
   reach: Edge<n>,
   pub readonly moves: List<Move<n>>,
 }
@@ -78,17 +86,13 @@ pub fn Step.new<n>(
     }
   }
 
-  var reach = Bits.zero<n>()
-  for near in column..min(column + packing.widest + 1, floor.width) {
-    reach = reach.union(packing.depth_mask(near)).union(packing.seam(near))
-  }
-
+  in_reach = min(packing.widest + 1, floor.width - column)
   Step {
-    depth_mask: packing.depth_mask(column),
-    one_square: packing.depth(column, 1),
-    place: packing.place(column),
-    field_ones: packing.field_ones(),
-    reach,
+    depth_mask: packing.depth_masks(column),
+    one_square: packing.depths(1, column),
+    place: packing.places[column],
+    field_ones: packing.field_ones,
+    reach: packing.seams(column, in_reach).times(packing.field_ones),
     moves,
   }
 }
@@ -126,31 +130,26 @@ fn Move.new<n>(
   (right, bottom) = (left + shape.width, row + shape.height)
 
   // The sweep leaves the first column at once, so one of its squares is already behind.
-  var blockers = packing.depth_mask(left), depths = packing.depth(left, shape.height - 1)
-  var bridged_seams = Bits.zero<n>()
-  for column in left + 1..right {
-    blockers = blockers.union(packing.depth_mask(column))
-    depths = depths.union(packing.depth(column, shape.height))
-    bridged_seams = bridged_seams.union(packing.seam(column))
-  }
+  depths = packing.depths(shape.height, left, shape.width).minus(packing.depths(1, left))
 
   // A piece can't end at the foot of a seam. So none can begin at one either.
-  if right < floor.width { blockers = blockers.union(packing.seam(right)) }
+  var blockers = packing.depth_masks(left, shape.width)
+  if right < floor.width { blockers = blockers.union(packing.seams(right)) }
 
   var on_left = Neighbor.wall<n>(), on_right = Neighbor.wall<n>()
   if floor.has_all(bottom - 1, left - 1, 2, 2) {
-    on_left = Neighbor.new(packing, left - 1, shape.height - 1, packing.seam(left))
+    on_left = Neighbor.new(packing, left - 1, shape.height - 1, packing.seams(left))
   }
 
   if floor.has_all(bottom - 1, right - 1, 2, 2) {
-    on_right = Neighbor.new(packing, right, shape.height, packing.seam(right))
+    on_right = Neighbor.new(packing, right, shape.height, packing.seams(right))
   }
 
   Move {
     shape: index,
     cost: cost.of_piece(shape.cuts),
     blockers,
-    bridged_seams,
+    bridged_seams: packing.seams(left + 1, shape.width - 1),
     depths,
     left: on_left,
     right: on_right,
@@ -174,8 +173,8 @@ fn Neighbor.new<n>(
   seam: Edge<n>,
 ) -> Neighbor<n> {
   Neighbor {
-    depth_mask: packing.depth_mask(column),
-    level_depth: packing.depth(column, level_depth),
+    depth_mask: packing.depth_masks(column),
+    level_depth: packing.depths(level_depth, column),
     seam,
   }
 }

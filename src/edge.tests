@@ -12,7 +12,7 @@ fn edge_after(drawing: Str, sizes: [(Int, Int)]) -> u64? {
   for row in 0..floor.height {
     for column in 0..floor.width {
       if laid == sizes.size or not floor.has(row, column) { continue }
-      step = Step.new(floor, Packing.new<1>(shapes), shapes, row, column)
+      step = Step.new(floor, Packing.new<1>(shapes, floor.width), shapes, row, column)
       if step.is_covered(edge) {
         edge = step.pass(edge)
         continue
@@ -64,7 +64,7 @@ test "a piece can't overlap another, a fixture or a wall" {
 }
 
 test "a field that wouldn't fit in one word goes in the next" {
-  packing = Packing.new<2>(tiles.shapes([cuttable(3, 3)], 3, 3))
-  expect packing.depth_mask(20).words == [6 << 60, 0]
-  expect packing.depth_mask(21).words == [0, 6] and packing.seam(22).words == [0, 8]
+  packing = Packing.new<2>(tiles.shapes([cuttable(3, 3)], 3, 3), 23)
+  expect packing.depth_masks(20).words == [6 << 60, 0]
+  expect packing.depth_masks(21).words == [0, 6] and packing.seams(22).words == [0, 8]
 }

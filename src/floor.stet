@@ -5,7 +5,7 @@ import ./room { Room }
 import ./tiles { Shape }
 
 pub type Floor {
-  room: read Room,
+  runs: List<u32>,  // for each square, how many floor squares start there and go straight down
   top: Size,
   left: Size,
   is_flipped: Bool,
@@ -28,30 +28,29 @@ pub fn Floor.of(room: Room) -> Floor {
   }
 
   (rows, columns) = (bottom - top, right - left)
-  Floor {
-    room,
-    top,
-    left,
-    is_flipped: columns > rows,
-    height: max(rows, columns),
-    width: min(rows, columns),
-    square_count,
-  }
-}
-
-pub fn Floor.has(self, row: Int, column: Int) -> Bool {
-  if @is_flipped {
-    @room.is_floor(@top + column, @left + row)
-  } else {
-    @room.is_floor(@top + row, @left + column)
-  }
-}
-
-pub fn Floor.has_all(self, top: Int, left: Int, height: Int, width: Int) -> Bool {
-  for row in top..top + height {
-    for column in left..left + width {
-      if not @has(row, column) { return false }
+  (height, width, is_flipped) = (max(rows, columns), min(rows, columns), columns > rows)
+  var runs = List.filled((height + 1) * width, u32(0))
+  for row in reverse 0..height {
+    for column in 0..width {
+      (down, across) = if is_flipped { (column, row) } else { (row, column) }
+      at = row * width + column
+      if room.is_floor(top + down, left + across) { runs[at] = runs[at + width] + 1 }
     }
+  }
+
+  Floor { runs, top, left, is_flipped, height, width, square_count }
+}
+
+// Returns how many floor squares start at this one and go straight down.
+pub inline fn Floor.run(self, row: Int, column: Int) -> Int {
+  if 0 <= row < @height and 0 <= column < @width { @runs[row * @width + column] } else { 0 }
+}
+
+pub fn Floor.has(self, row: Int, column: Int) -> Bool { @run(row, column) > 0 }
+
+pub inline fn Floor.has_all(self, top: Int, left: Int, height: Int, width: Int) -> Bool {
+  for column in left..left + width {
+    if @run(top, column) < height { return false }
   }
 
   true

@@ -23,7 +23,10 @@ test "merging within groups leaves no edge twice" {
   for row in 0..floor.height {
     for column in 0..floor.width {
       if not floor.has(row, column) { continue }
-      frontier.advance(Step.new(floor, Packing.new<1>(shapes), shapes, row, column), cost.unlimited)
+      frontier.advance(
+        Step.new(floor, Packing.new<1>(shapes, floor.width), shapes, row, column),
+        cost.unlimited,
+      )
       expect Set.of(frontier.states.map(state => state.edge)).size == frontier.states.size
     }
   }

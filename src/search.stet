@@ -70,7 +70,7 @@ fn sweep_sizes(max_states: Size) -> List<Size> {
 }
 
 fn sweep<n>(floor: Floor, shapes: [Shape], max_states: Size, max_cost: Cost) -> Frontier<n> {
-  packing = Packing.new<n>(shapes)
+  packing = Packing.new<n>(shapes, floor.width)
   var frontier = Frontier.new<n>(max_states, floor.square_count)
   for row in 0..floor.height {
     for column in 0..floor.width {
