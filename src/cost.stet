@@ -6,6 +6,10 @@ pub type Cost = Int
 
 const piece_bits = 32
 
-pub fn of_piece(cuts: Cuts) -> Cost { (cuts << piece_bits) + 1 }
+pub fn of(cut_count: Int, piece_count: Int) -> Cost { (cut_count << piece_bits) + piece_count }
+pub fn of_piece(cut_count: Cuts) -> Cost { of(cut_count, 1) }
+
+pub fn cuts(cost: Cost) -> Int { cost >> piece_bits }
+pub fn pieces(cost: Cost) -> Int { cost % (1 << piece_bits) }
 
 pub const unlimited: Cost = Int.max_value()

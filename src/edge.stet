@@ -43,7 +43,7 @@ pub fn Packing.new<n>(shapes: [Shape], width: Size) -> Packing<n> {
     ones_before.push(ones_before[column].union(Bits.of_field<n>(place, 1)))
   }
 
-  widest = shapes.map(shape => shape.width).max() else 1
+  widest = tiles.widest(shapes)
   Packing { field_ones: u8((1 << size) - 1), widest, places, ones_before }
 }
 

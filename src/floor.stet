@@ -2,7 +2,7 @@
 // the rows shorter. The edge runs along a row, and each column multiplies the number of edges.
 import ./layout { Piece }
 import ./room { Room }
-import ./tiles { Shape }
+import ./tiles { Shape, Side }
 
 pub type Floor {
   runs: List<u32>,  // for each square, how many floor squares start there and go straight down
@@ -54,6 +54,29 @@ pub inline fn Floor.has_all(self, top: Int, left: Int, height: Int, width: Int) 
   }
 
   true
+}
+
+// Visits each shape that fits with its top left corner on this square, and its position in the
+// list.
+pub inline fn Floor.each_fitting(
+  self,
+  shapes: [Shape],
+  widest: Side,
+  row: Int,
+  column: Int,
+  visit: fn(Int, Shape),
+) {
+  // For each width, the tallest shape that would fit.
+  var tallest = [u8(0); tiles.max_side + 1], height: u32 = tiles.max_side
+  start = row * @width + column
+  for offset, run in @runs[start..start + min(widest, @width - column)] {
+    height = min(height, run)
+    tallest[offset + 1] = u8(height)
+  }
+
+  for index, shape in shapes {
+    if shape.height <= tallest[shape.width] { visit(index, shape) }
+  }
 }
 
 // Lays each shape in turn on the first bare square, and returns the pieces in the drawing's
