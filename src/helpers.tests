@@ -25,3 +25,15 @@ pub fn random_stock(edit rng: random.Rng) -> List<Tile> {
     may_cut: rng.below(2) == 0,
   })
 }
+
+pub const house_stocks: List<List<Tile>> = [
+  [cuttable(3, 6)],
+  [whole(3, 3), cuttable(3, 6)],
+  [whole(2, 2), whole(4, 4), cuttable(2, 4), cuttable(4, 6)],
+]
+
+const house = embed "../examples/house/"
+
+pub fn house_room(name: Str) -> Text {
+  (house.first_where(file => file.0 == "{name}.txt") else panic("no such room")).1.utf8_lossy()
+}

@@ -1,6 +1,8 @@
 import random
 import tasks
-import ./helpers { cuttable, random_drawing, random_stock, rectangle, whole }
+import ./helpers {
+  cuttable, house_room, house_stocks, random_drawing, random_stock, rectangle, whole,
+}
 import ./model
 import ./plain
 
@@ -35,17 +37,9 @@ test "it lays the same pieces as the plain sweep" (seed: u64) {
   expect_plain_layout(drawing, random_stock(edit rng))
 }
 
-const cloakroom: [u8] = embed "../examples/house/cloakroom.txt"
-
-const house_stocks: List<List<Tile>> = [
-  [cuttable(3, 6)],
-  [whole(3, 3), cuttable(3, 6)],
-  [whole(2, 2), whole(4, 4), cuttable(2, 4), cuttable(4, 6)],
-]
-
 // The plain sweep is too slow for the whole width.
 test "it lays the same pieces as the plain sweep in part of the cloakroom" {
-  drawing = cloakroom.utf8_lossy().lines().map(line => line[5..]).join("\n")
+  drawing = house_room("cloakroom").lines().map(line => line[5..]).join("\n")
   expect_plain_layout(drawing, house_stocks[each(0..3)])
 }
 

@@ -1,0 +1,253 @@
+// Guesses at the prices that bound.stet needs. A poor guess costs time, and can't change an answer.
+//
+// The highest safe prices are the dual of a linear program, in which pieces may be laid in
+// fractions. This solves a smoothed form of it. In each round, every piece in every place is in
+// demand by an amount that halves with each step of its surcharge. A square's price then rises if
+// the pieces in demand cover it less than once, and falls if they cover it more. The steps get
+// finer as the rounds go by, until only pieces with no surcharge are in demand.
+//
+// The constants were tuned on rooms of many shapes, with tiles from 1x1 to 6x12. Only +, -, * and /
+// are used, so every machine gets the same prices.
+import ./bound { Measure, Prices }
+import ./floor { Floor }
+import ./tiles { Shape }
+
+const first_sharpness: F32 = 3.0  // halvings of demand for a surcharge of one cut
+const base_halvings: F32 = 4.8    // for a piece with no surcharge
+const step_size: F32 = 1.9
+const momentum: F32 = 0.985
+const look_ahead: F32 = 0.67
+const neighbor_share: F32 = 0.43
+const glut_damping: F32 = 0.86
+const swing_damping: F32 = 0.085
+const gain_recovery: F32 = 0.048
+
+// Any piece that covers a square with this price is out of demand.
+const no_floor: F32 = -1e30
+
+const lanes = 16
+type Lanes = [F32; lanes]
+
+// The charges, in cuts, for the pieces of one height, from the narrowest to the widest.
+type Charges = List<F32>
+
+// Each grid holds the floor a column after another, so that vectors run along its long direction.
+// It has a margin on every side, and is worked on in blocks, of which only those with floor are
+// listed.
+pub type Market {
+  stride: Size,
+  end: Size,
+  blocks: List<u32>,
+  charges: List<Charges>,
+  is_floor: List<F32>,
+  offers: List<F32>,
+  strips: List<F32>,
+  demand: List<F32>,
+  cover: List<F32>,
+  wanted: List<Lanes>,  // one block's demand for each width of piece
+}
+
+pub fn Market.new(floor: Floor, shapes: [Shape]) -> Market {
+  stride = (floor.height + 1).round_up(lanes)
+  size = (floor.width + 2) * stride
+  var is_floor = List.filled(size, F32(0)), blocks = List<u32>()
+  for column in 0..floor.width {
+    for row in 0..floor.height {
+      if not floor.has(row, column) { continue }
+      at = (column + 1) * stride + row
+      is_floor[at] = 1.0
+      block = u32(at - at % lanes)
+      if blocks.last() != block { blocks.push(block) }
+    }
+  }
+
+  var charges = List<Charges>()
+  for shape in shapes {
+    charges.grow_to(shape.height, [])
+    charges[shape.height - 1].grow_to(shape.width, F32.infinity())
+    charges[shape.height - 1][shape.width - 1] = F32(shape.cuts)
+  }
+
+  Market {
+    stride,
+    end: size - stride,
+    blocks,
+    charges,
+    is_floor,
+    offers: List.filled(size, no_floor),
+    strips: List.filled(size, no_floor),
+    demand: List.filled(size, F32(0)),
+    cover: List.filled(size, F32(0)),
+    wanted: List.filled(tiles.widest(shapes), [F32(0); lanes]),
+  }
+}
+
+// One set of prices, part way through being worked out.
+pub type Bids {
+  measure: Measure,
+  patience: F32,
+  rounds: Size = 0,
+  prices: List<F32>,
+  speeds: List<F32>,
+  gains: List<F32>,
+  shortages: List<F32>,
+}
+
+// With more patience, the prices take more rounds to settle, and end up nearer the best.
+pub fn Market.open(self, shapes: [Shape], measure: Measure, patience: Size) -> Bids {
+  largest = shapes.map(shape => shape.height * shape.width).max() else 1
+  price = F32(measure.piece_charge) / F32(bound.per_cut * largest)
+  Bids {
+    measure,
+    patience: F32(patience),
+    prices: List.filled(@cover.size, price),
+    speeds: List.filled(@cover.size, F32(0)),
+    gains: List.filled(@cover.size, F32(1)),
+    shortages: List.filled(@cover.size, F32(0)),
+  }
+}
+
+// Goes on until the bids have had this many rounds in all, and returns safe prices.
+pub fn Market.trade(
+  edit self,
+  edit bids: Bids,
+  rounds: Size,
+  floor: Floor,
+  shapes: [Shape],
+) -> Prices {
+  while bids.rounds < rounds {
+    sharpness = bids.sharpness(bids.rounds)
+    @make_offers(bids, sharpness)
+    @add_up_cover(bids.measure, sharpness)
+    @move_prices(edit bids, sharpness)
+    bids.rounds += 1
+  }
+
+  Prices.at_most(floor, shapes, bids.measure, (row, column) => {
+    bids.prices[(column + 1) * @stride + row]
+  })
+}
+
+fn Bids.sharpness(self, round: Int) -> F32 {
+  age = 1.0 + F32(round) / @patience
+  first_sharpness * age * age * age
+}
+
+// A float's bits rise by this much when it doubles. Offers are in these units, so that reading one
+// as a float's bits raises 2 to its power, to within 6%.
+const doubling: F32 = 8_388_608.0
+const exponent_of_one = 127
+
+inline fn power_of_two(bits: F32) -> F32 {
+  F32.from_bits(
+    u32(bits.to_int_clamped((exponent_of_one - 60) << 23, (exponent_of_one + 13) << 23))
+  )
+}
+
+simd fn Market.make_offers(edit self, bids: Bids, sharpness: F32) {
+  for at in @blocks {
+    (prices, speeds, is_floor) = (load(bids.prices, at), load(bids.speeds, at), load(@is_floor, at))
+    store(edit @offers, at, each_lane(k => {
+      offer = (prices[k] + look_ahead * speeds[k]) * (sharpness * doubling)
+      if is_floor[k] > 0.0 { offer } else { no_floor }
+    }))
+
+    store(edit @demand, at, [0.0; lanes])
+    store(edit @cover, at, [0.0; lanes])
+  }
+}
+
+// Works out how many times the pieces in demand cover each square. Going from the tallest pieces to
+// the shortest, `demand` gathers what lies along the top row of those that are at least this tall.
+simd fn Market.add_up_cover(edit self, measure: Measure, sharpness: F32) {
+  piece_halvings = F32(measure.piece_charge) / F32(bound.per_cut) * sharpness
+  base = (F32(exponent_of_one) - base_halvings - piece_halvings) * doubling
+  for last_row, charges in reverse @charges {
+    if not charges.is_empty() {
+      for at in @blocks {
+        var strip = load(@offers, at)
+        for row in 1..=last_row { strip = add(strip, load(@offers, at + row)) }
+        store(edit @strips, at, strip)
+      }
+    }
+
+    for block in @blocks {
+      var sum = [base; lanes], at: Int = block, count = 0
+      while count < charges.size and at < @end {
+        sum = add(sum, load(@strips, at))
+        charge = charges[count] * (sharpness * doubling)
+        @wanted[count] = each_lane(k => power_of_two(sum[k] - charge))
+        (at, count) = (at + @stride, count + 1)
+      }
+
+      sum = [0.0; lanes]
+      for width in reverse 0..count {
+        at -= @stride
+        sum = add(sum, @wanted[width])
+        store(edit @demand, at, add(load(@demand, at), sum))
+      }
+    }
+
+    for at in @blocks {
+      store(edit @cover, at, add(load(@cover, at), load(@demand, at - last_row)))
+    }
+  }
+}
+
+simd fn Market.move_prices(edit self, edit bids: Bids, sharpness: F32) {
+  // A square whose shortage swings from side to side is stepping too far, so it loses some gain.
+  for at in @blocks {
+    (cover, is_floor) = (load(@cover, at), load(@is_floor, at))
+    (before, old_gains) = (load(bids.shortages, at), load(bids.gains, at))
+    shortages = each_lane(k => {
+      is_floor[k] * (1.0 - cover[k]) * (1.0 + glut_damping) / (1.0 + glut_damping * cover[k])
+    })
+
+    gains = each_lane(k => {
+      swing = -shortages[k] * before[k]
+      (old_gains[k] + gain_recovery * (1.0 - old_gains[k]))
+        / (1.0 + swing_damping * (if swing > 0.0 { swing } else { 0.0 }))
+    })
+
+    store(edit bids.shortages, at, shortages)
+    store(edit bids.gains, at, gains)
+    store(edit @cover, at, each_lane(k => shortages[k] * gains[k]))
+  }
+
+  // Pieces blur a price's effect over their area, so the shortages are sharpened in each direction.
+  // Without that, fine patterns of prices would take many times as many rounds to form.
+  for at in @blocks { store(edit @demand, at, sharpened(@cover, at, 1)) }
+
+  step = step_size / sharpness
+  carry = momentum * sharpness / bids.sharpness(bids.rounds + 1)
+  for at in @blocks {
+    (pushes, gains) = (sharpened(@demand, at, @stride), load(bids.gains, at))
+    before = load(bids.speeds, at)
+    speeds = each_lane(k => carry * before[k] + step * gains[k] * pushes[k])
+    store(edit bids.speeds, at, speeds)
+    store(edit bids.prices, at, add(load(bids.prices, at), speeds))
+  }
+}
+
+inline fn sharpened(grid: [F32], at: Int, apart: Int) -> Lanes {
+  (middle, sides) = (load(grid, at), add(load(grid, at - apart), load(grid, at + apart)))
+  each_lane(k => middle[k] - neighbor_share * sides[k])
+}
+
+inline fn each_lane(value: fn(Int) -> F32) -> Lanes {
+  var values = [F32(0); lanes]
+  for k in 0..lanes { values[k] = value(k) }
+  values
+}
+
+inline fn add(a: Lanes, b: Lanes) -> Lanes { each_lane(k => a[k] + b[k]) }
+
+inline fn load(grid: [F32], at: Int) -> Lanes {
+  block = grid[at..at + lanes]
+  each_lane(k => block[k])
+}
+
+inline fn store(edit grid: [F32], at: Int, values: Lanes) {
+  edit block = grid[at..at + lanes]
+  for k in 0..lanes { block[k] = values[k] }
+}
