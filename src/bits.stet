@@ -27,6 +27,8 @@ pub inline fn Bits.minus(self, other: Bits<n>) -> Bits<n> { @zip(other, (a, b) =
 // Multiplies each field. Each product has to fit in its field.
 pub inline fn Bits.times(self, factor: u64) -> Bits<n> { @zip(self, (a, _) => a * factor) }
 
+pub inline fn Bits.count_ones(self) -> Int { @words.sum(word => word.count_ones()) }
+
 pub inline fn Bits.overlaps(self, mask: Bits<n>) -> Bool { @within(mask) != Bits.zero<n>() }
 
 inline fn Bits.zip(self, other: Bits<n>, combine: fn(u64, u64) -> u64) -> Bits<n> {

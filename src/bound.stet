@@ -15,22 +15,28 @@ import ./tiles { Shape }
 // cuts, and the other blends in the pieces, with this many of them counting as a cut.
 const pieces_per_cut = 4
 
-// Prices are in fixed point.
-pub const per_cut = 1 << 16
-pub const per_piece = per_cut / pieces_per_cut
-
-pub table Measure | piece_charge: Int {
-  cuts            | 0
-  blend           | per_piece
+// Prices are in fixed point. This is what a piece counts for in the blend. It's less on a huge
+// floor, so that even one that's laid in single squares, with two cuts each, has a blend that fits
+// in a Score.
+fn unit_for(floor: Floor) -> Int {
+  min(1 << 14, max_half / ((2 * pieces_per_cut + 1) * floor.square_count))
 }
 
-pub fn Measure.charge(self, shape: Shape) -> Int { shape.cuts * per_cut + @piece_charge }
+pub table Measure | piece_units: Int {
+  cuts            | 0
+  blend           | 1
+}
 
-// Far beyond any useful price, and small enough that the largest floor's add up to an Int.
-const max_price = 256 * per_cut
+// Returns what an uncut piece costs, counting a cut as 1.
+pub fn Measure.piece_charge(self) -> F32 { F32(@piece_units) / F32(pieces_per_cut) }
+
+fn Measure.units(self, shape: Shape) -> Int { shape.cuts * pieces_per_cut + @piece_units }
+
+// Far beyond any useful price, and small enough that the largest floor's add up to a Cost.
+const max_price_in_cuts = 32
 
 // Each point has the price of all of the squares that are below it and on its right.
-pub type Prices { measure: Measure, stride: Size, totals: List<Int> }
+pub type Prices { measure: Measure, unit: Int, stride: Size, totals: List<Int> }
 
 // The guess is for a row and a column, and counts a cut as 1.
 pub fn Prices.at_most(
@@ -40,6 +46,9 @@ pub fn Prices.at_most(
   guess: fn(Int, Int) -> F32,
 ) -> Prices {
   (stride, widest) = (floor.width + 1, tiles.widest(shapes))
+  unit = unit_for(floor)
+  per_cut = unit * pieces_per_cut
+  max_price = max_price_in_cuts * per_cut
   var totals = List.filled((floor.height + 1) * stride, 0)
 
   // Going backward, a piece's top left square is the last of its squares to get a price.
@@ -51,7 +60,7 @@ pub fn Prices.at_most(
         total += (guess(row, column) * F32(per_cut)).to_int_clamped(-max_price, max_price)
         floor.each_fitting(shapes, widest, row, column, (_, shape) => {
           around = price_around(totals, stride, at, shape.height, shape.width)
-          total = min(total, around + measure.charge(shape))
+          total = min(total, around + unit * measure.units(shape))
         })
       }
 
@@ -59,7 +68,9 @@ pub fn Prices.at_most(
     }
   }
 
-  Prices { measure, stride, totals }
+  // Prices of 0 are always safe.
+  if totals[0] < 0 { totals.fill(0) }
+  Prices { measure, unit, stride, totals }
 }
 
 // Returns a point's total, without the rectangle that starts there.
@@ -68,65 +79,72 @@ inline fn price_around(totals: [Int], stride: Size, at: Int, height: Int, width:
   totals[at + width] + totals[below] - totals[below + width]
 }
 
-pub fn Prices.free(floor: Floor, measure: Measure) -> Prices {
-  stride = floor.width + 1
-  Prices { measure, stride, totals: List.filled((floor.height + 1) * stride, 0) }
-}
-
-pub fn Prices.total(self) -> Int { @totals[0] }
+fn Prices.total(self) -> Int { @totals[0] }
 
 inline fn Prices.surcharge(self, row: Int, column: Int, shape: Shape) -> Int {
   at = row * @stride + column
   around = price_around(@totals, @stride, at, shape.height, shape.width)
-  @measure.charge(shape) - (@totals[at] - around)
+  @unit * @measure.units(shape) - (@totals[at] - around)
 }
 
 pub data Bound { cuts: Prices, blend: Prices }
 
-// With these prices, an estimate is just the cost so far.
-pub fn Bound.free(floor: Floor) -> Bound {
-  Bound { cuts: Prices.free(floor, :cuts), blend: Prices.free(floor, :blend) }
+// Returns a cost that no layout is below.
+pub fn Bound.least_cost(self) -> Cost {
+  cuts = @cuts.total().ceil_div(@cuts.unit * pieces_per_cut)
+  cost.of(cuts, max(@blend.total().ceil_div(@blend.unit) - cuts * pieces_per_cut, 0))
 }
 
-// Returns the bare floor's estimate.
-pub fn Bound.start(self) -> Estimate { Estimate { cuts: @cuts.total(), blend: @blend.total() } }
+// What a sweep adds up for each layout. With a bound, that's the surcharges by cuts in the high
+// half, and by the blend in the low half. With none, it's the Cost. Either way, two layouts of the
+// same squares compare as their costs do, since the prices cancel.
+pub type Score = Int
 
-pub inline fn Bound.surcharge(self, row: Int, column: Int, shape: Shape) -> Estimate {
-  Estimate {
-    cuts: @cuts.surcharge(row, column, shape),
-    blend: @blend.surcharge(row, column, shape),
+// No layout's surcharges come to more than this, and two scores can be added without a carry.
+const max_half = (1 << 30) - 1
+
+fn score_of(cuts: Int, blend: Int) -> Score { (cuts << 32) + blend }
+fn low_half(score: Score) -> Int { score & 0xffff_ffff }
+
+// Returns none if the piece's own surcharge misses the goal, as nearly every piece's does when the
+// goal is near the bound.
+pub inline fn Bound.score(self, row: Int, column: Int, shape: Shape, goal: Goal) -> Score? {
+  cuts = @cuts.surcharge(row, column, shape)
+  if cuts > goal.max_score >> 32 { return none }
+  blend = @blend.surcharge(row, column, shape)
+  if blend <= max_half and goal.allows(score_of(cuts, blend)) {
+    score_of(cuts, blend)
+  } else {
+    none
   }
 }
 
-// No way to finish a layout comes to less than this, by either measure. Once it's finished, this is
-// its exact cost.
-pub data Estimate { cuts: Int, blend: Int }
+// The scores that could lead to a layout that costs no more than some limit.
+pub type Goal { pub readonly max_score: Score, max_for_fewer_cuts: Score, max_blend: Int }
 
-pub inline fn Estimate.plus(self, other: Estimate) -> Estimate {
-  Estimate { cuts: @cuts + other.cuts, blend: @blend + other.blend }
+pub fn Goal.unpriced(max_cost: Cost) -> Goal {
+  Goal { max_score: max_cost, max_for_fewer_cuts: max_cost, max_blend: max_half }
 }
 
-// For two layouts of the same squares, the prices cancel, so this compares their costs.
-pub inline fn Estimate.is_below(self, other: Estimate) -> Bool {
-  (@cuts, @blend) < (other.cuts, other.blend)
-}
-
-// Returns a cost that no way to finish is below.
-pub fn Estimate.least_cost(self) -> Cost {
-  cuts = max(@cuts.ceil_div(per_cut), 0)
-  cost.of(cuts, max(@blend.ceil_div(per_piece) - cuts * pieces_per_cut, 0))
-}
-
-// The estimates that could lead to a layout that costs no more than a limit.
-pub type Goal { most: Estimate }
-
-pub fn Goal.within(max_cost: Cost) -> Goal {
+pub fn Bound.goal(self, max_cost: Cost) -> Goal {
+  per_cut = @cuts.unit * pieces_per_cut
   cuts = cost.cuts(max_cost) * per_cut
-  Goal { most: Estimate { cuts, blend: cuts + cost.pieces(max_cost) * per_piece } }
+  blend = cuts + cost.pieces(max_cost) * @blend.unit
+  Goal {
+    max_score: score_of(min(cuts - @cuts.total(), max_half), max_half),
+    max_for_fewer_cuts: score_of(min(cuts - per_cut - @cuts.total(), max_half), max_half),
+    max_blend: min(blend - @blend.total(), max_half),
+  }
 }
 
 // A layout with fewer cuts may have any number of pieces.
-pub inline fn Goal.allows(self, estimate: Estimate) -> Bool {
-  estimate.cuts <= @most.cuts
-    and (estimate.blend <= @most.blend or estimate.cuts <= @most.cuts - per_cut)
+pub inline fn Goal.allows(self, score: Score) -> Bool {
+  max_blend = if score <= @max_for_fewer_cuts { max_half } else { @max_blend }
+  score <= @max_score and low_half(score) <= max_blend
 }
+
+// One number for choosing among unfinished layouts. The cuts weigh more than they do in the blend,
+// but not so much that a small error in their prices would hide the pieces.
+pub inline fn weight(score: Score) -> Int { 3 * (score >> 32) + low_half(score) }
+
+pub fn Bound.weight_of_piece(self) -> Int { @blend.unit }

@@ -29,29 +29,34 @@ test "no guess, however wild, rules out the best layout" (seed: u64) {
   })
 
   bound = guessed(floor, shapes, (row, column) => guesses[row * floor.width + column])
-  var estimate = bound.start()
+  expect bound.least_cost() <= best
+
+  var score = 0
   for piece in pieces {
-    expect Goal.within(best).allows(estimate) and estimate.least_cost() <= best
-    surcharge = bound.surcharge(piece.row, piece.column, piece.shape)
-    expect surcharge.cuts >= 0 and surcharge.blend >= 0
-    estimate = estimate.plus(surcharge)
+    score += bound.score(piece.row, piece.column, piece.shape, bound.goal(best))
+      else panic("a piece was ruled out")
+    for max_cost in [best, best + 1, cost.of(cost.cuts(best) + 1, 0), cost.unlimited] {
+      expect bound.goal(max_cost).allows(score)
+    }
   }
 
-  expect estimate.least_cost() == best
-  expect Goal.within(best).allows(estimate) and not Goal.within(best - 1).allows(estimate)
+  expect not bound.goal(best - 1).allows(score)
 }
 
 test "a chessboard of prices shows that an odd room needs a cut" {
   floor = Floor.of(Room.parse(rectangle(5, 5)))
   shapes = tiles.shapes([cuttable(1, 2)], 5, 5)
   bound = guessed(floor, shapes, (row, column) => if (row + column) % 2 == 0 { 1.0 } else { -1.0 })
-  expect bound.cuts.total() == per_cut
+  expect cost.cuts(bound.least_cost()) == 1
 }
 
 test "a goal allows exactly the layouts that are within its cost" (a: [u8; 2], b: [u8; 2]) {
   (cuts, pieces) = (Int(a[0] % 4), Int(a[1]))
-  finished = Estimate { cuts: cuts * per_cut, blend: cuts * per_cut + pieces * per_piece }
-  max_cost = cost.of(b[0] % 4, b[1])
-  expect Goal.within(max_cost).allows(finished) == (cost.of(cuts, pieces) <= max_cost)
-  expect Goal.within(cost.unlimited).allows(finished)
+  bound = guessed(Floor.of(Room.parse(".")), [], (_, _) => 0.0)
+  (unit, max_cost) = (bound.cuts.unit, cost.of(b[0] % 4, b[1]))
+  finished = score_of(cuts * pieces_per_cut * unit, (cuts * pieces_per_cut + pieces) * unit)
+  is_within = cost.of(cuts, pieces) <= max_cost
+  expect bound.goal(max_cost).allows(finished) == is_within
+  expect Goal.unpriced(max_cost).allows(cost.of(cuts, pieces)) == is_within
+  expect bound.goal(cost.unlimited).allows(finished)
 }

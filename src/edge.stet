@@ -13,7 +13,7 @@
 //
 // The edge of most rooms fits in one word. A wider room's takes n words.
 import ./bits { Bits, Place }
-import ./cost { Cost }
+import ./bound { Score }
 import ./floor { Floor }
 import ./tiles { Shape, Side }
 
@@ -30,7 +30,7 @@ pub fn columns_per_word(shapes: [Shape]) -> Int { 64 / column_bits(shapes) }
 
 pub type Packing<n> {
   field_ones: u8,
-  widest: Side,
+  pub readonly widest: Side,
   places: List<Place>,
   ones_before: List<Edge<n>>,  // for each column, a 1 in every field on its left
 }
@@ -47,6 +47,8 @@ pub fn Packing.new<n>(shapes: [Shape], width: Size) -> Packing<n> {
   Packing { field_ones: u8((1 << size) - 1), widest, places, ones_before }
 }
 
+pub fn Packing.all_seams(self) -> Edge<n> { @seams(0, @places.size) }
+
 // Each of these sets the same bits in a run of columns.
 inline fn Packing.seams(self, first: Int, count: Int = 1) -> Edge<n> {
   @ones_before[first + count].without(@ones_before[first])
@@ -60,32 +62,16 @@ inline fn Packing.depth_masks(self, first: Int, count: Int = 1) -> Edge<n> {
   @depths(@field_ones >> 1, first, count)
 }
 
-// All that can happen to an edge at one floor square. The room is only consulted to build this, so
-// the work for each edge is a few masks.
+// The masks for visiting a square in one column.
 pub type Step<n> {
   depth_mask: Edge<n>,
   one_square: Edge<n>,
   place: Place,
   pub readonly field_ones: u8,
   reach: Edge<n>,
-  pub readonly moves: List<Move<n>>,
 }
 
-// The moves are in the same order as the shapes.
-pub fn Step.new<n>(
-  floor: Floor,
-  packing: Packing<n>,
-  shapes: [Shape],
-  row: Int,
-  column: Int,
-) -> Step<n> {
-  var moves = List<Move<n>>()
-  for index, shape in shapes {
-    if floor.has_all(row, column, shape.height, shape.width) {
-      moves.push(Move.new(floor, packing, shape, u32(index), row, column))
-    }
-  }
-
+pub inline fn Step.new<n>(floor: Floor, packing: Packing<n>, column: Int) -> Step<n> {
   in_reach = min(packing.widest + 1, floor.width - column)
   Step {
     depth_mask: packing.depth_masks(column),
@@ -93,7 +79,6 @@ pub fn Step.new<n>(
     place: packing.places[column],
     field_ones: packing.field_ones,
     reach: packing.seams(column, in_reach).times(packing.field_ones),
-    moves,
   }
 }
 
@@ -108,10 +93,11 @@ pub fn Step.is_covered(self, edge: Edge<n>) -> Bool { edge.overlaps(@depth_mask)
 // Steps over a square that's already covered.
 pub fn Step.pass(self, edge: Edge<n>) -> Edge<n> { edge.minus(@one_square) }
 
-// Lays a shape with its top left corner on the step's square.
+// Lays a shape with its top left corner on the step's square. The room is only consulted to build
+// this, so the work for each edge is a few masks.
 pub type Move<n> {
   pub readonly shape: u32,  // its position in the list of shapes
-  pub readonly cost: Cost,
+  pub readonly score: Score,
   blockers: Edge<n>,
   bridged_seams: Edge<n>,
   depths: Edge<n>,
@@ -119,11 +105,12 @@ pub type Move<n> {
   right: Neighbor<n>,
 }
 
-fn Move.new<n>(
+pub fn Move.new<n>(
   floor: Floor,
   packing: Packing<n>,
   shape: Shape,
   index: u32,
+  score: Score,
   row: Int,
   left: Int,
 ) -> Move<n> {
@@ -147,7 +134,7 @@ fn Move.new<n>(
 
   Move {
     shape: index,
-    cost: cost.of_piece(shape.cuts),
+    score,
     blockers,
     bridged_seams: packing.seams(left + 1, shape.width - 1),
     depths,

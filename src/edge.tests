@@ -8,18 +8,23 @@ fn edge_after(drawing: Str, sizes: [(Int, Int)]) -> u64? {
   room = Room.parse(drawing)
   floor = Floor.of(room)
   shapes = tiles.shapes([cuttable(3, 3)], 3, 3)
+  packing = Packing.new<1>(shapes, floor.width)
   var edge = Bits.zero<1>(), laid = 0
   for row in 0..floor.height {
     for column in 0..floor.width {
       if laid == sizes.size or not floor.has(row, column) { continue }
-      step = Step.new(floor, Packing.new<1>(shapes, floor.width), shapes, row, column)
+      step = Step.new(floor, packing, column)
       if step.is_covered(edge) {
         edge = step.pass(edge)
         continue
       }
 
-      index = try shapes.find_where(shape => (shape.height, shape.width) == sizes[laid])
-      move = try step.moves.first_where(move => move.shape == index and move.fits(edge))
+      shape = try shapes.first_where(shape => (shape.height, shape.width) == sizes[laid])
+      var fits_floor = false
+      floor.each_fitting([shape], shape.width, row, column, (_, _) => { fits_floor = true })
+      if not fits_floor { return none }
+      move = Move.new(floor, packing, shape, 0, 0, row, column)
+      if not move.fits(edge) { return none }
       edge = move.apply(edge)
       laid += 1
     }

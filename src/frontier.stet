@@ -6,13 +6,13 @@
 // columns that it visited last as the highest digits. Those are the far ones. So states that can
 // merge are side by side, and a small table serves one such group after another.
 import ./bits { Bits }
-import ./cost { Cost }
-import ./edge { Edge, Step }
+import ./bound { Goal, Score }
+import ./edge { Edge, Move, Step }
 import ./trail { Path, Trail }
 
-data State<n> { edge: Edge<n>, cost: Cost, path: Path }
+data State<n> { edge: Edge<n>, score: Score, path: Path }
 
-fn State.start<n>() -> State<n> { State { edge: Bits.zero<n>(), cost: 0, path: Path.empty() } }
+fn State.start<n>() -> State<n> { State { edge: Bits.zero<n>(), score: 0, path: Path.empty() } }
 
 const slots_per_state = 2
 const nodes_per_state = 4
@@ -29,22 +29,41 @@ pub fn trail_capacity(max_states: Size, square_count: Size) -> Size {
 
 pub type Frontier<n> { states: List<State<n>>, next: Successors<n>, trail: Trail, max_nodes: Size }
 
-pub fn Frontier.new<n>(max_states: Size, square_count: Size) -> Frontier<n> {
+pub fn Frontier.new<n>(max_states: Size, square_count: Size, ranking: Ranking<n>) -> Frontier<n> {
   require max_states > 0
 
   var states = List<State<n>>()
   states.reserve_exact(max_states)
   states.push(State.start<n>())
   max_nodes = trail_capacity(max_states, square_count)
-  Frontier { states, next: Successors.new<n>(max_states), trail: Trail.new(max_nodes), max_nodes }
+  Frontier {
+    states,
+    next: Successors.new<n>(max_states, ranking),
+    trail: Trail.new(max_nodes),
+    max_nodes,
+  }
 }
 
 // Returns true if any state has been dropped to save memory.
 pub fn Frontier.has_dropped(self) -> Bool { @next.has_dropped }
 
-// Moves past one square, leaving out whatever would cost more than max_cost. The step's moves have
-// to be in order of cost.
-pub fn Frontier.advance(edit self, step: Step<n>, max_cost: Cost) {
+pub fn Frontier.is_empty(self) -> Bool { @states.is_empty() }
+
+// Keeps no more than this many states, from the next step on.
+pub fn Frontier.narrow_to(edit self, max_states: Size) {
+  require max_states > 0
+
+  @next.max_states = min(@next.max_states, max_states)
+}
+
+// Returns true if any edge needs a piece on the step's square.
+pub fn Frontier.has_bare(self, step: Step<n>) -> Bool {
+  @states.any(state => not step.is_covered(state.edge))
+}
+
+// Moves past one square, leaving out whatever can't meet the goal. The moves have to be in order of
+// score.
+pub fn Frontier.advance(edit self, step: Step<n>, moves: [Move<n>], goal: Goal) {
   if @trail.size() + @states.size > @max_nodes { @make_room_in_trail() }
   @next.clear()
   var group = Bits.zero<n>()
@@ -60,11 +79,11 @@ pub fn Frontier.advance(edit self, step: Step<n>, max_cost: Cost) {
     }
 
     fork = @trail.fork(state.path)
-    for move in step.moves {
-      cost = state.cost + move.cost
-      if cost > max_cost { break }
-      if not move.fits(state.edge) { continue }
-      @next.add(State { edge: move.apply(state.edge), cost, path: fork.then(move.shape) })
+    for move in moves {
+      score = state.score + move.score
+      if score > goal.max_score { break }
+      if not move.fits(state.edge) or not goal.allows(score) { continue }
+      @next.add(State { edge: move.apply(state.edge), score, path: fork.then(move.shape) })
     }
   }
 
@@ -80,19 +99,14 @@ fn Frontier.make_room_in_trail(edit self) {
     for edit state in @states { state.path = renumbering.renumbered(state.path) }
     if @trail.size() + @states.size <= @max_nodes - @max_nodes / 4 { return }
 
-    cutoff = choose_cutoff(@states)
-    @states.retain(state => state.rank() < cutoff)
+    cutoff = choose_cutoff(@states, @next.ranking)
+    @states.retain(state => @next.ranking.rank(state) < cutoff)
     @next.has_dropped = true
   }
 }
 
-pub data Solution { cost: Cost, shapes: List<u32> }
-
-// Returns the cheapest state's solution, or none if there are no states left.
-pub fn Frontier.best(self) -> Solution? {
-  best = try @states.min_by(state => state.cost)
-  Solution { cost: best.cost, shapes: @trail.shapes(best.path) }
-}
+// Returns the shapes that finish the floor, which has only one edge, or none if no state got there.
+pub fn Frontier.shapes(self) -> List<u32>? { @trail.shapes((try @states.first()).path) }
 
 // A counting sort, which is stable.
 fn sort_by_field<n>(states: [State<n>], step: Step<n>, edit sorted: List<State<n>>) {
@@ -111,16 +125,28 @@ fn sort_by_field<n>(states: [State<n>], step: Step<n>, edit sorted: List<State<n
 
 // When states have to be dropped, those with the highest ranks go. Ties are broken by a hash, since
 // going by position would keep edges that all look alike.
-type Rank = (Cost, u32)
+type Rank = (Int, u32)
 
-fn State.rank(self) -> Rank { (@cost, u32.wrap(@edge.hash())) }
+// Prices know nothing of crossroads, so many edges with a good score can't be finished. Those with
+// the fewest seams are much the likeliest to be.
+pub type Ranking<n> = by_cost | by_surcharge(all_seams: Edge<n>, seam_weight: Int)
+
+inline fn Ranking.rank(self, state: State<n>) -> Rank {
+  weight = match self {
+    :by_cost => state.score
+    :by_surcharge(all_seams, seam_weight) =>
+      bound.weight(state.score) + seam_weight * state.edge.within(all_seams).count_ones()
+  }
+
+  (weight, u32.wrap(state.edge.hash()))
+}
 
 const sample_size = 64
 
 // Returns a rank that about two thirds of the states are below. At least one isn't.
-fn choose_cutoff<n>(states: [State<n>]) -> Rank {
+fn choose_cutoff<n>(states: [State<n>], ranking: Ranking<n>) -> Rank {
   count = min(states.size, sample_size)
-  ranks = List.filled_by(count, i => states[i * states.size / count].rank()).sorted()
+  ranks = List.filled_by(count, i => ranking.rank(states[i * states.size / count])).sorted()
   ranks[2 * count / 3]
 }
 
@@ -131,6 +157,7 @@ const initial_slots = 1024
 // empties the table without touching it.
 type Successors<n> {
   max_states: Size,
+  ranking: Ranking<n>,
   states: List<State<n>> = [],
   slots: List<u32> = [],
   group_start: Size = 0,
@@ -138,8 +165,8 @@ type Successors<n> {
   has_dropped: Bool = false,
 }
 
-fn Successors.new<n>(max_states: Size) -> Successors<n> {
-  var next: Successors<n> = Successors { max_states }
+fn Successors.new<n>(max_states: Size, ranking: Ranking<n>) -> Successors<n> {
+  var next: Successors<n> = Successors { max_states, ranking }
   next.states.reserve_exact(max_states + 1)
   next.slots.reserve_exact(next.max_slots())
   next
@@ -157,11 +184,11 @@ fn Successors.clear(edit self) {
 fn Successors.begin_group(edit self) { @group_start = @states.size }
 
 inline fn Successors.add(edit self, state: State<n>) {
-  if @cutoff is some(cutoff) and state.rank() >= cutoff { return }
+  if @cutoff is some(cutoff) and @ranking.rank(state) >= cutoff { return }
   slot = @find_slot(state.edge)
   if @slots[slot] > @group_start {
     edit known = @states[@slots[slot] - 1]
-    if state.cost < known.cost { known = state }
+    if state.score < known.score { known = state }
     return
   }
 
@@ -174,9 +201,9 @@ inline fn Successors.add(edit self, state: State<n>) {
 }
 
 fn Successors.drop_worst(edit self) {
-  cutoff = choose_cutoff(@states)
-  @group_start = @states[..@group_start].count(state => state.rank() < cutoff)
-  @states.retain(state => state.rank() < cutoff)
+  cutoff = choose_cutoff(@states, @ranking)
+  @group_start = @states[..@group_start].count(state => @ranking.rank(state) < cutoff)
+  @states.retain(state => @ranking.rank(state) < cutoff)
   @rebuild_table(@slots.size)
   @cutoff = cutoff
   @has_dropped = true

@@ -8,7 +8,7 @@
 //
 // The constants were tuned on rooms of many shapes, with tiles from 1x1 to 6x12. Only +, -, * and /
 // are used, so every machine gets the same prices.
-import ./bound { Measure, Prices }
+import ./bound { Bound, Measure, Prices }
 import ./floor { Floor }
 import ./tiles { Shape }
 
@@ -28,13 +28,31 @@ const no_floor: F32 = -1e30
 const lanes = 16
 type Lanes = [F32; lanes]
 
+pub type Market { floor: read Floor, shapes: [Shape], grids: Grids, cuts: Bids, blend: Bids }
+
+// With more patience, the prices take more rounds to settle, and end up nearer the best.
+pub fn Market.new(floor: Floor, shapes: [Shape], patience: Size) -> Market {
+  grids = Grids.new(floor, shapes)
+  cuts = grids.open(shapes, :cuts, patience)
+  blend = grids.open(shapes, :blend, patience)
+  Market { floor, shapes, grids, cuts, blend }
+}
+
+// Goes on until there have been this many rounds in all.
+pub fn Market.trade_until(edit self, rounds: Size) -> Bound {
+  Bound {
+    cuts: @grids.trade(edit @cuts, rounds, @floor, @shapes),
+    blend: @grids.trade(edit @blend, rounds, @floor, @shapes),
+  }
+}
+
 // The charges, in cuts, for the pieces of one height, from the narrowest to the widest.
 type Charges = List<F32>
 
 // Each grid holds the floor a column after another, so that vectors run along its long direction.
 // It has a margin on every side, and is worked on in blocks, of which only those with floor are
 // listed.
-pub type Market {
+type Grids {
   stride: Size,
   end: Size,
   blocks: List<u32>,
@@ -47,7 +65,7 @@ pub type Market {
   wanted: List<Lanes>,  // one block's demand for each width of piece
 }
 
-pub fn Market.new(floor: Floor, shapes: [Shape]) -> Market {
+fn Grids.new(floor: Floor, shapes: [Shape]) -> Grids {
   stride = (floor.height + 1).round_up(lanes)
   size = (floor.width + 2) * stride
   var is_floor = List.filled(size, F32(0)), blocks = List<u32>()
@@ -68,7 +86,7 @@ pub fn Market.new(floor: Floor, shapes: [Shape]) -> Market {
     charges[shape.height - 1][shape.width - 1] = F32(shape.cuts)
   }
 
-  Market {
+  Grids {
     stride,
     end: size - stride,
     blocks,
@@ -83,7 +101,7 @@ pub fn Market.new(floor: Floor, shapes: [Shape]) -> Market {
 }
 
 // One set of prices, part way through being worked out.
-pub type Bids {
+type Bids {
   measure: Measure,
   patience: F32,
   rounds: Size = 0,
@@ -93,10 +111,9 @@ pub type Bids {
   shortages: List<F32>,
 }
 
-// With more patience, the prices take more rounds to settle, and end up nearer the best.
-pub fn Market.open(self, shapes: [Shape], measure: Measure, patience: Size) -> Bids {
+fn Grids.open(self, shapes: [Shape], measure: Measure, patience: Size) -> Bids {
   largest = shapes.map(shape => shape.height * shape.width).max() else 1
-  price = F32(measure.piece_charge) / F32(bound.per_cut * largest)
+  price = measure.piece_charge() / F32(largest)
   Bids {
     measure,
     patience: F32(patience),
@@ -108,13 +125,7 @@ pub fn Market.open(self, shapes: [Shape], measure: Measure, patience: Size) -> B
 }
 
 // Goes on until the bids have had this many rounds in all, and returns safe prices.
-pub fn Market.trade(
-  edit self,
-  edit bids: Bids,
-  rounds: Size,
-  floor: Floor,
-  shapes: [Shape],
-) -> Prices {
+fn Grids.trade(edit self, edit bids: Bids, rounds: Size, floor: Floor, shapes: [Shape]) -> Prices {
   while bids.rounds < rounds {
     sharpness = bids.sharpness(bids.rounds)
     @make_offers(bids, sharpness)
@@ -144,7 +155,7 @@ inline fn power_of_two(bits: F32) -> F32 {
   )
 }
 
-simd fn Market.make_offers(edit self, bids: Bids, sharpness: F32) {
+simd fn Grids.make_offers(edit self, bids: Bids, sharpness: F32) {
   for at in @blocks {
     (prices, speeds, is_floor) = (load(bids.prices, at), load(bids.speeds, at), load(@is_floor, at))
     store(edit @offers, at, each_lane(k => {
@@ -159,8 +170,8 @@ simd fn Market.make_offers(edit self, bids: Bids, sharpness: F32) {
 
 // Works out how many times the pieces in demand cover each square. Going from the tallest pieces to
 // the shortest, `demand` gathers what lies along the top row of those that are at least this tall.
-simd fn Market.add_up_cover(edit self, measure: Measure, sharpness: F32) {
-  piece_halvings = F32(measure.piece_charge) / F32(bound.per_cut) * sharpness
+simd fn Grids.add_up_cover(edit self, measure: Measure, sharpness: F32) {
+  piece_halvings = measure.piece_charge() * sharpness
   base = (F32(exponent_of_one) - base_halvings - piece_halvings) * doubling
   for last_row, charges in reverse @charges {
     if not charges.is_empty() {
@@ -194,7 +205,7 @@ simd fn Market.add_up_cover(edit self, measure: Measure, sharpness: F32) {
   }
 }
 
-simd fn Market.move_prices(edit self, edit bids: Bids, sharpness: F32) {
+simd fn Grids.move_prices(edit self, edit bids: Bids, sharpness: F32) {
   // A square whose shortage swings from side to side is stepping too far, so it loses some gain.
   for at in @blocks {
     (cover, is_floor) = (load(@cover, at), load(@is_floor, at))

@@ -1,4 +1,3 @@
-import ./bound { Bound }
 import ./cost
 import ./helpers { house_room, house_stocks }
 import ./room { Room }
@@ -12,12 +11,6 @@ test "the prices reach the cost of the best layout" {
   )
   floor = Floor.of(Room.parse(house_room(name)))
   shapes = tiles.shapes(house_stocks[stock], floor.height, floor.width)
-  var market = Market.new(floor, shapes)
-  var for_cuts = market.open(shapes, :cuts, 18), for_blend = market.open(shapes, :blend, 18)
-  priced = Bound {
-    cuts: market.trade(edit for_cuts, 64, floor, shapes),
-    blend: market.trade(edit for_blend, 64, floor, shapes),
-  }
-
-  expect priced.start().least_cost() == cost.of(cuts, pieces)
+  var market = Market.new(floor, shapes, 18)
+  expect market.trade_until(64).least_cost() == cost.of(cuts, pieces)
 }

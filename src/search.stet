@@ -1,9 +1,11 @@
 // Sweeps across the floor, and returns the best layout that it can find in the memory that it has.
+import ./bound { Bound, Goal }
 import ./cost { Cost }
-import ./edge { Packing, Step }
+import ./edge { Move, Packing, Step }
 import ./floor { Floor }
-import ./frontier { Frontier, Solution }
+import ./frontier { Frontier, Ranking }
 import ./layout { Layout }
+import ./market { Market }
 import ./room { Room }
 import ./tiles { Shape, Tile }
 
@@ -15,12 +17,9 @@ pub TooWide is Shown {
   }
 }
 
-// If no edge states were dropped, the layout has the fewest cuts, and none means that there's no
-// layout at all.
+// has_dropped is true if dropped edge states could have led to something cheaper. Otherwise the
+// layout has the fewest cuts, and none means that there's no layout at all.
 pub data Outcome { layout: Layout?, has_dropped: Bool }
-
-const min_sweep_size = 256
-const widening = 16
 
 // Gives the edge as few words as it can, since each one takes time and memory.
 pub fn solve(room: Room, stock: [Tile], max_bytes: Size) -> Outcome {
@@ -28,9 +27,9 @@ pub fn solve(room: Room, stock: [Tile], max_bytes: Size) -> Outcome {
   shapes = tiles.shapes(stock, floor.height, floor.width)
   per_word = edge.columns_per_word(shapes)
   (best, has_dropped) = match floor.width.ceil_div(per_word) {
-    1 => widen<1>(floor, shapes, max_bytes)
-    2 => widen<2>(floor, shapes, max_bytes)
-    3 | 4 => widen<4>(floor, shapes, max_bytes)
+    1 => search<1>(floor, shapes, max_bytes)
+    2 => search<2>(floor, shapes, max_bytes)
+    3 | 4 => search<4>(floor, shapes, max_bytes)
     else => fail TooWide { width: floor.width, max_width: 4 * per_word }
   }
 
@@ -42,21 +41,121 @@ pub fn solve(room: Room, stock: [Tile], max_bytes: Size) -> Outcome {
   Outcome { layout, has_dropped }
 }
 
-// Sweeps with more and more states, until one sweep drops none or has used all of the memory.
-// Returns the best solution, and whether the last sweep dropped states.
-//
-// The narrow sweeps take little time, and the cost of their best solution lets a later sweep ignore
-// whatever is already dearer. That's not a drop, since it can't hide a better layout.
-fn widen<n>(floor: Floor, shapes: [Shape], max_bytes: Size) -> (Solution?, Bool) {
-  var best: Solution? = none
-  for max_states in sweep_sizes(max_bytes / frontier.bytes_per_state(n)) {
-    swept = sweep<n>(floor, shapes, max_states, best?.cost else cost.unlimited)
-    if swept.best() is some(solution) { best = solution }
-    if not swept.has_dropped() { return (best, false) }
-  }
+// How many states a sweep keeps. Once it has dropped any it can't rule anything out, so it may go
+// on with fewer, just to find a layout. With 0, it stops there.
+data Breadth { at_first: Size, after_drop: Size }
 
-  (best, true)
+const easy = Breadth { at_first: 256, after_drop: 0 }
+
+// Each try gives the prices more rounds, and then looks for a layout that's this near their bound.
+// Most rooms are settled by the first or the second.
+table Try | rounds: Size | allowance: Cost | after_drop: Size {
+  first   | 48           | 0               | 32
+  second  | 72           | 0               | 64
+  third   | 104          | 0               | 128
+  fourth  | 144          | cost.of(0, 1)   | 256
+  fifth   | 144          | cost.of(1, 0)   | 256
 }
+
+const try_states = 256
+const seams_per_piece = 2
+const hasty = 18
+const patient = 100
+const patient_rounds = 600
+
+// The shapes are positions in the list of shapes, in the order that they're laid.
+data Solution { cost: Cost, shapes: List<u32> }
+
+// Returns the best solution, and whether dropped states could have led to a cheaper one.
+fn search<n>(floor: Floor, shapes: [Shape], max_bytes: Size) -> (Solution?, Bool) {
+  var known = Search.new<n>(floor, shapes, max_bytes / frontier.bytes_per_state(n))
+  known.look_for(cost.unlimited, easy)
+  if not known.is_settled() { known.look_near_bound() }
+  if not known.is_settled() { known.widen_with_prices() }
+  if not known.is_settled() { known.widen_without_prices() }
+  (known.best, not known.is_settled())
+}
+
+// The search closes in from both sides. Only the bound, or a sweep that dropped nothing, may raise
+// ruled_out.
+type Search<n> {
+  floor: read Floor,
+  shapes: [Shape],
+  packing: Packing<n>,
+  max_states: Size,
+  bound: Bound? = none,
+  best: Solution? = none,
+  ruled_out: Cost = 0,  // no layout costs this or less
+}
+
+fn Search.new<n>(floor: Floor, shapes: [Shape], max_states: Size) -> Search<n> {
+  packing = Packing.new<n>(shapes, floor.width)
+  Search { floor, shapes, packing, max_states }
+}
+
+// The most that a layout could cost and still be an improvement.
+fn Search.max_useful(self) -> Cost {
+  if @best is some(best) { best.cost - 1 } else { cost.unlimited }
+}
+
+fn Search.is_settled(self) -> Bool { @ruled_out >= @max_useful() }
+
+fn Search.look_near_bound(edit self) {
+  var market = Market.new(@floor, @shapes, hasty)
+  for attempt in Try.all {
+    @set_bound(market.trade_until(attempt.rounds))
+    breadth = Breadth { at_first: try_states, after_drop: attempt.after_drop }
+    @look_for(@ruled_out + 1 + attempt.allowance, breadth)
+    if @is_settled() { return }
+  }
+}
+
+// The wide sweeps take long enough to be worth the best prices.
+fn Search.widen_with_prices(edit self) {
+  var market = Market.new(@floor, @shapes, patient)
+  @set_bound(market.trade_until(patient_rounds))
+  @look_for(@ruled_out + 1, Breadth { at_first: try_states, after_drop: try_states })
+  for size in sweep_sizes(@max_states) {
+    after_drop = if size < @max_states { size } else { try_states }
+    @look_for(cost.unlimited, Breadth { at_first: size, after_drop })
+  }
+}
+
+// Where it's the crossroads that force most of the cuts, as with one square tile, prices mislead a
+// sweep. So the last resort goes by cost alone. These sweeps take their limits only from each
+// other, and so no layout that they'd find by themselves is ever lost.
+fn Search.widen_without_prices(edit self) {
+  @bound = none
+  var max_cost = cost.unlimited
+  for size in sweep_sizes(@max_states) {
+    (found, has_dropped) = @sweep(max_cost, Breadth { at_first: size, after_drop: size })
+    @record(max_cost, found, has_dropped)
+    if @is_settled() { return }
+    max_cost = found?.cost else max_cost
+  }
+}
+
+fn Search.set_bound(edit self, take bound: Bound) {
+  @ruled_out = max(@ruled_out, bound.least_cost() - 1)
+  @bound = bound
+}
+
+// Sweeps for a better layout that costs no more than this, unless there can't be one.
+fn Search.look_for(edit self, wanted: Cost, breadth: Breadth) {
+  max_cost = min(wanted, @max_useful())
+  if max_cost <= @ruled_out { return }
+
+  (found, has_dropped) = @sweep(max_cost, breadth)
+  @record(max_cost, found, has_dropped)
+}
+
+fn Search.record(edit self, max_cost: Cost, found: Solution?, has_dropped: Bool) {
+  if found is some(solution) and solution.cost <= @max_useful() { @best = solution }
+  if not has_dropped { @ruled_out = min(max_cost, @max_useful()) }
+}
+
+const min_sweep_size = 256
+const widening = 16
 
 // Counts down from the largest, so that the others add little to its time.
 fn sweep_sizes(max_states: Size) -> List<Size> {
@@ -69,15 +168,50 @@ fn sweep_sizes(max_states: Size) -> List<Size> {
   sizes.reversed()
 }
 
-fn sweep<n>(floor: Floor, shapes: [Shape], max_states: Size, max_cost: Cost) -> Frontier<n> {
-  packing = Packing.new<n>(shapes, floor.width)
-  var frontier = Frontier.new<n>(max_states, floor.square_count)
-  for row in 0..floor.height {
-    for column in 0..floor.width {
-      if not floor.has(row, column) { continue }
-      frontier.advance(Step.new(floor, packing, shapes, row, column), max_cost)
+// Returns the cheapest solution that it finds within max_cost, and whether it dropped states.
+// Ignoring a state that can't be finished within max_cost isn't a drop, since it can't hide such a
+// layout.
+fn Search.sweep(self, max_cost: Cost, breadth: Breadth) -> (Solution?, Bool) {
+  var goal = Goal.unpriced(max_cost), ranking: Ranking<n> = :by_cost
+  if @bound is some(bound) {
+    goal = bound.goal(max_cost)
+    ranking = :by_surcharge(@packing.all_seams(), bound.weight_of_piece() / seams_per_piece)
+  }
+
+  var frontier = Frontier.new<n>(min(breadth.at_first, @max_states), @floor.square_count, ranking)
+  var moves = List<Move<n>>()
+  for row in 0..@floor.height {
+    for column in 0..@floor.width {
+      if not @floor.has(row, column) { continue }
+      step = Step.new(@floor, @packing, column)
+      moves.clear()
+      if frontier.has_bare(step) { @add_moves(row, column, goal, edit moves) }
+      frontier.advance(step, moves, goal)
+      if frontier.is_empty() { return (none, frontier.has_dropped()) }
+      if not frontier.has_dropped() { continue }
+      if breadth.after_drop == 0 { return (none, true) }
+      frontier.narrow_to(breadth.after_drop)
     }
   }
 
-  frontier
+  found = frontier.shapes().map(shapes => {
+    Solution { cost: shapes.sum(index => cost.of_piece(@shapes[index].cuts)), shapes }
+  })
+
+  (found, frontier.has_dropped())
+}
+
+fn Search.add_moves(self, row: Int, column: Int, goal: Goal, edit moves: List<Move<n>>) {
+  @floor.each_fitting(@shapes, @packing.widest, row, column, (index, shape) => {
+    score = if @bound is some(bound) {
+      bound.score(row, column, shape, goal) else return
+    } else {
+      cost.of_piece(shape.cuts)
+    }
+
+    moves.push(Move.new(@floor, @packing, shape, u32(index), score, row, column))
+  })
+
+  // The shapes are already in order of cost.
+  if @bound is not none { moves.sort_by(move => move.score) }
 }

@@ -10,6 +10,12 @@ const plenty = 128 << 20
 
 fn bytes_for(states: Size) -> Size { states * frontier.bytes_per_state(1) }
 
+// One sweep, with no prices to guide it.
+fn sweep(floor: Floor, shapes: [Shape], max_states: Size, max_cost: Cost) -> (Solution?, Bool) {
+  breadth = Breadth { at_first: max_states, after_drop: max_states }
+  Search.new<1>(floor, shapes, max_states).sweep(max_cost, breadth)
+}
+
 fn cuts_and_pieces(drawing: Str, stock: [Tile]) -> (Int, Int)? {
   outcome = solve(Room.parse(drawing), stock, plenty)
   expect not outcome.has_dropped
@@ -41,6 +47,35 @@ test "it lays the same pieces as the plain sweep" (seed: u64) {
 test "it lays the same pieces as the plain sweep in part of the cloakroom" {
   drawing = house_room("cloakroom").lines().map(line => line[5..]).join("\n")
   expect_plain_layout(drawing, house_stocks[each(0..3)])
+}
+
+// The sweeps without prices proved the first four, and found all but the last three as their best.
+test "every floor of the house is settled" {
+  (name, stock, cuts, pieces) = each(
+    ("cloakroom", 0, 5, 9),
+    ("cloakroom", 1, 5, 9),
+    ("cloakroom", 2, 6, 8),
+    ("hallway", 2, 2, 36),
+    ("hallway", 0, 8, 50),
+    ("hallway", 1, 8, 50),
+    ("bathroom", 0, 10, 26),
+    ("bathroom", 1, 10, 26),
+    ("l-hallway", 0, 17, 54),
+    ("l-hallway", 1, 17, 54),
+    ("kitchen", 0, 5, 60),
+    ("kitchen", 1, 5, 60),
+    ("bathroom", 2, 6, 20),
+    ("l-hallway", 2, 13, 40),
+    ("kitchen", 2, 4, 45),
+  )
+  expect cuts_and_pieces(house_room(name), house_stocks[stock]) == (cuts, pieces)
+}
+
+// With prices alone, these took 87 cuts and 60.
+test "prices that mislead the sweep don't lose a layout" {
+  (side, cuts) = each((3, 4), (2, 16))
+  expect solve(Room.parse(rectangle(15, 15)), [cuttable(side, side)], 4 << 20).layout?.cuts()
+    == cuts
 }
 
 test "it agrees on every room that fits in 3 by 4 squares" {
@@ -123,13 +158,13 @@ test "ignoring dearer states doesn't change the best cost" (seed: u64) {
   room = Room.parse(drawing)
   floor = Floor.of(room)
   shapes = tiles.shapes(stock, floor.height, floor.width)
-  plain = sweep<1>(floor, shapes, 1 << 20, cost.unlimited)
-  expect not plain.has_dropped()
+  (unpriced, has_dropped) = sweep(floor, shapes, 1 << 20, cost.unlimited)
+  expect not has_dropped
 
   outcome = solve(room, stock, plenty)
   expect not outcome.has_dropped
   expect outcome.layout.map(layout => layout.pieces.sum(piece => cost.of_piece(piece.shape.cuts)))
-    == plain.best()?.cost
+    == unpriced?.cost
 }
 
 test "a narrow sweep's cost lets a wider one finish without dropping" {
@@ -137,15 +172,15 @@ test "a narrow sweep's cost lets a wider one finish without dropping" {
   floor = Floor.of(room)
   stock = [cuttable(2, 3), whole(3, 3)]
   shapes = tiles.shapes(stock, 10, 10)
-  expect sweep<1>(floor, shapes, 8000, cost.unlimited).has_dropped()
+  expect sweep(floor, shapes, 8000, cost.unlimited).1
   expect not solve(room, stock, bytes_for(8000)).has_dropped
 }
 
 // The margin is for the moves, the pieces and their check, which memory.stet allows for separately.
 test "a search that drops states stays within its bytes" {
-  side = each(15, 17)  // These take one word and two.
+  side = each(17, 23)  // These take one word and two.
   room = Room.parse(rectangle(side, side))
-  stock = [cuttable(2, 4)]
+  stock = [cuttable(2, 2)]
   max_bytes = 4 << 20
   limits = tasks.Limits { memory: max_bytes + (256 << 10) }
   expect tasks.isolated(limits: limits, () => solve(room, stock, max_bytes).has_dropped)
@@ -157,6 +192,6 @@ test "a sweep finds a layout that costs exactly its limit, and none under the be
   floor = Floor.of(room)
   shapes = tiles.shapes([cuttable(1, 2)], 5, 5)
   best = cost.of_piece(1) + 12 * cost.of_piece(0)
-  expect sweep<1>(floor, shapes, 1000, best).best()?.cost == best
-  expect sweep<1>(floor, shapes, 1000, best - 1).best() is none
+  expect sweep(floor, shapes, 1000, best).0?.cost == best
+  expect sweep(floor, shapes, 1000, best - 1).0 is none
 }
