@@ -54,7 +54,6 @@ type Charges = List<F32>
 // listed.
 type Grids {
   stride: Size,
-  end: Size,
   blocks: List<u32>,
   charges: List<Charges>,
   is_floor: List<F32>,
@@ -62,7 +61,6 @@ type Grids {
   strips: List<F32>,
   demand: List<F32>,
   cover: List<F32>,
-  wanted: List<Lanes>,  // one block's demand for each width of piece
 }
 
 fn Grids.new(floor: Floor, shapes: [Shape]) -> Grids {
@@ -86,17 +84,16 @@ fn Grids.new(floor: Floor, shapes: [Shape]) -> Grids {
     charges[shape.height - 1][shape.width - 1] = F32(shape.cuts)
   }
 
+  with_overhang = size + (unrolled_width(tiles.widest(shapes)) - 2) * stride
   Grids {
     stride,
-    end: size - stride,
     blocks,
     charges,
     is_floor,
     offers: List.filled(size, no_floor),
-    strips: List.filled(size, no_floor),
-    demand: List.filled(size, F32(0)),
+    strips: List.filled(with_overhang, no_floor),
+    demand: List.filled(with_overhang, F32(0)),
     cover: List.filled(size, F32(0)),
-    wanted: List.filled(tiles.widest(shapes), [F32(0); lanes]),
   }
 }
 
@@ -173,34 +170,64 @@ simd fn Grids.make_offers(edit self, bids: Bids, sharpness: F32) {
 simd fn Grids.add_up_cover(edit self, measure: Measure, sharpness: F32) {
   piece_halvings = measure.piece_charge() * sharpness
   base = (F32(exponent_of_one) - base_halvings - piece_halvings) * doubling
-  for last_row, charges in reverse @charges {
-    if not charges.is_empty() {
+  for last_row in reverse 0..@charges.size {
+    widest = @charges[last_row].size
+    if widest > 0 {
       for at in @blocks {
-        var strip = load(@offers, at)
-        for row in 1..=last_row { strip = add(strip, load(@offers, at + row)) }
+        offers = @offers[at..at + last_row + lanes]
+        var strip = load(offers, 0)
+        for row in 1..=last_row { strip = add(strip, load(offers, row)) }
         store(edit @strips, at, strip)
       }
-    }
 
-    for block in @blocks {
-      var sum = [base; lanes], at: Int = block, count = 0
-      while count < charges.size and at < @end {
-        sum = add(sum, load(@strips, at))
-        charge = charges[count] * (sharpness * doubling)
-        @wanted[count] = each_lane(k => power_of_two(sum[k] - charge))
-        (at, count) = (at + @stride, count + 1)
-      }
-
-      sum = [0.0; lanes]
-      for width in reverse 0..count {
-        at -= @stride
-        sum = add(sum, @wanted[width])
-        store(edit @demand, at, add(load(@demand, at), sum))
+      scale = sharpness * doubling
+      match unrolled_width(widest) {
+        2 => @add_demand<2>(last_row, base, scale)
+        3 => @add_demand<3>(last_row, base, scale)
+        4 => @add_demand<4>(last_row, base, scale)
+        6 => @add_demand<6>(last_row, base, scale)
+        12 => @add_demand<12>(last_row, base, scale)
+        else => @add_demand<max_width>(last_row, base, scale)
       }
     }
 
     for at in @blocks {
       store(edit @cover, at, add(load(@cover, at), load(@demand, at - last_row)))
+    }
+  }
+}
+
+// No wider piece fits on a floor whose edge fits in four words.
+const max_width = 36
+
+table unrolled_width(width: Int) -> Size {
+  1..=2  => 2
+  3      => 3
+  4      => 4
+  5..=6  => 6
+  7..=12 => 12
+  else   => max_width
+}
+
+// Adds the demand for the pieces of one height. With a fixed count of widths, it stays in
+// registers.
+simd fn Grids.add_demand<widths>(edit self, last_row: Size, base: F32, scale: F32) {
+  var bases = [no_floor; widths]
+  for column, charge in @charges[last_row] { bases[column] = base - charge * scale }
+
+  (stride, strips) = (@stride, @strips[..@demand.size])
+  for at in @blocks {
+    var wanted = [[F32(0); lanes]; widths], sum = load(strips, at)
+    for column in 0..widths {
+      if column > 0 { sum = add(sum, load(strips, at + column * stride)) }
+      wanted[column] = each_lane(k => power_of_two(sum[k] + bases[column]))
+    }
+
+    sum = wanted[widths - 1]
+    for column in reverse 0..widths {
+      if column < widths - 1 { sum = add(sum, wanted[column]) }
+      place = at + column * stride
+      store(edit @demand, place, add(load(@demand, place), sum))
     }
   }
 }
