@@ -27,13 +27,19 @@ pub fn trail_capacity(max_states: Size, square_count: Size) -> Size {
   nodes_per_state * max_states + 2 * (square_count + 2)
 }
 
-pub type Frontier<n> { states: List<State<n>>, next: Successors<n>, trail: Trail, max_nodes: Size }
+pub type Frontier<n> {
+  states: List<State<n>>,
+  next: Successors<n>,
+  trail: Trail,
+  max_nodes: Size,
+  sorter: Sorter = Sorter {},
+}
 
 pub fn Frontier.new<n>(max_states: Size, square_count: Size, ranking: Ranking<n>) -> Frontier<n> {
   require max_states > 0
 
   var states = List<State<n>>()
-  states.reserve_exact(max_states)
+  states.reserve_exact(max_states + 1)
   states.push(State.start<n>())
   max_nodes = trail_capacity(max_states, square_count)
   Frontier {
@@ -64,30 +70,50 @@ pub fn Frontier.has_bare(self, step: Step<n>) -> Bool {
 // Moves past one square, leaving out whatever can't meet the goal. The moves have to be in order of
 // score.
 pub fn Frontier.advance(edit self, step: Step<n>, moves: [Move<n>], goal: Goal) {
-  if @trail.size() + @states.size > @max_nodes { @make_room_in_trail() }
-  @next.clear()
-  var group = Bits.zero<n>()
-  for state in @states {
-    if step.far_fields(state.edge) != group {
-      group = step.far_fields(state.edge)
-      @next.begin_group()
-    }
+  // No piece starts on most squares, and then no states can merge.
+  if moves.is_empty() {
+    @sorter.sort(@states, step, edit @next.states, edge => {
+      if step.is_covered(edge) { step.pass(edge) } else { none }
+    })
 
-    if step.is_covered(state.edge) {
-      @next.add(State { ..state, edge: step.pass(state.edge) })
-      continue
-    }
-
-    fork = @trail.fork(state.path)
-    for move in moves {
-      score = state.score + move.score
-      if score > goal.max_score { break }
-      if not move.fits(state.edge) or not goal.allows(score) { continue }
-      @next.add(State { edge: move.apply(state.edge), score, path: fork.then(move.shape) })
-    }
+    swap(edit @states, edit @next.states)
+    return
   }
 
-  sort_by_field(@next.states, step, edit @states)
+  if @trail.size() + @states.size > @max_nodes { @make_room_in_trail() }
+  @next.clear()
+  var start: Size = 0
+  while start < @states.size {
+    far_fields = step.far_fields(@states[start].edge)
+    var end = start + 1, has_bare = not step.is_covered(@states[start].edge)
+    while end < @states.size and step.far_fields(@states[end].edge) == far_fields {
+      has_bare |= not step.is_covered(@states[end].edge)
+      end += 1
+    }
+
+    // One state's moves all give different edges, and so does stepping over a covered square.
+    can_merge = has_bare and end - start > 1
+    @next.begin_group()
+    for state in @states[start..end] {
+      if step.is_covered(state.edge) {
+        @next.add(State { ..state, edge: step.pass(state.edge) }, can_merge)
+        continue
+      }
+
+      fork = @trail.fork(state.path)
+      for move in moves {
+        score = state.score + move.score
+        if score > goal.max_score { break }
+        if not move.fits(state.edge) or not goal.allows(score) { continue }
+        path = fork.then(move.shape)
+        @next.add(State { edge: move.apply(state.edge), score, path }, can_merge)
+      }
+    }
+
+    start = end
+  }
+
+  @sorter.sort(@next.states, step, edit @states, edge => edge)
 }
 
 // Frees a quarter of the trail beyond what the next step needs, so that collections stay rare.
@@ -108,17 +134,29 @@ fn Frontier.make_room_in_trail(edit self) {
 // Returns the shapes that finish the floor, which has only one edge, or none if no state got there.
 pub fn Frontier.shapes(self) -> List<u32>? { @trail.shapes((try @states.first()).path) }
 
-// A counting sort, which is stable.
-fn sort_by_field<n>(states: [State<n>], step: Step<n>, edit sorted: List<State<n>>) {
-  var places = [0; 256], total = 0
-  for state in states { places[step.field(state.edge)] += 1 }
-  for edit place in places { total += replace(edit place, total) }
+type Sorter { places: [u32; 256] = [0; 256] }
 
-  sorted.truncate(states.size)
-  sorted.grow_to(states.size, State.start<n>())
+// A counting sort by the step's field, which is stable. On the way, each edge is changed or left
+// out.
+inline fn Sorter.sort<n>(
+  edit self,
+  states: [State<n>],
+  step: Step<n>,
+  edit sorted: List<State<n>>,
+  change: fn(Edge<n>) -> Edge<n>?,
+) {
+  field_count = Int(step.field_ones) + 1
+  @places[..field_count].fill(0)
+  for state in states { @places[step.field(change(state.edge) else continue)] += 1 }
+  var total: u32 = 0
+  for edit place in @places[..field_count] { total += replace(edit place, total) }
+
+  sorted.truncate(total)
+  sorted.grow_to(total, State.start<n>())
   for state in states {
-    edit place = places[step.field(state.edge)]
-    sorted[place] = state
+    edge = change(state.edge) else continue
+    edit place = @places[step.field(edge)]
+    sorted[place] = State { ..state, edge }
     place += 1
   }
 }
@@ -183,8 +221,15 @@ fn Successors.clear(edit self) {
 
 fn Successors.begin_group(edit self) { @group_start = @states.size }
 
-inline fn Successors.add(edit self, state: State<n>) {
+inline fn Successors.add(edit self, state: State<n>, can_merge: Bool = true) {
   if @cutoff is some(cutoff) and @ranking.rank(state) >= cutoff { return }
+  if not can_merge {
+    @states.push(state)
+    @begin_group()
+    if @states.size > @max_states { @drop_worst() }
+    return
+  }
+
   slot = @find_slot(state.edge)
   if @slots[slot] > @group_start {
     edit known = @states[@slots[slot] - 1]
