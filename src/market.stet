@@ -55,12 +55,28 @@ type Charges = List<F32>
 type Grids {
   stride: Size,
   blocks: List<u32>,
+  spans: List<Span>,  // the same blocks, with neighbors joined
   charges: List<Charges>,
   is_floor: List<F32>,
   offers: List<F32>,
   strips: List<F32>,
   demand: List<F32>,
   cover: List<F32>,
+}
+
+data Span { start: Size, end: Size }
+
+fn spans_of(blocks: [u32]) -> List<Span> {
+  var spans = List<Span>()
+  for start in blocks {
+    if spans.last()?.end == start {
+      spans[spans.size - 1].end += lanes
+    } else {
+      spans.push(Span { start, end: start + lanes })
+    }
+  }
+
+  spans
 }
 
 fn Grids.new(floor: Floor, shapes: [Shape]) -> Grids {
@@ -88,6 +104,7 @@ fn Grids.new(floor: Floor, shapes: [Shape]) -> Grids {
   Grids {
     stride,
     blocks,
+    spans: spans_of(blocks),
     charges,
     is_floor,
     offers: List.filled(size, no_floor),
@@ -155,45 +172,68 @@ inline fn power_of_two(bits: F32) -> F32 {
 simd fn Grids.make_offers(edit self, bids: Bids, sharpness: F32) {
   for at in @blocks {
     (prices, speeds, is_floor) = (load(bids.prices, at), load(bids.speeds, at), load(@is_floor, at))
-    store(edit @offers, at, each_lane(k => {
+    offers = each_lane(k => {
       offer = (prices[k] + look_ahead * speeds[k]) * (sharpness * doubling)
       if is_floor[k] > 0.0 { offer } else { no_floor }
-    }))
+    })
 
+    store(edit @offers, at, offers)
+    store(edit @strips, at, offers)
     store(edit @demand, at, [0.0; lanes])
     store(edit @cover, at, [0.0; lanes])
   }
 }
 
-// Works out how many times the pieces in demand cover each square. Going from the tallest pieces to
-// the shortest, `demand` gathers what lies along the top row of those that are at least this tall.
+// Works out how many times the pieces in demand cover each square. Going from the shortest pieces
+// to the tallest, `strips` has the offers for a column of that height, and `demand` gathers what
+// lies along the pieces' top rows. Each piece is counted down to the tallest one's depth, less the
+// rows that it doesn't reach.
 simd fn Grids.add_up_cover(edit self, measure: Measure, sharpness: F32) {
-  piece_halvings = measure.piece_charge() * sharpness
-  base = (F32(exponent_of_one) - base_halvings - piece_halvings) * doubling
-  for last_row in reverse 0..@charges.size {
-    widest = @charges[last_row].size
-    if widest > 0 {
-      for at in @blocks {
-        offers = @offers[at..at + last_row + lanes]
-        var strip = load(offers, 0)
-        for row in 1..=last_row { strip = add(strip, load(offers, row)) }
-        store(edit @strips, at, strip)
-      }
-
-      scale = sharpness * doubling
-      match unrolled_width(widest) {
-        2 => @add_demand<2>(last_row, base, scale)
-        3 => @add_demand<3>(last_row, base, scale)
-        4 => @add_demand<4>(last_row, base, scale)
-        6 => @add_demand<6>(last_row, base, scale)
-        12 => @add_demand<12>(last_row, base, scale)
-        else => @add_demand<max_width>(last_row, base, scale)
+  base = (F32(exponent_of_one) - base_halvings - measure.piece_charge() * sharpness) * doubling
+  scale = sharpness * doubling
+  for last_row in 0..@charges.size {
+    if last_row > 0 {
+      for span in @spans {
+        (start, end) = (span.start, span.end)
+        combine(
+          edit @strips[start..end],
+          @offers[start + last_row..end + last_row],
+          (a, b) => a + b,
+        )
+        combine(edit @cover[start..end], @demand[start - last_row..end - last_row], (a, b) => a - b)
       }
     }
 
-    for at in @blocks {
-      store(edit @cover, at, add(load(@cover, at), load(@demand, at - last_row)))
+    match unrolled_width(@charges[last_row].size) {
+      0 => {}
+      2 => @add_demand<2>(last_row, base, scale)
+      3 => @add_demand<3>(last_row, base, scale)
+      4 => @add_demand<4>(last_row, base, scale)
+      6 => @add_demand<6>(last_row, base, scale)
+      12 => @add_demand<12>(last_row, base, scale)
+      else => @add_demand<max_width>(last_row, base, scale)
     }
+  }
+
+  for span in @spans {
+    for row in 0..@charges.size {
+      combine(
+        edit @cover[span.start..span.end],
+        @demand[span.start - row..span.end - row],
+        (a, b) => a + b,
+      )
+    }
+  }
+}
+
+inline fn combine(edit totals: [F32], others: [F32], operation: fn(F32, F32) -> F32) {
+  require totals.size == others.size
+
+  var at: Size = 0
+  while at + lanes <= totals.size {
+    (a, b) = (load(totals, at), load(others, at))
+    store(edit totals, at, each_lane(k => operation(a[k], b[k])))
+    at += lanes
   }
 }
 
@@ -201,6 +241,7 @@ simd fn Grids.add_up_cover(edit self, measure: Measure, sharpness: F32) {
 const max_width = 36
 
 table unrolled_width(width: Int) -> Size {
+  0      => 0
   1..=2  => 2
   3      => 3
   4      => 4
