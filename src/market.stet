@@ -12,10 +12,10 @@ import ./bound { Bound, Measure, Prices }
 import ./floor { Floor }
 import ./tiles { Shape }
 
-const first_sharpness: F32 = 3.0  // halvings of demand for a surcharge of one cut
+const first_sharpness: F32 = 2.6  // halvings of demand for a surcharge of one cut
 const base_halvings: F32 = 4.8    // for a piece with no surcharge
-const step_size: F32 = 1.9
-const momentum: F32 = 0.985
+const step_size: F32 = 2.0
+const momentum: F32 = 0.982
 const look_ahead: F32 = 0.67
 const neighbor_share: F32 = 0.43
 const glut_damping: F32 = 0.86
@@ -30,8 +30,9 @@ type Lanes = [F32; lanes]
 
 pub type Market { floor: read Floor, shapes: [Shape], grids: Grids, cuts: Bids, blend: Bids }
 
-// With more patience, the prices take more rounds to settle, and end up nearer the best.
-pub fn Market.new(floor: Floor, shapes: [Shape], patience: Size) -> Market {
+// With more rounds planned, the steps get finer more slowly, and the prices end up nearer the best.
+pub fn Market.new(floor: Floor, shapes: [Shape], planned_rounds: Size) -> Market {
+  patience = 6 + planned_rounds / 5
   grids = Grids.new(floor, shapes)
   cuts = grids.open(shapes, :cuts, patience)
   blend = grids.open(shapes, :blend, patience)
@@ -126,8 +127,7 @@ type Bids {
 }
 
 fn Grids.open(self, shapes: [Shape], measure: Measure, patience: Size) -> Bids {
-  largest = shapes.map(shape => shape.height * shape.width).max() else 1
-  price = measure.piece_charge() / F32(largest)
+  price = measure.piece_charge() / F32(tiles.largest_area(shapes))
   Bids {
     measure,
     patience: F32(patience),

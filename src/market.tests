@@ -11,6 +11,6 @@ test "the prices reach the cost of the best layout" {
   )
   floor = Floor.of(Room.parse(house_room(name)))
   shapes = tiles.shapes(house_stocks[stock], floor.height, floor.width)
-  var market = Market.new(floor, shapes, 18)
-  expect market.trade_until(64).least_cost() == cost.of(cuts, pieces)
+  var market = Market.new(floor, shapes, 80)
+  expect market.trade_until(80).least_cost() == cost.of(cuts, pieces)
 }

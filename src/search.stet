@@ -45,23 +45,9 @@ pub fn solve(room: Room, stock: [Tile], max_bytes: Size) -> Outcome {
 // on with fewer, just to find a layout. With 0, it stops there.
 data Breadth { at_first: Size, after_drop: Size }
 
-const easy = Breadth { at_first: 256, after_drop: 0 }
-
-// Each try gives the prices more rounds, and then looks for a layout that's this near their bound.
-// Most rooms are settled by the first or the second.
-table Try | rounds: Size | allowance: Cost | after_drop: Size {
-  first   | 48           | 0               | 32
-  second  | 72           | 0               | 64
-  third   | 104          | 0               | 128
-  fourth  | 144          | cost.of(0, 1)   | 256
-  fifth   | 144          | cost.of(1, 0)   | 256
-}
-
-const try_states = 256
-const seams_per_piece = 2
-const hasty = 18
-const patient = 100
-const patient_rounds = 600
+// Enough for all of a small or narrow room's cheapest layouts, so that the choice among them
+// doesn't depend on which were dropped.
+const few_states = 256
 
 // The shapes are positions in the list of shapes, in the order that they're laid.
 data Solution { cost: Cost, shapes: List<u32> }
@@ -69,7 +55,9 @@ data Solution { cost: Cost, shapes: List<u32> }
 // Returns the best solution, and whether dropped states could have led to a cheaper one.
 fn search<n>(floor: Floor, shapes: [Shape], max_bytes: Size) -> (Solution?, Bool) {
   var known = Search.new<n>(floor, shapes, max_bytes / frontier.bytes_per_state(n))
-  known.look_for(cost.unlimited, easy)
+
+  // An easy room is done sooner than its prices could be found.
+  known.look_for(cost.unlimited, Breadth { at_first: few_states, after_drop: 0 })
   if not known.is_settled() { known.look_near_bound() }
   if not known.is_settled() { known.widen_with_prices() }
   if not known.is_settled() { known.widen_without_prices() }
@@ -100,23 +88,43 @@ fn Search.max_useful(self) -> Cost {
 
 fn Search.is_settled(self) -> Bool { @ruled_out >= @max_useful() }
 
+// Each try gives the prices more rounds, and then sweeps with more states for a layout that's this
+// near the lowest cost that isn't ruled out. Most rooms are settled by the first.
+table Try | states: Size | allowance: Cost {
+  first   | 32           | 0
+  second  | 64           | 0
+  third   | 128          | 0
+  fourth  | 256          | cost.of(0, 1)
+  fifth   | 512          | cost.of(1, 0)
+  sixth   | 1024         | cost.of(0, 1)
+}
+
 fn Search.look_near_bound(edit self) {
-  var market = Market.new(@floor, @shapes, hasty)
+  // Each piece adds its own error to the bound, so a floor of many pieces needs finer prices.
+  pieces = @floor.square_count / tiles.largest_area(@shapes)
+  var rounds = min(20 + (100 * pieces).isqrt(), 160)
+  var market = Market.new(@floor, @shapes, rounds)
   for attempt in Try.all {
-    @set_bound(market.trade_until(attempt.rounds))
-    breadth = Breadth { at_first: try_states, after_drop: attempt.after_drop }
+    @set_bound(market.trade_until(rounds))
+    breadth = Breadth { at_first: max(attempt.states, few_states), after_drop: attempt.states }
     @look_for(@ruled_out + 1 + attempt.allowance, breadth)
     if @is_settled() { return }
+    rounds += rounds / 5
   }
 }
 
 // The wide sweeps take long enough to be worth the best prices.
+const patient_rounds = 500
+
 fn Search.widen_with_prices(edit self) {
-  var market = Market.new(@floor, @shapes, patient)
+  var market = Market.new(@floor, @shapes, patient_rounds)
   @set_bound(market.trade_until(patient_rounds))
-  @look_for(@ruled_out + 1, Breadth { at_first: try_states, after_drop: try_states })
   for size in sweep_sizes(@max_states) {
-    after_drop = if size < @max_states { size } else { try_states }
+    after_drop = if size < @max_states { size } else { few_states }
+    if size < @max_states {
+      @look_for(@ruled_out + 1, Breadth { at_first: size, after_drop })
+    }
+
     @look_for(cost.unlimited, Breadth { at_first: size, after_drop })
   }
 }
@@ -175,7 +183,7 @@ fn Search.sweep(self, max_cost: Cost, breadth: Breadth) -> (Solution?, Bool) {
   var goal = Goal.unpriced(max_cost), ranking: Ranking<n> = :by_cost
   if @bound is some(bound) {
     goal = bound.goal(max_cost)
-    ranking = :by_surcharge(@packing.all_seams(), bound.weight_of_piece() / seams_per_piece)
+    ranking = :by_surcharge(@packing.all_seams(), bound.weight_of_piece() * 3 / 2)
   }
 
   var frontier = Frontier.new<n>(min(breadth.at_first, @max_states), @floor.square_count, ranking)

@@ -77,6 +77,10 @@ pub fn shapes(tiles: [Tile], max_height: Int, max_width: Int) -> List<Shape> {
 
 pub fn widest(shapes: [Shape]) -> Side { shapes.map(shape => shape.width).max() else 1 }
 
+pub fn largest_area(shapes: [Shape]) -> Int {
+  shapes.map(shape => shape.height * shape.width).max() else 1
+}
+
 // Chooses the tile that takes the fewest cuts, and then the one that wastes the least.
 fn best_shape(tiles: [Tile], height: Side, width: Side) -> Shape? {
   tiles
