@@ -32,20 +32,22 @@ pub type Market { floor: read Floor, shapes: [Shape], grids: Grids, cuts: Bids, 
 
 // With more rounds planned, the steps get finer more slowly, and the prices end up nearer the best.
 pub fn Market.new(floor: Floor, shapes: [Shape], planned_rounds: Size) -> Market {
-  patience = 6 + planned_rounds / 5
   grids = Grids.new(floor, shapes)
-  cuts = grids.open(shapes, :cuts, patience)
-  blend = grids.open(shapes, :blend, patience)
+  cuts = grids.open(shapes, :cuts, rounds_for_cuts(planned_rounds))
+  blend = grids.open(shapes, :blend, planned_rounds)
   Market { floor, shapes, grids, cuts, blend }
 }
 
 // Goes on until there have been this many rounds in all.
 pub fn Market.trade_until(edit self, rounds: Size) -> Bound {
   Bound {
-    cuts: @grids.trade(edit @cuts, rounds, @floor, @shapes),
+    cuts: @grids.trade(edit @cuts, rounds_for_cuts(rounds), @floor, @shapes),
     blend: @grids.trade(edit @blend, rounds, @floor, @shapes),
   }
 }
+
+// The cuts only have to be known to within one, and the blend to within a piece.
+fn rounds_for_cuts(rounds: Size) -> Size { rounds * 2 / 3 }
 
 // The charges, in cuts, for the pieces of one height, from the narrowest to the widest.
 type Charges = List<F32>
@@ -126,11 +128,11 @@ type Bids {
   shortages: List<F32>,
 }
 
-fn Grids.open(self, shapes: [Shape], measure: Measure, patience: Size) -> Bids {
+fn Grids.open(self, shapes: [Shape], measure: Measure, planned_rounds: Size) -> Bids {
   price = measure.piece_charge() / F32(tiles.largest_area(shapes))
   Bids {
     measure,
-    patience: F32(patience),
+    patience: F32(6 + planned_rounds / 5),
     prices: List.filled(@cover.size, price),
     speeds: List.filled(@cover.size, F32(0)),
     gains: List.filled(@cover.size, F32(1)),
