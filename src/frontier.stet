@@ -7,6 +7,7 @@
 // merge are side by side, and a small table serves one such group after another.
 import ./bits { Bits }
 import ./bound { Goal, Score }
+import ./cost { Cost }
 import ./edge { Edge, Move, Step }
 import ./trail { Path, Trail }
 
@@ -68,7 +69,7 @@ pub fn Frontier.has_bare(self, step: Step<n>) -> Bool {
 }
 
 // Moves past one square, leaving out whatever can't meet the goal. The moves have to be in order of
-// score.
+// cost.
 pub fn Frontier.advance(edit self, step: Step<n>, moves: [Move<n>], goal: Goal) {
   // No piece starts on most squares, and then no states can merge.
   if moves.is_empty() {
@@ -82,6 +83,7 @@ pub fn Frontier.advance(edit self, step: Step<n>, moves: [Move<n>], goal: Goal) 
 
   if @trail.size() + @states.size > @max_nodes { @make_room_in_trail() }
   @next.clear()
+  max_cost = if @next.ranking is :by_cost { goal.max_score } else { cost.unlimited }
   var start: Size = 0
   while start < @states.size {
     far_fields = step.far_fields(@states[start].edge)
@@ -103,7 +105,7 @@ pub fn Frontier.advance(edit self, step: Step<n>, moves: [Move<n>], goal: Goal) 
       fork = @trail.fork(state.path)
       for move in moves {
         score = state.score + move.score
-        if score > goal.max_score { break }
+        if score > min(max_cost, @next.max_cost) { break }
         if not move.fits(state.edge) or not goal.allows(score) { continue }
         path = fork.then(move.shape)
         @next.add(State { edge: move.apply(state.edge), score, path }, can_merge)
@@ -199,7 +201,8 @@ type Successors<n> {
   states: List<State<n>> = [],
   slots: List<u32> = [],
   group_start: Size = 0,
-  cutoff: Rank? = none,  // set once this step has had to drop states
+  cutoff: Rank? = none,             // set once this step has had to drop states
+  max_cost: Cost = cost.unlimited,  // the cutoff's cost, if states are ranked by it
   has_dropped: Bool = false,
 }
 
@@ -216,6 +219,7 @@ fn Successors.clear(edit self) {
   @states.clear()
   @group_start = 0
   @cutoff = none
+  @max_cost = cost.unlimited
   @rebuild_table(initial_slots)
 }
 
@@ -251,6 +255,7 @@ fn Successors.drop_worst(edit self) {
   @states.retain(state => @ranking.rank(state) < cutoff)
   @rebuild_table(@slots.size)
   @cutoff = cutoff
+  if @ranking is :by_cost { @max_cost = cutoff.0 }
   @has_dropped = true
 }
 

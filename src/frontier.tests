@@ -1,4 +1,3 @@
-import ./cost { Cost }
 import ./edge { Packing }
 import ./floor { Floor }
 import ./helpers { cuttable, rectangle, whole }

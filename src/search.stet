@@ -158,7 +158,10 @@ fn Search.look_for(edit self, wanted: Cost, breadth: Breadth) {
 }
 
 fn Search.record(edit self, max_cost: Cost, found: Solution?, has_dropped: Bool) {
-  if found is some(solution) and solution.cost <= @max_useful() { @best = solution }
+  if found is some(solution) and solution.cost <= (@best?.cost else cost.unlimited) {
+    @best = solution
+  }
+
   if not has_dropped { @ruled_out = min(max_cost, @max_useful()) }
 }
 
@@ -219,7 +222,4 @@ fn Search.add_moves(self, row: Int, column: Int, goal: Goal, edit moves: List<Mo
 
     moves.push(Move.new(@floor, @packing, shape, u32(index), score, row, column))
   })
-
-  // The shapes are already in order of cost.
-  if @bound is not none { moves.sort_by(move => move.score) }
 }
