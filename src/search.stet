@@ -107,7 +107,7 @@ fn Search.look_near_bound(edit self) {
   for attempt in Try.all {
     @set_bound(market.trade_until(rounds))
     breadth = Breadth { at_first: max(attempt.states, few_states), after_drop: attempt.states }
-    @look_for(@ruled_out + 1 + attempt.allowance, breadth)
+    @look_within(attempt.allowance, breadth)
     if @is_settled() { return }
     rounds += rounds / 5
   }
@@ -120,12 +120,11 @@ fn Search.widen_with_prices(edit self) {
   var market = Market.new(@floor, @shapes, patient_rounds)
   @set_bound(market.trade_until(patient_rounds))
   for size in sweep_sizes(@max_states) {
-    after_drop = if size < @max_states { size } else { few_states }
-    if size < @max_states {
-      @look_for(@ruled_out + 1, Breadth { at_first: size, after_drop })
-    }
-
-    @look_for(cost.unlimited, Breadth { at_first: size, after_drop })
+    // The widest is only worth its time as a proof, so it narrows if it has to drop states.
+    is_widest = size == @max_states
+    breadth = Breadth { at_first: size, after_drop: if is_widest { few_states } else { size } }
+    if not is_widest { @look_within(0, breadth) }
+    @look_for(cost.unlimited, breadth)
   }
 }
 
@@ -146,6 +145,11 @@ fn Search.widen_without_prices(edit self) {
 fn Search.set_bound(edit self, take bound: Bound) {
   @ruled_out = max(@ruled_out, bound.least_cost() - 1)
   @bound = bound
+}
+
+// Sweeps for a better layout that's no more than this above the lowest cost that isn't ruled out.
+fn Search.look_within(edit self, allowance: Cost, breadth: Breadth) {
+  if not @is_settled() { @look_for(@ruled_out + 1 + allowance, breadth) }
 }
 
 // Sweeps for a better layout that costs no more than this, unless there can't be one.

@@ -3,6 +3,7 @@ import tasks
 import ./helpers {
   cuttable, house_room, house_stocks, random_drawing, random_stock, rectangle, whole,
 }
+import ./layout { Piece }
 import ./model
 import ./plain
 
@@ -30,21 +31,48 @@ test "it agrees with a search of every layout" (seed: u64) {
   expect cuts_and_pieces(drawing, stock) == model.fewest(drawing, stock)
 }
 
+fn cost_of(pieces: [Piece]) -> Cost { pieces.sum(piece => cost.of_piece(piece.shape.cuts)) }
+
+// Each stage is run alone too, since the first would settle most small rooms. Prices can change
+// which of several equal layouts is found, so only the sweep without them has to lay the very same
+// pieces.
 fn expect_plain_layout(drawing: Str, stock: [Tile]) {
   room = Room.parse(drawing)
+  expected = plain.best_pieces(room, stock)
+  least = expected.map(pieces => cost_of(pieces))
   outcome = solve(room, stock, plenty)
   expect not outcome.has_dropped
-  expect outcome.layout?.pieces == plain.best_pieces(room, stock)
+  expect outcome.layout.map(layout => cost_of(layout.pieces)) == least
+
+  floor = Floor.of(room)
+  shapes = tiles.shapes(stock, floor.height, floor.width)
+  (unpriced, _) = sweep(floor, shapes, 1 << 20, cost.unlimited)
+  expect unpriced.map(found => floor.pieces(found.shapes.map(index => shapes[index]))) == expected
+
+  var wide = Search.new<1>(floor, shapes, 1 << 20)
+  wide.widen_with_prices()
+  expect wide.is_settled() and wide.best?.cost == least
+
+  for max_states in [1, 5, 1000] {
+    var near = Search.new<1>(floor, shapes, max_states)
+    near.look_near_bound()
+    if least is some(best) { expect near.ruled_out < best }
+    if near.is_settled() { expect near.best?.cost == least }
+  }
 }
 
-test "it lays the same pieces as the plain sweep" (seed: u64) {
+test "it agrees with the plain sweep" (seed: u64) {
   var rng = random.new(seed)
   drawing = random_drawing(edit rng, 7)
   expect_plain_layout(drawing, random_stock(edit rng))
 }
 
+test "it agrees with the plain sweep when only the crossroads rule out a layout" {
+  expect_plain_layout(rectangle(7, 10), [each(whole(1, 2), cuttable(1, 2))])
+}
+
 // The plain sweep is too slow for the whole width.
-test "it lays the same pieces as the plain sweep in part of the cloakroom" {
+test "it agrees with the plain sweep in part of the cloakroom" {
   drawing = house_room("cloakroom").lines().map(line => line[5..]).join("\n")
   expect_plain_layout(drawing, house_stocks[each(0..3)])
 }
@@ -143,6 +171,18 @@ test "with little memory, it either finds the fewest cuts or admits that it drop
     expect outcome.has_dropped or found == fewest
     if found is some(cost) { expect fewest is some(least) and cost >= least }
   }
+}
+
+test "with little memory, no answer is worse than the sweeps without prices give" (seed: u64) {
+  var rng = random.new(seed)
+  floor = Floor.of(Room.parse(random_drawing(edit rng, 12)))
+  shapes = tiles.shapes(random_stock(edit rng), floor.height, floor.width)
+  max_states = 1 + rng.below(1 << rng.below(7))
+  var unpriced = Search.new<1>(floor, shapes, max_states)
+  unpriced.widen_without_prices()
+  (best, has_dropped) = search<1>(floor, shapes, bytes_for(max_states))
+  expect (best?.cost else cost.unlimited) <= (unpriced.best?.cost else cost.unlimited)
+  if unpriced.is_settled() { expect not has_dropped }
 }
 
 test "the sweeps widen up to the limit" {
