@@ -75,7 +75,7 @@ test "a reader that goes away ends the tool with 141" with scenarios {
 
 test "a layout isn't called the fewest cuts if states were dropped" with scenarios {
   with_tool(() => {
-    result = run_command("-c 2x2 -m 8M", input: rectangle(17, 17))
+    result = run_command("-c 2x2 -m 8M", input: rectangle(20, 20))
     expect result.exit_code == 0 and not result.stdout.contains("fewest")
     expect result.stdout.ends_with(
       ": the best found. Edge states were dropped to stay within 8M of memory.\n"

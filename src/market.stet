@@ -17,7 +17,6 @@ const base_halvings: F32 = 4.8    // for a piece with no surcharge
 const step_size: F32 = 2.0
 const momentum: F32 = 0.982
 const look_ahead: F32 = 0.67
-const neighbor_share: F32 = 0.43
 const glut_damping: F32 = 0.86
 const swing_damping: F32 = 0.085
 const gain_recovery: F32 = 0.048
@@ -60,6 +59,7 @@ type Grids {
   blocks: List<u32>,
   spans: List<Span>,  // the same blocks, with neighbors joined
   charges: List<Charges>,
+  sharpening: F32,  // how much of each neighbor's shortage is taken off a square's
   is_floor: List<F32>,
   offers: List<F32>,
   strips: List<F32>,
@@ -103,12 +103,16 @@ fn Grids.new(floor: Floor, shapes: [Shape]) -> Grids {
     charges[shape.height - 1][shape.width - 1] = F32(shape.cuts)
   }
 
+  // A thin piece hardly blurs across its length, and sharpening would make its prices swing.
+  thickness = shapes.map(shape => min(shape.height, shape.width)).max() else 1
+  blur = F32(thickness * thickness)
   with_overhang = size + (unrolled_width(tiles.widest(shapes)) - 2) * stride
   Grids {
     stride,
     blocks,
     spans: spans_of(blocks),
     charges,
+    sharpening: 0.5 * blur / (blur + 1.5),
     is_floor,
     offers: List.filled(size, no_floor),
     strips: List.filled(with_overhang, no_floor),
@@ -297,12 +301,14 @@ simd fn Grids.move_prices(edit self, edit bids: Bids, sharpness: F32) {
 
   // Pieces blur a price's effect over their area, so the shortages are sharpened in each direction.
   // Without that, fine patterns of prices would take many times as many rounds to form.
-  for at in @blocks { store(edit @demand, at, sharpened(@cover, at, 1)) }
+  for at in @blocks {
+    store(edit @demand, at, sharpened(@cover, at, 1, @sharpening))
+  }
 
   step = step_size / sharpness
   carry = momentum * sharpness / bids.sharpness(bids.rounds + 1)
   for at in @blocks {
-    (pushes, gains) = (sharpened(@demand, at, @stride), load(bids.gains, at))
+    (pushes, gains) = (sharpened(@demand, at, @stride, @sharpening), load(bids.gains, at))
     before = load(bids.speeds, at)
     speeds = each_lane(k => carry * before[k] + step * gains[k] * pushes[k])
     store(edit bids.speeds, at, speeds)
@@ -310,9 +316,9 @@ simd fn Grids.move_prices(edit self, edit bids: Bids, sharpness: F32) {
   }
 }
 
-inline fn sharpened(grid: [F32], at: Int, apart: Int) -> Lanes {
+inline fn sharpened(grid: [F32], at: Int, apart: Int, share: F32) -> Lanes {
   (middle, sides) = (load(grid, at), add(load(grid, at - apart), load(grid, at + apart)))
-  each_lane(k => middle[k] - neighbor_share * sides[k])
+  each_lane(k => middle[k] - share * sides[k])
 }
 
 inline fn each_lane(value: fn(Int) -> F32) -> Lanes {

@@ -1,5 +1,6 @@
 import ./cost
-import ./helpers { house_room, house_stocks }
+import ./edge
+import ./helpers { cuttable, house_room, house_stocks, rectangle }
 import ./room { Room }
 
 test "the prices reach the cost of the best layout" {
@@ -13,4 +14,22 @@ test "the prices reach the cost of the best layout" {
   shapes = tiles.shapes(house_stocks[stock], floor.height, floor.width)
   var market = Market.new(floor, shapes, 80)
   expect market.trade_until(80).least_cost() == cost.of(cuts, pieces)
+}
+
+// These lengths take each of the unrolled widths. The floor is one square wider than a tile is
+// long, so its area leaves a square over.
+test "the prices find a cut for tiles of every width" {
+  length = each(2, 3, 4, 5, 7, 13)
+  floor = Floor.of(Room.parse(rectangle(length + 1, length + 1)))
+  shapes = tiles.shapes([cuttable(1, length)], floor.height, floor.width)
+  var market = Market.new(floor, shapes, 200)
+  expect cost.cuts(market.trade_until(200).least_cost()) == 1
+}
+
+test "no floor that the edge can hold takes a piece that's too wide to unroll" {
+  for length in 1..=tiles.max_side {
+    stock = [cuttable(1, length)]
+    widest_floor = 4 * edge.columns_per_word(tiles.shapes(stock, length, 1))
+    expect min(length, widest_floor) <= max_width
+  }
 }

@@ -218,7 +218,7 @@ test "a narrow sweep's cost lets a wider one finish without dropping" {
 
 // The margin is for the moves, the pieces and their check, which memory.stet allows for separately.
 test "a search that drops states stays within its bytes" {
-  side = each(17, 23)  // These take one word and two.
+  side = each(20, 22)  // These take one word and two.
   room = Room.parse(rectangle(side, side))
   stock = [cuttable(2, 2)]
   max_bytes = 4 << 20
