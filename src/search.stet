@@ -17,8 +17,8 @@ pub TooWide is Shown {
   }
 }
 
-// has_dropped is true if dropped edge states could have led to something cheaper. Otherwise the
-// layout has the fewest cuts, and none means that there's no layout at all.
+// If no edge states were dropped to save memory, the layout has the fewest cuts, and none means
+// that there's no layout at all.
 pub data Outcome { layout: Layout?, has_dropped: Bool }
 
 // Gives the edge as few words as it can, since each one takes time and memory.
@@ -52,7 +52,7 @@ const few_states = 256
 // The shapes are positions in the list of shapes, in the order that they're laid.
 data Solution { cost: Cost, shapes: List<u32> }
 
-// Returns the best solution, and whether dropped states could have led to a cheaper one.
+// Returns the best solution, and whether its search dropped states to save memory.
 fn search<n>(floor: Floor, shapes: [Shape], max_bytes: Size) -> (Solution?, Bool) {
   var known = Search.new<n>(floor, shapes, max_bytes / frontier.bytes_per_state(n))
 
@@ -60,8 +60,8 @@ fn search<n>(floor: Floor, shapes: [Shape], max_bytes: Size) -> (Solution?, Bool
   known.look_for(cost.unlimited, Breadth { at_first: few_states, after_drop: 0 })
   if not known.is_settled() { known.look_near_bound() }
   if not known.is_settled() { known.widen_with_prices() }
-  if not known.is_settled() { known.widen_without_prices() }
-  (known.best, not known.is_settled())
+  has_dropped = not known.is_settled() and known.widen_without_prices()
+  (known.best, has_dropped)
 }
 
 // The search closes in from both sides. Only the bound, or a sweep that dropped nothing, may raise
@@ -120,9 +120,9 @@ fn Search.widen_with_prices(edit self) {
   var market = Market.new(@floor, @shapes, patient_rounds)
   @set_bound(market.trade_until(patient_rounds))
   for size in sweep_sizes(@max_states) {
-    // The widest is only worth its time as a proof, so it narrows if it has to drop states.
+    // The widest is only worth its time as a proof, so it stops if it has to drop states.
     is_widest = size == @max_states
-    breadth = Breadth { at_first: size, after_drop: if is_widest { few_states } else { size } }
+    breadth = Breadth { at_first: size, after_drop: if is_widest { 0 } else { size } }
     if not is_widest { @look_within(0, breadth) }
     @look_for(cost.unlimited, breadth)
   }
@@ -131,15 +131,21 @@ fn Search.widen_with_prices(edit self) {
 // Where it's the crossroads that force most of the cuts, as with one square tile, prices mislead a
 // sweep. So the last resort goes by cost alone. These sweeps take their limits only from each
 // other, and so no layout that they'd find by themselves is ever lost.
-fn Search.widen_without_prices(edit self) {
+//
+// Returns true if the widest had to drop states. By SPEC.md, its layout then can't be called the
+// fewest cuts, even if it meets the bound.
+fn Search.widen_without_prices(edit self) -> Bool {
   @bound = none
   var max_cost = cost.unlimited
   for size in sweep_sizes(@max_states) {
     (found, has_dropped) = @sweep(max_cost, Breadth { at_first: size, after_drop: size })
     @record(max_cost, found, has_dropped)
-    if @is_settled() { return }
+    if size == @max_states { return has_dropped }
+    if @is_settled() { break }
     max_cost = found?.cost else max_cost
   }
+
+  false
 }
 
 fn Search.set_bound(edit self, take bound: Bound) {

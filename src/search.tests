@@ -179,10 +179,19 @@ test "with little memory, no answer is worse than the sweeps without prices give
   shapes = tiles.shapes(random_stock(edit rng), floor.height, floor.width)
   max_states = 1 + rng.below(1 << rng.below(7))
   var unpriced = Search.new<1>(floor, shapes, max_states)
-  unpriced.widen_without_prices()
+  had_dropped = unpriced.widen_without_prices()
   (best, has_dropped) = search<1>(floor, shapes, bytes_for(max_states))
   expect (best?.cost else cost.unlimited) <= (unpriced.best?.cost else cost.unlimited)
-  if unpriced.is_settled() { expect not has_dropped }
+  expect had_dropped or not has_dropped
+}
+
+test "a sweep that fills the memory admits it, even if its layout meets the bound" {
+  floor = Floor.of(Room.parse(rectangle(5, 5)))
+  shapes = tiles.shapes([cuttable(1, 2)], 5, 5)
+  var known = Search.new<1>(floor, shapes, 30)
+  known.ruled_out = cost.of(1, 12)
+  has_dropped = known.widen_without_prices()
+  expect has_dropped and known.is_settled()
 }
 
 test "the sweeps widen up to the limit" {

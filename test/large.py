@@ -63,9 +63,15 @@ def room(height, width, is_fixture=lambda r, c: False):
 # The most squares that the default limit allows.
 check(room(6, 7918, lambda r, c: r == 0 and c % 500 < 3), "-c 2x3 -t 2x2", "the fewest cuts")
 
-# A bathroom that fills the default limit.
+# A bathroom that would fill the default limit without prices.
 bathroom = room(23, 16, lambda r, c: (r < 5 and c < 9) or (10 < r < 14 and c > 12) or (r, c) == (8, 5))
-check(bathroom, "-c 2x4 -t 2x2", "the best found")
+check(bathroom, "-c 2x4 -t 2x2", "10 cuts: the fewest cuts")
+
+# Only the crossroads force cuts here, so prices don't help, and it fills the default limit.
+check(room(24, 24), "-c 2x2", "the best found")
+
+# The house's widest edge.
+check(room(50, 40, lambda r, c: c >= 11 and r < 39), "-c 3x6", "17 cuts: the fewest cuts")
 
 # The widest edge, and the longest tile.
 check(room(84, 84, lambda r, c: r < 7 and c < 11), "-c 2x3 -t 1x2 -m 16M", "the best found")
