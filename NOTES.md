@@ -3,6 +3,7 @@
 ## Open questions
 SPEC.md doesn't settle these. Each has the answer that the program uses until the owner gives one.
 
+- **May a quick sweep's layout be called the fewest cuts?** Yes, once everything cheaper has been ruled out with no state dropped: by a lower bound on the cost, or by a sweep that dropped none. A quick sweep leaves states out to save time, with memory to spare, so that isn't counted as dropping them to save memory.
 - **What is one cut?** One straight pass across a tile. A piece that's smaller than its tile in one direction takes one cut, and in both directions two. Pieces are rectangles, so no tile is notched around a fixture.
 - **Are offcuts used again?** No. Each piece comes from a tile of its own, so the shopping list is never short.
 - **May a cut piece lie in the open floor?** Yes, anywhere. Keeping cut edges against the walls could take more cuts.
@@ -18,10 +19,10 @@ SPEC.md doesn't settle these. Each has the answer that the program uses until th
 6. The program stays within the memory limit that I state.
 
 ## Other rules
-- Among layouts with the fewest cuts, the one with the fewest pieces is chosen.
+- Among layouts with the fewest cuts, the one with the fewest pieces is chosen. If several tie on both, any of them may be printed, and their shopping lists can differ.
 - A cut piece comes from the tile that takes the fewest cuts, and then from the smallest.
-- Even a layout with 0 cuts is only called the best found if its sweep dropped states.
-- Quick, narrow sweeps run first, to get a cost to beat. The verdict goes by the last sweep alone, which starts afresh. Ignoring a state that already costs more than a known layout isn't dropping it.
+- Even a layout with 0 cuts is only called the best found if the last sweep filled the memory and dropped states.
+- Ignoring a state that can't lead to anything cheaper than a known layout isn't dropping it.
 - Each size of tile may be given only once. One that the layout doesn't use is left off the shopping list, and the list has no spares.
 - Rows and columns are numbered from 1 as in the drawing, and a cut piece is listed by its top left square.
 - The drawing's rectangle may have about 800 squares for each megabyte of the limit beyond the first six, which is 47,513 by default.

@@ -99,7 +99,7 @@ test "every floor of the house is settled" {
   expect cuts_and_pieces(house_room(name), house_stocks[stock]) == (cuts, pieces)
 }
 
-// With prices alone, these took 87 cuts and 60.
+// Sweeps that go by prices alone can end with dozens of cuts in rooms like these.
 test "prices that mislead the sweep don't lose a layout" {
   (side, cuts) = each((3, 4), (2, 16))
   expect solve(Room.parse(rectangle(15, 15)), [cuttable(side, side)], 4 << 20).layout?.cuts()
