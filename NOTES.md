@@ -21,7 +21,7 @@ SPEC.md doesn't settle these. Each has the answer that the program uses until th
 ## Other rules
 - Among layouts with the fewest cuts, the one with the fewest pieces is chosen. If several tie on both, any of them may be printed, and their shopping lists can differ.
 - A cut piece comes from the tile that takes the fewest cuts, and then from the smallest.
-- Even a layout with 0 cuts is only called the best found if the last sweep filled the memory and dropped states.
+- Even a layout with 0 cuts is only called the best found if any sweep filled the memory and dropped states, whatever a later one found.
 - Ignoring a state that can't lead to anything cheaper than a known layout isn't dropping it.
 - Each size of tile may be given only once. One that the layout doesn't use is left off the shopping list, and the list has no spares.
 - Rows and columns are numbered from 1 as in the drawing, and a cut piece is listed by its top left square.

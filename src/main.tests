@@ -73,9 +73,11 @@ test "a reader that goes away ends the tool with 141" with scenarios {
   })
 }
 
+// In the smaller room, the last sweep fits in the memory but the one before it doesn't.
 test "a layout isn't called the fewest cuts if states were dropped" with scenarios {
+  input = each(rectangle(20, 20), rectangle(14, 16))
   with_tool(() => {
-    result = run_command("-c 2x2 -m 8M", input: rectangle(20, 20))
+    result = run_command("-c 2x2 -m 8M", input: input)
     expect result.exit_code == 0 and not result.stdout.contains("fewest")
     expect result.stdout.ends_with(
       ": the best found. Edge states were dropped to stay within 8M of memory.\n"

@@ -52,7 +52,7 @@ const few_states = 256
 // The shapes are positions in the list of shapes, in the order that they're laid.
 data Solution { cost: Cost, shapes: List<u32> }
 
-// Returns the best solution, and whether its search dropped states to save memory.
+// Returns the best solution, and whether any sweep dropped states to save memory.
 fn search<n>(floor: Floor, shapes: [Shape], max_bytes: Size) -> (Solution?, Bool) {
   var known = Search.new<n>(floor, shapes, max_bytes / frontier.bytes_per_state(n))
 
@@ -60,8 +60,12 @@ fn search<n>(floor: Floor, shapes: [Shape], max_bytes: Size) -> (Solution?, Bool
   known.look_for(cost.unlimited, Breadth { at_first: few_states, after_drop: 0 })
   if not known.is_settled() { known.look_near_bound() }
   if not known.is_settled() { known.widen_with_prices() }
-  has_dropped = not known.is_settled() and known.widen_without_prices()
-  (known.best, has_dropped)
+
+  // Once a sweep has filled the memory, nothing can be called the fewest cuts. So those come last.
+  unpriced_limit = known.widen_without_prices()
+  known.use_all_memory_with_prices()
+  known.use_all_memory_without_prices(unpriced_limit)
+  (known.best, known.has_filled_memory)
 }
 
 // The search closes in from both sides. Only the bound, or a sweep that dropped nothing, may raise
@@ -73,7 +77,8 @@ type Search<n> {
   max_states: Size,
   bound: Bound? = none,
   best: Solution? = none,
-  ruled_out: Cost = 0,  // no layout costs this or less
+  ruled_out: Cost = 0,              // no layout costs this or less
+  has_filled_memory: Bool = false,  // a sweep had all of max_states, and still dropped some
 }
 
 fn Search.new<n>(floor: Floor, shapes: [Shape], max_states: Size) -> Search<n> {
@@ -119,33 +124,40 @@ const patient_rounds = 500
 fn Search.widen_with_prices(edit self) {
   var market = Market.new(@floor, @shapes, patient_rounds)
   @set_bound(market.trade_until(patient_rounds))
-  for size in sweep_sizes(@max_states) {
-    // The widest is only worth its time as a proof, so it stops if it has to drop states.
-    is_widest = size == @max_states
-    breadth = Breadth { at_first: size, after_drop: if is_widest { 0 } else { size } }
-    if not is_widest { @look_within(0, breadth) }
+  for size in quick_sizes(@max_states) {
+    breadth = Breadth { at_first: size, after_drop: size }
+    @look_within(0, breadth)
     @look_for(cost.unlimited, breadth)
   }
 }
 
 // Where it's the crossroads that force most of the cuts, as with one square tile, prices mislead a
-// sweep. So the last resort goes by cost alone. These sweeps take their limits only from each
-// other, and so no layout that they'd find by themselves is ever lost.
+// sweep. So these sweeps go by cost alone. They take their limits only from each other, and so no
+// layout that they'd find by themselves is ever lost.
 //
-// Returns true if the widest had to drop states. By SPEC.md, its layout then can't be called the
-// fewest cuts, even if it meets the bound.
-fn Search.widen_without_prices(edit self) -> Bool {
-  @bound = none
+// Returns the limit for the next of them.
+fn Search.widen_without_prices(edit self) -> Cost {
+  bound = @bound.take()
   var max_cost = cost.unlimited
-  for size in sweep_sizes(@max_states) {
-    (found, has_dropped) = @sweep(max_cost, Breadth { at_first: size, after_drop: size })
-    @record(max_cost, found, has_dropped)
-    if size == @max_states { return has_dropped }
+  for size in quick_sizes(@max_states) {
     if @is_settled() { break }
-    max_cost = found?.cost else max_cost
+    max_cost =
+      @sweep_and_record(max_cost, Breadth { at_first: size, after_drop: size }) else max_cost
   }
 
-  false
+  @bound = bound
+  max_cost
+}
+
+// This is only worth its time as a proof, so it stops if it has to drop states.
+fn Search.use_all_memory_with_prices(edit self) {
+  @look_for(cost.unlimited, Breadth { at_first: @max_states, after_drop: 0 })
+}
+
+fn Search.use_all_memory_without_prices(edit self, max_cost: Cost) {
+  if @is_settled() { return }
+  @bound = none
+  _ = @sweep_and_record(max_cost, Breadth { at_first: @max_states, after_drop: @max_states })
 }
 
 fn Search.set_bound(edit self, take bound: Bound) {
@@ -161,26 +173,27 @@ fn Search.look_within(edit self, allowance: Cost, breadth: Breadth) {
 // Sweeps for a better layout that costs no more than this, unless there can't be one.
 fn Search.look_for(edit self, wanted: Cost, breadth: Breadth) {
   max_cost = min(wanted, @max_useful())
-  if max_cost <= @ruled_out { return }
-
-  (found, has_dropped) = @sweep(max_cost, breadth)
-  @record(max_cost, found, has_dropped)
+  if max_cost > @ruled_out { _ = @sweep_and_record(max_cost, breadth) }
 }
 
-fn Search.record(edit self, max_cost: Cost, found: Solution?, has_dropped: Bool) {
+// Returns the cost of the layout that the sweep found.
+fn Search.sweep_and_record(edit self, max_cost: Cost, breadth: Breadth) -> Cost? {
+  (found, has_dropped) = @sweep(max_cost, breadth)
   if found is some(solution) and solution.cost <= (@best?.cost else cost.unlimited) {
     @best = solution
   }
 
   if not has_dropped { @ruled_out = min(max_cost, @max_useful()) }
+  if has_dropped and breadth.at_first >= @max_states { @has_filled_memory = true }
+  found?.cost
 }
 
 const min_sweep_size = 256
 const widening = 16
 
-// Counts down from the largest, so that the others add little to its time.
-fn sweep_sizes(max_states: Size) -> List<Size> {
-  var sizes: List<Size> = [max_states], size = max_states
+// Counts down from the limit, so that these sweeps add little to the time of one that reaches it.
+fn quick_sizes(max_states: Size) -> List<Size> {
+  var sizes = List<Size>(), size = max_states
   while size / widening >= min_sweep_size {
     size /= widening
     sizes.push(size)

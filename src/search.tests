@@ -51,6 +51,7 @@ fn expect_plain_layout(drawing: Str, stock: [Tile]) {
 
   var wide = Search.new<1>(floor, shapes, 1 << 20)
   wide.widen_with_prices()
+  wide.use_all_memory_with_prices()
   expect wide.is_settled() and wide.best?.cost == least
 
   for max_states in [1, 5, 1000] {
@@ -179,10 +180,11 @@ test "with little memory, no answer is worse than the sweeps without prices give
   shapes = tiles.shapes(random_stock(edit rng), floor.height, floor.width)
   max_states = 1 + rng.below(1 << rng.below(7))
   var unpriced = Search.new<1>(floor, shapes, max_states)
-  had_dropped = unpriced.widen_without_prices()
+  max_cost = unpriced.widen_without_prices()
+  unpriced.use_all_memory_without_prices(max_cost)
   (best, has_dropped) = search<1>(floor, shapes, bytes_for(max_states))
   expect (best?.cost else cost.unlimited) <= (unpriced.best?.cost else cost.unlimited)
-  expect had_dropped or not has_dropped
+  expect unpriced.has_filled_memory or not has_dropped
 }
 
 test "a sweep that fills the memory admits it, even if its layout meets the bound" {
@@ -190,13 +192,27 @@ test "a sweep that fills the memory admits it, even if its layout meets the boun
   shapes = tiles.shapes([cuttable(1, 2)], 5, 5)
   var known = Search.new<1>(floor, shapes, 30)
   known.ruled_out = cost.of(1, 12)
-  has_dropped = known.widen_without_prices()
-  expect has_dropped and known.is_settled()
+  known.use_all_memory_without_prices(cost.unlimited)
+  expect known.has_filled_memory and known.is_settled()
+}
+
+test "a sweep that fills the memory admits it, even if it's given up" {
+  floor = Floor.of(Room.parse(rectangle(5, 5)))
+  shapes = tiles.shapes([cuttable(1, 2)], 5, 5)
+  var known = Search.new<1>(floor, shapes, 30)
+  known.use_all_memory_with_prices()
+  expect known.has_filled_memory and known.best is none
+}
+
+// The widest sweep with prices doesn't fit, so this takes a quick one without them.
+test "a room that a quick sweep can settle never fills the memory" {
+  outcome = solve(Room.parse(rectangle(20, 20)), [whole(1, 2)], bytes_for(17_000))
+  expect not outcome.has_dropped and outcome.layout?.pieces.size == 200
 }
 
 test "the sweeps widen up to the limit" {
-  expect sweep_sizes(1) == [1] and sweep_sizes(4095) == [4095]
-  expect sweep_sizes(700_000) == [2734, 43_750, 700_000]
+  expect quick_sizes(1).is_empty() and quick_sizes(4095).is_empty()
+  expect quick_sizes(700_000) == [2734, 43_750]
 }
 
 // The model is too slow for rooms that take more than one sweep.
