@@ -57,6 +57,11 @@ fn read_room(file: cli.File?, max_squares: Size) -> Room {
 }
 
 fn run(options: Options) {
+  // The search is given no more than the program and the drawing leave of the limit.
+  claim before search.solve(room, _, max_bytes) {
+    options.memory.has_room_for(room.height() * room.width, max_bytes)
+  }
+
   (stock, limit) = (options.stock(), options.memory)
   room = read_room(options.room, limit.max_squares())
   max_bytes = limit.search_bytes(room.height() * room.width)

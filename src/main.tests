@@ -1,4 +1,5 @@
 // These tests run the real main on a simulated machine.
+import tasks
 import server/scenarios { CommandResult, run_command, start_command }
 import ./helpers { rectangle }
 
@@ -98,5 +99,38 @@ test "a drawing that doesn't fit in the memory is refused" with scenarios {
   with_tool(() => {
     expect run_command("-c 1x2 -m 8M", input: input)
       == refusal(4, "the drawing is too large for 8M. Raise --memory")
+  })
+}
+
+// What the built program takes besides its heap. slow/memory.sh measures the two together.
+const code_and_stack_bytes = 2 << 20
+
+fn main_within(limit_bytes: Int) -> u8 {
+  limits = tasks.Limits { memory: limit_bytes - code_and_stack_bytes }
+  tasks.isolated(limits: limits, () => main()) catch tasks.StopReport(report) {
+    panic("it was stopped: {report}")
+  }
+}
+
+// With a much lower limit, the program's own share would hide a search that took too much.
+test "the whole program stays within the limit when the search fills its share" with scenarios {
+  scenarios.run(() => main_within(24 << 20), autostart: false, () => {
+    result = run_command("-c 2x2 -m 24M", input: rectangle(20, 20))
+    expect result.exit_code == 0 and result.stdout.contains("the best found")
+  })
+}
+
+// A piece on every square makes the most of the check and the report, and blank lines of the
+// drawing.
+test "the whole program stays within the limit on the largest drawing" with scenarios {
+  squares = memory.Limit { bytes: 64 << 20 }.max_squares()
+  (input, exit_code) = each(
+    (rectangle(squares, 1), 0),
+    (".\n\n".repeat(squares / 2), 0),
+    (rectangle(1, squares), 0),
+    ("\n".repeat(max_input_bytes_per_square * squares - 1) + ".", 4),
+  )
+  scenarios.run(() => main_within(64 << 20), autostart: false, () => {
+    expect run_command("-c 2x2", input: input).exit_code == exit_code
   })
 }

@@ -40,11 +40,16 @@ fn Limit.spare_bytes(self) -> Int { min(@bytes, max_used_bytes) - program_bytes 
 // The largest drawing. It leaves at least half of the spare memory for the search.
 pub fn Limit.max_squares(self) -> Size { @spare_bytes() / 2 / bytes_per_square }
 
+// True if a search with this many bytes leaves the program and the drawing their shares.
+pub spec fn Limit.has_room_for(self, squares: Int, search_bytes: Int) -> Bool {
+  program_bytes + squares * bytes_per_square + search_bytes <= @bytes
+}
+
 // Returns what's left for the edge states and their trail.
 pub fn Limit.search_bytes(self, squares: Size) -> Size {
   require squares <= @max_squares()
   claim result >= 1 << 20
-  claim program_bytes + squares * bytes_per_square + result <= @bytes
+  claim @has_room_for(squares, result)
 
   @spare_bytes() - squares * bytes_per_square
 }

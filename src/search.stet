@@ -23,6 +23,8 @@ pub data Outcome { layout: Layout?, has_dropped: Bool }
 
 // Gives the edge as few words as it can, since each one takes time and memory.
 pub fn solve(room: Room, stock: [Tile], max_bytes: Size) -> Outcome {
+  claim before search(_, _, bytes) { bytes <= max_bytes }
+
   floor = Floor.of(room)
   shapes = tiles.shapes(stock, floor.height, floor.width)
   per_word = edge.columns_per_word(shapes)
@@ -54,6 +56,8 @@ data Solution { cost: Cost, shapes: List<u32> }
 
 // Returns the best solution, and whether any sweep dropped states to save memory.
 fn search<n>(floor: Floor, shapes: [Shape], max_bytes: Size) -> (Solution?, Bool) {
+  claim before Frontier.new(states, _, _) { states * frontier.bytes_per_state(n) <= max_bytes }
+
   var known = Search.new<n>(floor, shapes, max_bytes / frontier.bytes_per_state(n))
 
   // An easy room is done sooner than its prices could be found.
