@@ -71,6 +71,8 @@ pub fn Frontier.has_bare(self, step: Step<n>) -> Bool {
 // Moves past one square, leaving out whatever can't meet the goal. The moves have to be in order of
 // cost.
 pub fn Frontier.advance(edit self, step: Step<n>, moves: [Move<n>], goal: Goal) {
+  claim if (old self).has_dropped() { @has_dropped() }
+
   // No piece starts on most squares, and then no states can merge.
   if moves.is_empty() {
     @sorter.sort(@states, step, edit @next.states, edge => {

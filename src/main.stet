@@ -62,6 +62,18 @@ fn run(options: Options) {
     options.memory.has_room_for(room.height() * room.width, max_bytes)
   }
 
+  // The verdict is the search's own, and a room is only called impossible if nothing was dropped.
+  claim search.solve.calls.size <= 1
+  claim before report.write(layout, _, has_dropped, _) {
+    last search.solve returned outcome
+      and outcome.layout == layout
+      and outcome.has_dropped == has_dropped
+  }
+
+  claim if fails :no_layout {
+    last search.solve returned outcome and outcome.layout is none and not outcome.has_dropped
+  }
+
   (stock, limit) = (options.stock(), options.memory)
   room = read_room(options.room, limit.max_squares())
   max_bytes = limit.search_bytes(room.height() * room.width)
@@ -75,6 +87,8 @@ fn run(options: Options) {
 }
 
 fn main() -> u8 {
+  claim (result == 1) == (run failed :no_layout)
+
   options = cli.read<Options>("floor-tiles") catch e { return cli.report(e) }
   run(options) catch failure {
     return match failure {

@@ -5,6 +5,8 @@ import ./picture
 import ./tiles { Tile }
 
 pub fn write(layout: Layout, stock: [Tile], has_dropped: Bool, limit: memory.Limit) -> Text {
+  claim result.ends_with("\n{verdict(layout.cuts(), has_dropped, limit)}\n")
+
   var report = picture.draw(layout)
   report.add("\nShopping list\n")
   for purchase in shopping_list(layout, stock) {
@@ -25,6 +27,8 @@ pub fn write(layout: Layout, stock: [Tile], has_dropped: Bool, limit: memory.Lim
 }
 
 fn verdict(cuts: Int, has_dropped: Bool, limit: memory.Limit) -> Text {
+  claim result.starts_with("{cuts.with_noun("cut", "cuts")}: the fewest cuts") == not has_dropped
+
   count = cuts.with_noun("cut", "cuts")
   if has_dropped {
     "{count}: the best found. Edge states were dropped to stay within {limit} of memory."

@@ -21,9 +21,21 @@ pub TooWide is Shown {
 // that there's no layout at all.
 pub data Outcome { layout: Layout?, has_dropped: Bool }
 
+spec fn Outcome.is_from(self, found: (Solution?, Bool)) -> Bool {
+  (@layout is none) == (found.0 is none) and @has_dropped == found.1
+}
+
 // Gives the edge as few words as it can, since each one takes time and memory.
 pub fn solve(room: Room, stock: [Tile], max_bytes: Size) -> Outcome {
   claim before search(_, _, bytes) { bytes <= max_bytes }
+
+  // No drop goes unreported, and there's no layout only if the search found none.
+  claim search.calls.size <= 1
+  claim if succeeds {
+    (last search<1> returned found and result.is_from(found))
+      or (last search<2> returned found and result.is_from(found))
+      or (last search<4> returned found and result.is_from(found))
+  }
 
   floor = Floor.of(room)
   shapes = tiles.shapes(stock, floor.height, floor.width)
@@ -57,6 +69,7 @@ data Solution { cost: Cost, shapes: List<u32> }
 // Returns the best solution, and whether any sweep dropped states to save memory.
 fn search<n>(floor: Floor, shapes: [Shape], max_bytes: Size) -> (Solution?, Bool) {
   claim before Frontier.new(states, _, _) { states * frontier.bytes_per_state(n) <= max_bytes }
+  claim result.1 == has_sweep_overflowed<n>()
 
   var known = Search.new<n>(floor, shapes, max_bytes / frontier.bytes_per_state(n))
 
@@ -70,6 +83,13 @@ fn search<n>(floor: Floor, shapes: [Shape], max_bytes: Size) -> (Solution?, Bool
   known.use_all_memory_with_prices()
   known.use_all_memory_without_prices(unpriced_limit)
   (known.best, known.has_filled_memory)
+}
+
+// A sweep with fewer states than the memory holds only leaves some out to save time.
+spec fn has_sweep_overflowed<n>() -> Bool {
+  any Search<n>.sweep(searcher, _, breadth) returned (_, true) {
+    breadth.at_first >= searcher.max_states
+  }
 }
 
 // The search closes in from both sides. Only the bound, or a sweep that dropped nothing, may raise
@@ -210,6 +230,8 @@ fn quick_sizes(max_states: Size) -> List<Size> {
 // Ignoring a state that can't be finished within max_cost isn't a drop, since it can't hide such a
 // layout.
 fn Search.sweep(self, max_cost: Cost, breadth: Breadth) -> (Solution?, Bool) {
+  claim result.1 == has_any_step_dropped<n>()
+
   var goal = Goal.unpriced(max_cost), ranking: Ranking<n> = :by_cost
   if @bound is some(bound) {
     goal = bound.goal(max_cost)
@@ -219,7 +241,11 @@ fn Search.sweep(self, max_cost: Cost, breadth: Breadth) -> (Solution?, Bool) {
   var frontier = Frontier.new<n>(min(breadth.at_first, @max_states), @floor.square_count, ranking)
   var moves = List<Move<n>>()
   for row in 0..@floor.height {
+    invariant frontier.has_dropped() == has_any_step_dropped<n>()
+
     for column in 0..@floor.width {
+      invariant frontier.has_dropped() == has_any_step_dropped<n>()
+
       if not @floor.has(row, column) { continue }
       step = Step.new(@floor, @packing, column)
       moves.clear()
@@ -237,6 +263,10 @@ fn Search.sweep(self, max_cost: Cost, breadth: Breadth) -> (Solution?, Bool) {
   })
 
   (found, frontier.has_dropped())
+}
+
+spec fn has_any_step_dropped<n>() -> Bool {
+  any Frontier<n>.advance(moved, _, _, _) returned _ { moved.has_dropped() }
 }
 
 fn Search.add_moves(self, row: Int, column: Int, goal: Goal, edit moves: List<Move<n>>) {
