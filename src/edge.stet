@@ -69,7 +69,7 @@ pub type Step<n> {
   place: Place,
   pub readonly field_ones: u8,
   reach: Edge<n>,
-}
+} where place.word < n
 
 pub inline fn Step.new<n>(floor: Floor, packing: Packing<n>, column: Int) -> Step<n> {
   in_reach = min(packing.widest + 1, floor.width - column)

@@ -15,6 +15,34 @@ data State<n> { edge: Edge<n>, score: Score, path: Path }
 
 fn State.start<n>() -> State<n> { State { edge: Bits.zero<n>(), score: 0, path: Path.empty() } }
 
+// True if one of the states has this edge, for no more than this score.
+spec fn reaches<n>(states: [State<n>], edge: Edge<n>, score: Int) -> Bool {
+  any state in states { state.edge == edge and state.score <= score }
+}
+
+// True if the states have every way to go on from this one that could meet the goal.
+spec fn continues<n>(
+  states: [State<n>],
+  from: State<n>,
+  step: Step<n>,
+  moves: [Move<n>],
+  goal: Goal,
+) -> Bool {
+  if step.is_covered(from.edge) {
+    if step.pass(from.edge) returns edge { reaches(states, edge, from.score) }
+  } else {
+    every move in moves { has_made(states, from, move, goal) }
+  }
+}
+
+spec fn has_made<n>(states: [State<n>], from: State<n>, move: Move<n>, goal: Goal) -> Bool {
+  if from.score.checked_add(move.score) is some(score)
+      and move.fits(from.edge)
+      and goal.allows(score) {
+    reaches(states, move.apply(from.edge), score)
+  }
+}
+
 const slots_per_state = 2
 const nodes_per_state = 4
 
@@ -38,6 +66,7 @@ pub type Frontier<n> {
 
 pub fn Frontier.new<n>(max_states: Size, square_count: Size, ranking: Ranking<n>) -> Frontier<n> {
   require max_states > 0
+  claim result.goes_by_cost() == (ranking is :by_cost)
 
   var states = List<State<n>>()
   states.reserve_exact(max_states + 1)
@@ -68,10 +97,22 @@ pub fn Frontier.has_bare(self, step: Step<n>) -> Bool {
   @states.any(state => not step.is_covered(state.edge))
 }
 
-// Moves past one square, leaving out whatever can't meet the goal. The moves have to be in order of
-// cost.
+pub spec fn Frontier.goes_by_cost(self) -> Bool { @next.ranking is :by_cost }
+
+pub spec fn is_in_order<n>(moves: [Move<n>]) -> Bool {
+  every j in 0..moves.size {
+    every i in 0..j { moves[i].score <= moves[j].score }
+  }
+}
+
+// Moves past one square, leaving out whatever can't meet the goal.
 pub fn Frontier.advance(edit self, step: Step<n>, moves: [Move<n>], goal: Goal) {
+  proved require not @goes_by_cost() or is_in_order(moves)
+  claim @goes_by_cost() == (old self).goes_by_cost()
   claim if (old self).has_dropped() { @has_dropped() }
+  claim if not @has_dropped() {
+    every state in old @states { continues(@states, state, step, moves, goal) }
+  }
 
   // No piece starts on most squares, and then no states can merge.
   if moves.is_empty() {
@@ -87,7 +128,13 @@ pub fn Frontier.advance(edit self, step: Step<n>, moves: [Move<n>], goal: Goal) 
   @next.clear()
   max_cost = if @next.ranking is :by_cost { goal.max_score } else { cost.unlimited }
   var start: Size = 0
+  spec ranking = @next.ranking
+  spec had_dropped = @next.has_dropped
   while start < @states.size {
+    invariant @next.ranking == ranking and (@next.has_dropped or not had_dropped)
+    invariant @next.has_dropped
+      or every i in 0..start { continues(@next.states, @states[i], step, moves, goal) }
+
     far_fields = step.far_fields(@states[start].edge)
     var end = start + 1, has_bare = not step.is_covered(@states[start].edge)
     while end < @states.size and step.far_fields(@states[end].edge) == far_fields {
@@ -98,14 +145,24 @@ pub fn Frontier.advance(edit self, step: Step<n>, moves: [Move<n>], goal: Goal) 
     // One state's moves all give different edges, and so does stepping over a covered square.
     can_merge = has_bare and end - start > 1
     @next.begin_group()
-    for state in @states[start..end] {
+    for at, state in @states[start..end] {
+      invariant @next.ranking == ranking and (@next.has_dropped or not had_dropped)
+      invariant @next.has_dropped
+        or every i in 0..start + at { continues(@next.states, @states[i], step, moves, goal) }
+
       if step.is_covered(state.edge) {
         @next.add(State { ..state, edge: step.pass(state.edge) }, can_merge)
         continue
       }
 
       fork = @trail.fork(state.path)
-      for move in moves {
+      for tried, move in moves {
+        invariant @next.ranking == ranking and (@next.has_dropped or not had_dropped)
+        invariant @next.has_dropped
+          or every i in 0..start + at { continues(@next.states, @states[i], step, moves, goal) }
+        invariant @next.has_dropped
+          or every k in 0..tried { has_made(@next.states, state, moves[k], goal) }
+
         score = state.score + move.score
         if score > min(max_cost, @next.max_cost) { break }
         if not move.fits(state.edge) or not goal.allows(score) { continue }
@@ -122,6 +179,13 @@ pub fn Frontier.advance(edit self, step: Step<n>, moves: [Move<n>], goal: Goal) 
 
 // Frees a quarter of the trail beyond what the next step needs, so that collections stay rare.
 fn Frontier.make_room_in_trail(edit self) {
+  claim @next.ranking == old @next.ranking
+  claim if (old self).has_dropped() { @has_dropped() }
+  claim @has_dropped()
+    or (@states.size == (old @states).size and every i, state in old @states {
+      @states[i].edge == state.edge and @states[i].score == state.score
+    })
+
   loop {
     var marks = @trail.marks()
     for state in @states { marks.keep(state.path) }
@@ -149,20 +213,86 @@ inline fn Sorter.sort<n>(
   edit sorted: List<State<n>>,
   change: fn(Edge<n>) -> Edge<n>?,
 ) {
+  claim every state in states {
+    if change(state.edge) is some(edge) { reaches(sorted, edge, state.score) }
+  }
+
   field_count = Int(step.field_ones) + 1
   @places[..field_count].fill(0)
-  for state in states { @places[step.field(change(state.edge) else continue)] += 1 }
+  spec var keys = List<Int>()
+  for at, state in states {
+    invariant keys.size == at
+      and every i in 0..at { keys[i] == key_of(step, change(states[i].edge)) }
+    invariant every key in 0..field_count { @places[key] == keys.count(each => each == key) }
+
+    edge = change(state.edge)
+    spec keys = keys + [key_of(step, edge)]
+    @places[step.field(edge else continue)] += 1
+  }
+
   var total: u32 = 0
-  for edit place in @places[..field_count] { total += replace(edit place, total) }
+  for done, edit place in @places[..field_count] {
+    invariant total == keys.count(each => each < done)
+    invariant every key in 0..done { @places[key] == keys.count(each => each < key) }
+    invariant every key in done..field_count { @places[key] == keys.count(each => each == key) }
+
+    total += replace(edit place, total)
+  }
 
   sorted.truncate(total)
   sorted.grow_to(total, State.start<n>())
-  for state in states {
+  for at, state in states {
+    invariant every key in 0..field_count { @places[key] == next_place(keys, at, key) }
+    invariant every i in 0..at {
+      if change(states[i].edge) is some(edge) {
+        place = next_place(keys, i, keys[i])
+        place < sorted.size
+          and sorted[place].edge == edge
+          and sorted[place].score == states[i].score
+      }
+    }
+
+    prove every i in 0..at {
+      next_place(keys, i, keys[i]) != next_place(keys, at, keys[at])
+    } by {
+      places_differ(keys, i, at)
+    }
+
     edge = change(state.edge) else continue
     edit place = @places[step.field(edge)]
     sorted[place] = State { ..state, edge }
     place += 1
   }
+}
+
+// An edge that's left out comes after all of the others.
+spec fn key_of<n>(step: Step<n>, edge: Edge<n>?) -> Int {
+  claim 0 <= result <= 256
+
+  if edge is some(kept) { step.field(kept) } else { 256 }
+}
+
+// Where a counting sort would put this key, once it has placed the first `done` of them.
+spec fn next_place(keys: [Int], done: Int, key: Int) -> Int {
+  keys.count(each => each < key) + keys.first_items(done).count(each => each == key)
+}
+
+proof fn places_differ(keys: [Int], i: Int, j: Int) {
+  require 0 <= i < j < keys.size
+  claim next_place(keys, i, keys[i]) != next_place(keys, j, keys[j])
+
+  (low, high) = (min(keys[i], keys[j]), max(keys[i], keys[j]))
+  prove keys[..i].count(each => each == keys[i])
+    < keys[..j].count(each => each == keys[i])
+    <= keys.count(each => each == keys[i])
+  prove keys[..j].count(each => each == keys[j]) < keys.count(each => each == keys[j])
+  if low < high { lower_keys_come_first(keys, low, high) }
+}
+
+proof fn lower_keys_come_first(keys: [Int], low: Int, high: Int) {
+  require low < high
+  claim keys.count(each => each < low) + keys.count(each => each == low)
+    <= keys.count(each => each < high)
 }
 
 // When states have to be dropped, those with the highest ranks go. Ties are broken by a hash, since
@@ -207,6 +337,7 @@ type Successors<n> {
   max_cost: Cost = cost.unlimited,  // the cutoff's cost, if states are ranked by it
   has_dropped: Bool = false,
 }
+  claim @has_dropped or (@cutoff is none and @max_cost == cost.unlimited)
 
 fn Successors.new<n>(max_states: Size, ranking: Ranking<n>) -> Successors<n> {
   var next: Successors<n> = Successors { max_states, ranking }
@@ -228,6 +359,13 @@ fn Successors.clear(edit self) {
 fn Successors.begin_group(edit self) { @group_start = @states.size }
 
 inline fn Successors.add(edit self, state: State<n>, can_merge: Bool = true) {
+  claim @ranking == old @ranking
+  claim if old @has_dropped { @has_dropped }
+  claim @has_dropped or reaches(@states, state.edge, state.score)
+  claim @has_dropped or every edge: Edge<n>, score: Int {
+    if reaches(old @states, edge, score) { reaches(@states, edge, score) }
+  }
+
   if @cutoff is some(cutoff) and @ranking.rank(state) >= cutoff { return }
   if not can_merge {
     @states.push(state)

@@ -68,6 +68,7 @@ data Solution { cost: Cost, shapes: List<u32> }
 
 // Returns the best solution, and whether any sweep dropped states to save memory.
 fn search<n>(floor: Floor, shapes: [Shape], max_bytes: Size) -> (Solution?, Bool) {
+  proved require tiles.is_in_order(shapes)
   claim before Frontier.new(states, _, _) { states * frontier.bytes_per_state(n) <= max_bytes }
   claim result.1 == has_sweep_overflowed<n>()
 
@@ -104,8 +105,11 @@ type Search<n> {
   ruled_out: Cost = 0,              // no layout costs this or less
   has_filled_memory: Bool = false,  // a sweep had all of max_states, and still dropped some
 }
+  claim tiles.is_in_order(@shapes)
 
 fn Search.new<n>(floor: Floor, shapes: [Shape], max_states: Size) -> Search<n> {
+  proved require tiles.is_in_order(shapes)
+
   packing = Packing.new<n>(shapes, floor.width)
   Search { floor, shapes, packing, max_states }
 }
@@ -270,7 +274,15 @@ spec fn has_any_step_dropped<n>() -> Bool {
 }
 
 fn Search.add_moves(self, row: Int, column: Int, goal: Goal, edit moves: List<Move<n>>) {
+  proved require moves.is_empty()
+  claim @bound is not none or frontier.is_in_order(moves)
+
   @floor.each_fitting(@shapes, @packing.widest, row, column, (index, shape) => {
+    invariant @bound is not none or frontier.is_in_order(moves)
+    invariant @bound is not none or every move in moves {
+      every later in index..@shapes.size { move.score <= cost.of_piece(@shapes[later].cuts) }
+    }
+
     score = if @bound is some(bound) {
       bound.score(row, column, shape, goal) else return
     } else {

@@ -64,6 +64,8 @@ pub data Shape { height: Side, width: Side, tile: Tile, cuts: Cuts }
 // Lists each rectangle that can be made, up to the given size, with those that take the fewest cuts
 // first.
 pub fn shapes(tiles: [Tile], max_height: Int, max_width: Int) -> List<Shape> {
+  claim is_in_order(result)
+
   longest = tiles.map(tile => tile.size.long).max() else return []
   var found = List<Shape>()
   for height in 1..=min(longest, max_height) {
@@ -73,6 +75,12 @@ pub fn shapes(tiles: [Tile], max_height: Int, max_width: Int) -> List<Shape> {
   }
 
   found.sorted_by(shape => shape.cuts)
+}
+
+pub spec fn is_in_order(shapes: [Shape]) -> Bool {
+  every j in 0..shapes.size {
+    every i in 0..j { shapes[i].cuts <= shapes[j].cuts }
+  }
 }
 
 pub fn widest(shapes: [Shape]) -> Side { shapes.map(shape => shape.width).max() else 1 }
