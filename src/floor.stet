@@ -13,17 +13,39 @@ pub type Floor {
   pub readonly width: Size,
   pub readonly square_count: Size,
 }
+  claim @runs.size == (@height + 1) * @width and @square_count == @runs.count(run => run > 0)
+  claim every row in 0..@height {
+    every column in 0..@width { is_run(@runs, @width, row * @width + column) }
+  }
+  claim every at in @height * @width..@runs.size { @runs[at] == 0 }
+
+spec fn is_run(runs: [u32], width: Int, at: Int) -> Bool {
+  0 <= at
+    and 0 <= at + width < runs.size
+    and at < runs.size
+    and (runs[at] == 0 or runs[at] == runs[at + width] + 1)
+}
 
 pub fn Floor.of(room: Room) -> Floor {
   claim result.width <= result.height
+  claim result.is_view_of(room)
 
-  var top = room.height(), left = room.width, bottom = 0, right = 0, square_count = 0
+  var top = room.height(), left = room.width, bottom = 0, right = 0
   for row in 0..room.height() {
+    invariant every r: Int, c: Int {
+      if room.is_floor(r, c) and r < row { top <= r < bottom and left <= c < right }
+    }
+
     for column in 0..room.width {
+      invariant every r: Int, c: Int {
+        if room.is_floor(r, c) and (r, c) < (row, column) {
+          top <= r < bottom and left <= c < right
+        }
+      }
+
       if not room.is_floor(row, column) { continue }
       (top, bottom) = (min(top, row), max(bottom, row + 1))
       (left, right) = (min(left, column), max(right, column + 1))
-      square_count += 1
     }
   }
 
@@ -31,14 +53,87 @@ pub fn Floor.of(room: Room) -> Floor {
   (height, width, is_flipped) = (max(rows, columns), min(rows, columns), columns > rows)
   var runs = List.filled((height + 1) * width, u32(0))
   for row in reverse 0..height {
+    invariant every at in 0..runs.size {
+      if at < row * width or at >= height * width { runs[at] == 0 }
+    }
+
+    invariant every r in row..height {
+      every c in 0..width {
+        is_run(runs, width, r * width + c)
+          and (runs[r * width + c] > 0)
+            == if is_flipped {
+              room.is_floor(top + c, left + r)
+            } else {
+              room.is_floor(top + r, left + c)
+            }
+      }
+    }
+
     for column in 0..width {
+      invariant every at in 0..runs.size {
+        if at < row * width
+            or row * width + column <= at < (row + 1) * width
+            or at >= height * width {
+          runs[at] == 0
+        }
+      }
+
+      invariant every r in row..height {
+        every c in 0..width {
+          if r > row or c < column {
+            is_run(runs, width, r * width + c)
+              and (runs[r * width + c] > 0)
+                == if is_flipped {
+                  room.is_floor(top + c, left + r)
+                } else {
+                  room.is_floor(top + r, left + c)
+                }
+          }
+        }
+      }
+
       (down, across) = if is_flipped { (column, row) } else { (row, column) }
       at = row * width + column
       if room.is_floor(top + down, left + across) { runs[at] = runs[at + width] + 1 }
     }
   }
 
+  square_count = runs.count(run => run > 0)
   Floor { runs, top, left, is_flipped, height, width, square_count }
+}
+
+// True if no floor square is lost or added.
+pub spec fn Floor.is_view_of(self, room: Room) -> Bool {
+  every row: Int, column: Int {
+    (down, across) = (row - @top, column - @left)
+    room.is_floor(row, column)
+      == if @is_flipped { @is_floor(across, down) } else { @is_floor(down, across) }
+  }
+}
+
+pub spec fn Floor.is_floor(self, row: Int, column: Int) -> Bool { @run_at(row, column) > 0 }
+
+spec fn Floor.run_at(self, row: Int, column: Int) -> Int {
+  if 0 <= row < @height and 0 <= column < @width {
+    @runs.get(row * @width + column) else 0
+  } else {
+    0
+  }
+}
+
+pub spec fn Floor.fits(self, top: Int, left: Int, height: Int, width: Int) -> Bool {
+  every column in left..left + width {
+    every row in top..top + height { @is_floor(row, column) }
+  }
+}
+
+proof fn run_is_unbroken(floor: Floor, top: Int, column: Int, height: Int) {
+  require height >= 0
+  claim (floor.run_at(top, column) >= height)
+    == every row in top..top + height { floor.is_floor(row, column) }
+  decreases height
+
+  if height > 0 { run_is_unbroken(floor, top + 1, column, height - 1) }
 }
 
 // Returns how many floor squares start at this one and go straight down.
@@ -46,7 +141,11 @@ pub inline fn Floor.run(self, row: Int, column: Int) -> Int {
   if 0 <= row < @height and 0 <= column < @width { @runs[row * @width + column] } else { 0 }
 }
 
-pub fn Floor.has(self, row: Int, column: Int) -> Bool { @run(row, column) > 0 }
+pub fn Floor.has(self, row: Int, column: Int) -> Bool {
+  claim result == @is_floor(row, column)
+
+  @run(row, column) > 0
+}
 
 pub inline fn Floor.has_all(self, top: Int, left: Int, height: Int, width: Int) -> Bool {
   for column in left..left + width {
@@ -66,17 +165,46 @@ pub inline fn Floor.each_fitting(
   column: Int,
   visit: fn(Int, Shape),
 ) {
-  // For each width, the tallest shape that would fit.
+  proved require @is_floor(row, column)
+
+  tallest = @tallest(widest, row, column)
+  for index, shape in shapes {
+    if shape.height <= tallest[shape.width] { visit(index, shape) }
+  }
+}
+
+// Returns the height of the tallest shape that would fit, for each width.
+inline fn Floor.tallest(self, widest: Side, row: Int, column: Int) -> [u8; tiles.max_side + 1] {
+  proved require @is_floor(row, column)
+  claim every width in 1..=widest {
+    every height in 1..=tiles.max_side {
+      (height <= result[width]) == @fits(row, column, height, width)
+    }
+  }
+
   var tallest = [u8(0); tiles.max_side + 1], height: u32 = tiles.max_side
   start = row * @width + column
   for offset, run in @runs[start..start + min(widest, @width - column)] {
+    invariant height <= tiles.max_side
+      and every h in 1..=tiles.max_side { (h <= height) == @fits(row, column, h, offset) }
+    invariant every w in 1..=offset {
+      every h in 1..=tiles.max_side { (h <= tallest[w]) == @fits(row, column, h, w) }
+    }
+
+    invariant every w in offset + 1..=tiles.max_side { tallest[w] == 0 }
+
+    prove run == @run_at(row, column + offset)
+    prove every h in 1..=tiles.max_side {
+      (h <= run) == every r in row..row + h { @is_floor(r, column + offset) }
+    } by {
+      run_is_unbroken(self, row, column + offset, h)
+    }
+
     height = min(height, run)
     tallest[offset + 1] = u8(height)
   }
 
-  for index, shape in shapes {
-    if shape.height <= tallest[shape.width] { visit(index, shape) }
-  }
+  tallest
 }
 
 // Lays each shape in turn on the first bare square, and returns the pieces in the drawing's

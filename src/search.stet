@@ -274,7 +274,7 @@ spec fn has_any_step_dropped<n>() -> Bool {
 }
 
 fn Search.add_moves(self, row: Int, column: Int, goal: Goal, edit moves: List<Move<n>>) {
-  proved require moves.is_empty()
+  proved require moves.is_empty(), @floor.is_floor(row, column)
   claim @bound is not none or frontier.is_in_order(moves)
 
   @floor.each_fitting(@shapes, @packing.widest, row, column, (index, shape) => {
