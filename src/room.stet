@@ -17,19 +17,50 @@ pub DrawingError is Shown {
 }
 
 pub fn Room.parse(drawing: Str) -> Room {
+  claim if succeeds {
+    lines = drawing.trim_end().lines()
+    every row: Int, column: Int {
+      result.at(row, column)
+        == if lines.get(row) is some(line) { drawn_at(line, column) } else { :outside }
+    }
+  }
+
   var rows = List<List<Square>>(), width: Size = 0
-  for row, line in drawing.trim_end().lines() {
+  lines = drawing.trim_end().lines()
+  for row, line in lines {
+    invariant rows.size == row
+      and every r in 0..row { rows[r].size <= width and is_read_from(rows[r], lines[r]) }
+
     var squares = List<Square>()
     for column, symbol in line.trim_end().bytes {
+      invariant squares.size == column and every c in 0..column { squares[c] == drawn_at(line, c) }
+
       squares.push(square_for(symbol) else fail DrawingError.unknown_symbol(row + 1, column + 1))
     }
 
+    prove is_read_from(squares, line)
     width = max(width, squares.size)
     rows.push(squares)
   }
 
   if not rows.any(squares => squares.has(:floor)) { fail DrawingError.no_floor }
   Room { rows, width }
+}
+
+spec fn drawn_at(line: [u8], column: Int) -> Square {
+  if line.get(column) == '.' {
+    :floor
+  } else if line.get(column) == '#' {
+    :fixture
+  } else {
+    :outside
+  }
+}
+
+spec fn is_read_from(squares: [Square], line: [u8]) -> Bool {
+  every column: Int {
+    (squares.get(column) else :outside) == drawn_at(line, column)
+  }
 }
 
 table square_for(symbol: u8) -> Square? {

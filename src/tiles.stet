@@ -36,6 +36,15 @@ pub fn Tile.cuts_for(self, height: Side, width: Side) -> Cuts? {
   claim (result is not none) == (@gives(height, width) or @gives(width, height))
   claim (result == 0) == (@size == TileSize.of_sides(height, width))
 
+  // It only takes a second cut if neither side is as long as one of the tile's.
+  claim if result is some(cuts) {
+    (cuts == 2)
+      == (height != @size.short
+        and height != @size.long
+        and width != @size.short
+        and width != @size.long)
+  }
+
   // A tile that mustn't be cut is only ever laid whole.
   claim if not @may_cut { result is none or result == 0 }
 
@@ -65,16 +74,42 @@ pub data Shape { height: Side, width: Side, tile: Tile, cuts: Cuts }
 // first.
 pub fn shapes(tiles: [Tile], max_height: Int, max_width: Int) -> List<Shape> {
   claim is_in_order(result)
+  claim has_every_shape(result, tiles, max_height, max_width)
 
   longest = tiles.map(tile => tile.size.long).max() else return []
   var found = List<Shape>()
-  for height in 1..=min(longest, max_height) {
-    for width in 1..=min(longest, max_width) {
+  for height in 1..min(longest, max_height) + 1 {
+    invariant has_every_shape(found, tiles, height - 1, max_width)
+
+    for width in 1..min(longest, max_width) + 1 {
+      invariant has_every_shape(found, tiles, height - 1, max_width)
+      invariant has_every_shape(found, tiles, height, width - 1)
+
       if best_shape(tiles, height, width) is some(shape) { found.push(shape) }
     }
   }
 
   found.sorted_by(shape => shape.cuts)
+}
+
+// True if no tile gives a piece of up to this size that's missing, or gives one for fewer cuts.
+pub spec fn has_every_shape(
+  shapes: [Shape],
+  tiles: [Tile],
+  max_height: Int,
+  max_width: Int,
+) -> Bool {
+  every tile in tiles {
+    every height: Side, width: Side {
+      if height <= max_height
+          and width <= max_width
+          and tile.cuts_for(height, width) is some(cuts) {
+        any shape in shapes {
+          shape.height == height and shape.width == width and shape.cuts <= cuts
+        }
+      }
+    }
+  }
 }
 
 pub spec fn is_in_order(shapes: [Shape]) -> Bool {
@@ -91,6 +126,15 @@ pub fn largest_area(shapes: [Shape]) -> Int {
 
 // Chooses the tile that takes the fewest cuts, and then the one that wastes the least.
 fn best_shape(tiles: [Tile], height: Side, width: Side) -> Shape? {
+  claim if result is some(shape) { shape.height == height and shape.width == width }
+  claim every tile in tiles {
+    if tile.cuts_for(height, width) is some(cuts) {
+      result is some(shape)
+        and (shape.cuts, shape.tile.size.short * shape.tile.size.long)
+          <= (cuts, tile.size.short * tile.size.long)
+    }
+  }
+
   tiles
     .filter_map(tile => Shape { height, width, tile, cuts: try tile.cuts_for(height, width) })
     .min_by(shape => (shape.cuts, shape.tile.size.short * shape.tile.size.long))
