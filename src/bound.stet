@@ -7,18 +7,23 @@
 //
 // Prices may be suggested by any guess. They're lowered here, in exact arithmetic, until they're
 // safe.
+part bound_proofs
+
 import ./cost { Cost }
-import ./floor { Floor }
+import ./floor { Floor, tiling_fits, tiling_has_few_pieces }
+import ./layout { Piece }
 import ./tiles { Shape }
 
 // Costs are ordered by cuts and then by pieces, which takes two sets of prices. One counts just the
 // cuts, and the other blends in the pieces, with this many of them counting as a cut.
 const pieces_per_cut = 4
 
+type Unit = Int where it > 0
+
 // Prices are in fixed point. This is what a piece counts for in the blend. It's less on a huge
 // floor, so that even one that's laid in single squares, with two cuts each, has a blend that fits
 // in a Score.
-fn unit_for(floor: Floor) -> Int {
+fn unit_for(floor: Floor) -> Unit {
   min(1 << 14, max_half / ((2 * pieces_per_cut + 1) * floor.square_count))
 }
 
@@ -36,7 +41,60 @@ fn Measure.units(self, shape: Shape) -> Int { shape.cuts * pieces_per_cut + @pie
 const max_price_in_cuts = 32
 
 // Each point has the price of all of the squares that are below it and on its right.
-pub type Prices { measure: Measure, unit: Int, stride: Size, totals: List<Int> }
+pub type Prices { measure: Measure, unit: Unit, stride: Size, totals: List<Int> }
+
+pub spec fn Prices.are_safe(self, floor: Floor, shapes: [Shape]) -> Bool {
+  @stride == floor.width + 1
+    and ends_in_zeros(@totals, floor)
+    and @totals[0] >= 0
+    and @unit * (2 * pieces_per_cut + 1) * floor.square_count <= max_half
+    and every row in 0..floor.height {
+      every column in 0..floor.width {
+        is_safe_at(@totals, @unit, @measure, floor, shapes, row, column)
+      }
+    }
+}
+
+// No squares are beyond the last row of points, or the last column.
+spec fn ends_in_zeros(totals: [Int], floor: Floor) -> Bool {
+  stride = floor.width + 1
+  totals.size == (floor.height + 1) * stride
+    and totals.size > 0
+    and (every row in 0..=floor.height { total_at(totals, stride, row, floor.width) == 0 })
+    and (every column in 0..=floor.width { total_at(totals, stride, floor.height, column) == 0 })
+}
+
+// Only floor has a price, and no piece that starts on this square costs less than its squares.
+spec fn is_safe_at(
+  totals: [Int],
+  unit: Int,
+  measure: Measure,
+  floor: Floor,
+  shapes: [Shape],
+  row: Int,
+  column: Int,
+) -> Bool {
+  stride = floor.width + 1
+  (floor.is_floor(row, column) or price_of(totals, stride, row, column, row + 1, column + 1) == 0)
+    and every shape in shapes {
+      if floor.fits(row, column, shape.height, shape.width) {
+        price_of(totals, stride, row, column, row + shape.height, column + shape.width)
+          <= unit * measure.units(shape)
+      }
+    }
+}
+
+spec fn price_of(totals: [Int], stride: Int, top: Int, left: Int, bottom: Int, right: Int) -> Int {
+  total_at(totals, stride, top, left)
+    - total_at(totals, stride, top, right)
+    - total_at(totals, stride, bottom, left)
+    + total_at(totals, stride, bottom, right)
+}
+
+spec fn total_at(totals: [Int], stride: Int, row: Int, column: Int) -> Int {
+  at = row * stride + column
+  if 0 <= at < totals.size { totals[at] } else { 0 }
+}
 
 // The guess is for a row and a column, and counts a cut as 1.
 pub fn Prices.at_most(
@@ -45,6 +103,10 @@ pub fn Prices.at_most(
   measure: Measure,
   guess: fn(Int, Int) -> F32,
 ) -> Prices {
+  claim result.are_safe(floor, shapes)
+    and result.measure == measure
+    and result.unit == unit_for(floor)
+
   (stride, widest) = (floor.width + 1, tiles.widest(shapes))
   unit = unit_for(floor)
   per_cut = unit * pieces_per_cut
@@ -53,18 +115,52 @@ pub fn Prices.at_most(
 
   // Going backward, a piece's top left square is the last of its squares to get a price.
   for row in reverse 0..floor.height {
+    invariant ends_in_zeros(totals, floor)
+    invariant every r in row..floor.height {
+      every c in 0..floor.width { is_safe_at(totals, unit, measure, floor, shapes, r, c) }
+    }
+
     for column in reverse 0..floor.width {
+      invariant ends_in_zeros(totals, floor)
+      invariant every r in row..floor.height {
+        every c in 0..floor.width {
+          if r > row or c >= column { is_safe_at(totals, unit, measure, floor, shapes, r, c) }
+        }
+      }
+
       at = row * stride + column
       var total = price_around(totals, stride, at, 1, 1)
       if floor.has(row, column) {
         total += (guess(row, column) * F32(per_cut)).to_int_clamped(-max_price, max_price)
-        floor.each_fitting(shapes, widest, row, column, (_, shape) => {
+        floor.each_fitting(shapes, widest, row, column, (index, shape) => {
+          invariant every earlier in shapes[..index] {
+            if floor.fits(row, column, earlier.height, earlier.width) {
+              total
+                  - total_at(totals, stride, row, column)
+                  + price_of(
+                    totals,
+                    stride,
+                    row,
+                    column,
+                    row + earlier.height,
+                    column + earlier.width,
+                  )
+                <= unit * measure.units(earlier)
+            }
+          }
+
           around = price_around(totals, stride, at, shape.height, shape.width)
           total = min(total, around + unit * measure.units(shape))
         })
       }
 
       totals[at] = total
+      prove is_safe_at(totals, unit, measure, floor, shapes, row, column)
+      prove every r in row..floor.height {
+        every c in 0..floor.width {
+          if r > row or c > column { is_safe_at(totals, unit, measure, floor, shapes, r, c) }
+        }
+      }
     }
   }
 
@@ -88,6 +184,14 @@ inline fn Prices.surcharge(self, row: Int, column: Int, shape: Shape) -> Int {
 }
 
 pub data Bound { cuts: Prices, blend: Prices }
+
+pub spec fn Bound.is_safe(self, floor: Floor, shapes: [Shape]) -> Bool {
+  @cuts.measure is :cuts
+    and @blend.measure is :blend
+    and @cuts.unit == @blend.unit
+    and @cuts.are_safe(floor, shapes)
+    and @blend.are_safe(floor, shapes)
+}
 
 // Returns a cost that no layout is below.
 pub fn Bound.least_cost(self) -> Cost {

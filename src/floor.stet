@@ -1,5 +1,7 @@
 // The room as the sweep sees it: cropped to its floor, and flipped over its diagonal if that makes
 // the rows shorter. The edge runs along a row, and each column multiplies the number of edges.
+part floor_proofs
+
 import ./layout { Piece }
 import ./room { Room }
 import ./tiles { Shape, Side }
@@ -127,13 +129,11 @@ pub spec fn Floor.fits(self, top: Int, left: Int, height: Int, width: Int) -> Bo
   }
 }
 
-proof fn run_is_unbroken(floor: Floor, top: Int, column: Int, height: Int) {
-  require height >= 0
-  claim (floor.run_at(top, column) >= height)
-    == every row in top..top + height { floor.is_floor(row, column) }
-  decreases height
-
-  if height > 0 { run_is_unbroken(floor, top + 1, column, height - 1) }
+// True if the pieces cover each floor square once and nothing else, in the floor's own coordinates.
+pub spec fn Floor.is_tiled_by(self, pieces: [Piece], shapes: [Shape]) -> Bool {
+  (every piece in pieces { shapes.has(piece.shape) }) and every row: Int, column: Int {
+    pieces.count(piece => layout.covers(piece, row, column)) == Int(@is_floor(row, column))
+  }
 }
 
 // Returns how many floor squares start at this one and go straight down.

@@ -57,7 +57,7 @@ spec fn has_no_crossroads(pieces: [Piece]) -> Bool {
   every row: Int, column: Int { pieces.count(piece => has_corner(piece, row, column)) < 4 }
 }
 
-spec fn covers(piece: Piece, row: Int, column: Int) -> Bool {
+pub spec fn covers(piece: Piece, row: Int, column: Int) -> Bool {
   piece.row <= row < piece.row + piece.shape.height
     and piece.column <= column < piece.column + piece.shape.width
 }

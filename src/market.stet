@@ -28,6 +28,7 @@ const lanes = 16
 type Lanes = [F32; lanes]
 
 pub type Market { floor: read Floor, shapes: [Shape], grids: Grids, cuts: Bids, blend: Bids }
+  claim @cuts.measure is :cuts and @blend.measure is :blend
 
 // With more rounds planned, the steps get finer more slowly, and the prices end up nearer the best.
 pub fn Market.new(floor: Floor, shapes: [Shape], planned_rounds: Size) -> Market {
@@ -39,6 +40,8 @@ pub fn Market.new(floor: Floor, shapes: [Shape], planned_rounds: Size) -> Market
 
 // Goes on until there have been this many rounds in all.
 pub fn Market.trade_until(edit self, rounds: Size) -> Bound {
+  claim result.is_safe(@floor, @shapes)
+
   Bound {
     cuts: @grids.trade(edit @cuts, rounds_for_cuts(rounds), @floor, @shapes),
     blend: @grids.trade(edit @blend, rounds, @floor, @shapes),

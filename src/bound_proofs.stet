@@ -1,0 +1,120 @@
+// Why safe prices never rule out a layout.
+part of bound
+
+pub proof fn no_layout_is_below_the_bound(
+  bound: Bound,
+  floor: Floor,
+  shapes: [Shape],
+  pieces: [Piece],
+) {
+  require bound.is_safe(floor, shapes), floor.is_tiled_by(pieces, shapes)
+  claim if bound.least_cost() returns least { least <= cost.of_layout(pieces) }
+
+  surcharges_add_up(bound.cuts, floor, shapes, pieces)
+  surcharges_add_up(bound.blend, floor, shapes, pieces)
+}
+
+spec fn Prices.of_piece(self, piece: Piece) -> Int {
+  price_of(
+    @totals,
+    @stride,
+    piece.row,
+    piece.column,
+    piece.row + piece.shape.height,
+    piece.column + piece.shape.width,
+  )
+}
+
+spec fn Prices.surcharge_of(self, piece: Piece) -> Int {
+  @unit * @measure.units(piece.shape) - @of_piece(piece)
+}
+
+// A layout costs the floor's price and its pieces' surcharges, which are never negative.
+proof fn surcharges_add_up(prices: Prices, floor: Floor, shapes: [Shape], pieces: [Piece]) {
+  require prices.are_safe(floor, shapes), floor.is_tiled_by(pieces, shapes)
+  claim every piece in pieces { prices.surcharge_of(piece) >= 0 }
+  claim 0 <= pieces.sum(piece => prices.surcharge_of(piece))
+  claim prices.totals[0] + pieces.sum(piece => prices.surcharge_of(piece))
+    == prices.unit * units_of(prices.measure, pieces)
+  claim prices.unit * units_of(prices.measure, pieces) <= max_half
+
+  prove every piece in pieces { prices.surcharge_of(piece) >= 0 } by {
+    tiling_fits(floor, pieces, shapes, piece)
+  }
+
+  pieces_add_up_to_totals(prices, floor, shapes, pieces, 0, 0)
+  sum_of_surcharges(prices, pieces)
+  tiling_has_few_pieces(floor, pieces, shapes)
+  prove units_of(prices.measure, pieces) <= (2 * pieces_per_cut + 1) * floor.square_count
+}
+
+spec fn units_of(measure: Measure, pieces: [Piece]) -> Int {
+  pieces_per_cut * pieces.sum(piece => piece.shape.cuts) + measure.piece_units * pieces.size
+}
+
+proof fn sum_of_surcharges(prices: Prices, pieces: [Piece]) {
+  claim pieces.sum(piece => prices.surcharge_of(piece))
+    == prices.unit * units_of(prices.measure, pieces) - prices.beyond(pieces, 0, 0)
+
+  if pieces.size > 0 { sum_of_surcharges(prices, pieces[..pieces.size - 1]) }
+}
+
+// The price of the parts of the pieces that are below a point and on its right.
+spec fn Prices.beyond(self, pieces: [Piece], row: Int, column: Int) -> Int {
+  pieces.sum(piece => @part_beyond(piece, row, column))
+}
+
+spec fn Prices.part_beyond(self, piece: Piece, row: Int, column: Int) -> Int {
+  (bottom, right) = (piece.row + piece.shape.height, piece.column + piece.shape.width)
+  price_of(
+    @totals,
+    @stride,
+    max(piece.row, row),
+    max(piece.column, column),
+    max(bottom, row),
+    max(right, column),
+  )
+}
+
+proof fn pieces_add_up_to_totals(
+  prices: Prices,
+  floor: Floor,
+  shapes: [Shape],
+  pieces: [Piece],
+  row: Int,
+  column: Int,
+) {
+  require prices.are_safe(floor, shapes), floor.is_tiled_by(pieces, shapes)
+  require 0 <= row <= floor.height, 0 <= column <= floor.width
+  claim prices.beyond(pieces, row, column) == total_at(prices.totals, prices.stride, row, column)
+  decreases floor.height - row + floor.width - column
+
+  if row == floor.height or column == floor.width {
+    prove every piece in pieces { prices.part_beyond(piece, row, column) == 0 } by {
+      tiling_fits(floor, pieces, shapes, piece)
+    }
+  } else {
+    pieces_add_up_to_totals(prices, floor, shapes, pieces, row + 1, column)
+    pieces_add_up_to_totals(prices, floor, shapes, pieces, row, column + 1)
+    pieces_add_up_to_totals(prices, floor, shapes, pieces, row + 1, column + 1)
+    square_is_paid_by_each_piece_on_it(prices, pieces, row, column)
+  }
+}
+
+proof fn square_is_paid_by_each_piece_on_it(
+  prices: Prices,
+  pieces: [Piece],
+  row: Int,
+  column: Int,
+) {
+  claim prices.beyond(pieces, row, column)
+      - prices.beyond(pieces, row + 1, column)
+      - prices.beyond(pieces, row, column + 1)
+      + prices.beyond(pieces, row + 1, column + 1)
+    == pieces.count(piece => layout.covers(piece, row, column))
+      * price_of(prices.totals, prices.stride, row, column, row + 1, column + 1)
+
+  if pieces.size > 0 {
+    square_is_paid_by_each_piece_on_it(prices, pieces[..pieces.size - 1], row, column)
+  }
+}
