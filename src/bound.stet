@@ -227,6 +227,10 @@ pub inline fn Bound.score(self, row: Int, column: Int, shape: Shape, goal: Goal)
 pub type Goal { pub readonly max_score: Score, max_for_fewer_cuts: Score, max_blend: Int }
 
 pub fn Goal.unpriced(max_cost: Cost) -> Goal {
+  claim every score: Cost {
+    if 0 <= score and cost.pieces(score) < 1 << 30 { result.allows(score) == (score <= max_cost) }
+  }
+
   Goal { max_score: max_cost, max_for_fewer_cuts: max_cost, max_blend: max_half }
 }
 

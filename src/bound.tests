@@ -1,5 +1,6 @@
 import random
 import ./helpers { cuttable, random_drawing, random_stock, rectangle }
+import ./memory
 import ./plain
 import ./room { Room }
 
@@ -59,4 +60,20 @@ test "a goal allows exactly the layouts that are within its cost" (a: [u8; 2], b
   expect bound.goal(max_cost).allows(finished) == is_within
   expect Goal.unpriced(max_cost).allows(cost.of(cuts, pieces)) == is_within
   expect bound.goal(cost.unlimited).allows(finished)
+}
+
+// The proofs only cover the calls that return, and this is where a score could overflow.
+test "a huge floor's dearest layout is within its goal" {
+  floor = Floor.of(Room.parse(rectangle(400, 100)))
+  shapes = tiles.shapes([cuttable(2, 2)], floor.height, floor.width)
+  single = shapes.last() else panic("a 2x2 can be cut")
+  bound = guessed(floor, shapes, (_, _) => 0.0)
+  goal = bound.goal(floor.square_count * cost.of_piece(single.cuts))
+  score = bound.score(0, 0, single, goal) else panic("a piece was ruled out")
+  expect single.cuts == 2 and goal.allows(floor.square_count * score)
+}
+
+test "the largest drawing leaves its prices a unit" {
+  squares = memory.Limit { bytes: Int.max_value() }.max_squares()
+  expect (2 * pieces_per_cut + 1) * squares <= max_half
 }

@@ -14,6 +14,119 @@ pub proof fn no_layout_is_below_the_bound(
   surcharges_add_up(bound.blend, floor, shapes, pieces)
 }
 
+// A layout that's within a goal's cost is never ruled out, however little of it has been laid.
+pub proof fn goal_allows_each_part(
+  bound: Bound,
+  floor: Floor,
+  shapes: [Shape],
+  laid: [Piece],
+  rest: [Piece],
+  max_cost: Cost,
+  score: Score,
+) {
+  require bound.is_safe(floor, shapes), floor.is_tiled_by(laid + rest, shapes)
+  require cost.of_layout(laid + rest) <= max_cost, score == bound.score_of_all(laid)
+  claim if bound.goal(max_cost) returns goal { goal.allows(score) }
+
+  pieces = laid + rest
+  surcharges_add_up(bound.cuts, floor, shapes, pieces)
+  surcharges_add_up(bound.blend, floor, shapes, pieces)
+  (cuts, blend) = (
+    laid.sum(piece => bound.cuts.surcharge_of(piece)),
+    laid.sum(piece => bound.blend.surcharge_of(piece)),
+  )
+  prove 0 <= cuts <= pieces.sum(piece => bound.cuts.surcharge_of(piece))
+  prove 0 <= blend <= pieces.sum(piece => bound.blend.surcharge_of(piece))
+  goal_allows_surcharges(
+    bound,
+    max_cost,
+    pieces.sum(piece => piece.shape.cuts),
+    pieces.size,
+    cuts,
+    blend,
+    score,
+  )
+}
+
+// Nor is any of its pieces, which each add just their surcharges to the score.
+pub proof fn goal_allows_each_piece(
+  bound: Bound,
+  floor: Floor,
+  shapes: [Shape],
+  pieces: [Piece],
+  max_cost: Cost,
+  piece: Piece,
+) {
+  require bound.is_safe(floor, shapes), floor.is_tiled_by(pieces, shapes)
+  require cost.of_layout(pieces) <= max_cost, pieces.has(piece)
+  claim if bound.goal(max_cost) returns goal {
+    if bound.score(piece.row, piece.column, piece.shape, goal) returns answer {
+      answer is some(score) and score == bound.score_of_all([piece])
+    }
+  }
+
+  surcharges_add_up(bound.cuts, floor, shapes, pieces)
+  surcharges_add_up(bound.blend, floor, shapes, pieces)
+  (cuts, blend) = (bound.cuts.surcharge_of(piece), bound.blend.surcharge_of(piece))
+  prove 0 <= cuts <= pieces.sum(each => bound.cuts.surcharge_of(each))
+  prove 0 <= blend <= pieces.sum(each => bound.blend.surcharge_of(each))
+  goal_allows_surcharges(
+    bound,
+    max_cost,
+    pieces.sum(each => each.shape.cuts),
+    pieces.size,
+    cuts,
+    blend,
+    (cuts << 32) + blend,
+  )
+}
+
+// So keeping the state with the lower score keeps the cheaper way to finish.
+pub proof fn scores_compare_as_costs_do(
+  bound: Bound,
+  floor: Floor,
+  shapes: [Shape],
+  a: [Piece],
+  b: [Piece],
+) {
+  require bound.is_safe(floor, shapes), floor.is_tiled_by(a, shapes), floor.is_tiled_by(b, shapes)
+  claim (bound.score_of_all(a) <= bound.score_of_all(b)) == (cost.of_layout(a) <= cost.of_layout(b))
+
+  surcharges_add_up(bound.cuts, floor, shapes, a)
+  surcharges_add_up(bound.blend, floor, shapes, a)
+  surcharges_add_up(bound.cuts, floor, shapes, b)
+  surcharges_add_up(bound.blend, floor, shapes, b)
+}
+
+// The surcharges are part of those of a layout with this many cuts and pieces.
+proof fn goal_allows_surcharges(
+  bound: Bound,
+  max_cost: Cost,
+  cut_count: Int,
+  piece_count: Int,
+  cuts: Int,
+  blend: Int,
+  score: Score,
+) {
+  require bound.cuts.unit == bound.blend.unit,
+    bound.cuts.totals.size > 0,
+    bound.blend.totals.size > 0
+  require cut_count >= 0, piece_count >= 0, (cut_count << 32) + piece_count <= max_cost
+  require bound.cuts.totals[0] >= 0, bound.blend.totals[0] >= 0
+  require 0 <= cuts <= bound.cuts.unit * pieces_per_cut * cut_count - bound.cuts.totals[0]
+  require 0
+    <= blend
+    <= bound.cuts.unit * (pieces_per_cut * cut_count + piece_count) - bound.blend.totals[0]
+  require bound.cuts.unit * (pieces_per_cut * cut_count + piece_count) <= max_half
+  require score == (cuts << 32) + blend
+  claim if bound.goal(max_cost) returns goal { goal.allows(score) }
+}
+
+spec fn Bound.score_of_all(self, pieces: [Piece]) -> Int {
+  (pieces.sum(piece => @cuts.surcharge_of(piece)) << 32)
+    + pieces.sum(piece => @blend.surcharge_of(piece))
+}
+
 spec fn Prices.of_piece(self, piece: Piece) -> Int {
   price_of(
     @totals,
