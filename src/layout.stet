@@ -53,7 +53,7 @@ spec fn covers_just_the_floor(room: Room, pieces: [Piece]) -> Bool {
 }
 
 // A point has the row and column of the square that's below it and to its right.
-spec fn has_no_crossroads(pieces: [Piece]) -> Bool {
+pub spec fn has_no_crossroads(pieces: [Piece]) -> Bool {
   every row: Int, column: Int { pieces.count(piece => has_corner(piece, row, column)) < 4 }
 }
 

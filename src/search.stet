@@ -1,10 +1,12 @@
 // Sweeps across the floor, and returns the best layout that it can find in the memory that it has.
-import ./bound { Bound, Goal }
+part search_proofs
+
+import ./bound { Bound, Goal, no_layout_is_below_the_bound }
 import ./cost { Cost }
 import ./edge { Move, Packing, Step }
 import ./floor { Floor }
 import ./frontier { Frontier, Ranking }
-import ./layout { Layout }
+import ./layout { Layout, Piece }
 import ./market { Market }
 import ./room { Room }
 import ./tiles { Shape, Tile }
@@ -64,13 +66,18 @@ data Breadth { at_first: Size, after_drop: Size }
 const few_states = 256
 
 // The shapes are positions in the list of shapes, in the order that they're laid.
-data Solution { cost: Cost, shapes: List<u32> }
+data Solution { cost: Cost, shapes: List<u32> } where cost >= 0
 
 // Returns the best solution, and whether any sweep dropped states to save memory.
 fn search<n>(floor: Floor, shapes: [Shape], max_bytes: Size) -> (Solution?, Bool) {
   proved require tiles.is_in_order(shapes)
   claim before Frontier.new(states, _, _) { states * frontier.bytes_per_state(n) <= max_bytes }
   claim result.1 == has_sweep_overflowed<n>()
+
+  // Unless it admits a drop, it never stops while there could be a cheaper layout.
+  claim if sweeps_missed_nothing<n>() and not result.1 {
+    rules_out(floor, shapes, cost_below(result.0))
+  }
 
   var known = Search.new<n>(floor, shapes, max_bytes / frontier.bytes_per_state(n))
 
@@ -86,13 +93,6 @@ fn search<n>(floor: Floor, shapes: [Shape], max_bytes: Size) -> (Solution?, Bool
   (known.best, known.has_filled_memory)
 }
 
-// A sweep with fewer states than the memory holds only leaves some out to save time.
-spec fn has_sweep_overflowed<n>() -> Bool {
-  any Search<n>.sweep(searcher, _, breadth) returned (_, true) {
-    breadth.at_first >= searcher.max_states
-  }
-}
-
 // The search closes in from both sides. Only the bound, or a sweep that dropped nothing, may raise
 // ruled_out.
 type Search<n> {
@@ -106,6 +106,8 @@ type Search<n> {
   has_filled_memory: Bool = false,  // a sweep had all of max_states, and still dropped some
 }
   claim tiles.is_in_order(@shapes)
+  claim if @bound is some(bound) { bound.is_safe(@floor, @shapes) }
+  claim every method { @follows_from(old self) }
 
 fn Search.new<n>(floor: Floor, shapes: [Shape], max_states: Size) -> Search<n> {
   proved require tiles.is_in_order(shapes)
@@ -138,6 +140,8 @@ fn Search.look_near_bound(edit self) {
   var rounds = min(20 + (100 * pieces).isqrt(), 160)
   var market = Market.new(@floor, @shapes, rounds)
   for attempt in Try.all {
+    invariant @follows_from(old self)
+
     @set_bound(market.trade_until(rounds))
     breadth = Breadth { at_first: max(attempt.states, few_states), after_drop: attempt.states }
     @look_within(attempt.allowance, breadth)
@@ -153,6 +157,8 @@ fn Search.widen_with_prices(edit self) {
   var market = Market.new(@floor, @shapes, patient_rounds)
   @set_bound(market.trade_until(patient_rounds))
   for size in quick_sizes(@max_states) {
+    invariant @follows_from(old self)
+
     breadth = Breadth { at_first: size, after_drop: size }
     @look_within(0, breadth)
     @look_for(cost.unlimited, breadth)
@@ -165,9 +171,13 @@ fn Search.widen_with_prices(edit self) {
 //
 // Returns the limit for the next of them.
 fn Search.widen_without_prices(edit self) -> Cost {
+  claim result >= @max_useful()
+
   bound = @bound.take()
   var max_cost = cost.unlimited
   for size in quick_sizes(@max_states) {
+    invariant @follows_from(old self) and max_cost >= @max_useful()
+
     if @is_settled() { break }
     max_cost =
       @sweep_and_record(max_cost, Breadth { at_first: size, after_drop: size }) else max_cost
@@ -183,12 +193,26 @@ fn Search.use_all_memory_with_prices(edit self) {
 }
 
 fn Search.use_all_memory_without_prices(edit self, max_cost: Cost) {
+  proved require max_cost >= @max_useful()
+  claim @is_settled() or @has_filled_memory
+
   if @is_settled() { return }
   @bound = none
   _ = @sweep_and_record(max_cost, Breadth { at_first: @max_states, after_drop: @max_states })
 }
 
 fn Search.set_bound(edit self, take bound: Bound) {
+  proved require bound.is_safe(@floor, @shapes)
+
+  spec given = bound
+  prove every pieces: List<Piece> {
+    if @floor.is_tiled_by(pieces, @shapes) {
+      if given.least_cost() returns least { least <= cost.of_layout(pieces) }
+    }
+  } by {
+    no_layout_is_below_the_bound(given, @floor, @shapes, pieces)
+  }
+
   @ruled_out = max(@ruled_out, bound.least_cost() - 1)
   @bound = bound
 }
@@ -206,6 +230,8 @@ fn Search.look_for(edit self, wanted: Cost, breadth: Breadth) {
 
 // Returns the cost of the layout that the sweep found.
 fn Search.sweep_and_record(edit self, max_cost: Cost, breadth: Breadth) -> Cost? {
+  claim if result is some(found) { @max_useful() < found }
+
   (found, has_dropped) = @sweep(max_cost, breadth)
   if found is some(solution) and solution.cost <= (@best?.cost else cost.unlimited) {
     @best = solution
