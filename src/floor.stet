@@ -2,9 +2,10 @@
 // the rows shorter. The edge runs along a row, and each column multiplies the number of edges.
 part floor_proofs
 
+import ./cost
 import ./layout { Piece }
 import ./room { Room }
-import ./tiles { Shape, Side }
+import ./tiles { Shape, Side, Tile }
 
 pub type Floor {
   runs: List<u32>,  // for each square, how many floor squares start there and go straight down
@@ -210,9 +211,18 @@ inline fn Floor.tallest(self, widest: Side, row: Int, column: Int) -> [u8; tiles
 // Lays each shape in turn on the first bare square, and returns the pieces in the drawing's
 // coordinates and reading order.
 pub fn Floor.pieces(self, shapes: [Shape]) -> List<Piece> {
+  claim result.size <= shapes.size
+  claim result.sum(piece => piece.shape.cuts) <= shapes.sum(shape => shape.cuts)
+
   var pieces = List<Piece>(), covered_to = List.filled(@width, 0)
   for row in 0..@height {
+    invariant pieces.size <= shapes.size
+      and pieces.sum(piece => piece.shape.cuts) == shapes[..pieces.size].sum(shape => shape.cuts)
+
     for column in 0..@width {
+      invariant pieces.size <= shapes.size
+        and pieces.sum(piece => piece.shape.cuts) == shapes[..pieces.size].sum(shape => shape.cuts)
+
       if not @has(row, column) or covered_to[column] > row { continue }
       shape = shapes[pieces.size]
       covered_to[column..column + shape.width].fill(row + shape.height)

@@ -12,10 +12,7 @@ pub type Layout { pub readonly room: Room, pub readonly pieces: List<Piece> }
 
 // Returns none if the pieces break a rule.
 pub fn Layout.checked(room: Room, tiles: [Tile], take pieces: List<Piece>) -> Layout? {
-  claim (result is not none)
-    == (covers_just_the_floor(room, old pieces)
-      and has_no_crossroads(old pieces)
-      and every piece in old pieces { can_be_made(piece.shape, tiles) })
+  claim (result is not none) == keeps_the_rules(room, tiles, old pieces)
   claim if result is some(layout) { layout.room == room and layout.pieces == old pieces }
 
   // The fitter is never told to tile over a fixture, or to cut a tile that mustn't be cut.
@@ -46,6 +43,12 @@ pub fn Layout.checked(room: Room, tiles: [Tile], take pieces: List<Piece>) -> La
 
 pub fn Layout.cuts(self) -> Int { @pieces.sum(piece => Int(piece.shape.cuts)) }
 
+pub spec fn keeps_the_rules(room: Room, tiles: [Tile], pieces: [Piece]) -> Bool {
+  covers_just_the_floor(room, pieces)
+    and has_no_crossroads(pieces)
+    and every piece in pieces { can_be_made(piece.shape, tiles) }
+}
+
 spec fn covers_just_the_floor(room: Room, pieces: [Piece]) -> Bool {
   every row: Int, column: Int {
     pieces.count(piece => covers(piece, row, column)) == Int(room.is_floor(row, column))
@@ -62,7 +65,7 @@ pub spec fn covers(piece: Piece, row: Int, column: Int) -> Bool {
     and piece.column <= column < piece.column + piece.shape.width
 }
 
-spec fn has_corner(piece: Piece, row: Int, column: Int) -> Bool {
+pub spec fn has_corner(piece: Piece, row: Int, column: Int) -> Bool {
   (row == piece.row or row == piece.row + piece.shape.height)
     and (column == piece.column or column == piece.column + piece.shape.width)
 }

@@ -4,7 +4,7 @@ part search_proofs
 import ./bound { Bound, Goal, no_layout_is_below_the_bound }
 import ./cost { Cost }
 import ./edge { Move, Packing, Step }
-import ./floor { Floor }
+import ./floor { Floor, every_layout_can_be_swept }
 import ./frontier { Frontier, Ranking }
 import ./layout { Layout, Piece }
 import ./market { Market }
@@ -23,13 +23,12 @@ pub TooWide is Shown {
 // that there's no layout at all.
 pub data Outcome { layout: Layout?, has_dropped: Bool }
 
-spec fn Outcome.is_from(self, found: (Solution?, Bool)) -> Bool {
-  (@layout is none) == (found.0 is none) and @has_dropped == found.1
-}
-
 // Gives the edge as few words as it can, since each one takes time and memory.
 pub fn solve(room: Room, stock: [Tile], max_bytes: Size) -> Outcome {
   claim before search(_, _, bytes) { bytes <= max_bytes }
+  claim if succeeds and result.layout is some(found) {
+    found.room == room and layout.keeps_the_rules(room, stock, found.pieces)
+  }
 
   // No drop goes unreported, and there's no layout only if the search found none.
   claim search.calls.size <= 1
@@ -37,6 +36,15 @@ pub fn solve(room: Room, stock: [Tile], max_bytes: Size) -> Outcome {
     (last search<1> returned found and result.is_from(found))
       or (last search<2> returned found and result.is_from(found))
       or (last search<4> returned found and result.is_from(found))
+  }
+
+  // Without a drop, nothing that keeps the rules has fewer cuts, or as few and fewer pieces.
+  claim if succeeds and not result.has_dropped and no_sweep_missed_anything() {
+    no_layout_within(
+      room,
+      stock,
+      if result.layout is some(found) { cost.of_layout(found.pieces) - 1 } else { cost.unlimited },
+    )
   }
 
   floor = Floor.of(room)
@@ -49,12 +57,21 @@ pub fn solve(room: Room, stock: [Tile], max_bytes: Size) -> Outcome {
     else => fail TooWide { width: floor.width, max_width: 4 * per_word }
   }
 
-  layout = best.map(solution => {
+  proof floor_stands_for_room(floor, shapes, room, stock, cost_below(best))
+  prove if not has_dropped and no_sweep_missed_anything() {
+    rules_out(floor, shapes, cost_below(best))
+  }
+
+  checked = best.map(solution => {
     pieces = floor.pieces(solution.shapes.map(index => shapes[index]))
+    prove solution.is_costed(shapes)
+    prove solution.shapes.map(index => shapes[index]).sum(shape => shape.cuts)
+      == solution.shapes.sum(index => shapes.get(index)?.cuts else 0)
+    prove cost.of_layout(pieces) <= solution.cost
     Layout.checked(room, stock, pieces) else panic("the sweep's layout breaks a rule")
   })
 
-  Outcome { layout, has_dropped }
+  Outcome { layout: checked, has_dropped }
 }
 
 // How many states a sweep keeps. Once it has dropped any it can't rule anything out, so it may go
@@ -72,6 +89,7 @@ data Solution { cost: Cost, shapes: List<u32> } where cost >= 0
 fn search<n>(floor: Floor, shapes: [Shape], max_bytes: Size) -> (Solution?, Bool) {
   proved require tiles.is_in_order(shapes)
   claim before Frontier.new(states, _, _) { states * frontier.bytes_per_state(n) <= max_bytes }
+  claim if result.0 is some(solution) { solution.is_costed(shapes) }
   claim result.1 == has_sweep_overflowed<n>()
 
   // Unless it admits a drop, it never stops while there could be a cheaper layout.
@@ -107,6 +125,7 @@ type Search<n> {
 }
   claim tiles.is_in_order(@shapes)
   claim if @bound is some(bound) { bound.is_safe(@floor, @shapes) }
+  claim if @best is some(best) { best.is_costed(@shapes) }
   claim every method { @follows_from(old self) }
 
 fn Search.new<n>(floor: Floor, shapes: [Shape], max_states: Size) -> Search<n> {
@@ -260,6 +279,7 @@ fn quick_sizes(max_states: Size) -> List<Size> {
 // Ignoring a state that can't be finished within max_cost isn't a drop, since it can't hide such a
 // layout.
 fn Search.sweep(self, max_cost: Cost, breadth: Breadth) -> (Solution?, Bool) {
+  claim if result.0 is some(solution) { solution.is_costed(@shapes) }
   claim result.1 == has_any_step_dropped<n>()
 
   var goal = Goal.unpriced(max_cost), ranking: Ranking<n> = :by_cost

@@ -9,6 +9,10 @@ spec fn sweeps_missed_nothing<n>() -> Bool {
   }
 }
 
+spec fn no_sweep_missed_anything() -> Bool {
+  sweeps_missed_nothing<1>() and sweeps_missed_nothing<2>() and sweeps_missed_nothing<4>()
+}
+
 // True if no layout costs this or less.
 spec fn rules_out(floor: Floor, shapes: [Shape], max_cost: Int) -> Bool {
   opaque
@@ -46,4 +50,42 @@ spec fn has_sweep_overflowed<n>() -> Bool {
   any Search<n>.sweep(searcher, _, breadth) returned (_, true) {
     breadth.at_first >= searcher.max_states
   }
+}
+
+spec fn Solution.is_costed(self, shapes: [Shape]) -> Bool {
+  @cost == (@shapes.sum(index => shapes.get(index)?.cuts else 0) << 32) + @shapes.size
+}
+
+// True if no layout that keeps the rules costs this or less.
+spec fn no_layout_within(room: Room, stock: [Tile], max_cost: Int) -> Bool {
+  every pieces: List<Piece> {
+    if pieces.size > 0 and layout.keeps_the_rules(room, stock, pieces) {
+      cost.of_layout(pieces) > max_cost
+    }
+  }
+}
+
+proof fn floor_stands_for_room(
+  floor: Floor,
+  shapes: [Shape],
+  room: Room,
+  stock: [Tile],
+  max_cost: Int,
+) {
+  require floor.is_view_of(room), tiles.has_every_shape(shapes, stock, floor.height, floor.width)
+  claim if rules_out(floor, shapes, max_cost) { no_layout_within(room, stock, max_cost) }
+
+  prove every pieces: List<Piece> {
+    if rules_out(floor, shapes, max_cost)
+        and pieces.size > 0
+        and layout.keeps_the_rules(room, stock, pieces) {
+      cost.of_layout(pieces) > max_cost
+    }
+  } by {
+    every_layout_can_be_swept(floor, shapes, room, stock, pieces)
+  }
+}
+
+spec fn Outcome.is_from(self, found: (Solution?, Bool)) -> Bool {
+  (@layout is none) == (found.0 is none) and @has_dropped == found.1
 }
