@@ -70,7 +70,7 @@ pub spec fn has_corner(piece: Piece, row: Int, column: Int) -> Bool {
     and (column == piece.column or column == piece.column + piece.shape.width)
 }
 
-fn can_be_made(shape: Shape, tiles: [Tile]) -> Bool {
+pub fn can_be_made(shape: Shape, tiles: [Tile]) -> Bool {
   tiles.has(shape.tile) and shape.tile.cuts_for(shape.height, shape.width) == shape.cuts
 }
 

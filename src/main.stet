@@ -46,6 +46,8 @@ type Failure =
 const max_input_bytes_per_square = 4
 
 fn read_room(file: cli.File?, max_squares: Size) -> Room {
+  claim never fails :no_layout
+
   max_bytes = max_input_bytes_per_square * max_squares
   drawing = io.reader_or_stdin(file?.path()).read_all(max_bytes) catch e {
     fail if e.reason is :too_large { Failure.drawing_too_large } else { Failure.bad_input("{e}") }

@@ -1,29 +1,106 @@
 // What the fitter reads: the picture, the shopping list, the cuts to make and the verdict.
-import ./layout { Layout }
+import ./layout { Layout, Piece, can_be_made }
 import ./memory
 import ./picture
-import ./tiles { Tile }
+import ./tiles { Tile, TileSize }
 
 pub fn write(layout: Layout, stock: [Tile], has_dropped: Bool, limit: memory.Limit) -> Text {
-  claim result.ends_with("\n{verdict(layout.cuts(), has_dropped, limit)}\n")
+  proved require is_made_from(layout.pieces, stock)
+  claim result.bytes
+    == picture.draw(layout).bytes
+      + "\nShopping list\n".bytes
+      + stock.flat_map(tile => line_to_buy(tile, layout.pieces))
+      + (if layout.pieces.any(piece => is_cut(piece)) {
+        "\nPieces to cut, marked *\n".bytes
+      } else {
+        []
+      })
+      + layout.pieces.flat_map(piece => line_to_cut(piece))
+      + "\n{verdict(layout.cuts(), has_dropped, limit)}\n".bytes
 
   var report = picture.draw(layout)
   report.add("\nShopping list\n")
-  for purchase in shopping_list(layout, stock) {
-    if purchase.count > 0 { report.add("  {purchase.text()}\n") }
-  }
-
+  add_purchases(edit report, layout, stock)
   if layout.cuts() > 0 { report.add("\nPieces to cut, marked *\n") }
-  for piece in layout.pieces {
+  prove every piece in layout.pieces { is_cut(piece) == (piece.shape.cuts > 0) }
+  prove (layout.cuts() > 0) == layout.pieces.any(piece => is_cut(piece))
+  add_cuts(edit report, layout.pieces)
+  report.add("\n{verdict(layout.cuts(), has_dropped, limit)}\n")
+  report
+}
+
+fn add_purchases(edit report: Text, layout: Layout, stock: [Tile]) {
+  proved require is_made_from(layout.pieces, stock)
+  claim report.bytes
+    == (old report).bytes + stock.flat_map(tile => line_to_buy(tile, layout.pieces))
+
+  for at, purchase in shopping_list(layout, stock) {
+    invariant report.bytes
+      == (old report).bytes + stock[..at].flat_map(tile => line_to_buy(tile, layout.pieces))
+
+    spec before = report.bytes
+    if purchase.count > 0 { report.add("  {purchase.text()}\n") }
+    prove report.bytes == before + line_to_buy(stock[at], layout.pieces)
+  }
+}
+
+fn add_cuts(edit report: Text, pieces: [Piece]) {
+  proved require every piece in pieces { is_cut(piece) == (piece.shape.cuts > 0) }
+  claim report.bytes == (old report).bytes + pieces.flat_map(piece => line_to_cut(piece))
+
+  for at, piece in pieces {
+    invariant report.bytes == (old report).bytes + pieces[..at].flat_map(each => line_to_cut(each))
+
     shape = piece.shape
     if shape.cuts == 0 { continue }
+    spec before = report.bytes
     report.add("  row {piece.row + 1}, column {piece.column + 1}: ")
     report.add("{shape.width} across by {shape.height} down, ")
     report.add("from a {shape.tile.size} tile, {shape.cuts.with_noun("cut", "cuts")}\n")
+    prove report.bytes == before + line_to_cut(piece)
   }
+}
 
-  report.add("\n{verdict(layout.cuts(), has_dropped, limit)}\n")
-  report
+// Each tile is in the stock only once.
+pub spec fn is_made_from(pieces: [Piece], stock: [Tile]) -> Bool {
+  (every tile in stock { stock.count_of(tile) == 1 })
+    and every piece in pieces { can_be_made(piece.shape, stock) }
+}
+
+// This goes by the piece's size, and not by the cuts that it's said to take.
+spec fn is_cut(piece: Piece) -> Bool {
+  (shape, size) = (piece.shape, piece.shape.tile.size)
+  min(shape.height, shape.width) != size.short or max(shape.height, shape.width) != size.long
+}
+
+spec fn line_to_buy(tile: Tile, pieces: [Piece]) -> [u8] {
+  count = pieces.count(piece => piece.shape.tile == tile)
+  to_cut = pieces.count(piece => piece.shape.tile == tile and is_cut(piece))
+  if count == 0 { return [] }
+  "  {tile.size.short}x{tile.size.long}: ".bytes
+    + counted(count, "tile")
+    + (if to_cut == 0 {
+      []
+    } else {
+      " (".bytes
+        + signed_decimal(count - to_cut)
+        + " whole, ".bytes
+        + signed_decimal(to_cut)
+        + " to cut)".bytes
+    })
+    + "\n".bytes
+}
+
+spec fn line_to_cut(piece: Piece) -> [u8] {
+  if not is_cut(piece) { return [] }
+  (shape, size) = (piece.shape, piece.shape.tile.size)
+  "  row {piece.row + 1}, column {piece.column + 1}: {shape.width} across by {shape.height} down, from a {size.short}x{size.long} tile, ".bytes
+    + counted(shape.cuts, "cut")
+    + "\n".bytes
+}
+
+spec fn counted(count: Int, noun: [u8]) -> [u8] {
+  decimal_with_commas(count) + " ".bytes + noun + if count == 1 { [] } else { "s".bytes }
 }
 
 fn verdict(cuts: Int, has_dropped: Bool, limit: memory.Limit) -> Text {
@@ -41,11 +118,38 @@ fn verdict(cuts: Int, has_dropped: Bool, limit: memory.Limit) -> Text {
 data Purchase { tile: Tile, count: Int, to_cut: Int }
 
 fn shopping_list(layout: Layout, stock: [Tile]) -> List<Purchase> {
+  proved require is_made_from(layout.pieces, stock)
+  claim result.size == stock.size
+  claim every at, purchase in result {
+    purchase.tile == stock[at]
+      and purchase.count == layout.pieces.count(piece => piece.shape.tile == stock[at])
+      and purchase.to_cut
+        == layout.pieces.count(piece => piece.shape.tile == stock[at] and is_cut(piece))
+  }
+
+  // The fitter is never a tile short or a tile over, and never buys one to cut that mustn't be cut.
+  claim result.sum(purchase => purchase.count) == layout.pieces.size
+  claim every purchase in result { purchase.tile.may_cut or purchase.to_cut == 0 }
+
+  proof each_piece_is_counted_once(layout.pieces, stock)
   stock.map(tile => Purchase {
     tile,
     count: layout.pieces.count(piece => piece.shape.tile == tile),
     to_cut: layout.pieces.count(piece => piece.shape.tile == tile and piece.shape.cuts > 0),
   })
+}
+
+proof fn each_piece_is_counted_once(pieces: [Piece], stock: [Tile]) {
+  claim stock.sum(tile => pieces.count(piece => piece.shape.tile == tile))
+    == pieces.sum(piece => stock.count_of(piece.shape.tile))
+
+  if stock.size > 0 {
+    (first, rest) = (stock[0], stock[1..])
+    each_piece_is_counted_once(pieces, rest)
+    prove pieces.sum(piece => stock.count_of(piece.shape.tile))
+      == pieces.sum(piece => rest.count_of(piece.shape.tile))
+        + pieces.count(piece => piece.shape.tile == first)
+  }
 }
 
 fn Purchase.text(self) -> Text {
