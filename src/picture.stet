@@ -1,46 +1,105 @@
 // Draws a layout with box-drawing characters. Each square is four characters by two lines, counting
 // the joints above it and on its left, which is about square in a terminal.
-import ./layout { Layout }
+part picture_proofs
+
+import ./layout { Layout, Piece, covers, has_corner }
 
 // What's on a square.
 type Cover = piece(Int) | fixture | nothing
 
 pub fn draw(layout: Layout) -> Text {
+  claim result.bytes == drawn(layout)
+
   grid = Grid.of(layout)
   margin = "{grid.height}".size + 1
-  var picture = " ".repeat(margin)
-  for column in 0..grid.width { picture.add("{"{column + 1}".pad_start(3)} ") }
-  end_line(edit picture)
+  var picture = ""
+  add_line(edit picture, heading(grid.width, margin))
+  for row in 0..grid.height {
+    invariant picture.bytes
+      == ended(drawn_heading(grid.width, margin))
+        + range_list(0, row).flat_map(each => drawn_row(layout, each, margin))
 
-  for row in 0..=grid.height {
-    picture.add(" ".repeat(margin))
-    for column in 0..=grid.width {
-      picture.add(grid.corner(row, column))
-      picture.add(joint(grid.at(row - 1, column), grid.at(row, column), "─").repeat(3))
-    }
-
-    end_line(edit picture)
-    if row == grid.height { break }
-
-    picture.add("{row + 1} ".pad_start(margin))
-    for column in 0..=grid.width {
-      picture.add(joint(grid.at(row, column - 1), grid.at(row, column), "│"))
-      picture.add(match grid.at(row, column) {
-        :piece(index) => if layout.pieces[index].shape.cuts > 0 { " * " } else { "   " }
-        :fixture => "░░░"
-        :nothing => "   "
-      })
-    }
-
-    end_line(edit picture)
+    add_line(edit picture, grid.line_above(row, margin, proof_only(layout)))
+    add_line(edit picture, grid.line_through(row, margin, layout))
   }
 
+  add_line(edit picture, grid.line_above(grid.height, margin, proof_only(layout)))
   picture
 }
 
-fn end_line(edit picture: Text) {
-  while picture.ends_with(" ") { _ = picture.pop() }
-  picture.push('\n')
+fn add_line(edit picture: Text, take line: Text) {
+  claim picture.bytes == (old picture).bytes + ended((old line).bytes)
+
+  while line.ends_with(" ") {
+    invariant ended(line.bytes) == ended((old line).bytes)
+
+    line.truncate(line.size - 1)
+  }
+
+  picture.add("{line}\n")
+}
+
+fn heading(width: Size, margin: Size) -> Text {
+  claim result.bytes == drawn_heading(width, margin)
+
+  var line = " ".repeat(margin)
+  for column in 0..width {
+    invariant line.bytes == drawn_heading(column, margin)
+
+    spec before = line.bytes
+    line.add("{"{column + 1}".pad_start(3)} ")
+    prove line.bytes == before + padded(column + 1, 3) + " ".bytes
+  }
+
+  line
+}
+
+fn Grid.line_above(self, row: Size, margin: Size, layout: ProofOnly<Layout>) -> Text {
+  proved require @shows(layout)
+  claim result.bytes == drawn_above(layout, row, margin)
+
+  var line = " ".repeat(margin)
+  for column in 0..@width + 1 {
+    invariant line.bytes
+      == repeated_byte(' ', margin)
+        + range_list(0, column).flat_map(each => top_of_square(layout, row, each))
+
+    proof joints_are_edges(self, layout, row, column)
+    spec before = line.bytes
+    line.add(@corner(row, column))
+    prove line.bytes == before + drawn_corner(layout, row, column)
+    line.add(joint(@at(row - 1, column), @at(row, column), "─").repeat(3))
+    prove line.bytes == before + top_of_square(layout, row, column)
+  }
+
+  line
+}
+
+fn Grid.line_through(self, row: Size, margin: Size, layout: Layout) -> Text {
+  proved require @shows(layout)
+  claim result.bytes == drawn_through(layout, row, margin)
+
+  var line = "{row + 1} ".pad_start(margin)
+  for column in 0..@width + 1 {
+    invariant line.bytes
+      == padded(row + 1, margin - 1)
+        + " ".bytes
+        + range_list(0, column).flat_map(each => middle_of_square(layout, row, each))
+
+    proof joints_are_edges(self, layout, row, column)
+    proof only_one_piece_covers(self, layout, row, column)
+    spec before = line.bytes
+    line.add(joint(@at(row, column - 1), @at(row, column), "│"))
+    line.add(match @at(row, column) {
+      :piece(index) => if layout.pieces[index].shape.cuts > 0 { " * " } else { "   " }
+      :fixture => "░░░"
+      :nothing => "   "
+    })
+
+    prove line.bytes == before + middle_of_square(layout, row, column)
+  }
+
+  line
 }
 
 fn is_joint(a: Cover, b: Cover) -> Bool { a != b and (a is :piece(_) or b is :piece(_)) }
@@ -49,27 +108,42 @@ fn joint(a: Cover, b: Cover, line: Str) -> Str {
   if is_joint(a, b) { line } else if a is :fixture and b is :fixture { "░" } else { " " }
 }
 
-type Grid { height: Size, width: Size, covers: List<Cover> }
+type Grid { height: Size, width: Size, squares: List<Cover> }
 
 fn Grid.of(layout: Layout) -> Grid {
+  claim result.shows(layout)
+
   (height, width) = (layout.room.height(), layout.room.width)
-  var covers = List.filled_by(height * width, at => {
+  var squares = List.filled_by(height * width, at => {
     if layout.room.at(at / width, at % width) is :fixture { Cover.fixture } else { Cover.nothing }
   })
 
   for index, piece in layout.pieces {
+    invariant squares.size == height * width
+    invariant every r in 0..height {
+      every c in 0..width { is_painted(squares[r * width + c], layout, index, r, c) }
+    }
+
+    proof piece_is_inside(layout, index)
     for row in piece.row..piece.row + piece.shape.height {
+      invariant squares.size == height * width
+      invariant every r in 0..height {
+        every c in 0..width {
+          is_painted(squares[r * width + c], layout, if r < row { index + 1 } else { index }, r, c)
+        }
+      }
+
       start = row * width + piece.column
-      covers[start..start + piece.shape.width].fill(:piece(index))
+      squares[start..start + piece.shape.width].fill(:piece(index))
     }
   }
 
-  Grid { height, width, covers }
+  Grid { height, width, squares }
 }
 
 fn Grid.at(self, row: Int, column: Int) -> Cover {
   if 0 <= row < @height and 0 <= column < @width {
-    @covers[row * @width + column]
+    @squares[row * @width + column]
   } else {
     :nothing
   }
