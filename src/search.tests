@@ -159,6 +159,48 @@ test "it agrees with the model when the edge takes several words" (seed: u64) {
     })
 }
 
+// Expects what the proofs take as given of a sweep that drops nothing, with and without prices.
+fn expect_nothing_missed<n>(floor: Floor, shapes: [Shape], least: Cost?) {
+  var known = Search.new<n>(floor, shapes, 1 << 16)
+  breadth = Breadth { at_first: known.max_states, after_drop: 0 }
+  best = least else cost.unlimited
+  for is_priced in [false, true] {
+    var market = Market.new(floor, shapes, 10)
+    if is_priced { known.set_bound(market.trade_until(10)) }
+    for max_cost in [best - 1, best, cost.unlimited] {
+      (found, has_dropped) = known.sweep(max_cost, breadth)
+      expect not has_dropped and found?.cost == if best <= max_cost { least } else { none }
+    }
+  }
+}
+
+// Stretching a room and its shapes downward changes no cost, but it deepens the edge's fields. A
+// far corner widens the floor, so that the room slides across the ends of the words.
+test "a sweep that drops nothing misses nothing, with long tiles and an edge of any size" (
+  seed: u64,
+) {
+  var rng = random.new(seed)
+  small = random_drawing(edit rng, 5)
+  stock = random_stock(edit rng) + [cuttable(1, 2)]
+  stretch = [1, 2, 3, 7, 15, 31][rng.below(6)]
+  shapes = tiles.shapes(stock, 5, 5).map(shape => Shape { ..shape, height: shape.height * stretch })
+  per_word = edge.columns_per_word(shapes)
+  indent =
+    " ".repeat(if rng.below(4) == 0 { 0 } else { (1 + rng.below(3)) * per_word - rng.below(5) })
+  var drawing = ".\n".repeat(stretch) + "\n".repeat(4 * max(per_word, stretch))
+  for line in small.lines() { drawing.add("{indent}{line}\n".repeat(stretch)) }
+
+  (corner_cuts, _) = model.fewest(".", stock) else panic("a 1x2 can be cut to fit")
+  least =
+    model.fewest(small, stock).map(((cuts, pieces)) => cost.of(cuts + corner_cuts, pieces + 1))
+  floor = Floor.of(Room.parse(drawing))
+  match floor.width.ceil_div(per_word) {
+    1 => expect_nothing_missed<1>(floor, shapes, least)
+    2 => expect_nothing_missed<2>(floor, shapes, least)
+    else => expect_nothing_missed<4>(floor, shapes, least)
+  }
+}
+
 test "with little memory, it either finds the fewest cuts or admits that it dropped states" (
   seed: u64,
 ) {

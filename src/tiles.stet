@@ -74,6 +74,7 @@ pub data Shape { height: Side, width: Side, tile: Tile, cuts: Cuts }
 // first.
 pub fn shapes(tiles: [Tile], max_height: Int, max_width: Int) -> List<Shape> {
   claim is_in_order(result)
+  claim every shape in result { shape.height <= max_height and shape.width <= max_width }
   claim has_every_shape(result, tiles, max_height, max_width)
 
   longest = tiles.map(tile => tile.size.long).max() else return []
