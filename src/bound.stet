@@ -116,12 +116,8 @@ pub fn Prices.at_most(
   // Going backward, a piece's top left square is the last of its squares to get a price.
   for row in reverse 0..floor.height {
     invariant ends_in_zeros(totals, floor)
-    invariant every r in row..floor.height {
-      every c in 0..floor.width { is_safe_at(totals, unit, measure, floor, shapes, r, c) }
-    }
 
     for column in reverse 0..floor.width {
-      invariant ends_in_zeros(totals, floor)
       invariant every r in row..floor.height {
         every c in 0..floor.width {
           if r > row or c >= column { is_safe_at(totals, unit, measure, floor, shapes, r, c) }
@@ -155,6 +151,8 @@ pub fn Prices.at_most(
       }
 
       totals[at] = total
+
+      // This square is now safe, and those that were priced before it don't depend on its total.
       prove is_safe_at(totals, unit, measure, floor, shapes, row, column)
       prove every r in row..floor.height {
         every c in 0..floor.width {

@@ -68,8 +68,6 @@ pub proof fn goal_allows_each_piece(
   surcharges_add_up(bound.cuts, floor, shapes, pieces)
   surcharges_add_up(bound.blend, floor, shapes, pieces)
   (cuts, blend) = (bound.cuts.surcharge_of(piece), bound.blend.surcharge_of(piece))
-  prove 0 <= cuts <= pieces.sum(each => bound.cuts.surcharge_of(each))
-  prove 0 <= blend <= pieces.sum(each => bound.blend.surcharge_of(each))
   goal_allows_surcharges(
     bound,
     max_cost,

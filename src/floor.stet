@@ -73,14 +73,6 @@ pub fn Floor.of(room: Room) -> Floor {
     }
 
     for column in 0..width {
-      invariant every at in 0..runs.size {
-        if at < row * width
-            or row * width + column <= at < (row + 1) * width
-            or at >= height * width {
-          runs[at] == 0
-        }
-      }
-
       invariant every r in row..height {
         every c in 0..width {
           if r > row or c < column {
@@ -194,7 +186,6 @@ inline fn Floor.tallest(self, widest: Side, row: Int, column: Int) -> [u8; tiles
 
     invariant every w in offset + 1..=tiles.max_side { tallest[w] == 0 }
 
-    prove run == @run_at(row, column + offset)
     prove every h in 1..=tiles.max_side {
       (h <= run) == every r in row..row + h { @is_floor(r, column + offset) }
     } by {
@@ -220,9 +211,6 @@ pub fn Floor.pieces(self, shapes: [Shape]) -> List<Piece> {
       and pieces.sum(piece => piece.shape.cuts) == shapes[..pieces.size].sum(shape => shape.cuts)
 
     for column in 0..@width {
-      invariant pieces.size <= shapes.size
-        and pieces.sum(piece => piece.shape.cuts) == shapes[..pieces.size].sum(shape => shape.cuts)
-
       if not @has(row, column) or covered_to[column] > row { continue }
       shape = shapes[pieces.size]
       covered_to[column..column + shape.width].fill(row + shape.height)

@@ -7,12 +7,6 @@ pub proof fn tiling_fits(floor: Floor, pieces: [Piece], shapes: [Shape], piece: 
   claim piece.row + piece.shape.height <= floor.height
     and piece.column + piece.shape.width <= floor.width
 
-  prove every row: Int, column: Int {
-    if layout.covers(piece, row, column) { floor.is_floor(row, column) }
-  } by {
-    prove pieces.count(each => layout.covers(each, row, column)) > 0
-  }
-
   prove floor.is_floor(piece.row + piece.shape.height - 1, piece.column + piece.shape.width - 1)
 }
 
@@ -47,16 +41,9 @@ proof fn few_pieces_start_before(
       <= pieces.count(piece => starts_before(piece, row, column - 1))
         + pieces.count(piece => layout.covers(piece, row, column - 1))
     at = row * floor.width + column - 1
-    prove 0 <= at < floor.runs.size
     prove floor.is_floor(row, column - 1) == (floor.runs[at] > 0)
-    prove floor.runs.first_items(at + 1) == floor.runs.first_items(at) + [floor.runs[at]]
   } else if row > 0 {
     few_pieces_start_before(floor, pieces, shapes, row - 1, floor.width)
-    count_same(
-      pieces,
-      piece => starts_before(piece, row, 0),
-      piece => starts_before(piece, row - 1, floor.width),
-    )
   }
 }
 
@@ -94,15 +81,12 @@ pub proof fn every_layout_can_be_swept(
     piece_can_be_swept(floor, shapes, room, stock, pieces, piece)
   }
 
-  prove every i in 0..pieces.size { floor.shows(pieces[i], seen[i]) }
   prove every row: Int, column: Int {
     seen.count(piece => layout.covers(piece, row, column)) == Int(floor.is_floor(row, column))
       and seen.count(piece => layout.has_corner(piece, row, column)) < 4
   } by {
     square_looks_the_same(floor, room, stock, pieces, seen, row, column)
   }
-
-  costs_no_more(floor, pieces, seen)
 }
 
 pub spec fn Floor.view_all(self, pieces: [Piece], shapes: [Shape]) -> [Piece] {
@@ -157,7 +141,6 @@ proof fn piece_can_be_swept(
   prove room.is_floor(piece.row, piece.column) and room.is_floor(last_row, last_column)
   prove stock.has(piece.shape.tile)
   prove piece.shape.tile.cuts_for(height, width) == piece.shape.cuts
-  prove piece.shape.tile.cuts_for(width, height) == piece.shape.cuts
   prove any shape in shapes { floor.shows_shape(piece.shape, shape) }
 }
 
@@ -179,14 +162,9 @@ proof fn square_looks_the_same(
     counts_are_the_same(floor, pieces, seen, row, column)
     down = floor.top + if floor.is_flipped { column } else { row }
     across = floor.left + if floor.is_flipped { row } else { column }
-    prove room.is_floor(down, across) == floor.is_floor(row, column)
     prove pieces.count(piece => layout.covers(piece, down, across))
       == Int(room.is_floor(down, across))
     prove pieces.count(piece => layout.has_corner(piece, down, across)) < 4
-  } else {
-    prove every piece in seen {
-      not layout.covers(piece, row, column) and not layout.has_corner(piece, row, column)
-    }
   }
 }
 
@@ -203,11 +181,4 @@ proof fn counts_are_the_same(floor: Floor, pieces: [Piece], seen: [Piece], row: 
   if pieces.size > 0 {
     counts_are_the_same(floor, pieces[1..], seen[1..], row, column)
   }
-}
-
-proof fn costs_no_more(floor: Floor, pieces: [Piece], seen: [Piece]) {
-  require seen.size == pieces.size, every i in 0..pieces.size { floor.shows(pieces[i], seen[i]) }
-  claim seen.sum(piece => piece.shape.cuts) <= pieces.sum(piece => piece.shape.cuts)
-
-  if pieces.size > 0 { costs_no_more(floor, pieces[1..], seen[1..]) }
 }

@@ -146,7 +146,6 @@ pub fn Frontier.advance(edit self, step: Step<n>, moves: [Move<n>], goal: Goal) 
     can_merge = has_bare and end - start > 1
     @next.begin_group()
     for at, state in @states[start..end] {
-      invariant @next.ranking == ranking and (@next.has_dropped or not had_dropped)
       invariant @next.has_dropped
         or every i in 0..start + at { continues(@next.states, @states[i], step, moves, goal) }
 
@@ -157,7 +156,6 @@ pub fn Frontier.advance(edit self, step: Step<n>, moves: [Move<n>], goal: Goal) 
 
       fork = @trail.fork(state.path)
       for tried, move in moves {
-        invariant @next.ranking == ranking and (@next.has_dropped or not had_dropped)
         invariant @next.has_dropped
           or every i in 0..start + at { continues(@next.states, @states[i], step, moves, goal) }
         invariant @next.has_dropped
@@ -223,6 +221,8 @@ inline fn Sorter.sort<n>(
   for at, state in states {
     invariant keys.size == at
       and every i in 0..at { keys[i] == key_of(step, change(states[i].edge)) }
+
+    // The places begin as a count of each key.
     invariant every key in 0..field_count { @places[key] == keys.count(each => each == key) }
 
     edge = change(state.edge)

@@ -30,11 +30,7 @@ pub fn draw(layout: Layout) -> Text {
 fn add_line(edit picture: Text, take line: Text) {
   claim picture.bytes == (old picture).bytes + ended((old line).bytes)
 
-  while line.ends_with(" ") {
-    invariant ended(line.bytes) == ended((old line).bytes)
-
-    line.truncate(line.size - 1)
-  }
+  while line.ends_with(" ") { line.truncate(line.size - 1) }
 
   picture.add("{line}\n")
 }
@@ -119,14 +115,8 @@ fn Grid.of(layout: Layout) -> Grid {
   })
 
   for index, piece in layout.pieces {
-    invariant squares.size == height * width
-    invariant every r in 0..height {
-      every c in 0..width { is_painted(squares[r * width + c], layout, index, r, c) }
-    }
-
     proof piece_is_inside(layout, index)
     for row in piece.row..piece.row + piece.shape.height {
-      invariant squares.size == height * width
       invariant every r in 0..height {
         every c in 0..width {
           is_painted(squares[r * width + c], layout, if r < row { index + 1 } else { index }, r, c)

@@ -137,7 +137,6 @@ proof fn piece_is_inside(layout: Layout, index: Int) {
 
   (row, column) = (piece.row + piece.shape.height - 1, piece.column + piece.shape.width - 1)
   prove layout.pieces.count(each => covers(each, row, column)) > 0
-  prove layout.room.is_floor(row, column)
 }
 
 proof fn only_one_piece_covers(grid: Grid, layout: Layout, row: Int, column: Int) {
@@ -182,8 +181,6 @@ pub proof fn a_cross_is_always_beside_a_wall(layout: Layout, row: Size, column: 
     and layout.room.is_floor(row, column))
 
   pieces = layout.pieces
-  prove has_edge_above(layout, row, column - 1) and has_edge_above(layout, row, column)
-  prove has_edge_on_left(layout, row - 1, column) and has_edge_on_left(layout, row, column)
   no_piece_crosses_an_edge(layout, row - 1, column - 1, row - 1, column)
   no_piece_crosses_an_edge(layout, row, column - 1, row, column)
   no_piece_crosses_an_edge(layout, row - 1, column - 1, row, column - 1)

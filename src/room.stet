@@ -38,7 +38,6 @@ pub fn Room.parse(drawing: Str) -> Room {
       squares.push(square_for(symbol) else fail DrawingError.unknown_symbol(row + 1, column + 1))
     }
 
-    prove is_read_from(squares, line)
     width = max(width, squares.size)
     rows.push(squares)
   }

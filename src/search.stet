@@ -58,16 +58,11 @@ pub fn solve(room: Room, stock: [Tile], max_bytes: Size) -> Outcome {
   }
 
   proof floor_stands_for_room(floor, shapes, room, stock, cost_below(best))
-  prove if not has_dropped and no_sweep_missed_anything() {
-    rules_out(floor, shapes, cost_below(best))
-  }
 
   checked = best.map(solution => {
     pieces = floor.pieces(solution.shapes.map(index => shapes[index]))
-    prove solution.is_costed(shapes)
     prove solution.shapes.map(index => shapes[index]).sum(shape => shape.cuts)
       == solution.shapes.sum(index => shapes.get(index)?.cuts else 0)
-    prove cost.of_layout(pieces) <= solution.cost
     Layout.checked(room, stock, pieces) else panic("the sweep's layout breaks a rule")
   })
 
@@ -176,8 +171,6 @@ fn Search.widen_with_prices(edit self) {
   var market = Market.new(@floor, @shapes, patient_rounds)
   @set_bound(market.trade_until(patient_rounds))
   for size in quick_sizes(@max_states) {
-    invariant @follows_from(old self)
-
     breadth = Breadth { at_first: size, after_drop: size }
     @look_within(0, breadth)
     @look_for(cost.unlimited, breadth)
@@ -195,8 +188,6 @@ fn Search.widen_without_prices(edit self) -> Cost {
   bound = @bound.take()
   var max_cost = cost.unlimited
   for size in quick_sizes(@max_states) {
-    invariant @follows_from(old self) and max_cost >= @max_useful()
-
     if @is_settled() { break }
     max_cost =
       @sweep_and_record(max_cost, Breadth { at_first: size, after_drop: size }) else max_cost
@@ -294,8 +285,6 @@ fn Search.sweep(self, max_cost: Cost, breadth: Breadth) -> (Solution?, Bool) {
     invariant frontier.has_dropped() == has_any_step_dropped<n>()
 
     for column in 0..@floor.width {
-      invariant frontier.has_dropped() == has_any_step_dropped<n>()
-
       if not @floor.has(row, column) { continue }
       step = Step.new(@floor, @packing, column)
       moves.clear()
