@@ -41,7 +41,13 @@ pub fn Layout.checked(room: Room, tiles: [Tile], take pieces: List<Piece>) -> La
   Layout { room, pieces }
 }
 
-pub fn Layout.cuts(self) -> Int { @pieces.sum(piece => Int(piece.shape.cuts)) }
+pub fn Layout.cuts(self) -> Int {
+  claim result
+    == @pieces.count(piece => piece.shape.cuts == 1)
+      + 2 * @pieces.count(piece => piece.shape.cuts == 2)
+
+  @pieces.sum(piece => Int(piece.shape.cuts))
+}
 
 pub spec fn keeps_the_rules(room: Room, tiles: [Tile], pieces: [Piece]) -> Bool {
   covers_just_the_floor(room, pieces)

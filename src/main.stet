@@ -31,6 +31,10 @@ Options is cli.Cli {
 }
 
 fn Options.stock(self) -> List<Tile> {
+  claim every tile: Tile {
+    result.has(tile) == if tile.may_cut { @cuttable.has(tile.size) } else { @whole.has(tile.size) }
+  }
+
   @whole.map(size => Tile { size, may_cut: false })
     + @cuttable.map(size => Tile { size, may_cut: true })
 }
@@ -74,6 +78,15 @@ fn run(options: Options) {
 
   claim if fails :no_layout {
     last search.solve returned outcome and outcome.layout is none and not outcome.has_dropped
+  }
+
+  // It lays the room that was drawn with the tiles that were given, and prints just the report.
+  claim before search.solve(room, stock, _) {
+    stock == options.stock() and last Room.parse returned drawn and drawn == room
+  }
+
+  claim if succeeds {
+    last report.write returned text and io.printed() == text.bytes
   }
 
   (stock, limit) = (options.stock(), options.memory)
