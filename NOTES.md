@@ -3,7 +3,7 @@
 ## Open questions
 SPEC.md doesn't settle these. Each has the answer that the program uses until the owner gives one.
 
-- **May a quick sweep's layout be called the fewest cuts?** Yes, once everything cheaper has been ruled out with no state dropped: by a lower bound on the cost, or by a sweep that dropped none. A quick sweep leaves states out to save time, with memory to spare, so that isn't counted as dropping them to save memory.
+- **May a quick sweep's layout be called the fewest cuts?** Yes, once everything cheaper has been ruled out with no state dropped: by a lower bound on the cost, or by a sweep that dropped none. A quick sweep leaves states out to save time, with memory to spare, so that isn't counted as dropping them to save memory. A sweep that has all of the memory does count, even if it's given up and a later one fits.
 - **What is one cut?** One straight pass across a tile. A piece that's smaller than its tile in one direction takes one cut, and in both directions two. Pieces are rectangles, so no tile is notched around a fixture.
 - **Are offcuts used again?** No. Each piece comes from a tile of its own, so the shopping list is never short.
 - **May a cut piece lie in the open floor?** Yes, anywhere. Keeping cut edges against the walls could take more cuts.
