@@ -45,6 +45,16 @@ test "it says when there's no layout" with scenarios {
   })
 }
 
+// No tile fits in the gap between the fixture and the wall.
+test "it says there's no layout, at whichever end of the room the trouble is" with scenarios {
+  (gap, open_floor) = (".####...............\n".repeat(4), rectangle(20, 20))
+  input = each(gap + open_floor, open_floor + gap)
+  with_tool(() => {
+    expect run_command("-t 2x2 -t 2x3 -t 3x3 -m 8M", input: input)
+      == refusal(1, "no layout exists. Try a smaller tile, or let one be cut")
+  })
+}
+
 test "a missing or bad drawing is refused" with scenarios {
   with_tool(() => {
     expect run_command("x -t 1x2") == refusal(2, "\"x\": no such file or folder")
