@@ -128,6 +128,48 @@ test "the rule against crossroads can force a cut" {
   expect cuts_and_pieces(rectangle(7, 10), [cuttable(1, 2)]) == (2, 36)
 }
 
+// A room of 10 to 64 squares each way, with up to three fixtures.
+fn random_large_room(edit rng: random.Rng) -> List<List<u8>> {
+  (height, width) = (10 + rng.below(55), 10 + rng.below(55))
+  var rows = List.filled(height, List.filled(width, u8('.')))
+  for _ in 0..rng.below(4) {
+    (top, left) = (1 + rng.below(height - 1), rng.below(width))
+    (bottom, right) = (min(top + 1 + rng.below(9), height), min(left + 1 + rng.below(9), width))
+    for row in top..bottom { rows[row][left..right].fill('#') }
+  }
+
+  rows
+}
+
+// There's too little memory for a sweep to get to the bottom of most of these rooms.
+fn expect_no_layout(rows: [List<u8>], stock: [Tile]) {
+  room = Room.parse(rows.map(row => row.utf8_lossy()).join("\n"))
+  outcome = solve(room, stock, bytes_for(1000))
+  expect outcome.layout is none and not outcome.has_dropped
+}
+
+test "a room has no layout if a gap anywhere in it is narrower than every tile" (seed: u64) {
+  var rng = random.new(seed)
+  var rows = random_large_room(edit rng)
+  (row, column) = (rng.below(rows.size), rng.below(rows[0].size - 2))
+  rows[row][column..column + 3].fill('#')
+  rows[row][column + 1] = '.'
+  stock = List.filled_by(1 + rng.below(4), _ => whole(2 + rng.below(3), 2 + rng.below(6)))
+  expect_no_layout(rows, stock)
+}
+
+test "a room has no layout if every tile's area has a factor that its own lacks" (seed: u64) {
+  var rng = random.new(seed)
+  var rows = random_large_room(edit rng)
+  factor = [2, 3, 5][rng.below(3)]
+  if rows.sum(row => row.count(square => square == '.')) % factor == 0 { rows[0][0] = '#' }
+  stock = List.filled_by(1 + rng.below(4), _ => {
+    whole(factor * (1 + rng.below(7 / factor)), 1 + rng.below(7))
+  })
+
+  expect_no_layout(rows, stock)
+}
+
 test "a room that's wider than four words is refused" {
   expect cuts_and_pieces(rectangle(21, 22), [whole(1, 2)]) == (0, 231)
   expect cuts_and_pieces(rectangle(84, 84), [whole(2, 2)]) is none
