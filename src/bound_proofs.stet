@@ -14,6 +14,23 @@ pub proof fn no_layout_is_below_the_bound(
   surcharges_add_up(bound.blend, floor, shapes, pieces)
 }
 
+// So a bound of one cut rules out every layout of whole tiles.
+pub proof fn whole_tiles_cost_less_than_a_cut(
+  bound: Bound,
+  floor: Floor,
+  shapes: [Shape],
+  pieces: [Piece],
+) {
+  require bound.is_safe(floor, shapes), floor.is_tiled_by(pieces, shapes)
+  require every shape in shapes { shape.cuts == 0 }
+  claim cost.of_layout(pieces) < cost.of(1, 0)
+
+  tiling_has_few_pieces(floor, pieces, shapes)
+  prove floor.square_count <= max_half
+  prove every piece in pieces { piece.shape.cuts == 0 }
+  prove pieces.sum(piece => piece.shape.cuts) == 0
+}
+
 // A layout that's within a goal's cost is never ruled out, however little of it has been laid.
 pub proof fn goal_allows_each_part(
   bound: Bound,

@@ -97,9 +97,17 @@ test "a layout isn't called the fewest cuts if states were dropped" with scenari
 }
 
 // Every one of these tiles has an even area, and the room's is odd.
-test "a room isn't called impossible if states were dropped" with scenarios {
+test "it says there's no layout if the tiles can't add up to the floor" with scenarios {
   with_tool(() => {
     expect run_command("-t 1x2 -t 2x2 -t 2x3 -m 8M", input: rectangle(13, 13))
+      == refusal(1, "no layout exists. Try a smaller tile, or let one be cut")
+  })
+}
+
+// Only the crossroads could be in the way here, and prices know nothing of them.
+test "a room isn't called impossible if states were dropped" with scenarios {
+  with_tool(() => {
+    expect run_command("-t 2x2 -t 6x12 -m 8M", input: rectangle(32, 32))
       == refusal(4, "no layout was found within 8M, but one may exist. Raise --memory")
   })
 }

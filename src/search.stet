@@ -1,13 +1,14 @@
 // Sweeps across the floor, and returns the best layout that it can find in the memory that it has.
 part search_proofs
 
-import ./bound { Bound, Goal, no_layout_is_below_the_bound }
+import ./bound { Bound, Goal, no_layout_is_below_the_bound, whole_tiles_cost_less_than_a_cut }
 import ./cost { Cost }
 import ./edge { Move, Packing, Step }
 import ./floor { Floor, every_layout_can_be_swept }
 import ./frontier { Frontier, Ranking }
 import ./layout { Layout, Piece }
 import ./market { Market }
+import ./obstacle
 import ./room { Room }
 import ./tiles { Shape, Tile }
 
@@ -96,6 +97,9 @@ fn search<n>(floor: Floor, shapes: [Shape], max_bytes: Size) -> (Solution?, Bool
 
   // An easy room is done sooner than its prices could be found.
   known.look_for(cost.unlimited, Breadth { at_first: few_states, after_drop: 0 })
+  prove if sweeps_missed_nothing<n>() { rules_out(floor, shapes, known.ruled_out) }
+  if not known.is_settled() { known.look_for_obstacles() }
+  prove if sweeps_missed_nothing<n>() { rules_out(floor, shapes, known.ruled_out) }
   if not known.is_settled() { known.look_near_bound() }
   if not known.is_settled() { known.widen_with_prices() }
 
@@ -136,6 +140,12 @@ fn Search.max_useful(self) -> Cost {
 }
 
 fn Search.is_settled(self) -> Bool { @ruled_out >= @max_useful() }
+
+fn Search.can_cut(self) -> Bool { @shapes.any(shape => shape.cuts > 0) }
+
+fn Search.look_for_obstacles(edit self) {
+  if not @can_cut() { @set_bound(obstacle.bound_for(@floor, @shapes)) }
+}
 
 // Each try gives the prices more rounds, and then sweeps with more states for a layout that's this
 // near the lowest cost that isn't ruled out. Most rooms are settled by the first.
@@ -223,7 +233,17 @@ fn Search.set_bound(edit self, take bound: Bound) {
     no_layout_is_below_the_bound(given, @floor, @shapes, pieces)
   }
 
-  @ruled_out = max(@ruled_out, bound.least_cost() - 1)
+  prove every pieces: List<Piece> {
+    if @floor.is_tiled_by(pieces, @shapes) and not @can_cut() {
+      cost.of_layout(pieces) < cost.of(1, 0)
+    }
+  } by {
+    whole_tiles_cost_less_than_a_cut(given, @floor, @shapes, pieces)
+  }
+
+  least_cost = bound.least_cost()
+  is_impossible = cost.cuts(least_cost) > 0 and not @can_cut()
+  @ruled_out = if is_impossible { cost.unlimited } else { max(@ruled_out, least_cost - 1) }
   @bound = bound
 }
 
