@@ -27,3 +27,9 @@ test "the row numbers line up when they reach two digits" {
   expect lines[..3] == ["     1", "   ┌───┐", " 1 │   │"]
   expect lines[19..] == ["   ├───┤", "10 │   │", "   └───┘"]
 }
+
+// Each square is four characters wide, after a margin of two.
+test "a column's number is over that column when it has four digits" {
+  top_line = picture_of(rectangle(1, 1100), [whole(1, 1)]).lines()[0]
+  expect top_line.find_bytes("1100") == 2 + 4 * 1099
+}
