@@ -43,8 +43,16 @@ fn heading(width: Size, margin: Size) -> Text {
     invariant line.bytes == drawn_heading(column, margin)
 
     spec before = line.bytes
-    line.add("{"{column + 1}".pad_start(3)} ")
-    prove line.bytes == before + padded(column + 1, 3) + " ".bytes
+
+    // A number of four digits or more takes the space over two squares.
+    number = column + 1
+    if number < 1000 {
+      line.add("{"{number}".pad_start(3)} ")
+    } else if number % 2 == 0 {
+      line.add("{number}".pad_end(8))
+    }
+
+    prove line.bytes == before + drawn_number(number)
   }
 
   line

@@ -18,8 +18,13 @@ spec fn padded(number: Int, size: Int) -> [u8] {
 }
 
 spec fn drawn_heading(width: Int, margin: Int) -> [u8] {
-  repeated_byte(' ', margin)
-    + range_list(0, width).flat_map(column => padded(column + 1, 3) + " ".bytes)
+  repeated_byte(' ', margin) + range_list(0, width).flat_map(column => drawn_number(column + 1))
+}
+
+spec fn drawn_number(number: Int) -> [u8] {
+  if number < 1000 { return padded(number, 3) + " ".bytes }
+  if number % 2 == 1 { return [] }
+  signed_decimal(number) + repeated_byte(' ', max(8 - signed_decimal(number).size, 0))
 }
 
 spec fn drawn_row(layout: Layout, row: Int, margin: Int) -> [u8] {
