@@ -7,26 +7,32 @@ set -eu
 output=$(mktemp)
 trap 'rm "$output"' EXIT
 
-# Takes the verdict to expect, the limit in megabytes, the room's height and width, and the tiles.
+# Takes the verdict to expect, the limit in kilobytes, the room's height and width, and the tiles.
 measure() {
   verdict=$1 limit=$2 height=$3 width=$4
   shift 4
   peak=$(
     yes "$(printf "%${width}s" | tr ' ' .)" | head -n "$height" |
-      env time -f %M "$PROGRAM" --memory "${limit}M" "$@" 2>&1 > "$output"
+      env time -f %M "$PROGRAM" --memory "${limit}K" "$@" 2>&1 > "$output"
   )
-  echo "$height by $width with $1 $2: ${peak}K of ${limit}M"
-  [ "$peak" -le $((limit * 1024)) ] || { echo "that's over the limit"; exit 1; }
+  echo "$height by $width with $1 $2: ${peak}K of ${limit}K"
+  [ "$peak" -le "$limit" ] || { echo "that's over the limit"; exit 1; }
   grep -q "$verdict" "$output" || { echo "expected '$verdict'"; exit 1; }
 }
 
 # These fill the search's share, with an edge of one word, two and four.
-for limit in 8 12 64; do measure 'best found' "$limit" 20 20 -c 2x2; done
-for limit in 64 256; do measure 'best found' "$limit" 24 24 -c 2x2; done
-measure 'best found' 16 44 44 -c 2x2
+for limit in 8192 12288 65536; do measure 'best found' "$limit" 20 20 -c 2x2; done
+for limit in 65536 262144; do measure 'best found' "$limit" 24 24 -c 2x2; done
+measure 'best found' 16384 44 44 -c 2x2
 
 # The most pieces, the most shapes and the longest command line.
-measure 'fewest cuts' 64 47513 1 -t 1x1
-measure 'best found' 12 150 32 -c 31x127
+measure 'fewest cuts' 65536 47513 1 -t 1x1
+measure 'best found' 12288 150 32 -c 31x127
 too_long=$(for long in $(seq 25 127); do seq -f "-t %gx$long" "$long"; done)
-for limit in 8 64; do measure 'best found' "$limit" 24 24 -c 2x2 $too_long; done
+for limit in 8192 65536; do measure 'best found' "$limit" 24 24 -c 2x2 $too_long; done
+
+# The heap grows by pages of 2M. These limits only just take one more, so they leave the least over.
+for limit in 56700 64900 69000; do
+  measure 'best found' "$limit" 22 22 -c 2x2 -t 17x21
+  measure 'best found' "$limit" 22 22 -c 2x2 -t 17x21 $too_long
+done
