@@ -63,9 +63,9 @@ fn read_room(file: cli.File?, max_squares: Size) -> Room {
 }
 
 fn run(options: Options) {
-  // The search is given no more than the program and the drawing leave of the limit.
-  claim before search.solve(room, _, max_bytes) {
-    options.memory.has_room_for(room.height() * room.width, max_bytes)
+  // The search is given no more than the program, the drawing and the tiles leave of the limit.
+  claim before search.solve(room, stock, max_bytes) {
+    options.memory.has_room_for(room.height() * room.width, stock.size, max_bytes)
   }
 
   // The verdict is the search's own, and a room is only called impossible if nothing was dropped.

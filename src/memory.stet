@@ -2,8 +2,13 @@
 // size that's worked out here.
 import settings
 
-// The program itself, its stack and buffers, and the moves for one square.
+// The program itself, its stack and buffers, the moves for one square, and any ordinary list of
+// tiles. The allocator's slack takes up to 3M of this.
 const program_bytes = 6 << 20
+const ordinary_tile_count = 100
+
+// For each tile beyond those. Nearly all of it is for reading the command line.
+const bytes_per_tile = 640
 
 // The drawing, the pieces, the check and the report, for each square of the drawing's rectangle.
 const bytes_per_square = 640
@@ -40,16 +45,17 @@ fn Limit.spare_bytes(self) -> Int { min(@bytes, max_used_bytes) - program_bytes 
 // The largest drawing. It leaves at least half of the spare memory for the search.
 pub fn Limit.max_squares(self) -> Size { @spare_bytes() / 2 / bytes_per_square }
 
-// True if a search with this many bytes leaves the program and the drawing their shares.
-pub spec fn Limit.has_room_for(self, squares: Int, search_bytes: Int) -> Bool {
-  program_bytes + squares * bytes_per_square + search_bytes <= @bytes
+// True if a search with this many bytes leaves the program, the drawing and the tiles their shares.
+pub spec fn Limit.has_room_for(self, squares: Int, tile_count: Int, search_bytes: Int) -> Bool {
+  tile_bytes = max(tile_count - ordinary_tile_count, 0) * bytes_per_tile
+  program_bytes + squares * bytes_per_square + tile_bytes + search_bytes <= @bytes
 }
 
 // Returns what's left for the edge states and their trail.
 pub fn Limit.search_bytes(self, squares: Size) -> Size {
   require squares <= @max_squares()
   claim result >= 1 << 20
-  claim @has_room_for(squares, result)
+  claim @has_room_for(squares, 0, result)
 
   @spare_bytes() - squares * bytes_per_square
 }
