@@ -25,6 +25,6 @@ SPEC.md doesn't settle these. Each has the answer that the program uses until th
 - Ignoring a state that can't lead to anything cheaper than a known layout isn't dropping it.
 - Each size of tile may be given only once. One that the layout doesn't use is left off the shopping list, and the list has no spares.
 - Rows and columns are numbered from 1 as in the drawing, and a cut piece is listed by its top left square. From column 1,000 on, the picture numbers only the even columns.
-- The drawing's rectangle may have about 800 squares for each megabyte of the limit beyond the first six, which is 47,513 by default.
+- The drawing's rectangle may have about 800 squares for each megabyte of the limit beyond the first six, which is 47,513 by default. Each size of tile beyond the first 100 counts as one of those squares.
 - K, M and G are powers of 1,024. No more than 64G is used, whatever the limit.
 - The same input and limit always give the same layout.

@@ -29,7 +29,7 @@ measure 'best found' 16384 44 44 -c 2x2
 measure 'fewest cuts' 65536 47513 1 -t 1x1
 measure 'best found' 12288 150 32 -c 31x127
 too_long=$(for long in $(seq 25 127); do seq -f "-t %gx$long" "$long"; done)
-for limit in 8192 65536; do measure 'best found' "$limit" 24 24 -c 2x2 $too_long; done
+for limit in 17408 65536; do measure 'best found' "$limit" 24 24 -c 2x2 $too_long; done
 
 # The heap grows by pages of 2M. These limits only just take one more, so they leave the least over.
 for limit in 56700 64900 69000; do

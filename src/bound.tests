@@ -74,6 +74,6 @@ test "a huge floor's dearest layout is within its goal" {
 }
 
 test "the largest drawing leaves its prices a unit" {
-  squares = memory.Limit { bytes: Int.max_value() }.max_squares()
+  squares = memory.Limit { bytes: Int.max_value() }.max_squares(1)
   expect (2 * pieces_per_cut + 1) * squares <= max_half
 }

@@ -43,6 +43,7 @@ type Failure =
   | no_layout
   | bad_input(LogLine)
   | output_lost(LogLine)
+  | too_many_tiles
   | drawing_too_large
   | none_found
 
@@ -90,8 +91,9 @@ fn run(options: Options) {
   }
 
   (stock, limit) = (options.stock(), options.memory)
-  room = read_room(options.room, limit.max_squares())
-  max_bytes = limit.search_bytes(room.height() * room.width)
+  max_squares = Size.of(limit.max_squares(stock.size)) else fail Failure.too_many_tiles
+  room = read_room(options.room, max_squares)
+  max_bytes = limit.search_bytes(room.height() * room.width, stock.size)
   outcome = search.solve(room, stock, max_bytes) catch e { fail Failure.bad_input("{e}") }
   some(layout) = outcome.layout else {
     fail if outcome.has_dropped { Failure.none_found } else { Failure.no_layout }
@@ -110,6 +112,7 @@ fn main() -> u8 {
       :no_layout => stop(1, "no layout exists. Try a smaller tile, or let one be cut")
       :bad_input(message) => stop(2, message)
       :output_lost(message) => stop(3, "the output is incomplete: {message}")
+      :too_many_tiles => stop(4, "there are too many tiles for {options.memory}. Raise --memory")
       :drawing_too_large => stop(4, "the drawing is too large for {options.memory}. Raise --memory")
       :none_found =>
         stop(4, "no layout was found within {options.memory}, but one may exist. Raise --memory")

@@ -120,6 +120,20 @@ test "a drawing that doesn't fit in the memory is refused" with scenarios {
   })
 }
 
+// With the 1x1, these leave room for a drawing of 10 squares, of 9, and of none.
+test "a long list of tiles takes its memory from the drawing's share" with scenarios {
+  sizes = List.filled_by(2000, at => "-t {at / 100 + 6}x{at % 100 + 28}")
+  (count, expected) = each(
+    (1727, (0, "")),
+    (1728, (4, "floor-tiles: the drawing is too large for 8M. Raise --memory\n")),
+    (1738, (4, "floor-tiles: there are too many tiles for 8M. Raise --memory\n")),
+  )
+  with_tool(() => {
+    result = run_command("-m 8M -t 1x1 {sizes[..count].join(" ")}", input: rectangle(10, 1))
+    expect (Int(result.exit_code), result.stderr[..]) == expected
+  })
+}
+
 // What the built program takes besides its heap. slow/memory.sh measures the two together.
 const code_and_stack_bytes = 2 << 20
 
@@ -141,7 +155,7 @@ test "the whole program stays within the limit when the search fills its share" 
 // A piece on every square makes the most of the check and the report, and blank lines of the
 // drawing.
 test "the whole program stays within the limit on the largest drawing" with scenarios {
-  squares = memory.Limit { bytes: 64 << 20 }.max_squares()
+  squares = memory.Limit { bytes: 64 << 20 }.max_squares(1)
   (input, exit_code) = each(
     (rectangle(squares, 1), 0),
     (".\n\n".repeat(squares / 2), 0),

@@ -42,8 +42,13 @@ pub Limit is FromText {
 
 fn Limit.spare_bytes(self) -> Int { min(@bytes, max_used_bytes) - program_bytes }
 
-// The largest drawing. It leaves at least half of the spare memory for the search.
-pub fn Limit.max_squares(self) -> Size { @spare_bytes() / 2 / bytes_per_square }
+fn bytes_for_tiles(count: Size) -> Int { max(count - ordinary_tile_count, 0) * bytes_per_tile }
+
+// The largest drawing, which is negative if the tiles alone don't fit. The two leave at least half
+// of the spare memory for the search.
+pub fn Limit.max_squares(self, tile_count: Size) -> Int {
+  (@spare_bytes() / 2 - bytes_for_tiles(tile_count)).floor_div(bytes_per_square)
+}
 
 // True if a search with this many bytes leaves the program, the drawing and the tiles their shares.
 pub spec fn Limit.has_room_for(self, squares: Int, tile_count: Int, search_bytes: Int) -> Bool {
@@ -52,10 +57,10 @@ pub spec fn Limit.has_room_for(self, squares: Int, tile_count: Int, search_bytes
 }
 
 // Returns what's left for the edge states and their trail.
-pub fn Limit.search_bytes(self, squares: Size) -> Size {
-  require squares <= @max_squares()
+pub fn Limit.search_bytes(self, squares: Size, tile_count: Size) -> Size {
+  require squares <= @max_squares(tile_count)
   claim result >= 1 << 20
-  claim @has_room_for(squares, 0, result)
+  claim @has_room_for(squares, tile_count, result)
 
-  @spare_bytes() - squares * bytes_per_square
+  @spare_bytes() - squares * bytes_per_square - bytes_for_tiles(tile_count)
 }

@@ -12,6 +12,6 @@ test "a limit that's too small to start in is refused" {
 
 test "the largest limit leaves every node a u32" {
   limit = Limit { bytes: Int.max_value() }
-  max_states = limit.search_bytes(0) / frontier.bytes_per_state(1)
-  expect frontier.trail_capacity(max_states, limit.max_squares()) < 1 << 32
+  max_states = limit.search_bytes(0, 1) / frontier.bytes_per_state(1)
+  expect frontier.trail_capacity(max_states, limit.max_squares(1)) < 1 << 32
 }
