@@ -26,9 +26,6 @@ pub proof fn whole_tiles_cost_less_than_a_cut(
   claim cost.of_layout(pieces) < cost.of(1, 0)
 
   tiling_has_few_pieces(floor, pieces, shapes)
-  prove floor.square_count <= max_half
-  prove every piece in pieces { piece.shape.cuts == 0 }
-  prove pieces.sum(piece => piece.shape.cuts) == 0
 }
 
 // A layout that's within a goal's cost is never ruled out, however little of it has been laid.

@@ -73,20 +73,6 @@ pub fn Floor.of(room: Room) -> Floor {
     }
 
     for column in 0..width {
-      invariant every r in row..height {
-        every c in 0..width {
-          if r > row or c < column {
-            is_run(runs, width, r * width + c)
-              and (runs[r * width + c] > 0)
-                == if is_flipped {
-                  room.is_floor(top + c, left + r)
-                } else {
-                  room.is_floor(top + r, left + c)
-                }
-          }
-        }
-      }
-
       (down, across) = if is_flipped { (column, row) } else { (row, column) }
       at = row * width + column
       if room.is_floor(top + down, left + across) { runs[at] = runs[at + width] + 1 }

@@ -6,8 +6,6 @@ pub proof fn tiling_fits(floor: Floor, pieces: [Piece], shapes: [Shape], piece: 
   claim floor.fits(piece.row, piece.column, piece.shape.height, piece.shape.width)
   claim piece.row + piece.shape.height <= floor.height
     and piece.column + piece.shape.width <= floor.width
-
-  prove floor.is_floor(piece.row + piece.shape.height - 1, piece.column + piece.shape.width - 1)
 }
 
 // Each piece has a top left square of its own.

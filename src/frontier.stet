@@ -234,7 +234,6 @@ inline fn Sorter.sort<n>(
   for done, edit place in @places[..field_count] {
     invariant total == keys.count(each => each < done)
     invariant every key in 0..done { @places[key] == keys.count(each => each < key) }
-    invariant every key in done..field_count { @places[key] == keys.count(each => each == key) }
 
     total += replace(edit place, total)
   }

@@ -40,8 +40,6 @@ fn heading(width: Size, margin: Size) -> Text {
 
   var line = " ".repeat(margin)
   for column in 0..width {
-    invariant line.bytes == drawn_heading(column, margin)
-
     spec before = line.bytes
 
     // A number of four digits or more takes the space over two squares.

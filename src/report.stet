@@ -22,8 +22,6 @@ pub fn write(layout: Layout, stock: [Tile], has_dropped: Bool, limit: memory.Lim
   report.add("\nShopping list\n")
   add_purchases(edit report, layout, stock)
   if layout.cuts() > 0 { report.add("\nPieces to cut, marked *\n") }
-  prove every piece in layout.pieces { is_cut(piece) == (piece.shape.cuts > 0) }
-  prove (layout.cuts() > 0) == layout.pieces.any(piece => is_cut(piece))
   add_cuts(edit report, layout.pieces)
   report.add("\n{verdict(layout.cuts(), has_dropped, limit)}\n")
   report

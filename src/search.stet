@@ -164,6 +164,7 @@ fn Search.look_near_bound(edit self) {
   var rounds = min(20 + (100 * pieces).isqrt(), 160)
   var market = Market.new(@floor, @shapes, rounds)
   for attempt in Try.all {
+    // No try forgets a drop, or rules out a layout that exists.
     invariant @follows_from(old self)
 
     @set_bound(market.trade_until(rounds))
@@ -241,6 +242,7 @@ fn Search.set_bound(edit self, take bound: Bound) {
     whole_tiles_cost_less_than_a_cut(given, @floor, @shapes, pieces)
   }
 
+  // A layout that needs a cut can't be made from whole tiles.
   least_cost = bound.least_cost()
   is_impossible = cost.cuts(least_cost) > 0 and not @can_cut()
   @ruled_out = if is_impossible { cost.unlimited } else { max(@ruled_out, least_cost - 1) }
