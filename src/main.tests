@@ -38,6 +38,107 @@ test "it prints a layout, a shopping list and the cuts" with scenarios {
   })
 }
 
+const fewest = "the fewest cuts possible. No edge states were dropped to stay within"
+
+test "of the layouts with the fewest cuts, a small room gets the one with the fewest pieces"
+    with scenarios {
+  two_tiles = """
+        1   2   3   4   5   6
+      ┌───────────┬───────────┐
+    1 │           │           │
+      │           │           │
+    2 │           │           │
+      └───────────┴───────────┘
+
+    Shopping list
+      2x3: 2 tiles
+
+    0 cuts: {fewest} 64M of memory.
+
+    """
+  one_cut = """
+        1   2   3   4   5   6
+      ┌───────────┬───────────┐
+    1 │           │           │
+      │           │           │
+    2 │           │           │
+      └───────────┼───────────┤
+    3  ░░░░░░░░░░░│           │
+       ░░░┌───────┤           │
+    4  ░░░│ *   * │           │
+          └───────┴───────────┘
+
+    Shopping list
+      2x3: 4 tiles (3 whole, 1 to cut)
+
+    Pieces to cut, marked *
+      row 4, column 2: 2 across by 1 down, from a 2x3 tile, 1 cut
+
+    1 cut: {fewest} 64M of memory.
+
+    """
+  with_tool(() => {
+    expect run_command("-t 2x2 -t 2x3", input: rectangle(2, 6))
+      == CommandResult { stdout: two_tiles }
+    expect run_command("-t 2x2 -c 2x3", input: "......\n......\n###...\n#.....\n")
+      == CommandResult { stdout: one_cut }
+  })
+}
+
+test "it doesn't make a cut to save pieces" with scenarios {
+  stdout = """
+        1   2   3   4   5   6
+      ┌───────┬───────┬───────┐
+    1 │       │       │       │
+      └───────┴───────┴───────┘
+
+    Shopping list
+      1x2: 3 tiles
+
+    0 cuts: {fewest} 64M of memory.
+
+    """
+  with_tool(() => {
+    expect run_command("-t 1x2 -c 1x7", input: rectangle(1, 6)) == CommandResult { stdout }
+  })
+}
+
+test "squares that only touch at their corners each get a cut piece" with scenarios {
+  stdout = """
+        1   2   3
+      ┌───┐   ┌───┐
+    1 │ * │░░░│ * │
+      └───┼───┼───┘
+    2  ░░░│ * │░░░
+      ┌───┼───┼───┐
+    3 │ * │░░░│ * │
+      └───┘   └───┘
+
+    Shopping list
+      1x2: 5 tiles (0 whole, 5 to cut)
+
+    Pieces to cut, marked *
+      row 1, column 1: 1 across by 1 down, from a 1x2 tile, 1 cut
+      row 1, column 3: 1 across by 1 down, from a 1x2 tile, 1 cut
+      row 2, column 2: 1 across by 1 down, from a 1x2 tile, 1 cut
+      row 3, column 1: 1 across by 1 down, from a 1x2 tile, 1 cut
+      row 3, column 3: 1 across by 1 down, from a 1x2 tile, 1 cut
+
+    5 cuts: {fewest} 8M of memory.
+
+    """
+  with_tool(() => {
+    expect run_command("-c 1x2 -m 8M", input: ".#.\n#.#\n.#.\n") == CommandResult { stdout }
+  })
+}
+
+test "letting a 1x1 be cut doesn't keep four corners apart" with scenarios {
+  with_tool(() => {
+    expect run_command("-c 1x1", input: rectangle(2, 2))
+      == refusal(1, "no layout exists. Try a smaller tile, or let one be cut")
+  })
+}
+
 test "it says when there's no layout" with scenarios {
   with_tool(() => {
     expect run_command(each("room -t 1x2", "room -t 9x9"))
@@ -113,7 +214,12 @@ test "a room isn't called impossible if states were dropped" with scenarios {
 }
 
 test "a drawing that doesn't fit in the memory is refused" with scenarios {
-  input = each(rectangle(2000, 1), rectangle(1, 9000), rectangle(1, 50) + rectangle(50, 1))
+  input = each(
+    rectangle(2000, 1),
+    rectangle(1, 2000),
+    rectangle(1, 9000),
+    rectangle(1, 50) + rectangle(50, 1),
+  )
   with_tool(() => {
     expect run_command("-c 1x2 -m 8M", input: input)
       == refusal(4, "the drawing is too large for 8M. Raise --memory")
