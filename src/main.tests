@@ -185,6 +185,22 @@ test "a reader that goes away ends the tool with 141" with scenarios {
   })
 }
 
+// None of these has the memory to settle its pieces. In the last two, it takes the widest sweep to
+// rule out fewer cuts.
+test "the search for fewer pieces doesn't cost the verdict" with scenarios {
+  (across, down, tiles, cuts) = each(
+    (32, 30, "-c 2x2 -c 2x3", "0 cuts"),
+    (28, 40, "-t 2x2 -t 2x3", "0 cuts"),
+    (25, 31, "-t 2x2 -c 2x3", "1 cut"),
+    (16, 14, "-c 2x2", "6 cuts"),
+    (15, 15, "-c 2x3", "3 cuts"),
+  )
+  with_tool(() => {
+    result = run_command("{tiles} -m 8M", input: rectangle(down, across))
+    expect result.exit_code == 0 and result.stdout.ends_with("\n{cuts}: {fewest} 8M of memory.\n")
+  })
+}
+
 // In the smaller room, the last sweep fits in the memory but the one before it doesn't.
 test "a layout isn't called the fewest cuts if states were dropped" with scenarios {
   input = each(rectangle(20, 20), rectangle(14, 16))

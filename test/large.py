@@ -1,6 +1,7 @@
 #!/usr/bin/env python3
 """Runs large rooms through the built program, and checks each layout from its printed picture."""
 import collections
+import math
 import os
 import re
 import subprocess
@@ -30,12 +31,15 @@ def pieces_in(picture, drawing):
     return pieces
 
 
-def check(drawing, arguments, verdict):
+def check(drawing, arguments, verdict, max_seconds=math.inf):
     command = [os.environ["PROGRAM"], *arguments.split()]
+    started = os.times().children_user
     run = subprocess.run(command, input="\n".join(drawing), capture_output=True, encoding="utf-8")
+    seconds = os.times().children_user - started
     assert run.returncode == 0, run.stderr
     lines = run.stdout.splitlines()
     assert verdict in lines[-1], lines[-1]
+    assert seconds <= max_seconds, f"{arguments} took {seconds:.1f} s of the processor's time"
 
     corners, sizes = collections.Counter(), collections.Counter()
     for squares in pieces_in(lines, drawing):
@@ -69,6 +73,13 @@ check(bathroom, "-c 2x4 -t 2x2", "10 cuts: the fewest cuts")
 
 # Only the crossroads force cuts here, so prices don't help, and it fills the default limit.
 check(room(24, 24), "-c 2x2", "the best found")
+
+# The cuts are soon settled here, but the pieces can't be. The first three should take under a
+# second, and the rest of their time is for a slow machine.
+check(room(30, 32), "-c 2x2 -c 2x3", "0 cuts: the fewest cuts possible.", max_seconds=3)
+check(room(40, 28), "-t 2x2 -t 2x3", "0 cuts: the fewest cuts possible.", max_seconds=3)
+check(room(31, 25), "-t 2x2 -c 2x3", "1 cut: the fewest cuts possible.", max_seconds=3)
+check(room(50, 40), "-c 2x3 -t 4x4", "0 cuts: the fewest cuts possible.")
 
 # The house's widest edge.
 check(room(50, 40, lambda r, c: c >= 11 and r < 39), "-c 3x6", "17 cuts: the fewest cuts")
