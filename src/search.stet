@@ -292,6 +292,7 @@ fn quick_sizes(max_states: Size) -> List<Size> {
 // Ignoring a state that can't be finished within max_cost isn't a drop, since it can't hide such a
 // layout.
 fn Search.sweep(self, max_cost: Cost, breadth: Breadth) -> (Solution?, Bool) {
+  proved require breadth.at_first < @max_states or @may_fill_memory_for(max_cost)
   claim if result.0 is some(solution) { solution.is_costed(@shapes) }
   claim result.1 == has_any_step_dropped<n>()
 

@@ -52,6 +52,16 @@ spec fn has_sweep_overflowed<n>() -> Bool {
   }
 }
 
+// Filling the memory loses the verdict, so it's never risked for fewer pieces. There has to be a
+// cut that might be saved, and while there's a verdict to lose, the sweep may look for nothing
+// else.
+spec fn Search.may_fill_memory_for(self, max_cost: Int) -> Bool {
+  if @best is some(best) {
+    cuts = best.cost >> 32
+    ((@ruled_out + 1) >> 32) < cuts and (@has_filled_memory or (max_cost >> 32) < cuts)
+  }
+}
+
 spec fn Solution.is_costed(self, shapes: [Shape]) -> Bool {
   @cost == (@shapes.sum(index => shapes.get(index)?.cuts else 0) << 32) + @shapes.size
 }
