@@ -83,6 +83,8 @@ pub fn Frontier.new<n>(max_states: Size, square_count: Size, ranking: Ranking<n>
 // Returns true if any state has been dropped to save memory.
 pub fn Frontier.has_dropped(self) -> Bool { @next.has_dropped }
 
+pub fn Frontier.size(self) -> Size { @states.size }
+
 pub fn Frontier.is_empty(self) -> Bool { @states.is_empty() }
 
 // Keeps no more than this many states, from the next step on.

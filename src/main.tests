@@ -203,7 +203,7 @@ test "the search for fewer pieces doesn't cost the verdict" with scenarios {
 
 // In the smaller room, the last sweep fits in the memory but the one before it doesn't.
 test "a layout isn't called the fewest cuts if states were dropped" with scenarios {
-  input = each(rectangle(20, 20), rectangle(14, 16))
+  input = each(rectangle(20, 20), "####............\n".repeat(8) + rectangle(8, 16))
   with_tool(() => {
     result = run_command("-c 2x2 -m 8M", input: input)
     expect result.exit_code == 0 and not result.stdout.contains("fewest")

@@ -21,8 +21,8 @@ pub TooWide is Shown {
 }
 
 // If no edge states were dropped to save memory, the layout has the fewest cuts, and none means
-// that there's no layout at all.
-pub data Outcome { layout: Layout?, has_dropped: Bool }
+// that there's no layout at all. It may also be known that none with as few cuts has fewer pieces.
+pub data Outcome { layout: Layout?, has_dropped: Bool, has_fewest_pieces: Bool }
 
 // Gives the edge as few words as it can, since each one takes time and memory.
 pub fn solve(room: Room, stock: [Tile], max_bytes: Size) -> Outcome {
@@ -39,8 +39,21 @@ pub fn solve(room: Room, stock: [Tile], max_bytes: Size) -> Outcome {
       or (last search<4> returned found and result.is_from(found))
   }
 
-  // Without a drop, nothing that keeps the rules has fewer cuts, or as few and fewer pieces.
+  // Without a drop, nothing that keeps the rules has fewer cuts.
   claim if succeeds and not result.has_dropped and no_sweep_missed_anything() {
+    no_layout_within(
+      room,
+      stock,
+      if result.layout is some(found) {
+        (found.pieces.sum(piece => piece.shape.cuts) << 32) - 1
+      } else {
+        cost.unlimited
+      },
+    )
+  }
+
+  // If the pieces were settled too, nothing has as few cuts and fewer pieces.
+  claim if succeeds and result.has_fewest_pieces and no_sweep_missed_anything() {
     no_layout_within(
       room,
       stock,
@@ -51,7 +64,7 @@ pub fn solve(room: Room, stock: [Tile], max_bytes: Size) -> Outcome {
   floor = Floor.of(room)
   shapes = tiles.shapes(stock, floor.height, floor.width)
   per_word = edge.columns_per_word(shapes)
-  (best, has_dropped) = match floor.width.ceil_div(per_word) {
+  (best, has_dropped, has_fewest_pieces) = match floor.width.ceil_div(per_word) {
     1 => search<1>(floor, shapes, max_bytes)
     2 => search<2>(floor, shapes, max_bytes)
     3 | 4 => search<4>(floor, shapes, max_bytes)
@@ -59,6 +72,7 @@ pub fn solve(room: Room, stock: [Tile], max_bytes: Size) -> Outcome {
   }
 
   proof floor_stands_for_room(floor, shapes, room, stock, cost_below(best))
+  proof floor_stands_for_room(floor, shapes, room, stock, cost_with_fewer_cuts(best))
 
   checked = best.map(solution => {
     pieces = floor.pieces(solution.shapes.map(index => shapes[index]))
@@ -67,7 +81,7 @@ pub fn solve(room: Room, stock: [Tile], max_bytes: Size) -> Outcome {
     Layout.checked(room, stock, pieces) else panic("the sweep's layout breaks a rule")
   })
 
-  Outcome { layout: checked, has_dropped }
+  Outcome { layout: checked, has_dropped, has_fewest_pieces }
 }
 
 // How many states a sweep keeps. Once it has dropped any it can't rule anything out, so it may go
@@ -81,15 +95,20 @@ const few_states = 256
 // The shapes are positions in the list of shapes, in the order that they're laid.
 data Solution { cost: Cost, shapes: List<u32> } where cost >= 0
 
-// Returns the best solution, and whether any sweep dropped states to save memory.
-fn search<n>(floor: Floor, shapes: [Shape], max_bytes: Size) -> (Solution?, Bool) {
+// Returns the best solution, whether any sweep dropped states to save memory, and whether even its
+// pieces are settled.
+fn search<n>(floor: Floor, shapes: [Shape], max_bytes: Size) -> (Solution?, Bool, Bool) {
   proved require tiles.is_in_order(shapes)
   claim before Frontier.new(states, _, _) { states * frontier.bytes_per_state(n) <= max_bytes }
   claim if result.0 is some(solution) { solution.is_costed(shapes) }
   claim result.1 == has_sweep_overflowed<n>()
 
-  // Unless it admits a drop, it never stops while there could be a cheaper layout.
+  // Unless it admits a drop, it never stops while there could be a layout with fewer cuts.
   claim if sweeps_missed_nothing<n>() and not result.1 {
+    rules_out(floor, shapes, cost_with_fewer_cuts(result.0))
+  }
+
+  claim if sweeps_missed_nothing<n>() and result.2 {
     rules_out(floor, shapes, cost_below(result.0))
   }
 
@@ -107,8 +126,16 @@ fn search<n>(floor: Floor, shapes: [Shape], max_bytes: Size) -> (Solution?, Bool
   unpriced_limit = known.widen_without_prices()
   known.use_all_memory_with_prices()
   known.use_all_memory_without_prices(unpriced_limit)
-  (known.best, known.has_filled_memory)
+  if not known.has_filled_memory { known.look_for_fewer_pieces() }
+  (known.best, known.has_filled_memory, known.is_settled())
 }
+
+// Once the cuts are settled, the search only looks briefly for fewer pieces. Its sweeps may keep
+// this many states, and go on as usual until they've visited this many in all, which takes about a
+// tenth of a second. After that, each is narrow enough to cross the floor in this many more.
+const max_brief_states = 1 << 16
+const patient_visits = 4_000_000
+const hasty_visits = 1_500_000
 
 // The search closes in from both sides. Only the bound, or a sweep that dropped nothing, may raise
 // ruled_out.
@@ -121,6 +148,7 @@ type Search<n> {
   best: Solution? = none,
   ruled_out: Cost = 0,              // no layout costs this or less
   has_filled_memory: Bool = false,  // a sweep had all of max_states, and still dropped some
+  patience: Int = patient_visits,
 }
   claim tiles.is_in_order(@shapes)
   claim if @bound is some(bound) { bound.is_safe(@floor, @shapes) }
@@ -140,6 +168,13 @@ fn Search.max_useful(self) -> Cost {
 }
 
 fn Search.is_settled(self) -> Bool { @ruled_out >= @max_useful() }
+
+// The most that a layout could cost and still save a cut.
+fn Search.max_with_fewer_cuts(self) -> Cost {
+  if @best is some(best) { cost.of(cost.cuts(best.cost), 0) - 1 } else { cost.unlimited }
+}
+
+fn Search.has_fewest_cuts(self) -> Bool { @ruled_out >= @max_with_fewer_cuts() }
 
 fn Search.can_cut(self) -> Bool { @shapes.any(shape => shape.cuts > 0) }
 
@@ -210,16 +245,24 @@ fn Search.widen_without_prices(edit self) -> Cost {
 
 // This is only worth its time as a proof, so it stops if it has to drop states.
 fn Search.use_all_memory_with_prices(edit self) {
-  @look_for(cost.unlimited, Breadth { at_first: @max_states, after_drop: 0 })
+  @look_for(@max_with_fewer_cuts(), Breadth { at_first: @max_states, after_drop: 0 })
 }
 
 fn Search.use_all_memory_without_prices(edit self, max_cost: Cost) {
   proved require max_cost >= @max_useful()
-  claim @is_settled() or @has_filled_memory
+  claim @has_fewest_cuts() or @has_filled_memory
 
-  if @is_settled() { return }
+  if @has_fewest_cuts() { return }
   @bound = none
   _ = @sweep_and_record(max_cost, Breadth { at_first: @max_states, after_drop: @max_states })
+}
+
+// The sweeps that could fill the memory have left the pieces open.
+fn Search.look_for_fewer_pieces(edit self) {
+  proved require @has_fewest_cuts()
+  claim @has_fewest_cuts()
+
+  @look_for(cost.unlimited, Breadth { at_first: max_brief_states, after_drop: max_brief_states })
 }
 
 fn Search.set_bound(edit self, take bound: Bound) {
@@ -260,11 +303,23 @@ fn Search.look_for(edit self, wanted: Cost, breadth: Breadth) {
   if max_cost > @ruled_out { _ = @sweep_and_record(max_cost, breadth) }
 }
 
-// Returns the cost of the layout that the sweep found.
-fn Search.sweep_and_record(edit self, max_cost: Cost, breadth: Breadth) -> Cost? {
+// Holds the sweep back as far as it must, so that pieces never cost the verdict or a long wait.
+// Returns the cost of the layout that it found.
+fn Search.sweep_and_record(edit self, wanted: Cost, widest: Breadth) -> Cost? {
   claim if result is some(found) { @max_useful() < found }
 
-  (found, has_dropped) = @sweep(max_cost, breadth)
+  is_brief = @has_fewest_cuts()
+  var max_cost = wanted, breadth = widest, patience = Int.max_value()
+  if is_brief {
+    breadth.at_first = min(widest.at_first, min(@max_states * 7 / 8, max_brief_states))
+    if breadth.at_first == 0 { return none }
+    patience = @patience
+  } else if widest.at_first >= @max_states and not @has_filled_memory {
+    max_cost = min(wanted, @max_with_fewer_cuts())
+  }
+
+  (found, has_dropped) = @sweep(max_cost, breadth, edit patience)
+  if is_brief { @patience = patience }
   if found is some(solution) and solution.cost <= (@best?.cost else cost.unlimited) {
     @best = solution
   }
@@ -290,8 +345,8 @@ fn quick_sizes(max_states: Size) -> List<Size> {
 
 // Returns the cheapest solution that it finds within max_cost, and whether it dropped states.
 // Ignoring a state that can't be finished within max_cost isn't a drop, since it can't hide such a
-// layout.
-fn Search.sweep(self, max_cost: Cost, breadth: Breadth) -> (Solution?, Bool) {
+// layout. Each state that it visits is taken from its patience, and it narrows when that runs out.
+fn Search.sweep(self, max_cost: Cost, breadth: Breadth, edit patience: Int) -> (Solution?, Bool) {
   proved require breadth.at_first < @max_states or @may_fill_memory_for(max_cost)
   claim if result.0 is some(solution) { solution.is_costed(@shapes) }
   claim result.1 == has_any_step_dropped<n>()
@@ -304,6 +359,7 @@ fn Search.sweep(self, max_cost: Cost, breadth: Breadth) -> (Solution?, Bool) {
 
   var frontier = Frontier.new<n>(min(breadth.at_first, @max_states), @floor.square_count, ranking)
   var moves = List<Move<n>>()
+  hasty_states = max(hasty_visits / @floor.square_count, few_states)
   for row in 0..@floor.height {
     invariant frontier.has_dropped() == has_any_step_dropped<n>()
 
@@ -314,6 +370,8 @@ fn Search.sweep(self, max_cost: Cost, breadth: Breadth) -> (Solution?, Bool) {
       if frontier.has_bare(step) { @add_moves(row, column, goal, edit moves) }
       frontier.advance(step, moves, goal)
       if frontier.is_empty() { return (none, frontier.has_dropped()) }
+      patience -= frontier.size()
+      if patience < 0 { frontier.narrow_to(hasty_states) }
       if not frontier.has_dropped() { continue }
       if breadth.after_drop == 0 { return (none, true) }
       frontier.narrow_to(breadth.after_drop)

@@ -14,12 +14,13 @@ fn bytes_for(states: Size) -> Size { states * frontier.bytes_per_state(1) }
 // One sweep, with no prices to guide it.
 fn sweep(floor: Floor, shapes: [Shape], max_states: Size, max_cost: Cost) -> (Solution?, Bool) {
   breadth = Breadth { at_first: max_states, after_drop: max_states }
-  Search.new<1>(floor, shapes, max_states).sweep(max_cost, breadth)
+  var patience = Int.max_value()
+  Search.new<1>(floor, shapes, max_states).sweep(max_cost, breadth, edit patience)
 }
 
 fn cuts_and_pieces(drawing: Str, stock: [Tile]) -> (Int, Int)? {
   outcome = solve(Room.parse(drawing), stock, plenty)
-  expect not outcome.has_dropped
+  expect not outcome.has_dropped and outcome.has_fewest_pieces
   layout = try outcome.layout
   (layout.cuts(), layout.pieces.size)
 }
@@ -52,6 +53,7 @@ fn expect_plain_layout(drawing: Str, stock: [Tile]) {
   var wide = Search.new<1>(floor, shapes, 1 << 20)
   wide.widen_with_prices()
   wide.use_all_memory_with_prices()
+  wide.look_for_fewer_pieces()
   expect wide.is_settled() and wide.best?.cost == least
 
   for max_states in [1, 5, 1000] {
@@ -210,7 +212,8 @@ fn expect_nothing_missed<n>(floor: Floor, shapes: [Shape], least: Cost?) {
     var market = Market.new(floor, shapes, 10)
     if is_priced { known.set_bound(market.trade_until(10)) }
     for max_cost in [best - 1, best, cost.unlimited] {
-      (found, has_dropped) = known.sweep(max_cost, breadth)
+      var patience = Int.max_value()
+      (found, has_dropped) = known.sweep(max_cost, breadth, edit patience)
       expect not has_dropped and found?.cost == if best <= max_cost { least } else { none }
     }
   }
@@ -253,12 +256,13 @@ test "with little memory, it either finds the fewest cuts or admits that it drop
   for max_states in [1, 2, 3, 10, 30, 100] {
     outcome = solve(Room.parse(drawing), stock, bytes_for(max_states))
     found = outcome.layout.map(layout => (layout.cuts(), layout.pieces.size))
-    expect outcome.has_dropped or found == fewest
+    expect outcome.has_dropped or found?.0 == fewest?.0
+    expect not outcome.has_fewest_pieces or found == fewest
     if found is some(cost) { expect fewest is some(least) and cost >= least }
   }
 }
 
-test "with little memory, no answer is worse than the sweeps without prices give" (seed: u64) {
+test "with little memory, no answer has more cuts than the sweeps without prices give" (seed: u64) {
   var rng = random.new(seed)
   floor = Floor.of(Room.parse(random_drawing(edit rng, 12)))
   shapes = tiles.shapes(random_stock(edit rng), floor.height, floor.width)
@@ -266,8 +270,9 @@ test "with little memory, no answer is worse than the sweeps without prices give
   var unpriced = Search.new<1>(floor, shapes, max_states)
   max_cost = unpriced.widen_without_prices()
   unpriced.use_all_memory_without_prices(max_cost)
-  (best, has_dropped) = search<1>(floor, shapes, bytes_for(max_states))
-  expect (best?.cost else cost.unlimited) <= (unpriced.best?.cost else cost.unlimited)
+  (best, has_dropped, _) = search<1>(floor, shapes, bytes_for(max_states))
+  expect cost.cuts(best?.cost else cost.unlimited)
+    <= cost.cuts(unpriced.best?.cost else cost.unlimited)
   expect unpriced.has_filled_memory or not has_dropped
 }
 
@@ -292,6 +297,25 @@ test "a sweep that fills the memory admits it, even if it's given up" {
 test "a room that a quick sweep can settle never fills the memory" {
   outcome = solve(Room.parse(rectangle(20, 20)), [whole(1, 2)], bytes_for(17_000))
   expect not outcome.has_dropped and outcome.layout?.pieces.size == 200
+}
+
+test "a sweep that has run out of patience soon finishes, and admits what it left out" {
+  floor = Floor.of(Room.parse(rectangle(20, 20)))
+  shapes = tiles.shapes([cuttable(2, 3)], 20, 20)
+  breadth = Breadth { at_first: max_brief_states, after_drop: max_brief_states }
+  var patience = 0
+  (found, has_dropped) =
+    Search.new<1>(floor, shapes, 1 << 20).sweep(cost.unlimited, breadth, edit patience)
+  expect found is not none and has_dropped and -hasty_visits <= patience < 0
+}
+
+test "the search for fewer pieces takes only a little of a large limit" {
+  room = Room.parse(rectangle(30, 32))
+  outcome = tasks.isolated(limits: tasks.Limits { memory: 12 << 20 }, () => {
+    solve(room, [cuttable(2, 2), cuttable(2, 3)], plenty)
+  })
+
+  expect outcome.layout?.cuts() == 0 and not outcome.has_dropped and not outcome.has_fewest_pieces
 }
 
 test "the sweeps widen up to the limit" {

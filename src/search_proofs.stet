@@ -4,7 +4,7 @@ part of search
 // This is the part that's only tested: a sweep that dropped nothing found the best that there is
 // within its limit.
 spec fn sweeps_missed_nothing<n>() -> Bool {
-  every Search<n>.sweep(searcher, max_cost, _) returned answer {
+  every Search<n>.sweep(searcher, max_cost, _, _) returned answer {
     answer.1 or rules_out(searcher.floor, searcher.shapes, min(max_cost, cost_below(answer.0)))
   }
 }
@@ -33,6 +33,10 @@ spec fn cost_below(found: Solution?) -> Int {
   if found is some(solution) { solution.cost - 1 } else { cost.unlimited }
 }
 
+spec fn cost_with_fewer_cuts(found: Solution?) -> Int {
+  if found is some(solution) { ((solution.cost >> 32) << 32) - 1 } else { cost.unlimited }
+}
+
 // What every method keeps true: no drop is forgotten, and only what can't be done is ruled out.
 spec fn Search.follows_from(self, before: Search<n>) -> Bool {
   identical(@floor, before.floor)
@@ -47,7 +51,7 @@ spec fn Search.follows_from(self, before: Search<n>) -> Bool {
 
 // A sweep with fewer states than the memory holds only leaves some out to save time.
 spec fn has_sweep_overflowed<n>() -> Bool {
-  any Search<n>.sweep(searcher, _, breadth) returned (_, true) {
+  any Search<n>.sweep(searcher, _, breadth, _) returned (_, true) {
     breadth.at_first >= searcher.max_states
   }
 }
@@ -96,6 +100,8 @@ proof fn floor_stands_for_room(
   }
 }
 
-spec fn Outcome.is_from(self, found: (Solution?, Bool)) -> Bool {
-  (@layout is none) == (found.0 is none) and @has_dropped == found.1
+spec fn Outcome.is_from(self, found: (Solution?, Bool, Bool)) -> Bool {
+  (@layout is none) == (found.0 is none)
+    and @has_dropped == found.1
+    and @has_fewest_pieces == found.2
 }
