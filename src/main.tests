@@ -213,6 +213,21 @@ test "a layout isn't called the fewest cuts if states were dropped" with scenari
   })
 }
 
+// Every edge that the sweeps keep in these rooms comes to a dead end.
+test "a floor that can be laid in brick bond gets a layout" with scenarios {
+  input = each(
+    rectangle(1, 29) + "{".".repeat(25)}####\n".repeat(2) + rectangle(28, 29),
+    rectangle(2, 26) + "######{".".repeat(20)}\n" + rectangle(27, 26),
+  )
+  with_tool(() => {
+    result = run_command("-c 1x2 -m 16M", input: input)
+    expect result.exit_code == 0 and result.stderr == ""
+    expect result.stdout.ends_with(
+      ": the best found. Edge states were dropped to stay within 16M of memory.\n"
+    )
+  })
+}
+
 // Every one of these tiles has an even area, and the room's is odd.
 test "it says there's no layout if the tiles can't add up to the floor" with scenarios {
   with_tool(() => {

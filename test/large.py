@@ -81,6 +81,10 @@ check(room(40, 28), "-t 2x2 -t 2x3", "0 cuts: the fewest cuts possible.", max_se
 check(room(31, 25), "-t 2x2 -c 2x3", "1 cut: the fewest cuts possible.", max_seconds=3)
 check(room(50, 40), "-c 2x3 -t 4x4", "0 cuts: the fewest cuts possible.")
 
+# Every sweep comes to a dead end here.
+check(room(31, 29, lambda r, c: r in (1, 2) and c >= 25), "-c 1x2 -m 16M", "the best found")
+check(room(30, 26, lambda r, c: r == 2 and c < 6), "-c 1x2 -m 16M", "the best found")
+
 # The house's widest edge.
 check(room(50, 40, lambda r, c: c >= 11 and r < 39), "-c 3x6", "17 cuts: the fewest cuts")
 
