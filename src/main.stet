@@ -52,6 +52,7 @@ const max_input_bytes_per_square = 4
 
 fn read_room(file: cli.File?, max_squares: Size) -> Room {
   claim never fails :no_layout
+  claim never fails :none_found
 
   max_bytes = max_input_bytes_per_square * max_squares
   drawing = io.reader_or_stdin(file?.path()).read_all(max_bytes) catch e {
@@ -79,6 +80,11 @@ fn run(options: Options) {
 
   claim if fails :no_layout {
     last search.solve returned outcome and outcome.layout is none and not outcome.has_dropped
+  }
+
+  // A fitter who may cut a tile larger than 1x1 is never left without a layout.
+  claim if fails :no_layout or fails :none_found {
+    every size in options.cuttable { size.long == 1 }
   }
 
   // It lays the room that was drawn with the tiles that were given, and prints just the report.

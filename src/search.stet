@@ -31,6 +31,11 @@ pub fn solve(room: Room, stock: [Tile], max_bytes: Size) -> Outcome {
     found.room == room and layout.keeps_the_rules(room, stock, found.pieces)
   }
 
+  // If a tile larger than 1x1 may be cut, it never gives up, however little memory it has.
+  claim if succeeds and stock.any(tile => tile.may_cut and tile.size.long > 1) {
+    result.layout is not none
+  }
+
   // No drop goes unreported, and there's no layout only if the search found none.
   claim search.calls.size <= 1
   claim if succeeds {

@@ -262,6 +262,21 @@ test "with little memory, it either finds the fewest cuts or admits that it drop
   }
 }
 
+// solve would panic at a layout that broke a rule.
+test "with little memory, every floor gets a layout if a tile larger than 1x1 may be cut" (
+  seed: u64,
+) {
+  var rng = random.new(seed)
+  open_room = random_large_room(edit rng).map(row => row.utf8_lossy()).join("\n")
+  max_bytes = (1 + rng.below(1 << rng.below(7))) * frontier.bytes_per_state(4)
+  for drawing in [open_room, random_drawing(edit rng, 12)] {
+    for tile in [cuttable(1, 2), cuttable(1 + rng.below(4), 2 + rng.below(6))] {
+      stock = [tile] + if rng.below(2) == 0 { random_stock(edit rng) } else { [] }
+      expect solve(Room.parse(drawing), stock, max_bytes).layout is not none
+    }
+  }
+}
+
 test "with little memory, no answer has more cuts than the sweeps without prices give" (seed: u64) {
   var rng = random.new(seed)
   floor = Floor.of(Room.parse(random_drawing(edit rng, 12)))
