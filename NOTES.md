@@ -4,7 +4,6 @@
 SPEC.md doesn't settle these. Each has the answer that the program uses until the owner gives one.
 
 - **May a quick sweep's layout be called the fewest cuts?** Yes, once everything cheaper has been ruled out with no state dropped: by a lower bound on the cost, or by a sweep that dropped none. A quick sweep leaves states out to save time, with memory to spare, so that isn't counted as dropping them to save memory. A sweep that has all of the memory does count, even if it's given up and a later one fits.
-- **May it give up on a room that has a layout?** Yes, with exit code 4, if every edge that it kept comes to a dead end. That's rare, and was seen with `-c 1x2` alone in a room of 29 by 36, which got a layout when it was drawn upside down. It doesn't try the room another way up.
 - **Does the memory limit cover reading the command line?** Only if it has no more than some 10,000 options, which is enough to give every size of tile. The limit isn't known until they've all been read, so `-m 8M` given 50,000 times takes 32M.
 - **What is one cut?** One straight pass across a tile. A piece that's smaller than its tile in one direction takes one cut, and in both directions two. Pieces are rectangles, so no tile is notched around a fixture.
 - **Are offcuts used again?** No. Each piece comes from a tile of its own, so the shopping list is never short. Two halves of one tile therefore count as two cuts and two tiles.
@@ -19,10 +18,12 @@ SPEC.md doesn't settle these. Each has the answer that the program uses until th
 4. A tile is only cut if I said that it may be, and the shopping list has a tile for every piece.
 5. A layout is called the fewest cuts only when no edge states were dropped to save memory, and then no layout has fewer. The same goes for telling me that there's no layout.
 6. The search for fewer pieces never costs me that verdict.
-7. The program stays within the memory limit that I state, apart from the open question above about the command line.
+7. If a tile larger than 1x1 may be cut and my input is accepted, I get a layout that keeps every rule, at any limit.
+8. The program stays within the memory limit that I state, apart from the open question above about the command line.
 
 ## Other rules
 - Once it's certain that no layout has fewer cuts, the search looks only briefly for fewer pieces, and without filling the memory. The layout has the fewest pieces if that look settles them, and otherwise the fewest that it found. If several layouts tie on both, any of them may be printed, and their shopping lists can differ.
+- If the sweeps find nothing cheaper, the floor is laid in brick bond, with whichever brick takes the fewest cuts. Only if no tile larger than 1x1 may be cut can the program give up on a room that has a layout.
 - A cut piece comes from the tile that takes the fewest cuts, and then from the smallest.
 - Even a layout with 0 cuts is only called the best found if any sweep filled the memory and dropped states, whatever a later one found.
 - Ignoring a state that can't lead to anything cheaper than a known layout isn't dropping it.

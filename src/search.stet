@@ -1,6 +1,7 @@
 // Sweeps across the floor, and returns the best layout that it can find in the memory that it has.
 part search_proofs
 
+import ./bond
 import ./bound { Bound, Goal, no_layout_is_below_the_bound, whole_tiles_cost_less_than_a_cut }
 import ./cost { Cost }
 import ./edge { Move, Packing, Step }
@@ -68,6 +69,7 @@ pub fn solve(room: Room, stock: [Tile], max_bytes: Size) -> Outcome {
 
   floor = Floor.of(room)
   shapes = tiles.shapes(stock, floor.height, floor.width)
+  proof cuttable_tile_gives_a_bond(floor, shapes, stock)
   per_word = edge.columns_per_word(shapes)
   (best, has_dropped, has_fewest_pieces) = match floor.width.ceil_div(per_word) {
     1 => search<1>(floor, shapes, max_bytes)
@@ -100,6 +102,12 @@ const few_states = 256
 // The shapes are positions in the list of shapes, in the order that they're laid.
 data Solution { cost: Cost, shapes: List<u32> } where cost >= 0
 
+fn Solution.of(take laid: List<u32>, shapes: [Shape]) -> Solution {
+  claim result.is_costed(shapes)
+
+  Solution { cost: laid.sum(index => cost.of_piece(shapes[index].cuts)), shapes: laid }
+}
+
 // Returns the best solution, whether any sweep dropped states to save memory, and whether even its
 // pieces are settled.
 fn search<n>(floor: Floor, shapes: [Shape], max_bytes: Size) -> (Solution?, Bool, Bool) {
@@ -107,6 +115,7 @@ fn search<n>(floor: Floor, shapes: [Shape], max_bytes: Size) -> (Solution?, Bool
   claim before Frontier.new(states, _, _) { states * frontier.bytes_per_state(n) <= max_bytes }
   claim if result.0 is some(solution) { solution.is_costed(shapes) }
   claim result.1 == has_sweep_overflowed<n>()
+  claim if bond.is_possible(floor, shapes) { result.0 is not none }
 
   // Unless it admits a drop, it never stops while there could be a layout with fewer cuts.
   claim if sweeps_missed_nothing<n>() and not result.1 {
@@ -127,8 +136,10 @@ fn search<n>(floor: Floor, shapes: [Shape], max_bytes: Size) -> (Solution?, Bool
   if not known.is_settled() { known.look_near_bound() }
   if not known.is_settled() { known.widen_with_prices() }
 
-  // Once a sweep has filled the memory, nothing can be called the fewest cuts. So those come last.
   unpriced_limit = known.widen_without_prices()
+  known.try_brick_bond()
+
+  // Once a sweep has filled the memory, nothing can be called the fewest cuts. So those come last.
   known.use_all_memory_with_prices()
   known.use_all_memory_without_prices(unpriced_limit)
   if not known.has_filled_memory { known.look_for_fewer_pieces() }
@@ -246,6 +257,16 @@ fn Search.widen_without_prices(edit self) -> Cost {
 
   @bound = bound
   max_cost
+}
+
+// Every edge that a sweep keeps may come to a dead end, so this is the layout to fall back on. It
+// comes after the quick sweeps, which might do worse if its cost were their limit.
+fn Search.try_brick_bond(edit self) {
+  claim if bond.is_possible(@floor, @shapes) { @best is not none }
+
+  if @best is not none and @has_fewest_cuts() { return }
+  solution = Solution.of(bond.cheapest(@floor, @shapes) else return, @shapes)
+  if solution.cost <= @max_useful() { @best = solution }
 }
 
 // This is only worth its time as a proof, so it stops if it has to drop states.
@@ -383,11 +404,7 @@ fn Search.sweep(self, max_cost: Cost, breadth: Breadth, edit patience: Int) -> (
     }
   }
 
-  found = frontier.shapes().map(shapes => {
-    Solution { cost: shapes.sum(index => cost.of_piece(@shapes[index].cuts)), shapes }
-  })
-
-  (found, frontier.has_dropped())
+  (frontier.shapes().map(laid => Solution.of(laid, @shapes)), frontier.has_dropped())
 }
 
 spec fn has_any_step_dropped<n>() -> Bool {

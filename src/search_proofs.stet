@@ -100,6 +100,18 @@ proof fn floor_stands_for_room(
   }
 }
 
+proof fn cuttable_tile_gives_a_bond(floor: Floor, shapes: [Shape], stock: [Tile]) {
+  require floor.width <= floor.height
+  require tiles.has_every_shape(shapes, stock, floor.height, floor.width)
+  claim if floor.width > 0 and stock.any(tile => tile.may_cut and tile.size.long > 1) {
+    bond.is_possible(floor, shapes)
+  }
+
+  if stock.first_where(tile => tile.may_cut and tile.size.long > 1) is some(tile) {
+    prove tile.cuts_for(1, 1) is not none and tile.cuts_for(1, 2) is not none
+  }
+}
+
 spec fn Outcome.is_from(self, found: (Solution?, Bool, Bool)) -> Bool {
   (@layout is none) == (found.0 is none)
     and @has_dropped == found.1
