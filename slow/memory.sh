@@ -27,7 +27,8 @@ measure 'best found' 16384 44 44 -c 2x2
 
 # The most pieces, the most shapes and the longest command line.
 measure 'fewest cuts' 65536 47513 1 -t 1x1
-measure 'best found' 12288 150 32 -c 31x127
+measure 'fewest cuts' 12288 150 32 -c 31x127
+measure 'best found' 12288 150 32 -c 15x127
 too_long=$(for long in $(seq 25 127); do seq -f "-t %gx$long" "$long"; done)
 for limit in 17408 65536; do measure 'best found' "$limit" 24 24 -c 2x2 $too_long; done
 
