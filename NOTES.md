@@ -1,15 +1,7 @@
 # Notes
 
 ## Open questions
-SPEC.md doesn't settle these. Each has the answer that the program uses until the owner gives one.
-
-- **May a quick sweep's layout be called the fewest cuts?** Yes, once everything cheaper has been ruled out with no state dropped: by a lower bound on the cost, or by a sweep that dropped none. A quick sweep leaves states out to save time, with memory to spare, so that isn't counted as dropping them to save memory. A sweep that has all of the memory does count, even if it's given up and a later one fits.
-- **Does the memory limit cover reading the command line?** Only if it has no more than some 10,000 options, which is enough to give every size of tile. The limit isn't known until they've all been read, so `-m 8M` given 50,000 times takes 32M.
-- **What is one cut?** One straight pass across a tile. A piece that's smaller than its tile in one direction takes one cut, and in both directions two. Pieces are rectangles, so no tile is notched around a fixture.
-- **Are offcuts used again?** No. Each piece comes from a tile of its own, so the shopping list is never short. Two halves of one tile therefore count as two cuts and two tiles.
-- **May a cut piece lie in the open floor?** Yes, anywhere. Keeping cut edges against the walls could take more cuts.
-- **May a tile be turned?** Yes, by a quarter turn, so 2x3 and 3x2 are the same tile.
-- **Is the corner of a wall or a fixture a tile corner?** No. Three tiles may meet there. A cut piece's corners count like any tile's.
+None.
 
 ## Rules that must always hold
 1. Every floor square is covered exactly once.
@@ -18,11 +10,17 @@ SPEC.md doesn't settle these. Each has the answer that the program uses until th
 4. A tile is only cut if I said that it may be, and the shopping list has a tile for every piece.
 5. A layout is called the fewest cuts only when no edge states were dropped to save memory, and then no layout has fewer. The same goes for telling me that there's no layout.
 6. The search for fewer pieces never costs me that verdict.
-7. If a tile larger than 1x1 may be cut and my input is accepted, I get a layout that keeps every rule, at any limit.
-8. The program stays within the memory limit that I state, apart from the open question above about the command line.
+7. If a tile larger than 1x1 may be cut and my input is accepted, I get a layout that keeps every rule, within my memory limit.
+8. The program stays within the memory limit that I state, if my command line is no longer than README.md allows.
 
 ## Other rules
-- Once it's certain that no layout has fewer cuts, the search looks only briefly for fewer pieces, and without filling the memory. The layout has the fewest pieces if that look settles them, and otherwise the fewest that it found. If several layouts tie on both, any of them may be printed, and their shopping lists can differ.
+- One cut is one straight pass across a tile. A piece that's smaller than its tile in one direction takes one cut, and in both directions two. Pieces are rectangles, so no tile is notched around a fixture.
+- Offcuts aren't used again. Each piece comes from a tile of its own, so two halves of one tile count as two cuts and two tiles.
+- A cut piece may lie anywhere, even in the open floor.
+- A tile may be turned by a quarter turn, so 2x3 and 3x2 are the same tile.
+- The corner of a wall or a fixture isn't a tile corner, so three tiles may meet there. A cut piece's corners count like any tile's.
+- A quick sweep leaves states out to save time, with memory to spare, so that isn't dropping them to save memory. Its layout is called the fewest cuts once fewer have been ruled out with no state dropped: by a lower bound on the cost, or by a sweep that dropped none.
+- Once it's certain that no layout has fewer cuts, the search looks only briefly for fewer pieces, by quick sweeps that take at most seven eighths of its memory. The layout has the fewest pieces if that look settles them, and otherwise the fewest that it found. If several layouts tie on both, any of them may be printed, and their shopping lists can differ.
 - If the sweeps find nothing cheaper, the floor is laid in brick bond, with whichever brick takes the fewest cuts. Only if no tile larger than 1x1 may be cut can the program give up on a room that has a layout.
 - A cut piece comes from the tile that takes the fewest cuts, and then from the smallest.
 - Even a layout with 0 cuts is only called the best found if any sweep filled the memory and dropped states, whatever a later one found.
