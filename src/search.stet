@@ -337,6 +337,7 @@ fn Search.sweep_and_record(edit self, wanted: Cost, widest: Breadth) -> Cost? {
   is_brief = @has_fewest_cuts()
   var max_cost = wanted, breadth = widest, patience = Int.max_value()
   if is_brief {
+    // At a low limit, it can take most of the memory to settle even an easy room's pieces.
     breadth.at_first = min(widest.at_first, min(@max_states * 7 / 8, max_brief_states))
     if breadth.at_first == 0 { return none }
     patience = @patience
