@@ -9,20 +9,29 @@ None.
 3. Four tile corners never meet at one point.
 4. A tile is only cut if I said that it may be, and the shopping list has a tile for every piece.
 5. A layout is called the fewest cuts only when no edge states were dropped to save memory, and then no layout has fewer. The same goes for telling me that there's no layout.
-6. The search for fewer pieces never costs me that verdict.
-7. If a tile larger than 1x1 may be cut and my input is accepted, I get a layout that keeps every rule, within my memory limit.
-8. The program stays within the memory limit that I state, if my command line is no longer than README.md allows.
+6. A layout is called the fewest flaws only when no edge states were dropped to save memory, and then no layout has fewer flaws, or as few with fewer cuts.
+7. The search for fewer pieces never costs me either verdict.
+8. If a tile larger than 1x1 may be cut and my input is accepted, I get a layout that keeps every rule, within my memory limit, whatever `--hide-cuts` and `--min-strip` ask.
+9. The program stays within the memory limit that I state, if my command line is no longer than README.md allows.
+10. Every flaw in a layout is marked, listed and counted. If it says 0 flaws, cutting the listed sides leaves none.
 
 ## Other rules
 - One cut is one straight pass across a tile. A piece that's smaller than its tile in one direction takes one cut, and in both directions two. Pieces are rectangles, so no tile is notched around a fixture.
 - Offcuts aren't used again. Each piece comes from a tile of its own, so two halves of one tile count as two cuts and two tiles.
-- A cut piece may lie anywhere, even in the open floor.
+- A cut piece may lie anywhere, even in the open floor. `--hide-cuts` and `--min-strip` count flaws, and forbid nothing.
+- With either option, the best layout has the fewest flaws, then the fewest cuts, and then the fewest pieces that the brief look finds.
+- With `--hide-cuts`, a cut edge is on show if a floor square lies along any part of it. One that only touches its corner doesn't count.
+- With `--min-strip N`, a cut is thin if it leaves fewer than N squares from the cut edge to the piece's opposite side. Only cuts have flaws, so a whole tile is never thin, and nor is a plank for being narrow.
+- On show and thin are one flaw each, so a cut can have two, and a piece four. Only those that the given options count are named.
+- A piece that's fewer squares down than its tile, as that's turned, is cut at its top or bottom, and one that's fewer across at its left or right. Sides are as in the drawing.
 - A tile may be turned by a quarter turn, so 2x3 and 3x2 are the same tile.
 - The corner of a wall or a fixture isn't a tile corner, so three tiles may meet there. A cut piece's corners count like any tile's.
-- A quick sweep leaves states out to save time, with memory to spare, so that isn't dropping them to save memory. Its layout is called the fewest cuts once fewer have been ruled out with no state dropped: by a lower bound on the cost, or by a sweep that dropped none.
-- Once it's certain that no layout has fewer cuts, the search looks only briefly for fewer pieces, by quick sweeps that take at most seven eighths of its memory. The layout has the fewest pieces if that look settles them, and otherwise the fewest that it found. If several layouts tie on both, any of them may be printed, and their shopping lists can differ.
-- If the sweeps find nothing cheaper, the floor is laid in brick bond, with whichever brick takes the fewest cuts. Only if no tile larger than 1x1 may be cut can the program give up on a room that has a layout.
-- A cut piece comes from the tile that takes the fewest cuts, and then from the smallest.
+- A quick sweep leaves states out to save time, with memory to spare, so that isn't dropping them to save memory. Its layout is called the fewest cuts, or flaws, once fewer have been ruled out with no state dropped: by a lower bound on the cost, or by a sweep that dropped none.
+- Once the verdict is certain, the search looks only briefly for fewer pieces, by quick sweeps that take at most seven eighths of its memory. The layout has the fewest pieces if that look settles them, and otherwise the fewest that it found. If several layouts tie, any of them may be printed, and their shopping lists can differ.
+- If the sweeps find nothing cheaper, the floor is laid in brick bond, with whichever brick gives the fewest flaws, and then the fewest cuts. Only if no tile larger than 1x1 may be cut can the program give up on a room that has a layout.
+- A cut piece comes from the tile that gives it the fewest flaws, then from the one that takes the fewest cuts, then from the smallest, and then from the first that was given.
+- Once its tile is chosen, it's cut at a side with no floor along it if there's one, under either option, and then at the first of top, bottom, left, right.
+- Giving either option changes the cut list and the last line, even if nothing can be flawed, as with `--min-strip 1`.
 - Even a layout with 0 cuts is only called the best found if any sweep filled the memory and dropped states, whatever a later one found.
 - Ignoring a state that can't lead to anything cheaper than a known layout isn't dropping it.
 - Each size of tile may be given only once. One that the layout doesn't use is left off the shopping list, and the list has no spares.
