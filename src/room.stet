@@ -81,3 +81,17 @@ pub fn Room.at(self, row: Int, column: Int) -> Square {
 }
 
 pub fn Room.is_floor(self, row: Int, column: Int) -> Bool { @at(row, column) is :floor }
+
+pub fn Room.has_floor_in(self, top: Int, left: Int, height: Int, width: Int) -> Bool {
+  claim result == any row in top..top + height {
+    any column in left..left + width { @is_floor(row, column) }
+  }
+
+  for row in top..top + height {
+    for column in left..left + width {
+      if @is_floor(row, column) { return true }
+    }
+  }
+
+  false
+}

@@ -29,6 +29,8 @@ pub fn TileSize.of_sides(a: Side, b: Side) -> TileSize {
   TileSize { short: min(a, b), long: max(a, b) }
 }
 
+pub fn TileSize.area(self) -> Int { @short * @long }
+
 pub data Tile { size: TileSize, may_cut: Bool }
 
 // Returns how many cuts it takes to make a piece from this tile, or none if that can't be done.
@@ -67,8 +69,19 @@ fn Tile.cuts_without_turning(self, height: Side, width: Side) -> Cuts? {
   if cuts == 0 or @may_cut { cuts } else { none }
 }
 
+// Returns true if one cut can bring the tile down to this length, with its breadth left whole.
+pub fn Tile.can_shorten_to(self, length: Side, breadth: Side) -> Bool {
+  @may_cut
+    and ((@size.short == breadth and @size.long > length)
+      or (@size.long == breadth and @size.short > length))
+}
+
 // A rectangle that can be laid, and the tile that it's made from.
 pub data Shape { height: Side, width: Side, tile: Tile, cuts: Cuts }
+
+pub fn Tile.shape(self, height: Side, width: Side) -> Shape? {
+  Shape { height, width, tile: self, cuts: try @cuts_for(height, width) }
+}
 
 // Lists each rectangle that can be made, up to the given size, with those that take the fewest cuts
 // first.
@@ -137,6 +150,6 @@ fn best_shape(tiles: [Tile], height: Side, width: Side) -> Shape? {
   }
 
   tiles
-    .filter_map(tile => Shape { height, width, tile, cuts: try tile.cuts_for(height, width) })
-    .min_by(shape => (shape.cuts, shape.tile.size.short * shape.tile.size.long))
+    .filter_map(tile => tile.shape(height, width))
+    .min_by(shape => (shape.cuts, shape.tile.size.area()))
 }
