@@ -1,19 +1,31 @@
 // A finished layout. The search only proposes pieces, and the check in this module decides whether
 // they may be shown to anyone.
+import ./flaws { Standard }
 import ./room { Room }
 import ./tiles { Shape, Tile, TileSize }
 
 // The row and column are those of the piece's top left square.
 pub data Piece { row: Size, column: Size, shape: Shape }
 
-pub type Layout { pub readonly room: Room, pub readonly pieces: List<Piece> }
+pub type Layout {
+  pub readonly room: Room,
+  pub readonly pieces: List<Piece>,
+  pub readonly standard: Standard,
+}
   claim covers_just_the_floor(@room, @pieces)
   claim has_no_crossroads(@pieces)
 
-// Returns none if the pieces break a rule.
-pub fn Layout.checked(room: Room, tiles: [Tile], take pieces: List<Piece>) -> Layout? {
+// Returns none if the pieces break a rule. A flaw breaks none.
+pub fn Layout.checked(
+  room: Room,
+  tiles: [Tile],
+  take pieces: List<Piece>,
+  standard: Standard = Standard {},
+) -> Layout? {
   claim (result is not none) == keeps_the_rules(room, tiles, old pieces)
-  claim if result is some(layout) { layout.room == room and layout.pieces == old pieces }
+  claim if result is some(layout) {
+    layout.room == room and layout.pieces == old pieces and layout.standard == standard
+  }
 
   // The fitter is never told to tile over a fixture, or to cut a tile that mustn't be cut.
   claim if result is some(layout) {
@@ -38,7 +50,7 @@ pub fn Layout.checked(room: Room, tiles: [Tile], take pieces: List<Piece>) -> La
   }
 
   if not check_cover(room, pieces) or not check_corners(room, pieces) { return none }
-  Layout { room, pieces }
+  Layout { room, pieces, standard }
 }
 
 pub fn Layout.cuts(self) -> Int {
@@ -47,6 +59,17 @@ pub fn Layout.cuts(self) -> Int {
       + 2 * @pieces.count(piece => piece.shape.cuts == 2)
 
   @pieces.sum(piece => Int(piece.shape.cuts))
+}
+
+pub fn Layout.flaws(self) -> Int {
+  claim result == @pieces.sum(piece => @flaws_left(piece))
+
+  @pieces.sum(piece => Int(@standard.flaws(@room, piece)))
+}
+
+// The flaws that the fitter is left with, after cutting the sides that are listed for a piece.
+pub spec fn Layout.flaws_left(self, piece: Piece) -> Int {
+  @standard.flaws_left(@room, piece, flaws.way_to_cut(@room, piece))
 }
 
 pub spec fn keeps_the_rules(room: Room, tiles: [Tile], pieces: [Piece]) -> Bool {

@@ -93,7 +93,7 @@ fn Grid.line_through(self, row: Size, margin: Size, layout: Layout) -> Text {
     spec before = line.bytes
     line.add(joint(@at(row, column - 1), @at(row, column), "│"))
     line.add(match @at(row, column) {
-      :piece(index) => if layout.pieces[index].shape.cuts > 0 { " * " } else { "   " }
+      :piece(index) => mark(layout, layout.pieces[index])
       :fixture => "░░░"
       :nothing => "   "
     })
@@ -102,6 +102,16 @@ fn Grid.line_through(self, row: Size, margin: Size, layout: Layout) -> Text {
   }
 
   line
+}
+
+fn mark(layout: Layout, piece: Piece) -> Str {
+  if layout.standard.flaws(layout.room, piece) > 0 {
+    " ! "
+  } else if piece.shape.cuts > 0 {
+    " * "
+  } else {
+    "   "
+  }
 }
 
 fn is_joint(a: Cover, b: Cover) -> Bool { a != b and (a is :piece(_) or b is :piece(_)) }

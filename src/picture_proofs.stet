@@ -57,6 +57,10 @@ spec fn top_of_square(layout: Layout, row: Int, column: Int) -> [u8] {
 spec fn middle_of_square(layout: Layout, row: Int, column: Int) -> [u8] {
   is_shaded = is_fixture(layout, row, column - 1) and is_fixture(layout, row, column)
   is_cut = any piece in layout.pieces { covers(piece, row, column) and piece.shape.cuts > 0 }
+  is_flawed = any piece in layout.pieces {
+    covers(piece, row, column) and layout.flaws_left(piece) > 0
+  }
+
   (if has_edge_on_left(layout, row, column) {
     "│".bytes
   } else if is_shaded {
@@ -64,7 +68,9 @@ spec fn middle_of_square(layout: Layout, row: Int, column: Int) -> [u8] {
   } else {
     " ".bytes
   })
-    + if is_cut {
+    + if is_flawed {
+      " ! ".bytes
+    } else if is_cut {
       " * ".bytes
     } else if is_fixture(layout, row, column) {
       "░░░".bytes

@@ -1,4 +1,5 @@
 // What the fitter reads: the picture, the shopping list, the cuts to make and the verdict.
+import ./flaws { Border, Cut, is_beside_floor }
 import ./layout { Layout, Piece, can_be_made }
 import ./memory
 import ./picture
@@ -10,20 +11,26 @@ pub fn write(layout: Layout, stock: [Tile], has_dropped: Bool, limit: memory.Lim
     == picture.draw(layout).bytes
       + "\nShopping list\n".bytes
       + stock.flat_map(tile => line_to_buy(tile, layout.pieces))
-      + (if layout.pieces.any(piece => is_cut(piece)) {
-        "\nPieces to cut, marked *\n".bytes
-      } else {
+      + (if not layout.pieces.any(piece => is_cut(piece)) {
         []
+      } else if layout.standard.is_given() {
+        "\nPieces to cut, marked * (! if flawed)\n".bytes
+      } else {
+        "\nPieces to cut, marked *\n".bytes
       })
-      + layout.pieces.flat_map(piece => line_to_cut(piece))
-      + "\n{verdict(layout.cuts(), has_dropped, limit)}\n".bytes
+      + layout.pieces.flat_map(piece => line_to_cut(layout, piece))
+      + "\n{verdict(layout, has_dropped, limit)}\n".bytes
 
   var report = picture.draw(layout)
   report.add("\nShopping list\n")
   add_purchases(edit report, layout, stock)
-  if layout.cuts() > 0 { report.add("\nPieces to cut, marked *\n") }
-  add_cuts(edit report, layout.pieces)
-  report.add("\n{verdict(layout.cuts(), has_dropped, limit)}\n")
+  if layout.cuts() > 0 {
+    report.add("\nPieces to cut, marked *")
+    report.add(if layout.standard.is_given() { " (! if flawed)\n" } else { "\n" })
+  }
+
+  add_cuts(edit report, layout)
+  report.add("\n{verdict(layout, has_dropped, limit)}\n")
   report
 }
 
@@ -42,19 +49,49 @@ fn add_purchases(edit report: Text, layout: Layout, stock: [Tile]) {
   }
 }
 
-fn add_cuts(edit report: Text, pieces: [Piece]) {
-  proved require every piece in pieces { is_cut(piece) == (piece.shape.cuts > 0) }
-  claim report.bytes == (old report).bytes + pieces.flat_map(piece => line_to_cut(piece))
+fn add_cuts(edit report: Text, layout: Layout) {
+  proved require every piece in layout.pieces { is_cut(piece) == (piece.shape.cuts > 0) }
+  claim report.bytes
+    == (old report).bytes + layout.pieces.flat_map(piece => line_to_cut(layout, piece))
 
-  for at, piece in pieces {
-    invariant report.bytes == (old report).bytes + pieces[..at].flat_map(each => line_to_cut(each))
+  for at, piece in layout.pieces {
+    invariant report.bytes
+      == (old report).bytes + layout.pieces[..at].flat_map(each => line_to_cut(layout, each))
 
     shape = piece.shape
     if shape.cuts == 0 { continue }
     report.add("  row {piece.row + 1}, column {piece.column + 1}: ")
     report.add("{shape.width} across by {shape.height} down, ")
-    report.add("from a {shape.tile.size} tile, {shape.cuts.with_noun("cut", "cuts")}\n")
+    report.add("from a {shape.tile.size} tile, {shape.cuts.with_noun("cut", "cuts")}")
+    if layout.standard.is_given() { report.add(": {sides(layout, piece)}") }
+    report.add("\n")
   }
+}
+
+fn sides(layout: Layout, piece: Piece) -> Text {
+  claim result.bytes == listed_sides(layout, piece)
+
+  way = flaws.way_to_cut(layout.room, piece)
+  var text = ""
+  if way.down is some(border) {
+    text.add(side(layout.standard.cut_at(layout.room, piece, border)))
+  }
+
+  if way.down is not none and way.across is not none { text.add(" and ") }
+  if way.across is some(border) {
+    text.add(side(layout.standard.cut_at(layout.room, piece, border)))
+  }
+
+  text
+}
+
+fn side(cut: Cut) -> Text { "{cut.border.name}{flaw_names(cut.is_on_show, cut.is_thin)}" }
+
+table flaw_names(is_on_show: Bool, is_thin: Bool) -> Str {
+  true  | true  => " (on show, thin)"
+  true  | false => " (on show)"
+  false | true  => " (thin)"
+  false | false => ""
 }
 
 // Each tile is in the stock only once.
@@ -87,27 +124,68 @@ spec fn line_to_buy(tile: Tile, pieces: [Piece]) -> [u8] {
     + "\n".bytes
 }
 
-spec fn line_to_cut(piece: Piece) -> [u8] {
+spec fn line_to_cut(layout: Layout, piece: Piece) -> [u8] {
   if not is_cut(piece) { return [] }
   (shape, size) = (piece.shape, piece.shape.tile.size)
   "  row {piece.row + 1}, column {piece.column + 1}: {shape.width} across by {shape.height} down, from a {size.short}x{size.long} tile, ".bytes
     + counted(shape.cuts, "cut")
+    + (if layout.standard.is_given() { ": ".bytes + listed_sides(layout, piece) } else { [] })
     + "\n".bytes
+}
+
+spec fn listed_sides(layout: Layout, piece: Piece) -> [u8] {
+  way = flaws.way_to_cut(layout.room, piece)
+  listed_side(layout, piece, way.down)
+    + (if way.down is none or way.across is none { [] } else { " and ".bytes })
+    + listed_side(layout, piece, way.across)
+}
+
+spec fn listed_side(layout: Layout, piece: Piece, side_to_cut: Border?) -> [u8] {
+  border = side_to_cut else return []
+  (name, squares_left) = match border {
+    :top => ("top".bytes, piece.shape.height)
+    :bottom => ("bottom".bytes, piece.shape.height)
+    :left => ("left".bytes, piece.shape.width)
+    :right => ("right".bytes, piece.shape.width)
+  }
+
+  is_thin = squares_left < (layout.standard.min_strip else 0)
+  if layout.standard.hides_cuts and is_beside_floor(layout.room, piece, border) {
+    name + " (on show".bytes + if is_thin { ", thin)".bytes } else { ")".bytes }
+  } else {
+    name + if is_thin { " (thin)".bytes } else { [] }
+  }
 }
 
 spec fn counted(count: Int, noun: [u8]) -> [u8] {
   decimal_with_commas(count) + " ".bytes + noun + if count == 1 { [] } else { "s".bytes }
 }
 
-fn verdict(cuts: Int, has_dropped: Bool, limit: memory.Limit) -> Text {
-  claim result.starts_with("{cuts.with_noun("cut", "cuts")}: the fewest cuts") == not has_dropped
+fn verdict(layout: Layout, has_dropped: Bool, limit: memory.Limit) -> Text {
+  claim if layout.standard.is_given() {
+    result.starts_with("{flaws_and_cuts(layout)}: the fewest flaws") == not has_dropped
+  } else {
+    result.starts_with("{layout.cuts().with_noun("cut", "cuts")}: the fewest cuts")
+      == not has_dropped
+  }
 
-  count = cuts.with_noun("cut", "cuts")
+  (count, fewest) = if layout.standard.is_given() {
+    (flaws_and_cuts(layout), "the fewest flaws possible, and the fewest cuts for that")
+  } else {
+    (layout.cuts().with_noun("cut", "cuts"), "the fewest cuts possible")
+  }
+
   if has_dropped {
     "{count}: the best found. Edge states were dropped to stay within {limit} of memory."
   } else {
-    "{count}: the fewest cuts possible. No edge states were dropped to stay within {limit} of memory."
+    "{count}: {fewest}. No edge states were dropped to stay within {limit} of memory."
   }
+}
+
+fn flaws_and_cuts(layout: Layout) -> Text {
+  claim result.bytes == counted(layout.flaws(), "flaw") + ", ".bytes + counted(layout.cuts(), "cut")
+
+  "{layout.flaws().with_noun("flaw", "flaws")}, {layout.cuts().with_noun("cut", "cuts")}"
 }
 
 // The count includes the tiles that will be cut.
