@@ -14,31 +14,31 @@ import ./floor { Floor, tiling_fits, tiling_has_few_pieces }
 import ./layout { Piece }
 import ./tiles { Shape }
 
-// Costs are ordered by cuts and then by pieces, which takes two sets of prices. One counts just the
-// cuts, and the other blends in the pieces, with this many of them counting as a cut.
-const pieces_per_cut = 4
+// Costs are ordered by their major counts and then by their minor ones, which takes two sets of
+// prices. One has just the major, and the other blends in the minor, with this many to a major.
+const minors_per_major = 4
 
 type Unit = Int where it > 0
 
-// Prices are in fixed point. This is what a piece counts for in the blend. It's less on a huge
+// Prices are in fixed point. This is what a minor counts for in the blend. It's less on a huge
 // floor, so that even one that's laid in single squares, with two cuts each, has a blend that fits
 // in a Score.
 fn unit_for(floor: Floor) -> Unit {
-  min(1 << 14, max_half / ((2 * pieces_per_cut + 1) * floor.square_count))
+  min(1 << 14, max_half / ((2 * minors_per_major + 1) * floor.square_count))
 }
 
-pub table Measure | piece_units: Int {
-  cuts            | 0
+pub table Measure | minor_units: Int {
+  major           | 0
   blend           | 1
 }
 
 // Returns what an uncut piece costs, counting a cut as 1.
-pub fn Measure.piece_charge(self) -> F32 { F32(@piece_units) / F32(pieces_per_cut) }
+pub fn Measure.piece_charge(self) -> F32 { F32(@minor_units) / F32(minors_per_major) }
 
-fn Measure.units(self, shape: Shape) -> Int { shape.cuts * pieces_per_cut + @piece_units }
+fn Measure.units(self, shape: Shape) -> Int { shape.cuts * minors_per_major + @minor_units }
 
 // Far beyond any useful price, and small enough that the largest floor's add up to a Cost.
-const max_price_in_cuts = 32
+const max_price_in_majors = 32
 
 // Each point has the price of all of the squares that are below it and on its right.
 pub type Prices { measure: Measure, unit: Unit, stride: Size, totals: List<Int> }
@@ -47,7 +47,7 @@ pub spec fn Prices.are_safe(self, floor: Floor, shapes: [Shape]) -> Bool {
   @stride == floor.width + 1
     and ends_in_zeros(@totals, floor)
     and @totals[0] >= 0
-    and @unit * (2 * pieces_per_cut + 1) * floor.square_count <= max_half
+    and @unit * (2 * minors_per_major + 1) * floor.square_count <= max_half
     and every row in 0..floor.height {
       every column in 0..floor.width {
         is_safe_at(@totals, @unit, @measure, floor, shapes, row, column)
@@ -96,7 +96,7 @@ spec fn total_at(totals: [Int], stride: Int, row: Int, column: Int) -> Int {
   if 0 <= at < totals.size { totals[at] } else { 0 }
 }
 
-// The guess is for a row and a column, and counts a cut as 1.
+// The guess is for a row and a column, and counts a major as 1.
 pub fn Prices.at_most(
   floor: Floor,
   shapes: [Shape],
@@ -109,8 +109,8 @@ pub fn Prices.at_most(
 
   (stride, widest) = (floor.width + 1, tiles.widest(shapes))
   unit = unit_for(floor)
-  per_cut = unit * pieces_per_cut
-  max_price = max_price_in_cuts * per_cut
+  per_major = unit * minors_per_major
+  max_price = max_price_in_majors * per_major
   var totals = List.filled((floor.height + 1) * stride, 0)
 
   // Going backward, a piece's top left square is the last of its squares to get a price.
@@ -127,7 +127,7 @@ pub fn Prices.at_most(
       at = row * stride + column
       var total = price_around(totals, stride, at, 1, 1)
       if floor.has(row, column) {
-        total += (guess(row, column) * F32(per_cut)).to_int_clamped(-max_price, max_price)
+        total += (guess(row, column) * F32(per_major)).to_int_clamped(-max_price, max_price)
         floor.each_fitting(shapes, widest, row, column, (index, shape) => {
           invariant every earlier in shapes[..index] {
             if floor.fits(row, column, earlier.height, earlier.width) {
@@ -181,76 +181,76 @@ inline fn Prices.surcharge(self, row: Int, column: Int, shape: Shape) -> Int {
   @unit * @measure.units(shape) - (@totals[at] - around)
 }
 
-pub data Bound { cuts: Prices, blend: Prices }
+pub data Bound { major: Prices, blend: Prices }
 
 pub spec fn Bound.is_safe(self, floor: Floor, shapes: [Shape]) -> Bool {
-  @cuts.measure is :cuts
+  @major.measure is :major
     and @blend.measure is :blend
-    and @cuts.unit == @blend.unit
-    and @cuts.are_safe(floor, shapes)
+    and @major.unit == @blend.unit
+    and @major.are_safe(floor, shapes)
     and @blend.are_safe(floor, shapes)
 }
 
 // Returns a cost that no layout is below.
 pub fn Bound.least_cost(self) -> Cost {
-  cuts = @cuts.total().ceil_div(@cuts.unit * pieces_per_cut)
-  cost.of(cuts, max(@blend.total().ceil_div(@blend.unit) - cuts * pieces_per_cut, 0))
+  major = @major.total().ceil_div(@major.unit * minors_per_major)
+  cost.of(major, max(@blend.total().ceil_div(@blend.unit) - major * minors_per_major, 0))
 }
 
-// What a sweep adds up for each layout. With a bound, that's the surcharges by cuts in the high
-// half, and by the blend in the low half. With none, it's the Cost. Either way, two layouts of the
-// same squares compare as their costs do, since the prices cancel.
+// What a sweep adds up for each layout. With a bound, that's the surcharges by the major in the
+// high half, and by the blend in the low half. With none, it's the Cost. Either way, two layouts of
+// the same squares compare as their costs do, since the prices cancel.
 pub type Score = Int
 
 // No layout's surcharges come to more than this, and two scores can be added without a carry.
 const max_half = (1 << 30) - 1
 
-fn score_of(cuts: Int, blend: Int) -> Score { (cuts << 32) + blend }
+fn score_of(major: Int, blend: Int) -> Score { (major << 32) + blend }
 fn low_half(score: Score) -> Int { score & 0xffff_ffff }
 
 // Returns none if the piece's own surcharge misses the goal, as nearly every piece's does when the
 // goal is near the bound.
 pub inline fn Bound.score(self, row: Int, column: Int, shape: Shape, goal: Goal) -> Score? {
-  cuts = @cuts.surcharge(row, column, shape)
-  if cuts > goal.max_score >> 32 { return none }
+  major = @major.surcharge(row, column, shape)
+  if major > goal.max_score >> 32 { return none }
   blend = @blend.surcharge(row, column, shape)
-  if blend <= max_half and goal.allows(score_of(cuts, blend)) {
-    score_of(cuts, blend)
+  if blend <= max_half and goal.allows(score_of(major, blend)) {
+    score_of(major, blend)
   } else {
     none
   }
 }
 
 // The scores that could lead to a layout that costs no more than some limit.
-pub type Goal { pub readonly max_score: Score, max_for_fewer_cuts: Score, max_blend: Int }
+pub type Goal { pub readonly max_score: Score, max_for_lower_major: Score, max_blend: Int }
 
 pub fn Goal.unpriced(max_cost: Cost) -> Goal {
   claim every score: Cost {
-    if 0 <= score and cost.pieces(score) < 1 << 30 { result.allows(score) == (score <= max_cost) }
+    if 0 <= score and cost.minor(score) < 1 << 30 { result.allows(score) == (score <= max_cost) }
   }
 
-  Goal { max_score: max_cost, max_for_fewer_cuts: max_cost, max_blend: max_half }
+  Goal { max_score: max_cost, max_for_lower_major: max_cost, max_blend: max_half }
 }
 
 pub fn Bound.goal(self, max_cost: Cost) -> Goal {
-  per_cut = @cuts.unit * pieces_per_cut
-  cuts = cost.cuts(max_cost) * per_cut
-  blend = cuts + cost.pieces(max_cost) * @blend.unit
+  per_major = @major.unit * minors_per_major
+  major = cost.major(max_cost) * per_major
+  blend = major + cost.minor(max_cost) * @blend.unit
   Goal {
-    max_score: score_of(min(cuts - @cuts.total(), max_half), max_half),
-    max_for_fewer_cuts: score_of(min(cuts - per_cut - @cuts.total(), max_half), max_half),
+    max_score: score_of(min(major - @major.total(), max_half), max_half),
+    max_for_lower_major: score_of(min(major - per_major - @major.total(), max_half), max_half),
     max_blend: min(blend - @blend.total(), max_half),
   }
 }
 
-// A layout with fewer cuts may have any number of pieces.
+// A layout with a lower major count may have any minor one.
 pub inline fn Goal.allows(self, score: Score) -> Bool {
-  max_blend = if score <= @max_for_fewer_cuts { max_half } else { @max_blend }
+  max_blend = if score <= @max_for_lower_major { max_half } else { @max_blend }
   score <= @max_score and low_half(score) <= max_blend
 }
 
-// One number for choosing among unfinished layouts. The cuts weigh more than they do in the blend,
-// but not so much that a small error in their prices would hide the pieces.
+// One number for choosing among unfinished layouts. The major weighs more than it does in the
+// blend, but not so much that a small error in its prices would hide the minor.
 pub inline fn weight(score: Score) -> Int { 3 * (score >> 32) + low_half(score) }
 
-pub fn Bound.weight_of_piece(self) -> Int { @blend.unit }
+pub fn Bound.weight_of_minor(self) -> Int { @blend.unit }

@@ -6,7 +6,7 @@ import ./room { Room }
 
 fn guessed(floor: Floor, shapes: [Shape], guess: fn(Int, Int) -> F32) -> Bound {
   Bound {
-    cuts: Prices.at_most(floor, shapes, :cuts, guess),
+    major: Prices.at_most(floor, shapes, :major, guess),
     blend: Prices.at_most(floor, shapes, :blend, guess),
   }
 }
@@ -36,7 +36,7 @@ test "no guess, however wild, rules out the best layout" (seed: u64) {
   for piece in pieces {
     score += bound.score(piece.row, piece.column, piece.shape, bound.goal(best))
       else panic("a piece was ruled out")
-    for max_cost in [best, best + 1, cost.of(cost.cuts(best) + 1, 0), cost.unlimited] {
+    for max_cost in [best, best + 1, cost.of(cost.major(best) + 1, 0), cost.unlimited] {
       expect bound.goal(max_cost).allows(score)
     }
   }
@@ -48,14 +48,14 @@ test "a chessboard of prices shows that an odd room needs a cut" {
   floor = Floor.of(Room.parse(rectangle(5, 5)))
   shapes = tiles.shapes([cuttable(1, 2)], 5, 5)
   bound = guessed(floor, shapes, (row, column) => if (row + column) % 2 == 0 { 1.0 } else { -1.0 })
-  expect cost.cuts(bound.least_cost()) == 1
+  expect cost.major(bound.least_cost()) == 1
 }
 
 test "a goal allows exactly the layouts that are within its cost" (a: [u8; 2], b: [u8; 2]) {
   (cuts, pieces) = (Int(a[0] % 4), Int(a[1]))
   bound = guessed(Floor.of(Room.parse(".")), [], (_, _) => 0.0)
-  (unit, max_cost) = (bound.cuts.unit, cost.of(b[0] % 4, b[1]))
-  finished = score_of(cuts * pieces_per_cut * unit, (cuts * pieces_per_cut + pieces) * unit)
+  (unit, max_cost) = (bound.major.unit, cost.of(b[0] % 4, b[1]))
+  finished = score_of(cuts * minors_per_major * unit, (cuts * minors_per_major + pieces) * unit)
   is_within = cost.of(cuts, pieces) <= max_cost
   expect bound.goal(max_cost).allows(finished) == is_within
   expect Goal.unpriced(max_cost).allows(cost.of(cuts, pieces)) == is_within
@@ -75,5 +75,5 @@ test "a huge floor's dearest layout is within its goal" {
 
 test "the largest drawing leaves its prices a unit" {
   squares = memory.Limit { bytes: Int.max_value() }.max_squares(1)
-  expect (2 * pieces_per_cut + 1) * squares <= max_half
+  expect (2 * minors_per_major + 1) * squares <= max_half
 }

@@ -10,7 +10,7 @@ pub proof fn no_layout_is_below_the_bound(
   require bound.is_safe(floor, shapes), floor.is_tiled_by(pieces, shapes)
   claim if bound.least_cost() returns least { least <= cost.of_layout(pieces) }
 
-  surcharges_add_up(bound.cuts, floor, shapes, pieces)
+  surcharges_add_up(bound.major, floor, shapes, pieces)
   surcharges_add_up(bound.blend, floor, shapes, pieces)
 }
 
@@ -43,20 +43,20 @@ pub proof fn goal_allows_each_part(
   claim if bound.goal(max_cost) returns goal { goal.allows(score) }
 
   pieces = laid + rest
-  surcharges_add_up(bound.cuts, floor, shapes, pieces)
+  surcharges_add_up(bound.major, floor, shapes, pieces)
   surcharges_add_up(bound.blend, floor, shapes, pieces)
-  (cuts, blend) = (
-    laid.sum(piece => bound.cuts.surcharge_of(piece)),
+  (major, blend) = (
+    laid.sum(piece => bound.major.surcharge_of(piece)),
     laid.sum(piece => bound.blend.surcharge_of(piece)),
   )
-  prove 0 <= cuts <= pieces.sum(piece => bound.cuts.surcharge_of(piece))
+  prove 0 <= major <= pieces.sum(piece => bound.major.surcharge_of(piece))
   prove 0 <= blend <= pieces.sum(piece => bound.blend.surcharge_of(piece))
   goal_allows_surcharges(
     bound,
     max_cost,
     pieces.sum(piece => piece.shape.cuts),
     pieces.size,
-    cuts,
+    major,
     blend,
     score,
   )
@@ -79,17 +79,17 @@ pub proof fn goal_allows_each_piece(
     }
   }
 
-  surcharges_add_up(bound.cuts, floor, shapes, pieces)
+  surcharges_add_up(bound.major, floor, shapes, pieces)
   surcharges_add_up(bound.blend, floor, shapes, pieces)
-  (cuts, blend) = (bound.cuts.surcharge_of(piece), bound.blend.surcharge_of(piece))
+  (major, blend) = (bound.major.surcharge_of(piece), bound.blend.surcharge_of(piece))
   goal_allows_surcharges(
     bound,
     max_cost,
     pieces.sum(each => each.shape.cuts),
     pieces.size,
-    cuts,
+    major,
     blend,
-    (cuts << 32) + blend,
+    (major << 32) + blend,
   )
 }
 
@@ -104,38 +104,38 @@ pub proof fn scores_compare_as_costs_do(
   require bound.is_safe(floor, shapes), floor.is_tiled_by(a, shapes), floor.is_tiled_by(b, shapes)
   claim (bound.score_of_all(a) <= bound.score_of_all(b)) == (cost.of_layout(a) <= cost.of_layout(b))
 
-  surcharges_add_up(bound.cuts, floor, shapes, a)
+  surcharges_add_up(bound.major, floor, shapes, a)
   surcharges_add_up(bound.blend, floor, shapes, a)
-  surcharges_add_up(bound.cuts, floor, shapes, b)
+  surcharges_add_up(bound.major, floor, shapes, b)
   surcharges_add_up(bound.blend, floor, shapes, b)
 }
 
-// The surcharges are part of those of a layout with this many cuts and pieces.
+// The surcharges are part of those of a layout with these counts.
 proof fn goal_allows_surcharges(
   bound: Bound,
   max_cost: Cost,
-  cut_count: Int,
-  piece_count: Int,
-  cuts: Int,
+  major_count: Int,
+  minor_count: Int,
+  major: Int,
   blend: Int,
   score: Score,
 ) {
-  require bound.cuts.unit == bound.blend.unit,
-    bound.cuts.totals.size > 0,
+  require bound.major.unit == bound.blend.unit,
+    bound.major.totals.size > 0,
     bound.blend.totals.size > 0
-  require cut_count >= 0, piece_count >= 0, (cut_count << 32) + piece_count <= max_cost
-  require bound.cuts.totals[0] >= 0, bound.blend.totals[0] >= 0
-  require 0 <= cuts <= bound.cuts.unit * pieces_per_cut * cut_count - bound.cuts.totals[0]
+  require major_count >= 0, minor_count >= 0, (major_count << 32) + minor_count <= max_cost
+  require bound.major.totals[0] >= 0, bound.blend.totals[0] >= 0
+  require 0 <= major <= bound.major.unit * minors_per_major * major_count - bound.major.totals[0]
   require 0
     <= blend
-    <= bound.cuts.unit * (pieces_per_cut * cut_count + piece_count) - bound.blend.totals[0]
-  require bound.cuts.unit * (pieces_per_cut * cut_count + piece_count) <= max_half
-  require score == (cuts << 32) + blend
+    <= bound.major.unit * (minors_per_major * major_count + minor_count) - bound.blend.totals[0]
+  require bound.major.unit * (minors_per_major * major_count + minor_count) <= max_half
+  require score == (major << 32) + blend
   claim if bound.goal(max_cost) returns goal { goal.allows(score) }
 }
 
 spec fn Bound.score_of_all(self, pieces: [Piece]) -> Int {
-  (pieces.sum(piece => @cuts.surcharge_of(piece)) << 32)
+  (pieces.sum(piece => @major.surcharge_of(piece)) << 32)
     + pieces.sum(piece => @blend.surcharge_of(piece))
 }
 
@@ -170,11 +170,11 @@ proof fn surcharges_add_up(prices: Prices, floor: Floor, shapes: [Shape], pieces
   pieces_add_up_to_totals(prices, floor, shapes, pieces, 0, 0)
   sum_of_surcharges(prices, pieces)
   tiling_has_few_pieces(floor, pieces, shapes)
-  prove units_of(prices.measure, pieces) <= (2 * pieces_per_cut + 1) * floor.square_count
+  prove units_of(prices.measure, pieces) <= (2 * minors_per_major + 1) * floor.square_count
 }
 
 spec fn units_of(measure: Measure, pieces: [Piece]) -> Int {
-  pieces_per_cut * pieces.sum(piece => piece.shape.cuts) + measure.piece_units * pieces.size
+  minors_per_major * pieces.sum(piece => piece.shape.cuts) + measure.minor_units * pieces.size
 }
 
 proof fn sum_of_surcharges(prices: Prices, pieces: [Piece]) {

@@ -1,20 +1,21 @@
-// What a layout costs: its cuts, and then its pieces to break a tie. The cuts are in the high half
-// of one number, so costs are added and compared in one instruction.
+// What a layout costs: a major count, which is its cuts, and then a minor one to break a tie, which
+// is its pieces. The major is in the high half of one number, so costs are added and compared in
+// one instruction.
 import ./layout { Piece }
 import ./tiles { Cuts }
 
 pub type Cost = Int
 
-const piece_bits = 32
+const minor_bits = 32
 
-pub fn of(cut_count: Int, piece_count: Int) -> Cost { (cut_count << piece_bits) + piece_count }
+pub fn of(major_count: Int, minor_count: Int) -> Cost { (major_count << minor_bits) + minor_count }
 pub fn of_piece(cut_count: Cuts) -> Cost { of(cut_count, 1) }
 
 pub spec fn of_layout(pieces: [Piece]) -> Int {
-  (pieces.sum(piece => piece.shape.cuts) << piece_bits) + pieces.size
+  (pieces.sum(piece => piece.shape.cuts) << minor_bits) + pieces.size
 }
 
-pub fn cuts(cost: Cost) -> Int { cost >> piece_bits }
-pub fn pieces(cost: Cost) -> Int { cost % (1 << piece_bits) }
+pub fn major(cost: Cost) -> Int { cost >> minor_bits }
+pub fn minor(cost: Cost) -> Int { cost % (1 << minor_bits) }
 
 pub const unlimited: Cost = Int.max_value()

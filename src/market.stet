@@ -12,7 +12,7 @@ import ./bound { Bound, Measure, Prices }
 import ./floor { Floor }
 import ./tiles { Shape }
 
-const first_sharpness: F32 = 2.6  // halvings of demand for a surcharge of one cut
+const first_sharpness: F32 = 2.6  // halvings of demand for a surcharge of one major
 const base_halvings: F32 = 4.8    // for a piece with no surcharge
 const step_size: F32 = 2.0
 const momentum: F32 = 0.982
@@ -27,15 +27,15 @@ const no_floor: F32 = -1e30
 const lanes = 16
 type Lanes = [F32; lanes]
 
-pub type Market { floor: read Floor, shapes: [Shape], grids: Grids, cuts: Bids, blend: Bids }
-  claim @cuts.measure is :cuts and @blend.measure is :blend
+pub type Market { floor: read Floor, shapes: [Shape], grids: Grids, major: Bids, blend: Bids }
+  claim @major.measure is :major and @blend.measure is :blend
 
 // With more rounds planned, the steps get finer more slowly, and the prices end up nearer the best.
 pub fn Market.new(floor: Floor, shapes: [Shape], planned_rounds: Size) -> Market {
   grids = Grids.new(floor, shapes)
-  cuts = grids.open(shapes, :cuts, rounds_for_cuts(planned_rounds))
+  major = grids.open(shapes, :major, rounds_for_major(planned_rounds))
   blend = grids.open(shapes, :blend, planned_rounds)
-  Market { floor, shapes, grids, cuts, blend }
+  Market { floor, shapes, grids, major, blend }
 }
 
 // Goes on until there have been this many rounds in all.
@@ -43,13 +43,13 @@ pub fn Market.trade_until(edit self, rounds: Size) -> Bound {
   claim result.is_safe(@floor, @shapes)
 
   Bound {
-    cuts: @grids.trade(edit @cuts, rounds_for_cuts(rounds), @floor, @shapes),
+    major: @grids.trade(edit @major, rounds_for_major(rounds), @floor, @shapes),
     blend: @grids.trade(edit @blend, rounds, @floor, @shapes),
   }
 }
 
-// The cuts only have to be known to within one, and the blend to within a piece.
-fn rounds_for_cuts(rounds: Size) -> Size { rounds * 2 / 3 }
+// The major only has to be known to within one, and the blend to within a minor.
+fn rounds_for_major(rounds: Size) -> Size { rounds * 2 / 3 }
 
 // The charges, in cuts, for the pieces of one height, from the narrowest to the widest.
 type Charges = List<F32>

@@ -23,7 +23,7 @@ test "the prices find a cut for tiles of every width" {
   floor = Floor.of(Room.parse(rectangle(length + 1, length + 1)))
   shapes = tiles.shapes([cuttable(1, length)], floor.height, floor.width)
   var market = Market.new(floor, shapes, 200)
-  expect cost.cuts(market.trade_until(200).least_cost()) == 1
+  expect cost.major(market.trade_until(200).least_cost()) == 1
 }
 
 test "no floor that the edge can hold takes a piece that's too wide to unroll" {

@@ -13,11 +13,11 @@ pub fn bound_for(floor: Floor, shapes: [Shape]) -> Bound {
   claim result.is_safe(floor, shapes)
 
   (is_reached, stripes) = (reached_squares(floor, shapes), uneven_stripes(floor, shapes))
-  cuts = Prices.at_most(floor, shapes, :cuts, (row, column) => {
+  major = Prices.at_most(floor, shapes, :major, (row, column) => {
     F32(Int(not is_reached[row * floor.width + column]) + (stripes?.price(row, column) else 0))
   })
 
-  Bound { cuts, blend: Prices.at_most(floor, shapes, :blend, (_, _) => 0.0) }
+  Bound { major, blend: Prices.at_most(floor, shapes, :blend, (_, _) => 0.0) }
 }
 
 // Returns whether any shape can cover each square, in reading order.

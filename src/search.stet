@@ -187,7 +187,7 @@ fn Search.is_settled(self) -> Bool { @ruled_out >= @max_useful() }
 
 // The most that a layout could cost and still save a cut.
 fn Search.max_with_fewer_cuts(self) -> Cost {
-  if @best is some(best) { cost.of(cost.cuts(best.cost), 0) - 1 } else { cost.unlimited }
+  if @best is some(best) { cost.of(cost.major(best.cost), 0) - 1 } else { cost.unlimited }
 }
 
 fn Search.has_fewest_cuts(self) -> Bool { @ruled_out >= @max_with_fewer_cuts() }
@@ -313,7 +313,7 @@ fn Search.set_bound(edit self, take bound: Bound) {
 
   // A layout that needs a cut can't be made from whole tiles.
   least_cost = bound.least_cost()
-  is_impossible = cost.cuts(least_cost) > 0 and not @can_cut()
+  is_impossible = cost.major(least_cost) > 0 and not @can_cut()
   @ruled_out = if is_impossible { cost.unlimited } else { max(@ruled_out, least_cost - 1) }
   @bound = bound
 }
@@ -381,7 +381,7 @@ fn Search.sweep(self, max_cost: Cost, breadth: Breadth, edit patience: Int) -> (
   var goal = Goal.unpriced(max_cost), ranking: Ranking<n> = :by_cost
   if @bound is some(bound) {
     goal = bound.goal(max_cost)
-    ranking = :by_surcharge(@packing.all_seams(), bound.weight_of_piece() * 3 / 2)
+    ranking = :by_surcharge(@packing.all_seams(), bound.weight_of_minor() * 3 / 2)
   }
 
   var frontier = Frontier.new<n>(min(breadth.at_first, @max_states), @floor.square_count, ranking)

@@ -286,8 +286,8 @@ test "with little memory, no answer has more cuts than the sweeps without prices
   max_cost = unpriced.widen_without_prices()
   unpriced.use_all_memory_without_prices(max_cost)
   (best, has_dropped, _) = search<1>(floor, shapes, bytes_for(max_states))
-  expect cost.cuts(best?.cost else cost.unlimited)
-    <= cost.cuts(unpriced.best?.cost else cost.unlimited)
+  expect cost.major(best?.cost else cost.unlimited)
+    <= cost.major(unpriced.best?.cost else cost.unlimited)
   expect unpriced.has_filled_memory or not has_dropped
 }
 
