@@ -9,7 +9,7 @@ fn cuts_and_pieces(drawing: Str, stock: [Tile]) -> (Int, Int)? {
   room = Room.parse(drawing)
   floor = Floor.of(room)
   shapes = tiles.shapes(stock, floor.height, floor.width)
-  pieces = floor.pieces((try cheapest(floor, shapes)).map(at => shapes[at]))
+  pieces = floor.as_drawn(floor.lay((try cheapest(floor, shapes)).map(at => shapes[at])))
   checked = Layout.checked(room, stock, pieces) else panic("the bond breaks a rule")
   (checked.cuts(), pieces.size)
 }

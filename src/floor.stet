@@ -134,6 +134,20 @@ pub inline fn Floor.has_all(self, top: Int, left: Int, height: Int, width: Int) 
   true
 }
 
+pub inline fn Floor.has_any(self, top: Int, left: Int, height: Int, width: Int) -> Bool {
+  claim result == any row in top..top + height {
+    any column in left..left + width { @is_floor(row, column) }
+  }
+
+  for row in top..top + height {
+    for column in left..left + width {
+      if @has(row, column) { return true }
+    }
+  }
+
+  false
+}
+
 // Visits each shape that fits with its top left corner on this square, and its position in the
 // list.
 pub inline fn Floor.each_fitting(
@@ -185,26 +199,31 @@ inline fn Floor.tallest(self, widest: Side, row: Int, column: Int) -> [u8; tiles
   tallest
 }
 
-// Lays each shape in turn on the first bare square, and returns the pieces in the drawing's
-// coordinates and reading order.
-pub fn Floor.pieces(self, shapes: [Shape]) -> List<Piece> {
-  claim result.size <= shapes.size
-  claim result.sum(piece => piece.shape.cuts) <= shapes.sum(shape => shape.cuts)
+// Lays each shape in turn on the first bare square, in the floor's own coordinates.
+pub fn Floor.lay(self, shapes: [Shape]) -> List<Piece> {
+  claim every piece in result { shapes.has(piece.shape) }
 
   var pieces = List<Piece>(), covered_to = List.filled(@width, 0)
   for row in 0..@height {
-    invariant pieces.size <= shapes.size
-      and pieces.sum(piece => piece.shape.cuts) == shapes[..pieces.size].sum(shape => shape.cuts)
-
     for column in 0..@width {
       if not @has(row, column) or covered_to[column] > row { continue }
       shape = shapes[pieces.size]
       covered_to[column..column + shape.width].fill(row + shape.height)
-      pieces.push(@piece(row, column, shape))
+      pieces.push(Piece { row, column, shape })
     }
   }
 
-  pieces.sorted_by(piece => (piece.row, piece.column))
+  pieces
+}
+
+// Returns the pieces in the drawing's coordinates and reading order.
+pub fn Floor.as_drawn(self, pieces: [Piece]) -> List<Piece> {
+  claim result.size == pieces.size
+  claim result.sum(piece => piece.shape.cuts) == pieces.sum(piece => piece.shape.cuts)
+
+  pieces
+    .map(piece => @piece(piece.row, piece.column, piece.shape))
+    .sorted_by(piece => (piece.row, piece.column))
 }
 
 fn Floor.piece(self, row: Size, column: Size, shape: Shape) -> Piece {

@@ -1,4 +1,5 @@
 import random
+import ./flaws { Standard }
 import ./tiles { Side, Tile, TileSize }
 
 pub fn whole(a: Side, b: Side) -> Tile { Tile { size: TileSize.of_sides(a, b), may_cut: false } }
@@ -24,6 +25,12 @@ pub fn random_stock(edit rng: random.Rng) -> List<Tile> {
     size: TileSize.of_sides(1 + rng.below(2 + rng.below(3)), 1 + rng.below(4)),
     may_cut: rng.below(2) == 0,
   })
+}
+
+// At least one of the two options is given.
+pub fn random_standard(edit rng: random.Rng) -> Standard {
+  if rng.below(3) == 0 { return Standard { hides_cuts: true } }
+  Standard { hides_cuts: rng.below(3) > 0, min_strip: 1 + rng.below(4) }
 }
 
 pub const house_stocks: List<List<Tile>> = [

@@ -34,7 +34,7 @@ pub fn best_pieces(room: Room, stock: [Tile]) -> List<Piece>? {
     }
   }
 
-  floor.pieces((try states.first()).shapes)
+  floor.as_drawn(floor.lay((try states.first()).shapes))
 }
 
 fn step_past(take state: State, column: Int, edit next: Map<List<Column>, State>) {

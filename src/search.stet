@@ -82,7 +82,7 @@ pub fn solve(room: Room, stock: [Tile], max_bytes: Size) -> Outcome {
   proof floor_stands_for_room(floor, shapes, room, stock, cost_with_fewer_cuts(best))
 
   checked = best.map(solution => {
-    pieces = floor.pieces(solution.shapes.map(index => shapes[index]))
+    pieces = floor.as_drawn(floor.lay(solution.shapes.map(index => shapes[index])))
     prove solution.shapes.map(index => shapes[index]).sum(shape => shape.cuts)
       == solution.shapes.sum(index => shapes.get(index)?.cuts else 0)
     Layout.checked(room, stock, pieces) else panic("the sweep's layout breaks a rule")

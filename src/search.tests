@@ -48,7 +48,8 @@ fn expect_plain_layout(drawing: Str, stock: [Tile]) {
   floor = Floor.of(room)
   shapes = tiles.shapes(stock, floor.height, floor.width)
   (unpriced, _) = sweep(floor, shapes, 1 << 20, cost.unlimited)
-  expect unpriced.map(found => floor.pieces(found.shapes.map(index => shapes[index]))) == expected
+  expect unpriced.map(found => floor.as_drawn(floor.lay(found.shapes.map(index => shapes[index]))))
+    == expected
 
   var wide = Search.new<1>(floor, shapes, 1 << 20)
   wide.widen_with_prices()

@@ -1,0 +1,108 @@
+// What a search is charged for each piece. The cuts only depend on a piece's size, but its flaws
+// depend on where it lies.
+import ./cost { Cost }
+import ./flaws { Flaws, Standard }
+import ./floor { Floor }
+import ./layout { Piece }
+import ./tiles { Shape, Side, Tile }
+
+pub type Aim =
+  | fewest_cuts   // and then the fewest pieces
+  | fewest_flaws  // and then the fewest cuts
+
+// The two halves of a piece's cost.
+pub data Charge { major: Int, minor: Int }
+
+pub fn Charge.cost(self) -> Cost { cost.of(@major, @minor) }
+
+pub type Tariff {
+  pub readonly aim: Aim,
+  pub readonly standard: Standard,
+  longest: [u8; tiles.max_side + 1],  // for each breadth, the longest tile that may be cut
+}
+
+pub fn Tariff.of_cuts() -> Tariff { Tariff.new(:fewest_cuts, Standard {}, []) }
+
+pub fn Tariff.new(aim: Aim, standard: Standard, stock: [Tile]) -> Tariff {
+  claim result.aim == aim and result.standard == standard and result.is_for(stock)
+
+  var longest = [u8(0); tiles.max_side + 1]
+  for at, tile in stock {
+    invariant Tariff { aim, standard, longest }.is_for(stock[..at])
+
+    if not tile.may_cut { continue }
+    (short, long) = (tile.size.short, tile.size.long)
+    longest[short] = max(longest[short], u8(long))
+    longest[long] = max(longest[long], u8(short))
+  }
+
+  Tariff { aim, standard, longest }
+}
+
+pub spec fn Tariff.is_for(self, stock: [Tile]) -> Bool {
+  every length: Side, breadth: Side {
+    (@longest[breadth] > length) == any tile in stock { tile.can_shorten_to(length, breadth) }
+  }
+}
+
+pub inline fn Tariff.charge(self, floor: Floor, row: Int, column: Int, shape: Shape) -> Charge {
+  if @aim is :fewest_cuts { return @charge_for(0, shape.cuts) }
+  @charge_for(@flaws(floor, row, column, shape), shape.cuts)
+}
+
+pub inline fn Tariff.charge_for(self, flaws: Flaws, cuts: tiles.Cuts) -> Charge {
+  match @aim {
+    :fewest_cuts => Charge { major: cuts, minor: 1 }
+    :fewest_flaws => Charge { major: flaws, minor: cuts }
+  }
+}
+
+// No piece is charged more than this, in either half.
+pub fn Tariff.dearest(self) -> Charge { @charge_for(4, 2) }
+
+// The pieces are in the floor's own coordinates.
+pub fn Tariff.cost_of(self, floor: Floor, pieces: [Piece]) -> Cost {
+  claim result == @of_layout(floor, pieces)
+
+  pieces.sum(piece => @charge(floor, piece.row, piece.column, piece.shape).cost())
+}
+
+pub spec fn Tariff.of_layout(self, floor: Floor, pieces: [Piece]) -> Int {
+  (@majors(floor, pieces) << 32) + @minors(floor, pieces)
+}
+
+pub spec fn Tariff.majors(self, floor: Floor, pieces: [Piece]) -> Int {
+  pieces.sum(piece => @of_piece(floor, piece).major)
+}
+
+pub spec fn Tariff.minors(self, floor: Floor, pieces: [Piece]) -> Int {
+  pieces.sum(piece => @of_piece(floor, piece).minor)
+}
+
+pub spec fn Tariff.of_piece(self, floor: Floor, piece: Piece) -> Charge {
+  @charge(floor, piece.row, piece.column, piece.shape)
+}
+
+// Returns the fewest flaws that any tile could give a piece in this place.
+fn Tariff.flaws(self, floor: Floor, row: Int, column: Int, shape: Shape) -> Flaws {
+  if shape.cuts == 0 { return 0 }
+  (height, width) = (shape.height, shape.width)
+  shows_down = @standard.hides_cuts
+    and floor.has_any(row - 1, column, 1, width)
+    and floor.has_any(row + height, column, 1, width)
+  shows_across = @standard.hides_cuts
+    and floor.has_any(row, column - 1, height, 1)
+    and floor.has_any(row, column + width, height, 1)
+  @flaws_if(shape, shows_down, shows_across)
+}
+
+// Takes whether a cut would be on show at both the top and the bottom, and at both left and right.
+pub fn Tariff.flaws_if(self, shape: Shape, shows_down: Bool, shows_across: Bool) -> Flaws {
+  down = Int(shows_down) + Int(@standard.is_thin(shape.height))
+  across = Int(shows_across) + Int(@standard.is_thin(shape.width))
+  if shape.cuts == 0 { return 0 }
+  if shape.cuts == 2 { return down + across }
+  if @longest[shape.width] <= shape.height { return across }
+  if @longest[shape.height] <= shape.width { return down }
+  min(down, across)
+}
