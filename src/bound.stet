@@ -12,6 +12,7 @@ part bound_proofs
 import ./cost { Cost }
 import ./floor { Floor, tiling_fits, tiling_has_few_pieces }
 import ./layout { Piece }
+import ./tariff { Charge, Tariff }
 import ./tiles { Shape }
 
 // Costs are ordered by their major counts and then by their minor ones, which takes two sets of
@@ -21,10 +22,9 @@ const minors_per_major = 4
 type Unit = Int where it > 0
 
 // Prices are in fixed point. This is what a minor counts for in the blend. It's less on a huge
-// floor, so that even one that's laid in single squares, with two cuts each, has a blend that fits
-// in a Score.
-fn unit_for(floor: Floor) -> Unit {
-  min(1 << 14, max_half / ((2 * minors_per_major + 1) * floor.square_count))
+// floor, so that even one with the dearest piece on every square has a blend that fits in a Score.
+fn unit_for(floor: Floor, tariff: Tariff) -> Unit {
+  min(1 << 14, max_half / (Measure.blend.units(tariff.dearest()) * floor.square_count))
 }
 
 pub table Measure | minor_units: Int {
@@ -35,7 +35,9 @@ pub table Measure | minor_units: Int {
 // Returns what an uncut piece costs, counting a cut as 1.
 pub fn Measure.piece_charge(self) -> F32 { F32(@minor_units) / F32(minors_per_major) }
 
-fn Measure.units(self, shape: Shape) -> Int { shape.cuts * minors_per_major + @minor_units }
+fn Measure.units(self, charge: Charge) -> Int {
+  charge.major * minors_per_major + charge.minor * @minor_units
+}
 
 // Far beyond any useful price, and small enough that the largest floor's add up to a Cost.
 const max_price_in_majors = 32
@@ -43,14 +45,14 @@ const max_price_in_majors = 32
 // Each point has the price of all of the squares that are below it and on its right.
 pub type Prices { measure: Measure, unit: Unit, stride: Size, totals: List<Int> }
 
-pub spec fn Prices.are_safe(self, floor: Floor, shapes: [Shape]) -> Bool {
+pub spec fn Prices.are_safe(self, floor: Floor, shapes: [Shape], tariff: Tariff) -> Bool {
   @stride == floor.width + 1
     and ends_in_zeros(@totals, floor)
     and @totals[0] >= 0
-    and @unit * (2 * minors_per_major + 1) * floor.square_count <= max_half
+    and @unit * Measure.blend.units(tariff.dearest()) * floor.square_count <= max_half
     and every row in 0..floor.height {
       every column in 0..floor.width {
-        is_safe_at(@totals, @unit, @measure, floor, shapes, row, column)
+        is_safe_at(@totals, @unit, @measure, floor, shapes, tariff, row, column)
       }
     }
 }
@@ -71,6 +73,7 @@ spec fn is_safe_at(
   measure: Measure,
   floor: Floor,
   shapes: [Shape],
+  tariff: Tariff,
   row: Int,
   column: Int,
 ) -> Bool {
@@ -79,7 +82,7 @@ spec fn is_safe_at(
     and every shape in shapes {
       if floor.fits(row, column, shape.height, shape.width) {
         price_of(totals, stride, row, column, row + shape.height, column + shape.width)
-          <= unit * measure.units(shape)
+          <= unit * measure.units(tariff.charge(floor, row, column, shape))
       }
     }
 }
@@ -100,15 +103,16 @@ spec fn total_at(totals: [Int], stride: Int, row: Int, column: Int) -> Int {
 pub fn Prices.at_most(
   floor: Floor,
   shapes: [Shape],
+  tariff: Tariff,
   measure: Measure,
   guess: fn(Int, Int) -> F32,
 ) -> Prices {
-  claim result.are_safe(floor, shapes)
+  claim result.are_safe(floor, shapes, tariff)
     and result.measure == measure
-    and result.unit == unit_for(floor)
+    and result.unit == unit_for(floor, tariff)
 
   (stride, widest) = (floor.width + 1, tiles.widest(shapes))
-  unit = unit_for(floor)
+  unit = unit_for(floor, tariff)
   per_major = unit * minors_per_major
   max_price = max_price_in_majors * per_major
   var totals = List.filled((floor.height + 1) * stride, 0)
@@ -120,7 +124,9 @@ pub fn Prices.at_most(
     for column in reverse 0..floor.width {
       invariant every r in row..floor.height {
         every c in 0..floor.width {
-          if r > row or c >= column { is_safe_at(totals, unit, measure, floor, shapes, r, c) }
+          if r > row or c >= column {
+            is_safe_at(totals, unit, measure, floor, shapes, tariff, r, c)
+          }
         }
       }
 
@@ -141,22 +147,25 @@ pub fn Prices.at_most(
                     row + earlier.height,
                     column + earlier.width,
                   )
-                <= unit * measure.units(earlier)
+                <= unit * measure.units(tariff.charge(floor, row, column, earlier))
             }
           }
 
           around = price_around(totals, stride, at, shape.height, shape.width)
-          total = min(total, around + unit * measure.units(shape))
+          total =
+            min(total, around + unit * measure.units(tariff.charge(floor, row, column, shape)))
         })
       }
 
       totals[at] = total
 
       // This square is now safe, and those that were priced before it don't depend on its total.
-      prove is_safe_at(totals, unit, measure, floor, shapes, row, column)
+      prove is_safe_at(totals, unit, measure, floor, shapes, tariff, row, column)
       prove every r in row..floor.height {
         every c in 0..floor.width {
-          if r > row or c > column { is_safe_at(totals, unit, measure, floor, shapes, r, c) }
+          if r > row or c > column {
+            is_safe_at(totals, unit, measure, floor, shapes, tariff, r, c)
+          }
         }
       }
     }
@@ -175,20 +184,20 @@ inline fn price_around(totals: [Int], stride: Size, at: Int, height: Int, width:
 
 fn Prices.total(self) -> Int { @totals[0] }
 
-inline fn Prices.surcharge(self, row: Int, column: Int, shape: Shape) -> Int {
+inline fn Prices.surcharge(self, row: Int, column: Int, shape: Shape, charge: Charge) -> Int {
   at = row * @stride + column
   around = price_around(@totals, @stride, at, shape.height, shape.width)
-  @unit * @measure.units(shape) - (@totals[at] - around)
+  @unit * @measure.units(charge) - (@totals[at] - around)
 }
 
 pub data Bound { major: Prices, blend: Prices }
 
-pub spec fn Bound.is_safe(self, floor: Floor, shapes: [Shape]) -> Bool {
+pub spec fn Bound.is_safe(self, floor: Floor, shapes: [Shape], tariff: Tariff) -> Bool {
   @major.measure is :major
     and @blend.measure is :blend
     and @major.unit == @blend.unit
-    and @major.are_safe(floor, shapes)
-    and @blend.are_safe(floor, shapes)
+    and @major.are_safe(floor, shapes, tariff)
+    and @blend.are_safe(floor, shapes, tariff)
 }
 
 // Returns a cost that no layout is below.
@@ -210,10 +219,17 @@ fn low_half(score: Score) -> Int { score & 0xffff_ffff }
 
 // Returns none if the piece's own surcharge misses the goal, as nearly every piece's does when the
 // goal is near the bound.
-pub inline fn Bound.score(self, row: Int, column: Int, shape: Shape, goal: Goal) -> Score? {
-  major = @major.surcharge(row, column, shape)
+pub inline fn Bound.score(
+  self,
+  row: Int,
+  column: Int,
+  shape: Shape,
+  charge: Charge,
+  goal: Goal,
+) -> Score? {
+  major = @major.surcharge(row, column, shape, charge)
   if major > goal.max_score >> 32 { return none }
-  blend = @blend.surcharge(row, column, shape)
+  blend = @blend.surcharge(row, column, shape, charge)
   if blend <= max_half and goal.allows(score_of(major, blend)) {
     score_of(major, blend)
   } else {

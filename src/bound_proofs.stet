@@ -5,13 +5,14 @@ pub proof fn no_layout_is_below_the_bound(
   bound: Bound,
   floor: Floor,
   shapes: [Shape],
+  tariff: Tariff,
   pieces: [Piece],
 ) {
-  require bound.is_safe(floor, shapes), floor.is_tiled_by(pieces, shapes)
-  claim if bound.least_cost() returns least { least <= cost.of_layout(pieces) }
+  require bound.is_safe(floor, shapes, tariff), floor.is_tiled_by(pieces, shapes)
+  claim if bound.least_cost() returns least { least <= tariff.of_layout(floor, pieces) }
 
-  surcharges_add_up(bound.major, floor, shapes, pieces)
-  surcharges_add_up(bound.blend, floor, shapes, pieces)
+  surcharges_add_up(bound.major, floor, shapes, tariff, pieces)
+  surcharges_add_up(bound.blend, floor, shapes, tariff, pieces)
 }
 
 // So a bound of one cut rules out every layout of whole tiles.
@@ -19,11 +20,12 @@ pub proof fn whole_tiles_cost_less_than_a_cut(
   bound: Bound,
   floor: Floor,
   shapes: [Shape],
+  tariff: Tariff,
   pieces: [Piece],
 ) {
-  require bound.is_safe(floor, shapes), floor.is_tiled_by(pieces, shapes)
+  require bound.is_safe(floor, shapes, tariff), floor.is_tiled_by(pieces, shapes)
   require every shape in shapes { shape.cuts == 0 }
-  claim cost.of_layout(pieces) < cost.of(1, 0)
+  claim tariff.of_layout(floor, pieces) < cost.of(1, 0)
 
   tiling_has_few_pieces(floor, pieces, shapes)
 }
@@ -33,29 +35,31 @@ pub proof fn goal_allows_each_part(
   bound: Bound,
   floor: Floor,
   shapes: [Shape],
+  tariff: Tariff,
   laid: [Piece],
   rest: [Piece],
   max_cost: Cost,
   score: Score,
 ) {
-  require bound.is_safe(floor, shapes), floor.is_tiled_by(laid + rest, shapes)
-  require cost.of_layout(laid + rest) <= max_cost, score == bound.score_of_all(laid)
+  require bound.is_safe(floor, shapes, tariff), floor.is_tiled_by(laid + rest, shapes)
+  require tariff.of_layout(floor, laid + rest) <= max_cost,
+    score == bound.score_of_all(floor, tariff, laid)
   claim if bound.goal(max_cost) returns goal { goal.allows(score) }
 
   pieces = laid + rest
-  surcharges_add_up(bound.major, floor, shapes, pieces)
-  surcharges_add_up(bound.blend, floor, shapes, pieces)
+  surcharges_add_up(bound.major, floor, shapes, tariff, pieces)
+  surcharges_add_up(bound.blend, floor, shapes, tariff, pieces)
   (major, blend) = (
-    laid.sum(piece => bound.major.surcharge_of(piece)),
-    laid.sum(piece => bound.blend.surcharge_of(piece)),
+    laid.sum(piece => bound.major.surcharge_of(floor, tariff, piece)),
+    laid.sum(piece => bound.blend.surcharge_of(floor, tariff, piece)),
   )
-  prove 0 <= major <= pieces.sum(piece => bound.major.surcharge_of(piece))
-  prove 0 <= blend <= pieces.sum(piece => bound.blend.surcharge_of(piece))
+  prove 0 <= major <= pieces.sum(piece => bound.major.surcharge_of(floor, tariff, piece))
+  prove 0 <= blend <= pieces.sum(piece => bound.blend.surcharge_of(floor, tariff, piece))
   goal_allows_surcharges(
     bound,
     max_cost,
-    pieces.sum(piece => piece.shape.cuts),
-    pieces.size,
+    tariff.majors(floor, pieces),
+    tariff.minors(floor, pieces),
     major,
     blend,
     score,
@@ -67,26 +71,34 @@ pub proof fn goal_allows_each_piece(
   bound: Bound,
   floor: Floor,
   shapes: [Shape],
+  tariff: Tariff,
   pieces: [Piece],
   max_cost: Cost,
   piece: Piece,
 ) {
-  require bound.is_safe(floor, shapes), floor.is_tiled_by(pieces, shapes)
-  require cost.of_layout(pieces) <= max_cost, pieces.has(piece)
+  require bound.is_safe(floor, shapes, tariff), floor.is_tiled_by(pieces, shapes)
+  require tariff.of_layout(floor, pieces) <= max_cost, pieces.has(piece)
   claim if bound.goal(max_cost) returns goal {
-    if bound.score(piece.row, piece.column, piece.shape, goal) returns answer {
-      answer is some(score) and score == bound.score_of_all([piece])
+    if bound.score(
+      piece.row,
+      piece.column,
+      piece.shape,
+      tariff.of_piece(floor, piece),
+      goal,
+    ) returns answer {
+      answer is some(score) and score == bound.score_of_all(floor, tariff, [piece])
     }
   }
 
-  surcharges_add_up(bound.major, floor, shapes, pieces)
-  surcharges_add_up(bound.blend, floor, shapes, pieces)
-  (major, blend) = (bound.major.surcharge_of(piece), bound.blend.surcharge_of(piece))
+  surcharges_add_up(bound.major, floor, shapes, tariff, pieces)
+  surcharges_add_up(bound.blend, floor, shapes, tariff, pieces)
+  (major, blend) =
+    (bound.major.surcharge_of(floor, tariff, piece), bound.blend.surcharge_of(floor, tariff, piece))
   goal_allows_surcharges(
     bound,
     max_cost,
-    pieces.sum(each => each.shape.cuts),
-    pieces.size,
+    tariff.majors(floor, pieces),
+    tariff.minors(floor, pieces),
     major,
     blend,
     (major << 32) + blend,
@@ -98,16 +110,20 @@ pub proof fn scores_compare_as_costs_do(
   bound: Bound,
   floor: Floor,
   shapes: [Shape],
+  tariff: Tariff,
   a: [Piece],
   b: [Piece],
 ) {
-  require bound.is_safe(floor, shapes), floor.is_tiled_by(a, shapes), floor.is_tiled_by(b, shapes)
-  claim (bound.score_of_all(a) <= bound.score_of_all(b)) == (cost.of_layout(a) <= cost.of_layout(b))
+  require bound.is_safe(floor, shapes, tariff),
+    floor.is_tiled_by(a, shapes),
+    floor.is_tiled_by(b, shapes)
+  claim (bound.score_of_all(floor, tariff, a) <= bound.score_of_all(floor, tariff, b))
+    == (tariff.of_layout(floor, a) <= tariff.of_layout(floor, b))
 
-  surcharges_add_up(bound.major, floor, shapes, a)
-  surcharges_add_up(bound.blend, floor, shapes, a)
-  surcharges_add_up(bound.major, floor, shapes, b)
-  surcharges_add_up(bound.blend, floor, shapes, b)
+  surcharges_add_up(bound.major, floor, shapes, tariff, a)
+  surcharges_add_up(bound.blend, floor, shapes, tariff, a)
+  surcharges_add_up(bound.major, floor, shapes, tariff, b)
+  surcharges_add_up(bound.blend, floor, shapes, tariff, b)
 }
 
 // The surcharges are part of those of a layout with these counts.
@@ -134,9 +150,9 @@ proof fn goal_allows_surcharges(
   claim if bound.goal(max_cost) returns goal { goal.allows(score) }
 }
 
-spec fn Bound.score_of_all(self, pieces: [Piece]) -> Int {
-  (pieces.sum(piece => @major.surcharge_of(piece)) << 32)
-    + pieces.sum(piece => @blend.surcharge_of(piece))
+spec fn Bound.score_of_all(self, floor: Floor, tariff: Tariff, pieces: [Piece]) -> Int {
+  (pieces.sum(piece => @major.surcharge_of(floor, tariff, piece)) << 32)
+    + pieces.sum(piece => @blend.surcharge_of(floor, tariff, piece))
 }
 
 spec fn Prices.of_piece(self, piece: Piece) -> Int {
@@ -150,38 +166,48 @@ spec fn Prices.of_piece(self, piece: Piece) -> Int {
   )
 }
 
-spec fn Prices.surcharge_of(self, piece: Piece) -> Int {
-  @unit * @measure.units(piece.shape) - @of_piece(piece)
+spec fn Prices.surcharge_of(self, floor: Floor, tariff: Tariff, piece: Piece) -> Int {
+  @unit * @measure.units(tariff.of_piece(floor, piece)) - @of_piece(piece)
 }
 
 // A layout costs the floor's price and its pieces' surcharges, which are never negative.
-proof fn surcharges_add_up(prices: Prices, floor: Floor, shapes: [Shape], pieces: [Piece]) {
-  require prices.are_safe(floor, shapes), floor.is_tiled_by(pieces, shapes)
-  claim every piece in pieces { prices.surcharge_of(piece) >= 0 }
-  claim 0 <= pieces.sum(piece => prices.surcharge_of(piece))
-  claim prices.totals[0] + pieces.sum(piece => prices.surcharge_of(piece))
-    == prices.unit * units_of(prices.measure, pieces)
-  claim prices.unit * units_of(prices.measure, pieces) <= max_half
+proof fn surcharges_add_up(
+  prices: Prices,
+  floor: Floor,
+  shapes: [Shape],
+  tariff: Tariff,
+  pieces: [Piece],
+) {
+  require prices.are_safe(floor, shapes, tariff), floor.is_tiled_by(pieces, shapes)
+  claim every piece in pieces { prices.surcharge_of(floor, tariff, piece) >= 0 }
+  claim 0 <= pieces.sum(piece => prices.surcharge_of(floor, tariff, piece))
+  claim prices.totals[0] + pieces.sum(piece => prices.surcharge_of(floor, tariff, piece))
+    == prices.unit * units_of(prices.measure, floor, tariff, pieces)
+  claim prices.unit * units_of(prices.measure, floor, tariff, pieces) <= max_half
 
-  prove every piece in pieces { prices.surcharge_of(piece) >= 0 } by {
+  prove every piece in pieces { prices.surcharge_of(floor, tariff, piece) >= 0 } by {
     tiling_fits(floor, pieces, shapes, piece)
   }
 
-  pieces_add_up_to_totals(prices, floor, shapes, pieces, 0, 0)
-  sum_of_surcharges(prices, pieces)
+  pieces_add_up_to_totals(prices, floor, shapes, tariff, pieces, 0, 0)
+  sum_of_surcharges(prices, floor, tariff, pieces)
   tiling_has_few_pieces(floor, pieces, shapes)
-  prove units_of(prices.measure, pieces) <= (2 * minors_per_major + 1) * floor.square_count
+  prove units_of(prices.measure, floor, tariff, pieces)
+    <= Measure.blend.units(tariff.dearest()) * floor.square_count
 }
 
-spec fn units_of(measure: Measure, pieces: [Piece]) -> Int {
-  minors_per_major * pieces.sum(piece => piece.shape.cuts) + measure.minor_units * pieces.size
+spec fn units_of(measure: Measure, floor: Floor, tariff: Tariff, pieces: [Piece]) -> Int {
+  minors_per_major * tariff.majors(floor, pieces)
+    + measure.minor_units * tariff.minors(floor, pieces)
 }
 
-proof fn sum_of_surcharges(prices: Prices, pieces: [Piece]) {
-  claim pieces.sum(piece => prices.surcharge_of(piece))
-    == prices.unit * units_of(prices.measure, pieces) - prices.beyond(pieces, 0, 0)
+proof fn sum_of_surcharges(prices: Prices, floor: Floor, tariff: Tariff, pieces: [Piece]) {
+  claim pieces.sum(piece => prices.surcharge_of(floor, tariff, piece))
+    == prices.unit * units_of(prices.measure, floor, tariff, pieces) - prices.beyond(pieces, 0, 0)
 
-  if pieces.size > 0 { sum_of_surcharges(prices, pieces[..pieces.size - 1]) }
+  if pieces.size > 0 {
+    sum_of_surcharges(prices, floor, tariff, pieces[..pieces.size - 1])
+  }
 }
 
 // The price of the parts of the pieces that are below a point and on its right.
@@ -205,11 +231,12 @@ proof fn pieces_add_up_to_totals(
   prices: Prices,
   floor: Floor,
   shapes: [Shape],
+  tariff: Tariff,
   pieces: [Piece],
   row: Int,
   column: Int,
 ) {
-  require prices.are_safe(floor, shapes), floor.is_tiled_by(pieces, shapes)
+  require prices.are_safe(floor, shapes, tariff), floor.is_tiled_by(pieces, shapes)
   require 0 <= row <= floor.height, 0 <= column <= floor.width
   claim prices.beyond(pieces, row, column) == total_at(prices.totals, prices.stride, row, column)
   decreases floor.height - row + floor.width - column
@@ -219,9 +246,9 @@ proof fn pieces_add_up_to_totals(
       tiling_fits(floor, pieces, shapes, piece)
     }
   } else {
-    pieces_add_up_to_totals(prices, floor, shapes, pieces, row + 1, column)
-    pieces_add_up_to_totals(prices, floor, shapes, pieces, row, column + 1)
-    pieces_add_up_to_totals(prices, floor, shapes, pieces, row + 1, column + 1)
+    pieces_add_up_to_totals(prices, floor, shapes, tariff, pieces, row + 1, column)
+    pieces_add_up_to_totals(prices, floor, shapes, tariff, pieces, row, column + 1)
+    pieces_add_up_to_totals(prices, floor, shapes, tariff, pieces, row + 1, column + 1)
     square_is_paid_by_each_piece_on_it(prices, pieces, row, column)
   }
 }

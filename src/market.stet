@@ -10,6 +10,7 @@
 // are used, so every machine gets the same prices.
 import ./bound { Bound, Measure, Prices }
 import ./floor { Floor }
+import ./tariff { Tariff }
 import ./tiles { Shape }
 
 const first_sharpness: F32 = 2.6  // halvings of demand for a surcharge of one major
@@ -27,24 +28,36 @@ const no_floor: F32 = -1e30
 const lanes = 16
 type Lanes = [F32; lanes]
 
-pub type Market { floor: read Floor, shapes: [Shape], grids: Grids, major: Bids, blend: Bids }
+pub type Market {
+  floor: read Floor,
+  shapes: [Shape],
+  tariff: Tariff,
+  grids: Grids,
+  major: Bids,
+  blend: Bids,
+}
   claim @major.measure is :major and @blend.measure is :blend
 
 // With more rounds planned, the steps get finer more slowly, and the prices end up nearer the best.
-pub fn Market.new(floor: Floor, shapes: [Shape], planned_rounds: Size) -> Market {
+pub fn Market.new(
+  floor: Floor,
+  shapes: [Shape],
+  take tariff: Tariff,
+  planned_rounds: Size,
+) -> Market {
   grids = Grids.new(floor, shapes)
   major = grids.open(shapes, :major, rounds_for_major(planned_rounds))
   blend = grids.open(shapes, :blend, planned_rounds)
-  Market { floor, shapes, grids, major, blend }
+  Market { floor, shapes, tariff, grids, major, blend }
 }
 
 // Goes on until there have been this many rounds in all.
 pub fn Market.trade_until(edit self, rounds: Size) -> Bound {
-  claim result.is_safe(@floor, @shapes)
+  claim result.is_safe(@floor, @shapes, @tariff)
 
   Bound {
-    major: @grids.trade(edit @major, rounds_for_major(rounds), @floor, @shapes),
-    blend: @grids.trade(edit @blend, rounds, @floor, @shapes),
+    major: @grids.trade(edit @major, rounds_for_major(rounds), @floor, @shapes, @tariff),
+    blend: @grids.trade(edit @blend, rounds, @floor, @shapes, @tariff),
   }
 }
 
@@ -148,7 +161,14 @@ fn Grids.open(self, shapes: [Shape], measure: Measure, planned_rounds: Size) -> 
 }
 
 // Goes on until the bids have had this many rounds in all, and returns safe prices.
-fn Grids.trade(edit self, edit bids: Bids, rounds: Size, floor: Floor, shapes: [Shape]) -> Prices {
+fn Grids.trade(
+  edit self,
+  edit bids: Bids,
+  rounds: Size,
+  floor: Floor,
+  shapes: [Shape],
+  tariff: Tariff,
+) -> Prices {
   while bids.rounds < rounds {
     sharpness = bids.sharpness(bids.rounds)
     @make_offers(bids, sharpness)
@@ -157,7 +177,7 @@ fn Grids.trade(edit self, edit bids: Bids, rounds: Size, floor: Floor, shapes: [
     bids.rounds += 1
   }
 
-  Prices.at_most(floor, shapes, bids.measure, (row, column) => {
+  Prices.at_most(floor, shapes, tariff, bids.measure, (row, column) => {
     bids.prices[(column + 1) * @stride + row]
   })
 }

@@ -5,19 +5,20 @@
 // They're only guesses, which bound.stet makes safe, so a slip here can't change an answer.
 import ./bound { Bound, Prices }
 import ./floor { Floor }
+import ./tariff { Tariff }
 import ./tiles { Shape }
 
 // Returns a bound of at least one cut if the floor has a gap that no shape fits, or stripes that
 // the shapes can't cover.
-pub fn bound_for(floor: Floor, shapes: [Shape]) -> Bound {
-  claim result.is_safe(floor, shapes)
+pub fn bound_for(floor: Floor, shapes: [Shape], tariff: Tariff) -> Bound {
+  claim result.is_safe(floor, shapes, tariff)
 
   (is_reached, stripes) = (reached_squares(floor, shapes), uneven_stripes(floor, shapes))
-  major = Prices.at_most(floor, shapes, :major, (row, column) => {
+  major = Prices.at_most(floor, shapes, tariff, :major, (row, column) => {
     F32(Int(not is_reached[row * floor.width + column]) + (stripes?.price(row, column) else 0))
   })
 
-  Bound { major, blend: Prices.at_most(floor, shapes, :blend, (_, _) => 0.0) }
+  Bound { major, blend: Prices.at_most(floor, shapes, tariff, :blend, (_, _) => 0.0) }
 }
 
 // Returns whether any shape can cover each square, in reading order.

@@ -6,7 +6,7 @@ import ./tiles { Tile }
 fn has_obstacle(drawing: Str, stock: [Tile]) -> Bool {
   floor = Floor.of(Room.parse(drawing))
   shapes = tiles.shapes(stock, floor.height, floor.width)
-  cost.major(bound_for(floor, shapes).least_cost()) > 0
+  cost.major(bound_for(floor, shapes, Tariff.of_cuts()).least_cost()) > 0
 }
 
 test "a square that no tile can cover is an obstacle" {

@@ -11,6 +11,7 @@ import ./layout { Layout, Piece }
 import ./market { Market }
 import ./obstacle
 import ./room { Room }
+import ./tariff { Tariff }
 import ./tiles { Shape, Tile }
 
 pub data TooWide { width: Int, max_width: Int }
@@ -158,6 +159,7 @@ const hasty_visits = 1_500_000
 type Search<n> {
   floor: read Floor,
   shapes: [Shape],
+  tariff: Tariff,
   packing: Packing<n>,
   max_states: Size,
   bound: Bound? = none,
@@ -167,7 +169,7 @@ type Search<n> {
   patience: Int = patient_visits,
 }
   claim tiles.is_in_order(@shapes)
-  claim if @bound is some(bound) { bound.is_safe(@floor, @shapes) }
+  claim if @bound is some(bound) { bound.is_safe(@floor, @shapes, @tariff) }
   claim if @best is some(best) { best.is_costed(@shapes) }
   claim every method { @follows_from(old self) }
 
@@ -175,7 +177,7 @@ fn Search.new<n>(floor: Floor, shapes: [Shape], max_states: Size) -> Search<n> {
   proved require tiles.is_in_order(shapes)
 
   packing = Packing.new<n>(shapes, floor.width)
-  Search { floor, shapes, packing, max_states }
+  Search { floor, shapes, tariff: Tariff.of_cuts(), packing, max_states }
 }
 
 // The most that a layout could cost and still be an improvement.
@@ -195,7 +197,7 @@ fn Search.has_fewest_cuts(self) -> Bool { @ruled_out >= @max_with_fewer_cuts() }
 fn Search.can_cut(self) -> Bool { @shapes.any(shape => shape.cuts > 0) }
 
 fn Search.look_for_obstacles(edit self) {
-  if not @can_cut() { @set_bound(obstacle.bound_for(@floor, @shapes)) }
+  if not @can_cut() { @set_bound(obstacle.bound_for(@floor, @shapes, @tariff)) }
 }
 
 // Each try gives the prices more rounds, and then sweeps with more states for a layout that's this
@@ -213,7 +215,7 @@ fn Search.look_near_bound(edit self) {
   // Each piece adds its own error to the bound, so a floor of many pieces needs finer prices.
   pieces = @floor.square_count / tiles.largest_area(@shapes)
   var rounds = min(20 + (100 * pieces).isqrt(), 160)
-  var market = Market.new(@floor, @shapes, rounds)
+  var market = Market.new(@floor, @shapes, @tariff, rounds)
   for attempt in Try.all {
     // No try forgets a drop, or rules out a layout that exists.
     invariant @follows_from(old self)
@@ -230,7 +232,7 @@ fn Search.look_near_bound(edit self) {
 const patient_rounds = 500
 
 fn Search.widen_with_prices(edit self) {
-  var market = Market.new(@floor, @shapes, patient_rounds)
+  var market = Market.new(@floor, @shapes, @tariff, patient_rounds)
   @set_bound(market.trade_until(patient_rounds))
   for size in quick_sizes(@max_states) {
     breadth = Breadth { at_first: size, after_drop: size }
@@ -292,23 +294,23 @@ fn Search.look_for_fewer_pieces(edit self) {
 }
 
 fn Search.set_bound(edit self, take bound: Bound) {
-  proved require bound.is_safe(@floor, @shapes)
+  proved require bound.is_safe(@floor, @shapes, @tariff)
 
   spec given = bound
   prove every pieces: List<Piece> {
     if @floor.is_tiled_by(pieces, @shapes) {
-      if given.least_cost() returns least { least <= cost.of_layout(pieces) }
+      if given.least_cost() returns least { least <= @tariff.of_layout(@floor, pieces) }
     }
   } by {
-    no_layout_is_below_the_bound(given, @floor, @shapes, pieces)
+    no_layout_is_below_the_bound(given, @floor, @shapes, @tariff, pieces)
   }
 
   prove every pieces: List<Piece> {
     if @floor.is_tiled_by(pieces, @shapes) and not @can_cut() {
-      cost.of_layout(pieces) < cost.of(1, 0)
+      @tariff.of_layout(@floor, pieces) < cost.of(1, 0)
     }
   } by {
-    whole_tiles_cost_less_than_a_cut(given, @floor, @shapes, pieces)
+    whole_tiles_cost_less_than_a_cut(given, @floor, @shapes, @tariff, pieces)
   }
 
   // A layout that needs a cut can't be made from whole tiles.
@@ -422,10 +424,11 @@ fn Search.add_moves(self, row: Int, column: Int, goal: Goal, edit moves: List<Mo
       every later in index..@shapes.size { move.score <= cost.of_piece(@shapes[later].cuts) }
     }
 
+    charge = @tariff.charge(@floor, row, column, shape)
     score = if @bound is some(bound) {
-      bound.score(row, column, shape, goal) else return
+      bound.score(row, column, shape, charge, goal) else return
     } else {
-      cost.of_piece(shape.cuts)
+      charge.cost()
     }
 
     moves.push(Move.new(@floor, @packing, shape, u32(index), score, row, column))

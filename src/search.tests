@@ -210,7 +210,7 @@ fn expect_nothing_missed<n>(floor: Floor, shapes: [Shape], least: Cost?) {
   breadth = Breadth { at_first: known.max_states, after_drop: 0 }
   best = least else cost.unlimited
   for is_priced in [false, true] {
-    var market = Market.new(floor, shapes, 10)
+    var market = Market.new(floor, shapes, known.tariff, 10)
     if is_priced { known.set_bound(market.trade_until(10)) }
     for max_cost in [best - 1, best, cost.unlimited] {
       var patience = Int.max_value()
