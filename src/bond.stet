@@ -6,10 +6,12 @@
 // there. A course stops short of a row with another outline, so every piece is a rectangle.
 import ./cost
 import ./floor { Floor }
+import ./layout { Piece }
+import ./tariff { Tariff }
 import ./tiles { Shape }
 
-// Where each height and width is in the list of shapes.
-type Positions = Map<(Int, Int), u32>
+// The shape for each height and width.
+type Sizes = Map<(Int, Int), Shape>
 
 // True if there's a single square, and a pair of them if the floor is wide enough to need one.
 pub spec fn is_possible(floor: Floor, shapes: [Shape]) -> Bool {
@@ -18,19 +20,19 @@ pub spec fn is_possible(floor: Floor, shapes: [Shape]) -> Bool {
   }
 }
 
-// Tries each shape as the brick. Returns positions in the list of shapes, in the order that they're
-// laid, or none if every brick needs a piece that can't be made.
-pub fn cheapest(floor: Floor, shapes: [Shape]) -> List<u32>? {
+// Tries each shape as the brick. Returns the pieces in the floor's own coordinates, or none if
+// every brick needs a piece that can't be made.
+pub fn cheapest(floor: Floor, shapes: [Shape], tariff: Tariff) -> List<Piece>? {
   claim if is_possible(floor, shapes) { result is not none }
 
-  var positions = Positions()
+  var sizes = Sizes()
   for at, shape in shapes {
-    invariant every earlier in shapes[..at] { positions.has((earlier.height, earlier.width)) }
+    invariant every earlier in shapes[..at] { sizes.has((earlier.height, earlier.width)) }
 
-    positions[(shape.height, shape.width)] = u32(at)
+    sizes[(shape.height, shape.width)] = shape
   }
 
-  var best: List<u32>? = none, least = cost.unlimited
+  var best: List<Piece>? = none, least = cost.unlimited
   for tried, brick in shapes {
     invariant best is not none or least == cost.unlimited
     invariant best is not none
@@ -41,20 +43,20 @@ pub fn cheapest(floor: Floor, shapes: [Shape]) -> List<u32>? {
 
     // The joints of narrower bricks would all line up.
     if brick.width < min(2, floor.width) { continue }
-    laid = lay(floor, brick, positions) else continue
-    total = laid.sum(at => cost.of_piece(shapes[at].cuts))
+    laid = lay(floor, brick, sizes) else continue
+    total = tariff.cost_of(floor, laid)
     if total <= least { (best, least) = (laid, total) }
   }
 
   best
 }
 
-fn lay(floor: Floor, brick: Shape, positions: Positions) -> List<u32>? {
-  claim if brick.height == 1 and every width in 1..=brick.width { positions.has((1, width)) } {
+fn lay(floor: Floor, brick: Shape, sizes: Sizes) -> List<Piece>? {
+  claim if brick.height == 1 and every width in 1..=brick.width { sizes.has((1, width)) } {
     result is not none
   }
 
-  var laid = List<u32>(), row = 0, is_shifted = false
+  var laid = List<Piece>(), row = 0, is_shifted = false
   while row < floor.height {
     var height = 1
     while height < brick.height and have_same_outline(floor, row, row + height) { height += 1 }
@@ -69,7 +71,7 @@ fn lay(floor: Floor, brick: Shape, positions: Positions) -> List<u32>? {
       if not floor.has(row, column) { continue }
       width += 1
       if column + 1 < joint and floor.has(row, column + 1) { continue }
-      laid.push(try positions.get((height, width)))
+      laid.push(Piece { row, column: column + 1 - width, shape: try sizes.get((height, width)) })
       width = 0
     }
 

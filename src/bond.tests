@@ -1,4 +1,5 @@
 import random
+import ./flaws { Standard }
 import ./helpers { cuttable, random_drawing, random_stock, rectangle, whole }
 import ./layout { Layout }
 import ./room { Room }
@@ -9,7 +10,7 @@ fn cuts_and_pieces(drawing: Str, stock: [Tile]) -> (Int, Int)? {
   room = Room.parse(drawing)
   floor = Floor.of(room)
   shapes = tiles.shapes(stock, floor.height, floor.width)
-  pieces = floor.as_drawn(floor.lay((try cheapest(floor, shapes)).map(at => shapes[at])))
+  pieces = floor.as_drawn(try cheapest(floor, shapes, Tariff.of_cuts()))
   checked = Layout.checked(room, stock, pieces) else panic("the bond breaks a rule")
   (checked.cuts(), pieces.size)
 }
@@ -46,4 +47,15 @@ test "it uses the brick that takes the fewest cuts" {
 
 test "it lays nothing if a piece can't be made, or the joints would line up" {
   expect cuts_and_pieces(rectangle(4, 4), [each(whole(1, 2), cuttable(1, 1))]) is none
+}
+
+test "it uses the brick that gives the fewest flaws, if they count" {
+  floor = Floor.of(Room.parse(rectangle(7, 7)))
+  stock = [cuttable(3, 6)]
+  shapes = tiles.shapes(stock, 7, 7)
+  tariff = Tariff.new(:fewest_flaws, Standard { min_strip: 2 }, stock)
+  (by_cuts, by_flaws) = (cheapest(floor, shapes, Tariff.of_cuts()), cheapest(floor, shapes, tariff))
+  expect by_cuts is some(a)
+    and by_flaws is some(b)
+    and cost.major(tariff.cost_of(floor, b)) < cost.major(tariff.cost_of(floor, a))
 }

@@ -66,7 +66,7 @@ fn read_room(file: cli.File?, max_squares: Size) -> Room {
 
 fn run(options: Options) {
   // The search is given no more than the program, the drawing and the tiles leave of the limit.
-  claim before search.solve(room, stock, max_bytes) {
+  claim before search.solve(room, stock, max_bytes, _) {
     options.memory.has_room_for(room.height() * room.width, stock.size, max_bytes)
   }
 
@@ -88,7 +88,7 @@ fn run(options: Options) {
   }
 
   // It lays the room that was drawn with the tiles that were given, and prints just the report.
-  claim before search.solve(room, stock, _) {
+  claim before search.solve(room, stock, _, _) {
     stock == options.stock() and last Room.parse returned drawn and drawn == room
   }
 

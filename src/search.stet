@@ -5,6 +5,7 @@ import ./bond
 import ./bound { Bound, Goal, no_layout_is_below_the_bound, whole_tiles_cost_less_than_a_cut }
 import ./cost { Cost }
 import ./edge { Move, Packing, Step }
+import ./flaws { Standard }
 import ./floor { Floor, every_layout_can_be_swept }
 import ./frontier { Frontier, Ranking }
 import ./layout { Layout, Piece }
@@ -22,15 +23,23 @@ pub TooWide is Shown {
   }
 }
 
-// If no edge states were dropped to save memory, the layout has the fewest cuts, and none means
-// that there's no layout at all. It may also be known that none with as few cuts has fewer pieces.
+// If no edge states were dropped to save memory, the layout has the fewest flaws and then the
+// fewest cuts, and none means that there's no layout at all. It may also be known that none with as
+// few of both has fewer pieces.
 pub data Outcome { layout: Layout?, has_dropped: Bool, has_fewest_pieces: Bool }
 
 // Gives the edge as few words as it can, since each one takes time and memory.
-pub fn solve(room: Room, stock: [Tile], max_bytes: Size) -> Outcome {
-  claim before search(_, _, bytes) { bytes <= max_bytes }
+pub fn solve(
+  room: Room,
+  stock: [Tile],
+  max_bytes: Size,
+  standard: Standard = Standard {},
+) -> Outcome {
+  claim before search(_, _, _, bytes) { bytes <= max_bytes }
   claim if succeeds and result.layout is some(found) {
-    found.room == room and layout.keeps_the_rules(room, stock, found.pieces)
+    found.room == room
+      and found.standard == standard
+      and layout.keeps_the_rules(room, stock, found.pieces)
   }
 
   // If a tile larger than 1x1 may be cut, it never gives up, however little memory it has.
@@ -71,22 +80,24 @@ pub fn solve(room: Room, stock: [Tile], max_bytes: Size) -> Outcome {
   floor = Floor.of(room)
   shapes = tiles.shapes(stock, floor.height, floor.width)
   proof cuttable_tile_gives_a_bond(floor, shapes, stock)
+  can_be_flawed =
+    (standard.hides_cuts or standard.is_thin(1)) and shapes.any(shape => shape.cuts > 0)
+  tariff = Tariff.new(if can_be_flawed { :fewest_flaws } else { :fewest_cuts }, standard, stock)
   per_word = edge.columns_per_word(shapes)
   (best, has_dropped, has_fewest_pieces) = match floor.width.ceil_div(per_word) {
-    1 => search<1>(floor, shapes, max_bytes)
-    2 => search<2>(floor, shapes, max_bytes)
-    3 | 4 => search<4>(floor, shapes, max_bytes)
+    1 => search<1>(floor, shapes, tariff, max_bytes)
+    2 => search<2>(floor, shapes, tariff, max_bytes)
+    3 | 4 => search<4>(floor, shapes, tariff, max_bytes)
     else => fail TooWide { width: floor.width, max_width: 4 * per_word }
   }
 
-  proof floor_stands_for_room(floor, shapes, room, stock, cost_below(best))
-  proof floor_stands_for_room(floor, shapes, room, stock, cost_with_fewer_cuts(best))
+  proof floor_stands_for_room(floor, shapes, tariff, room, stock, cost_below(best))
+  proof floor_stands_for_room(floor, shapes, tariff, room, stock, cost_for_verdict(best, tariff))
 
   checked = best.map(solution => {
-    pieces = floor.as_drawn(floor.lay(solution.shapes.map(index => shapes[index])))
-    prove solution.shapes.map(index => shapes[index]).sum(shape => shape.cuts)
-      == solution.shapes.sum(index => shapes.get(index)?.cuts else 0)
-    Layout.checked(room, stock, pieces) else panic("the sweep's layout breaks a rule")
+    pieces =
+      floor.as_drawn(solution.pieces).map(piece => standard.with_best_tile(room, stock, piece))
+    Layout.checked(room, stock, pieces, standard) else panic("the sweep's layout breaks a rule")
   })
 
   Outcome { layout: checked, has_dropped, has_fewest_pieces }
@@ -100,54 +111,58 @@ data Breadth { at_first: Size, after_drop: Size }
 // doesn't depend on which were dropped.
 const few_states = 256
 
-// The shapes are positions in the list of shapes, in the order that they're laid.
-data Solution { cost: Cost, shapes: List<u32> } where cost >= 0
+// The pieces are in the floor's own coordinates.
+data Solution { cost: Cost, pieces: List<Piece> } where cost >= 0
 
-fn Solution.of(take laid: List<u32>, shapes: [Shape]) -> Solution {
-  claim result.is_costed(shapes)
+fn Solution.of(take pieces: List<Piece>, floor: Floor, tariff: Tariff) -> Solution {
+  claim result.is_costed(floor, tariff)
 
-  Solution { cost: laid.sum(index => cost.of_piece(shapes[index].cuts)), shapes: laid }
+  Solution { cost: tariff.cost_of(floor, pieces), pieces }
 }
 
 // Returns the best solution, whether any sweep dropped states to save memory, and whether even its
 // pieces are settled.
-fn search<n>(floor: Floor, shapes: [Shape], max_bytes: Size) -> (Solution?, Bool, Bool) {
-  proved require tiles.is_in_order(shapes)
+fn search<n>(
+  floor: Floor,
+  shapes: [Shape],
+  tariff: Tariff,
+  max_bytes: Size,
+) -> (Solution?, Bool, Bool) {
   claim before Frontier.new(states, _, _) { states * frontier.bytes_per_state(n) <= max_bytes }
-  claim if result.0 is some(solution) { solution.is_costed(shapes) }
+  claim if result.0 is some(solution) { solution.is_costed(floor, tariff) }
   claim result.1 == has_sweep_overflowed<n>()
   claim if bond.is_possible(floor, shapes) { result.0 is not none }
 
-  // Unless it admits a drop, it never stops while there could be a layout with fewer cuts.
+  // Unless it admits a drop, it never stops while there could be a layout with a better verdict.
   claim if sweeps_missed_nothing<n>() and not result.1 {
-    rules_out(floor, shapes, cost_with_fewer_cuts(result.0))
+    rules_out(floor, shapes, tariff, cost_for_verdict(result.0, tariff))
   }
 
   claim if sweeps_missed_nothing<n>() and result.2 {
-    rules_out(floor, shapes, cost_below(result.0))
+    rules_out(floor, shapes, tariff, cost_below(result.0))
   }
 
-  var known = Search.new<n>(floor, shapes, max_bytes / frontier.bytes_per_state(n))
+  var known = Search.new<n>(floor, shapes, tariff, max_bytes / frontier.bytes_per_state(n))
 
   // An easy room is done sooner than its prices could be found.
   known.look_for(cost.unlimited, Breadth { at_first: few_states, after_drop: 0 })
-  prove if sweeps_missed_nothing<n>() { rules_out(floor, shapes, known.ruled_out) }
+  prove if sweeps_missed_nothing<n>() { rules_out(floor, shapes, tariff, known.ruled_out) }
   if not known.is_settled() { known.look_for_obstacles() }
-  prove if sweeps_missed_nothing<n>() { rules_out(floor, shapes, known.ruled_out) }
+  prove if sweeps_missed_nothing<n>() { rules_out(floor, shapes, tariff, known.ruled_out) }
   if not known.is_settled() { known.look_near_bound() }
   if not known.is_settled() { known.widen_with_prices() }
 
   unpriced_limit = known.widen_without_prices()
   known.try_brick_bond()
 
-  // Once a sweep has filled the memory, nothing can be called the fewest cuts. So those come last.
+  // Once a sweep has filled the memory, nothing can be called the fewest. So those come last.
   known.use_all_memory_with_prices()
   known.use_all_memory_without_prices(unpriced_limit)
   if not known.has_filled_memory { known.look_for_fewer_pieces() }
-  (known.best, known.has_filled_memory, known.is_settled())
+  (known.best, known.has_filled_memory, known.is_settled() and tariff.aim is :fewest_cuts)
 }
 
-// Once the cuts are settled, the search only looks briefly for fewer pieces. Its sweeps may keep
+// Once the verdict is settled, the search only looks briefly for fewer pieces. Its sweeps may keep
 // this many states, and go on as usual until they've visited this many in all, which takes about a
 // tenth of a second. After that, each is narrow enough to cross the floor in this many more.
 const max_brief_states = 1 << 16
@@ -164,20 +179,25 @@ type Search<n> {
   max_states: Size,
   bound: Bound? = none,
   best: Solution? = none,
-  ruled_out: Cost = 0,              // no layout costs this or less
+  ruled_out: Cost,                  // no layout costs this or less
   has_filled_memory: Bool = false,  // a sweep had all of max_states, and still dropped some
   patience: Int = patient_visits,
 }
-  claim tiles.is_in_order(@shapes)
   claim if @bound is some(bound) { bound.is_safe(@floor, @shapes, @tariff) }
-  claim if @best is some(best) { best.is_costed(@shapes) }
+  claim if @best is some(best) { best.is_costed(@floor, @tariff) }
   claim every method { @follows_from(old self) }
 
-fn Search.new<n>(floor: Floor, shapes: [Shape], max_states: Size) -> Search<n> {
-  proved require tiles.is_in_order(shapes)
-
+fn Search.new<n>(
+  floor: Floor,
+  shapes: [Shape],
+  take tariff: Tariff,
+  max_states: Size,
+) -> Search<n> {
   packing = Packing.new<n>(shapes, floor.width)
-  Search { floor, shapes, tariff: Tariff.of_cuts(), packing, max_states }
+
+  // No layout costs less than one whole tile.
+  ruled_out = tariff.charge_for(0, 0).cost() - 1
+  Search { floor, shapes, tariff, packing, max_states, ruled_out }
 }
 
 // The most that a layout could cost and still be an improvement.
@@ -187,12 +207,16 @@ fn Search.max_useful(self) -> Cost {
 
 fn Search.is_settled(self) -> Bool { @ruled_out >= @max_useful() }
 
-// The most that a layout could cost and still save a cut.
-fn Search.max_with_fewer_cuts(self) -> Cost {
-  if @best is some(best) { cost.of(cost.major(best.cost), 0) - 1 } else { cost.unlimited }
+// The most that a layout could cost and still be better by more than its pieces.
+fn Search.max_for_verdict(self) -> Cost {
+  best = @best else return cost.unlimited
+  match @tariff.aim {
+    :fewest_cuts => cost.of(cost.major(best.cost), 0) - 1
+    :fewest_flaws => best.cost - 1
+  }
 }
 
-fn Search.has_fewest_cuts(self) -> Bool { @ruled_out >= @max_with_fewer_cuts() }
+fn Search.is_verdict_settled(self) -> Bool { @ruled_out >= @max_for_verdict() }
 
 fn Search.can_cut(self) -> Bool { @shapes.any(shape => shape.cuts > 0) }
 
@@ -266,29 +290,29 @@ fn Search.widen_without_prices(edit self) -> Cost {
 fn Search.try_brick_bond(edit self) {
   claim if bond.is_possible(@floor, @shapes) { @best is not none }
 
-  if @best is not none and @has_fewest_cuts() { return }
-  solution = Solution.of(bond.cheapest(@floor, @shapes) else return, @shapes)
+  if @best is not none and @is_verdict_settled() { return }
+  solution = Solution.of(bond.cheapest(@floor, @shapes, @tariff) else return, @floor, @tariff)
   if solution.cost <= @max_useful() { @best = solution }
 }
 
 // This is only worth its time as a proof, so it stops if it has to drop states.
 fn Search.use_all_memory_with_prices(edit self) {
-  @look_for(@max_with_fewer_cuts(), Breadth { at_first: @max_states, after_drop: 0 })
+  @look_for(@max_for_verdict(), Breadth { at_first: @max_states, after_drop: 0 })
 }
 
 fn Search.use_all_memory_without_prices(edit self, max_cost: Cost) {
   proved require max_cost >= @max_useful()
-  claim @has_fewest_cuts() or @has_filled_memory
+  claim @is_verdict_settled() or @has_filled_memory
 
-  if @has_fewest_cuts() { return }
+  if @is_verdict_settled() { return }
   @bound = none
   _ = @sweep_and_record(max_cost, Breadth { at_first: @max_states, after_drop: @max_states })
 }
 
 // The sweeps that could fill the memory have left the pieces open.
 fn Search.look_for_fewer_pieces(edit self) {
-  proved require @has_fewest_cuts()
-  claim @has_fewest_cuts()
+  proved require @is_verdict_settled()
+  claim @is_verdict_settled()
 
   @look_for(cost.unlimited, Breadth { at_first: max_brief_states, after_drop: max_brief_states })
 }
@@ -336,7 +360,7 @@ fn Search.look_for(edit self, wanted: Cost, breadth: Breadth) {
 fn Search.sweep_and_record(edit self, wanted: Cost, widest: Breadth) -> Cost? {
   claim if result is some(found) { @max_useful() < found }
 
-  is_brief = @has_fewest_cuts()
+  is_brief = @is_verdict_settled()
   var max_cost = wanted, breadth = widest, patience = Int.max_value()
   if is_brief {
     // At a low limit, it can take most of the memory to settle even an easy room's pieces.
@@ -344,7 +368,7 @@ fn Search.sweep_and_record(edit self, wanted: Cost, widest: Breadth) -> Cost? {
     if breadth.at_first == 0 { return none }
     patience = @patience
   } else if widest.at_first >= @max_states and not @has_filled_memory {
-    max_cost = min(wanted, @max_with_fewer_cuts())
+    max_cost = min(wanted, @max_for_verdict())
   }
 
   (found, has_dropped) = @sweep(max_cost, breadth, edit patience)
@@ -377,7 +401,7 @@ fn quick_sizes(max_states: Size) -> List<Size> {
 // layout. Each state that it visits is taken from its patience, and it narrows when that runs out.
 fn Search.sweep(self, max_cost: Cost, breadth: Breadth, edit patience: Int) -> (Solution?, Bool) {
   proved require breadth.at_first < @max_states or @may_fill_memory_for(max_cost)
-  claim if result.0 is some(solution) { solution.is_costed(@shapes) }
+  claim if result.0 is some(solution) { solution.is_costed(@floor, @tariff) }
   claim result.1 == has_any_step_dropped<n>()
 
   var goal = Goal.unpriced(max_cost), ranking: Ranking<n> = :by_cost
@@ -407,7 +431,11 @@ fn Search.sweep(self, max_cost: Cost, breadth: Breadth, edit patience: Int) -> (
     }
   }
 
-  (frontier.shapes().map(laid => Solution.of(laid, @shapes)), frontier.has_dropped())
+  found = frontier.shapes().map(laid => {
+    Solution.of(@floor.lay(laid.map(index => @shapes[index])), @floor, @tariff)
+  })
+
+  (found, frontier.has_dropped())
 }
 
 spec fn has_any_step_dropped<n>() -> Bool {
@@ -419,11 +447,6 @@ fn Search.add_moves(self, row: Int, column: Int, goal: Goal, edit moves: List<Mo
   claim @bound is not none or frontier.is_in_order(moves)
 
   @floor.each_fitting(@shapes, @packing.widest, row, column, (index, shape) => {
-    invariant @bound is not none or frontier.is_in_order(moves)
-    invariant @bound is not none or every move in moves {
-      every later in index..@shapes.size { move.score <= cost.of_piece(@shapes[later].cuts) }
-    }
-
     charge = @tariff.charge(@floor, row, column, shape)
     score = if @bound is some(bound) {
       bound.score(row, column, shape, charge, goal) else return
@@ -433,4 +456,7 @@ fn Search.add_moves(self, row: Int, column: Int, goal: Goal, edit moves: List<Mo
 
     moves.push(Move.new(@floor, @packing, shape, u32(index), score, row, column))
   })
+
+  // The shapes are only in order of their cuts, and a sweep by cost stops at the first dear move.
+  if @bound is none { moves.sort_by(move => move.score) }
 }

@@ -5,7 +5,13 @@ part of search
 // within its limit.
 spec fn sweeps_missed_nothing<n>() -> Bool {
   every Search<n>.sweep(searcher, max_cost, _, _) returned answer {
-    answer.1 or rules_out(searcher.floor, searcher.shapes, min(max_cost, cost_below(answer.0)))
+    answer.1
+      or rules_out(
+        searcher.floor,
+        searcher.shapes,
+        searcher.tariff,
+        min(max_cost, cost_below(answer.0)),
+      )
   }
 }
 
@@ -14,38 +20,42 @@ spec fn no_sweep_missed_anything() -> Bool {
 }
 
 // True if no layout costs this or less.
-spec fn rules_out(floor: Floor, shapes: [Shape], max_cost: Int) -> Bool {
+spec fn rules_out(floor: Floor, shapes: [Shape], tariff: Tariff, max_cost: Int) -> Bool {
   opaque
 
   every pieces: List<Piece> {
     if pieces.size > 0 and floor.is_tiled_by(pieces, shapes) and layout.has_no_crossroads(pieces) {
-      cost.of_layout(pieces) > max_cost
+      tariff.of_layout(floor, pieces) > max_cost
     }
   }
 }
 
-proof fn ruling_out_goes_down(floor: Floor, shapes: [Shape], low: Int, high: Int) {
-  about rules_out(floor, shapes, low), rules_out(floor, shapes, high)
-  claim if low <= high and rules_out(floor, shapes, high) { rules_out(floor, shapes, low) }
+proof fn ruling_out_goes_down(floor: Floor, shapes: [Shape], tariff: Tariff, low: Int, high: Int) {
+  about rules_out(floor, shapes, tariff, low), rules_out(floor, shapes, tariff, high)
+  claim if low <= high and rules_out(floor, shapes, tariff, high) {
+    rules_out(floor, shapes, tariff, low)
+  }
 }
 
 spec fn cost_below(found: Solution?) -> Int {
   if found is some(solution) { solution.cost - 1 } else { cost.unlimited }
 }
 
-spec fn cost_with_fewer_cuts(found: Solution?) -> Int {
-  if found is some(solution) { ((solution.cost >> 32) << 32) - 1 } else { cost.unlimited }
+spec fn cost_for_verdict(found: Solution?, tariff: Tariff) -> Int {
+  solution = found else return cost.unlimited
+  if tariff.aim is :fewest_flaws { solution.cost - 1 } else { ((solution.cost >> 32) << 32) - 1 }
 }
 
 // What every method keeps true: no drop is forgotten, and only what can't be done is ruled out.
 spec fn Search.follows_from(self, before: Search<n>) -> Bool {
   identical(@floor, before.floor)
     and @shapes == before.shapes
+    and @tariff == before.tariff
     and @max_states == before.max_states
     and @max_useful() <= before.max_useful()
     and @has_filled_memory == (before.has_filled_memory or has_sweep_overflowed<n>())
-    and if sweeps_missed_nothing<n>() and rules_out(@floor, @shapes, before.ruled_out) {
-      rules_out(@floor, @shapes, @ruled_out)
+    and if sweeps_missed_nothing<n>() and rules_out(@floor, @shapes, @tariff, before.ruled_out) {
+      rules_out(@floor, @shapes, @tariff, @ruled_out)
     }
 }
 
@@ -57,17 +67,22 @@ spec fn has_sweep_overflowed<n>() -> Bool {
 }
 
 // Filling the memory loses the verdict, so it's never risked for fewer pieces. There has to be a
-// cut that might be saved, and while there's a verdict to lose, the sweep may look for nothing
-// else.
+// flaw or a cut that might be saved, and while there's a verdict to lose, the sweep may look for
+// nothing else.
 spec fn Search.may_fill_memory_for(self, max_cost: Int) -> Bool {
   if @best is some(best) {
-    cuts = best.cost >> 32
-    ((@ruled_out + 1) >> 32) < cuts and (@has_filled_memory or (max_cost >> 32) < cuts)
+    known = without_pieces(best.cost, @tariff)
+    without_pieces(@ruled_out + 1, @tariff) < known
+      and (@has_filled_memory or without_pieces(max_cost, @tariff) < known)
   }
 }
 
-spec fn Solution.is_costed(self, shapes: [Shape]) -> Bool {
-  @cost == (@shapes.sum(index => shapes.get(index)?.cuts else 0) << 32) + @shapes.size
+spec fn without_pieces(total: Int, tariff: Tariff) -> Int {
+  if tariff.aim is :fewest_flaws { total } else { total >> 32 }
+}
+
+spec fn Solution.is_costed(self, floor: Floor, tariff: Tariff) -> Bool {
+  @cost == tariff.of_layout(floor, @pieces)
 }
 
 // True if no layout that keeps the rules costs this or less.
@@ -82,15 +97,16 @@ spec fn no_layout_within(room: Room, stock: [Tile], max_cost: Int) -> Bool {
 proof fn floor_stands_for_room(
   floor: Floor,
   shapes: [Shape],
+  tariff: Tariff,
   room: Room,
   stock: [Tile],
   max_cost: Int,
 ) {
   require floor.is_view_of(room), tiles.has_every_shape(shapes, stock, floor.height, floor.width)
-  claim if rules_out(floor, shapes, max_cost) { no_layout_within(room, stock, max_cost) }
+  claim if rules_out(floor, shapes, tariff, max_cost) { no_layout_within(room, stock, max_cost) }
 
   prove every pieces: List<Piece> {
-    if rules_out(floor, shapes, max_cost)
+    if rules_out(floor, shapes, tariff, max_cost)
         and pieces.size > 0
         and layout.keeps_the_rules(room, stock, pieces) {
       cost.of_layout(pieces) > max_cost
