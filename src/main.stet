@@ -1,23 +1,27 @@
-// floor-tiles [ROOM] --tile SIZE... --cuttable SIZE... [--memory SIZE]
+// floor-tiles [ROOM] --tile SIZE... --cuttable SIZE... [--hide-cuts] [--min-strip N] [--memory
+// SIZE]
 //
 // Reads a drawing of a room from the named file, or from standard input if there's none, and prints
 // a layout and a shopping list.
 import cli
 import io
+import ./flaws { Standard }
 import ./memory
 import ./report
 import ./room { Room }
 import ./search
-import ./tiles { Tile, TileSize }
+import ./tiles { Side, Tile, TileSize }
 
 // Lays tiles with the fewest cuts, so that four corners never meet.
 //
 // In ROOM, draw floor as '.', a fixture or wall as '#', and outside as a space. A tile's size is in
-// squares of that drawing, as in 2x3.
+// squares of that drawing, as in 2x3. With --hide-cuts or --min-strip, the fewest flaws come first.
 data Options {
   room: cli.File?,
-  whole: List<TileSize>,                                    // a tile that mustn't be cut
-  cuttable: List<TileSize>,                                 // a tile that may be cut
+  whole: List<TileSize>,  // a tile that mustn't be cut
+  cuttable: List<TileSize>,  // a tile that may be cut
+  hide_cuts: Bool,  // count a cut edge with floor along it as a flaw
+  min_strip: Side?,  // count a cut that leaves fewer than N squares as a flaw
   memory: memory.Limit = memory.Limit { bytes: 64 << 20 },  // the most memory to use
 }
   where whole.size + cuttable.size > 0, "give at least one --tile or --cuttable",
@@ -27,6 +31,7 @@ Options is cli.Cli {
   room as "ROOM",
   whole as "-t --tile SIZE",
   cuttable as "-c --cuttable SIZE",
+  min_strip as "--min-strip N",
   memory as "-m --memory SIZE"
 }
 
@@ -87,9 +92,14 @@ fn run(options: Options) {
     every size in options.cuttable { size.long == 1 }
   }
 
-  // It lays the room that was drawn with the tiles that were given, and prints just the report.
-  claim before search.solve(room, stock, _, _) {
-    stock == options.stock() and last Room.parse returned drawn and drawn == room
+  // It lays the room that was drawn with the tiles and options that were given, and prints just
+  // the report.
+  claim before search.solve(room, stock, _, standard) {
+    stock == options.stock()
+      and standard.hides_cuts == options.hide_cuts
+      and standard.min_strip == options.min_strip
+      and last Room.parse returned drawn
+      and drawn == room
   }
 
   claim if succeeds {
@@ -100,7 +110,8 @@ fn run(options: Options) {
   max_squares = Size.of(limit.max_squares(stock.size)) else fail Failure.too_many_tiles
   room = read_room(options.room, max_squares)
   max_bytes = limit.search_bytes(room.height() * room.width, stock.size)
-  outcome = search.solve(room, stock, max_bytes) catch e { fail Failure.bad_input("{e}") }
+  standard = Standard { hides_cuts: options.hide_cuts, min_strip: options.min_strip }
+  outcome = search.solve(room, stock, max_bytes, standard) catch e { fail Failure.bad_input("{e}") }
   some(layout) = outcome.layout else {
     fail if outcome.has_dropped { Failure.none_found } else { Failure.no_layout }
   }

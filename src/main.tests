@@ -132,6 +132,221 @@ test "squares that only touch at their corners each get a cut piece" with scenar
   })
 }
 
+const fewest_flaws = "the fewest flaws possible, and the fewest cuts for that. No edge states were dropped to stay within 64M of memory."
+
+fn expect_output(arguments: Str, input: Str, stdout: Str) {
+  with_tool(() => {
+    expect run_command(arguments, input: input) == CommandResult { stdout }
+  })
+}
+
+test "a piece is cut at the sides that are hidden, by a wall or a fixture" with scenarios {
+  stdout = """
+        1   2   3
+      ┌───────┬───┐
+    1 │ *   * │ * │
+      │       ├───┘
+    2 │ *   * │░░░
+      ├───────┴───┐
+    3 │           │
+      │           │
+    4 │           │
+      │           │
+    5 │           │
+      └───────────┘
+
+    Shopping list
+      3x3: 3 tiles (1 whole, 2 to cut)
+
+    Pieces to cut, marked * (! if flawed)
+      row 1, column 1: 2 across by 2 down, from a 3x3 tile, 2 cuts: top and left
+      row 1, column 3: 1 across by 1 down, from a 3x3 tile, 2 cuts: top and right
+
+    0 flaws, 4 cuts: {fewest_flaws}
+
+    """
+  expect_output("-c 3x3 --hide-cuts", "...\n..#\n...\n...\n...\n", stdout)
+}
+
+test "two wider strips are laid in place of a thin one" with scenarios {
+  stdout = """
+        1   2   3   4   5   6   7
+      ┌───────┬───────────┬───────┐
+    1 │ *   * │           │ *   * │
+      │       │           │       │
+    2 │ *   * │           │ *   * │
+      │       │           │       │
+    3 │ *   * │           │ *   * │
+      └───────┴───────────┴───────┘
+
+    Shopping list
+      3x3: 3 tiles (1 whole, 2 to cut)
+
+    Pieces to cut, marked * (! if flawed)
+      row 1, column 1: 2 across by 3 down, from a 3x3 tile, 1 cut: left
+      row 1, column 6: 2 across by 3 down, from a 3x3 tile, 1 cut: right
+
+    0 flaws, 2 cuts: {fewest_flaws}
+
+    """
+  expect_output("-c 3x3 --hide-cuts --min-strip 2", ".......\n.......\n.......\n", stdout)
+}
+
+test "a room that can't avoid a flaw still gets a layout" with scenarios {
+  stdout = """
+        1   2   3
+      ┌───────────┐
+    1 │           │
+      │           │
+    2 │           │
+      └───┬───┬───┘
+    3  ░░░│ ! │░░░
+      ┌───┴───┴───┐
+    4 │           │
+      │           │
+    5 │           │
+      └───────────┘
+
+    Shopping list
+      2x3: 2 tiles
+      2x2: 1 tile (0 whole, 1 to cut)
+
+    Pieces to cut, marked * (! if flawed)
+      row 3, column 2: 1 across by 1 down, from a 2x2 tile, 2 cuts: top (on show) and left
+
+    1 flaw, 2 cuts: {fewest_flaws}
+
+    """
+  expect_output("-t 2x3 -c 2x2 --hide-cuts", "...\n...\n#.#\n...\n...\n", stdout)
+}
+
+test "a piece comes from a larger tile if that hides its cut" with scenarios {
+  stdout = """
+        1   2   3   4   5
+      ┌───────────────────┐
+    1 │                   │
+      │                   │
+    2 │                   │
+      └───┬───────────┬───┘
+    3  ░░░│ *   *   * │░░░
+       ░░░│           │░░░
+    4  ░░░│ *   *   * │░░░
+      ┌───┴───────────┴───┐
+    5 │                   │
+      │                   │
+    6 │                   │
+      └───────────────────┘
+
+    Shopping list
+      2x5: 2 tiles
+      2x7: 1 tile (0 whole, 1 to cut)
+
+    Pieces to cut, marked * (! if flawed)
+      row 3, column 2: 3 across by 2 down, from a 2x7 tile, 1 cut: left
+
+    0 flaws, 1 cut: {fewest_flaws}
+
+    """
+  expect_output(
+    "-t 2x5 -c 3x3 -c 2x7 --hide-cuts",
+    ".....\n.....\n#...#\n#...#\n.....\n.....\n",
+    stdout,
+  )
+}
+
+test "a cut that's on show isn't a flaw without --hide-cuts" with scenarios {
+  stdout = """
+        1   2   3
+      ┌───┐
+    1 │ ! │░░░░░░░
+      │   ├───────┐
+    2 │ ! │ !   ! │
+      │   ├───────┘
+    3 │ ! │░░░░░░░
+      └───┘
+
+    Shopping list
+      3x3: 2 tiles (0 whole, 2 to cut)
+
+    Pieces to cut, marked * (! if flawed)
+      row 1, column 1: 1 across by 3 down, from a 3x3 tile, 1 cut: left (thin)
+      row 2, column 2: 2 across by 1 down, from a 3x3 tile, 2 cuts: top (thin) and right
+
+    2 flaws, 3 cuts: {fewest_flaws}
+
+    """
+  expect_output("-c 3x3 --min-strip 2", ".##\n...\n.##\n", stdout)
+}
+
+test "a cut can have both flaws" with scenarios {
+  stdout = """
+        1   2   3   4   5   6
+      ┌───────┬───────┬───┬───┐
+    1 │ *   * │       │ ! │ ! │
+      │       │       │   │   │
+    2 │ *   * │       │ ! │ ! │
+      │       ├───────┤   ├───┘
+    3 │ *   * │       │ ! │░░░
+      ├───────┤       ├───┴───┐
+    4 │       │       │       │
+      │       ├───────┤       │
+    5 │       │░░░░░░░│       │
+      └───────┘       └───────┘
+
+    Shopping list
+      2x2: 4 tiles
+      3x3: 3 tiles (0 whole, 3 to cut)
+
+    Pieces to cut, marked * (! if flawed)
+      row 1, column 1: 2 across by 3 down, from a 3x3 tile, 1 cut: left
+      row 1, column 5: 1 across by 3 down, from a 3x3 tile, 1 cut: left (on show, thin)
+      row 1, column 6: 1 across by 2 down, from a 3x3 tile, 2 cuts: top and right (thin)
+
+    3 flaws, 4 cuts: {fewest_flaws}
+
+    """
+  expect_output(
+    "-t 2x2 -c 3x3 --hide-cuts --min-strip 2",
+    "......\n......\n.....#\n......\n..##..\n",
+    stdout,
+  )
+}
+
+test "with nothing cut, there's no cut list, and the last line still counts flaws" with scenarios {
+  stdout = """
+        1   2
+      ┌───────┐
+    1 │       │
+      └───────┘
+
+    Shopping list
+      1x2: 1 tile
+
+    0 flaws, 0 cuts: {fewest_flaws}
+
+    """
+  expect_output(
+    "{each("-t", "-c")} 1x2 {each("--hide-cuts", "--min-strip 1", "--min-strip 127")}",
+    "..",
+    stdout,
+  )
+}
+
+test "a minimum strip has to be a whole number from 1 to 127" with scenarios {
+  value = each("0", "128", "-1", "1.5", "2x", "two", "99999999999999999999", "")
+  with_tool(() => {
+    result = run_command("room -c 2x3 --min-strip {value}")
+    expect result.exit_code == 2 and result.stdout == "" and result.stderr.contains("--min-strip")
+  })
+}
+
+test "the options don't change whether there's a layout" with scenarios {
+  with_tool(() => {
+    expect run_command("room {each("-t 1x2", "-c 1x1 -t 9x9")} --hide-cuts --min-strip 2")
+      == refusal(1, "no layout exists. Try a smaller tile, or let one be cut")
+  })
+}
+
 test "letting a 1x1 be cut doesn't keep four corners apart" with scenarios {
   with_tool(() => {
     expect run_command("-c 1x1", input: rectangle(2, 2))
