@@ -32,8 +32,10 @@ pub table Measure | minor_units: Int {
   blend           | 1
 }
 
-// Returns what an uncut piece costs, counting a cut as 1.
-pub fn Measure.piece_charge(self) -> F32 { F32(@minor_units) / F32(minors_per_major) }
+// Counts a major as 1.
+pub fn Measure.in_majors(self, charge: Charge) -> F32 {
+  F32(@units(charge)) / F32(minors_per_major)
+}
 
 fn Measure.units(self, charge: Charge) -> Int {
   charge.major * minors_per_major + charge.minor * @minor_units

@@ -8,6 +8,7 @@
 //
 // The constants were tuned on rooms of many shapes, with tiles from 1x1 to 6x12. Only +, -, * and /
 // are used, so every machine gets the same prices.
+import arrays
 import ./bound { Bound, Measure, Prices }
 import ./floor { Floor }
 import ./tariff { Tariff }
@@ -45,9 +46,9 @@ pub fn Market.new(
   take tariff: Tariff,
   planned_rounds: Size,
 ) -> Market {
-  grids = Grids.new(floor, shapes)
-  major = grids.open(shapes, :major, rounds_for_major(planned_rounds))
-  blend = grids.open(shapes, :blend, planned_rounds)
+  grids = Grids.new(floor, shapes, tariff)
+  major = grids.open(shapes, tariff, :major, rounds_for_major(planned_rounds))
+  blend = grids.open(shapes, tariff, :blend, planned_rounds)
   Market { floor, shapes, tariff, grids, major, blend }
 }
 
@@ -64,8 +65,25 @@ pub fn Market.trade_until(edit self, rounds: Size) -> Bound {
 // The major only has to be known to within one, and the blend to within a minor.
 fn rounds_for_major(rounds: Size) -> Size { rounds * 2 / 3 }
 
-// The charges, in cuts, for the pieces of one height, from the narrowest to the widest.
-type Charges = List<F32>
+// The charges, in majors and beyond a whole tile's, for the pieces of one height, from the
+// narrowest to the widest. Each has four: with its cuts hidden, with floor both above and below it,
+// with floor on both its left and its right, and with floor all round.
+type Charges = List<[F32; 4]>
+
+fn charges_of(shapes: [Shape], tariff: Tariff, measure: Measure) -> List<Charges> {
+  whole = measure.in_majors(tariff.charge_for(0, 0))
+  var charges = List<Charges>()
+  for shape in shapes {
+    charges.grow_to(shape.height, [])
+    charges[shape.height - 1].grow_to(shape.width, [F32.infinity(); 4])
+    for at, edit charge in charges[shape.height - 1][shape.width - 1] {
+      flaws = tariff.flaws_if(shape, at % 2 == 1, at >= 2)
+      charge = measure.in_majors(tariff.charge_for(flaws, shape.cuts)) - whole
+    }
+  }
+
+  charges
+}
 
 // Each grid holds the floor a column after another, so that vectors run along its long direction.
 // It has a margin on every side, and is worked on in blocks, of which only those with floor are
@@ -74,11 +92,12 @@ type Grids {
   stride: Size,
   blocks: List<u32>,
   spans: List<Span>,  // the same blocks, with neighbors joined
-  charges: List<Charges>,
+  hides_cuts: Bool,
   sharpening: F32,  // how much of each neighbor's shortage is taken off a square's
   is_floor: List<F32>,
   offers: List<F32>,
   strips: List<F32>,
+  floor_in_strips: List<F32>,  // only kept if cuts have to be hidden
   demand: List<F32>,
   cover: List<F32>,
 }
@@ -98,7 +117,7 @@ fn spans_of(blocks: [u32]) -> List<Span> {
   spans
 }
 
-fn Grids.new(floor: Floor, shapes: [Shape]) -> Grids {
+fn Grids.new(floor: Floor, shapes: [Shape], tariff: Tariff) -> Grids {
   stride = (floor.height + 1).round_up(lanes)
   size = (floor.width + 2) * stride
   var is_floor = List.filled(size, F32(0)), blocks = List<u32>()
@@ -112,23 +131,19 @@ fn Grids.new(floor: Floor, shapes: [Shape]) -> Grids {
     }
   }
 
-  var charges = List<Charges>()
-  for shape in shapes {
-    charges.grow_to(shape.height, [])
-    charges[shape.height - 1].grow_to(shape.width, F32.infinity())
-    charges[shape.height - 1][shape.width - 1] = F32(shape.cuts)
-  }
-
   // A thin piece hardly blurs across its length, and sharpening would make its prices swing.
   thickness = shapes.map(shape => min(shape.height, shape.width)).max() else 1
   blur = F32(thickness * thickness)
   with_overhang = size + (unrolled_width(tiles.widest(shapes)) - 2) * stride
+  hides_cuts = tariff.standard.hides_cuts
+  if hides_cuts { is_floor.grow_to(with_overhang + stride, 0.0) }
   Grids {
     stride,
     blocks,
     spans: spans_of(blocks),
-    charges,
+    hides_cuts,
     sharpening: 0.5 * blur / (blur + 1.5),
+    floor_in_strips: List.filled(if hides_cuts { is_floor.size } else { 0 }, F32(0)),
     is_floor,
     offers: List.filled(size, no_floor),
     strips: List.filled(with_overhang, no_floor),
@@ -140,6 +155,8 @@ fn Grids.new(floor: Floor, shapes: [Shape]) -> Grids {
 // One set of prices, part way through being worked out.
 type Bids {
   measure: Measure,
+  whole_charge: F32,
+  charges: List<Charges>,
   patience: F32,
   rounds: Size = 0,
   prices: List<F32>,
@@ -148,10 +165,19 @@ type Bids {
   shortages: List<F32>,
 }
 
-fn Grids.open(self, shapes: [Shape], measure: Measure, planned_rounds: Size) -> Bids {
-  price = measure.piece_charge() / F32(tiles.largest_area(shapes))
+fn Grids.open(
+  self,
+  shapes: [Shape],
+  tariff: Tariff,
+  measure: Measure,
+  planned_rounds: Size,
+) -> Bids {
+  whole_charge = measure.in_majors(tariff.charge_for(0, 0))
+  price = whole_charge / F32(tiles.largest_area(shapes))
   Bids {
     measure,
+    whole_charge,
+    charges: charges_of(shapes, tariff, measure),
     patience: F32(6 + planned_rounds / 5),
     prices: List.filled(@cover.size, price),
     speeds: List.filled(@cover.size, F32(0)),
@@ -172,7 +198,7 @@ fn Grids.trade(
   while bids.rounds < rounds {
     sharpness = bids.sharpness(bids.rounds)
     @make_offers(bids, sharpness)
-    @add_up_cover(bids.measure, sharpness)
+    @add_up_cover(bids, sharpness)
     @move_prices(edit bids, sharpness)
     bids.rounds += 1
   }
@@ -217,10 +243,16 @@ simd fn Grids.make_offers(edit self, bids: Bids, sharpness: F32) {
 // to the tallest, `strips` has the offers for a column of that height, and `demand` gathers what
 // lies along the pieces' top rows. Each piece is counted down to the tallest one's depth, less the
 // rows that it doesn't reach.
-simd fn Grids.add_up_cover(edit self, measure: Measure, sharpness: F32) {
-  base = (F32(exponent_of_one) - base_halvings - measure.piece_charge() * sharpness) * doubling
+simd fn Grids.add_up_cover(edit self, bids: Bids, sharpness: F32) {
+  base = (F32(exponent_of_one) - base_halvings - bids.whole_charge * sharpness) * doubling
   scale = sharpness * doubling
-  for last_row in 0..@charges.size {
+  @floor_in_strips.fill(0.0)
+  for last_row, charges in bids.charges {
+    if @hides_cuts {
+      end = (@floor_in_strips.size - last_row) / lanes * lanes
+      combine(edit @floor_in_strips[..end], @is_floor[last_row..end + last_row], (a, b) => a + b)
+    }
+
     if last_row > 0 {
       for span in @spans {
         (start, end) = (span.start, span.end)
@@ -233,19 +265,19 @@ simd fn Grids.add_up_cover(edit self, measure: Measure, sharpness: F32) {
       }
     }
 
-    match unrolled_width(@charges[last_row].size) {
+    match unrolled_width(charges.size) {
       0 => {}
-      2 => @add_demand<2>(last_row, base, scale)
-      3 => @add_demand<3>(last_row, base, scale)
-      4 => @add_demand<4>(last_row, base, scale)
-      6 => @add_demand<6>(last_row, base, scale)
-      12 => @add_demand<12>(last_row, base, scale)
-      else => @add_demand<max_width>(last_row, base, scale)
+      2 => @add_demand<2>(charges, last_row, base, scale)
+      3 => @add_demand<3>(charges, last_row, base, scale)
+      4 => @add_demand<4>(charges, last_row, base, scale)
+      6 => @add_demand<6>(charges, last_row, base, scale)
+      12 => @add_demand<12>(charges, last_row, base, scale)
+      else => @add_demand<max_width>(charges, last_row, base, scale)
     }
   }
 
   for span in @spans {
-    for row in 0..@charges.size {
+    for row in 0..bids.charges.size {
       combine(
         edit @cover[span.start..span.end],
         @demand[span.start - row..span.end - row],
@@ -281,16 +313,43 @@ table unrolled_width(width: Int) -> Size {
 
 // Adds the demand for the pieces of one height. With a fixed count of widths, it stays in
 // registers.
-simd fn Grids.add_demand<widths>(edit self, last_row: Size, base: F32, scale: F32) {
-  var bases = [no_floor; widths]
-  for column, charge in @charges[last_row] { bases[column] = base - charge * scale }
+simd fn Grids.add_demand<widths>(
+  edit self,
+  charges: Charges,
+  last_row: Size,
+  base: F32,
+  scale: F32,
+) {
+  var bases = [[no_floor; 4]; widths]
+  for column, four in charges {
+    bases[column] = arrays.map(four, charge => base - charge * scale)
+  }
 
   (stride, strips) = (@stride, @strips[..@demand.size])
   for at in @blocks {
     var wanted = [[F32(0); lanes]; widths], sum = load(strips, at)
-    for column in 0..widths {
-      if column > 0 { sum = add(sum, load(strips, at + column * stride)) }
-      wanted[column] = each_lane(k => power_of_two(sum[k] + bases[column]))
+    if @hides_cuts {
+      var above = [F32(0); lanes], below = [F32(0); lanes]
+      left = load(@floor_in_strips, at - stride)
+      for column in 0..widths {
+        place = at + column * stride
+        if column > 0 { sum = add(sum, load(strips, place)) }
+        above = add(above, load(@is_floor, place - 1))
+        below = add(below, load(@is_floor, place + last_row + 1))
+        right = load(@floor_in_strips, place + stride)
+        [hidden, down, across, all_round] = bases[column]
+        wanted[column] = each_lane(k => {
+          (shows_down, shows_across) = (above[k] * below[k] > 0.0, left[k] * right[k] > 0.0)
+          (if_hidden, if_shown) =
+            (if shows_down { down } else { hidden }, if shows_down { all_round } else { across })
+          power_of_two(sum[k] + if shows_across { if_shown } else { if_hidden })
+        })
+      }
+    } else {
+      for column in 0..widths {
+        if column > 0 { sum = add(sum, load(strips, at + column * stride)) }
+        wanted[column] = each_lane(k => power_of_two(sum[k] + bases[column][0]))
+      }
     }
 
     sum = wanted[widths - 1]

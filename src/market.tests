@@ -1,5 +1,6 @@
 import ./cost
 import ./edge
+import ./flaws { Standard }
 import ./helpers { cuttable, house_room, house_stocks, rectangle }
 import ./room { Room }
 
@@ -14,6 +15,19 @@ test "the prices reach the cost of the best layout" {
   shapes = tiles.shapes(house_stocks[stock], floor.height, floor.width)
   var market = Market.new(floor, shapes, Tariff.of_cuts(), 80)
   expect market.trade_until(80).least_cost() == cost.of(cuts, pieces)
+}
+
+test "the prices reach the flaws and cuts of the best layout" {
+  (name, standard, flaws, cuts) = each(
+    ("bathroom", Standard { hides_cuts: true }, 0, 10),
+    ("bathroom", Standard { hides_cuts: true, min_strip: 2 }, 0, 13),
+    ("cloakroom", Standard { min_strip: 2 }, 0, 6),
+    ("cloakroom", Standard { min_strip: 7 }, 5, 5),
+  )
+  floor = Floor.of(Room.parse(house_room(name)))
+  shapes = tiles.shapes(house_stocks[0], floor.height, floor.width)
+  var market = Market.new(floor, shapes, Tariff.new(:fewest_flaws, standard, house_stocks[0]), 80)
+  expect market.trade_until(80).least_cost() == cost.of(flaws, cuts)
 }
 
 // These lengths take each of the unrolled widths. The floor is one square wider than a tile is
