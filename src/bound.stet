@@ -24,8 +24,15 @@ type Unit = Int where it > 0
 // Prices are in fixed point. This is what a minor counts for in the blend. It's less on a huge
 // floor, so that even one with the dearest piece on every square has a blend that fits in a Score.
 fn unit_for(floor: Floor, tariff: Tariff) -> Unit {
-  min(1 << 14, max_half / (Measure.blend.units(tariff.dearest()) * floor.square_count))
+  min(1 << 14, max_half / dearest_blend(floor, tariff))
 }
+
+fn dearest_blend(floor: Floor, tariff: Tariff) -> Int {
+  Measure.blend.units(tariff.dearest()) * floor.square_count
+}
+
+// This holds for any drawing that's accepted, unless a flaw is counted as cuts.
+pub fn can_price(floor: Floor, tariff: Tariff) -> Bool { dearest_blend(floor, tariff) <= max_half }
 
 pub table Measure | minor_units: Int {
   major           | 0

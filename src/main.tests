@@ -278,6 +278,27 @@ test "a cut that's on show isn't a flaw without --hide-cuts" with scenarios {
   expect_output("-c 3x3 --min-strip 2", ".##\n...\n.##\n", stdout)
 }
 
+test "a plank that's cut to length isn't thin for being narrow" with scenarios {
+  stdout = """
+        1   2   3   4   5
+      ┌───────────────────┐
+    1 │ *   *   *   *   * │
+      │                   │
+    2 │ *   *   *   *   * │
+      └───────────────────┘
+
+    Shopping list
+      2x6: 1 tile (0 whole, 1 to cut)
+
+    Pieces to cut, marked * (! if flawed)
+      row 1, column 1: 5 across by 2 down, from a 2x6 tile, 1 cut: left
+
+    0 flaws, 1 cut: {fewest_flaws}
+
+    """
+  expect_output("-t 2x2 -c 2x6 -c 5x5 --hide-cuts --min-strip 3", ".....\n.....\n", stdout)
+}
+
 test "a cut can have both flaws" with scenarios {
   stdout = """
         1   2   3   4   5   6

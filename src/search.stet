@@ -35,7 +35,7 @@ pub fn solve(
   max_bytes: Size,
   standard: Standard = Standard {},
 ) -> Outcome {
-  claim before search(_, _, _, bytes) { bytes <= max_bytes }
+  claim before search(_, _, _, bytes, _) { bytes <= max_bytes }
   claim if succeeds and result.layout is some(found) {
     found.room == room
       and found.standard == standard
@@ -48,11 +48,11 @@ pub fn solve(
   }
 
   // No drop goes unreported, and there's no layout only if the search found none.
-  claim search.calls.size <= 1
+  claim search_in_stages.calls.size <= 1
   claim if succeeds {
-    (last search<1> returned found and result.is_from(found))
-      or (last search<2> returned found and result.is_from(found))
-      or (last search<4> returned found and result.is_from(found))
+    (last search_in_stages<1> returned found and result.is_from(found))
+      or (last search_in_stages<2> returned found and result.is_from(found))
+      or (last search_in_stages<4> returned found and result.is_from(found))
   }
 
   // Without a drop, nothing that keeps the rules has fewer cuts.
@@ -85,9 +85,9 @@ pub fn solve(
   tariff = Tariff.new(if can_be_flawed { :fewest_flaws } else { :fewest_cuts }, standard, stock)
   per_word = edge.columns_per_word(shapes)
   (best, has_dropped, has_fewest_pieces) = match floor.width.ceil_div(per_word) {
-    1 => search<1>(floor, shapes, tariff, max_bytes)
-    2 => search<2>(floor, shapes, tariff, max_bytes)
-    3 | 4 => search<4>(floor, shapes, tariff, max_bytes)
+    1 => search_in_stages<1>(floor, shapes, tariff, max_bytes)
+    2 => search_in_stages<2>(floor, shapes, tariff, max_bytes)
+    3 | 4 => search_in_stages<4>(floor, shapes, tariff, max_bytes)
     else => fail TooWide { width: floor.width, max_width: 4 * per_word }
   }
 
@@ -122,11 +122,54 @@ fn Solution.of(take pieces: List<Piece>, floor: Floor, tariff: Tariff) -> Soluti
 
 // Returns the best solution, whether any sweep dropped states to save memory, and whether even its
 // pieces are settled.
+//
+// A cost only has room for two counts. So where there are flaws, one search settles them and the
+// cuts, and another looks for fewer pieces.
+fn search_in_stages<n>(
+  floor: Floor,
+  shapes: [Shape],
+  tariff: Tariff,
+  max_bytes: Size,
+) -> (Solution?, Bool, Bool) {
+  (found, has_dropped, is_settled) = search<n>(floor, shapes, tariff, max_bytes)
+  if tariff.aim is not :fewest_flaws { return (found, has_dropped, is_settled) }
+  best = found else return (none, has_dropped, is_settled)
+  (fewer, has_fewest_pieces) = with_fewer_pieces<n>(floor, shapes, tariff, max_bytes, best)
+  (fewer, has_dropped, is_settled and has_fewest_pieces)
+}
+
+// Returns a solution that's no worse, and whether none with as few flaws and cuts has fewer pieces.
+//
+// Prices are best if a flaw counts as only a few cuts. That's raised if the search takes on a flaw
+// to save cuts, which can't pay once it counts as more than all of them.
+fn with_fewer_pieces<n>(
+  floor: Floor,
+  shapes: [Shape],
+  tariff: Tariff,
+  max_bytes: Size,
+  best: Solution,
+  first_cuts_per_flaw: Size = 4,
+) -> (Solution, Bool) {
+  var cuts_per_flaw: Size = first_cuts_per_flaw
+  loop {
+    weighted = tariff.with_aim(:fewest_pieces(cuts_per_flaw))
+    if not bound.can_price(floor, weighted) { return (best, false) }
+    start = Solution.of(copy best.pieces, floor, weighted)
+    (found, _, is_settled) = search<n>(floor, shapes, weighted, max_bytes, start)
+    fewer = Solution.of((found else start).pieces, floor, tariff)
+    if fewer.cost <= best.cost { return (fewer, is_settled) }
+    cuts_per_flaw *= 4
+  }
+}
+
+// Returns the best solution, whether any sweep dropped states to save memory, and whether both
+// halves of its cost are settled.
 fn search<n>(
   floor: Floor,
   shapes: [Shape],
   tariff: Tariff,
   max_bytes: Size,
+  take start: Solution? = none,
 ) -> (Solution?, Bool, Bool) {
   claim before Frontier.new(states, _, _) { states * frontier.bytes_per_state(n) <= max_bytes }
   claim if result.0 is some(solution) { solution.is_costed(floor, tariff) }
@@ -143,6 +186,7 @@ fn search<n>(
   }
 
   var known = Search.new<n>(floor, shapes, tariff, max_bytes / frontier.bytes_per_state(n))
+  known.best = start
 
   // An easy room is done sooner than its prices could be found.
   known.look_for(cost.unlimited, Breadth { at_first: few_states, after_drop: 0 })
@@ -159,7 +203,7 @@ fn search<n>(
   known.use_all_memory_with_prices()
   known.use_all_memory_without_prices(unpriced_limit)
   if not known.has_filled_memory { known.look_for_fewer_pieces() }
-  (known.best, known.has_filled_memory, known.is_settled() and tariff.aim is :fewest_cuts)
+  (known.best, known.has_filled_memory, known.is_settled())
 }
 
 // Once the verdict is settled, the search only looks briefly for fewer pieces. Its sweeps may keep
@@ -213,6 +257,7 @@ fn Search.max_for_verdict(self) -> Cost {
   match @tariff.aim {
     :fewest_cuts => cost.of(cost.major(best.cost), 0) - 1
     :fewest_flaws => best.cost - 1
+    :fewest_pieces(_) => Int.min_value()  // Another search has already given the verdict.
   }
 }
 

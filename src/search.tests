@@ -33,17 +33,34 @@ test "it agrees with a search of every layout" (seed: u64) {
   expect cuts_and_pieces(drawing, stock) == model.fewest(drawing, stock)
 }
 
+fn counts(layout: Layout) -> (Int, Int, Int) { (layout.flaws(), layout.cuts(), layout.pieces.size) }
+
 fn expect_fewest_flaws(drawing: Str, stock: [Tile], standard: Standard) {
   outcome = solve(Room.parse(drawing), stock, plenty, standard)
-  expect not outcome.has_dropped
-  expect outcome.layout.map(layout => (layout.flaws(), layout.cuts()))
-    == model.fewest_flaws(drawing, stock, standard).map(least => (least.0, least.1))
+  expect not outcome.has_dropped and outcome.has_fewest_pieces
+  expect outcome.layout.map(layout => counts(layout))
+    == model.fewest_flaws(drawing, stock, standard)
 }
 
 test "with flaws, it agrees with a search of every layout" (seed: u64) {
   var rng = random.new(seed)
   drawing = random_drawing(edit rng, 5)
   expect_fewest_flaws(drawing, random_stock(edit rng), random_standard(edit rng))
+}
+
+// At one cut for a flaw, many small rooms are cheaper with a flaw that they needn't have.
+test "the look for fewer pieces never takes on a flaw, and still finds the fewest" (seed: u64) {
+  var rng = random.new(seed)
+  drawing = random_drawing(edit rng, 5)
+  (stock, standard) = (random_stock(edit rng) + [cuttable(2, 3)], random_standard(edit rng))
+  floor = Floor.of(Room.parse(drawing))
+  shapes = tiles.shapes(stock, floor.height, floor.width)
+  tariff = Tariff.new(:fewest_flaws, standard, stock)
+  best = search<1>(floor, shapes, tariff, plenty).0 else panic("a 2x3 can be cut to fit")
+  (fewer, is_settled) = with_fewer_pieces<1>(floor, shapes, tariff, plenty, best, 1)
+  expect is_settled
+  expect (cost.major(fewer.cost), cost.minor(fewer.cost), Int(fewer.pieces.size))
+    == model.fewest_flaws(drawing, stock, standard)
 }
 
 fn cost_of(pieces: [Piece]) -> Cost { pieces.sum(piece => cost.of_piece(piece.shape.cuts)) }
@@ -114,6 +131,33 @@ test "every floor of the house is settled" {
     ("kitchen", 2, 4, 45),
   )
   expect cuts_and_pieces(house_room(name), house_stocks[stock]) == (cuts, pieces)
+}
+
+test "every floor of the house is settled with no flaws" {
+  (name, stock, hidden, hidden_and_wide) = each(
+    ("cloakroom", 0, (5, 10), (8, 10)),
+    ("cloakroom", 1, (5, 10), (6, 10)),
+    ("cloakroom", 2, (6, 8), (6, 9)),
+    ("bathroom", 0, (10, 26), (13, 26)),
+    ("bathroom", 1, (10, 26), (13, 26)),
+    ("bathroom", 2, (8, 21), (8, 21)),
+    ("hallway", 0, (8, 50), (10, 50)),
+    ("hallway", 1, (8, 50), (10, 50)),
+    ("hallway", 2, (2, 36), (2, 36)),
+    ("l-hallway", 0, (17, 54), (18, 54)),
+    ("l-hallway", 1, (17, 54), (18, 54)),
+    ("l-hallway", 2, (13, 40), (13, 40)),
+    ("kitchen", 0, (5, 60), (6, 60)),
+    ("kitchen", 1, (5, 60), (6, 60)),
+    ("kitchen", 2, (4, 45), (4, 46)),
+  )
+  (standard, (cuts, pieces)) = each(
+    (Standard { hides_cuts: true }, hidden),
+    (Standard { hides_cuts: true, min_strip: 2 }, hidden_and_wide),
+  )
+  outcome = solve(Room.parse(house_room(name)), house_stocks[stock], plenty, standard)
+  expect not outcome.has_dropped and outcome.has_fewest_pieces
+  expect outcome.layout.map(layout => counts(layout)) == (0, cuts, pieces)
 }
 
 // Sweeps that go by prices alone can end with dozens of cuts in rooms like these.

@@ -7,8 +7,9 @@ import ./layout { Piece }
 import ./tiles { Shape, Side, Tile }
 
 pub type Aim =
-  | fewest_cuts   // and then the fewest pieces
-  | fewest_flaws  // and then the fewest cuts
+  | fewest_cuts                         // and then the fewest pieces
+  | fewest_flaws                        // and then the fewest cuts
+  | fewest_pieces(cuts_per_flaw: Size)  // after the fewest cuts, counting flaws as cuts
 
 // The two halves of a piece's cost.
 pub data Charge { major: Int, minor: Int }
@@ -39,6 +40,8 @@ pub fn Tariff.new(aim: Aim, standard: Standard, stock: [Tile]) -> Tariff {
   Tariff { aim, standard, longest }
 }
 
+pub fn Tariff.with_aim(self, aim: Aim) -> Tariff { Tariff { ..self, aim } }
+
 pub spec fn Tariff.is_for(self, stock: [Tile]) -> Bool {
   every length: Side, breadth: Side {
     (@longest[breadth] > length) == any tile in stock { tile.can_shorten_to(length, breadth) }
@@ -54,6 +57,7 @@ pub inline fn Tariff.charge_for(self, flaws: Flaws, cuts: tiles.Cuts) -> Charge 
   match @aim {
     :fewest_cuts => Charge { major: cuts, minor: 1 }
     :fewest_flaws => Charge { major: flaws, minor: cuts }
+    :fewest_pieces(cuts_per_flaw) => Charge { major: cuts_per_flaw * flaws + cuts, minor: 1 }
   }
 }
 
