@@ -123,43 +123,68 @@ fn Solution.of(take pieces: List<Piece>, floor: Floor, tariff: Tariff) -> Soluti
 // Returns the best solution, whether any sweep dropped states to save memory, and whether even its
 // pieces are settled.
 //
-// A cost only has room for two counts. So where there are flaws, one search settles them and the
-// cuts, and another looks for fewer pieces.
+// A cost only has room for two counts, so flaws take more than one search. It begins with a brief
+// one that counts a flaw as a few cuts. That settles most rooms, and since it prefers large pieces,
+// it comes to fewer dead ends than the search for the verdict would.
 fn search_in_stages<n>(
   floor: Floor,
   shapes: [Shape],
   tariff: Tariff,
   max_bytes: Size,
 ) -> (Solution?, Bool, Bool) {
-  (found, has_dropped, is_settled) = search<n>(floor, shapes, tariff, max_bytes)
-  if tariff.aim is not :fewest_flaws { return (found, has_dropped, is_settled) }
+  if tariff.aim is not :fewest_flaws { return search<n>(floor, shapes, tariff, max_bytes) }
+
+  (first, is_first_settled) = search_briefly<n>(floor, shapes, tariff, few_cuts, max_bytes, none)
+  if is_first_settled and first is some(flawless) and cost.major(flawless.cost) == 0 {
+    return (first, false, true)
+  }
+
+  first_cost = first?.cost
+  (found, has_dropped, is_settled) = search<n>(floor, shapes, tariff, max_bytes, first)
   best = found else return (none, has_dropped, is_settled)
+  if best.cost == first_cost { return (first, has_dropped, is_settled and is_first_settled) }
+
   (fewer, has_fewest_pieces) = with_fewer_pieces<n>(floor, shapes, tariff, max_bytes, best)
   (fewer, has_dropped, is_settled and has_fewest_pieces)
 }
 
+// Prices are best if a flaw counts as no more than this.
+const few_cuts = 4
+
 // Returns a solution that's no worse, and whether none with as few flaws and cuts has fewer pieces.
-//
-// Prices are best if a flaw counts as only a few cuts. That's raised if the search takes on a flaw
-// to save cuts, which can't pay once it counts as more than all of them.
+// A look may take on a flaw to save cuts, but not once a flaw counts as more than all of them.
 fn with_fewer_pieces<n>(
   floor: Floor,
   shapes: [Shape],
   tariff: Tariff,
   max_bytes: Size,
   best: Solution,
-  first_cuts_per_flaw: Size = 4,
+  first_cuts_per_flaw: Size = few_cuts,
 ) -> (Solution, Bool) {
-  var cuts_per_flaw: Size = first_cuts_per_flaw
+  var cuts_per_flaw = first_cuts_per_flaw
   loop {
-    weighted = tariff.with_aim(:fewest_pieces(cuts_per_flaw))
-    if not bound.can_price(floor, weighted) { return (best, false) }
-    start = Solution.of(copy best.pieces, floor, weighted)
-    (found, _, is_settled) = search<n>(floor, shapes, weighted, max_bytes, start)
-    fewer = Solution.of((found else start).pieces, floor, tariff)
+    (found, is_settled) = search_briefly<n>(floor, shapes, tariff, cuts_per_flaw, max_bytes, best)
+    fewer = found else return (best, false)
     if fewer.cost <= best.cost { return (fewer, is_settled) }
     cuts_per_flaw *= 4
   }
+}
+
+// Looks for the fewest cuts and then the fewest pieces, with each flaw counted as this many cuts.
+// Returns what it found, at its cost by the given tariff, and whether nothing beats that.
+fn search_briefly<n>(
+  floor: Floor,
+  shapes: [Shape],
+  tariff: Tariff,
+  cuts_per_flaw: Size,
+  max_bytes: Size,
+  known: read Solution?,
+) -> (Solution?, Bool) {
+  weighted = tariff.with_aim(:fewest_pieces(cuts_per_flaw))
+  if not bound.can_price(floor, weighted) { return (none, false) }
+  start = known.map(solution => Solution.of(solution.pieces, floor, weighted))
+  (found, _, is_settled) = search<n>(floor, shapes, weighted, max_bytes, start)
+  (found.map(solution => Solution.of(solution.pieces, floor, tariff)), is_settled)
 }
 
 // Returns the best solution, whether any sweep dropped states to save memory, and whether both
@@ -253,12 +278,10 @@ fn Search.is_settled(self) -> Bool { @ruled_out >= @max_useful() }
 
 // The most that a layout could cost and still be better by more than its pieces.
 fn Search.max_for_verdict(self) -> Cost {
+  // A search for pieces has no verdict to give, so it's brief from the start.
+  if @tariff.aim is :fewest_pieces(_) { return Int.min_value() }
   best = @best else return cost.unlimited
-  match @tariff.aim {
-    :fewest_cuts => cost.of(cost.major(best.cost), 0) - 1
-    :fewest_flaws => best.cost - 1
-    :fewest_pieces(_) => Int.min_value()  // Another search has already given the verdict.
-  }
+  if @tariff.aim is :fewest_flaws { best.cost - 1 } else { cost.of(cost.major(best.cost), 0) - 1 }
 }
 
 fn Search.is_verdict_settled(self) -> Bool { @ruled_out >= @max_for_verdict() }

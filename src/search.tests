@@ -48,6 +48,48 @@ test "with flaws, it agrees with a search of every layout" (seed: u64) {
   expect_fewest_flaws(drawing, random_stock(edit rng), random_standard(edit rng))
 }
 
+test "with flaws, it agrees on every room that fits in 3 by 4 squares" {
+  tried: (List<Tile>, Standard) = each(
+    ([cuttable(2, 3)], Standard { hides_cuts: true }),
+    ([cuttable(3, 3), cuttable(2, 5)], Standard { hides_cuts: true, min_strip: 2 }),
+    ([whole(1, 1), cuttable(2, 4)], Standard { min_strip: 3 }),
+  )
+  (stock, standard) = tried
+  for fixtures in 0..(1 << 12) - 1 {
+    squares = List.filled_by(12, at => if (fixtures >> at) & 1 == 1 { u8('#') } else { u8('.') })
+    expect_fewest_flaws(squares.chunks(4).map(row => row.utf8_lossy()).join("\n"), stock, standard)
+  }
+}
+
+// The first brief search settles most small rooms, so the one for the verdict is run alone here.
+test "a sweep for the fewest flaws that drops nothing misses nothing" (seed: u64) {
+  var rng = random.new(seed)
+  drawing = random_drawing(edit rng, 5)
+  (stock, standard) = (random_stock(edit rng) + [cuttable(2, 3)], random_standard(edit rng))
+  floor = Floor.of(Room.parse(drawing))
+  shapes = tiles.shapes(stock, floor.height, floor.width)
+  tariff = Tariff.new(:fewest_flaws, standard, stock)
+  least =
+    model.fewest_flaws(drawing, stock, standard).map(((flaws, cuts, _)) => cost.of(flaws, cuts))
+  expect_nothing_missed<1>(floor, shapes, least, tariff)
+}
+
+test "with little memory, it either finds the fewest flaws or admits that it dropped states" (
+  seed: u64,
+) {
+  var rng = random.new(seed)
+  drawing = random_drawing(edit rng, 5)
+  (stock, standard) = (random_stock(edit rng), random_standard(edit rng))
+  fewest = model.fewest_flaws(drawing, stock, standard)
+  for max_states in [1, 2, 3, 10, 30, 100] {
+    outcome = solve(Room.parse(drawing), stock, bytes_for(max_states), standard)
+    found = outcome.layout.map(layout => counts(layout))
+    expect outcome.has_dropped or (found?.0, found?.1) == (fewest?.0, fewest?.1)
+    expect not outcome.has_fewest_pieces or found == fewest
+    if found is some(cost) { expect fewest is some(least) and cost >= least }
+  }
+}
+
 // At one cut for a flaw, many small rooms are cheaper with a flaw that they needn't have.
 test "the look for fewer pieces never takes on a flaw, and still finds the fewest" (seed: u64) {
   var rng = random.new(seed)
@@ -160,6 +202,18 @@ test "every floor of the house is settled with no flaws" {
   expect outcome.layout.map(layout => counts(layout)) == (0, cuts, pieces)
 }
 
+// By itself, the search for the verdict only comes to dead ends in the first, and gets too low a
+// bound in the second.
+test "the first brief search saves these rooms their verdicts" {
+  tried: (Text, List<Tile>, Int) = each(
+    (house_room("l-hallway"), house_stocks[2], 13),
+    (rectangle(23, 23), [cuttable(3, 4), cuttable(6, 6)], 3),
+  )
+  (drawing, stock, cuts) = tried
+  outcome = solve(Room.parse(drawing), stock, 16 << 20, Standard { min_strip: 2 })
+  expect not outcome.has_dropped and outcome.layout?.flaws() == 0 and outcome.layout?.cuts() == cuts
+}
+
 // Sweeps that go by prices alone can end with dozens of cuts in rooms like these.
 test "prices that mislead the sweep don't lose a layout" {
   (side, cuts) = each((3, 4), (2, 16))
@@ -262,12 +316,17 @@ test "it agrees with the model when the edge takes several words" (seed: u64) {
 }
 
 // Expects what the proofs take as given of a sweep that drops nothing, with and without prices.
-fn expect_nothing_missed<n>(floor: Floor, shapes: [Shape], least: Cost?) {
-  var known = Search.new<n>(floor, shapes, Tariff.of_cuts(), 1 << 16)
+fn expect_nothing_missed<n>(
+  floor: Floor,
+  shapes: [Shape],
+  least: Cost?,
+  tariff: Tariff = Tariff.of_cuts(),
+) {
+  var known = Search.new<n>(floor, shapes, tariff, 1 << 16)
   breadth = Breadth { at_first: known.max_states, after_drop: 0 }
   best = least else cost.unlimited
   for is_priced in [false, true] {
-    var market = Market.new(floor, shapes, known.tariff, 10)
+    var market = Market.new(floor, shapes, tariff, 10)
     if is_priced { known.set_bound(market.trade_until(10)) }
     for max_cost in [best - 1, best, cost.unlimited] {
       var patience = Int.max_value()
@@ -318,6 +377,15 @@ test "with little memory, it either finds the fewest cuts or admits that it drop
     expect not outcome.has_fewest_pieces or found == fewest
     if found is some(cost) { expect fewest is some(least) and cost >= least }
   }
+}
+
+test "with little memory, every floor gets a layout, whatever counts as a flaw" (seed: u64) {
+  var rng = random.new(seed)
+  room = Room.parse(random_drawing(edit rng, 16))
+  max_bytes = (1 + rng.below(1 << rng.below(7))) * frontier.bytes_per_state(4)
+  stock = [cuttable(1 + rng.below(4), 2 + rng.below(6))] + random_stock(edit rng)[1..]
+  standard = Standard { hides_cuts: rng.below(2) == 0, min_strip: [2, 3, 127][rng.below(3)] }
+  expect solve(room, stock, max_bytes, standard).layout is not none
 }
 
 // solve would panic at a layout that broke a rule.
