@@ -8,7 +8,6 @@
 //
 // The constants were tuned on rooms of many shapes, with tiles from 1x1 to 6x12. Only +, -, * and /
 // are used, so every machine gets the same prices.
-import arrays
 import ./bound { Bound, Measure, Prices }
 import ./floor { Floor }
 import ./tariff { Tariff }
@@ -97,7 +96,7 @@ type Grids {
   is_floor: List<F32>,
   offers: List<F32>,
   strips: List<F32>,
-  floor_in_strips: List<F32>,  // only kept if cuts have to be hidden
+  floor_in_strips: List<F32>,  // how many floor squares each strip has, if cuts have to be hidden
   demand: List<F32>,
   cover: List<F32>,
 }
@@ -246,13 +245,7 @@ simd fn Grids.make_offers(edit self, bids: Bids, sharpness: F32) {
 simd fn Grids.add_up_cover(edit self, bids: Bids, sharpness: F32) {
   base = (F32(exponent_of_one) - base_halvings - bids.whole_charge * sharpness) * doubling
   scale = sharpness * doubling
-  @floor_in_strips.fill(0.0)
   for last_row, charges in bids.charges {
-    if @hides_cuts {
-      end = (@floor_in_strips.size - last_row) / lanes * lanes
-      combine(edit @floor_in_strips[..end], @is_floor[last_row..end + last_row], (a, b) => a + b)
-    }
-
     if last_row > 0 {
       for span in @spans {
         (start, end) = (span.start, span.end)
@@ -266,13 +259,14 @@ simd fn Grids.add_up_cover(edit self, bids: Bids, sharpness: F32) {
     }
 
     match unrolled_width(charges.size) {
+      _ if @hides_cuts => @add_demand_by_place(charges, last_row, base, scale)
       0 => {}
-      2 => @add_demand<2>(charges, last_row, base, scale)
-      3 => @add_demand<3>(charges, last_row, base, scale)
-      4 => @add_demand<4>(charges, last_row, base, scale)
-      6 => @add_demand<6>(charges, last_row, base, scale)
-      12 => @add_demand<12>(charges, last_row, base, scale)
-      else => @add_demand<max_width>(charges, last_row, base, scale)
+      2 => @add_demand<2>(charges, base, scale)
+      3 => @add_demand<3>(charges, base, scale)
+      4 => @add_demand<4>(charges, base, scale)
+      6 => @add_demand<6>(charges, base, scale)
+      12 => @add_demand<12>(charges, base, scale)
+      else => @add_demand<max_width>(charges, base, scale)
     }
   }
 
@@ -313,49 +307,63 @@ table unrolled_width(width: Int) -> Size {
 
 // Adds the demand for the pieces of one height. With a fixed count of widths, it stays in
 // registers.
-simd fn Grids.add_demand<widths>(
-  edit self,
-  charges: Charges,
-  last_row: Size,
-  base: F32,
-  scale: F32,
-) {
-  var bases = [[no_floor; 4]; widths]
-  for column, four in charges {
-    bases[column] = arrays.map(four, charge => base - charge * scale)
-  }
+simd fn Grids.add_demand<widths>(edit self, charges: Charges, base: F32, scale: F32) {
+  var bases = [no_floor; widths]
+  for column, four in charges { bases[column] = base - four[0] * scale }
 
   (stride, strips) = (@stride, @strips[..@demand.size])
   for at in @blocks {
     var wanted = [[F32(0); lanes]; widths], sum = load(strips, at)
-    if @hides_cuts {
-      var above = [F32(0); lanes], below = [F32(0); lanes]
-      left = load(@floor_in_strips, at - stride)
-      for column in 0..widths {
-        place = at + column * stride
-        if column > 0 { sum = add(sum, load(strips, place)) }
-        above = add(above, load(@is_floor, place - 1))
-        below = add(below, load(@is_floor, place + last_row + 1))
-        right = load(@floor_in_strips, place + stride)
-        [hidden, down, across, all_round] = bases[column]
-        wanted[column] = each_lane(k => {
-          (shows_down, shows_across) = (above[k] * below[k] > 0.0, left[k] * right[k] > 0.0)
-          (if_hidden, if_shown) =
-            (if shows_down { down } else { hidden }, if shows_down { all_round } else { across })
-          power_of_two(sum[k] + if shows_across { if_shown } else { if_hidden })
-        })
-      }
-    } else {
-      for column in 0..widths {
-        if column > 0 { sum = add(sum, load(strips, at + column * stride)) }
-        wanted[column] = each_lane(k => power_of_two(sum[k] + bases[column][0]))
-      }
+    for column in 0..widths {
+      if column > 0 { sum = add(sum, load(strips, at + column * stride)) }
+      wanted[column] = each_lane(k => power_of_two(sum[k] + bases[column]))
     }
 
     sum = wanted[widths - 1]
     for column in reverse 0..widths {
       if column < widths - 1 { sum = add(sum, wanted[column]) }
       place = at + column * stride
+      store(edit @demand, place, add(load(@demand, place), sum))
+    }
+  }
+}
+
+// Does the same where a piece's charge depends on the floor around it. It's a loop of its own,
+// since a test in the one above slows every run.
+simd fn Grids.add_demand_by_place(
+  edit self,
+  charges: Charges,
+  last_row: Size,
+  base: F32,
+  scale: F32,
+) {
+  end = (@floor_in_strips.size - last_row) / lanes * lanes
+  if last_row == 0 { @floor_in_strips.fill(0.0) }
+  combine(edit @floor_in_strips[..end], @is_floor[last_row..end + last_row], (a, b) => a + b)
+
+  var wanted = [[F32(0); lanes]; max_width]
+  for at in @blocks {
+    var sum = [F32(0); lanes], above = [F32(0); lanes], below = [F32(0); lanes]
+    left = load(@floor_in_strips, at - @stride)
+    for column, [hidden, down, across, all_round] in charges {
+      place = at + column * @stride
+      sum = add(sum, load(@strips, place))
+      above = add(above, load(@is_floor, place - 1))
+      below = add(below, load(@is_floor, place + last_row + 1))
+      right = load(@floor_in_strips, place + @stride)
+      wanted[column] = each_lane(k => {
+        shows_down = above[k] * below[k] > 0.0
+        if_hidden_across = if shows_down { down } else { hidden }
+        if_shown_across = if shows_down { all_round } else { across }
+        charge = if left[k] * right[k] > 0.0 { if_shown_across } else { if_hidden_across }
+        power_of_two(sum[k] + (base - charge * scale))
+      })
+    }
+
+    sum = [F32(0); lanes]
+    for column in reverse 0..charges.size {
+      sum = add(sum, wanted[column])
+      place = at + column * @stride
       store(edit @demand, place, add(load(@demand, place), sum))
     }
   }
