@@ -37,3 +37,11 @@ for limit in 56700 64900 69000; do
   measure 'best found' "$limit" 22 22 -c 2x2 -t 17x21
   measure 'best found' "$limit" 22 22 -c 2x2 -t 17x21 $too_long
 done
+
+# With flaws, several searches run in turn, and the cut list is longer.
+for limit in 8192 54900 59000 67200; do
+  measure 'best found' "$limit" 22 22 --min-strip 2 -c 2x2 -t 17x21
+  measure 'best found' "$limit" 24 24 --hide-cuts --min-strip 2 -c 2x2
+done
+measure 'fewest flaws' 65536 47513 1 --hide-cuts --min-strip 127 -c 2x2
+measure 'best found' 12288 150 32 --hide-cuts --min-strip 127 -c 15x127

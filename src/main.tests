@@ -539,3 +539,20 @@ test "the whole program stays within the limit on the largest drawing" with scen
     expect run_command("-c 2x2", input: input).exit_code == exit_code
   })
 }
+
+test "the whole program stays within the limit when the search for fewer flaws fills its share"
+    with scenarios {
+  scenarios.run(() => main_within(24 << 20), autostart: false, () => {
+    result = run_command("-c 2x2 -m 24M --min-strip 2", input: rectangle(20, 20))
+    expect result.exit_code == 0 and result.stdout.contains("10 flaws, 10 cuts: the best found")
+  })
+}
+
+// Flaws make the lines of the cut list longer.
+test "the whole program stays within the limit on the largest drawing, with flaws" with scenarios {
+  squares = memory.Limit { bytes: 64 << 20 }.max_squares(1)
+  input = each(rectangle(squares, 1), ".\n\n".repeat(squares / 2), rectangle(1, squares))
+  scenarios.run(() => main_within(64 << 20), autostart: false, () => {
+    expect run_command("-c 2x2 --hide-cuts --min-strip 127", input: input).exit_code == 0
+  })
+}

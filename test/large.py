@@ -3,6 +3,8 @@
 import collections
 import math
 import os
+import pathlib
+import random
 import re
 import subprocess
 
@@ -31,6 +33,64 @@ def pieces_in(picture, drawing):
     return pieces
 
 
+def best_way(drawing, arguments, top, left, height, width):
+    """Tries every way to cut a piece. Returns the best one's flaws, cuts and end of line."""
+    least = int((re.findall(r"--min-strip (\d+)", arguments) or [0])[0])
+    rows, columns = range(top, top + height), range(left, left + width)
+    beside = {
+        "top": [(top - 1, c) for c in columns],
+        "bottom": [(top + height, c) for c in columns],
+        "left": [(r, left - 1) for r in rows],
+        "right": [(r, left + width) for r in rows],
+    }
+
+    def has_floor(side):
+        return any(0 <= r < len(drawing) and c >= 0 and drawing[r][c : c + 1] == "." for r, c in beside[side])
+
+    def flaws(side):
+        is_thin = (height if side in ("top", "bottom") else width) < least
+        return ["on show"] * ("--hide-cuts" in arguments and has_floor(side)) + ["thin"] * is_thin
+
+    ways = []
+    for given, (option, *size) in enumerate(re.findall(r"-([tc]) (\d+)x(\d+)", arguments)):
+        short, long = sorted(map(int, size))
+        for down, across in (short, long), (long, short):
+            if down < height or across < width or (option == "t" and (down, across) != (height, width)):
+                continue
+            for first in ["top", "bottom"] if down > height else [None]:
+                for second in ["left", "right"] if across > width else [None]:
+                    sides = [side for side in (first, second) if side]
+                    listed = [side + f" ({', '.join(flaws(side))})" * bool(flaws(side)) for side in sides]
+                    cuts = "1 cut" if len(sides) == 1 else "2 cuts"
+                    ways.append((
+                        sum(len(flaws(side)) for side in sides),
+                        len(sides),
+                        (short * long, given),
+                        [(has_floor(side), list(beside).index(side)) for side in sides],
+                        f"from a {short}x{long} tile, {cuts}: {' and '.join(listed)}",
+                    ))
+    flaw_count, cut_count, *_, text = min(ways)
+    return flaw_count, cut_count, text
+
+
+def check_flaws(drawing, arguments, lines, pieces):
+    """Works out the marks, the cut list and the counts from the picture's pieces."""
+    margin = len(str(len(drawing))) + 1
+    cut_list, flaws, cuts = [], 0, 0
+    for squares in sorted(pieces, key=min):
+        (top, left), (bottom, right) = min(squares), max(squares)
+        height, width = bottom + 1 - top, right + 1 - left
+        more_flaws, more_cuts, text = best_way(drawing, arguments, top, left, height, width)
+        flaws, cuts = flaws + more_flaws, cuts + more_cuts
+        mark = "!" if more_flaws else "*" if more_cuts else " "
+        assert all(lines[2 * r + 2][margin + 4 * c + 2] == mark for r, c in squares), (top, left)
+        if more_cuts:
+            cut_list.append(f"  row {top + 1}, column {left + 1}: {width} across by {height} down, {text}")
+    assert [line for line in lines if line.startswith("  row ")] == cut_list
+    assert ("Pieces to cut, marked * (! if flawed)" in lines) == (cuts > 0)
+    assert re.match(f"{flaws:,} flaws?, {cuts:,} cuts?: ", lines[-1]), lines[-1]
+
+
 def check(drawing, arguments, verdict, max_seconds=math.inf):
     command = [os.environ["PROGRAM"], *arguments.split()]
     started = os.times().children_user
@@ -41,8 +101,12 @@ def check(drawing, arguments, verdict, max_seconds=math.inf):
     assert verdict in lines[-1], lines[-1]
     assert seconds <= max_seconds, f"{arguments} took {seconds:.1f} s of the processor's time"
 
+    pieces = pieces_in(lines, drawing)
+    if "--hide-cuts" in arguments or "--min-strip" in arguments:
+        check_flaws(drawing, arguments, lines, pieces)
+
     corners, sizes = collections.Counter(), collections.Counter()
-    for squares in pieces_in(lines, drawing):
+    for squares in pieces:
         (top, left), (bottom, right) = min(squares), max(squares)
         height, width = bottom + 1 - top, right + 1 - left
         assert len(squares) == height * width, f"the piece at {top, left} isn't a rectangle"
@@ -91,3 +155,26 @@ check(room(50, 40, lambda r, c: c >= 11 and r < 39), "-c 3x6", "17 cuts: the few
 # The widest edge, and the longest tile.
 check(room(84, 84, lambda r, c: r < 7 and c < 11), "-c 2x3 -t 1x2 -m 16M", "the best found")
 check(room(12, 127), "-c 127x127 -m 8M", "1 cut: the fewest cuts")
+
+# Each floor of the house takes a few seconds at most.
+house = pathlib.Path(__file__).parent.parent / "examples" / "house"
+for name in "cloakroom", "bathroom", "hallway", "l-hallway", "kitchen":
+    drawing = (house / f"{name}.txt").read_text().splitlines()
+    for tiles in "-c 3x6", "-t 3x3 -c 3x6", "-t 2x2 -t 4x4 -c 2x4 -c 4x6":
+        for options in "--hide-cuts", "--hide-cuts --min-strip 2", "--min-strip 2":
+            check(drawing, f"{tiles} {options}", "the fewest flaws", max_seconds=3)
+
+# The most squares, with many flaws.
+check(room(3, 15837, lambda r, c: r == 1 and c % 2), "-c 5x5 --hide-cuts --min-strip 2", "the fewest flaws")
+
+# Brick bond is still there to fall back on.
+check(room(31, 29, lambda r, c: r in (1, 2) and c >= 25), "-c 1x2 -m 16M --hide-cuts --min-strip 2", "the best found")
+
+# Small awkward rooms, with tiles that often tie, try the choice of tile and sides.
+rng = random.Random(1)
+sizes = [f"{short}x{long}" for long in range(2, 7) for short in range(1, long + 1)]
+for _ in range(500):
+    drawing = ["".join(rng.choices(".# ", [8, 1, 1], k=rng.randint(4, 7))) for _ in range(rng.randint(1, 7))]
+    tiles = [f"-c {size}" for size in rng.sample(sizes, rng.randint(1, 4))]
+    options = rng.choice(["--hide-cuts", "--min-strip {}", "--hide-cuts --min-strip {}"])
+    check(drawing + ["."], " ".join([*tiles, options.format(rng.randint(1, 4))]), "the fewest flaws")
