@@ -24,10 +24,14 @@ pub spec fn is_possible(floor: Floor, shapes: [Shape]) -> Bool {
 // every brick needs a piece that can't be made.
 pub fn cheapest(floor: Floor, shapes: [Shape], tariff: Tariff) -> List<Piece>? {
   claim if is_possible(floor, shapes) { result is not none }
+  claim if result is some(pieces) {
+    every piece in pieces { shapes.has(piece.shape) }
+  }
 
   var sizes = Sizes()
   for at, shape in shapes {
     invariant every earlier in shapes[..at] { sizes.has((earlier.height, earlier.width)) }
+    invariant every known in sizes.values() { shapes.has(known) }
 
     sizes[(shape.height, shape.width)] = shape
   }
@@ -35,6 +39,10 @@ pub fn cheapest(floor: Floor, shapes: [Shape], tariff: Tariff) -> List<Piece>? {
   var best: List<Piece>? = none, least = cost.unlimited
   for tried, brick in shapes {
     invariant best is not none or least == cost.unlimited
+    invariant if best is some(pieces) {
+      every piece in pieces { shapes.has(piece.shape) }
+    }
+
     invariant best is not none
       or not is_possible(floor, shapes)
       or every earlier in shapes[..tried] {
@@ -54,6 +62,10 @@ pub fn cheapest(floor: Floor, shapes: [Shape], tariff: Tariff) -> List<Piece>? {
 fn lay(floor: Floor, brick: Shape, sizes: Sizes) -> List<Piece>? {
   claim if brick.height == 1 and every width in 1..=brick.width { sizes.has((1, width)) } {
     result is not none
+  }
+
+  claim if result is some(pieces) {
+    every piece in pieces { sizes.values().has(piece.shape) }
   }
 
   var laid = List<Piece>(), row = 0, is_shifted = false

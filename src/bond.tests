@@ -10,7 +10,7 @@ fn cuts_and_pieces(drawing: Str, stock: [Tile]) -> (Int, Int)? {
   room = Room.parse(drawing)
   floor = Floor.of(room)
   shapes = tiles.shapes(stock, floor.height, floor.width)
-  pieces = floor.as_drawn(try cheapest(floor, shapes, Tariff.of_cuts()))
+  pieces = helpers.as_drawn(floor, try cheapest(floor, shapes, Tariff.of_cuts()))
   checked = Layout.checked(room, stock, pieces) else panic("the bond breaks a rule")
   (checked.cuts(), pieces.size)
 }

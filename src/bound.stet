@@ -12,7 +12,7 @@ part bound_proofs
 import ./cost { Cost }
 import ./floor { Floor, tiling_fits, tiling_has_few_pieces }
 import ./layout { Piece }
-import ./tariff { Charge, Tariff }
+import ./tariff { Charge, Tariff, charges_add_up }
 import ./tiles { Shape }
 
 // Costs are ordered by their major counts and then by their minor ones, which takes two sets of
@@ -91,7 +91,7 @@ spec fn is_safe_at(
     and every shape in shapes {
       if floor.fits(row, column, shape.height, shape.width) {
         price_of(totals, stride, row, column, row + shape.height, column + shape.width)
-          <= unit * measure.units(tariff.charge(floor, row, column, shape))
+          <= unit * measure.units(tariff.charge_at(floor, row, column, shape))
       }
     }
 }
@@ -156,7 +156,7 @@ pub fn Prices.at_most(
                     row + earlier.height,
                     column + earlier.width,
                   )
-                <= unit * measure.units(tariff.charge(floor, row, column, earlier))
+                <= unit * measure.units(tariff.charge_at(floor, row, column, earlier))
             }
           }
 

@@ -28,6 +28,7 @@ pub proof fn whole_tiles_cost_less_than_a_cut(
   claim tariff.of_layout(floor, pieces) < cost.of(1, 0)
 
   tiling_has_few_pieces(floor, pieces, shapes)
+  charges_add_up(tariff, floor, pieces)
 }
 
 // A layout that's within a goal's cost is never ruled out, however little of it has been laid.
@@ -192,6 +193,7 @@ proof fn surcharges_add_up(
   pieces_add_up_to_totals(prices, floor, shapes, tariff, pieces, 0, 0)
   sum_of_surcharges(prices, floor, tariff, pieces)
   tiling_has_few_pieces(floor, pieces, shapes)
+  charges_add_up(tariff, floor, pieces)
   prove units_of(prices.measure, floor, tariff, pieces)
     <= Measure.blend.units(tariff.dearest()) * floor.square_count
 }

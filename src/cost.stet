@@ -1,7 +1,6 @@
 // What a layout costs: a major count, which is its cuts, and then a minor one to break a tie, which
 // is its pieces. The major is in the high half of one number, so costs are added and compared in
 // one instruction.
-import ./layout { Piece }
 import ./tiles { Cuts }
 
 pub type Cost = Int
@@ -10,10 +9,6 @@ const minor_bits = 32
 
 pub fn of(major_count: Int, minor_count: Int) -> Cost { (major_count << minor_bits) + minor_count }
 pub fn of_piece(cut_count: Cuts) -> Cost { of(cut_count, 1) }
-
-pub spec fn of_layout(pieces: [Piece]) -> Int {
-  (pieces.sum(piece => piece.shape.cuts) << minor_bits) + pieces.size
-}
 
 pub fn major(cost: Cost) -> Int { cost >> minor_bits }
 pub fn minor(cost: Cost) -> Int { cost % (1 << minor_bits) }

@@ -12,6 +12,9 @@ pub fn Standard.is_thin(self, squares_left: Side) -> Bool {
   @min_strip is some(least) and squares_left < least
 }
 
+// No cut leaves fewer than one square.
+pub fn Standard.can_find_flaws(self) -> Bool { @hides_cuts or @is_thin(1) }
+
 pub type Border = top | bottom | left | right
 
 // A piece is cut at its top or bottom to make it fewer squares down than its tile, and at its left
@@ -54,6 +57,32 @@ pub spec fn Standard.flaws_left(self, room: Room, piece: Piece, way: Way) -> Int
     } else {
       0
     }
+}
+
+// True if a cut would be on show whether it's at the top or at the bottom.
+pub spec fn shows_down(room: Room, piece: Piece) -> Bool {
+  is_beside_floor(room, piece, :top) and is_beside_floor(room, piece, :bottom)
+}
+
+pub spec fn shows_across(room: Room, piece: Piece) -> Bool {
+  is_beside_floor(room, piece, :left) and is_beside_floor(room, piece, :right)
+}
+
+// The flaws of a piece that's cut from its own tile at the best sides.
+pub spec fn Standard.least_flaws(self, room: Room, piece: Piece) -> Int {
+  claim 0 <= result <= 4
+
+  (shape, least) = (piece.shape, @min_strip else 0)
+  down = Int(@hides_cuts and shows_down(room, piece)) + Int(shape.height < least)
+  across = Int(@hides_cuts and shows_across(room, piece)) + Int(shape.width < least)
+  if shape.cuts == 0 { return 0 }
+  if shape.cuts == 2 { return down + across }
+  if shape.height == shape.width { return min(down, across) }
+  if shape.tile.can_shorten_to(shape.height, shape.width) { down } else { across }
+}
+
+pub spec fn Standard.flaws_in(self, room: Room, pieces: [Piece]) -> Int {
+  pieces.sum(piece => @least_flaws(room, piece))
 }
 
 fn has_floor_along(room: Room, piece: Piece, border: Border) -> Bool {
@@ -117,6 +146,7 @@ pub type Flaws = Int where 0 <= it <= 4
 
 pub fn Standard.flaws(self, room: Room, piece: Piece) -> Flaws {
   claim result == @flaws_left(room, piece, way_to_cut(room, piece))
+  claim result == @least_flaws(room, piece)
 
   if not @is_given() { return 0 }
   way = way_to_cut(room, piece)
@@ -126,12 +156,23 @@ pub fn Standard.flaws(self, room: Room, piece: Piece) -> Flaws {
 
 // Makes a flawed piece from another tile, if that gives it fewer flaws.
 pub fn Standard.with_best_tile(self, room: Room, stock: [Tile], piece: Piece) -> Piece {
-  if @flaws(room, piece) == 0 { return piece }
-  stock
-      .filter_map(tile => Piece {
-        ..piece,
-        shape: try tile.shape(piece.shape.height, piece.shape.width),
-      })
-      .min_by(made => (@flaws(room, made), made.shape.cuts, made.shape.tile.size.area()))
-    else panic("the piece's own tile is in stock")
+  claim result.row == piece.row and result.column == piece.column
+  claim result.shape.height == piece.shape.height and result.shape.width == piece.shape.width
+  claim result.shape.cuts <= piece.shape.cuts
+  claim @least_flaws(room, result) <= @least_flaws(room, piece)
+  claim every tile in stock {
+    if tile.shape(piece.shape.height, piece.shape.width) is some(shape) {
+      @least_flaws(room, result) <= @least_flaws(room, Piece { ..piece, shape })
+    }
+  }
+
+  flaws = @flaws(room, piece)
+  if flaws == 0 { return piece }
+  best = stock
+    .filter_map(tile => Piece {
+      ..piece,
+      shape: try tile.shape(piece.shape.height, piece.shape.width),
+    })
+    .min_by(made => (@flaws(room, made), made.shape.cuts, made.shape.tile.size.area()))
+  if best is some(made) and @flaws(room, made) < flaws { made } else { piece }
 }

@@ -2,7 +2,7 @@
 // the rows shorter. The edge runs along a row, and each column multiplies the number of edges.
 part floor_proofs
 
-import ./cost
+import ./flaws { is_beside_floor }
 import ./layout { Piece }
 import ./room { Room }
 import ./tiles { Shape, Side, Tile }
@@ -11,7 +11,7 @@ pub type Floor {
   runs: List<u32>,  // for each square, how many floor squares start there and go straight down
   top: Size,
   left: Size,
-  is_flipped: Bool,
+  pub readonly is_flipped: Bool,
   pub readonly height: Size,
   pub readonly width: Size,
   pub readonly square_count: Size,
@@ -108,6 +108,12 @@ pub spec fn Floor.fits(self, top: Int, left: Int, height: Int, width: Int) -> Bo
   }
 }
 
+pub spec fn Floor.touches(self, top: Int, left: Int, height: Int, width: Int) -> Bool {
+  any row in top..top + height {
+    any column in left..left + width { @is_floor(row, column) }
+  }
+}
+
 // True if the pieces cover each floor square once and nothing else, in the floor's own coordinates.
 pub spec fn Floor.is_tiled_by(self, pieces: [Piece], shapes: [Shape]) -> Bool {
   (every piece in pieces { shapes.has(piece.shape) }) and every row: Int, column: Int {
@@ -135,9 +141,7 @@ pub inline fn Floor.has_all(self, top: Int, left: Int, height: Int, width: Int) 
 }
 
 pub inline fn Floor.has_any(self, top: Int, left: Int, height: Int, width: Int) -> Bool {
-  claim result == any row in top..top + height {
-    any column in left..left + width { @is_floor(row, column) }
-  }
+  claim result == @touches(top, left, height, width)
 
   for row in top..top + height {
     for column in left..left + width {
@@ -216,17 +220,13 @@ pub fn Floor.lay(self, shapes: [Shape]) -> List<Piece> {
   pieces
 }
 
-// Returns the pieces in the drawing's coordinates and reading order.
-pub fn Floor.as_drawn(self, pieces: [Piece]) -> List<Piece> {
-  claim result.size == pieces.size
-  claim result.sum(piece => piece.shape.cuts) == pieces.sum(piece => piece.shape.cuts)
+// Returns a piece in the drawing's coordinates.
+pub fn Floor.as_drawn(self, piece: Piece) -> Piece {
+  claim @shows(result, piece)
+    and result.shape.tile == piece.shape.tile
+    and result.shape.cuts == piece.shape.cuts
 
-  pieces
-    .map(piece => @piece(piece.row, piece.column, piece.shape))
-    .sorted_by(piece => (piece.row, piece.column))
-}
-
-fn Floor.piece(self, row: Size, column: Size, shape: Shape) -> Piece {
+  Piece { row, column, shape } = piece
   if not @is_flipped {
     return Piece { row: @top + row, column: @left + column, shape }
   }

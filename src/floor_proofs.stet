@@ -70,7 +70,8 @@ pub proof fn every_layout_can_be_swept(
   require layout.keeps_the_rules(room, stock, pieces)
   claim floor.is_tiled_by(floor.view_all(pieces, shapes), shapes)
   claim layout.has_no_crossroads(floor.view_all(pieces, shapes))
-  claim cost.of_layout(floor.view_all(pieces, shapes)) <= cost.of_layout(pieces)
+  claim every i in 0..pieces.size { floor.shows(pieces[i], floor.view_all(pieces, shapes)[i]) }
+  claim layout.cuts_in(floor.view_all(pieces, shapes)) <= layout.cuts_in(pieces)
 
   seen = floor.view_all(pieces, shapes)
   prove every piece in pieces {
@@ -112,11 +113,25 @@ spec fn Floor.shows_shape(self, drawn: Shape, seen: Shape) -> Bool {
     }
 }
 
-spec fn Floor.shows(self, drawn: Piece, seen: Piece) -> Bool {
+pub spec fn Floor.shows(self, drawn: Piece, seen: Piece) -> Bool {
   (down, across) = if @is_flipped { (seen.column, seen.row) } else { (seen.row, seen.column) }
   drawn.row == @top + down
     and drawn.column == @left + across
     and @shows_shape(drawn.shape, seen.shape)
+}
+
+pub proof fn sides_look_the_same(floor: Floor, room: Room, drawn: Piece, seen: Piece) {
+  require floor.is_view_of(room), floor.shows(drawn, seen)
+
+  spec is_flipped = floor.is_flipped
+  claim floor.touches(seen.row - 1, seen.column, 1, seen.shape.width)
+    == is_beside_floor(room, drawn, if is_flipped { :left } else { :top })
+  claim floor.touches(seen.row + seen.shape.height, seen.column, 1, seen.shape.width)
+    == is_beside_floor(room, drawn, if is_flipped { :right } else { :bottom })
+  claim floor.touches(seen.row, seen.column - 1, seen.shape.height, 1)
+    == is_beside_floor(room, drawn, if is_flipped { :top } else { :left })
+  claim floor.touches(seen.row, seen.column + seen.shape.width, seen.shape.height, 1)
+    == is_beside_floor(room, drawn, if is_flipped { :bottom } else { :right })
 }
 
 proof fn piece_can_be_swept(

@@ -1,5 +1,7 @@
 import random
 import ./flaws { Standard }
+import ./floor { Floor }
+import ./layout { Piece }
 import ./tiles { Side, Tile, TileSize }
 
 pub fn whole(a: Side, b: Side) -> Tile { Tile { size: TileSize.of_sides(a, b), may_cut: false } }
@@ -31,6 +33,11 @@ pub fn random_stock(edit rng: random.Rng) -> List<Tile> {
 pub fn random_standard(edit rng: random.Rng) -> Standard {
   if rng.below(3) == 0 { return Standard { hides_cuts: true } }
   Standard { hides_cuts: rng.below(3) > 0, min_strip: 1 + rng.below(4) }
+}
+
+// Returns the pieces in the drawing's coordinates and reading order.
+pub fn as_drawn(floor: Floor, pieces: [Piece]) -> List<Piece> {
+  pieces.map(piece => floor.as_drawn(piece)).sorted_by(piece => (piece.row, piece.column))
 }
 
 pub const house_stocks: List<List<Tile>> = [

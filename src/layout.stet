@@ -63,9 +63,12 @@ pub fn Layout.cuts(self) -> Int {
 
 pub fn Layout.flaws(self) -> Int {
   claim result == @pieces.sum(piece => @flaws_left(piece))
+  claim result == @standard.flaws_in(@room, @pieces)
 
   @pieces.sum(piece => Int(@standard.flaws(@room, piece)))
 }
+
+pub spec fn cuts_in(pieces: [Piece]) -> Int { pieces.sum(piece => piece.shape.cuts) }
 
 // The flaws that the fitter is left with, after cutting the sides that are listed for a piece.
 pub spec fn Layout.flaws_left(self, piece: Piece) -> Int {

@@ -134,7 +134,7 @@ fn Grids.new(floor: Floor, shapes: [Shape], tariff: Tariff) -> Grids {
   thickness = shapes.map(shape => min(shape.height, shape.width)).max() else 1
   blur = F32(thickness * thickness)
   with_overhang = size + (unrolled_width(tiles.widest(shapes)) - 2) * stride
-  hides_cuts = tariff.standard.hides_cuts
+  hides_cuts = tariff.standard.hides_cuts and tariff.aim is not :fewest_cuts
   if hides_cuts { is_floor.grow_to(with_overhang + stride, 0.0) }
   Grids {
     stride,

@@ -1,6 +1,7 @@
 // The plain sweep. It keeps every edge as a list, with every piece behind it, and ignores nothing.
 // It reaches larger rooms than model.tests does, and it says which of several equal layouts wins.
 import ./floor { Floor }
+import ./helpers
 import ./layout { Piece }
 import ./room { Room }
 import ./tiles { Shape, Tile }
@@ -34,7 +35,7 @@ pub fn best_pieces(room: Room, stock: [Tile]) -> List<Piece>? {
     }
   }
 
-  floor.as_drawn(floor.lay((try states.first()).shapes))
+  helpers.as_drawn(floor, floor.lay((try states.first()).shapes))
 }
 
 fn step_past(take state: State, column: Int, edit next: Map<List<Column>, State>) {

@@ -162,6 +162,7 @@ spec fn counted(count: Int, noun: [u8]) -> [u8] {
 }
 
 fn verdict(layout: Layout, has_dropped: Bool, limit: memory.Limit) -> Text {
+  claim if layout.standard.is_given() { result.starts_with(flaws_and_cuts(layout)) }
   claim if layout.standard.is_given() {
     result.starts_with("{flaws_and_cuts(layout)}: the fewest flaws") == not has_dropped
   } else {

@@ -6,13 +6,16 @@ import ./bound { Bound, Goal, no_layout_is_below_the_bound, whole_tiles_cost_les
 import ./cost { Cost }
 import ./edge { Move, Packing, Step }
 import ./flaws { Standard }
-import ./floor { Floor, every_layout_can_be_swept }
+import ./floor { Floor, every_layout_can_be_swept, tiling_has_few_pieces }
 import ./frontier { Frontier, Ranking }
 import ./layout { Layout, Piece }
 import ./market { Market }
 import ./obstacle
 import ./room { Room }
-import ./tariff { Tariff }
+import ./tariff {
+  Aim, Tariff, aim_changes_no_flaws, charges_add_up, no_layout_is_overcharged,
+  no_piece_is_undercharged,
+}
 import ./tiles { Shape, Tile }
 
 pub data TooWide { width: Int, max_width: Int }
@@ -55,33 +58,22 @@ pub fn solve(
       or (last search_in_stages<4> returned found and result.is_from(found))
   }
 
-  // Without a drop, nothing that keeps the rules has fewer cuts.
-  claim if succeeds and not result.has_dropped and no_sweep_missed_anything() {
-    no_layout_within(
-      room,
-      stock,
-      if result.layout is some(found) {
-        (found.pieces.sum(piece => piece.shape.cuts) << 32) - 1
-      } else {
-        cost.unlimited
-      },
-    )
+  // Without a drop, nothing that keeps the rules has fewer flaws, or as few with fewer cuts.
+  claim if succeeds
+      and (not result.has_dropped or result.has_fewest_pieces)
+      and no_sweep_missed_anything() {
+    no_layout_is_better(room, stock, standard, result.layout)
   }
 
-  // If the pieces were settled too, nothing has as few cuts and fewer pieces.
+  // If the pieces were settled too, nothing has as few of both and fewer pieces.
   claim if succeeds and result.has_fewest_pieces and no_sweep_missed_anything() {
-    no_layout_within(
-      room,
-      stock,
-      if result.layout is some(found) { cost.of_layout(found.pieces) - 1 } else { cost.unlimited },
-    )
+    no_layout_has_fewer_pieces(room, stock, standard, result.layout)
   }
 
   floor = Floor.of(room)
   shapes = tiles.shapes(stock, floor.height, floor.width)
   proof cuttable_tile_gives_a_bond(floor, shapes, stock)
-  can_be_flawed =
-    (standard.hides_cuts or standard.is_thin(1)) and shapes.any(shape => shape.cuts > 0)
+  can_be_flawed = standard.can_find_flaws() and shapes.any(shape => shape.cuts > 0)
   tariff = Tariff.new(if can_be_flawed { :fewest_flaws } else { :fewest_cuts }, standard, stock)
   per_word = edge.columns_per_word(shapes)
   (best, has_dropped, has_fewest_pieces) = match floor.width.ceil_div(per_word) {
@@ -91,16 +83,37 @@ pub fn solve(
     else => fail TooWide { width: floor.width, max_width: 4 * per_word }
   }
 
-  proof floor_stands_for_room(floor, shapes, tariff, room, stock, cost_below(best))
-  proof floor_stands_for_room(floor, shapes, tariff, room, stock, cost_for_verdict(best, tariff))
-
   checked = best.map(solution => {
-    pieces =
-      floor.as_drawn(solution.pieces).map(piece => standard.with_best_tile(room, stock, piece))
+    pieces = make_pieces(floor, room, stock, tariff, solution.pieces)
     Layout.checked(room, stock, pieces, standard) else panic("the sweep's layout breaks a rule")
   })
 
+  proof floor_stands_for_room(floor, shapes, tariff, room, stock, best, checked)
   Outcome { layout: checked, has_dropped, has_fewest_pieces }
+}
+
+// Returns the pieces as the drawing has them, each from the tile that gives it the fewest flaws.
+fn make_pieces(
+  floor: Floor,
+  room: Room,
+  stock: [Tile],
+  tariff: Tariff,
+  laid: [Piece],
+) -> List<Piece> {
+  proved require floor.is_view_of(room), tariff.is_for(stock)
+  proved require every piece in laid { piece.shape.is_from(stock) }
+  claim is_made_as_charged(floor, room, tariff, laid, result)
+
+  var pieces = List<Piece>()
+  for at, seen in laid {
+    invariant is_made_as_charged(floor, room, tariff, laid[..at], pieces)
+
+    drawn = floor.as_drawn(seen)
+    proof no_piece_is_undercharged(tariff, floor, room, stock, drawn, seen)
+    pieces.push(tariff.standard.with_best_tile(room, stock, drawn))
+  }
+
+  pieces.sorted_by(piece => (piece.row, piece.column))
 }
 
 // How many states a sweep keeps. Once it has dropped any it can't rule anything out, so it may go
@@ -115,7 +128,7 @@ const few_states = 256
 data Solution { cost: Cost, pieces: List<Piece> } where cost >= 0
 
 fn Solution.of(take pieces: List<Piece>, floor: Floor, tariff: Tariff) -> Solution {
-  claim result.is_costed(floor, tariff)
+  claim result.cost == tariff.of_layout(floor, result.pieces) and result.pieces == old pieces
 
   Solution { cost: tariff.cost_of(floor, pieces), pieces }
 }
@@ -132,7 +145,26 @@ fn search_in_stages<n>(
   tariff: Tariff,
   max_bytes: Size,
 ) -> (Solution?, Bool, Bool) {
-  if tariff.aim is not :fewest_flaws { return search<n>(floor, shapes, tariff, max_bytes) }
+  require bound.can_price(floor, tariff)
+  proved require tariff.aim is :fewest_flaws
+    or (tariff.aim is :fewest_cuts and finds_no_flaws(tariff, shapes))
+  claim if result.0 is some(solution) { solution.is_costed(floor, shapes, tariff) }
+  claim result.1 == has_sweep_overflowed<n>()
+  claim if bond.is_possible(floor, shapes) { result.0 is not none }
+  claim if sweeps_missed_nothing<n>() and (not result.1 or result.2) {
+    has_fewest_flaws(floor, shapes, tariff, result.0)
+  }
+
+  claim if sweeps_missed_nothing<n>() and result.2 and result.0 is some(solution) {
+    has_fewest_pieces(floor, shapes, tariff, solution.pieces)
+  }
+
+  if tariff.aim is :fewest_cuts {
+    (found, has_dropped, is_settled) = search<n>(floor, shapes, tariff, max_bytes)
+    proof verdict_follows(floor, shapes, tariff, found)
+    proof fewest_pieces_follow(floor, shapes, tariff, tariff.aim, found)
+    return (found, has_dropped, is_settled)
+  }
 
   (first, is_first_settled) = search_briefly<n>(floor, shapes, tariff, few_cuts, max_bytes, none)
   if is_first_settled and first is some(flawless) and cost.major(flawless.cost) == 0 {
@@ -141,11 +173,14 @@ fn search_in_stages<n>(
 
   first_cost = first?.cost
   (found, has_dropped, is_settled) = search<n>(floor, shapes, tariff, max_bytes, first)
+  proof verdict_follows(floor, shapes, tariff, found)
+  proof verdict_follows(floor, shapes, tariff, first)
   best = found else return (none, has_dropped, is_settled)
   if best.cost == first_cost { return (first, has_dropped, is_settled and is_first_settled) }
 
-  (fewer, has_fewest_pieces) = with_fewer_pieces<n>(floor, shapes, tariff, max_bytes, best)
-  (fewer, has_dropped, is_settled and has_fewest_pieces)
+  (fewer, are_pieces_settled) = with_fewer_pieces<n>(floor, shapes, tariff, max_bytes, best)
+  proof verdict_follows(floor, shapes, tariff, fewer)
+  (fewer, has_dropped, is_settled and are_pieces_settled)
 }
 
 // Prices are best if a flaw counts as no more than this.
@@ -159,10 +194,19 @@ fn with_fewer_pieces<n>(
   tariff: Tariff,
   max_bytes: Size,
   best: Solution,
-  first_cuts_per_flaw: Size = few_cuts,
+  first_cuts_per_flaw: u32 = few_cuts,
 ) -> (Solution, Bool) {
+  proved require tariff.aim is :fewest_flaws, best.is_costed(floor, shapes, tariff)
+  claim result.0.is_costed(floor, shapes, tariff) and result.0.cost <= best.cost
+  claim if succeeds { not has_sweep_overflowed<n>() }
+  claim if sweeps_missed_nothing<n>() and result.1 {
+    has_fewest_pieces(floor, shapes, tariff, result.0.pieces)
+  }
+
   var cuts_per_flaw = first_cuts_per_flaw
   loop {
+    invariant not has_sweep_overflowed<n>()
+
     (found, is_settled) = search_briefly<n>(floor, shapes, tariff, cuts_per_flaw, max_bytes, best)
     fewer = found else return (best, false)
     if fewer.cost <= best.cost { return (fewer, is_settled) }
@@ -176,14 +220,27 @@ fn search_briefly<n>(
   floor: Floor,
   shapes: [Shape],
   tariff: Tariff,
-  cuts_per_flaw: Size,
+  cuts_per_flaw: u32,
   max_bytes: Size,
   known: read Solution?,
 ) -> (Solution?, Bool) {
+  proved require tariff.aim is :fewest_flaws
+  proved require if known is some(solution) { solution.is_costed(floor, shapes, tariff) }
+  claim if result.0 is some(solution) { solution.is_costed(floor, shapes, tariff) }
+
+  // It can't cost the verdict. Without `succeeds`, this takes minutes to prove.
+  claim if succeeds { not has_sweep_overflowed<n>() }
+  claim if sweeps_missed_nothing<n>() and result.1 and result.0 is some(solution) {
+    has_fewest_pieces(floor, shapes, tariff, solution.pieces)
+      and if solution.cost >> 32 == 0 { has_fewest_flaws(floor, shapes, tariff, result.0) }
+  }
+
   weighted = tariff.with_aim(:fewest_pieces(cuts_per_flaw))
   if not bound.can_price(floor, weighted) { return (none, false) }
   start = known.map(solution => Solution.of(solution.pieces, floor, weighted))
   (found, _, is_settled) = search<n>(floor, shapes, weighted, max_bytes, start)
+  proof fewest_pieces_follow(floor, shapes, tariff, weighted.aim, found)
+  proof charges_add_up(tariff, floor, found?.pieces else [])
   (found.map(solution => Solution.of(solution.pieces, floor, tariff)), is_settled)
 }
 
@@ -196,9 +253,11 @@ fn search<n>(
   max_bytes: Size,
   take start: Solution? = none,
 ) -> (Solution?, Bool, Bool) {
+  proved require if start is some(solution) { solution.is_costed(floor, shapes, tariff) }
   claim before Frontier.new(states, _, _) { states * frontier.bytes_per_state(n) <= max_bytes }
-  claim if result.0 is some(solution) { solution.is_costed(floor, tariff) }
+  claim if result.0 is some(solution) { solution.is_costed(floor, shapes, tariff) }
   claim result.1 == has_sweep_overflowed<n>()
+  claim if tariff.aim is :fewest_pieces(_) { not result.1 }
   claim if bond.is_possible(floor, shapes) { result.0 is not none }
 
   // Unless it admits a drop, it never stops while there could be a layout with a better verdict.
@@ -213,14 +272,8 @@ fn search<n>(
   var known = Search.new<n>(floor, shapes, tariff, max_bytes / frontier.bytes_per_state(n))
   known.best = start
 
-  // An easy room is done sooner than its prices could be found.
-  known.look_for(cost.unlimited, Breadth { at_first: few_states, after_drop: 0 })
+  known.look_quickly()
   prove if sweeps_missed_nothing<n>() { rules_out(floor, shapes, tariff, known.ruled_out) }
-  if not known.is_settled() { known.look_for_obstacles() }
-  prove if sweeps_missed_nothing<n>() { rules_out(floor, shapes, tariff, known.ruled_out) }
-  if not known.is_settled() { known.look_near_bound() }
-  if not known.is_settled() { known.widen_with_prices() }
-
   unpriced_limit = known.widen_without_prices()
   known.try_brick_bond()
 
@@ -253,7 +306,7 @@ type Search<n> {
   patience: Int = patient_visits,
 }
   claim if @bound is some(bound) { bound.is_safe(@floor, @shapes, @tariff) }
-  claim if @best is some(best) { best.is_costed(@floor, @tariff) }
+  claim if @best is some(best) { best.is_costed(@floor, @shapes, @tariff) }
   claim every method { @follows_from(old self) }
 
 fn Search.new<n>(
@@ -262,9 +315,10 @@ fn Search.new<n>(
   take tariff: Tariff,
   max_states: Size,
 ) -> Search<n> {
-  packing = Packing.new<n>(shapes, floor.width)
+  claim rules_out(floor, shapes, result.tariff, result.ruled_out)
 
-  // No layout costs less than one whole tile.
+  packing = Packing.new<n>(shapes, floor.width)
+  proof no_layout_is_cheaper_than_a_tile(floor, shapes, tariff)
   ruled_out = tariff.charge_for(0, 0).cost() - 1
   Search { floor, shapes, tariff, packing, max_states, ruled_out }
 }
@@ -287,6 +341,18 @@ fn Search.max_for_verdict(self) -> Cost {
 fn Search.is_verdict_settled(self) -> Bool { @ruled_out >= @max_for_verdict() }
 
 fn Search.can_cut(self) -> Bool { @shapes.any(shape => shape.cuts > 0) }
+
+fn Search.look_quickly(edit self) {
+  // An easy room is done sooner than its prices could be found.
+  @look_for(cost.unlimited, Breadth { at_first: few_states, after_drop: 0 })
+  if @is_settled() { return }
+  @look_for_obstacles()
+  prove @follows_from(old self)
+  if @is_settled() { return }
+  @look_near_bound()
+  prove @follows_from(old self)
+  if not @is_settled() { @widen_with_prices() }
+}
 
 fn Search.look_for_obstacles(edit self) {
   if not @can_cut() { @set_bound(obstacle.bound_for(@floor, @shapes, @tariff)) }
@@ -469,7 +535,7 @@ fn quick_sizes(max_states: Size) -> List<Size> {
 // layout. Each state that it visits is taken from its patience, and it narrows when that runs out.
 fn Search.sweep(self, max_cost: Cost, breadth: Breadth, edit patience: Int) -> (Solution?, Bool) {
   proved require breadth.at_first < @max_states or @may_fill_memory_for(max_cost)
-  claim if result.0 is some(solution) { solution.is_costed(@floor, @tariff) }
+  claim if result.0 is some(solution) { solution.is_costed(@floor, @shapes, @tariff) }
   claim result.1 == has_any_step_dropped<n>()
 
   var goal = Goal.unpriced(max_cost), ranking: Ranking<n> = :by_cost

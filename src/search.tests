@@ -121,7 +121,7 @@ fn expect_plain_layout(drawing: Str, stock: [Tile]) {
   floor = Floor.of(room)
   shapes = tiles.shapes(stock, floor.height, floor.width)
   (unpriced, _) = sweep(floor, shapes, 1 << 20, cost.unlimited)
-  expect unpriced.map(found => floor.as_drawn(found.pieces)) == expected
+  expect unpriced.map(found => helpers.as_drawn(floor, found.pieces)) == expected
 
   var wide = Search.new<1>(floor, shapes, Tariff.of_cuts(), 1 << 20)
   wide.widen_with_prices()

@@ -42,6 +42,7 @@ spec fn cost_below(found: Solution?) -> Int {
 }
 
 spec fn cost_for_verdict(found: Solution?, tariff: Tariff) -> Int {
+  if tariff.aim is :fewest_pieces(_) { return Int.min_value() }
   solution = found else return cost.unlimited
   if tariff.aim is :fewest_flaws { solution.cost - 1 } else { ((solution.cost >> 32) << 32) - 1 }
 }
@@ -50,10 +51,11 @@ spec fn cost_for_verdict(found: Solution?, tariff: Tariff) -> Int {
 spec fn Search.follows_from(self, before: Search<n>) -> Bool {
   identical(@floor, before.floor)
     and @shapes == before.shapes
-    and @tariff == before.tariff
+    and identical(@tariff, before.tariff)
     and @max_states == before.max_states
     and @max_useful() <= before.max_useful()
     and @has_filled_memory == (before.has_filled_memory or has_sweep_overflowed<n>())
+    and (@tariff.aim is not :fewest_pieces(_) or @has_filled_memory == before.has_filled_memory)
     and if sweeps_missed_nothing<n>() and rules_out(@floor, @shapes, @tariff, before.ruled_out) {
       rules_out(@floor, @shapes, @tariff, @ruled_out)
     }
@@ -70,26 +72,190 @@ spec fn has_sweep_overflowed<n>() -> Bool {
 // flaw or a cut that might be saved, and while there's a verdict to lose, the sweep may look for
 // nothing else.
 spec fn Search.may_fill_memory_for(self, max_cost: Int) -> Bool {
-  if @best is some(best) {
-    known = without_pieces(best.cost, @tariff)
-    without_pieces(@ruled_out + 1, @tariff) < known
-      and (@has_filled_memory or without_pieces(max_cost, @tariff) < known)
-  }
+  @tariff.aim is not :fewest_pieces(_)
+    and if @best is some(best) {
+      known = without_pieces(best.cost, @tariff)
+      without_pieces(@ruled_out + 1, @tariff) < known
+        and (@has_filled_memory or without_pieces(max_cost, @tariff) < known)
+    }
 }
 
 spec fn without_pieces(total: Int, tariff: Tariff) -> Int {
   if tariff.aim is :fewest_flaws { total } else { total >> 32 }
 }
 
-spec fn Solution.is_costed(self, floor: Floor, tariff: Tariff) -> Bool {
-  @cost == tariff.of_layout(floor, @pieces)
+spec fn Solution.is_costed(self, floor: Floor, shapes: [Shape], tariff: Tariff) -> Bool {
+  opaque
+
+  @cost == tariff.of_layout(floor, @pieces) and every piece in @pieces { shapes.has(piece.shape) }
 }
 
-// True if no layout that keeps the rules costs this or less.
-spec fn no_layout_within(room: Room, stock: [Tile], max_cost: Int) -> Bool {
+spec fn is_layout(floor: Floor, shapes: [Shape], pieces: [Piece]) -> Bool {
+  pieces.size > 0 and floor.is_tiled_by(pieces, shapes) and layout.has_no_crossroads(pieces)
+}
+
+proof fn no_layout_is_cheaper_than_a_tile(floor: Floor, shapes: [Shape], tariff: Tariff) {
+  claim rules_out(floor, shapes, tariff, tariff.charge_for(0, 0).minor - 1)
+
+  prove every pieces: List<Piece> {
+    if pieces.size > 0 {
+      tariff.of_layout(floor, pieces) >= tariff.charge_for(0, 0).minor
+    }
+  } by {
+    charges_add_up(tariff, floor, pieces)
+  }
+}
+
+spec fn finds_no_flaws(tariff: Tariff, shapes: [Shape]) -> Bool {
+  not tariff.standard.can_find_flaws() or every shape in shapes { shape.cuts == 0 }
+}
+
+// True if no layout has fewer flaws than what was found, or as few with fewer cuts. If nothing was
+// found, there's no layout.
+spec fn has_fewest_flaws(floor: Floor, shapes: [Shape], tariff: Tariff, found: Solution?) -> Bool {
+  opaque
+
+  every pieces: List<Piece> {
+    if is_layout(floor, shapes, pieces) {
+      found is some(solution) and is_no_worse(floor, tariff, solution.pieces, pieces)
+    }
+  }
+}
+
+spec fn is_no_worse(floor: Floor, tariff: Tariff, ours: [Piece], other: [Piece]) -> Bool {
+  (tariff.flaws_in(floor, ours), layout.cuts_in(ours))
+    <= (tariff.flaws_in(floor, other), layout.cuts_in(other))
+}
+
+// True if no layout with as few flaws and as few cuts has fewer pieces.
+spec fn has_fewest_pieces(floor: Floor, shapes: [Shape], tariff: Tariff, ours: [Piece]) -> Bool {
+  opaque
+
+  every pieces: List<Piece> {
+    if is_layout(floor, shapes, pieces) and is_matched_by(floor, tariff, ours, pieces) {
+      ours.size <= pieces.size
+    }
+  }
+}
+
+spec fn is_matched_by(floor: Floor, tariff: Tariff, ours: [Piece], other: [Piece]) -> Bool {
+  tariff.flaws_in(floor, other) <= tariff.flaws_in(floor, ours)
+    and layout.cuts_in(other) <= layout.cuts_in(ours)
+}
+
+// A floor that can be priced is too small for a minor count to carry into the major.
+proof fn counts_fit(floor: Floor, shapes: [Shape], tariff: Tariff, pieces: [Piece]) {
+  require bound.can_price(floor, tariff)
+  claim if is_layout(floor, shapes, pieces) {
+    tariff.minors(floor, pieces) < 1 << 31 and tariff.majors(floor, pieces) < 1 << 30
+  }
+
+  if is_layout(floor, shapes, pieces) { tiling_has_few_pieces(floor, pieces, shapes) }
+  charges_add_up(tariff, floor, pieces)
+}
+
+proof fn verdict_follows(floor: Floor, shapes: [Shape], tariff: Tariff, found: Solution?) {
+  require bound.can_price(floor, tariff)
+  require tariff.aim is :fewest_flaws
+    or (tariff.aim is :fewest_cuts and finds_no_flaws(tariff, shapes))
+  require if found is some(solution) { solution.is_costed(floor, shapes, tariff) }
+  claim if rules_out(floor, shapes, tariff, cost_for_verdict(found, tariff)) {
+    has_fewest_flaws(floor, shapes, tariff, found)
+  }
+
+  if found is some(solution) { charges_add_up(tariff, floor, solution.pieces) }
+  prove every pieces: List<Piece> {
+    if rules_out(floor, shapes, tariff, cost_for_verdict(found, tariff))
+        and is_layout(floor, shapes, pieces) {
+      found is some(solution) and is_no_worse(floor, tariff, solution.pieces, pieces)
+    }
+  } by {
+    counts_fit(floor, shapes, tariff, pieces)
+    charges_add_up(tariff, floor, pieces)
+  }
+}
+
+// Nothing is cheaper than what was found, by an aim whose minor count is the pieces.
+proof fn fewest_pieces_follow(
+  floor: Floor,
+  shapes: [Shape],
+  tariff: Tariff,
+  aim: Aim,
+  found: Solution?,
+) {
+  spec weighted = tariff.with_aim(aim)
+
+  require aim is not :fewest_flaws, bound.can_price(floor, tariff.with_aim(aim))
+  require if found is some(solution) { solution.is_costed(floor, shapes, tariff.with_aim(aim)) }
+
+  claim if found is some(solution) and rules_out(floor, shapes, weighted, solution.cost - 1) {
+    has_fewest_pieces(floor, shapes, tariff, solution.pieces)
+  }
+
+  // A flawless layout can only be beaten by another, which would be cheaper by any aim.
+  claim if found is some(solution)
+      and rules_out(floor, shapes, weighted, solution.cost - 1)
+      and tariff.flaws_in(floor, solution.pieces) == 0 {
+    every pieces: List<Piece> {
+      if is_layout(floor, shapes, pieces) { is_no_worse(floor, tariff, solution.pieces, pieces) }
+    }
+  }
+
+  if found is some(solution) and rules_out(floor, shapes, weighted, solution.cost - 1) {
+    charges_add_up(weighted, floor, solution.pieces)
+    aim_changes_no_flaws(tariff, aim, floor, solution.pieces)
+    prove every pieces: List<Piece> {
+      if is_layout(floor, shapes, pieces)
+          and is_matched_by(floor, tariff, solution.pieces, pieces) {
+        solution.pieces.size <= pieces.size
+          and (tariff.flaws_in(floor, solution.pieces) > 0
+            or is_no_worse(floor, tariff, solution.pieces, pieces))
+      }
+    } by {
+      counts_fit(floor, shapes, weighted, pieces)
+      charges_add_up(weighted, floor, pieces)
+      aim_changes_no_flaws(tariff, aim, floor, pieces)
+    }
+  }
+}
+
+spec fn is_made_as_charged(
+  floor: Floor,
+  room: Room,
+  tariff: Tariff,
+  laid: [Piece],
+  made: [Piece],
+) -> Bool {
+  made.size == laid.size
+    and layout.cuts_in(made) <= layout.cuts_in(laid)
+    and tariff.standard.flaws_in(room, made) <= tariff.flaws_in(floor, laid)
+}
+
+// True if no layout that keeps the rules has fewer flaws, or as few with fewer cuts. If nothing was
+// found, none keeps them.
+spec fn no_layout_is_better(room: Room, stock: [Tile], standard: Standard, found: Layout?) -> Bool {
   every pieces: List<Piece> {
     if pieces.size > 0 and layout.keeps_the_rules(room, stock, pieces) {
-      cost.of_layout(pieces) > max_cost
+      found is some(ours)
+        and (standard.flaws_in(room, ours.pieces), layout.cuts_in(ours.pieces))
+          <= (standard.flaws_in(room, pieces), layout.cuts_in(pieces))
+    }
+  }
+}
+
+spec fn no_layout_has_fewer_pieces(
+  room: Room,
+  stock: [Tile],
+  standard: Standard,
+  found: Layout?,
+) -> Bool {
+  every pieces: List<Piece> {
+    if pieces.size > 0
+        and layout.keeps_the_rules(room, stock, pieces)
+        and found is some(ours)
+        and standard.flaws_in(room, pieces) <= standard.flaws_in(room, ours.pieces)
+        and layout.cuts_in(pieces) <= layout.cuts_in(ours.pieces) {
+      ours.pieces.size <= pieces.size
     }
   }
 }
@@ -100,19 +266,33 @@ proof fn floor_stands_for_room(
   tariff: Tariff,
   room: Room,
   stock: [Tile],
-  max_cost: Int,
+  best: Solution?,
+  checked: Layout?,
 ) {
   require floor.is_view_of(room), tiles.has_every_shape(shapes, stock, floor.height, floor.width)
-  claim if rules_out(floor, shapes, tariff, max_cost) { no_layout_within(room, stock, max_cost) }
+  require tariff.is_for(stock), (best is none) == (checked is none)
+  require if best is some(laid) and checked is some(made) {
+    is_made_as_charged(floor, room, tariff, laid.pieces, made.pieces)
+  }
+
+  claim if has_fewest_flaws(floor, shapes, tariff, best) {
+    no_layout_is_better(room, stock, tariff.standard, checked)
+  }
+
+  claim if best is some(laid) and has_fewest_pieces(floor, shapes, tariff, laid.pieces) {
+    no_layout_has_fewer_pieces(room, stock, tariff.standard, checked)
+  }
 
   prove every pieces: List<Piece> {
-    if rules_out(floor, shapes, tariff, max_cost)
-        and pieces.size > 0
-        and layout.keeps_the_rules(room, stock, pieces) {
-      cost.of_layout(pieces) > max_cost
+    if pieces.size > 0 and layout.keeps_the_rules(room, stock, pieces) {
+      seen = floor.view_all(pieces, shapes)
+      is_layout(floor, shapes, seen)
+        and layout.cuts_in(seen) <= layout.cuts_in(pieces)
+        and tariff.flaws_in(floor, seen) <= tariff.standard.flaws_in(room, pieces)
     }
   } by {
     every_layout_can_be_swept(floor, shapes, room, stock, pieces)
+    no_layout_is_overcharged(tariff, floor, room, stock, pieces, floor.view_all(pieces, shapes))
   }
 }
 

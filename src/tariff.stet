@@ -1,18 +1,21 @@
 // What a search is charged for each piece. The cuts only depend on a piece's size, but its flaws
 // depend on where it lies.
+part tariff_proofs
+
 import ./cost { Cost }
-import ./flaws { Flaws, Standard }
-import ./floor { Floor }
+import ./flaws { Flaws, Standard, shows_across, shows_down }
+import ./floor { Floor, sides_look_the_same }
 import ./layout { Piece }
-import ./tiles { Shape, Side, Tile }
+import ./room { Room }
+import ./tiles { Cuts, Shape, Side, Tile }
 
 pub type Aim =
-  | fewest_cuts                         // and then the fewest pieces
-  | fewest_flaws                        // and then the fewest cuts
-  | fewest_pieces(cuts_per_flaw: Size)  // after the fewest cuts, counting flaws as cuts
+  | fewest_cuts                        // and then the fewest pieces
+  | fewest_flaws                       // and then the fewest cuts
+  | fewest_pieces(cuts_per_flaw: u32)  // after the fewest cuts, counting flaws as cuts
 
 // The two halves of a piece's cost.
-pub data Charge { major: Int, minor: Int }
+pub data Charge { major: Size, minor: Cuts }
 
 pub fn Charge.cost(self) -> Cost { cost.of(@major, @minor) }
 
@@ -42,22 +45,18 @@ pub fn Tariff.new(aim: Aim, standard: Standard, stock: [Tile]) -> Tariff {
 
 pub fn Tariff.with_aim(self, aim: Aim) -> Tariff { Tariff { ..self, aim } }
 
-pub spec fn Tariff.is_for(self, stock: [Tile]) -> Bool {
-  every length: Side, breadth: Side {
-    (@longest[breadth] > length) == any tile in stock { tile.can_shorten_to(length, breadth) }
-  }
-}
-
 pub inline fn Tariff.charge(self, floor: Floor, row: Int, column: Int, shape: Shape) -> Charge {
+  claim result == @charge_at(floor, row, column, shape)
+
   if @aim is :fewest_cuts { return @charge_for(0, shape.cuts) }
   @charge_for(@flaws(floor, row, column, shape), shape.cuts)
 }
 
-pub inline fn Tariff.charge_for(self, flaws: Flaws, cuts: tiles.Cuts) -> Charge {
+pub inline fn Tariff.charge_for(self, flaws: Flaws, cuts: Cuts) -> Charge {
   match @aim {
     :fewest_cuts => Charge { major: cuts, minor: 1 }
     :fewest_flaws => Charge { major: flaws, minor: cuts }
-    :fewest_pieces(cuts_per_flaw) => Charge { major: cuts_per_flaw * flaws + cuts, minor: 1 }
+    :fewest_pieces(cuts_per_flaw) => Charge { major: Int(cuts_per_flaw) * flaws + cuts, minor: 1 }
   }
 }
 
@@ -71,39 +70,25 @@ pub fn Tariff.cost_of(self, floor: Floor, pieces: [Piece]) -> Cost {
   pieces.sum(piece => @charge(floor, piece.row, piece.column, piece.shape).cost())
 }
 
-pub spec fn Tariff.of_layout(self, floor: Floor, pieces: [Piece]) -> Int {
-  (@majors(floor, pieces) << 32) + @minors(floor, pieces)
-}
-
-pub spec fn Tariff.majors(self, floor: Floor, pieces: [Piece]) -> Int {
-  pieces.sum(piece => @of_piece(floor, piece).major)
-}
-
-pub spec fn Tariff.minors(self, floor: Floor, pieces: [Piece]) -> Int {
-  pieces.sum(piece => @of_piece(floor, piece).minor)
-}
-
-pub spec fn Tariff.of_piece(self, floor: Floor, piece: Piece) -> Charge {
-  @charge(floor, piece.row, piece.column, piece.shape)
-}
-
 // Returns the fewest flaws that any tile could give a piece in this place.
 fn Tariff.flaws(self, floor: Floor, row: Int, column: Int, shape: Shape) -> Flaws {
+  claim result == @flaws_at(floor, row, column, shape)
+
   if shape.cuts == 0 { return 0 }
   (height, width) = (shape.height, shape.width)
-  shows_down = @standard.hides_cuts
+  is_shown_down = @standard.hides_cuts
     and floor.has_any(row - 1, column, 1, width)
     and floor.has_any(row + height, column, 1, width)
-  shows_across = @standard.hides_cuts
+  is_shown_across = @standard.hides_cuts
     and floor.has_any(row, column - 1, height, 1)
     and floor.has_any(row, column + width, height, 1)
-  @flaws_if(shape, shows_down, shows_across)
+  @flaws_if(shape, is_shown_down, is_shown_across)
 }
 
 // Takes whether a cut would be on show at both the top and the bottom, and at both left and right.
-pub fn Tariff.flaws_if(self, shape: Shape, shows_down: Bool, shows_across: Bool) -> Flaws {
-  down = Int(shows_down) + Int(@standard.is_thin(shape.height))
-  across = Int(shows_across) + Int(@standard.is_thin(shape.width))
+pub fn Tariff.flaws_if(self, shape: Shape, is_shown_down: Bool, is_shown_across: Bool) -> Flaws {
+  down = Int(is_shown_down) + Int(@standard.is_thin(shape.height))
+  across = Int(is_shown_across) + Int(@standard.is_thin(shape.width))
   if shape.cuts == 0 { return 0 }
   if shape.cuts == 2 { return down + across }
   if @longest[shape.width] <= shape.height { return across }

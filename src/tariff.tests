@@ -13,8 +13,7 @@ test "a piece is charged for just the flaws and cuts that it has when it's made"
     for row in 0..floor.height {
       for column in 0..floor.width {
         if not floor.has_all(row, column, shape.height, shape.width) { continue }
-        made =
-          standard.with_best_tile(room, stock, floor.as_drawn([Piece { row, column, shape }])[0])
+        made = standard.with_best_tile(room, stock, floor.as_drawn(Piece { row, column, shape }))
         expect tariff.charge(floor, row, column, shape)
           == Charge { major: standard.flaws(room, made), minor: made.shape.cuts }
       }

@@ -79,6 +79,10 @@ pub fn Tile.can_shorten_to(self, length: Side, breadth: Side) -> Bool {
 // A rectangle that can be laid, and the tile that it's made from.
 pub data Shape { height: Side, width: Side, tile: Tile, cuts: Cuts }
 
+pub spec fn Shape.is_from(self, tiles: [Tile]) -> Bool {
+  tiles.has(@tile) and @tile.cuts_for(@height, @width) == @cuts
+}
+
 pub fn Tile.shape(self, height: Side, width: Side) -> Shape? {
   Shape { height, width, tile: self, cuts: try @cuts_for(height, width) }
 }
@@ -89,6 +93,7 @@ pub fn shapes(tiles: [Tile], max_height: Int, max_width: Int) -> List<Shape> {
   claim is_in_order(result)
   claim every shape in result { shape.height <= max_height and shape.width <= max_width }
   claim has_every_shape(result, tiles, max_height, max_width)
+  claim every shape in result { shape.is_from(tiles) }
 
   longest = tiles.map(tile => tile.size.long).max() else return []
   var found = List<Shape>()
@@ -140,7 +145,10 @@ pub fn largest_area(shapes: [Shape]) -> Int {
 
 // Chooses the tile that takes the fewest cuts, and then the one that wastes the least.
 fn best_shape(tiles: [Tile], height: Side, width: Side) -> Shape? {
-  claim if result is some(shape) { shape.height == height and shape.width == width }
+  claim if result is some(shape) {
+    shape.height == height and shape.width == width and shape.is_from(tiles)
+  }
+
   claim every tile in tiles {
     if tile.cuts_for(height, width) is some(cuts) {
       result is some(shape)
