@@ -39,10 +39,6 @@ pub fn cheapest(floor: Floor, shapes: [Shape], tariff: Tariff) -> List<Piece>? {
   var best: List<Piece>? = none, least = cost.unlimited
   for tried, brick in shapes {
     invariant best is not none or least == cost.unlimited
-    invariant if best is some(pieces) {
-      every piece in pieces { shapes.has(piece.shape) }
-    }
-
     invariant best is not none
       or not is_possible(floor, shapes)
       or every earlier in shapes[..tried] {

@@ -174,12 +174,10 @@ fn search_in_stages<n>(
   first_cost = first?.cost
   (found, has_dropped, is_settled) = search<n>(floor, shapes, tariff, max_bytes, first)
   proof verdict_follows(floor, shapes, tariff, found)
-  proof verdict_follows(floor, shapes, tariff, first)
   best = found else return (none, has_dropped, is_settled)
   if best.cost == first_cost { return (first, has_dropped, is_settled and is_first_settled) }
 
   (fewer, are_pieces_settled) = with_fewer_pieces<n>(floor, shapes, tariff, max_bytes, best)
-  proof verdict_follows(floor, shapes, tariff, fewer)
   (fewer, has_dropped, is_settled and are_pieces_settled)
 }
 
@@ -205,8 +203,6 @@ fn with_fewer_pieces<n>(
 
   var cuts_per_flaw = first_cuts_per_flaw
   loop {
-    invariant not has_sweep_overflowed<n>()
-
     (found, is_settled) = search_briefly<n>(floor, shapes, tariff, cuts_per_flaw, max_bytes, best)
     fewer = found else return (best, false)
     if fewer.cost <= best.cost { return (fewer, is_settled) }

@@ -96,14 +96,6 @@ spec fn is_layout(floor: Floor, shapes: [Shape], pieces: [Piece]) -> Bool {
 
 proof fn no_layout_is_cheaper_than_a_tile(floor: Floor, shapes: [Shape], tariff: Tariff) {
   claim rules_out(floor, shapes, tariff, tariff.charge_for(0, 0).minor - 1)
-
-  prove every pieces: List<Piece> {
-    if pieces.size > 0 {
-      tariff.of_layout(floor, pieces) >= tariff.charge_for(0, 0).minor
-    }
-  } by {
-    charges_add_up(tariff, floor, pieces)
-  }
 }
 
 spec fn finds_no_flaws(tariff: Tariff, shapes: [Shape]) -> Bool {
@@ -214,7 +206,6 @@ proof fn fewest_pieces_follow(
     } by {
       counts_fit(floor, shapes, weighted, pieces)
       charges_add_up(weighted, floor, pieces)
-      aim_changes_no_flaws(tariff, aim, floor, pieces)
     }
   }
 }

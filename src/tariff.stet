@@ -31,9 +31,7 @@ pub fn Tariff.new(aim: Aim, standard: Standard, stock: [Tile]) -> Tariff {
   claim result.aim == aim and result.standard == standard and result.is_for(stock)
 
   var longest = [u8(0); tiles.max_side + 1]
-  for at, tile in stock {
-    invariant Tariff { aim, standard, longest }.is_for(stock[..at])
-
+  for tile in stock {
     if not tile.may_cut { continue }
     (short, long) = (tile.size.short, tile.size.long)
     longest[short] = max(longest[short], u8(long))

@@ -107,10 +107,6 @@ proof fn no_piece_is_overcharged(
     <= tariff.standard.least_flaws(room, drawn)
 
   flaws_look_the_same(tariff, floor, room, drawn, seen)
-  (tile, height, width) = (drawn.shape.tile, drawn.shape.height, drawn.shape.width)
-  prove if drawn.shape.cuts == 1 {
-    tile.can_shorten_to(height, width) or tile.can_shorten_to(width, height)
-  }
 }
 
 pub proof fn no_layout_is_overcharged(

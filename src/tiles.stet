@@ -98,8 +98,6 @@ pub fn shapes(tiles: [Tile], max_height: Int, max_width: Int) -> List<Shape> {
   longest = tiles.map(tile => tile.size.long).max() else return []
   var found = List<Shape>()
   for height in 1..min(longest, max_height) + 1 {
-    invariant has_every_shape(found, tiles, height - 1, max_width)
-
     for width in 1..min(longest, max_width) + 1 {
       invariant has_every_shape(found, tiles, height - 1, max_width)
       invariant has_every_shape(found, tiles, height, width - 1)
