@@ -1,6 +1,6 @@
 import random
 import ./flaws { Standard }
-import ./helpers { cuttable, random_drawing, random_stock, rectangle, whole }
+import ./helpers { as_drawn, by_cuts, cuttable, random_drawing, random_stock, rectangle, whole }
 import ./layout { Layout }
 import ./room { Room }
 import ./tiles { Tile }
@@ -10,7 +10,7 @@ fn cuts_and_pieces(drawing: Str, stock: [Tile]) -> (Int, Int)? {
   room = Room.parse(drawing)
   floor = Floor.of(room)
   shapes = tiles.shapes(stock, floor.height, floor.width)
-  pieces = helpers.as_drawn(floor, try cheapest(floor, shapes, Tariff.of_cuts()))
+  pieces = as_drawn(floor, try cheapest(floor, shapes, by_cuts()))
   checked = Layout.checked(room, stock, pieces) else panic("the bond breaks a rule")
   (checked.cuts(), pieces.size)
 }
@@ -54,7 +54,7 @@ test "it uses the brick that gives the fewest flaws, if they count" {
   stock = [cuttable(3, 6)]
   shapes = tiles.shapes(stock, 7, 7)
   tariff = Tariff.new(:fewest_flaws, Standard { min_strip: 2 }, stock)
-  (by_cuts, by_flaws) = (cheapest(floor, shapes, Tariff.of_cuts()), cheapest(floor, shapes, tariff))
+  (by_cuts, by_flaws) = (cheapest(floor, shapes, by_cuts()), cheapest(floor, shapes, tariff))
   expect by_cuts is some(a)
     and by_flaws is some(b)
     and cost.major(tariff.cost_of(floor, b)) < cost.major(tariff.cost_of(floor, a))

@@ -1,6 +1,6 @@
 import random
 import ./flaws { Standard }
-import ./helpers { cuttable, random_drawing, random_standard, random_stock, rectangle }
+import ./helpers { by_cuts, cuttable, random_drawing, random_standard, random_stock, rectangle }
 import ./memory
 import ./plain
 import ./room { Room }
@@ -54,7 +54,7 @@ test "no guess, however wild, rules out the best layout" (seed: u64) {
 test "a chessboard of prices shows that an odd room needs a cut" {
   floor = Floor.of(Room.parse(rectangle(5, 5)))
   shapes = tiles.shapes([cuttable(1, 2)], 5, 5)
-  bound = guessed(floor, shapes, Tariff.of_cuts(), (row, column) => if (row + column) % 2 == 0 {
+  bound = guessed(floor, shapes, by_cuts(), (row, column) => if (row + column) % 2 == 0 {
     1.0
   } else {
     -1.0
@@ -65,7 +65,7 @@ test "a chessboard of prices shows that an odd room needs a cut" {
 
 test "a goal allows exactly the layouts that are within its cost" (a: [u8; 2], b: [u8; 2]) {
   (cuts, pieces) = (Int(a[0] % 4), Int(a[1]))
-  bound = guessed(Floor.of(Room.parse(".")), [], Tariff.of_cuts(), (_, _) => 0.0)
+  bound = guessed(Floor.of(Room.parse(".")), [], by_cuts(), (_, _) => 0.0)
   (unit, max_cost) = (bound.major.unit, cost.of(b[0] % 4, b[1]))
   finished = score_of(cuts * minors_per_major * unit, (cuts * minors_per_major + pieces) * unit)
   is_within = cost.of(cuts, pieces) <= max_cost

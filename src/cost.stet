@@ -1,14 +1,12 @@
-// What a layout costs: a major count, which is its cuts, and then a minor one to break a tie, which
-// is its pieces. The major is in the high half of one number, so costs are added and compared in
-// one instruction.
-import ./tiles { Cuts }
+// What a layout costs: a major count, such as its cuts, and then a minor one to break a tie, such
+// as its pieces. A Tariff says what they count. The major is in the high half of one number, so
+// costs are added and compared in one instruction.
 
 pub type Cost = Int
 
 const minor_bits = 32
 
 pub fn of(major_count: Int, minor_count: Int) -> Cost { (major_count << minor_bits) + minor_count }
-pub fn of_piece(cut_count: Cuts) -> Cost { of(cut_count, 1) }
 
 pub fn major(cost: Cost) -> Int { cost >> minor_bits }
 pub fn minor(cost: Cost) -> Int { cost % (1 << minor_bits) }

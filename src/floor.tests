@@ -1,4 +1,4 @@
-import ./helpers { whole }
+import ./helpers { as_drawn, whole }
 import ./tiles { Side }
 
 fn shape(height: Side, width: Side) -> Shape {
@@ -23,7 +23,7 @@ test "a wide room is flipped" {
 test "pieces come back where the drawing has them" {
   room = Room.parse("#####\n#..##\n#...#")
   floor = Floor.of(room)
-  expect helpers.as_drawn(floor, floor.lay([shape(2, 1), shape(3, 1)])) == [
+  expect as_drawn(floor, floor.lay([shape(2, 1), shape(3, 1)])) == [
     Piece { row: 1, column: 1, shape: shape(1, 2) },
     Piece { row: 2, column: 1, shape: shape(1, 3) },
   ]

@@ -26,7 +26,7 @@ test "merging within groups leaves no edge twice" {
       if not floor.has(row, column) { continue }
       var moves = List<Move<1>>()
       floor.each_fitting(shapes, packing.widest, row, column, (index, shape) => {
-        score = cost.of_piece(shape.cuts)
+        score = cost.of(shape.cuts, 1)
         moves.push(Move.new(floor, packing, shape, u32(index), score, row, column))
       })
 

@@ -2,6 +2,7 @@ import random
 import ./flaws { Standard }
 import ./floor { Floor }
 import ./layout { Piece }
+import ./tariff { Tariff }
 import ./tiles { Side, Tile, TileSize }
 
 pub fn whole(a: Side, b: Side) -> Tile { Tile { size: TileSize.of_sides(a, b), may_cut: false } }
@@ -34,6 +35,8 @@ pub fn random_standard(edit rng: random.Rng) -> Standard {
   if rng.below(3) == 0 { return Standard { hides_cuts: true } }
   Standard { hides_cuts: rng.below(3) > 0, min_strip: 1 + rng.below(4) }
 }
+
+pub fn by_cuts() -> Tariff { Tariff.new(:fewest_cuts, Standard {}, []) }
 
 // Returns the pieces in the drawing's coordinates and reading order.
 pub fn as_drawn(floor: Floor, pieces: [Piece]) -> List<Piece> {

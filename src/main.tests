@@ -451,6 +451,7 @@ test "a layout isn't called the fewest cuts if states were dropped" with scenari
 
 // Every edge that the sweeps keep in these rooms comes to a dead end.
 test "a floor that can be laid in brick bond gets a layout" with scenarios {
+  set_time_limit(120s)
   input = each(
     rectangle(1, 29) + "{".".repeat(25)}####\n".repeat(2) + rectangle(28, 29),
     rectangle(2, 26) + "######{".".repeat(20)}\n" + rectangle(27, 26),

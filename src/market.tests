@@ -1,7 +1,7 @@
 import ./cost
 import ./edge
 import ./flaws { Standard }
-import ./helpers { cuttable, house_room, house_stocks, rectangle }
+import ./helpers { by_cuts, cuttable, house_room, house_stocks, rectangle }
 import ./room { Room }
 
 test "the prices reach the cost of the best layout" {
@@ -13,7 +13,7 @@ test "the prices reach the cost of the best layout" {
   )
   floor = Floor.of(Room.parse(house_room(name)))
   shapes = tiles.shapes(house_stocks[stock], floor.height, floor.width)
-  var market = Market.new(floor, shapes, Tariff.of_cuts(), 80)
+  var market = Market.new(floor, shapes, by_cuts(), 80)
   expect market.trade_until(80).least_cost() == cost.of(cuts, pieces)
 }
 
@@ -36,7 +36,7 @@ test "the prices find a cut for tiles of every width" {
   length = each(2, 3, 4, 5, 7, 13)
   floor = Floor.of(Room.parse(rectangle(length + 1, length + 1)))
   shapes = tiles.shapes([cuttable(1, length)], floor.height, floor.width)
-  var market = Market.new(floor, shapes, Tariff.of_cuts(), 200)
+  var market = Market.new(floor, shapes, by_cuts(), 200)
   expect cost.major(market.trade_until(200).least_cost()) == 1
 }
 

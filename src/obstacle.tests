@@ -1,12 +1,12 @@
 import ./cost
-import ./helpers { rectangle, whole }
+import ./helpers { by_cuts, rectangle, whole }
 import ./room { Room }
 import ./tiles { Tile }
 
 fn has_obstacle(drawing: Str, stock: [Tile]) -> Bool {
   floor = Floor.of(Room.parse(drawing))
   shapes = tiles.shapes(stock, floor.height, floor.width)
-  cost.major(bound_for(floor, shapes, Tariff.of_cuts()).least_cost()) > 0
+  cost.major(bound_for(floor, shapes, by_cuts()).least_cost()) > 0
 }
 
 test "a square that no tile can cover is an obstacle" {

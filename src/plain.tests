@@ -1,7 +1,7 @@
 // The plain sweep. It keeps every edge as a list, with every piece behind it, and ignores nothing.
 // It reaches larger rooms than model.tests does, and it says which of several equal layouts wins.
 import ./floor { Floor }
-import ./helpers
+import ./helpers { as_drawn }
 import ./layout { Piece }
 import ./room { Room }
 import ./tiles { Shape, Tile }
@@ -35,7 +35,7 @@ pub fn best_pieces(room: Room, stock: [Tile]) -> List<Piece>? {
     }
   }
 
-  helpers.as_drawn(floor, floor.lay((try states.first()).shapes))
+  as_drawn(floor, floor.lay((try states.first()).shapes))
 }
 
 fn step_past(take state: State, column: Int, edit next: Map<List<Column>, State>) {

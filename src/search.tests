@@ -1,8 +1,8 @@
 import random
 import tasks
 import ./helpers {
-  cuttable, house_room, house_stocks, random_drawing, random_standard, random_stock, rectangle,
-  whole,
+  as_drawn, by_cuts, cuttable, house_room, house_stocks, random_drawing, random_standard,
+  random_stock, rectangle, whole,
 }
 import ./layout { Piece }
 import ./model
@@ -16,7 +16,7 @@ fn bytes_for(states: Size) -> Size { states * frontier.bytes_per_state(1) }
 fn sweep(floor: Floor, shapes: [Shape], max_states: Size, max_cost: Cost) -> (Solution?, Bool) {
   breadth = Breadth { at_first: max_states, after_drop: max_states }
   var patience = Int.max_value()
-  Search.new<1>(floor, shapes, Tariff.of_cuts(), max_states).sweep(max_cost, breadth, edit patience)
+  Search.new<1>(floor, shapes, by_cuts(), max_states).sweep(max_cost, breadth, edit patience)
 }
 
 fn cuts_and_pieces(drawing: Str, stock: [Tile]) -> (Int, Int)? {
@@ -105,7 +105,7 @@ test "the look for fewer pieces never takes on a flaw, and still finds the fewes
     == model.fewest_flaws(drawing, stock, standard)
 }
 
-fn cost_of(pieces: [Piece]) -> Cost { pieces.sum(piece => cost.of_piece(piece.shape.cuts)) }
+fn cost_of(pieces: [Piece]) -> Cost { pieces.sum(piece => cost.of(piece.shape.cuts, 1)) }
 
 // Each stage is run alone too, since the first would settle most small rooms. Prices can change
 // which of several equal layouts is found, so only the sweep without them has to lay the very same
@@ -121,16 +121,16 @@ fn expect_plain_layout(drawing: Str, stock: [Tile]) {
   floor = Floor.of(room)
   shapes = tiles.shapes(stock, floor.height, floor.width)
   (unpriced, _) = sweep(floor, shapes, 1 << 20, cost.unlimited)
-  expect unpriced.map(found => helpers.as_drawn(floor, found.pieces)) == expected
+  expect unpriced.map(found => as_drawn(floor, found.pieces)) == expected
 
-  var wide = Search.new<1>(floor, shapes, Tariff.of_cuts(), 1 << 20)
+  var wide = Search.new<1>(floor, shapes, by_cuts(), 1 << 20)
   wide.widen_with_prices()
   wide.use_all_memory_with_prices()
   wide.look_for_fewer_pieces()
   expect wide.is_settled() and wide.best?.cost == least
 
   for max_states in [1, 5, 1000] {
-    var near = Search.new<1>(floor, shapes, Tariff.of_cuts(), max_states)
+    var near = Search.new<1>(floor, shapes, by_cuts(), max_states)
     near.look_near_bound()
     if least is some(best) { expect near.ruled_out < best }
     if near.is_settled() { expect near.best?.cost == least }
@@ -320,7 +320,7 @@ fn expect_nothing_missed<n>(
   floor: Floor,
   shapes: [Shape],
   least: Cost?,
-  tariff: Tariff = Tariff.of_cuts(),
+  tariff: Tariff = by_cuts(),
 ) {
   var known = Search.new<n>(floor, shapes, tariff, 1 << 16)
   breadth = Breadth { at_first: known.max_states, after_drop: 0 }
@@ -408,10 +408,10 @@ test "with little memory, no answer has more cuts than the sweeps without prices
   floor = Floor.of(Room.parse(random_drawing(edit rng, 12)))
   shapes = tiles.shapes(random_stock(edit rng), floor.height, floor.width)
   max_states = 1 + rng.below(1 << rng.below(7))
-  var unpriced = Search.new<1>(floor, shapes, Tariff.of_cuts(), max_states)
+  var unpriced = Search.new<1>(floor, shapes, by_cuts(), max_states)
   max_cost = unpriced.widen_without_prices()
   unpriced.use_all_memory_without_prices(max_cost)
-  (best, has_dropped, _) = search<1>(floor, shapes, Tariff.of_cuts(), bytes_for(max_states))
+  (best, has_dropped, _) = search<1>(floor, shapes, by_cuts(), bytes_for(max_states))
   expect cost.major(best?.cost else cost.unlimited)
     <= cost.major(unpriced.best?.cost else cost.unlimited)
   expect unpriced.has_filled_memory or not has_dropped
@@ -420,7 +420,7 @@ test "with little memory, no answer has more cuts than the sweeps without prices
 test "a sweep that fills the memory admits it, even if its layout meets the bound" {
   floor = Floor.of(Room.parse(rectangle(5, 5)))
   shapes = tiles.shapes([cuttable(1, 2)], 5, 5)
-  var known = Search.new<1>(floor, shapes, Tariff.of_cuts(), 30)
+  var known = Search.new<1>(floor, shapes, by_cuts(), 30)
   known.ruled_out = cost.of(1, 12)
   known.use_all_memory_without_prices(cost.unlimited)
   expect known.has_filled_memory and known.is_settled()
@@ -429,7 +429,7 @@ test "a sweep that fills the memory admits it, even if its layout meets the boun
 test "a sweep that fills the memory admits it, even if it's given up" {
   floor = Floor.of(Room.parse(rectangle(5, 5)))
   shapes = tiles.shapes([cuttable(1, 2)], 5, 5)
-  var known = Search.new<1>(floor, shapes, Tariff.of_cuts(), 30)
+  var known = Search.new<1>(floor, shapes, by_cuts(), 30)
   known.use_all_memory_with_prices()
   expect known.has_filled_memory and known.best is none
 }
@@ -445,8 +445,8 @@ test "a sweep that has run out of patience soon finishes, and admits what it lef
   shapes = tiles.shapes([cuttable(2, 3)], 20, 20)
   breadth = Breadth { at_first: max_brief_states, after_drop: max_brief_states }
   var patience = 0
-  (found, has_dropped) = Search.new<1>(floor, shapes, Tariff.of_cuts(), 1 << 20)
-    .sweep(cost.unlimited, breadth, edit patience)
+  (found, has_dropped) =
+    Search.new<1>(floor, shapes, by_cuts(), 1 << 20).sweep(cost.unlimited, breadth, edit patience)
   expect found is not none and has_dropped and -hasty_visits <= patience < 0
 }
 
@@ -477,7 +477,7 @@ test "ignoring dearer states doesn't change the best cost" (seed: u64) {
 
   outcome = solve(room, stock, plenty)
   expect not outcome.has_dropped
-  expect outcome.layout.map(layout => layout.pieces.sum(piece => cost.of_piece(piece.shape.cuts)))
+  expect outcome.layout.map(layout => layout.pieces.sum(piece => cost.of(piece.shape.cuts, 1)))
     == unpriced?.cost
 }
 
@@ -505,7 +505,7 @@ test "a sweep finds a layout that costs exactly its limit, and none under the be
   room = Room.parse(rectangle(5, 5))
   floor = Floor.of(room)
   shapes = tiles.shapes([cuttable(1, 2)], 5, 5)
-  best = cost.of_piece(1) + 12 * cost.of_piece(0)
+  best = cost.of(1, 13)
   expect sweep(floor, shapes, 1000, best).0?.cost == best
   expect sweep(floor, shapes, 1000, best - 1).0 is none
 }

@@ -25,8 +25,6 @@ pub type Tariff {
   longest: [u8; tiles.max_side + 1],  // for each breadth, the longest tile that may be cut
 }
 
-pub fn Tariff.of_cuts() -> Tariff { Tariff.new(:fewest_cuts, Standard {}, []) }
-
 pub fn Tariff.new(aim: Aim, standard: Standard, stock: [Tile]) -> Tariff {
   claim result.aim == aim and result.standard == standard and result.is_for(stock)
 
