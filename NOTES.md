@@ -20,7 +20,7 @@ None.
 - Offcuts aren't used again. Each piece comes from a tile of its own, so two halves of one tile count as two cuts and two tiles.
 - A cut piece may lie anywhere, even in the open floor. `--hide-cuts` and `--min-strip` count flaws, and forbid nothing.
 - With either option, the best layout has the fewest flaws, then the fewest cuts, and then the fewest pieces that the brief look finds.
-- With `--hide-cuts`, a cut edge is on show if a floor square lies along any part of it. One that only touches its corner doesn't count.
+- With `--hide-cuts`, a cut edge is on show if a floor square lies along any part of it. A square that only touches its corner doesn't count.
 - With `--min-strip N`, a cut is thin if it leaves fewer than N squares from the cut edge to the piece's opposite side. Only cuts have flaws, so a whole tile is never thin, and nor is a plank for being narrow.
 - On show and thin are one flaw each, so a cut can have two, and a piece four. Only those that the given options count are named.
 - A piece that's fewer squares down than its tile, as that's turned, is cut at its top or bottom, and one that's fewer across at its left or right. Sides are as in the drawing.
