@@ -1,23 +1,28 @@
 # Notes
 
 ## Open questions
-None.
+- Is it right that `--hide-cuts` passes over some offcuts? A tile has only two factory ends, so its third piece is sawn at both ends, though the cut list names only one side. If there's floor along the other, that's a cut edge on show that isn't marked, listed or counted, against rule 10. "Use the offcuts" would have the piece take that offcut all the same, and leave the picture and the last line alone. Rule 10 was kept, so the piece takes the next offcut that it fits, or a new tile.
 
 ## Rules that must always hold
 1. Every floor square is covered exactly once.
 2. No tile covers a fixture, or anything outside the room.
 3. Four tile corners never meet at one point.
-4. A tile is only cut if I said that it may be, and the shopping list has a tile for every piece.
+4. A tile is only cut if I said that it may be, and the tiles on the shopping list are enough to make every piece. No part of a tile is used twice.
 5. A layout is called the fewest cuts only when no edge states were dropped to save memory, and then no layout has fewer. The same goes for telling me that there's no layout.
 6. A layout is called the fewest flaws only when no edge states were dropped to save memory, and then no layout has fewer flaws, or as few with fewer cuts.
 7. The search for fewer pieces never costs me either verdict.
 8. If a tile larger than 1x1 may be cut and my input is accepted, I get a layout that keeps every rule, within my memory limit, whatever `--hide-cuts` and `--min-strip` ask.
 9. The program stays within the memory limit that I state, if my command line is no longer than README.md allows.
 10. Every flaw in a layout is marked, listed and counted. If it says 0 flaws, cutting the listed sides leaves none.
+11. `--offcuts` never changes the layout, and never makes me buy more of any tile.
 
 ## Other rules
 - One cut is one straight pass across a tile. A piece that's smaller than its tile in one direction takes one cut, and in both directions two. Pieces are rectangles, so no tile is notched around a fixture.
-- Offcuts aren't used again. Each piece comes from a tile of its own, so two halves of one tile count as two cuts and two tiles.
+- Without `--offcuts`, each piece comes from a tile of its own. With it, pieces with one cut may share a tile. Either way, two halves of one tile count as two cuts.
+- A piece with one cut keeps its tile's full breadth one way, and is cut to length the other way. The rest of the tile is its offcut, and the saw takes nothing. A piece with two cuts has a tile of its own, and leaves no offcut.
+- With `--offcuts`, each piece in the cut list in turn takes the shortest offcut that's from its size of tile, has its breadth and is long enough, or else a new tile. A tie goes to the offcut that was left first. What remains is that piece's offcut, and counts as left at that piece's turn.
+- A piece's size of tile is chosen before offcuts are shared, so it never takes an offcut of another size, even one that would fit.
+- A tile's first two pieces each keep one of its factory ends, opposite the listed side. With `--hide-cuts`, a piece that has floor along that end can't be a tile's third or later piece. A piece that's sawn at both ends still counts one cut, and is thin only once.
 - A cut piece may lie anywhere, even in the open floor. `--hide-cuts` and `--min-strip` count flaws, and forbid nothing.
 - With either option, the best layout has the fewest flaws, then the fewest cuts, and then the fewest pieces that the brief look finds.
 - With `--hide-cuts`, a cut edge is on show if a floor square lies along any part of it. A square that only touches its corner doesn't count.
