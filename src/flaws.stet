@@ -131,6 +131,21 @@ fn better_side(room: Room, piece: Piece, first: Border, second: Border) -> Borde
   if is_second_better { second } else { first }
 }
 
+// True if a sawn edge opposite a side to cut would be a flaw. The cut list wouldn't name it.
+pub fn Standard.needs_factory_end(self, room: Room, piece: Piece) -> Bool {
+  if not @hides_cuts { return false }
+  way = way_to_cut(room, piece)
+  (way.down is some(down) and has_floor_along(room, piece, opposite(down)))
+    or (way.across is some(across) and has_floor_along(room, piece, opposite(across)))
+}
+
+table opposite(border: Border) -> Border {
+  :top    => :bottom
+  :bottom => :top
+  :left   => :right
+  :right  => :left
+}
+
 // Only the flaws that the standard counts are set.
 pub data Cut { border: Border, is_on_show: Bool, is_thin: Bool }
 

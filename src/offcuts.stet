@@ -10,8 +10,11 @@ pub data Source {
 }
 
 // Returns a source for each piece.
+//
+// A tile's first two pieces each keep one of its factory ends. Any later piece is sawn at both
+// ends, so one that needs a factory end passes over the offcuts that have none.
 pub fn share(layout: Layout) -> List<Source> {
-  var sources = List<Source>(), pile = Pile.new()
+  var sources = List<Source>(), ends = Pile.new(), middles = Pile.new()
   for at, piece in layout.pieces {
     if piece.shape.cuts != 1 {
       sources.push(Source { offcut_of: none, spare_length: 0 })
@@ -19,11 +22,18 @@ pub fn share(layout: Layout) -> List<Source> {
     }
 
     strip = Strip.of(piece.shape)
-    offcut = pile.take_shortest(strip)
+    end = ends.shortest_for(strip)
+    needs_end = layout.standard.needs_factory_end(layout.room, piece)
+    offcut = better(end, if needs_end { none } else { middles.shortest_for(strip) })
     spare_length = (offcut?.length else strip.tile_length) - strip.length
     sources.push(Source { offcut_of: offcut?.left_by, spare_length })
-    if spare_length > 0 {
-      pile.add(strip, Offcut { length: spare_length, left_by: at })
+
+    spare = Offcut { length: spare_length, left_by: at }
+    if offcut is some(taken) {
+      if taken == end { ends.remove(strip, taken) } else { middles.remove(strip, taken) }
+      if spare.length > 0 { middles.add(strip, spare) }
+    } else {
+      ends.add(strip, spare)
     }
   }
 
@@ -45,6 +55,12 @@ fn Strip.of(shape: Shape) -> Strip {
 
 data Offcut { length: Int, left_by: Size }
 
+fn better(first: Offcut?, second: Offcut?) -> Offcut? {
+  a = first else return second
+  b = second else return first
+  if (a.length, a.left_by) < (b.length, b.left_by) { a } else { b }
+}
+
 // The offcuts that no piece has taken, in order of their breadth, their tile's length, their own
 // length and the piece that left them.
 type Pile { offcuts: SortedMap<(Int, Int, Int, Size), ()> }
@@ -55,11 +71,13 @@ fn Pile.add(edit self, strip: Strip, offcut: Offcut) {
   _ = @offcuts.put((strip.breadth, strip.tile_length, offcut.length, offcut.left_by), ())
 }
 
-fn Pile.take_shortest(edit self, strip: Strip) -> Offcut? {
+fn Pile.remove(edit self, strip: Strip, offcut: Offcut) {
+  _ = @offcuts.remove((strip.breadth, strip.tile_length, offcut.length, offcut.left_by))
+}
+
+fn Pile.shortest_for(self, strip: Strip) -> Offcut? {
   var long_enough = @offcuts.iter().at_least((strip.breadth, strip.tile_length, strip.length, 0))
-  key = (try long_enough.next()).key
-  (breadth, tile_length, length, left_by) = key
+  (breadth, tile_length, length, left_by) = (try long_enough.next()).key
   if breadth != strip.breadth or tile_length != strip.tile_length { return none }
-  _ = @offcuts.remove(key)
   Offcut { length, left_by }
 }

@@ -1,8 +1,9 @@
 import random
 import ./flaws { Standard }
-import ./helpers { cuttable }
+import ./helpers { cuttable, random_drawing, random_standard }
 import ./layout { Piece }
 import ./room { Room }
+import ./search
 import ./tiles { Side, Tile }
 
 // Lays the shapes in a row, with a gap after each.
@@ -62,6 +63,37 @@ test "a whole tile or a piece with two cuts takes no offcut, and leaves none" {
   expect offcuts_taken(in_a_row(shapes)) == [none, none, none, none, none]
 }
 
+// Each piece is one square, which is given by its row and column, and is cut from a 1x9.
+fn squares(drawing: Str, places: [(Int, Int)], standard: Standard) -> List<Size?> {
+  tile = cuttable(1, 9)
+  pieces = places.map(((row, column)) => Piece { row, column, shape: cut(tile, 1, 1) })
+  offcuts_taken(
+    Layout.checked(Room.parse(drawing), [tile], pieces, standard)
+      else panic("the pieces keep the rules")
+  )
+}
+
+test "a tile's third piece can't have its other sawn end on show, if cuts are to be hidden" {
+  (drawing, places) = (".#.#.\n####.", [(0, 0), (0, 2), (0, 4), (1, 4)])
+  expect squares(drawing, places, Standard { hides_cuts: true }) == [none, 0, none, 2]
+  expect squares(drawing, places, each(Standard {}, Standard { min_strip: 2 })) == [none, 0, 1, 2]
+}
+
+test "an offcut that's passed over is still there for a piece with both ends hidden" {
+  places = [(0, 0), (1, 0), (2, 0), (4, 0)]
+  expect squares(".\n.\n.\n#\n.", places, Standard { hides_cuts: true }) == [none, 0, none, 1]
+}
+
+// Floor lies along at least one end, in the direction that the piece is cut.
+fn has_end_on_show(room: Room, piece: Piece) -> Bool {
+  (top, left, height, width) = (piece.row, piece.column, piece.shape.height, piece.shape.width)
+  if flaws.way_to_cut(room, piece).down is not none {
+    room.has_floor_in(top - 1, left, 1, width) or room.has_floor_in(top + height, left, 1, width)
+  } else {
+    room.has_floor_in(top, left - 1, height, 1) or room.has_floor_in(top, left + width, height, 1)
+  }
+}
+
 data PlainOffcut { tile: Tile, breadth: Int, length: Int, left_by: Size }
 
 // The plain version. It looks through every offcut, in the order that they were left.
@@ -78,8 +110,10 @@ fn plainly_taken(layout: Layout) -> List<Size?> {
     })
 
     (breadth, length, full) = ways[0]
+    needs_end = layout.standard.hides_cuts and has_end_on_show(layout.room, piece)
     best = offcuts
       .filter(it => it.tile == shape.tile and it.breadth == breadth and it.length >= length)
+      .filter(it => not needs_end or taken[it.left_by] is none)
       .sorted_by(it => it.length)
     var left = Int(full)
     if best.first() is some(offcut) {
@@ -103,5 +137,14 @@ test "it shares as the plain version does" (seed: u64) {
     if rng.below(2) == 0 { cut(tile, a, b) } else { cut(tile, b, a) }
   }))
 
+  expect offcuts_taken(layout) == plainly_taken(layout)
+}
+
+test "it shares as the plain version does in a room, with any standard" (seed: u64) {
+  var rng = random.new(seed)
+  room = Room.parse(random_drawing(edit rng, 6))
+  stock = [cuttable(1 + rng.below(2), 4 + rng.below(12))]
+  layout = search.solve(room, stock, 1 << 20, random_standard(edit rng)).layout
+    else panic("a tile may be cut")
   expect offcuts_taken(layout) == plainly_taken(layout)
 }
