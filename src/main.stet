@@ -1,5 +1,5 @@
-// floor-tiles [ROOM] --tile SIZE... --cuttable SIZE... [--hide-cuts] [--min-strip N] [--memory
-// SIZE]
+// floor-tiles [ROOM] --tile SIZE... --cuttable SIZE... [--hide-cuts] [--min-strip N]
+// [--offcuts] [--memory SIZE]
 //
 // Reads a drawing of a room from the named file, or from standard input if there's none, and prints
 // a layout and a shopping list.
@@ -7,6 +7,7 @@ import cli
 import io
 import ./flaws { Standard }
 import ./memory
+import ./offcuts
 import ./report
 import ./room { Room }
 import ./search
@@ -22,6 +23,7 @@ data Options {
   cuttable: List<TileSize>,  // a tile that may be cut
   hide_cuts: Bool,  // count a cut edge with floor along it as a flaw
   min_strip: Side?,  // count a cut that leaves fewer than N squares as a flaw
+  offcuts: Bool,  // cut pieces from what's left of earlier ones, and buy fewer tiles
   memory: memory.Limit = memory.Limit { bytes: 64 << 20 },  // the most memory to use
 }
   where whole.size + cuttable.size > 0, "give at least one --tile or --cuttable",
@@ -77,7 +79,7 @@ fn run(options: Options) {
 
   // The verdict is the search's own, and a room is only called impossible if nothing was dropped.
   claim search.solve.calls.size <= 1
-  claim before report.write(layout, _, has_dropped, _) {
+  claim before report.write(layout, _, _, has_dropped, _) {
     last search.solve returned outcome
       and outcome.layout == layout
       and outcome.has_dropped == has_dropped
@@ -116,7 +118,8 @@ fn run(options: Options) {
     fail if outcome.has_dropped { Failure.none_found } else { Failure.no_layout }
   }
 
-  text = report.write(layout, stock, outcome.has_dropped, limit)
+  sources = if options.offcuts { offcuts.share(layout) } else { offcuts.unshared(layout) }
+  text = report.write(layout, sources, stock, outcome.has_dropped, limit)
   io.with_stdout(add => add(text)) catch e { fail Failure.output_lost("{e}") }
 }
 

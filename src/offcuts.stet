@@ -1,13 +1,17 @@
 // Lets pieces with one cut share a tile. A piece is named by its position in the layout, which is
 // its order in the cut list.
 import sorted { SortedMap }
-import ./layout { Layout }
+import ./layout { Layout, Piece }
 import ./tiles { Shape }
 
 pub data Source {
   offcut_of: Size?,   // This is none for a new tile.
   spare_length: Int,  // The length of the piece's own offcut, or 0 if it leaves none.
 }
+
+const own_tile = Source { offcut_of: none, spare_length: 0 }
+
+pub fn unshared(layout: Layout) -> List<Source> { List.filled(layout.pieces.size, own_tile) }
 
 // Returns a source for each piece.
 //
@@ -17,7 +21,7 @@ pub fn share(layout: Layout) -> List<Source> {
   var sources = List<Source>(), ends = Pile.new(), middles = Pile.new()
   for at, piece in layout.pieces {
     if piece.shape.cuts != 1 {
-      sources.push(Source { offcut_of: none, spare_length: 0 })
+      sources.push(own_tile)
       continue
     }
 
@@ -38,6 +42,28 @@ pub fn share(layout: Layout) -> List<Source> {
   }
 
   sources
+}
+
+// True if there's a source for each of this many pieces, and each offcut is left before it's taken.
+pub spec fn are_in_order(sources: [Source], piece_count: Int) -> Bool {
+  sources.size == piece_count and every at, source in sources {
+    if source.offcut_of is some(earlier) { earlier < at }
+  }
+}
+
+pub spec fn bought_for(pieces: [Piece], sources: [Source]) -> [Piece] {
+  range_list(0, pieces.size)
+    .flat_map(at => if sources[at].offcut_of is none { [pieces[at]] } else { [] })
+}
+
+// Returns the pieces that a tile has to be bought for.
+pub fn from_new_tiles(pieces: [Piece], sources: [Source]) -> List<Piece> {
+  var found = List<Piece>()
+  for at, piece in pieces {
+    if sources[at].offcut_of is none { found.push(piece) }
+  }
+
+  found
 }
 
 // A piece with one cut. Its breadth and its tile's length are the two sides of the tile.

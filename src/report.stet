@@ -2,15 +2,23 @@
 import ./flaws { Border, Cut, is_beside_floor }
 import ./layout { Layout, Piece, can_be_made }
 import ./memory
+import ./offcuts { Source }
 import ./picture
 import ./tiles { Tile, TileSize }
 
-pub fn write(layout: Layout, stock: [Tile], has_dropped: Bool, limit: memory.Limit) -> Text {
+pub fn write(
+  layout: Layout,
+  sources: [Source],
+  stock: [Tile],
+  has_dropped: Bool,
+  limit: memory.Limit,
+) -> Text {
   proved require is_made_from(layout.pieces, stock)
+  proved require offcuts.are_in_order(sources, layout.pieces.size)
   claim result.bytes
     == picture.draw(layout).bytes
       + "\nShopping list\n".bytes
-      + stock.flat_map(tile => line_to_buy(tile, layout.pieces))
+      + stock.flat_map(tile => line_to_buy(tile, offcuts.bought_for(layout.pieces, sources)))
       + (if not layout.pieces.any(piece => is_cut(piece)) {
         []
       } else if layout.standard.is_given() {
@@ -18,51 +26,57 @@ pub fn write(layout: Layout, stock: [Tile], has_dropped: Bool, limit: memory.Lim
       } else {
         "\nPieces to cut, marked *\n".bytes
       })
-      + layout.pieces.flat_map(piece => line_to_cut(layout, piece))
+      + lines_to_cut(layout, sources, layout.pieces.size)
       + "\n{verdict(layout, has_dropped, limit)}\n".bytes
 
   var report = picture.draw(layout)
   report.add("\nShopping list\n")
-  add_purchases(edit report, layout, stock)
+  add_purchases(edit report, offcuts.from_new_tiles(layout.pieces, sources), stock)
   if layout.cuts() > 0 {
     report.add("\nPieces to cut, marked *")
     report.add(if layout.standard.is_given() { " (! if flawed)\n" } else { "\n" })
   }
 
-  add_cuts(edit report, layout)
+  add_cuts(edit report, layout, sources)
   report.add("\n{verdict(layout, has_dropped, limit)}\n")
   report
 }
 
-fn add_purchases(edit report: Text, layout: Layout, stock: [Tile]) {
-  proved require is_made_from(layout.pieces, stock)
-  claim report.bytes
-    == (old report).bytes + stock.flat_map(tile => line_to_buy(tile, layout.pieces))
+// Buys a tile for each of these pieces.
+fn add_purchases(edit report: Text, pieces: [Piece], stock: [Tile]) {
+  proved require is_made_from(pieces, stock)
+  claim report.bytes == (old report).bytes + stock.flat_map(tile => line_to_buy(tile, pieces))
 
-  for at, purchase in shopping_list(layout, stock) {
+  for at, purchase in shopping_list(pieces, stock) {
     invariant report.bytes
-      == (old report).bytes + stock[..at].flat_map(tile => line_to_buy(tile, layout.pieces))
+      == (old report).bytes + stock[..at].flat_map(tile => line_to_buy(tile, pieces))
 
     spec before = report.bytes
     if purchase.count > 0 { report.add("  {purchase.text()}\n") }
-    prove report.bytes == before + line_to_buy(stock[at], layout.pieces)
+    prove report.bytes == before + line_to_buy(stock[at], pieces)
   }
 }
 
-fn add_cuts(edit report: Text, layout: Layout) {
+fn add_cuts(edit report: Text, layout: Layout, sources: [Source]) {
+  proved require offcuts.are_in_order(sources, layout.pieces.size)
   proved require every piece in layout.pieces { is_cut(piece) == (piece.shape.cuts > 0) }
-  claim report.bytes
-    == (old report).bytes + layout.pieces.flat_map(piece => line_to_cut(layout, piece))
+  claim report.bytes == (old report).bytes + lines_to_cut(layout, sources, layout.pieces.size)
 
   for at, piece in layout.pieces {
-    invariant report.bytes
-      == (old report).bytes + layout.pieces[..at].flat_map(each => line_to_cut(layout, each))
+    invariant report.bytes == (old report).bytes + lines_to_cut(layout, sources, at)
 
     shape = piece.shape
     if shape.cuts == 0 { continue }
     report.add("  row {piece.row + 1}, column {piece.column + 1}: ")
     report.add("{shape.width} across by {shape.height} down, ")
-    report.add("from a {shape.tile.size} tile, {shape.cuts.with_noun("cut", "cuts")}")
+    if sources[at].offcut_of is some(earlier) {
+      giver = layout.pieces[earlier]
+      report.add("from an offcut (see row {giver.row + 1}, column {giver.column + 1}), ")
+    } else {
+      report.add("from a {shape.tile.size} tile, ")
+    }
+
+    report.add(shape.cuts.with_noun("cut", "cuts"))
     if layout.standard.is_given() { report.add(": {sides(layout, piece)}") }
     report.add("\n")
   }
@@ -124,10 +138,20 @@ spec fn line_to_buy(tile: Tile, pieces: [Piece]) -> [u8] {
     + "\n".bytes
 }
 
-spec fn line_to_cut(layout: Layout, piece: Piece) -> [u8] {
+// The lines for the first pieces, up to this count.
+spec fn lines_to_cut(layout: Layout, sources: [Source], count: Int) -> [u8] {
+  range_list(0, count).flat_map(at => line_to_cut(layout, layout.pieces[at], sources[at]))
+}
+
+spec fn line_to_cut(layout: Layout, piece: Piece, source: Source) -> [u8] {
   if not is_cut(piece) { return [] }
   (shape, size) = (piece.shape, piece.shape.tile.size)
-  "  row {piece.row + 1}, column {piece.column + 1}: {shape.width} across by {shape.height} down, from a {size.short}x{size.long} tile, ".bytes
+  "  row {piece.row + 1}, column {piece.column + 1}: {shape.width} across by {shape.height} down, ".bytes
+    + (if source.offcut_of is some(earlier) {
+      "from an offcut (see row {layout.pieces[earlier].row + 1}, column {layout.pieces[earlier].column + 1}), ".bytes
+    } else {
+      "from a {size.short}x{size.long} tile, ".bytes
+    })
     + counted(shape.cuts, "cut")
     + (if layout.standard.is_given() { ": ".bytes + listed_sides(layout, piece) } else { [] })
     + "\n".bytes
@@ -192,25 +216,24 @@ fn flaws_and_cuts(layout: Layout) -> Text {
 // The count includes the tiles that will be cut.
 data Purchase { tile: Tile, count: Int, to_cut: Int }
 
-fn shopping_list(layout: Layout, stock: [Tile]) -> List<Purchase> {
-  proved require is_made_from(layout.pieces, stock)
+fn shopping_list(pieces: [Piece], stock: [Tile]) -> List<Purchase> {
+  proved require is_made_from(pieces, stock)
   claim result.size == stock.size
   claim every at, purchase in result {
     purchase.tile == stock[at]
-      and purchase.count == layout.pieces.count(piece => piece.shape.tile == stock[at])
-      and purchase.to_cut
-        == layout.pieces.count(piece => piece.shape.tile == stock[at] and is_cut(piece))
+      and purchase.count == pieces.count(piece => piece.shape.tile == stock[at])
+      and purchase.to_cut == pieces.count(piece => piece.shape.tile == stock[at] and is_cut(piece))
   }
 
   // The fitter is never a tile short or a tile over, and never buys one to cut that mustn't be cut.
-  claim result.sum(purchase => purchase.count) == layout.pieces.size
+  claim result.sum(purchase => purchase.count) == pieces.size
   claim every purchase in result { purchase.tile.may_cut or purchase.to_cut == 0 }
 
-  proof each_piece_is_counted_once(layout.pieces, stock)
+  proof each_piece_is_counted_once(pieces, stock)
   stock.map(tile => Purchase {
     tile,
-    count: layout.pieces.count(piece => piece.shape.tile == tile),
-    to_cut: layout.pieces.count(piece => piece.shape.tile == tile and piece.shape.cuts > 0),
+    count: pieces.count(piece => piece.shape.tile == tile),
+    to_cut: pieces.count(piece => piece.shape.tile == tile and piece.shape.cuts > 0),
   })
 }
 

@@ -10,10 +10,10 @@ test "the shopping list has one tile for each piece" (seed: u64) {
   var stock = List<Tile>()
   for tile in random_stock(edit rng) { stock.push_unique(tile) }
   layout = search.solve(room, stock, 1 << 20).layout else return
-  purchases = shopping_list(layout, stock)
+  purchases = shopping_list(layout.pieces, stock)
   expect purchases.sum(purchase => purchase.count) == layout.pieces.size
   expect purchases.all(purchase => purchase.tile.may_cut or purchase.to_cut == 0)
-  report = write(layout, stock, false, memory.Limit { bytes: 8 << 20 })
+  report = write(layout, offcuts.unshared(layout), stock, false, memory.Limit { bytes: 8 << 20 })
   expect purchases.sum(purchase => purchase.to_cut) == report.count("  row ")
 }
 
@@ -26,7 +26,8 @@ fn strip_and_square(standard: Standard, has_dropped: Bool) -> List<Text> {
 
   layout = Layout.checked(Room.parse("...\n..."), [tile], pieces, standard)
     else panic("the pieces keep the rules")
-  write(layout, [tile], has_dropped, memory.Limit { bytes: 8 << 20 }).lines().map(line => copy line)
+  limit = memory.Limit { bytes: 8 << 20 }
+  write(layout, offcuts.unshared(layout), [tile], has_dropped, limit).lines().map(line => copy line)
 }
 
 test "flaws are marked, listed and counted" {
