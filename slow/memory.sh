@@ -45,3 +45,7 @@ for limit in 8192 54900 59000 67200; do
 done
 measure 'fewest flaws' 65536 47513 1 --hide-cuts --min-strip 127 -c 2x2
 measure 'best found' 12288 150 32 --hide-cuts --min-strip 127 -c 15x127
+
+# With offcuts. In the first, every other line of the cut list names one.
+measure 'fewest flaws' 65536 47513 1 --offcuts --hide-cuts --min-strip 127 -c 2x2
+measure 'best found' 59000 24 24 --offcuts --hide-cuts --min-strip 2 -c 2x2

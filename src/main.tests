@@ -807,3 +807,14 @@ test "the whole program stays within the limit on the largest drawing, with flaw
     expect run_command("-c 2x2 --hide-cuts --min-strip 127", input: input).exit_code == 0
   })
 }
+
+// Nearly every piece names an offcut with the first tile, and leaves one unused with the second.
+test "the whole program stays within the limit on the largest drawing, with offcuts"
+    with scenarios {
+  squares = memory.Limit { bytes: 64 << 20 }.max_squares(1)
+  (tile, input) = each(("1x127", ".\n\n".repeat(squares / 2)), ("1x3", "..#".repeat(squares / 3)))
+  scenarios.run(() => main_within(64 << 20), autostart: false, () => {
+    result = run_command("-c {tile} --hide-cuts --min-strip 127 --offcuts", input: input)
+    expect result.exit_code == 0
+  })
+}

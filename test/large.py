@@ -33,19 +33,27 @@ def pieces_in(picture, drawing):
     return pieces
 
 
-def best_way(drawing, arguments, top, left, height, width):
-    """Tries every way to cut a piece. Returns the best one's flaws, cuts and end of line."""
-    least = int((re.findall(r"--min-strip (\d+)", arguments) or [0])[0])
+def squares_beside(top, left, height, width):
     rows, columns = range(top, top + height), range(left, left + width)
-    beside = {
+    return {
         "top": [(top - 1, c) for c in columns],
         "bottom": [(top + height, c) for c in columns],
         "left": [(r, left - 1) for r in rows],
         "right": [(r, left + width) for r in rows],
     }
 
+
+def has_floor_in(drawing, squares):
+    return any(0 <= r < len(drawing) and c >= 0 and drawing[r][c : c + 1] == "." for r, c in squares)
+
+
+def best_way(drawing, arguments, top, left, height, width):
+    """Tries every way to cut a piece. Returns the best one's flaws, cuts and end of line."""
+    least = int((re.findall(r"--min-strip (\d+)", arguments) or [0])[0])
+    beside = squares_beside(top, left, height, width)
+
     def has_floor(side):
-        return any(0 <= r < len(drawing) and c >= 0 and drawing[r][c : c + 1] == "." for r, c in beside[side])
+        return has_floor_in(drawing, beside[side])
 
     def flaws(side):
         is_thin = (height if side in ("top", "bottom") else width) < least
@@ -91,12 +99,17 @@ def check_flaws(drawing, arguments, lines, pieces):
     assert re.match(f"{flaws:,} flaws?, {cuts:,} cuts?: ", lines[-1]), lines[-1]
 
 
-def check(drawing, arguments, verdict, max_seconds=math.inf):
+def run_program(drawing, arguments):
     command = [os.environ["PROGRAM"], *arguments.split()]
-    started = os.times().children_user
     run = subprocess.run(command, input="\n".join(drawing), capture_output=True, encoding="utf-8")
-    seconds = os.times().children_user - started
     assert run.returncode == 0, run.stderr
+    return run
+
+
+def check(drawing, arguments, verdict, max_seconds=math.inf):
+    started = os.times().children_user
+    run = run_program(drawing, arguments)
+    seconds = os.times().children_user - started
     lines = run.stdout.splitlines()
     assert verdict in lines[-1], lines[-1]
     assert seconds <= max_seconds, f"{arguments} took {seconds:.1f} s of the processor's time"
@@ -122,6 +135,52 @@ def check(drawing, arguments, verdict, max_seconds=math.inf):
         listed[int(a), int(b)] -= 1
         listed[tuple(sorted((int(across), int(down))))] += 1
     assert all(listed[size] == sizes[size] for size in [*listed, *sizes]), (listed, sizes)
+    return lines
+
+
+CUT_LINE = re.compile(r"  (row \d+, column \d+): (\d+) across by (\d+) down, from a (\d+)x(\d+) tile, (\d) cuts?(?:: (\w+).*)?")
+
+
+def check_offcuts(drawing, arguments, unshared):
+    """Follows the cut list with a saw, and compares the output with that of a run without --offcuts."""
+    lines = run_program(drawing, f"{arguments} --offcuts").stdout.splitlines()
+    assert len(lines) == len(unshared)
+    offcuts, saved = {}, collections.Counter()
+    for line, plain in zip(lines, unshared):
+        cut = CUT_LINE.fullmatch(plain)
+        if not cut or cut[6] == "2":
+            assert line == plain or re.match(r"  \d+x\d+: ", plain), line
+            continue
+
+        place, (width, height, short, long), side = cut[1], map(int, cut.group(2, 3, 4, 5)), cut[7]
+        breadth = long if long in (width, height) else short
+        length, tile_length, factory_ends = width + height - breadth, short + long - breadth, 2
+        if line != plain:
+            # No offcut is taken twice, or before it's left.
+            giver = re.search(r"\(see (.*?)\)", line)[1]
+            assert line == plain.replace(f"a {short}x{long} tile", f"an offcut (see {giver})"), line
+            kind, tile_length, factory_ends = offcuts.pop(giver)
+            assert kind == (short, long, breadth) and length <= tile_length, line
+            saved[f"{short}x{long}"] += 1
+        offcuts[place] = (short, long, breadth), tile_length - length, factory_ends - 1
+
+        # A sawn end that isn't listed mustn't be on show.
+        if factory_ends <= 0 and "--hide-cuts" in arguments:
+            top, left = (int(number) - 1 for number in re.findall(r"\d+", place))
+            other = {"top": "bottom", "bottom": "top", "left": "right", "right": "left"}[side]
+            assert not has_floor_in(drawing, squares_beside(top, left, height, width)[other]), line
+
+    for line, plain in zip(lines, unshared):
+        if purchase := re.fullmatch(r"  (\d+x\d+): .*\((\d+) whole, (\d+) to cut\)", plain):
+            size, whole, to_cut = purchase[1], int(purchase[2]), int(purchase[3]) - saved[purchase[1]]
+            plain = f"  {size}: {whole + to_cut:,} tile{'s' * (whole + to_cut != 1)} ({whole} whole, {to_cut} to cut)"
+        assert line == plain or line.startswith("  row "), line
+    return sum(saved.values())
+
+
+def check_with_offcuts(drawing, arguments, verdict, max_seconds=math.inf):
+    """Returns how many tiles --offcuts saves."""
+    return check_offcuts(drawing, arguments, check(drawing, arguments, verdict, max_seconds))
 
 
 def room(height, width, is_fixture=lambda r, c: False):
@@ -162,10 +221,15 @@ for name in "cloakroom", "bathroom", "hallway", "l-hallway", "kitchen":
     drawing = (house / f"{name}.txt").read_text().splitlines()
     for tiles in "-c 3x6", "-t 3x3 -c 3x6", "-t 2x2 -t 4x4 -c 2x4 -c 4x6":
         for options in "--hide-cuts", "--hide-cuts --min-strip 2", "--min-strip 2":
-            check(drawing, f"{tiles} {options}", "the fewest flaws", max_seconds=3)
+            check_with_offcuts(drawing, f"{tiles} {options}", "the fewest flaws", max_seconds=3)
+        check_with_offcuts(drawing, tiles, "the fewest cuts", max_seconds=3)
 
 # The most squares, with many flaws.
 check(room(3, 15837, lambda r, c: r == 1 and c % 2), "-c 5x5 --hide-cuts --min-strip 2", "the fewest flaws")
+
+# The most squares, with the most pieces from offcuts, and with the most offcuts that nothing fits.
+assert check_with_offcuts([".#" * 23756], "-c 1x127 --hide-cuts", "the fewest flaws") == 23756 - 188
+assert check_with_offcuts(["..#" * 15837], "-c 1x3", "the fewest cuts") == 0
 
 # Brick bond is still there to fall back on.
 check(room(31, 29, lambda r, c: r in (1, 2) and c >= 25), "-c 1x2 -m 16M --hide-cuts --min-strip 2", "the best found")
@@ -177,4 +241,4 @@ for _ in range(500):
     drawing = ["".join(rng.choices(".# ", [8, 1, 1], k=rng.randint(4, 7))) for _ in range(rng.randint(1, 7))]
     tiles = [f"-c {size}" for size in rng.sample(sizes, rng.randint(1, 4))]
     options = rng.choice(["--hide-cuts", "--min-strip {}", "--hide-cuts --min-strip {}"])
-    check(drawing + ["."], " ".join([*tiles, options.format(rng.randint(1, 4))]), "the fewest flaws")
+    check_with_offcuts(drawing + ["."], " ".join([*tiles, options.format(rng.randint(1, 4))]), "the fewest flaws")
