@@ -133,6 +133,13 @@ fn better_side(room: Room, piece: Piece, first: Border, second: Border) -> Borde
 
 // True if a sawn edge opposite a side to cut would be a flaw. The cut list wouldn't name it.
 pub fn Standard.needs_factory_end(self, room: Room, piece: Piece) -> Bool {
+  spec listed = way_to_cut(room, piece)
+  claim result
+    == (@hides_cuts and any border: Border {
+      cut = if border is :top | :bottom { listed.down } else { listed.across }
+      cut is not none and cut != border and is_beside_floor(room, piece, border)
+    })
+
   if not @hides_cuts { return false }
   way = way_to_cut(room, piece)
   (way.down is some(down) and has_floor_along(room, piece, opposite(down)))

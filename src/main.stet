@@ -104,6 +104,19 @@ fn run(options: Options) {
       and drawn == room
   }
 
+  // The search is the same with --offcuts, and tiles are shared just when it's given.
+  claim before search.solve(room, stock, max_bytes, _) {
+    max_bytes == options.memory.search_bytes(room.height() * room.width, stock.size)
+  }
+
+  claim before report.write(layout, sources, _, _, _) {
+    if options.offcuts {
+      last offcuts.share(layout) returned shared and shared == sources
+    } else {
+      every source in sources { source.offcut_of is none }
+    }
+  }
+
   claim if succeeds {
     last report.write returned text and io.printed() == text.bytes
   }

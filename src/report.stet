@@ -31,7 +31,10 @@ pub fn write(
 
   var report = picture.draw(layout)
   report.add("\nShopping list\n")
-  add_purchases(edit report, offcuts.from_new_tiles(layout.pieces, sources), stock)
+  bought = offcuts.from_new_tiles(layout.pieces, sources)
+  prove stock.flat_map(tile => line_to_buy(tile, bought))
+    == stock.flat_map(tile => line_to_buy(tile, offcuts.bought_for(layout.pieces, sources)))
+  add_purchases(edit report, bought, stock)
   if layout.cuts() > 0 {
     report.add("\nPieces to cut, marked *")
     report.add(if layout.standard.is_given() { " (! if flawed)\n" } else { "\n" })
