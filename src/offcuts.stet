@@ -37,38 +37,18 @@ pub fn share(layout: Layout) -> List<Source> {
   claim every at in 0..result.size { is_cut_from_source(layout.pieces, result, at) }
   claim takes_no_offcut_twice(result)
 
-  // Sharing adds no flaw to those that are listed.
-  claim every at, piece in layout.pieces {
-    if is_sawn_at_both_ends(result, at) {
-      not layout.standard.needs_factory_end(layout.room, piece)
-    }
-  }
+  claim adds_no_flaw(layout, result)
 
   var sources = List<Source>(), ends = Pile.new(), middles = Pile.new()
   for at, piece in layout.pieces {
     invariant sources.size == at and are_in_order(sources, at) and takes_no_offcut_twice(sources)
     invariant every each in 0..at { is_cut_from_source(layout.pieces, sources, each) }
-    invariant every each in 0..at {
-      if is_sawn_at_both_ends(sources, each) {
-        not layout.standard.needs_factory_end(layout.room, layout.pieces[each])
-      }
-    }
-
     invariant every each in 0..at { takes_the_best(layout, sources, each) }
-    invariant every each in 0..at {
-      if sources[each].spare_length > 0 and not is_taken_before(sources, each, at) {
-        offcut = Offcut { length: sources[each].spare_length, left_by: each }
-        label = label_of(Strip.of(layout.pieces[each].shape), offcut)
-        if sources[each].offcut_of is none {
-          ends.offcuts.has(label)
-        } else {
-          middles.offcuts.has(label)
-        }
-      }
-    }
-
-    invariant ends.is_left_by(layout.pieces, sources, true)
-    invariant middles.is_left_by(layout.pieces, sources, false)
+    invariant adds_no_flaw(layout, sources)
+    invariant ends.has_only_unused(layout.pieces, sources, true)
+    invariant middles.has_only_unused(layout.pieces, sources, false)
+    invariant ends.has_every_unused(layout.pieces, sources, true)
+    invariant middles.has_every_unused(layout.pieces, sources, false)
 
     if piece.shape.cuts != 1 {
       proof earlier_choices_stand(layout, sources, own_tile)

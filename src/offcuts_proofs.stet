@@ -83,13 +83,22 @@ proof fn earlier_choices_stand(layout: Layout, sources: [Source], next: Source) 
   claim every at in 0..sources.size { takes_the_best(layout, sources + [next], at) }
 }
 
-// True if the piece is its tile's third or a later one.
-spec fn is_sawn_at_both_ends(sources: [Source], at: Int) -> Bool {
-  sources[at].offcut_of is some(earlier) and sources[earlier].offcut_of is not none
+// True if no piece that needs a factory end is its tile's third or a later one.
+spec fn adds_no_flaw(layout: Layout, sources: [Source]) -> Bool {
+  every at, source in sources {
+    if source.offcut_of is some(earlier) and sources[earlier].offcut_of is not none {
+      not layout.standard.needs_factory_end(layout.room, layout.pieces[at])
+    }
+  }
 }
 
 // True if each offcut in the pile is one that's still to be had, and has a factory end or not.
-spec fn Pile.is_left_by(self, pieces: [Piece], sources: [Source], has_factory_end: Bool) -> Bool {
+spec fn Pile.has_only_unused(
+  self,
+  pieces: [Piece],
+  sources: [Source],
+  has_factory_end: Bool,
+) -> Bool {
   every label: Label {
     if @offcuts.has(label) {
       (breadth, tile_length, length, at) = label
@@ -100,6 +109,22 @@ spec fn Pile.is_left_by(self, pieces: [Piece], sources: [Source], has_factory_en
         and length == sources[at].spare_length
         and (sources[at].offcut_of is none) == has_factory_end
         and not is_taken_before(sources, at, sources.size)
+    }
+  }
+}
+
+spec fn Pile.has_every_unused(
+  self,
+  pieces: [Piece],
+  sources: [Source],
+  has_factory_end: Bool,
+) -> Bool {
+  every at, source in sources {
+    if source.spare_length > 0
+        and (source.offcut_of is none) == has_factory_end
+        and not is_taken_before(sources, at, sources.size) {
+      offcut = Offcut { length: source.spare_length, left_by: at }
+      @offcuts.has(label_of(Strip.of(pieces[at].shape), offcut))
     }
   }
 }
