@@ -603,6 +603,17 @@ test "sharing a tile doesn't put a cut edge on show" with scenarios {
   expect_output("-c 2x3 --hide-cuts --offcuts", input, stdout)
 }
 
+test "counts have commas in their thousands, and rows and columns don't" with scenarios {
+  with_tool(() => {
+    row = run_command("-c 2x2 --offcuts", input: rectangle(1, 47_513)).stdout
+    expect row.contains("\n  2x2: 11,879 tiles (0 whole, 11,879 to cut)\n")
+    expect row.contains("\n  row 1, column 47513: ") and row.contains("\n23,758 cuts: ")
+
+    column = run_command("-c 1x2", input: rectangle(2001, 1)).stdout
+    expect column.contains("\n  1x2: 1,001 tiles (1,000 whole, 1 to cut)\n")
+  })
+}
+
 test "a minimum strip has to be a whole number from 1 to 127" with scenarios {
   value = each("0", "128", "-1", "1.5", "2x", "two", "99999999999999999999", "")
   with_tool(() => {

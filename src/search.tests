@@ -293,6 +293,10 @@ test "a room that's wider than four words is refused" {
   }
 }
 
+test "the width of a floor that's refused has its commas" {
+  expect "{TooWide { width: 1000, max_width: 84 }}".starts_with("the floor is 1,000 squares across")
+}
+
 // Two far corners stretch the floor, and the room between them slides across the ends of the words.
 // The three parts don't touch, so their costs add up.
 test "it agrees with the model when the edge takes several words" (seed: u64) {
