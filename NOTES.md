@@ -40,6 +40,7 @@
 - Even a layout with 0 cuts is only called the best found if any sweep filled the memory and dropped states, whatever a later one found.
 - Ignoring a state that can't lead to anything cheaper than a known layout isn't dropping it.
 - Each size of tile may be given only once. One that the layout doesn't use is left off the shopping list, and the list has no spares.
+- Every count has commas between its thousands. The number of a row or a column has none.
 - Rows and columns are numbered from 1 as in the drawing, and a cut piece is listed by its top left square. From column 1,000 on, the picture numbers only the even columns.
 - The drawing's rectangle may have about 800 squares for each megabyte of the limit beyond the first six, which is 47,513 by default. Each size of tile beyond the first 100 counts as one of those squares.
 - K, M and G are powers of 1,024. No more than 64G is used, whatever the limit.

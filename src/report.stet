@@ -133,9 +133,9 @@ spec fn line_to_buy(tile: Tile, pieces: [Piece]) -> [u8] {
       []
     } else {
       " (".bytes
-        + signed_decimal(count - to_cut)
+        + decimal_with_commas(count - to_cut)
         + " whole, ".bytes
-        + signed_decimal(to_cut)
+        + decimal_with_commas(to_cut)
         + " to cut)".bytes
     })
     + "\n".bytes
@@ -252,5 +252,6 @@ proof fn each_piece_is_counted_once(pieces: [Piece], stock: [Tile]) {
 
 fn Purchase.text(self) -> Text {
   line = "{@tile.size}: {@count.with_noun("tile", "tiles")}"
-  if @to_cut == 0 { line } else { "{line} ({@count - @to_cut} whole, {@to_cut} to cut)" }
+  if @to_cut == 0 { return line }
+  "{line} ({(@count - @to_cut).with_commas()} whole, {@to_cut.with_commas()} to cut)"
 }

@@ -1,6 +1,7 @@
 // Sweeps across the floor, and returns the best layout that it can find in the memory that it has.
 part search_proofs
 
+import system
 import ./bond
 import ./bound { Bound, Goal, no_layout_is_below_the_bound, whole_tiles_cost_less_than_a_cut }
 import ./cost { Cost }
@@ -22,7 +23,8 @@ pub data TooWide { width: Int, max_width: Int }
 
 pub TooWide is Shown {
   fn text(self) -> LogLine {
-    "the floor is {@width} squares across, and the edge holds {@max_width} with these tiles. Draw it with larger squares"
+    width = system.unquoted_line(@width.with_commas())
+    "the floor is {width} squares across, and the edge holds {@max_width} with these tiles. Draw it with larger squares"
   }
 }
 

@@ -171,9 +171,10 @@ def check_offcuts(drawing, arguments, unshared):
             assert not has_floor_in(drawing, squares_beside(top, left, height, width)[other]), line
 
     for line, plain in zip(lines, unshared):
-        if purchase := re.fullmatch(r"  (\d+x\d+): .*\((\d+) whole, (\d+) to cut\)", plain):
-            size, whole, to_cut = purchase[1], int(purchase[2]), int(purchase[3]) - saved[purchase[1]]
-            plain = f"  {size}: {whole + to_cut:,} tile{'s' * (whole + to_cut != 1)} ({whole} whole, {to_cut} to cut)"
+        if purchase := re.fullmatch(r"  (\d+x\d+): .*\(([\d,]+) whole, ([\d,]+) to cut\)", plain):
+            size, (whole, to_cut) = purchase[1], (int(count.replace(",", "")) for count in purchase.group(2, 3))
+            to_cut -= saved[size]
+            plain = f"  {size}: {whole + to_cut:,} tile{'s' * (whole + to_cut != 1)} ({whole:,} whole, {to_cut:,} to cut)"
         assert line == plain or line.startswith("  row "), line
     return sum(saved.values())
 
