@@ -507,7 +507,7 @@ test "a piece from an offcut still lists its side" with scenarios {
 
     Pieces to cut, marked * (! if flawed)
       row 3, column 1: 1 across by 2 down, from a 2x3 tile, 1 cut: left
-      row 3, column 6: 1 across by 2 down, from an offcut (see row 3, column 1), 1 cut: left
+      row 3, column 6: 1 across by 2 down, from the factory end of an offcut (see row 3, column 1), 1 cut: left
 
     0 flaws, 2 cuts: {fewest_flaws}
 
@@ -536,7 +536,7 @@ test "a piece from an offcut still has its flaws" with scenarios {
     Pieces to cut, marked * (! if flawed)
       row 1, column 1: 2 across by 3 down, from a 2x4 tile, 1 cut: top
       row 1, column 3: 2 across by 3 down, from a 2x4 tile, 1 cut: top
-      row 4, column 4: 1 across by 2 down, from an offcut (see row 1, column 1), 1 cut: left (thin)
+      row 4, column 4: 1 across by 2 down, from the factory end of an offcut (see row 1, column 1), 1 cut: left (thin)
 
     1 flaw, 3 cuts: {fewest_flaws}
 
@@ -593,7 +593,7 @@ test "sharing a tile doesn't put a cut edge on show" with scenarios {
 
     Pieces to cut, marked * (! if flawed)
       row 1, column 4: 1 across by 2 down, from a 2x3 tile, 1 cut: right
-      row 4, column 4: 1 across by 2 down, from an offcut (see row 1, column 4), 1 cut: right
+      row 4, column 4: 1 across by 2 down, from the factory end of an offcut (see row 1, column 4), 1 cut: right
       row 7, column 4: 1 across by 2 down, from a 2x3 tile, 1 cut: right
 
     0 flaws, 3 cuts: {fewest_flaws}
@@ -601,6 +601,145 @@ test "sharing a tile doesn't put a cut edge on show" with scenarios {
     """
   input = "....\n....\n####\n....\n....\n####\n....\n....\n"
   expect_output("-c 2x3 --hide-cuts --offcuts", input, stdout)
+}
+
+test "with hidden cuts, a tile's second piece is from the factory end of the offcut"
+    with scenarios {
+  stdout = """
+        1   2   3   4   5   6   7   8
+      ┌───┐   ┌───────────────────────┐
+    1 │ * │░░░│                       │
+      │   │░░░│                       │
+    2 │ * │░░░│                       │
+      └───┘░░░└───────┬───────┬───────┘
+    3  ░░░░░░░░░░░░░░░│ *   * │░░░░░░░
+                      └───────┘
+
+    Shopping list
+      2x6: 2 tiles (1 whole, 1 to cut)
+
+    Pieces to cut, marked * (! if flawed)
+      row 1, column 1: 1 across by 2 down, from a 2x6 tile, 1 cut: left
+      row 3, column 5: 2 across by 1 down, from the factory end of an offcut (see row 1, column 1), 1 cut: bottom
+
+    0 flaws, 2 cuts: {fewest_flaws}
+
+    """
+  expect_output("-c 2x6 --hide-cuts --offcuts", ".#......\n.#......\n####..##\n", stdout)
+}
+
+test "a tile's later pieces have no factory end to keep" with scenarios {
+  stdout = """
+        1   2   3   4   5   6   7
+      ┌───┐   ┌───┐   ┌───┐   ┌───┐
+    1 │ * │░░░│ * │░░░│ * │░░░│ * │
+      │   │░░░│   │░░░│   │░░░│   │
+    2 │ * │░░░│ * │░░░│ * │░░░│ * │
+      └───┘   └───┘   └───┘   └───┘
+
+    Shopping list
+      2x7: 1 tile (0 whole, 1 to cut)
+
+    Pieces to cut, marked * (! if flawed)
+      row 1, column 1: 1 across by 2 down, from a 2x7 tile, 1 cut: left
+      row 1, column 3: 1 across by 2 down, from the factory end of an offcut (see row 1, column 1), 1 cut: left
+      row 1, column 5: 1 across by 2 down, from an offcut (see row 1, column 3), 1 cut: left
+      row 1, column 7: 1 across by 2 down, from an offcut (see row 1, column 5), 1 cut: left
+
+    0 flaws, 4 cuts: {fewest_flaws}
+
+    """
+  expect_output("-c 2x7 --hide-cuts --offcuts", ".#.#.#.\n.#.#.#.\n", stdout)
+}
+
+test "each tile's second piece is from the factory end, and its third may be passed over"
+    with scenarios {
+  stdout = """
+        1   2   3   4   5   6   7   8   9  10
+      ┌───┐   ┌───┐   ┌───────────────────────┐
+    1 │ * │░░░│ * │░░░│                       │
+      │   │░░░│   │░░░│                       │
+    2 │ * │░░░│ * │░░░│                       │
+      └───┘░░░└───┘░░░└───────┬───────┬───────┘
+    3  ░░░░░░░░░░░░░░░░░░░░░░░│ *   * │░░░░░░░
+                              └───────┘
+
+    Shopping list
+      2x6: 3 tiles (1 whole, 2 to cut)
+
+    Pieces to cut, marked * (! if flawed)
+      row 1, column 1: 1 across by 2 down, from a 2x6 tile, 1 cut: left
+      row 1, column 3: 1 across by 2 down, from the factory end of an offcut (see row 1, column 1), 1 cut: left
+      row 3, column 7: 2 across by 1 down, from a 2x6 tile, 1 cut: bottom
+
+    0 flaws, 3 cuts: {fewest_flaws}
+
+    """
+  expect_output("-c 2x6 --hide-cuts --offcuts", ".#.#......\n.#.#......\n######..##\n", stdout)
+}
+
+test "a piece that takes the whole offcut is from its factory end too" with scenarios {
+  stdout = """
+        1   2   3   4   5   6   7
+      ┌───────────┐   ┌───────────┐
+    1 │ *   *   * │░░░│ *   *   * │
+      │           │░░░│           │
+    2 │ *   *   * │░░░│ *   *   * │
+      └───────────┘   └───────────┘
+
+    Shopping list
+      2x6: 1 tile (0 whole, 1 to cut)
+
+    Pieces to cut, marked * (! if flawed)
+      row 1, column 1: 3 across by 2 down, from a 2x6 tile, 1 cut: left
+      row 1, column 5: 3 across by 2 down, from the factory end of an offcut (see row 1, column 1), 1 cut: left
+
+    0 flaws, 2 cuts: {fewest_flaws}
+
+    """
+  expect_output("-c 2x6 --hide-cuts --min-strip 2 --offcuts", "...#...\n...#...\n", stdout)
+}
+
+test "without --hide-cuts, the list doesn't say which end of an offcut to keep" with scenarios {
+  stdout = """
+        1   2   3   4   5   6
+      ┌───────────┐   ┌───────┐
+    1 │ *   *   * │░░░│ *   * │
+      │           │░░░│       │
+    2 │ *   *   * │░░░│ *   * │
+      └───────────┘   └───────┘
+
+    Shopping list
+      2x6: 1 tile (0 whole, 1 to cut)
+
+    Pieces to cut, marked * (! if flawed)
+      row 1, column 1: 3 across by 2 down, from a 2x6 tile, 1 cut: left
+      row 1, column 5: 2 across by 2 down, from an offcut (see row 1, column 1), 1 cut: top
+
+    0 flaws, 2 cuts: {fewest_flaws}
+
+    """
+  expect_output("-c 2x6 --min-strip 2 --offcuts", "...#..\n...#..\n", stdout)
+}
+
+test "an easy room's verdict names the limit that was given" with scenarios {
+  stdout = """
+        1   2   3   4   5
+      ┌───────────┬───────┐
+    1 │           │       │
+      │           │       │
+    2 │           │       │
+      └───────────┤       │
+    3  ░░░░░░░░░░░│       │
+                  └───────┘
+
+    Shopping list
+      2x3: 2 tiles
+
+    0 cuts: {fewest} 1G of memory.
+
+    """
+  expect_output("-c 2x3 -m 1G", ".....\n.....\n###..\n", stdout)
 }
 
 test "counts have commas in their thousands, and rows and columns don't" with scenarios {
