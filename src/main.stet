@@ -117,6 +117,17 @@ fn run(options: Options) {
     }
   }
 
+  // Where a sawn end that isn't listed would be on show, the fitter is told to keep the factory
+  // end.
+  claim before report.write(layout, sources, _, _, _) {
+    every at, source in sources {
+      if source.offcut_of is not none
+          and layout.standard.needs_factory_end(layout.room, layout.pieces[at]) {
+        report.names_factory_end(layout, sources, at)
+      }
+    }
+  }
+
   claim if succeeds {
     last report.write returned text and io.printed() == text.bytes
   }

@@ -143,21 +143,33 @@ spec fn line_to_buy(tile: Tile, pieces: [Piece]) -> [u8] {
 
 // The lines for the first pieces, up to this count.
 spec fn lines_to_cut(layout: Layout, sources: [Source], count: Int) -> [u8] {
-  range_list(0, count).flat_map(at => line_to_cut(layout, layout.pieces[at], sources[at]))
+  range_list(0, count).flat_map(at => line_to_cut(layout, layout.pieces[at], sources, at))
 }
 
-spec fn line_to_cut(layout: Layout, piece: Piece, source: Source) -> [u8] {
+spec fn line_to_cut(layout: Layout, piece: Piece, sources: [Source], at: Int) -> [u8] {
   if not is_cut(piece) { return [] }
   (shape, size) = (piece.shape, piece.shape.tile.size)
   "  row {piece.row + 1}, column {piece.column + 1}: {shape.width} across by {shape.height} down, ".bytes
-    + (if source.offcut_of is some(earlier) {
-      "from an offcut (see row {layout.pieces[earlier].row + 1}, column {layout.pieces[earlier].column + 1}), ".bytes
+    + (if sources[at].offcut_of is some(earlier) {
+      (if names_factory_end(layout, sources, at) {
+        "from the factory end of "
+      } else {
+        "from "
+      }).bytes
+        + "an offcut (see row {layout.pieces[earlier].row + 1}, column {layout.pieces[earlier].column + 1}), ".bytes
     } else {
       "from a {size.short}x{size.long} tile, ".bytes
     })
     + counted(shape.cuts, "cut")
     + (if layout.standard.is_given() { ": ".bytes + listed_sides(layout, piece) } else { [] })
     + "\n".bytes
+}
+
+// With cuts to hide, the line for a tile's second piece says which end of the offcut to keep.
+pub spec fn names_factory_end(layout: Layout, sources: [Source], at: Int) -> Bool {
+  layout.standard.hides_cuts
+    and sources[at].offcut_of is some(earlier)
+    and sources[earlier].offcut_of is none
 }
 
 spec fn listed_sides(layout: Layout, piece: Piece) -> [u8] {

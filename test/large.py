@@ -155,17 +155,21 @@ def check_offcuts(drawing, arguments, unshared):
         place, (width, height, short, long), side = cut[1], map(int, cut.group(2, 3, 4, 5)), cut[7]
         breadth = long if long in (width, height) else short
         length, tile_length, factory_ends = width + height - breadth, short + long - breadth, 2
+        keeps_factory_end = line == plain
         if line != plain:
             # No offcut is taken twice, or before it's left.
             giver = re.search(r"\(see (.*?)\)", line)[1]
-            assert line == plain.replace(f"a {short}x{long} tile", f"an offcut (see {giver})"), line
             kind, tile_length, factory_ends = offcuts.pop(giver)
+            keeps_factory_end = "from the factory end of an offcut" in line
+            source = "the factory end of " * keeps_factory_end + f"an offcut (see {giver})"
+            assert line == plain.replace(f"a {short}x{long} tile", source), line
+            assert keeps_factory_end == (factory_ends == 1 and "--hide-cuts" in arguments), line
             assert kind == (short, long, breadth) and length <= tile_length, line
             saved[f"{short}x{long}"] += 1
         offcuts[place] = (short, long, breadth), tile_length - length, factory_ends - 1
 
-        # A sawn end that isn't listed mustn't be on show.
-        if factory_ends <= 0 and "--hide-cuts" in arguments:
+        # Unless the line says otherwise, the end that isn't listed may be sawn. It mustn't be on show.
+        if not keeps_factory_end and "--hide-cuts" in arguments:
             top, left = (int(number) - 1 for number in re.findall(r"\d+", place))
             other = {"top": "bottom", "bottom": "top", "left": "right", "right": "left"}[side]
             assert not has_floor_in(drawing, squares_beside(top, left, height, width)[other]), line
