@@ -1,7 +1,7 @@
 # Notes
 
 ## Open questions
-- Is it right that `--hide-cuts` passes over some offcuts? A tile has only two factory ends, so its third piece is sawn at both ends, though the cut list names only one side. If there's floor along the other, that's a cut edge on show that isn't marked, listed or counted, against rule 10. "Use the offcuts" would have the piece take that offcut all the same, and leave the picture and the last line alone. Rule 10 was kept, so the piece takes the next offcut that it fits, or a new tile.
+- Should a later piece pass over a square offcut? With `--hide-cuts`, a tile's third or later piece has no floor along either end, and its line reads "from an offcut". If that offcut is square, the line doesn't say which way to saw it. Sawn along the tile's length, and not across it like the earlier pieces, the piece would have sawn sides that may be on show. The last ticket says that later pieces read as they did, so it's left.
 
 ## Rules that must always hold
 1. Every floor square is covered exactly once.
@@ -13,7 +13,7 @@
 7. The search for fewer pieces never costs me either verdict.
 8. If a tile larger than 1x1 may be cut and my input is accepted, I get a layout that keeps every rule, within my memory limit, whatever `--hide-cuts` and `--min-strip` ask.
 9. The program stays within the memory limit that I state, if my command line is no longer than README.md allows.
-10. Every flaw in a layout is marked, listed and counted. If it says 0 flaws, cutting the listed sides leaves none.
+10. Every flaw in a layout is marked, listed and counted. If it says 0 flaws, following the printout alone leaves none.
 11. `--offcuts` never changes the layout, and never makes me buy more of any tile.
 
 ## Other rules
@@ -22,7 +22,7 @@
 - A piece with one cut keeps its tile's full breadth one way, and is cut to length the other way. The rest of the tile is its offcut, and the saw takes nothing. A piece with two cuts has a tile of its own, and leaves no offcut.
 - With `--offcuts`, each piece in the cut list in turn takes the shortest offcut that's from its size of tile, has its breadth and is long enough, or else a new tile. A tie goes to the offcut that was left first. What remains is that piece's offcut, and counts as left at that piece's turn.
 - A piece's size of tile is chosen before offcuts are shared, so it never takes an offcut of another size, even one that would fit.
-- A tile's first two pieces each keep one of its factory ends, opposite the listed side. With `--hide-cuts`, a piece that has floor along that end can't be a tile's third or later piece. A piece that's sawn at both ends still counts one cut, and is thin only once.
+- A tile's first two pieces each keep one of its factory ends, opposite the listed side. With `--hide-cuts`, the second is always listed as "from the factory end of an offcut", and a piece that has floor along that end can't be a tile's third or later piece. A piece that's sawn at both ends still counts one cut, and is thin only once.
 - A cut piece may lie anywhere, even in the open floor. `--hide-cuts` and `--min-strip` count flaws, and forbid nothing.
 - With either option, the best layout has the fewest flaws, then the fewest cuts, and then the fewest pieces that the brief look finds.
 - With `--hide-cuts`, a cut edge is on show if a floor square lies along any part of it. A square that only touches its corner doesn't count.

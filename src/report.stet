@@ -74,7 +74,11 @@ fn add_cuts(edit report: Text, layout: Layout, sources: [Source]) {
     report.add("{shape.width} across by {shape.height} down, ")
     if sources[at].offcut_of is some(earlier) {
       giver = layout.pieces[earlier]
-      report.add("from an offcut (see row {giver.row + 1}, column {giver.column + 1}), ")
+      is_second = sources[earlier].offcut_of is none
+      report.add(
+        if layout.standard.hides_cuts and is_second { "from the factory end of " } else { "from " }
+      )
+      report.add("an offcut (see row {giver.row + 1}, column {giver.column + 1}), ")
     } else {
       report.add("from a {shape.tile.size} tile, ")
     }
