@@ -187,3 +187,8 @@ def check_with_offcuts(drawing, arguments, verdict, max_seconds=math.inf):
 
 def room(height, width, is_fixture=lambda r, c: False):
     return ["".join(".#"[is_fixture(r, c)] for c in range(width)) for r in range(height)]
+
+
+def room_with(across, down, *fixtures):
+    """Each fixture has its first and last rows, and its first and last columns, numbered from 1."""
+    return room(down, across, lambda r, c: any(a <= r + 1 <= b and x <= c + 1 <= y for a, b, x, y in fixtures))
