@@ -119,8 +119,9 @@ fn make_pieces(
 }
 
 // How many states a sweep keeps. Once it has dropped any it can't rule anything out, so it may go
-// on with fewer, just to find a layout. With 0, it stops there.
-data Breadth { at_first: Size, after_drop: Size }
+// on with fewer, just to find a layout. With 0, it stops there. In choosing which to keep, a sweep
+// with prices counts each seam as this many quarters of a minor.
+data Breadth { at_first: Size, after_drop: Size, seam_quarters: Int = 6 }
 
 // Enough for all of a small or narrow room's cheapest layouts, so that the choice among them
 // doesn't depend on which were dropped.
@@ -441,12 +442,25 @@ fn Search.use_all_memory_without_prices(edit self, max_cost: Cost) {
   _ = @sweep_and_record(max_cost, Breadth { at_first: @max_states, after_drop: @max_states })
 }
 
+// Shunning seams keeps a sweep from dead ends, but it can lead one to fill the floor with small
+// tiles where large ones would go. So the last sweeps mind them less, each by a different amount.
+table Glance | states: Size | seam_quarters: Int {
+  first      | 1024         | 1
+  second     | 256          | 3
+  third      | 1024         | 0
+  fourth     | 1024         | 2
+}
+
 // The sweeps that could fill the memory have left the pieces open.
 fn Search.look_for_fewer_pieces(edit self) {
   proved require @is_verdict_settled()
   claim @is_verdict_settled()
 
   @look_for(cost.unlimited, Breadth { at_first: max_brief_states, after_drop: max_brief_states })
+  for glance in Glance.all {
+    (states, seam_quarters) = (glance.states, glance.seam_quarters)
+    @look_for(cost.unlimited, Breadth { at_first: states, after_drop: states, seam_quarters })
+  }
 }
 
 fn Search.set_bound(edit self, take bound: Bound) {
@@ -539,7 +553,8 @@ fn Search.sweep(self, max_cost: Cost, breadth: Breadth, edit patience: Int) -> (
   var goal = Goal.unpriced(max_cost), ranking: Ranking<n> = :by_cost
   if @bound is some(bound) {
     goal = bound.goal(max_cost)
-    ranking = :by_surcharge(@packing.all_seams(), bound.weight_of_minor() * 3 / 2)
+    ranking =
+      :by_surcharge(@packing.all_seams(), bound.weight_of_minor() * breadth.seam_quarters / 4)
   }
 
   var frontier = Frontier.new<n>(min(breadth.at_first, @max_states), @floor.square_count, ranking)

@@ -455,9 +455,9 @@ test "a sweep that has run out of patience soon finishes, and admits what it lef
 }
 
 test "the search for fewer pieces takes only a little of a large limit" {
-  room = Room.parse(rectangle(30, 32))
+  room = Room.parse(rectangle(40, 28))
   outcome = tasks.isolated(limits: tasks.Limits { memory: 12 << 20 }, () => {
-    solve(room, [cuttable(2, 2), cuttable(2, 3)], plenty)
+    solve(room, [whole(2, 2), whole(2, 3)], plenty)
   })
 
   expect outcome.layout?.cuts() == 0 and not outcome.has_dropped and not outcome.has_fewest_pieces
