@@ -135,6 +135,12 @@ def check(drawing, arguments, verdict, max_seconds=math.inf):
     return lines
 
 
+def counts(lines):
+    """Returns the flaws and the cuts that the last line gives."""
+    flaws, cuts = re.match(r"(?:(\d+) flaws? )?(\d+) cut", lines[-1].replace(",", "")).groups(0)
+    return int(flaws), int(cuts)
+
+
 CUT_LINE = re.compile(r"  (row \d+, column \d+): (\d+) across by (\d+) down, from a (\d+)x(\d+) tile, (\d) cuts?(?:: (\w+).*)?")
 
 
