@@ -339,6 +339,9 @@ fn Search.max_for_verdict(self) -> Cost {
 
 fn Search.is_verdict_settled(self) -> Bool { @ruled_out >= @max_for_verdict() }
 
+// At a low limit, it can take most of the memory to settle even an easy room's pieces.
+fn Search.max_brief(self) -> Size { min(@max_states * 7 / 8, max_brief_states) }
+
 fn Search.can_cut(self) -> Bool { @shapes.any(shape => shape.cuts > 0) }
 
 fn Search.look_quickly(edit self) {
@@ -395,6 +398,12 @@ fn Search.widen_with_prices(edit self) {
     breadth = Breadth { at_first: size, after_drop: size }
     @look_within(0, breadth)
     @look_for(cost.unlimited, breadth)
+  }
+
+  // Those have often found the best layout, and it then takes few states to rule out a better one.
+  states = @max_brief()
+  if states > 0 {
+    @look_for(cost.unlimited, Breadth { at_first: states, after_drop: 0 })
   }
 }
 
@@ -509,8 +518,7 @@ fn Search.sweep_and_record(edit self, wanted: Cost, widest: Breadth) -> Cost? {
   is_brief = @is_verdict_settled()
   var max_cost = wanted, breadth = widest, patience = Int.max_value()
   if is_brief {
-    // At a low limit, it can take most of the memory to settle even an easy room's pieces.
-    breadth.at_first = min(widest.at_first, min(@max_states * 7 / 8, max_brief_states))
+    breadth.at_first = min(widest.at_first, @max_brief())
     if breadth.at_first == 0 { return none }
     patience = @patience
   } else if widest.at_first >= @max_states and not @has_filled_memory {
@@ -531,12 +539,16 @@ fn Search.sweep_and_record(edit self, wanted: Cost, widest: Breadth) -> Cost? {
 const min_sweep_size = 256
 const widening = 16
 
+// Narrower sweeps miss many rooms that this settles in a few hundredths of a second.
+const useful_sweep_size = 2700
+
 // Counts down from the limit, so that these sweeps add little to the time of one that reaches it.
 fn quick_sizes(max_states: Size) -> List<Size> {
-  var sizes = List<Size>(), size = max_states
-  while size / widening >= min_sweep_size {
-    size /= widening
+  var sizes = List<Size>()
+  var size = max(max_states / widening, min(max_states / 2, useful_sweep_size))
+  while size >= min_sweep_size {
     sizes.push(size)
+    size /= widening
   }
 
   sizes.reversed()

@@ -494,7 +494,8 @@ test "the search for fewer pieces takes only a little of a large limit" {
 }
 
 test "the sweeps widen up to the limit" {
-  expect quick_sizes(1).is_empty() and quick_sizes(4095).is_empty()
+  expect quick_sizes(1).is_empty() and quick_sizes(511).is_empty()
+  expect quick_sizes(4095) == [2047] and quick_sizes(20_000) == [2700]
   expect quick_sizes(700_000) == [2734, 43_750]
 }
 
