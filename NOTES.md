@@ -15,6 +15,7 @@
 9. The program stays within the memory limit that I state, if my command line is no longer than README.md allows.
 10. Every flaw in a layout is marked, listed and counted. If it says 0 flaws, following the printout alone leaves none.
 11. `--offcuts` never changes the layout, and never makes me buy more of any tile.
+12. Raising the memory limit never costs me a layout or a verdict, and never gives a layout that's worse by flaws and then cuts.
 
 ## Other rules
 - One cut is one straight pass across a tile. A piece that's smaller than its tile in one direction takes one cut, and in both directions two. Pieces are rectangles, so no tile is notched around a fixture.
@@ -32,12 +33,14 @@
 - A tile may be turned by a quarter turn, so 2x3 and 3x2 are the same tile.
 - The corner of a wall or a fixture isn't a tile corner, so three tiles may meet there. A cut piece's corners count like any tile's.
 - A quick sweep leaves states out to save time, with memory to spare, so that isn't dropping them to save memory. Its layout is called the fewest cuts, or flaws, once fewer have been ruled out with no state dropped: by a lower bound on the cost, or by a sweep that dropped none.
-- Once the verdict is certain, the search looks only briefly for fewer pieces, by quick sweeps that take at most seven eighths of its memory. The layout has the fewest pieces if that look settles them, and otherwise the fewest that it found. If several layouts tie, any of them may be printed, and their shopping lists can differ.
+- Once the verdict is certain, the search looks only briefly for fewer pieces, by quick sweeps that take at most seven eighths of the memory of the tier that settled it. The layout has the fewest pieces if that look settles them, and otherwise the fewest that it found. If several layouts tie, any of them may be printed, and their shopping lists can differ.
 - If the sweeps find nothing cheaper, the floor is laid in brick bond, with whichever brick gives the fewest flaws, and then the fewest cuts. Only if no tile larger than 1x1 may be cut can the program give up on a room that has a layout.
 - A cut piece comes from the tile that gives it the fewest flaws, then from the one that takes the fewest cuts, then from the smallest, and then from the first that was given.
 - Once its tile is chosen, it's cut at a side with no floor along it if there's one, under either option, and then at the first of top, bottom, left, right.
 - Giving either option changes the cut list and the last line, even if nothing can be flawed, as with `--min-strip 1`.
-- Even a layout with 0 cuts is only called the best found if any sweep filled the memory and dropped states, whatever a later one found.
+- The search is run within 8M, then 16M, 64M, 256M and so on by fours, as far as the limit allows, and stops at the first of those tiers that gives a verdict. What's above the last tier goes unused, apart from holding a larger drawing. So a room that's settled at one limit gets the same layout, in the same time, at every higher one.
+- A search in a lower tier has memory to spare, like a quick sweep, so what it drops doesn't cost a higher tier's verdict.
+- Even a layout with 0 cuts is only called the best found if any sweep filled the limit's last tier and dropped states, whatever a later one found.
 - Ignoring a state that can't lead to anything cheaper than a known layout isn't dropping it.
 - Each size of tile may be given only once. One that the layout doesn't use is left off the shopping list, and the list has no spares.
 - Every count has commas between its thousands. The number of a row or a column has none.

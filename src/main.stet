@@ -73,8 +73,10 @@ fn read_room(file: cli.File?, max_squares: Size) -> Room {
 
 fn run(options: Options) {
   // The search is given no more than the program, the drawing and the tiles leave of the limit.
-  claim before search.solve(room, stock, max_bytes, _) {
-    options.memory.has_room_for(room.height() * room.width, stock.size, max_bytes)
+  claim before search.solve(room, stock, budgets, _) {
+    every bytes in budgets {
+      options.memory.has_room_for(room.height() * room.width, stock.size, bytes)
+    }
   }
 
   // The verdict is the search's own, and a room is only called impossible if nothing was dropped.
@@ -105,8 +107,8 @@ fn run(options: Options) {
   }
 
   // The search is the same with --offcuts, and tiles are shared just when it's given.
-  claim before search.solve(room, stock, max_bytes, _) {
-    max_bytes == options.memory.search_bytes(room.height() * room.width, stock.size)
+  claim before search.solve(room, stock, budgets, _) {
+    budgets == options.memory.budgets(room.height() * room.width, stock.size)
   }
 
   claim before report.write(layout, sources, _, _, _) {
@@ -135,9 +137,9 @@ fn run(options: Options) {
   (stock, limit) = (options.stock(), options.memory)
   max_squares = Size.of(limit.max_squares(stock.size)) else fail Failure.too_many_tiles
   room = read_room(options.room, max_squares)
-  max_bytes = limit.search_bytes(room.height() * room.width, stock.size)
+  budgets = limit.budgets(room.height() * room.width, stock.size)
   standard = Standard { hides_cuts: options.hide_cuts, min_strip: options.min_strip }
-  outcome = search.solve(room, stock, max_bytes, standard) catch e { fail Failure.bad_input("{e}") }
+  outcome = search.solve(room, stock, budgets, standard) catch e { fail Failure.bad_input("{e}") }
   some(layout) = outcome.layout else {
     fail if outcome.has_dropped { Failure.none_found } else { Failure.no_layout }
   }

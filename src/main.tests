@@ -918,10 +918,11 @@ fn main_within(limit_bytes: Int) -> u8 {
   }
 }
 
-// With a much lower limit, the program's own share would hide a search that took too much.
+// The limit is a tier, so that all of it may be used. With the lowest, the program's own share
+// would hide a search that took too much.
 test "the whole program stays within the limit when the search fills its share" with scenarios {
-  scenarios.run(() => main_within(24 << 20), autostart: false, () => {
-    result = run_command("-c 2x2 -m 24M", input: rectangle(20, 20))
+  scenarios.run(() => main_within(16 << 20), autostart: false, () => {
+    result = run_command("-c 2x2 -m 16M", input: rectangle(20, 20))
     expect result.exit_code == 0 and result.stdout.contains("the best found")
   })
 }
@@ -943,8 +944,8 @@ test "the whole program stays within the limit on the largest drawing" with scen
 
 test "the whole program stays within the limit when the search for fewer flaws fills its share"
     with scenarios {
-  scenarios.run(() => main_within(24 << 20), autostart: false, () => {
-    result = run_command("-c 2x2 -m 24M --min-strip 2", input: rectangle(20, 20))
+  scenarios.run(() => main_within(16 << 20), autostart: false, () => {
+    result = run_command("-c 2x2 -m 16M --min-strip 2", input: rectangle(20, 20))
     expect result.exit_code == 0 and result.stdout.contains("10 flaws, 10 cuts: the best found")
   })
 }

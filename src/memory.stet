@@ -18,6 +18,10 @@ const min_bytes = 8 << 20
 // With more than this, a node of the trail couldn't be numbered by a u32.
 const max_used_bytes = 64 << 30
 
+// The search is run as if with each of these limits in turn, so that a higher limit does all that a
+// lower one would. They're far enough apart that the lower ones add little to the time.
+const tiers = [min_bytes, 16 << 20, 64 << 20, 256 << 20, 1 << 30, 4 << 30, 16 << 30, max_used_bytes]
+
 // A limit on the whole process.
 pub data Limit { bytes: Int } where bytes >= min_bytes
 
@@ -56,11 +60,36 @@ pub spec fn Limit.has_room_for(self, squares: Int, tile_count: Int, search_bytes
   program_bytes + squares * bytes_per_square + tile_bytes + search_bytes <= @bytes
 }
 
-// Returns what's left for the edge states and their trail.
-pub fn Limit.search_bytes(self, squares: Size, tile_count: Size) -> Size {
+// Returns what's left for the edge states and their trail, in each tier that's within the limit.
+pub fn Limit.budgets(self, squares: Size, tile_count: Size) -> List<Size> {
   require squares <= @max_squares(tile_count)
-  claim result >= 1 << 20
-  claim @has_room_for(squares, tile_count, result)
+  claim result.size > 0 and are_rising(result)
+  claim every bytes in result {
+    bytes >= 1 << 20 and @has_room_for(squares, tile_count, bytes)
+  }
 
-  @spare_bytes() - squares * bytes_per_square - bytes_for_tiles(tile_count)
+  tiers[..tiers.count(tier => tier <= @bytes)].map(tier => budget(tier, squares, tile_count))
+}
+
+pub spec fn are_rising(budgets: [Size]) -> Bool {
+  every at in 1..budgets.size { budgets[at - 1] < budgets[at] }
+}
+
+// A drawing that's too large for the tier takes the rest of its share from the higher limit.
+fn budget(tier: Int, squares: Size, tile_count: Size) -> Size {
+  spare = tier - program_bytes
+  max(spare - squares * bytes_per_square - bytes_for_tiles(tile_count), spare / 2)
+}
+
+// A higher limit only adds budgets after those of a lower one.
+pub proof fn more_memory_only_adds_budgets(
+  low: Limit,
+  high: Limit,
+  squares: Size,
+  tile_count: Size,
+) {
+  require low.bytes <= high.bytes, squares <= low.max_squares(tile_count)
+  claim squares <= high.max_squares(tile_count)
+  claim high.budgets(squares, tile_count).first_items(low.budgets(squares, tile_count).size)
+    == low.budgets(squares, tile_count)
 }

@@ -144,7 +144,7 @@ test "it shares as the plain version does in a room, with any standard" (seed: u
   var rng = random.new(seed)
   room = Room.parse(random_drawing(edit rng, 6))
   stock = [cuttable(1 + rng.below(2), 4 + rng.below(12))]
-  layout = search.solve(room, stock, 1 << 20, random_standard(edit rng)).layout
+  layout = search.solve(room, stock, [1 << 20], random_standard(edit rng)).layout
     else panic("a tile may be cut")
   expect offcuts_taken(layout) == plainly_taken(layout)
 }

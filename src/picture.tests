@@ -5,7 +5,9 @@ import ./search
 import ./tiles { Tile }
 
 fn picture_of(drawing: Str, stock: [Tile]) -> Text {
-  draw(search.solve(Room.parse(drawing), stock, 1 << 20).layout else panic("the room can be tiled"))
+  draw(
+    search.solve(Room.parse(drawing), stock, [1 << 20]).layout else panic("the room can be tiled")
+  )
 }
 
 test "it shows joints, fixtures and cut pieces" {

@@ -9,7 +9,7 @@ test "the shopping list has one tile for each piece" (seed: u64) {
   room = Room.parse(random_drawing(edit rng, 6))
   var stock = List<Tile>()
   for tile in random_stock(edit rng) { stock.push_unique(tile) }
-  layout = search.solve(room, stock, 1 << 20).layout else return
+  layout = search.solve(room, stock, [1 << 20]).layout else return
   purchases = shopping_list(layout.pieces, stock)
   expect purchases.sum(purchase => purchase.count) == layout.pieces.size
   expect purchases.all(purchase => purchase.tile.may_cut or purchase.to_cut == 0)

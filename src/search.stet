@@ -11,6 +11,7 @@ import ./floor { Floor, every_layout_can_be_swept, tiling_has_few_pieces }
 import ./frontier { Frontier, Ranking }
 import ./layout { Layout, Piece }
 import ./market { Market }
+import ./memory
 import ./obstacle
 import ./room { Room }
 import ./tariff {
@@ -33,14 +34,16 @@ pub TooWide is Shown {
 // few of both has fewer pieces.
 pub data Outcome { layout: Layout?, has_dropped: Bool, has_fewest_pieces: Bool }
 
-// Gives the edge as few words as it can, since each one takes time and memory.
+// Each budget is the bytes for one search. Gives the edge as few words as it can, since each one
+// takes time and memory.
 pub fn solve(
   room: Room,
   stock: [Tile],
-  max_bytes: Size,
+  budgets: [Size],
   standard: Standard = Standard {},
 ) -> Outcome {
-  claim before search(_, _, _, bytes, _) { bytes <= max_bytes }
+  proved require budgets.size > 0 and memory.are_rising(budgets)
+  claim before search(_, _, _, bytes, _) { budgets.has(bytes) }
   claim if succeeds and result.layout is some(found) {
     found.room == room
       and found.standard == standard
@@ -53,11 +56,14 @@ pub fn solve(
   }
 
   // No drop goes unreported, and there's no layout only if the search found none.
-  claim search_in_stages.calls.size <= 1
   claim if succeeds {
-    (last search_in_stages<1> returned found and result.is_from(found))
-      or (last search_in_stages<2> returned found and result.is_from(found))
-      or (last search_in_stages<4> returned found and result.is_from(found))
+    only_drops_with_memory_to_spare<1>(budgets, result.has_dropped)
+      and only_drops_with_memory_to_spare<2>(budgets, result.has_dropped)
+      and only_drops_with_memory_to_spare<4>(budgets, result.has_dropped)
+  }
+
+  claim if succeeds {
+    result.is_from<1>(budgets) or result.is_from<2>(budgets) or result.is_from<4>(budgets)
   }
 
   // Without a drop, nothing that keeps the rules has fewer flaws, or as few with fewer cuts.
@@ -79,9 +85,9 @@ pub fn solve(
   tariff = Tariff.new(if can_be_flawed { :fewest_flaws } else { :fewest_cuts }, standard, stock)
   per_word = edge.columns_per_word(shapes)
   (best, has_dropped, has_fewest_pieces) = match floor.width.ceil_div(per_word) {
-    1 => search_in_stages<1>(floor, shapes, tariff, max_bytes)
-    2 => search_in_stages<2>(floor, shapes, tariff, max_bytes)
-    3 | 4 => search_in_stages<4>(floor, shapes, tariff, max_bytes)
+    1 => climb<1>(floor, shapes, tariff, budgets)
+    2 => climb<2>(floor, shapes, tariff, budgets)
+    3 | 4 => climb<4>(floor, shapes, tariff, budgets)
     else => fail TooWide { width: floor.width, max_width: 4 * per_word }
   }
 
@@ -136,6 +142,49 @@ fn Solution.of(take pieces: List<Piece>, floor: Floor, tariff: Tariff) -> Soluti
   Solution { cost: tariff.cost_of(floor, pieces), pieces }
 }
 
+// Any solution is better than none.
+fn is_better(ours: read Solution?, other: read Solution?) -> Bool {
+  solution = ours else return false
+  if other is some(theirs) { solution.cost < theirs.cost } else { true }
+}
+
+// Searches within each budget in turn, from the best solution so far, until a search drops no
+// states. A wide sweep can miss what a narrower one finds, so no budget is passed over.
+fn climb<n>(
+  floor: Floor,
+  shapes: [Shape],
+  tariff: Tariff,
+  budgets: [Size],
+) -> (Solution?, Bool, Bool) {
+  proved require tariff.aim is :fewest_flaws
+    or (tariff.aim is :fewest_cuts and finds_no_flaws(tariff, shapes))
+  proved require memory.are_rising(budgets)
+  claim before search(_, _, _, bytes, _) { budgets.has(bytes) }
+  claim if result.0 is some(solution) { solution.is_costed(floor, shapes, tariff) }
+  claim if budgets.size > 0 and bond.is_possible(floor, shapes) { result.0 is not none }
+  claim if sweeps_missed_nothing<n>() and (not result.1 or result.2) {
+    has_fewest_flaws(floor, shapes, tariff, result.0)
+  }
+
+  claim if sweeps_missed_nothing<n>() and result.2 and result.0 is some(solution) {
+    has_fewest_pieces(floor, shapes, tariff, solution.pieces)
+  }
+
+  claim only_drops_with_memory_to_spare<n>(budgets, result.1)
+
+  // More memory never loses a layout or a verdict, and never gives a dearer layout.
+  claim every count in 0..budgets.size {
+    if climb<n>(floor, shapes, tariff, budgets[..count]) returns lower {
+      is_as_cheap(result.0, lower.0) and (lower.1 or not result.1)
+    }
+  }
+
+  bytes = budgets.last() else return (none, true, false)
+  lower = climb<n>(floor, shapes, tariff, budgets[..budgets.size - 1])
+  if not lower.1 { return lower }
+  search_in_stages<n>(floor, shapes, tariff, bytes, lower.0)
+}
+
 // Returns the best solution, whether any sweep dropped states to save memory, and whether even its
 // pieces are settled.
 //
@@ -147,10 +196,13 @@ fn search_in_stages<n>(
   shapes: [Shape],
   tariff: Tariff,
   max_bytes: Size,
+  take start: Solution?,
 ) -> (Solution?, Bool, Bool) {
   require bound.can_price(floor, tariff)
+  proved require if start is some(solution) { solution.is_costed(floor, shapes, tariff) }
   proved require tariff.aim is :fewest_flaws
     or (tariff.aim is :fewest_cuts and finds_no_flaws(tariff, shapes))
+  claim is_as_cheap(result.0, old start)
   claim if result.0 is some(solution) { solution.is_costed(floor, shapes, tariff) }
   claim result.1 == has_sweep_overflowed<n>()
   claim if bond.is_possible(floor, shapes) { result.0 is not none }
@@ -163,13 +215,15 @@ fn search_in_stages<n>(
   }
 
   if tariff.aim is :fewest_cuts {
-    (found, has_dropped, is_settled) = search<n>(floor, shapes, tariff, max_bytes)
+    (found, has_dropped, is_settled) = search<n>(floor, shapes, tariff, max_bytes, start)
     proof verdict_follows(floor, shapes, tariff, found)
     proof fewest_pieces_follow(floor, shapes, tariff, tariff.aim, found)
     return (found, has_dropped, is_settled)
   }
 
-  (first, is_first_settled) = search_briefly<n>(floor, shapes, tariff, few_cuts, max_bytes, none)
+  var (first, is_first_settled) =
+    search_briefly<n>(floor, shapes, tariff, few_cuts, max_bytes, start)
+  if is_better(start, first) { (first, is_first_settled) = (start, false) }
   if is_first_settled and first is some(flawless) and cost.major(flawless.cost) == 0 {
     return (first, false, true)
   }
@@ -257,6 +311,7 @@ fn search<n>(
   claim if result.0 is some(solution) { solution.is_costed(floor, shapes, tariff) }
   claim result.1 == has_sweep_overflowed<n>()
   claim if tariff.aim is :fewest_pieces(_) { not result.1 }
+  claim is_as_cheap(result.0, old start)
   claim if bond.is_possible(floor, shapes) { result.0 is not none }
 
   // Unless it admits a drop, it never stops while there could be a layout with a better verdict.

@@ -10,6 +10,9 @@ import ./plain
 
 const plenty = 128 << 20
 
+// The budgets of a high limit, which begin with the least that a search is ever given.
+const ample = memory.Limit { bytes: 256 << 20 }.budgets(2000, 1)
+
 fn bytes_for(states: Size) -> Size { states * frontier.bytes_per_state(1) }
 
 // One sweep, with no prices to guide it.
@@ -20,7 +23,7 @@ fn sweep(floor: Floor, shapes: [Shape], max_states: Size, max_cost: Cost) -> (So
 }
 
 fn cuts_and_pieces(drawing: Str, stock: [Tile]) -> (Int, Int)? {
-  outcome = solve(Room.parse(drawing), stock, plenty)
+  outcome = solve(Room.parse(drawing), stock, ample)
   expect not outcome.has_dropped and outcome.has_fewest_pieces
   layout = try outcome.layout
   (layout.cuts(), layout.pieces.size)
@@ -36,7 +39,7 @@ test "it agrees with a search of every layout" (seed: u64) {
 fn counts(layout: Layout) -> (Int, Int, Int) { (layout.flaws(), layout.cuts(), layout.pieces.size) }
 
 fn expect_fewest_flaws(drawing: Str, stock: [Tile], standard: Standard) {
-  outcome = solve(Room.parse(drawing), stock, plenty, standard)
+  outcome = solve(Room.parse(drawing), stock, ample, standard)
   expect not outcome.has_dropped and outcome.has_fewest_pieces
   expect outcome.layout.map(layout => counts(layout))
     == model.fewest_flaws(drawing, stock, standard)
@@ -82,7 +85,7 @@ test "with little memory, it either finds the fewest flaws or admits that it dro
   (stock, standard) = (random_stock(edit rng), random_standard(edit rng))
   fewest = model.fewest_flaws(drawing, stock, standard)
   for max_states in [1, 2, 3, 10, 30, 100] {
-    outcome = solve(Room.parse(drawing), stock, bytes_for(max_states), standard)
+    outcome = solve(Room.parse(drawing), stock, [bytes_for(max_states)], standard)
     found = outcome.layout.map(layout => counts(layout))
     expect outcome.has_dropped or (found?.0, found?.1) == (fewest?.0, fewest?.1)
     expect not outcome.has_fewest_pieces or found == fewest
@@ -114,7 +117,7 @@ fn expect_plain_layout(drawing: Str, stock: [Tile]) {
   room = Room.parse(drawing)
   expected = plain.best_pieces(room, stock)
   least = expected.map(pieces => cost_of(pieces))
-  outcome = solve(room, stock, plenty)
+  outcome = solve(room, stock, ample)
   expect not outcome.has_dropped
   expect outcome.layout.map(layout => cost_of(layout.pieces)) == least
 
@@ -197,7 +200,7 @@ test "every floor of the house is settled with no flaws" {
     (Standard { hides_cuts: true }, hidden),
     (Standard { hides_cuts: true, min_strip: 2 }, hidden_and_wide),
   )
-  outcome = solve(Room.parse(house_room(name)), house_stocks[stock], plenty, standard)
+  outcome = solve(Room.parse(house_room(name)), house_stocks[stock], ample, standard)
   expect not outcome.has_dropped and outcome.has_fewest_pieces
   expect outcome.layout.map(layout => counts(layout)) == (0, cuts, pieces)
 }
@@ -210,14 +213,14 @@ test "the first brief search saves these rooms their verdicts" {
     (rectangle(23, 23), [cuttable(3, 4), cuttable(6, 6)], 3),
   )
   (drawing, stock, cuts) = tried
-  outcome = solve(Room.parse(drawing), stock, 16 << 20, Standard { min_strip: 2 })
+  outcome = solve(Room.parse(drawing), stock, [16 << 20], Standard { min_strip: 2 })
   expect not outcome.has_dropped and outcome.layout?.flaws() == 0 and outcome.layout?.cuts() == cuts
 }
 
 // Sweeps that go by prices alone can end with dozens of cuts in rooms like these.
 test "prices that mislead the sweep don't lose a layout" {
   (side, cuts) = each((3, 4), (2, 16))
-  expect solve(Room.parse(rectangle(15, 15)), [cuttable(side, side)], 4 << 20).layout?.cuts()
+  expect solve(Room.parse(rectangle(15, 15)), [cuttable(side, side)], [4 << 20]).layout?.cuts()
     == cuts
 }
 
@@ -258,7 +261,7 @@ fn random_large_room(edit rng: random.Rng) -> List<List<u8>> {
 // There's too little memory for a sweep to get to the bottom of most of these rooms.
 fn expect_no_layout(rows: [List<u8>], stock: [Tile]) {
   room = Room.parse(rows.map(row => row.utf8_lossy()).join("\n"))
-  outcome = solve(room, stock, bytes_for(1000))
+  outcome = solve(room, stock, [bytes_for(1000)])
   expect outcome.layout is none and not outcome.has_dropped
 }
 
@@ -287,7 +290,7 @@ test "a room has no layout if every tile's area has a factor that its own lacks"
 test "a room that's wider than four words is refused" {
   expect cuts_and_pieces(rectangle(21, 22), [whole(1, 2)]) == (0, 231)
   expect cuts_and_pieces(rectangle(84, 84), [whole(2, 2)]) is none
-  expect solve(Room.parse(rectangle(85, 85)), [whole(1, 2)], plenty) fails TooWide {
+  expect solve(Room.parse(rectangle(85, 85)), [whole(1, 2)], ample) fails TooWide {
     width: 85,
     max_width: 84,
   }
@@ -375,7 +378,7 @@ test "with little memory, it either finds the fewest cuts or admits that it drop
   stock = random_stock(edit rng)
   fewest = model.fewest(drawing, stock)
   for max_states in [1, 2, 3, 10, 30, 100] {
-    outcome = solve(Room.parse(drawing), stock, bytes_for(max_states))
+    outcome = solve(Room.parse(drawing), stock, [bytes_for(max_states)])
     found = outcome.layout.map(layout => (layout.cuts(), layout.pieces.size))
     expect outcome.has_dropped or found?.0 == fewest?.0
     expect not outcome.has_fewest_pieces or found == fewest
@@ -389,7 +392,7 @@ test "with little memory, every floor gets a layout, whatever counts as a flaw" 
   max_bytes = (1 + rng.below(1 << rng.below(7))) * frontier.bytes_per_state(4)
   stock = [cuttable(1 + rng.below(4), 2 + rng.below(6))] + random_stock(edit rng)[1..]
   standard = Standard { hides_cuts: rng.below(2) == 0, min_strip: [2, 3, 127][rng.below(3)] }
-  expect solve(room, stock, max_bytes, standard).layout is not none
+  expect solve(room, stock, [max_bytes], standard).layout is not none
 }
 
 // solve would panic at a layout that broke a rule.
@@ -402,7 +405,7 @@ test "with little memory, every floor gets a layout if a tile larger than 1x1 ma
   for drawing in [open_room, random_drawing(edit rng, 12)] {
     for tile in [cuttable(1, 2), cuttable(1 + rng.below(4), 2 + rng.below(6))] {
       stock = [tile] + if rng.below(2) == 0 { random_stock(edit rng) } else { [] }
-      expect solve(Room.parse(drawing), stock, max_bytes).layout is not none
+      expect solve(Room.parse(drawing), stock, [max_bytes]).layout is not none
     }
   }
 }
@@ -443,7 +446,7 @@ test "more memory never loses a layout or a verdict, or gives more flaws or cuts
   (room, stock) = random_hard_case(edit rng)
   standard = if rng.below(2) == 0 { Standard {} } else { random_standard(edit rng) }
   budgets = [3, 5, 8, 12, 20].map(states => bytes_for(states))
-  outcomes = budgets.map(bytes => solve(room, stock, bytes, standard))
+  outcomes = List.filled_by(budgets.size, at => solve(room, stock, budgets[..at + 1], standard))
   for at in 1..outcomes.size {
     expect outcomes[at - 1].has_dropped or not outcomes[at].has_dropped
     lower = flaws_and_cuts(outcomes[at - 1]) else continue
@@ -470,7 +473,7 @@ test "a sweep that fills the memory admits it, even if it's given up" {
 
 // The widest sweep with prices doesn't fit, so this takes a quick one without them.
 test "a room that a quick sweep can settle never fills the memory" {
-  outcome = solve(Room.parse(rectangle(20, 20)), [whole(1, 2)], bytes_for(17_000))
+  outcome = solve(Room.parse(rectangle(20, 20)), [whole(1, 2)], [bytes_for(17_000)])
   expect not outcome.has_dropped and outcome.layout?.pieces.size == 200
 }
 
@@ -487,7 +490,7 @@ test "a sweep that has run out of patience soon finishes, and admits what it lef
 test "the search for fewer pieces takes only a little of a large limit" {
   room = Room.parse(rectangle(40, 28))
   outcome = tasks.isolated(limits: tasks.Limits { memory: 12 << 20 }, () => {
-    solve(room, [whole(2, 2), whole(2, 3)], plenty)
+    solve(room, [whole(2, 2), whole(2, 3)], [plenty])
   })
 
   expect outcome.layout?.cuts() == 0 and not outcome.has_dropped and not outcome.has_fewest_pieces
@@ -510,7 +513,7 @@ test "ignoring dearer states doesn't change the best cost" (seed: u64) {
   (unpriced, has_dropped) = sweep(floor, shapes, 1 << 20, cost.unlimited)
   expect not has_dropped
 
-  outcome = solve(room, stock, plenty)
+  outcome = solve(room, stock, ample)
   expect not outcome.has_dropped
   expect outcome.layout.map(layout => layout.pieces.sum(piece => cost.of(piece.shape.cuts, 1)))
     == unpriced?.cost
@@ -522,7 +525,7 @@ test "a narrow sweep's cost lets a wider one finish without dropping" {
   stock = [cuttable(2, 3), whole(3, 3)]
   shapes = tiles.shapes(stock, 10, 10)
   expect sweep(floor, shapes, 8000, cost.unlimited).1
-  expect not solve(room, stock, bytes_for(8000)).has_dropped
+  expect not solve(room, stock, [bytes_for(8000)]).has_dropped
 }
 
 // The margin is for the moves, the pieces and their check, which memory.stet allows for separately.
@@ -532,7 +535,7 @@ test "a search that drops states stays within its bytes" {
   stock = [cuttable(2, 2)]
   max_bytes = 4 << 20
   limits = tasks.Limits { memory: max_bytes + (256 << 10) }
-  expect tasks.isolated(limits: limits, () => solve(room, stock, max_bytes).has_dropped)
+  expect tasks.isolated(limits: limits, () => solve(room, stock, [max_bytes]).has_dropped)
 }
 
 // So a layout that's called the fewest cuts comes from the very sweep that dropped nothing.

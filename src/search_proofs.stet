@@ -41,6 +41,17 @@ spec fn cost_below(found: Solution?) -> Int {
   if found is some(solution) { solution.cost - 1 } else { cost.unlimited }
 }
 
+spec fn is_as_cheap(ours: Solution?, other: Solution?) -> Bool {
+  if other is some(theirs) { ours is some(solution) and solution.cost <= theirs.cost } else { true }
+}
+
+// True if a drop is admitted, or each search that dropped states had less than the last budget.
+spec fn only_drops_with_memory_to_spare<n>(budgets: [Size], is_admitted: Bool) -> Bool {
+  every search_in_stages<n>(_, _, _, bytes, _) returned answer {
+    budgets.last() is some(most) and bytes <= most and (is_admitted or not answer.1 or bytes < most)
+  }
+}
+
 spec fn cost_for_verdict(found: Solution?, tariff: Tariff) -> Int {
   if tariff.aim is :fewest_pieces(_) { return Int.min_value() }
   solution = found else return cost.unlimited
@@ -299,8 +310,11 @@ proof fn cuttable_tile_gives_a_bond(floor: Floor, shapes: [Shape], stock: [Tile]
   }
 }
 
-spec fn Outcome.is_from(self, found: (Solution?, Bool, Bool)) -> Bool {
-  (@layout is none) == (found.0 is none)
-    and @has_dropped == found.1
-    and @has_fewest_pieces == found.2
+spec fn Outcome.is_from<n>(self, budgets: [Size]) -> Bool {
+  any climb<n>(_, _, _, given) returned found {
+    given == budgets
+      and (@layout is none) == (found.0 is none)
+      and @has_dropped == found.1
+      and @has_fewest_pieces == found.2
+  }
 }
