@@ -96,6 +96,13 @@ def check_flaws(drawing, arguments, lines, pieces):
     assert re.match(f"{flaws:,} flaws?, {cuts:,} cuts?: ", lines[-1]), lines[-1]
 
 
+def flaws_and_cuts(drawing, arguments, lines):
+    """Counts them in any picture, as if these arguments had been given for it."""
+    corners = [(min(squares), max(squares)) for squares in pieces_in(lines, drawing)]
+    ways = [best_way(drawing, arguments, a, x, b + 1 - a, y + 1 - x) for (a, x), (b, y) in corners]
+    return sum(way[0] for way in ways), sum(way[1] for way in ways)
+
+
 def run_program(drawing, arguments):
     command = [os.environ["PROGRAM"], *arguments.split()]
     run = subprocess.run(command, input="\n".join(drawing), capture_output=True, encoding="utf-8")
