@@ -179,6 +179,13 @@ fn climb<n>(
     }
   }
 
+  // Unless it has the fewest flaws, it's no dearer than the layout of a run that ignores them.
+  claim if result.1
+      and tariff.aim is :fewest_flaws
+      and climb<n>(floor, shapes, tariff.ignoring_flaws(), budgets) returns (some(plain), _, _) {
+    result.0 is some(ours) and ours.cost <= tariff.of_layout(floor, plain.pieces)
+  }
+
   bytes = budgets.last() else return (none, true, false)
   lower = climb<n>(floor, shapes, tariff, budgets[..budgets.size - 1])
   if not lower.1 { return lower }

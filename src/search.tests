@@ -454,6 +454,19 @@ test "more memory never loses a layout or a verdict, or gives more flaws or cuts
   }
 }
 
+test "asking for fewer flaws never gives more of them, or as many with more cuts" (seed: u64) {
+  var rng = random.new(seed)
+  (room, stock) = random_hard_case(edit rng)
+  standard = random_standard(edit rng)
+  budgets = [3, 8, 20].map(states => bytes_for(states))[..1 + rng.below(3)]
+  plain = solve(room, stock, budgets).layout else return
+  flaws = plain.pieces.sum(
+    piece => Int(standard.flaws(room, standard.with_best_tile(room, stock, piece)))
+  )
+  expect flaws_and_cuts(solve(room, stock, budgets, standard)) is some(asked)
+    and asked <= (flaws, plain.cuts())
+}
+
 test "a sweep that fills the memory admits it, even if its layout meets the bound" {
   floor = Floor.of(Room.parse(rectangle(5, 5)))
   shapes = tiles.shapes([cuttable(1, 2)], 5, 5)

@@ -41,6 +41,11 @@ pub fn Tariff.new(aim: Aim, standard: Standard, stock: [Tile]) -> Tariff {
 
 pub fn Tariff.with_aim(self, aim: Aim) -> Tariff { Tariff { ..self, aim } }
 
+// The tariff of a run with neither option about flaws.
+pub fn Tariff.ignoring_flaws(self) -> Tariff {
+  Tariff { ..self, aim: :fewest_cuts, standard: Standard {} }
+}
+
 pub inline fn Tariff.charge(self, floor: Floor, row: Int, column: Int, shape: Shape) -> Charge {
   claim result == @charge_at(floor, row, column, shape)
 
