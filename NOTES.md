@@ -1,6 +1,7 @@
 # Notes
 
 ## Open questions
+- Should both options about flaws together be no worse than each alone? Rule 13 is taken to compare with neither option. Comparing with each alone would take two more searches in a room that can't be settled, so "the best found" with both may be worse than with one.
 - Should a later piece pass over a square offcut? With `--hide-cuts`, a tile's third or later piece has no floor along either end, and its line reads "from an offcut". If that offcut is square, the line doesn't say which way to saw it. Sawn along the tile's length, and not across it like the earlier pieces, the piece would have sawn sides that may be on show. The last ticket says that later pieces read as they did, so it's left.
 
 ## Rules that must always hold
@@ -16,6 +17,7 @@
 10. Every flaw in a layout is marked, listed and counted. If it says 0 flaws, following the printout alone leaves none.
 11. `--offcuts` never changes the layout, and never makes me buy more of any tile.
 12. Raising the memory limit never costs me a layout or a verdict, and never gives a layout that's worse by flaws and then cuts.
+13. Asking for fewer flaws never gives me more of them than not asking. With `--hide-cuts`, `--min-strip` or both, the layout is no worse, by flaws and then cuts, than the one that's printed with neither at that limit.
 
 ## Other rules
 - One cut is one straight pass across a tile. A piece that's smaller than its tile in one direction takes one cut, and in both directions two. Pieces are rectangles, so no tile is notched around a fixture.

@@ -189,7 +189,15 @@ fn climb<n>(
   bytes = budgets.last() else return (none, true, false)
   lower = climb<n>(floor, shapes, tariff, budgets[..budgets.size - 1])
   if not lower.1 { return lower }
-  search_in_stages<n>(floor, shapes, tariff, bytes, lower.0)
+  (found, has_dropped, is_settled) = search_in_stages<n>(floor, shapes, tariff, bytes, lower.0)
+  if not has_dropped or tariff.aim is :fewest_cuts or found?.cost == 0 {
+    return (found, has_dropped, is_settled)
+  }
+
+  // A search that ignores flaws keeps other edges, and may come on fewer flaws all the same.
+  (plain, _, _) = climb<n>(floor, shapes, tariff.ignoring_flaws(), budgets)
+  other = plain.map(solution => Solution.of(solution.pieces, floor, tariff))
+  (if is_better(other, found) { other } else { found }, true, false)
 }
 
 // Returns the best solution, whether any sweep dropped states to save memory, and whether even its
