@@ -83,6 +83,33 @@ pub fn Floor.of(room: Room) -> Floor {
   Floor { runs, top, left, is_flipped, height, width, square_count }
 }
 
+// Returns the floor after a half turn, for a sweep to cross from its far end.
+pub fn Floor.turned(self) -> Floor {
+  var runs = List.filled((@height + 1) * @width, u32(0))
+  for row in reverse 0..@height {
+    invariant every at in 0..runs.size {
+      if at < row * @width or at >= @height * @width { runs[at] == 0 }
+    }
+
+    invariant every r in row..@height {
+      every c in 0..@width { is_run(runs, @width, r * @width + c) }
+    }
+
+    for column in 0..@width {
+      at = row * @width + column
+      if @has(@height - 1 - row, @width - 1 - column) { runs[at] = runs[at + @width] + 1 }
+    }
+  }
+
+  Floor { ..self, square_count: runs.count(run => run > 0), runs }
+}
+
+// Returns where a piece lies after a half turn of the floor.
+pub fn Floor.turn(self, piece: Piece) -> Piece {
+  Piece { row, column, shape } = piece
+  Piece { row: @height - row - shape.height, column: @width - column - shape.width, shape }
+}
+
 // True if no floor square is lost or added.
 pub spec fn Floor.is_view_of(self, room: Room) -> Bool {
   every row: Int, column: Int {

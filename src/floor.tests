@@ -1,4 +1,5 @@
-import ./helpers { as_drawn, whole }
+import random
+import ./helpers { as_drawn, random_drawing, whole }
 import ./tiles { Side }
 
 fn shape(height: Side, width: Side) -> Shape {
@@ -27,4 +28,16 @@ test "pieces come back where the drawing has them" {
     Piece { row: 1, column: 1, shape: shape(1, 2) },
     Piece { row: 2, column: 1, shape: shape(1, 3) },
   ]
+}
+
+test "a piece fits a floor just where it fits after both have had a half turn" (seed: u64) {
+  var rng = random.new(seed)
+  floor = Floor.of(Room.parse(random_drawing(edit rng, 6)))
+  (row, column) = (rng.below(floor.height), rng.below(floor.width))
+  (height, width) = (1 + rng.below(floor.height - row), 1 + rng.below(floor.width - column))
+  piece = Piece { row, column, shape: shape(height, width) }
+  (turned, moved) = (floor.turned(), floor.turn(piece))
+  expect turned.has_all(moved.row, moved.column, height, width)
+    == floor.has_all(row, column, height, width)
+  expect turned.turn(moved) == piece and turned.square_count == floor.square_count
 }

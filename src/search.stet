@@ -530,16 +530,47 @@ table Glance | states: Size | seam_quarters: Int {
   fourth     | 1024         | 2
 }
 
+fn Search.glance(edit self) {
+  proved require @is_verdict_settled()
+  claim @is_verdict_settled()
+
+  for glance in Glance.all {
+    (states, seam_quarters) = (glance.states, glance.seam_quarters)
+    @look_for(cost.unlimited, Breadth { at_first: states, after_drop: states, seam_quarters })
+  }
+}
+
 // The sweeps that could fill the memory have left the pieces open.
 fn Search.look_for_fewer_pieces(edit self) {
   proved require @is_verdict_settled()
   claim @is_verdict_settled()
 
   @look_for(cost.unlimited, Breadth { at_first: max_brief_states, after_drop: max_brief_states })
-  for glance in Glance.all {
-    (states, seam_quarters) = (glance.states, glance.seam_quarters)
-    @look_for(cost.unlimited, Breadth { at_first: states, after_drop: states, seam_quarters })
-  }
+  @glance()
+
+  // The far end takes new prices, which are only worth it if a tenth of the pieces might be saved.
+  best = @best else return
+  if @max_useful() - @ruled_out <= best.pieces.size / 10 { return }
+  other = @glance_from_far_end(best)
+  if other.cost <= @max_useful() { @best = other }
+}
+
+// A sweep can't see an awkward corner that's ahead of it, but one from the far end begins there.
+fn Search.glance_from_far_end(self, best: Solution) -> Solution {
+  proved require @tariff.aim is not :fewest_flaws, best.is_costed(@floor, @shapes, @tariff)
+  claim result.is_costed(@floor, @shapes, @tariff)
+  claim not has_sweep_overflowed<n>()
+
+  floor = @floor.turned()
+  tariff = if @tariff.aim is :fewest_cuts { @tariff.with_aim(:fewest_pieces(0)) } else { @tariff }
+  var market = Market.new(floor, @shapes, tariff, patient_rounds)
+  var far = Search.new<n>(floor, @shapes, tariff, @max_states)
+  far.best = Solution.of(best.pieces.map(piece => @floor.turn(piece)), floor, tariff)
+  far.patience = @patience
+  far.set_bound(market.trade_until(patient_rounds))
+  far.glance()
+  found = far.best else panic("a search keeps its best solution")
+  Solution.of(found.pieces.map(piece => floor.turn(piece)), @floor, @tariff)
 }
 
 fn Search.set_bound(edit self, take bound: Bound) {
