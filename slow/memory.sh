@@ -20,8 +20,8 @@ measure() {
   grep -q "$verdict" "$output" || { echo "expected '$verdict'"; exit 1; }
 }
 
-# These fill the search's share, with an edge of one word, two and four.
-for limit in 8192 12288 65536; do measure 'best found' "$limit" 20 20 -c 2x2; done
+# Only a limit that's a tier can be filled. These fill the search's share, with an edge of one word, two and four.
+for limit in 8192 16384 65536; do measure 'best found' "$limit" 20 20 -c 2x2; done
 for limit in 65536 262144; do measure 'best found' "$limit" 24 24 -c 2x2; done
 measure 'best found' 16384 44 44 -c 2x2
 
@@ -32,14 +32,14 @@ measure 'best found' 12288 150 32 -c 15x127
 too_long=$(for long in $(seq 25 127); do seq -f "-t %gx$long" "$long"; done)
 for limit in 17408 65536; do measure 'best found' "$limit" 24 24 -c 2x2 $too_long; done
 
-# The heap grows by pages of 2M. These limits only just take one more, so they leave the least over.
-for limit in 56700 64900 69000; do
+# The heap grows by pages of 2M, and these leave the least over.
+for limit in 16384 65536 262144; do
   measure 'best found' "$limit" 22 22 -c 2x2 -t 17x21
-  measure 'best found' "$limit" 22 22 -c 2x2 -t 17x21 $too_long
 done
+measure 'best found' 65536 22 22 -c 2x2 -t 17x21 $too_long
 
 # With flaws, several searches run in turn, and the cut list is longer.
-for limit in 8192 54900 59000 67200; do
+for limit in 8192 16384 65536; do
   measure 'best found' "$limit" 22 22 --min-strip 2 -c 2x2 -t 17x21
   measure 'best found' "$limit" 24 24 --hide-cuts --min-strip 2 -c 2x2
 done
@@ -48,4 +48,4 @@ measure 'best found' 12288 150 32 --hide-cuts --min-strip 127 -c 15x127
 
 # With offcuts. In the first, every other line of the cut list names one.
 measure 'fewest flaws' 65536 47513 1 --offcuts --hide-cuts --min-strip 127 -c 2x2
-measure 'best found' 59000 24 24 --offcuts --hide-cuts --min-strip 2 -c 2x2
+measure 'best found' 65536 24 24 --offcuts --hide-cuts --min-strip 2 -c 2x2

@@ -48,4 +48,4 @@ with concurrent.futures.ThreadPoolExecutor(os.cpu_count()) as pool:
 over = {percent: sum(it > percent for it in excesses) for percent in (0, 10, 20)}
 print(f"Of {len(excesses)} rooms, {over[0]} differ, {over[10]} by over a tenth and {over[20]} by over a fifth.")
 print(f"The worst has {max(excesses):.0f}% more.")
-assert len(excesses) > 400 and over[10] <= len(excesses) / 50 and max(excesses) <= 50
+assert len(excesses) > 400 and over[10] <= len(excesses) / 100 and max(excesses) <= 20
