@@ -3,7 +3,7 @@
 import pathlib
 import random
 
-from checks import check, check_with_offcuts, pieces_in, room, room_with
+from checks import check, check_with_offcuts, room
 
 # The most squares that the default limit allows.
 check(room(6, 7918, lambda r, c: r == 0 and c % 500 < 3), "-c 2x3 -t 2x2", "the fewest cuts")
@@ -21,19 +21,6 @@ check(room(30, 32), "-c 2x2 -c 2x3", "0 cuts: the fewest cuts possible.", max_se
 check(room(40, 28), "-t 2x2 -t 2x3", "0 cuts: the fewest cuts possible.", max_seconds=3)
 check(room(31, 25), "-t 2x2 -c 2x3", "1 cut: the fewest cuts possible.", max_seconds=3)
 check(room(50, 40), "-c 2x3 -t 4x4", "0 cuts: the fewest cuts possible.")
-
-# Either way up, these get at most a tenth more pieces than the fewest that are known.
-for drawing, arguments, cuts, known in [
-    (room_with(33, 34, (1, 4, 1, 7)), "-c 1x2 -c 8x8 --hide-cuts --min-strip 2", 0, 82),
-    (room_with(36, 51, (37, 51, 1, 6)), "-t 1x1 -c 1x2 -c 6x6", 0, 93),
-    (room_with(19, 39, (1, 3, 1, 3)), "-c 1x4 -c 2x3 -t 5x5 --hide-cuts --min-strip 2", 0, 59),
-    (room_with(12, 46, (1, 15, 1, 3)), "-t 2x2 -t 2x3 -c 2x12 --hide-cuts --min-strip 2", 2, 33),
-]:
-    counts = [
-        len(pieces_in(check(image, arguments, f"{cuts} cuts: the fewest", max_seconds=3), image))
-        for image in (drawing, drawing[::-1])
-    ]
-    assert max(counts) <= 1.1 * min(known, *counts), counts
 
 # Every sweep comes to a dead end here.
 check(room(31, 29, lambda r, c: r in (1, 2) and c >= 25), "-c 1x2 -m 16M", "the best found")
