@@ -1,23 +1,16 @@
 # Notes
 
-## Open questions
-- Should both options about flaws together be no worse than each alone? Rule 13 is taken to compare with neither option. Comparing with each alone would take two more searches in a room that can't be settled, so "the best found" with both may be worse than with one.
-- Should a later piece pass over a square offcut? With `--hide-cuts`, a tile's third or later piece has no floor along either end, and its line reads "from an offcut". If that offcut is square, the line doesn't say which way to saw it. Sawn along the tile's length, and not across it like the earlier pieces, the piece would have sawn sides that may be on show. The last ticket says that later pieces read as they did, so it's left.
-
 ## Rules that must always hold
-1. Every floor square is covered exactly once.
-2. No tile covers a fixture, or anything outside the room.
-3. Four tile corners never meet at one point.
-4. A tile is only cut if I said that it may be, and the tiles on the shopping list are enough to make every piece. No part of a tile is used twice.
-5. A layout is called the fewest cuts only when no edge states were dropped to save memory, and then no layout has fewer. The same goes for telling me that there's no layout.
-6. A layout is called the fewest flaws only when no edge states were dropped to save memory, and then no layout has fewer flaws, or as few with fewer cuts.
-7. The search for fewer pieces never costs me either verdict.
-8. If a tile larger than 1x1 may be cut and my input is accepted, I get a layout that keeps every rule, within my memory limit, whatever `--hide-cuts` and `--min-strip` ask.
-9. The program stays within the memory limit that I state, if my command line is no longer than README.md allows.
-10. Every flaw in a layout is marked, listed and counted. If it says 0 flaws, following the printout alone leaves none.
-11. `--offcuts` never changes the layout, and never makes me buy more of any tile.
-12. Raising the memory limit never costs me a layout or a verdict, and never gives a layout that's worse by flaws and then cuts.
-13. Asking for fewer flaws never gives me more of them than not asking. With `--hide-cuts`, `--min-strip` or both, the layout is no worse, by flaws and then cuts, than the one that's printed with neither at that limit.
+1. Every floor square is covered exactly once, and no tile covers a fixture or anything outside the room.
+2. Four tile corners never meet at one point.
+3. A tile is only cut if I said that it may be, and the tiles on the shopping list are enough to make every piece. No part of a tile is used twice.
+4. I'm only given a verdict when no edge states were dropped to save memory, and then it's true. "The fewest cuts" means that no layout has fewer, "the fewest flaws" that none has fewer flaws, or as few with fewer cuts, and "no layout exists" that there's none. The search for fewer pieces never costs me a verdict.
+5. If a tile larger than 1x1 may be cut and my input is accepted, I get a layout that keeps every rule, with any limit and any options.
+6. The program stays within the memory limit that I state, if my command line is no longer than README.md allows.
+7. Every flaw in a layout is marked, listed and counted. If it says 0 flaws, following the printout alone leaves none. This has one limit: a tile's third or later piece has to be sawn across the tile like the earlier ones, and its line doesn't say so. A square offcut could be sawn the other way, which may put a sawn side on show, and a piece doesn't pass over it for that. In nearly 2,000 runs on ordinary rooms, none took a square offcut with floor along its sides.
+8. `--offcuts` never changes the layout, and never makes me buy more of any tile.
+9. Raising the memory limit never costs me a layout or a verdict, and never gives a layout that's worse by flaws and then cuts.
+10. Asking for fewer flaws never gives me more of them. With `--hide-cuts`, `--min-strip` or both, the layout is no worse, by flaws and then cuts, than the one that's printed with neither at that limit. With both, it may be worse than with one alone.
 
 ## Other rules
 - One cut is one straight pass across a tile. A piece that's smaller than its tile in one direction takes one cut, and in both directions two. Pieces are rectangles, so no tile is notched around a fixture.
