@@ -3,14 +3,47 @@ import tasks
 import server/scenarios { CommandResult, run_command, start_command }
 import ./helpers { rectangle }
 
+// This is in the file "room".
 const drawing = "....#\n.....\n"
+
+const fewest = "the fewest cuts possible. No edge states were dropped to stay within"
+const best_found = "the best found. Edge states were dropped to stay within"
+const fewest_flaws = "the fewest flaws possible, and the fewest cuts for that. No edge states were dropped to stay within 64M of memory."
 
 fn with_tool(scene: fn()) {
   scenarios.run(main, autostart: false, files: [("room", drawing)], scene)
 }
 
-fn refusal(exit_code: u8, message: Str) -> CommandResult {
-  CommandResult { exit_code, stderr: "floor-tiles: {message}\n" }
+fn expect_output(arguments: Str, input: Str, stdout: Str) {
+  with_tool(() => {
+    expect run_command(arguments, input: input) == CommandResult { stdout }
+  })
+}
+
+fn expect_ending(arguments: Str, input: Str, ending: Str) {
+  with_tool(() => {
+    result = run_command(arguments, input: input)
+    expect result.exit_code == 0 and result.stderr == "" and result.stdout.ends_with(ending)
+  })
+}
+
+fn expect_refusal(arguments: Str, input: Str, exit_code: u8, message: Str) {
+  with_tool(() => {
+    expect run_command(arguments, input: input)
+      == CommandResult { exit_code, stderr: "floor-tiles: {message}\n" }
+  })
+}
+
+fn expect_no_layout(arguments: Str, input: Str) {
+  expect_refusal(arguments, input, 1, "no layout exists. Try a smaller tile, or let one be cut")
+}
+
+// The rest of the message is the library's.
+fn expect_bad_command_line(arguments: Str, words: Str) {
+  with_tool(() => {
+    result = run_command(arguments)
+    expect result.exit_code == 2 and result.stdout == "" and result.stderr.contains(words)
+  })
 }
 
 test "it prints a layout, a shopping list and the cuts" with scenarios {
@@ -32,13 +65,9 @@ test "it prints a layout, a shopping list and the cuts" with scenarios {
     1 cut: the fewest cuts possible. No edge states were dropped to stay within 64M of memory.
 
     """
-  with_tool(() => {
-    expect run_command("room --tile 2x2 --tile 4x4 --cuttable 3x1") == CommandResult { stdout }
-    expect run_command("-t 2x2 -c 1x3", input: drawing) == CommandResult { stdout }
-  })
+  expect_output("room --tile 2x2 --tile 4x4 --cuttable 3x1", "", stdout)
+  expect_output("-t 2x2 -c 1x3", drawing, stdout)
 }
-
-const fewest = "the fewest cuts possible. No edge states were dropped to stay within"
 
 test "of the layouts with the fewest cuts, a small room gets the one with the fewest pieces"
     with scenarios {
@@ -77,12 +106,8 @@ test "of the layouts with the fewest cuts, a small room gets the one with the fe
     1 cut: {fewest} 64M of memory.
 
     """
-  with_tool(() => {
-    expect run_command("-t 2x2 -t 2x3", input: rectangle(2, 6))
-      == CommandResult { stdout: two_tiles }
-    expect run_command("-t 2x2 -c 2x3", input: "......\n......\n###...\n#.....\n")
-      == CommandResult { stdout: one_cut }
-  })
+  expect_output("-t 2x2 -t 2x3", rectangle(2, 6), two_tiles)
+  expect_output("-t 2x2 -c 2x3", "......\n......\n###...\n#.....\n", one_cut)
 }
 
 test "it doesn't make a cut to save pieces" with scenarios {
@@ -98,9 +123,7 @@ test "it doesn't make a cut to save pieces" with scenarios {
     0 cuts: {fewest} 64M of memory.
 
     """
-  with_tool(() => {
-    expect run_command("-t 1x2 -c 1x7", input: rectangle(1, 6)) == CommandResult { stdout }
-  })
+  expect_output("-t 1x2 -c 1x7", rectangle(1, 6), stdout)
 }
 
 test "squares that only touch at their corners each get a cut piece" with scenarios {
@@ -127,17 +150,7 @@ test "squares that only touch at their corners each get a cut piece" with scenar
     5 cuts: {fewest} 8M of memory.
 
     """
-  with_tool(() => {
-    expect run_command("-c 1x2 -m 8M", input: ".#.\n#.#\n.#.\n") == CommandResult { stdout }
-  })
-}
-
-const fewest_flaws = "the fewest flaws possible, and the fewest cuts for that. No edge states were dropped to stay within 64M of memory."
-
-fn expect_output(arguments: Str, input: Str, stdout: Str) {
-  with_tool(() => {
-    expect run_command(arguments, input: input) == CommandResult { stdout }
-  })
+  expect_output("-c 1x2 -m 8M", ".#.\n#.#\n.#.\n", stdout)
 }
 
 test "a piece is cut at the sides that are hidden, by a wall or a fixture" with scenarios {
@@ -755,49 +768,31 @@ test "counts have commas in their thousands, and rows and columns don't" with sc
 
 test "a minimum strip has to be a whole number from 1 to 127" with scenarios {
   value = each("0", "128", "-1", "1.5", "2x", "two", "99999999999999999999", "")
-  with_tool(() => {
-    result = run_command("room -c 2x3 --min-strip {value}")
-    expect result.exit_code == 2 and result.stdout == "" and result.stderr.contains("--min-strip")
-  })
+  expect_bad_command_line("room -c 2x3 --min-strip {value}", "--min-strip")
 }
 
 test "the options don't change whether there's a layout" with scenarios {
-  with_tool(() => {
-    expect run_command("room {each("-t 1x2", "-c 1x1 -t 9x9")} --hide-cuts --min-strip 2")
-      == refusal(1, "no layout exists. Try a smaller tile, or let one be cut")
-  })
+  expect_no_layout("room {each("-t 1x2", "-c 1x1 -t 9x9")} --hide-cuts --min-strip 2", "")
 }
 
 test "letting a 1x1 be cut doesn't keep four corners apart" with scenarios {
-  with_tool(() => {
-    expect run_command("-c 1x1", input: rectangle(2, 2))
-      == refusal(1, "no layout exists. Try a smaller tile, or let one be cut")
-  })
+  expect_no_layout("-c 1x1", rectangle(2, 2))
 }
 
 test "it says when there's no layout" with scenarios {
-  with_tool(() => {
-    expect run_command(each("room -t 1x2", "room -t 9x9"))
-      == refusal(1, "no layout exists. Try a smaller tile, or let one be cut")
-  })
+  expect_no_layout(each("room -t 1x2", "room -t 9x9"), "")
 }
 
 // No tile fits in the gap between the fixture and the wall.
 test "it says there's no layout, at whichever end of the room the trouble is" with scenarios {
   (gap, open_floor) = (".####...............\n".repeat(4), rectangle(20, 20))
   input = each(gap + open_floor, open_floor + gap)
-  with_tool(() => {
-    expect run_command("-t 2x2 -t 2x3 -t 3x3 -m 8M", input: input)
-      == refusal(1, "no layout exists. Try a smaller tile, or let one be cut")
-  })
+  expect_no_layout("-t 2x2 -t 2x3 -t 3x3 -m 8M", input)
 }
 
 test "a missing or bad drawing is refused" with scenarios {
-  with_tool(() => {
-    expect run_command("x -t 1x2") == refusal(2, "\"x\": no such file or folder")
-    expect run_command("-t 1x2", input: "#")
-      == refusal(2, "the drawing has no floor, which is drawn as '.'")
-  })
+  expect_refusal("x -t 1x2", "", 2, "\"x\": no such file or folder")
+  expect_refusal("-t 1x2", "#", 2, "the drawing has no floor, which is drawn as '.'")
 }
 
 test "a bad command line is refused" with scenarios {
@@ -807,10 +802,7 @@ test "a bad command line is refused" with scenarios {
     ("room -t 1x2 -c 2x1", "only once"),
     ("room -t 1x2 -m 1M", "at least 8M"),
   )
-  with_tool(() => {
-    result = run_command(arguments)
-    expect result.exit_code == 2 and result.stdout == "" and result.stderr.contains(message)
-  })
+  expect_bad_command_line(arguments, message)
 }
 
 test "a reader that goes away ends the tool with 141" with scenarios {
@@ -831,10 +823,7 @@ test "the search for fewer pieces doesn't cost the verdict" with scenarios {
     (16, 14, "-c 2x2", "6 cuts"),
     (15, 15, "-c 2x3", "3 cuts"),
   )
-  with_tool(() => {
-    result = run_command("{tiles} -m 8M", input: rectangle(down, across))
-    expect result.exit_code == 0 and result.stdout.ends_with("\n{cuts}: {fewest} 8M of memory.\n")
-  })
+  expect_ending("{tiles} -m 8M", rectangle(down, across), "\n{cuts}: {fewest} 8M of memory.\n")
 }
 
 // In the smaller room, the last sweep fits in the memory but the one before it doesn't.
@@ -843,9 +832,7 @@ test "a layout isn't called the fewest cuts if states were dropped" with scenari
   with_tool(() => {
     result = run_command("-c 2x2 -m 8M", input: input)
     expect result.exit_code == 0 and not result.stdout.contains("fewest")
-    expect result.stdout.ends_with(
-      ": the best found. Edge states were dropped to stay within 8M of memory.\n"
-    )
+    expect result.stdout.ends_with(": {best_found} 8M of memory.\n")
   })
 }
 
@@ -856,29 +843,18 @@ test "a floor that can be laid in brick bond gets a layout" with scenarios {
     rectangle(1, 29) + "{".".repeat(25)}####\n".repeat(2) + rectangle(28, 29),
     rectangle(2, 26) + "######{".".repeat(20)}\n" + rectangle(27, 26),
   )
-  with_tool(() => {
-    result = run_command("-c 1x2 -m 16M", input: input)
-    expect result.exit_code == 0 and result.stderr == ""
-    expect result.stdout.ends_with(
-      ": the best found. Edge states were dropped to stay within 16M of memory.\n"
-    )
-  })
+  expect_ending("-c 1x2 -m 16M", input, ": {best_found} 16M of memory.\n")
 }
 
 // Every one of these tiles has an even area, and the room's is odd.
 test "it says there's no layout if the tiles can't add up to the floor" with scenarios {
-  with_tool(() => {
-    expect run_command("-t 1x2 -t 2x2 -t 2x3 -m 8M", input: rectangle(13, 13))
-      == refusal(1, "no layout exists. Try a smaller tile, or let one be cut")
-  })
+  expect_no_layout("-t 1x2 -t 2x2 -t 2x3 -m 8M", rectangle(13, 13))
 }
 
 // Only the crossroads could be in the way here, and prices know nothing of them.
 test "a room isn't called impossible if states were dropped" with scenarios {
-  with_tool(() => {
-    expect run_command("-t 2x2 -t 6x12 -m 8M", input: rectangle(32, 32))
-      == refusal(4, "no layout was found within 8M, but one may exist. Raise --memory")
-  })
+  message = "no layout was found within 8M, but one may exist. Raise --memory"
+  expect_refusal("-t 2x2 -t 6x12 -m 8M", rectangle(32, 32), 4, message)
 }
 
 test "a drawing that doesn't fit in the memory is refused" with scenarios {
@@ -888,10 +864,7 @@ test "a drawing that doesn't fit in the memory is refused" with scenarios {
     rectangle(1, 9000),
     rectangle(1, 50) + rectangle(50, 1),
   )
-  with_tool(() => {
-    expect run_command("-c 1x2 -m 8M", input: input)
-      == refusal(4, "the drawing is too large for 8M. Raise --memory")
-  })
+  expect_refusal("-c 1x2 -m 8M", input, 4, "the drawing is too large for 8M. Raise --memory")
 }
 
 // With the 1x1, these leave room for a drawing of 10 squares, of 9, and of none.
@@ -911,8 +884,13 @@ test "a long list of tiles takes its memory from the drawing's share" with scena
 // What the built program takes besides its heap. slow/memory.sh measures the two together.
 const code_and_stack_bytes = 2 << 20
 
-fn main_within(limit_bytes: Int) -> u8 {
+// Panics if the program's heap outgrows what the limit leaves for it.
+fn with_capped_tool(limit_bytes: Int, scene: fn()) {
   limits = tasks.Limits { memory: limit_bytes - code_and_stack_bytes }
+  scenarios.run(() => main_within(limits), autostart: false, scene)
+}
+
+fn main_within(limits: tasks.Limits) -> u8 {
   tasks.isolated(limits: limits, () => main()) catch tasks.StopReport(report) {
     panic("it was stopped: {report}")
   }
@@ -921,51 +899,36 @@ fn main_within(limit_bytes: Int) -> u8 {
 // The limit is a tier, so that all of it may be used. With the lowest, the program's own share
 // would hide a search that took too much.
 test "the whole program stays within the limit when the search fills its share" with scenarios {
-  scenarios.run(() => main_within(16 << 20), autostart: false, () => {
-    result = run_command("-c 2x2 -m 16M", input: rectangle(20, 20))
-    expect result.exit_code == 0 and result.stdout.contains("the best found")
+  set_time_limit(120s)
+  (arguments, verdict) = each(
+    ("-c 2x2 -m 16M", "the best found"),
+    ("-c 2x2 -m 16M --min-strip 2", "10 flaws, 10 cuts: the best found"),
+  )
+  with_capped_tool(16 << 20, () => {
+    result = run_command(arguments, input: rectangle(20, 20))
+    expect result.exit_code == 0 and result.stdout.contains(verdict)
   })
 }
 
-// A piece on every square makes the most of the check and the report, and blank lines of the
-// drawing.
 test "the whole program stays within the limit on the largest drawing" with scenarios {
   squares = memory.Limit { bytes: 64 << 20 }.max_squares(1)
-  (input, exit_code) = each(
-    (rectangle(squares, 1), 0),
-    (".\n\n".repeat(squares / 2), 0),
-    (rectangle(1, squares), 0),
-    ("\n".repeat(max_input_bytes_per_square * squares - 1) + ".", 4),
+  (column, dots, row) = (rectangle(squares, 1), ".\n\n".repeat(squares / 2), rectangle(1, squares))
+  (arguments, input, exit_code) = each(
+    // A piece on every square makes the most of the check and the report, and blank lines of the
+    // drawing.
+    ("-c 2x2", column, 0),
+    ("-c 2x2", dots, 0),
+    ("-c 2x2", row, 0),
+    ("-c 2x2", "\n".repeat(max_input_bytes_per_square * squares - 1) + ".", 4),
+    // Flaws make the lines of the cut list longer.
+    ("-c 2x2 --hide-cuts --min-strip 127", column, 0),
+    ("-c 2x2 --hide-cuts --min-strip 127", dots, 0),
+    ("-c 2x2 --hide-cuts --min-strip 127", row, 0),
+    // Nearly every piece names an offcut in the first, and leaves one unused in the second.
+    ("-c 1x127 --hide-cuts --min-strip 127 --offcuts", dots, 0),
+    ("-c 1x3 --hide-cuts --min-strip 127 --offcuts", "..#".repeat(squares / 3), 0),
   )
-  scenarios.run(() => main_within(64 << 20), autostart: false, () => {
-    expect run_command("-c 2x2", input: input).exit_code == exit_code
-  })
-}
-
-test "the whole program stays within the limit when the search for fewer flaws fills its share"
-    with scenarios {
-  scenarios.run(() => main_within(16 << 20), autostart: false, () => {
-    result = run_command("-c 2x2 -m 16M --min-strip 2", input: rectangle(20, 20))
-    expect result.exit_code == 0 and result.stdout.contains("10 flaws, 10 cuts: the best found")
-  })
-}
-
-// Flaws make the lines of the cut list longer.
-test "the whole program stays within the limit on the largest drawing, with flaws" with scenarios {
-  squares = memory.Limit { bytes: 64 << 20 }.max_squares(1)
-  input = each(rectangle(squares, 1), ".\n\n".repeat(squares / 2), rectangle(1, squares))
-  scenarios.run(() => main_within(64 << 20), autostart: false, () => {
-    expect run_command("-c 2x2 --hide-cuts --min-strip 127", input: input).exit_code == 0
-  })
-}
-
-// Nearly every piece names an offcut with the first tile, and leaves one unused with the second.
-test "the whole program stays within the limit on the largest drawing, with offcuts"
-    with scenarios {
-  squares = memory.Limit { bytes: 64 << 20 }.max_squares(1)
-  (tile, input) = each(("1x127", ".\n\n".repeat(squares / 2)), ("1x3", "..#".repeat(squares / 3)))
-  scenarios.run(() => main_within(64 << 20), autostart: false, () => {
-    result = run_command("-c {tile} --hide-cuts --min-strip 127 --offcuts", input: input)
-    expect result.exit_code == 0
+  with_capped_tool(64 << 20, () => {
+    expect run_command(arguments, input: input).exit_code == exit_code
   })
 }
