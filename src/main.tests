@@ -45,6 +45,10 @@ test "a bad command line is refused" with scenarios {
   expect_bad_command_line(arguments, message)
 }
 
+test "a size of tile that's given twice is refused, even if it's turned" with scenarios {
+  expect_refusal("-t 1x2 -c 2x1", "..\n..\n", 2, "give each size of tile only once (see --help)")
+}
+
 test "a minimum strip has to be a whole number from 1 to 127" with scenarios {
   value = each("0", "128", "-1", "1.5", "2x", "two", "99999999999999999999", "")
   expect_bad_command_line("room -c 2x3 --min-strip {value}", "--min-strip")
@@ -53,6 +57,16 @@ test "a minimum strip has to be a whole number from 1 to 127" with scenarios {
 test "a missing or bad drawing is refused" with scenarios {
   expect_refusal("x -t 1x2", "", 2, "\"x\": no such file or folder")
   expect_refusal("-t 1x2", "#", 2, "the drawing has no floor, which is drawn as '.'")
+}
+
+test "a stray symbol in the drawing is refused, with its line and column" with scenarios {
+  message = "line 2, column 2: draw floor as '.', a fixture or wall as '#', and outside as a space"
+  expect_refusal("-c 1x2", "...\n.x.\n", 2, message)
+}
+
+test "a floor that's too wide for its tiles is refused" with scenarios {
+  message = "the floor is 37 squares across, and the edge holds 36 with these tiles. Draw it with larger squares"
+  expect_refusal("-t 1x37", rectangle(37, 37), 2, message)
 }
 
 test "a reader that goes away ends the tool with 141" with scenarios {

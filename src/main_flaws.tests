@@ -195,6 +195,27 @@ test "a cut can have both flaws" with scenarios {
   )
 }
 
+test "the sides to cut are listed even if nothing can be flawed" with scenarios {
+  stdout = """
+        1   2   3   4
+      ┌───────────┬───┐
+    1 │           │ * │
+      │           ├───┘
+    2 │           │░░░
+      └───────────┘
+
+    Shopping list
+      2x3: 2 tiles (1 whole, 1 to cut)
+
+    Pieces to cut, marked * (! if flawed)
+      row 1, column 4: 1 across by 1 down, from a 2x3 tile, 2 cuts: top and right
+
+    0 flaws, 2 cuts: {fewest_flaws}
+
+    """
+  expect_output("-c 2x3 --min-strip 1", "....\n...#\n", stdout)
+}
+
 test "with nothing cut, there's no cut list, and the last line still counts flaws" with scenarios {
   stdout = """
         1   2
@@ -213,4 +234,22 @@ test "with nothing cut, there's no cut list, and the last line still counts flaw
     "..",
     stdout,
   )
+}
+
+test "a whole tile has no flaws under both options" with scenarios {
+  stdout = """
+        1   2   3
+      ┌───────────┐
+    1 │           │
+      │           │
+    2 │           │
+      └───────────┘
+
+    Shopping list
+      2x3: 1 tile
+
+    0 flaws, 0 cuts: {fewest_flaws}
+
+    """
+  expect_output("-c 2x3 --hide-cuts --min-strip 2", "...\n...\n", stdout)
 }

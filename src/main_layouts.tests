@@ -1,5 +1,5 @@
 // What the command prints with no option about flaws or offcuts.
-import server/scenarios { run_command }
+import server/scenarios { CommandResult, run_command, write_file }
 import ./helpers { rectangle }
 import ./main { drawing, expect_output, fewest, with_tool }
 
@@ -24,6 +24,36 @@ test "it prints a layout, a shopping list and the cuts" with scenarios {
     """
   expect_output("room --tile 2x2 --tile 4x4 --cuttable 3x1", "", stdout)
   expect_output("-t 2x2 -c 1x3", drawing, stdout)
+}
+
+test "a drawing may have CR LF, ragged lines and blank space for outside" with scenarios {
+  stdout = """
+        1   2   3   4   5
+              ┌───────────┐
+    1         │           │
+              │           │
+    2         │           │
+      ┌───────┼───────────┘
+    3 │       │░░░
+      │       │
+    4 │       │
+      │       │   ┌───────┐
+    5 │       │   │ *   * │
+      └───────┘   └───────┘
+
+    Shopping list
+      2x3: 3 tiles (2 whole, 1 to cut)
+
+    Pieces to cut, marked *
+      row 5, column 4: 2 across by 1 down, from a 2x3 tile, 1 cut
+
+    1 cut: {fewest} 64M of memory.
+
+    """
+  with_tool(() => {
+    write_file("hall.txt", "  ...\r\n  ...  \r\n..#\r\n..\r\n.. ..\r\n\r\n")
+    expect run_command("hall.txt --cuttable 3x2") == CommandResult { stdout }
+  })
 }
 
 test "of the layouts with the fewest cuts, a small room gets the one with the fewest pieces"
@@ -108,6 +138,66 @@ test "squares that only touch at their corners each get a cut piece" with scenar
 
     """
   expect_output("-c 1x2 -m 8M", ".#.\n#.#\n.#.\n", stdout)
+}
+
+test "an unused tile is left off the list, and a limit may have a fraction" with scenarios {
+  stdout = """
+         1   2
+       ┌───────┐
+     1 │       │
+       │       │
+     2 │       │
+       │       │
+     3 │       │
+       │       │
+     4 │       │
+       ├───┬───┘
+     5 │   │░░░
+       │   │░░░
+     6 │   │░░░
+       │   │░░░
+     7 │   │░░░
+       │   │░░░
+     8 │   │░░░
+       │   │░░░
+     9 │   │░░░
+       │   │░░░
+    10 │   │░░░
+       └───┘
+
+    Shopping list
+      2x4: 1 tile
+      1x6: 1 tile
+
+    0 cuts: {fewest} 1536M of memory.
+
+    """
+  expect_output(
+    "-t 4x4 -t 2x4 -t 1x6 --memory 1.5G",
+    "..\n..\n..\n..\n.#\n.#\n.#\n.#\n.#\n.#\n",
+    stdout,
+  )
+}
+
+test "a piece that two tiles of one area could give comes from the first" with scenarios {
+  stdout = """
+        1   2   3   4   5   6   7   8
+      ┌───────┐   ┌───────────────────┐
+    1 │ *   * │░░░│ *   *   *   *   * │
+      └───────┘   └───────────────────┘
+
+    Shopping list
+      2x3: 1 tile (0 whole, 1 to cut)
+      1x6: 1 tile (0 whole, 1 to cut)
+
+    Pieces to cut, marked *
+      row 1, column 1: 2 across by 1 down, from a 2x3 tile, 1 cut
+      row 1, column 4: 5 across by 1 down, from a 1x6 tile, 1 cut
+
+    2 cuts: {fewest} 64M of memory.
+
+    """
+  expect_output("-c 2x3 -c 1x6", "..#.....\n", stdout)
 }
 
 test "counts have commas in their thousands, and rows and columns don't" with scenarios {
