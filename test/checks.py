@@ -198,10 +198,11 @@ def check_with_offcuts(drawing, arguments, verdict, max_seconds=math.inf):
     return check_offcuts(drawing, arguments, check(drawing, arguments, verdict, max_seconds))
 
 
-def room(height, width, is_fixture=lambda r, c: False):
-    return ["".join(".#"[is_fixture(r, c)] for c in range(width)) for r in range(height)]
-
-
-def room_with(across, down, *fixtures):
+def room(across, down, *fixtures):
     """Each fixture has its first and last rows, and its first and last columns, numbered from 1."""
-    return room(down, across, lambda r, c: any(a <= r + 1 <= b and x <= c + 1 <= y for a, b, x, y in fixtures))
+    rows = [["."] * across for _ in range(down)]
+    for top, bottom, left, right in fixtures:
+        for r in range(top - 1, bottom):
+            for c in range(left - 1, right):
+                rows[r][c] = "#"
+    return ["".join(row) for row in rows]
