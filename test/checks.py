@@ -1,36 +1,48 @@
-"""Runs a room through the built program, and checks its layout from the printed picture."""
+"""Checks the built program's layout from its printout alone."""
 import collections
 import math
-import os
 import re
-import subprocess
+
+from runs import Piece, run_program
 
 
-def pieces_in(picture, drawing):
-    """Returns the squares of each piece, found by flooding between the picture's lines."""
-    margin = len(str(len(drawing))) + 1
-
-    def mark(line, at):
-        return picture[line + 1][margin + at : margin + at + 1]
-
-    floor = {(r, c) for r, row in enumerate(drawing) for c, s in enumerate(row) if s == "."}
-    unseen, pieces = set(floor), []
-    while unseen:
-        squares = [unseen.pop()]
-        for r, c in squares:
-            for dr, dc in (0, 1), (0, -1), (1, 0), (-1, 0):
-                if mark(2 * r + 1 + dr, 4 * c + 2 + 2 * dc) in ("│", "─"):
-                    continue
-                neighbor = (r + dr, c + dc)
-                assert neighbor in floor, f"a piece runs off the floor at {neighbor}"
-                if neighbor in unseen:
-                    unseen.remove(neighbor)
-                    squares.append(neighbor)
-        pieces.append(squares)
-    return pieces
+def lay(drawing, arguments, verdict, max_seconds=math.inf):
+    """Returns a run that gave this verdict in this time, and whose layout passed its checks."""
+    run = run_program(drawing, arguments)
+    assert verdict in run.lines[-1], run.lines[-1]
+    assert run.seconds <= max_seconds, f"{arguments} took {run.seconds:.1f} s of the processor's time"
+    check_layout(run)
+    return run
 
 
-def squares_beside(top, left, height, width):
+def check_layout(run):
+    check_corners(run)
+    check_shopping_list(run)
+    if "--hide-cuts" in run.arguments or "--min-strip" in run.arguments:
+        check_flaws(run)
+
+
+def check_corners(run):
+    corners = collections.Counter()
+    for top, left, height, width in run.pieces:
+        corners.update((r, c) for r in (top, top + height) for c in (left, left + width))
+    assert max(corners.values()) < 4, "four corners meet"
+
+
+def check_shopping_list(run):
+    """The shopping list and the cuts have to account for exactly the pieces in the picture."""
+    sizes = collections.Counter(tuple(sorted((piece.height, piece.width))) for piece in run.pieces)
+    listed, text = collections.Counter(), "\n".join(run.lines)
+    for a, b, count in re.findall(r"^  (\d+)x(\d+): ([\d,]+) tile", text, re.M):
+        listed[int(a), int(b)] += int(count.replace(",", ""))
+    for across, down, a, b in re.findall(r"(\d+) across by (\d+) down, from a (\d+)x(\d+)", text):
+        listed[int(a), int(b)] -= 1
+        listed[tuple(sorted((int(across), int(down))))] += 1
+    assert all(listed[size] == sizes[size] for size in [*listed, *sizes]), (listed, sizes)
+
+
+def squares_beside(piece):
+    top, left, height, width = piece
     rows, columns = range(top, top + height), range(left, left + width)
     return {
         "top": [(top - 1, c) for c in columns],
@@ -44,10 +56,10 @@ def has_floor_in(drawing, squares):
     return any(0 <= r < len(drawing) and c >= 0 and drawing[r][c : c + 1] == "." for r, c in squares)
 
 
-def best_way(drawing, arguments, top, left, height, width):
+def best_way(drawing, arguments, piece):
     """Tries every way to cut a piece. Returns the best one's flaws, cuts and end of line."""
     least = int((re.findall(r"--min-strip (\d+)", arguments) or [0])[0])
-    beside = squares_beside(top, left, height, width)
+    height, width, beside = piece.height, piece.width, squares_beside(piece)
 
     def has_floor(side):
         return has_floor_in(drawing, beside[side])
@@ -78,17 +90,15 @@ def best_way(drawing, arguments, top, left, height, width):
     return flaw_count, cut_count, text
 
 
-def check_flaws(drawing, arguments, lines, pieces):
+def check_flaws(run):
     """Works out the marks, the cut list and the counts from the picture's pieces."""
-    margin = len(str(len(drawing))) + 1
-    cut_list, flaws, cuts = [], 0, 0
-    for squares in sorted(pieces, key=min):
-        (top, left), (bottom, right) = min(squares), max(squares)
-        height, width = bottom + 1 - top, right + 1 - left
-        more_flaws, more_cuts, text = best_way(drawing, arguments, top, left, height, width)
+    lines, cut_list, flaws, cuts = run.lines, [], 0, 0
+    for piece in run.pieces:
+        top, left, height, width = piece
+        more_flaws, more_cuts, text = best_way(run.drawing, run.arguments, piece)
         flaws, cuts = flaws + more_flaws, cuts + more_cuts
         mark = "!" if more_flaws else "*" if more_cuts else " "
-        assert all(lines[2 * r + 2][margin + 4 * c + 2] == mark for r, c in squares), (top, left)
+        assert all(run.mark_at(r, c) == mark for r, c in piece.squares()), piece
         if more_cuts:
             cut_list.append(f"  row {top + 1}, column {left + 1}: {width} across by {height} down, {text}")
     assert [line for line in lines if line.startswith("  row ")] == cut_list
@@ -96,64 +106,22 @@ def check_flaws(drawing, arguments, lines, pieces):
     assert re.match(f"{flaws:,} flaws?, {cuts:,} cuts?: ", lines[-1]), lines[-1]
 
 
-def flaws_and_cuts(drawing, arguments, lines):
-    """Counts them in any picture, as if these arguments had been given for it."""
-    corners = [(min(squares), max(squares)) for squares in pieces_in(lines, drawing)]
-    ways = [best_way(drawing, arguments, a, x, b + 1 - a, y + 1 - x) for (a, x), (b, y) in corners]
+def flaws_and_cuts(run, arguments):
+    """Counts them in a run's picture, as if these arguments had been given for it."""
+    ways = [best_way(run.drawing, arguments, piece) for piece in run.pieces]
     return sum(way[0] for way in ways), sum(way[1] for way in ways)
-
-
-def run_program(drawing, arguments):
-    command = [os.environ["PROGRAM"], *arguments.split()]
-    run = subprocess.run(command, input="\n".join(drawing), capture_output=True, encoding="utf-8")
-    assert run.returncode == 0, run.stderr
-    return run
-
-
-def check(drawing, arguments, verdict, max_seconds=math.inf):
-    started = os.times().children_user
-    run = run_program(drawing, arguments)
-    seconds = os.times().children_user - started
-    lines = run.stdout.splitlines()
-    assert verdict in lines[-1], lines[-1]
-    assert seconds <= max_seconds, f"{arguments} took {seconds:.1f} s of the processor's time"
-
-    pieces = pieces_in(lines, drawing)
-    if "--hide-cuts" in arguments or "--min-strip" in arguments:
-        check_flaws(drawing, arguments, lines, pieces)
-
-    corners, sizes = collections.Counter(), collections.Counter()
-    for squares in pieces:
-        (top, left), (bottom, right) = min(squares), max(squares)
-        height, width = bottom + 1 - top, right + 1 - left
-        assert len(squares) == height * width, f"the piece at {top, left} isn't a rectangle"
-        corners.update((r, c) for r in (top, bottom + 1) for c in (left, right + 1))
-        sizes[tuple(sorted((height, width)))] += 1
-    assert max(corners.values()) < 4, "four corners meet"
-
-    # The shopping list and the cuts have to account for exactly the pieces in the picture.
-    listed = collections.Counter()
-    for a, b, count in re.findall(r"^  (\d+)x(\d+): ([\d,]+) tile", run.stdout, re.M):
-        listed[int(a), int(b)] += int(count.replace(",", ""))
-    for across, down, a, b in re.findall(r"(\d+) across by (\d+) down, from a (\d+)x(\d+)", run.stdout):
-        listed[int(a), int(b)] -= 1
-        listed[tuple(sorted((int(across), int(down))))] += 1
-    assert all(listed[size] == sizes[size] for size in [*listed, *sizes]), (listed, sizes)
-    return lines
-
-
-def counts(lines):
-    """Returns the flaws and the cuts that the last line gives."""
-    flaws, cuts = re.match(r"(?:(\d+) flaws? )?(\d+) cut", lines[-1].replace(",", "")).groups(0)
-    return int(flaws), int(cuts)
 
 
 CUT_LINE = re.compile(r"  (row \d+, column \d+): (\d+) across by (\d+) down, from a (\d+)x(\d+) tile, (\d) cuts?(?:: (\w+).*)?")
 
 
-def check_offcuts(drawing, arguments, unshared):
-    """Follows the cut list with a saw, and compares the output with that of a run without --offcuts."""
-    lines = run_program(drawing, f"{arguments} --offcuts").stdout.splitlines()
+def check_offcuts(run):
+    """Repeats a run with --offcuts, follows its cut list with a saw, and compares the two printouts.
+
+    Returns how many tiles that saves.
+    """
+    drawing, arguments, unshared = run.drawing, run.arguments, run.lines
+    lines = run_program(drawing, f"{arguments} --offcuts").lines
     assert len(lines) == len(unshared)
     offcuts, saved = {}, collections.Counter()
     for line, plain in zip(lines, unshared):
@@ -182,7 +150,7 @@ def check_offcuts(drawing, arguments, unshared):
         if not keeps_factory_end and "--hide-cuts" in arguments:
             top, left = (int(number) - 1 for number in re.findall(r"\d+", place))
             other = {"top": "bottom", "bottom": "top", "left": "right", "right": "left"}[side]
-            assert not has_floor_in(drawing, squares_beside(top, left, height, width)[other]), line
+            assert not has_floor_in(drawing, squares_beside(Piece(top, left, height, width))[other]), line
 
     for line, plain in zip(lines, unshared):
         if purchase := re.fullmatch(r"  (\d+x\d+): .*\(([\d,]+) whole, ([\d,]+) to cut\)", plain):
@@ -191,18 +159,3 @@ def check_offcuts(drawing, arguments, unshared):
             plain = f"  {size}: {whole + to_cut:,} tile{'s' * (whole + to_cut != 1)} ({whole:,} whole, {to_cut:,} to cut)"
         assert line == plain or line.startswith("  row "), line
     return sum(saved.values())
-
-
-def check_with_offcuts(drawing, arguments, verdict, max_seconds=math.inf):
-    """Returns how many tiles --offcuts saves."""
-    return check_offcuts(drawing, arguments, check(drawing, arguments, verdict, max_seconds))
-
-
-def room(across, down, *fixtures):
-    """Each fixture has its first and last rows, and its first and last columns, numbered from 1."""
-    rows = [["."] * across for _ in range(down)]
-    for top, bottom, left, right in fixtures:
-        for r in range(top - 1, bottom):
-            for c in range(left - 1, right):
-                rows[r][c] = "#"
-    return ["".join(row) for row in rows]

@@ -1,6 +1,7 @@
 #!/usr/bin/env python3
 """Runs rooms whose pieces can't be settled through the built program, both ways up."""
-from checks import check, pieces_in, room
+from checks import lay
+from runs import room
 
 # Either way up, these get at most a tenth more pieces than the fewest that are known.
 for drawing, arguments, cuts, known in [
@@ -10,7 +11,7 @@ for drawing, arguments, cuts, known in [
     (room(12, 46, (1, 15, 1, 3)), "-t 2x2 -t 2x3 -c 2x12 --hide-cuts --min-strip 2", 2, 33),
 ]:
     counts = [
-        len(pieces_in(check(image, arguments, f"{cuts} cuts: the fewest", max_seconds=3), image))
+        len(lay(image, arguments, f"{cuts} cuts: the fewest", max_seconds=3).pieces)
         for image in (drawing, drawing[::-1])
     ]
     assert max(counts) <= 1.1 * min(known, *counts), counts
