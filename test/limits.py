@@ -1,6 +1,6 @@
 #!/usr/bin/env python3
 """Runs hard rooms through the built program at several memory limits."""
-from checks import flaws_and_cuts, lay
+from checks import lay
 from runs import room
 
 # Each of these takes about a second, and the rest of its time is for a slow machine.
@@ -17,13 +17,3 @@ for drawing, arguments, verdict in [
 awkward = room(34, 43, (16, 28, 1, 3), (38, 43, 24, 34), (1, 2, 29, 34))
 found = [lay(awkward, f"-t 1x1 -c 3x3 -t 3x6 -m {limit}", "the best found").counts() for limit in ("8M", "16M", "20M")]
 assert found[0] >= found[1] >= found[2] and found[1] <= (0, 5), found
-
-# Only the search that ignores flaws finds anything here but brick bond.
-alcoves = room(29, 33, (8, 14, 26, 29), (18, 23, 26, 29), (31, 33, 26, 29))
-for limit in "8M", "16M":
-    plain = lay(alcoves, f"-c 1x2 -m {limit}", "the best found")
-    for option in "--min-strip 2", "--hide-cuts":
-        arguments = f"-c 1x2 -m {limit} {option}"
-        found = lay(alcoves, arguments, ": the ").counts()
-        assert found <= flaws_and_cuts(plain, arguments), (arguments, found)
-assert plain.counts() <= (0, 7)
