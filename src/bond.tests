@@ -1,27 +1,24 @@
 import random
 import ./flaws { Standard }
-import ./helpers { as_drawn, by_cuts, cuttable, random_drawing, random_stock, rectangle, whole }
+import ./helpers {
+  as_drawn, by_cuts, cuttable, every_drawing, floor_and_shapes, random_drawing, random_stock,
+  rectangle, whole,
+}
 import ./layout { Layout }
 import ./room { Room }
 import ./tiles { Tile }
 
 // Returns the cuts and the pieces. Whatever is laid has to keep every rule.
 fn cuts_and_pieces(drawing: Str, stock: [Tile]) -> (Int, Int)? {
-  room = Room.parse(drawing)
-  floor = Floor.of(room)
-  shapes = tiles.shapes(stock, floor.height, floor.width)
+  (floor, shapes) = floor_and_shapes(drawing, stock)
   pieces = as_drawn(floor, try cheapest(floor, shapes, by_cuts()))
-  checked = Layout.checked(room, stock, pieces) else panic("the bond breaks a rule")
+  checked = Layout.checked(Room.parse(drawing), stock, pieces) else panic("the bond breaks a rule")
   (checked.cuts(), pieces.size)
 }
 
 test "it lays every room that fits in 4 by 4 squares" {
   stock: List<Tile> = [each(cuttable(1, 2), cuttable(2, 2), cuttable(2, 3))]
-  for fixtures in 0..(1 << 16) - 1 {
-    squares = List.filled_by(16, at => if (fixtures >> at) & 1 == 1 { u8('#') } else { u8('.') })
-    drawing = squares.chunks(4).map(row => row.utf8_lossy()).join("\n")
-    expect cuts_and_pieces(drawing, stock) is not none
-  }
+  for drawing in every_drawing(4, 4) { expect cuts_and_pieces(drawing, stock) is not none }
 }
 
 // Repeating the rows gives the taller bricks some room.
@@ -50,9 +47,8 @@ test "it lays nothing if a piece can't be made, or the joints would line up" {
 }
 
 test "it uses the brick that gives the fewest flaws, if they count" {
-  floor = Floor.of(Room.parse(rectangle(7, 7)))
   stock = [cuttable(3, 6)]
-  shapes = tiles.shapes(stock, 7, 7)
+  (floor, shapes) = floor_and_shapes(rectangle(7, 7), stock)
   tariff = Tariff.new(:fewest_flaws, Standard { min_strip: 2 }, stock)
   (by_cuts, by_flaws) = (cheapest(floor, shapes, by_cuts()), cheapest(floor, shapes, tariff))
   expect by_cuts is some(a)

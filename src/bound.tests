@@ -1,6 +1,8 @@
 import random
 import ./flaws { Standard }
-import ./helpers { by_cuts, cuttable, random_drawing, random_standard, random_stock, rectangle }
+import ./helpers {
+  by_cuts, cuttable, floor_and_shapes, random_drawing, random_standard, random_stock, rectangle,
+}
 import ./memory
 import ./plain
 import ./room { Room }
@@ -20,10 +22,9 @@ test "no guess, however wild, rules out the best layout" (seed: u64) {
   stock = random_stock(edit rng) + [cuttable(1, 2)]
 
   // These squares keep the floor from being cropped or flipped.
-  room = Room.parse(".\n{drawing}{"\n".repeat(5)}.")
-  floor = Floor.of(room)
-  shapes = tiles.shapes(stock, floor.height, floor.width)
-  pieces = plain.best_pieces(room, stock) else return
+  padded = ".\n{drawing}{"\n".repeat(5)}."
+  (floor, shapes) = floor_and_shapes(padded, stock)
+  pieces = plain.best_pieces(Room.parse(padded), stock) else return
 
   // The layout needn't be the best by its flaws, since no layout within a goal may be ruled out.
   tariff = Tariff.new(each(:fewest_cuts, :fewest_flaws), random_standard(edit rng), stock)
@@ -52,8 +53,7 @@ test "no guess, however wild, rules out the best layout" (seed: u64) {
 }
 
 test "a chessboard of prices shows that an odd room needs a cut" {
-  floor = Floor.of(Room.parse(rectangle(5, 5)))
-  shapes = tiles.shapes([cuttable(1, 2)], 5, 5)
+  (floor, shapes) = floor_and_shapes(rectangle(5, 5), [cuttable(1, 2)])
   bound = guessed(floor, shapes, by_cuts(), (row, column) => if (row + column) % 2 == 0 {
     1.0
   } else {
@@ -76,8 +76,7 @@ test "a goal allows exactly the layouts that are within its cost" (a: [u8; 2], b
 
 // The proofs only cover the calls that return, and this is where a score could overflow.
 test "a huge floor's dearest layout is within its goal" {
-  floor = Floor.of(Room.parse(rectangle(400, 100)))
-  shapes = tiles.shapes([cuttable(2, 2)], floor.height, floor.width)
+  (floor, shapes) = floor_and_shapes(rectangle(400, 100), [cuttable(2, 2)])
   single = shapes.last() else panic("a 2x2 can be cut")
   tariff = Tariff.new(each(:fewest_cuts, :fewest_flaws), strictest, [cuttable(2, 2)])
   charge = tariff.charge(floor, 1, 1, single)

@@ -1,8 +1,5 @@
 import ./edge { Packing }
-import ./floor { Floor }
-import ./helpers { cuttable, rectangle, whole }
-import ./room { Room }
-import ./tiles
+import ./helpers { cuttable, floor_and_shapes, rectangle, whole }
 
 fn state_of(edge: Int, cost: Cost) -> State<1> {
   State {
@@ -14,11 +11,8 @@ fn state_of(edge: Int, cost: Cost) -> State<1> {
 
 // A duplicate would do no harm to the answer, so no other test would notice one.
 test "merging within groups leaves no edge twice" {
-  room = Room.parse(
-    each(rectangle(7, 7), "..#....\n.......\n....#..\n#......\n.......\n...##..\n.......")
-  )
-  floor = Floor.of(room)
-  shapes = tiles.shapes(each([cuttable(2, 2)], [cuttable(2, 3)]), floor.height, floor.width)
+  drawing = each(rectangle(7, 7), "..#....\n.......\n....#..\n#......\n.......\n...##..\n.......")
+  (floor, shapes) = floor_and_shapes(drawing, each([cuttable(2, 2)], [cuttable(2, 3)]))
   packing = Packing.new<1>(shapes, floor.width)
   var frontier = Frontier.new<1>(each(50, 1_000_000), floor.square_count, :by_cost)
   for row in 0..floor.height {

@@ -2,13 +2,27 @@ import random
 import ./flaws { Standard }
 import ./floor { Floor }
 import ./layout { Piece }
+import ./room { Room }
 import ./tariff { Tariff }
-import ./tiles { Side, Tile, TileSize }
+import ./tiles { Shape, Side, Tile, TileSize }
 
 pub fn whole(a: Side, b: Side) -> Tile { Tile { size: TileSize.of_sides(a, b), may_cut: false } }
 pub fn cuttable(a: Side, b: Side) -> Tile { Tile { size: TileSize.of_sides(a, b), may_cut: true } }
 
 pub fn rectangle(height: Int, width: Int) -> Text { "{".".repeat(width)}\n".repeat(height) }
+
+// Draws each way to put fixtures in a rectangle that leaves some floor.
+pub fn every_drawing(height: Int, width: Int) -> List<Text> {
+  List.filled_by((1 << (height * width)) - 1, fixtures => {
+    squares = List.filled_by(height * width, at => if (fixtures >> at) & 1 == 1 {
+      u8('#')
+    } else {
+      u8('.')
+    })
+
+    squares.chunks(width).map(row => row.utf8_lossy()).join("\n")
+  })
+}
 
 // Draws a room of up to this many squares each way. About one square in seven is a fixture.
 pub fn random_drawing(edit rng: random.Rng, max_side: Int) -> Text {
@@ -34,6 +48,13 @@ pub fn random_stock(edit rng: random.Rng) -> List<Tile> {
 pub fn random_standard(edit rng: random.Rng) -> Standard {
   if rng.below(3) == 0 { return Standard { hides_cuts: true } }
   Standard { hides_cuts: rng.below(3) > 0, min_strip: 1 + rng.below(4) }
+}
+
+// Returns what a search is given for this drawing and these tiles.
+pub fn floor_and_shapes(drawing: Str, stock: [Tile]) -> (Floor, List<Shape>) {
+  floor = Floor.of(Room.parse(drawing))
+  shapes = tiles.shapes(stock, floor.height, floor.width)
+  (floor, shapes)
 }
 
 pub fn by_cuts() -> Tariff { Tariff.new(:fewest_cuts, Standard {}, []) }

@@ -1,8 +1,7 @@
 import ./cost
 import ./edge
 import ./flaws { Standard }
-import ./helpers { by_cuts, cuttable, house_room, house_stocks, rectangle }
-import ./room { Room }
+import ./helpers { by_cuts, cuttable, floor_and_shapes, house_room, house_stocks, rectangle }
 
 test "the prices reach the cost of the best layout" {
   (name, stock, cuts, pieces) = each(
@@ -11,8 +10,7 @@ test "the prices reach the cost of the best layout" {
     ("bathroom", 1, 10, 26),
     ("hallway", 2, 2, 36),
   )
-  floor = Floor.of(Room.parse(house_room(name)))
-  shapes = tiles.shapes(house_stocks[stock], floor.height, floor.width)
+  (floor, shapes) = floor_and_shapes(house_room(name), house_stocks[stock])
   var market = Market.new(floor, shapes, by_cuts(), 80)
   expect market.trade_until(80).least_cost() == cost.of(cuts, pieces)
 }
@@ -24,8 +22,7 @@ test "the prices reach the flaws and cuts of the best layout" {
     ("cloakroom", Standard { min_strip: 2 }, 0, 6),
     ("cloakroom", Standard { min_strip: 7 }, 5, 5),
   )
-  floor = Floor.of(Room.parse(house_room(name)))
-  shapes = tiles.shapes(house_stocks[0], floor.height, floor.width)
+  (floor, shapes) = floor_and_shapes(house_room(name), house_stocks[0])
   var market = Market.new(floor, shapes, Tariff.new(:fewest_flaws, standard, house_stocks[0]), 80)
   expect market.trade_until(80).least_cost() == cost.of(flaws, cuts)
 }
@@ -34,8 +31,7 @@ test "the prices reach the flaws and cuts of the best layout" {
 // long, so its area leaves a square over.
 test "the prices find a cut for tiles of every width" {
   length = each(2, 3, 4, 5, 7, 13)
-  floor = Floor.of(Room.parse(rectangle(length + 1, length + 1)))
-  shapes = tiles.shapes([cuttable(1, length)], floor.height, floor.width)
+  (floor, shapes) = floor_and_shapes(rectangle(length + 1, length + 1), [cuttable(1, length)])
   var market = Market.new(floor, shapes, by_cuts(), 200)
   expect cost.major(market.trade_until(200).least_cost()) == 1
 }

@@ -1,11 +1,9 @@
 import ./cost
-import ./helpers { by_cuts, rectangle, whole }
-import ./room { Room }
+import ./helpers { by_cuts, floor_and_shapes, rectangle, whole }
 import ./tiles { Tile }
 
 fn has_obstacle(drawing: Str, stock: [Tile]) -> Bool {
-  floor = Floor.of(Room.parse(drawing))
-  shapes = tiles.shapes(stock, floor.height, floor.width)
+  (floor, shapes) = floor_and_shapes(drawing, stock)
   cost.major(bound_for(floor, shapes, by_cuts()).least_cost()) > 0
 }
 

@@ -1,17 +1,16 @@
 import random
 import tasks
 import ./helpers {
-  as_drawn, by_cuts, cuttable, house_room, house_stocks, random_drawing, random_standard,
-  random_stock, rectangle, whole,
+  as_drawn, by_cuts, cuttable, every_drawing, floor_and_shapes, house_room, house_stocks,
+  random_drawing, random_standard, random_stock, rectangle, whole,
 }
 import ./layout { Piece }
 import ./model
 import ./plain
 
-const plenty = 128 << 20
-
 // The budgets of a high limit, which begin with the least that a search is ever given.
 const ample = memory.Limit { bytes: 256 << 20 }.budgets(2000, 1)
+const top_budget = ample[ample.size - 1]
 
 fn bytes_for(states: Size) -> Size { states * frontier.bytes_per_state(1) }
 
@@ -58,10 +57,7 @@ test "with flaws, it agrees on every room that fits in 3 by 4 squares" {
     ([whole(1, 1), cuttable(2, 4)], Standard { min_strip: 3 }),
   )
   (stock, standard) = tried
-  for fixtures in 0..(1 << 12) - 1 {
-    squares = List.filled_by(12, at => if (fixtures >> at) & 1 == 1 { u8('#') } else { u8('.') })
-    expect_fewest_flaws(squares.chunks(4).map(row => row.utf8_lossy()).join("\n"), stock, standard)
-  }
+  for drawing in every_drawing(3, 4) { expect_fewest_flaws(drawing, stock, standard) }
 }
 
 // The first brief search settles most small rooms, so the one for the verdict is run alone here.
@@ -69,8 +65,7 @@ test "a sweep for the fewest flaws that drops nothing misses nothing" (seed: u64
   var rng = random.new(seed)
   drawing = random_drawing(edit rng, 5)
   (stock, standard) = (random_stock(edit rng) + [cuttable(2, 3)], random_standard(edit rng))
-  floor = Floor.of(Room.parse(drawing))
-  shapes = tiles.shapes(stock, floor.height, floor.width)
+  (floor, shapes) = floor_and_shapes(drawing, stock)
   tariff = Tariff.new(:fewest_flaws, standard, stock)
   least =
     model.fewest_flaws(drawing, stock, standard).map(((flaws, cuts, _)) => cost.of(flaws, cuts))
@@ -98,11 +93,10 @@ test "the look for fewer pieces never takes on a flaw, and still finds the fewes
   var rng = random.new(seed)
   drawing = random_drawing(edit rng, 5)
   (stock, standard) = (random_stock(edit rng) + [cuttable(2, 3)], random_standard(edit rng))
-  floor = Floor.of(Room.parse(drawing))
-  shapes = tiles.shapes(stock, floor.height, floor.width)
+  (floor, shapes) = floor_and_shapes(drawing, stock)
   tariff = Tariff.new(:fewest_flaws, standard, stock)
-  best = search<1>(floor, shapes, tariff, plenty).0 else panic("a 2x3 can be cut to fit")
-  (fewer, is_settled) = with_fewer_pieces<1>(floor, shapes, tariff, plenty, best, 1)
+  best = search<1>(floor, shapes, tariff, top_budget).0 else panic("a 2x3 can be cut to fit")
+  (fewer, is_settled) = with_fewer_pieces<1>(floor, shapes, tariff, top_budget, best, 1)
   expect is_settled
   expect (cost.major(fewer.cost), cost.minor(fewer.cost), Int(fewer.pieces.size))
     == model.fewest_flaws(drawing, stock, standard)
@@ -121,8 +115,7 @@ fn expect_plain_layout(drawing: Str, stock: [Tile]) {
   expect not outcome.has_dropped
   expect outcome.layout.map(layout => cost_of(layout.pieces)) == least
 
-  floor = Floor.of(room)
-  shapes = tiles.shapes(stock, floor.height, floor.width)
+  (floor, shapes) = floor_and_shapes(drawing, stock)
   (unpriced, _) = sweep(floor, shapes, 1 << 20, cost.unlimited)
   expect unpriced.map(found => as_drawn(floor, found.pieces)) == expected
 
@@ -226,9 +219,7 @@ test "prices that mislead the sweep don't lose a layout" {
 
 test "it agrees on every room that fits in 3 by 4 squares" {
   stock: List<Tile> = each([whole(1, 2)], [cuttable(2, 2)], [whole(1, 1), cuttable(2, 3)])
-  for fixtures in 0..(1 << 12) - 1 {
-    squares = List.filled_by(12, at => if (fixtures >> at) & 1 == 1 { u8('#') } else { u8('.') })
-    drawing = squares.chunks(4).map(row => row.utf8_lossy()).join("\n")
+  for drawing in every_drawing(3, 4) {
     expect cuts_and_pieces(drawing, stock) == model.fewest(drawing, stock)
   }
 }
@@ -412,8 +403,7 @@ test "with little memory, every floor gets a layout if a tile larger than 1x1 ma
 
 test "with little memory, no answer has more cuts than the sweeps without prices give" (seed: u64) {
   var rng = random.new(seed)
-  floor = Floor.of(Room.parse(random_drawing(edit rng, 12)))
-  shapes = tiles.shapes(random_stock(edit rng), floor.height, floor.width)
+  (floor, shapes) = floor_and_shapes(random_drawing(edit rng, 12), random_stock(edit rng))
   max_states = 1 + rng.below(1 << rng.below(7))
   var unpriced = Search.new<1>(floor, shapes, by_cuts(), max_states)
   max_cost = unpriced.widen_without_prices()
@@ -468,8 +458,7 @@ test "asking for fewer flaws never gives more of them, or as many with more cuts
 }
 
 test "a sweep that fills the memory admits it, even if its layout meets the bound" {
-  floor = Floor.of(Room.parse(rectangle(5, 5)))
-  shapes = tiles.shapes([cuttable(1, 2)], 5, 5)
+  (floor, shapes) = floor_and_shapes(rectangle(5, 5), [cuttable(1, 2)])
   var known = Search.new<1>(floor, shapes, by_cuts(), 30)
   known.ruled_out = cost.of(1, 12)
   known.use_all_memory_without_prices(cost.unlimited)
@@ -477,8 +466,7 @@ test "a sweep that fills the memory admits it, even if its layout meets the boun
 }
 
 test "a sweep that fills the memory admits it, even if it's given up" {
-  floor = Floor.of(Room.parse(rectangle(5, 5)))
-  shapes = tiles.shapes([cuttable(1, 2)], 5, 5)
+  (floor, shapes) = floor_and_shapes(rectangle(5, 5), [cuttable(1, 2)])
   var known = Search.new<1>(floor, shapes, by_cuts(), 30)
   known.use_all_memory_with_prices()
   expect known.has_filled_memory and known.best is none
@@ -491,8 +479,7 @@ test "a room that a quick sweep can settle never fills the memory" {
 }
 
 test "a sweep that has run out of patience soon finishes, and admits what it left out" {
-  floor = Floor.of(Room.parse(rectangle(20, 20)))
-  shapes = tiles.shapes([cuttable(2, 3)], 20, 20)
+  (floor, shapes) = floor_and_shapes(rectangle(20, 20), [cuttable(2, 3)])
   breadth = Breadth { at_first: max_brief_states, after_drop: max_brief_states }
   var patience = 0
   (found, has_dropped) =
@@ -503,7 +490,7 @@ test "a sweep that has run out of patience soon finishes, and admits what it lef
 test "the search for fewer pieces takes only a little of a large limit" {
   room = Room.parse(rectangle(40, 28))
   outcome = tasks.isolated(limits: tasks.Limits { memory: 12 << 20 }, () => {
-    solve(room, [whole(2, 2), whole(2, 3)], [plenty])
+    solve(room, [whole(2, 2), whole(2, 3)], [top_budget])
   })
 
   expect outcome.layout?.cuts() == 0 and not outcome.has_dropped and not outcome.has_fewest_pieces
@@ -520,25 +507,20 @@ test "ignoring dearer states doesn't change the best cost" (seed: u64) {
   var rng = random.new(seed)
   drawing = random_drawing(edit rng, 8)
   stock = random_stock(edit rng)
-  room = Room.parse(drawing)
-  floor = Floor.of(room)
-  shapes = tiles.shapes(stock, floor.height, floor.width)
+  (floor, shapes) = floor_and_shapes(drawing, stock)
   (unpriced, has_dropped) = sweep(floor, shapes, 1 << 20, cost.unlimited)
   expect not has_dropped
 
-  outcome = solve(room, stock, ample)
+  outcome = solve(Room.parse(drawing), stock, ample)
   expect not outcome.has_dropped
-  expect outcome.layout.map(layout => layout.pieces.sum(piece => cost.of(piece.shape.cuts, 1)))
-    == unpriced?.cost
+  expect outcome.layout.map(layout => cost_of(layout.pieces)) == unpriced?.cost
 }
 
 test "a narrow sweep's cost lets a wider one finish without dropping" {
-  room = Room.parse(rectangle(10, 10))
-  floor = Floor.of(room)
-  stock = [cuttable(2, 3), whole(3, 3)]
-  shapes = tiles.shapes(stock, 10, 10)
+  (drawing, stock) = (rectangle(10, 10), [cuttable(2, 3), whole(3, 3)])
+  (floor, shapes) = floor_and_shapes(drawing, stock)
   expect sweep(floor, shapes, 8000, cost.unlimited).1
-  expect not solve(room, stock, [bytes_for(8000)]).has_dropped
+  expect not solve(Room.parse(drawing), stock, [bytes_for(8000)]).has_dropped
 }
 
 // The margin is for the moves, the pieces and their check, which memory.stet allows for separately.
@@ -553,9 +535,7 @@ test "a search that drops states stays within its bytes" {
 
 // So a layout that's called the fewest cuts comes from the very sweep that dropped nothing.
 test "a sweep finds a layout that costs exactly its limit, and none under the best" {
-  room = Room.parse(rectangle(5, 5))
-  floor = Floor.of(room)
-  shapes = tiles.shapes([cuttable(1, 2)], 5, 5)
+  (floor, shapes) = floor_and_shapes(rectangle(5, 5), [cuttable(1, 2)])
   best = cost.of(1, 13)
   expect sweep(floor, shapes, 1000, best).0?.cost == best
   expect sweep(floor, shapes, 1000, best - 1).0 is none
