@@ -14,6 +14,8 @@ const top_budget = ample[ample.size - 1]
 
 fn bytes_for(states: Size) -> Size { states * frontier.bytes_per_state(1) }
 
+fn random_few_states(edit rng: random.Rng) -> Size { 1 + rng.below(1 << rng.below(7)) }
+
 // One sweep, with no prices to guide it.
 fn sweep(floor: Floor, shapes: [Shape], max_states: Size, max_cost: Cost) -> (Solution?, Bool) {
   breadth = Breadth { at_first: max_states, after_drop: max_states }
@@ -21,70 +23,61 @@ fn sweep(floor: Floor, shapes: [Shape], max_states: Size, max_cost: Cost) -> (So
   Search.new<1>(floor, shapes, by_cuts(), max_states).sweep(max_cost, breadth, edit patience)
 }
 
-fn cuts_and_pieces(drawing: Str, stock: [Tile]) -> (Int, Int)? {
-  outcome = solve(Room.parse(drawing), stock, ample)
-  expect not outcome.has_dropped and outcome.has_fewest_pieces
-  layout = try outcome.layout
-  (layout.cuts(), layout.pieces.size)
+// The flaws, the cuts and the pieces.
+type Counts = (Int, Int, Int)
+
+fn counts(outcome: Outcome) -> Counts? {
+  outcome.layout.map(layout => (layout.flaws(), layout.cuts(), layout.pieces.size))
 }
 
-test "it agrees with a search of every layout" (seed: u64) {
-  var rng = random.new(seed)
-  drawing = random_drawing(edit rng, 5)
-  stock = random_stock(edit rng)
-  expect cuts_and_pieces(drawing, stock) == model.fewest(drawing, stock)
-}
-
-fn counts(layout: Layout) -> (Int, Int, Int) { (layout.flaws(), layout.cuts(), layout.pieces.size) }
-
-fn expect_fewest_flaws(drawing: Str, stock: [Tile], standard: Standard) {
+// Expects all three to be settled.
+fn settled_counts(drawing: Str, stock: [Tile], standard: Standard) -> Counts? {
   outcome = solve(Room.parse(drawing), stock, ample, standard)
   expect not outcome.has_dropped and outcome.has_fewest_pieces
-  expect outcome.layout.map(layout => counts(layout))
-    == model.fewest_flaws(drawing, stock, standard)
+  counts(outcome)
 }
 
-test "with flaws, it agrees with a search of every layout" (seed: u64) {
+fn cuts_and_pieces(drawing: Str, stock: [Tile]) -> (Int, Int)? {
+  settled_counts(drawing, stock, Standard {}).map(((_, cuts, pieces)) => (cuts, pieces))
+}
+
+test "it agrees with a search of every layout, with and without flaws" (seed: u64) {
   var rng = random.new(seed)
-  drawing = random_drawing(edit rng, 5)
-  expect_fewest_flaws(drawing, random_stock(edit rng), random_standard(edit rng))
+  (drawing, stock) = (random_drawing(edit rng, 5), random_stock(edit rng))
+  for standard in [Standard {}, random_standard(edit rng)] {
+    expect settled_counts(drawing, stock, standard) == model.fewest_flaws(drawing, stock, standard)
+  }
 }
 
-test "with flaws, it agrees on every room that fits in 3 by 4 squares" {
+test "it agrees on every room that fits in 3 by 4 squares" {
   tried: (List<Tile>, Standard) = each(
+    ([whole(1, 2)], Standard {}),
+    ([cuttable(2, 2)], Standard {}),
+    ([whole(1, 1), cuttable(2, 3)], Standard {}),
     ([cuttable(2, 3)], Standard { hides_cuts: true }),
     ([cuttable(3, 3), cuttable(2, 5)], Standard { hides_cuts: true, min_strip: 2 }),
     ([whole(1, 1), cuttable(2, 4)], Standard { min_strip: 3 }),
   )
   (stock, standard) = tried
-  for drawing in every_drawing(3, 4) { expect_fewest_flaws(drawing, stock, standard) }
+  for drawing in every_drawing(3, 4) {
+    expect settled_counts(drawing, stock, standard) == model.fewest_flaws(drawing, stock, standard)
+  }
 }
 
-// The first brief search settles most small rooms, so the one for the verdict is run alone here.
-test "a sweep for the fewest flaws that drops nothing misses nothing" (seed: u64) {
-  var rng = random.new(seed)
-  drawing = random_drawing(edit rng, 5)
-  (stock, standard) = (random_stock(edit rng) + [cuttable(2, 3)], random_standard(edit rng))
-  (floor, shapes) = floor_and_shapes(drawing, stock)
-  tariff = Tariff.new(:fewest_flaws, standard, stock)
-  least =
-    model.fewest_flaws(drawing, stock, standard).map(((flaws, cuts, _)) => cost.of(flaws, cuts))
-  expect_nothing_missed<1>(floor, shapes, least, tariff)
-}
-
-test "with little memory, it either finds the fewest flaws or admits that it dropped states" (
+test "with little memory, it finds the fewest flaws and cuts, or admits that it filled the memory" (
   seed: u64,
 ) {
   var rng = random.new(seed)
-  drawing = random_drawing(edit rng, 5)
-  (stock, standard) = (random_stock(edit rng), random_standard(edit rng))
-  fewest = model.fewest_flaws(drawing, stock, standard)
-  for max_states in [1, 2, 3, 10, 30, 100] {
-    outcome = solve(Room.parse(drawing), stock, [bytes_for(max_states)], standard)
-    found = outcome.layout.map(layout => counts(layout))
-    expect outcome.has_dropped or (found?.0, found?.1) == (fewest?.0, fewest?.1)
-    expect not outcome.has_fewest_pieces or found == fewest
-    if found is some(cost) { expect fewest is some(least) and cost >= least }
+  (drawing, stock) = (random_drawing(edit rng, 5), random_stock(edit rng))
+  for standard in [Standard {}, random_standard(edit rng)] {
+    fewest = model.fewest_flaws(drawing, stock, standard)
+    for max_states in [1, 2, 3, 10, 30, 100] {
+      outcome = solve(Room.parse(drawing), stock, [bytes_for(max_states)], standard)
+      found = counts(outcome)
+      expect outcome.has_dropped or (found?.0, found?.1) == (fewest?.0, fewest?.1)
+      expect not outcome.has_fewest_pieces or found == fewest
+      if found is some(cost) { expect fewest is some(least) and cost >= least }
+    }
   }
 }
 
@@ -149,53 +142,33 @@ test "it agrees with the plain sweep in part of the cloakroom" {
   expect_plain_layout(drawing, house_stocks[each(0..3)])
 }
 
-// The sweeps without prices proved the first four, and found all but the last three as their best.
-test "every floor of the house is settled" {
-  (name, stock, cuts, pieces) = each(
-    ("cloakroom", 0, 5, 9),
-    ("cloakroom", 1, 5, 9),
-    ("cloakroom", 2, 6, 8),
-    ("hallway", 2, 2, 36),
-    ("hallway", 0, 8, 50),
-    ("hallway", 1, 8, 50),
-    ("bathroom", 0, 10, 26),
-    ("bathroom", 1, 10, 26),
-    ("l-hallway", 0, 17, 54),
-    ("l-hallway", 1, 17, 54),
-    ("kitchen", 0, 5, 60),
-    ("kitchen", 1, 5, 60),
-    ("bathroom", 2, 6, 20),
-    ("l-hallway", 2, 13, 40),
-    ("kitchen", 2, 4, 45),
-  )
-  expect cuts_and_pieces(house_room(name), house_stocks[stock]) == (cuts, pieces)
-}
-
-test "every floor of the house is settled with no flaws" {
-  (name, stock, hidden, hidden_and_wide) = each(
-    ("cloakroom", 0, (5, 10), (8, 10)),
-    ("cloakroom", 1, (5, 10), (6, 10)),
-    ("cloakroom", 2, (6, 8), (6, 9)),
-    ("bathroom", 0, (10, 26), (13, 26)),
-    ("bathroom", 1, (10, 26), (13, 26)),
-    ("bathroom", 2, (8, 21), (8, 21)),
-    ("hallway", 0, (8, 50), (10, 50)),
-    ("hallway", 1, (8, 50), (10, 50)),
-    ("hallway", 2, (2, 36), (2, 36)),
-    ("l-hallway", 0, (17, 54), (18, 54)),
-    ("l-hallway", 1, (17, 54), (18, 54)),
-    ("l-hallway", 2, (13, 40), (13, 40)),
-    ("kitchen", 0, (5, 60), (6, 60)),
-    ("kitchen", 1, (5, 60), (6, 60)),
-    ("kitchen", 2, (4, 45), (4, 46)),
+// Each row has the cuts and the pieces with no option, with hidden cuts, and with wide strips too.
+// With no option, the sweeps without prices proved the first four rows, and found all but the last
+// three as their best.
+test "every floor of the house is settled, with no flaws" {
+  (name, stock, with_neither, hidden, hidden_and_wide) = each(
+    ("cloakroom", 0, (5, 9), (5, 10), (8, 10)),
+    ("cloakroom", 1, (5, 9), (5, 10), (6, 10)),
+    ("cloakroom", 2, (6, 8), (6, 8), (6, 9)),
+    ("hallway", 2, (2, 36), (2, 36), (2, 36)),
+    ("hallway", 0, (8, 50), (8, 50), (10, 50)),
+    ("hallway", 1, (8, 50), (8, 50), (10, 50)),
+    ("bathroom", 0, (10, 26), (10, 26), (13, 26)),
+    ("bathroom", 1, (10, 26), (10, 26), (13, 26)),
+    ("l-hallway", 0, (17, 54), (17, 54), (18, 54)),
+    ("l-hallway", 1, (17, 54), (17, 54), (18, 54)),
+    ("kitchen", 0, (5, 60), (5, 60), (6, 60)),
+    ("kitchen", 1, (5, 60), (5, 60), (6, 60)),
+    ("bathroom", 2, (6, 20), (8, 21), (8, 21)),
+    ("l-hallway", 2, (13, 40), (13, 40), (13, 40)),
+    ("kitchen", 2, (4, 45), (4, 45), (4, 46)),
   )
   (standard, (cuts, pieces)) = each(
+    (Standard {}, with_neither),
     (Standard { hides_cuts: true }, hidden),
     (Standard { hides_cuts: true, min_strip: 2 }, hidden_and_wide),
   )
-  outcome = solve(Room.parse(house_room(name)), house_stocks[stock], ample, standard)
-  expect not outcome.has_dropped and outcome.has_fewest_pieces
-  expect outcome.layout.map(layout => counts(layout)) == (0, cuts, pieces)
+  expect settled_counts(house_room(name), house_stocks[stock], standard) == (0, cuts, pieces)
 }
 
 // By itself, the search for the verdict only comes to dead ends in the first, and gets too low a
@@ -215,13 +188,6 @@ test "prices that mislead the sweep don't lose a layout" {
   (side, cuts) = each((3, 4), (2, 16))
   expect solve(Room.parse(rectangle(15, 15)), [cuttable(side, side)], [4 << 20]).layout?.cuts()
     == cuts
-}
-
-test "it agrees on every room that fits in 3 by 4 squares" {
-  stock: List<Tile> = each([whole(1, 2)], [cuttable(2, 2)], [whole(1, 1), cuttable(2, 3)])
-  for drawing in every_drawing(3, 4) {
-    expect cuts_and_pieces(drawing, stock) == model.fewest(drawing, stock)
-  }
 }
 
 // It's a known result that 7 by 10 is the smallest room of even area that tatami mats can't cover.
@@ -361,29 +327,16 @@ test "a sweep that drops nothing misses nothing, with long tiles and an edge of 
   }
 }
 
-test "with little memory, it either finds the fewest cuts or admits that it dropped states" (
-  seed: u64,
-) {
+// The first brief search settles most small rooms, so the one for the verdict is run alone here.
+test "a sweep for the fewest flaws that drops nothing misses nothing" (seed: u64) {
   var rng = random.new(seed)
   drawing = random_drawing(edit rng, 5)
-  stock = random_stock(edit rng)
-  fewest = model.fewest(drawing, stock)
-  for max_states in [1, 2, 3, 10, 30, 100] {
-    outcome = solve(Room.parse(drawing), stock, [bytes_for(max_states)])
-    found = outcome.layout.map(layout => (layout.cuts(), layout.pieces.size))
-    expect outcome.has_dropped or found?.0 == fewest?.0
-    expect not outcome.has_fewest_pieces or found == fewest
-    if found is some(cost) { expect fewest is some(least) and cost >= least }
-  }
-}
-
-test "with little memory, every floor gets a layout, whatever counts as a flaw" (seed: u64) {
-  var rng = random.new(seed)
-  room = Room.parse(random_drawing(edit rng, 16))
-  max_bytes = (1 + rng.below(1 << rng.below(7))) * frontier.bytes_per_state(4)
-  stock = [cuttable(1 + rng.below(4), 2 + rng.below(6))] + random_stock(edit rng)[1..]
-  standard = Standard { hides_cuts: rng.below(2) == 0, min_strip: [2, 3, 127][rng.below(3)] }
-  expect solve(room, stock, [max_bytes], standard).layout is not none
+  (stock, standard) = (random_stock(edit rng) + [cuttable(2, 3)], random_standard(edit rng))
+  (floor, shapes) = floor_and_shapes(drawing, stock)
+  tariff = Tariff.new(:fewest_flaws, standard, stock)
+  least =
+    model.fewest_flaws(drawing, stock, standard).map(((flaws, cuts, _)) => cost.of(flaws, cuts))
+  expect_nothing_missed<1>(floor, shapes, least, tariff)
 }
 
 // solve would panic at a layout that broke a rule.
@@ -392,7 +345,7 @@ test "with little memory, every floor gets a layout if a tile larger than 1x1 ma
 ) {
   var rng = random.new(seed)
   open_room = random_large_room(edit rng).map(row => row.utf8_lossy()).join("\n")
-  max_bytes = (1 + rng.below(1 << rng.below(7))) * frontier.bytes_per_state(4)
+  max_bytes = random_few_states(edit rng) * frontier.bytes_per_state(4)
   for drawing in [open_room, random_drawing(edit rng, 12)] {
     for tile in [cuttable(1, 2), cuttable(1 + rng.below(4), 2 + rng.below(6))] {
       stock = [tile] + if rng.below(2) == 0 { random_stock(edit rng) } else { [] }
@@ -401,10 +354,19 @@ test "with little memory, every floor gets a layout if a tile larger than 1x1 ma
   }
 }
 
+test "with little memory, every floor gets a layout, whatever counts as a flaw" (seed: u64) {
+  var rng = random.new(seed)
+  room = Room.parse(random_drawing(edit rng, 16))
+  max_bytes = random_few_states(edit rng) * frontier.bytes_per_state(4)
+  stock = [cuttable(1 + rng.below(4), 2 + rng.below(6))] + random_stock(edit rng)[1..]
+  standard = Standard { hides_cuts: rng.below(2) == 0, min_strip: [2, 3, 127][rng.below(3)] }
+  expect solve(room, stock, [max_bytes], standard).layout is not none
+}
+
 test "with little memory, no answer has more cuts than the sweeps without prices give" (seed: u64) {
   var rng = random.new(seed)
   (floor, shapes) = floor_and_shapes(random_drawing(edit rng, 12), random_stock(edit rng))
-  max_states = 1 + rng.below(1 << rng.below(7))
+  max_states = random_few_states(edit rng)
   var unpriced = Search.new<1>(floor, shapes, by_cuts(), max_states)
   max_cost = unpriced.widen_without_prices()
   unpriced.use_all_memory_without_prices(max_cost)
