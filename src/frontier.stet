@@ -80,7 +80,8 @@ pub fn Frontier.new<n>(max_states: Size, square_count: Size, ranking: Ranking<n>
   }
 }
 
-// Returns true if any state has been dropped to save memory.
+// Returns true if any state has been left out for want of room. That only means that the memory is
+// full if the frontier was given all of it.
 pub fn Frontier.has_dropped(self) -> Bool { @next.has_dropped }
 
 pub fn Frontier.size(self) -> Size { @states.size }

@@ -81,14 +81,14 @@ fn run(options: Options) {
 
   // The verdict is the search's own, and a room is only called impossible if nothing was dropped.
   claim search.solve.calls.size <= 1
-  claim before report.write(layout, _, _, has_dropped, _) {
+  claim before report.write(layout, _, _, has_filled_memory, _) {
     last search.solve returned outcome
       and outcome.layout == layout
-      and outcome.has_dropped == has_dropped
+      and outcome.has_filled_memory == has_filled_memory
   }
 
   claim if fails :no_layout {
-    last search.solve returned outcome and outcome.layout is none and not outcome.has_dropped
+    last search.solve returned outcome and outcome.layout is none and not outcome.has_filled_memory
   }
 
   // A fitter who may cut a tile larger than 1x1 is never left without a layout.
@@ -141,11 +141,11 @@ fn run(options: Options) {
   standard = Standard { hides_cuts: options.hide_cuts, min_strip: options.min_strip }
   outcome = search.solve(room, stock, budgets, standard) catch e { fail Failure.bad_input("{e}") }
   some(layout) = outcome.layout else {
-    fail if outcome.has_dropped { Failure.none_found } else { Failure.no_layout }
+    fail if outcome.has_filled_memory { Failure.none_found } else { Failure.no_layout }
   }
 
   sources = if options.offcuts { offcuts.share(layout) } else { offcuts.unshared(layout) }
-  text = report.write(layout, sources, stock, outcome.has_dropped, limit)
+  text = report.write(layout, sources, stock, outcome.has_filled_memory, limit)
   io.with_stdout(add => add(text)) catch e { fail Failure.output_lost("{e}") }
 }
 

@@ -10,7 +10,7 @@ pub fn write(
   layout: Layout,
   sources: [Source],
   stock: [Tile],
-  has_dropped: Bool,
+  has_filled_memory: Bool,
   limit: memory.Limit,
 ) -> Text {
   proved require is_made_from(layout.pieces, stock)
@@ -27,7 +27,7 @@ pub fn write(
         "\nPieces to cut, marked *\n".bytes
       })
       + lines_to_cut(layout, sources, layout.pieces.size)
-      + "\n{verdict(layout, has_dropped, limit)}\n".bytes
+      + "\n{verdict(layout, has_filled_memory, limit)}\n".bytes
 
   var report = picture.draw(layout)
   report.add("\nShopping list\n")
@@ -41,7 +41,7 @@ pub fn write(
   }
 
   add_cuts(edit report, layout, sources)
-  report.add("\n{verdict(layout, has_dropped, limit)}\n")
+  report.add("\n{verdict(layout, has_filled_memory, limit)}\n")
   report
 }
 
@@ -204,13 +204,13 @@ spec fn counted(count: Int, noun: [u8]) -> [u8] {
   decimal_with_commas(count) + " ".bytes + noun + if count == 1 { [] } else { "s".bytes }
 }
 
-fn verdict(layout: Layout, has_dropped: Bool, limit: memory.Limit) -> Text {
+fn verdict(layout: Layout, has_filled_memory: Bool, limit: memory.Limit) -> Text {
   claim if layout.standard.is_given() { result.starts_with(flaws_and_cuts(layout)) }
   claim if layout.standard.is_given() {
-    result.starts_with("{flaws_and_cuts(layout)}: the fewest flaws") == not has_dropped
+    result.starts_with("{flaws_and_cuts(layout)}: the fewest flaws") == not has_filled_memory
   } else {
     result.starts_with("{layout.cuts().with_noun("cut", "cuts")}: the fewest cuts")
-      == not has_dropped
+      == not has_filled_memory
   }
 
   (count, fewest) = if layout.standard.is_given() {
@@ -219,7 +219,7 @@ fn verdict(layout: Layout, has_dropped: Bool, limit: memory.Limit) -> Text {
     (layout.cuts().with_noun("cut", "cuts"), "the fewest cuts possible")
   }
 
-  if has_dropped {
+  if has_filled_memory {
     "{count}: the best found. Edge states were dropped to stay within {limit} of memory."
   } else {
     "{count}: {fewest}. No edge states were dropped to stay within {limit} of memory."

@@ -18,7 +18,7 @@ test "the shopping list has one tile for each piece" (seed: u64) {
 }
 
 // A strip is beside a square, and each is cut from a 3x3.
-fn strip_and_square(standard: Standard, has_dropped: Bool) -> List<Text> {
+fn strip_and_square(standard: Standard, has_filled_memory: Bool) -> List<Text> {
   tile = cuttable(3, 3)
   pieces = [(0, 1), (1, 2)].map(((column, width)) => {
     Piece { row: 0, column, shape: tile.shape(2, width) else panic("a 3x3 gives this piece") }
@@ -27,7 +27,9 @@ fn strip_and_square(standard: Standard, has_dropped: Bool) -> List<Text> {
   layout = Layout.checked(Room.parse("...\n..."), [tile], pieces, standard)
     else panic("the pieces keep the rules")
   limit = memory.Limit { bytes: 8 << 20 }
-  write(layout, offcuts.unshared(layout), [tile], has_dropped, limit).lines().map(line => copy line)
+  write(layout, offcuts.unshared(layout), [tile], has_filled_memory, limit)
+    .lines()
+    .map(line => copy line)
 }
 
 test "flaws are marked, listed and counted" {

@@ -29,10 +29,10 @@ pub TooWide is Shown {
   }
 }
 
-// If no edge states were dropped to save memory, the layout has the fewest flaws and then the
-// fewest cuts, and none means that there's no layout at all. It may also be known that none with as
-// few of both has fewer pieces.
-pub data Outcome { layout: Layout?, has_dropped: Bool, has_fewest_pieces: Bool }
+// Unless the search filled the memory, the layout has the fewest flaws and then the fewest cuts,
+// and none means that there's no layout at all. It may also be known that none with as few of both
+// has fewer pieces.
+pub data Outcome { layout: Layout?, has_filled_memory: Bool, has_fewest_pieces: Bool }
 
 // Each budget is the bytes for one search. Gives the edge as few words as it can, since each one
 // takes time and memory.
@@ -55,20 +55,20 @@ pub fn solve(
     result.layout is not none
   }
 
-  // No drop goes unreported, and there's no layout only if the search found none.
+  // It admits to filling the last budget, and there's no layout only if the search found none.
   claim if succeeds {
-    only_drops_with_memory_to_spare<1>(budgets, result.has_dropped)
-      and only_drops_with_memory_to_spare<2>(budgets, result.has_dropped)
-      and only_drops_with_memory_to_spare<4>(budgets, result.has_dropped)
+    admits_filling_last_budget<1>(budgets, result.has_filled_memory)
+      and admits_filling_last_budget<2>(budgets, result.has_filled_memory)
+      and admits_filling_last_budget<4>(budgets, result.has_filled_memory)
   }
 
   claim if succeeds {
     result.is_from<1>(budgets) or result.is_from<2>(budgets) or result.is_from<4>(budgets)
   }
 
-  // Without a drop, nothing that keeps the rules has fewer flaws, or as few with fewer cuts.
+  // Unless it filled the memory, no layout has fewer flaws, or as few with fewer cuts.
   claim if succeeds
-      and (not result.has_dropped or result.has_fewest_pieces)
+      and (not result.has_filled_memory or result.has_fewest_pieces)
       and no_sweep_missed_anything() {
     no_layout_is_better(room, stock, standard, result.layout)
   }
@@ -84,7 +84,7 @@ pub fn solve(
   can_be_flawed = standard.can_find_flaws() and shapes.any(shape => shape.cuts > 0)
   tariff = Tariff.new(if can_be_flawed { :fewest_flaws } else { :fewest_cuts }, standard, stock)
   per_word = edge.columns_per_word(shapes)
-  (best, has_dropped, has_fewest_pieces) = match floor.width.ceil_div(per_word) {
+  Finding { best, has_filled_memory, has_fewest_pieces } = match floor.width.ceil_div(per_word) {
     1 => climb<1>(floor, shapes, tariff, budgets)
     2 => climb<2>(floor, shapes, tariff, budgets)
     3 | 4 => climb<4>(floor, shapes, tariff, budgets)
@@ -97,7 +97,7 @@ pub fn solve(
   })
 
   proof floor_stands_for_room(floor, shapes, tariff, room, stock, best, checked)
-  Outcome { layout: checked, has_dropped, has_fewest_pieces }
+  Outcome { layout: checked, has_filled_memory, has_fewest_pieces }
 }
 
 // Returns the pieces as the drawing has them, each from the tile that gives it the fewest flaws.
@@ -148,61 +148,66 @@ fn is_better(ours: read Solution?, other: read Solution?) -> Bool {
   if other is some(theirs) { solution.cost < theirs.cost } else { true }
 }
 
-// Searches within each budget in turn, from the best solution so far, until a search drops no
-// states. A wide sweep can miss what a narrower one finds, so no budget is passed over.
-fn climb<n>(
-  floor: Floor,
-  shapes: [Shape],
-  tariff: Tariff,
-  budgets: [Size],
-) -> (Solution?, Bool, Bool) {
+// The best solution, and how sure it is. The memory is filled when a sweep has all of it and still
+// drops states, and that alone costs the verdict on flaws and cuts.
+data Finding { best: Solution?, has_filled_memory: Bool, has_fewest_pieces: Bool }
+
+fn Finding.without_verdict(take best: Solution?) -> Finding {
+  Finding { best, has_filled_memory: true, has_fewest_pieces: false }
+}
+
+// Searches within each budget in turn, from the best solution so far, until one isn't
+// filled. A wide sweep can miss what a narrower one finds, so no budget is passed over.
+fn climb<n>(floor: Floor, shapes: [Shape], tariff: Tariff, budgets: [Size]) -> Finding {
   proved require tariff.aim is :fewest_flaws
     or (tariff.aim is :fewest_cuts and finds_no_flaws(tariff, shapes))
   proved require memory.are_rising(budgets)
   claim before search(_, _, _, bytes, _) { budgets.has(bytes) }
-  claim if result.0 is some(solution) { solution.is_costed(floor, shapes, tariff) }
-  claim if budgets.size > 0 and bond.is_possible(floor, shapes) { result.0 is not none }
-  claim if sweeps_missed_nothing<n>() and (not result.1 or result.2) {
-    has_fewest_flaws(floor, shapes, tariff, result.0)
+  claim if result.best is some(solution) { solution.is_costed(floor, shapes, tariff) }
+  claim if budgets.size > 0 and bond.is_possible(floor, shapes) { result.best is not none }
+  claim if sweeps_missed_nothing<n>()
+      and (not result.has_filled_memory or result.has_fewest_pieces) {
+    has_fewest_flaws(floor, shapes, tariff, result.best)
   }
 
-  claim if sweeps_missed_nothing<n>() and result.2 and result.0 is some(solution) {
+  claim if sweeps_missed_nothing<n>()
+      and result.has_fewest_pieces
+      and result.best is some(solution) {
     has_fewest_pieces(floor, shapes, tariff, solution.pieces)
   }
 
-  claim only_drops_with_memory_to_spare<n>(budgets, result.1)
+  claim admits_filling_last_budget<n>(budgets, result.has_filled_memory)
 
   // More memory never loses a layout or a verdict, and never gives a dearer layout.
   claim every count in 0..budgets.size {
     if climb<n>(floor, shapes, tariff, budgets[..count]) returns lower {
-      is_as_cheap(result.0, lower.0) and (lower.1 or not result.1)
+      is_as_cheap(result.best, lower.best)
+        and (lower.has_filled_memory or not result.has_filled_memory)
     }
   }
 
   // Unless it has the fewest flaws, it's no dearer than the layout of a run that ignores them.
-  claim if result.1
+  claim if result.has_filled_memory
       and tariff.aim is :fewest_flaws
-      and climb<n>(floor, shapes, tariff.ignoring_flaws(), budgets) returns (some(plain), _, _) {
-    result.0 is some(ours) and ours.cost <= tariff.of_layout(floor, plain.pieces)
+      and climb<n>(floor, shapes, tariff.ignoring_flaws(), budgets) returns other
+      and other.best is some(plain) {
+    result.best is some(ours) and ours.cost <= tariff.of_layout(floor, plain.pieces)
   }
 
-  bytes = budgets.last() else return (none, true, false)
+  bytes = budgets.last() else return Finding.without_verdict(none)
   lower = climb<n>(floor, shapes, tariff, budgets[..budgets.size - 1])
-  if not lower.1 { return lower }
-  (found, has_dropped, is_settled) = search_in_stages<n>(floor, shapes, tariff, bytes, lower.0)
-  if not has_dropped or tariff.aim is :fewest_cuts or found?.cost == 0 {
-    return (found, has_dropped, is_settled)
+  if not lower.has_filled_memory { return lower }
+  found = search_in_stages<n>(floor, shapes, tariff, bytes, lower.best)
+  if not found.has_filled_memory or tariff.aim is :fewest_cuts or found.best?.cost == 0 {
+    return found
   }
 
   // A search that ignores flaws keeps other edges, and may come on fewer flaws all the same.
-  (plain, _, _) = climb<n>(floor, shapes, tariff.ignoring_flaws(), budgets)
+  plain = climb<n>(floor, shapes, tariff.ignoring_flaws(), budgets).best
   other = plain.map(solution => Solution.of(solution.pieces, floor, tariff))
-  (if is_better(other, found) { other } else { found }, true, false)
+  Finding.without_verdict(if is_better(other, found.best) { other } else { found.best })
 }
 
-// Returns the best solution, whether any sweep dropped states to save memory, and whether even its
-// pieces are settled.
-//
 // A cost only has room for two counts, so flaws take more than one search. It begins with a brief
 // one that counts a flaw as a few cuts. That settles most rooms, and since it prefers large pieces,
 // it comes to fewer dead ends than the search for the verdict would.
@@ -212,52 +217,69 @@ fn search_in_stages<n>(
   tariff: Tariff,
   max_bytes: Size,
   take start: Solution?,
-) -> (Solution?, Bool, Bool) {
+) -> Finding {
   require bound.can_price(floor, tariff)
   proved require if start is some(solution) { solution.is_costed(floor, shapes, tariff) }
   proved require tariff.aim is :fewest_flaws
     or (tariff.aim is :fewest_cuts and finds_no_flaws(tariff, shapes))
-  claim is_as_cheap(result.0, old start)
-  claim if result.0 is some(solution) { solution.is_costed(floor, shapes, tariff) }
-  claim result.1 == has_sweep_overflowed<n>()
-  claim if bond.is_possible(floor, shapes) { result.0 is not none }
-  claim if sweeps_missed_nothing<n>() and (not result.1 or result.2) {
-    has_fewest_flaws(floor, shapes, tariff, result.0)
+  claim is_as_cheap(result.best, old start)
+  claim if result.best is some(solution) { solution.is_costed(floor, shapes, tariff) }
+  claim result.has_filled_memory == has_sweep_overflowed<n>()
+  claim if bond.is_possible(floor, shapes) { result.best is not none }
+  claim if sweeps_missed_nothing<n>()
+      and (not result.has_filled_memory or result.has_fewest_pieces) {
+    has_fewest_flaws(floor, shapes, tariff, result.best)
   }
 
-  claim if sweeps_missed_nothing<n>() and result.2 and result.0 is some(solution) {
+  claim if sweeps_missed_nothing<n>()
+      and result.has_fewest_pieces
+      and result.best is some(solution) {
     has_fewest_pieces(floor, shapes, tariff, solution.pieces)
   }
 
   if tariff.aim is :fewest_cuts {
-    (found, has_dropped, is_settled) = search<n>(floor, shapes, tariff, max_bytes, start)
-    proof verdict_follows(floor, shapes, tariff, found)
-    proof fewest_pieces_follow(floor, shapes, tariff, tariff.aim, found)
-    return (found, has_dropped, is_settled)
+    SearchResult { best, has_filled_memory, is_cheapest } =
+      search<n>(floor, shapes, tariff, max_bytes, start)
+    proof verdict_follows(floor, shapes, tariff, best)
+    proof fewest_pieces_follow(floor, shapes, tariff, tariff.aim, best)
+    return Finding { best, has_filled_memory, has_fewest_pieces: is_cheapest }
   }
 
-  var (first, is_first_settled) =
-    search_briefly<n>(floor, shapes, tariff, few_cuts, max_bytes, start)
-  if is_better(start, first) { (first, is_first_settled) = (start, false) }
-  if is_first_settled and first is some(flawless) and cost.major(flawless.cost) == 0 {
-    return (first, false, true)
+  var first = search_briefly<n>(floor, shapes, tariff, few_cuts, max_bytes, start)
+  if is_better(start, first.best) {
+    first = BriefFinding { best: start, has_fewest_pieces: false }
   }
 
-  first_cost = first?.cost
-  (found, has_dropped, is_settled) = search<n>(floor, shapes, tariff, max_bytes, first)
-  proof verdict_follows(floor, shapes, tariff, found)
-  best = found else return (none, has_dropped, is_settled)
-  if best.cost == first_cost { return (first, has_dropped, is_settled and is_first_settled) }
+  if first.has_fewest_pieces and first.best is some(flawless) and cost.major(flawless.cost) == 0 {
+    return Finding { best: first.best, has_filled_memory: false, has_fewest_pieces: true }
+  }
 
-  (fewer, are_pieces_settled) = with_fewer_pieces<n>(floor, shapes, tariff, max_bytes, best)
-  (fewer, has_dropped, is_settled and are_pieces_settled)
+  SearchResult { best, has_filled_memory, is_cheapest } =
+    search<n>(floor, shapes, tariff, max_bytes, first.best)
+  proof verdict_follows(floor, shapes, tariff, best)
+  found = best else return Finding { best: none, has_filled_memory, has_fewest_pieces: is_cheapest }
+  last = if found.cost == first.best?.cost {
+    first
+  } else {
+    with_fewer_pieces<n>(floor, shapes, tariff, max_bytes, found)
+  }
+
+  Finding {
+    best: last.best,
+    has_filled_memory,
+    has_fewest_pieces: is_cheapest and last.has_fewest_pieces,
+  }
 }
+
+// A brief search can't fill the memory. If it settled the pieces, no layout with as few flaws and
+// cuts has fewer.
+data BriefFinding { best: Solution?, has_fewest_pieces: Bool }
 
 // Prices are best if a flaw counts as no more than this.
 const few_cuts = 4
 
-// Returns a solution that's no worse, and whether none with as few flaws and cuts has fewer pieces.
-// A look may take on a flaw to save cuts, but not once a flaw counts as more than all of them.
+// Finds a solution that's no worse. A brief search may take on a flaw to save cuts, but not once a
+// flaw counts as more than all of them.
 fn with_fewer_pieces<n>(
   floor: Floor,
   shapes: [Shape],
@@ -265,25 +287,27 @@ fn with_fewer_pieces<n>(
   max_bytes: Size,
   best: Solution,
   first_cuts_per_flaw: u32 = few_cuts,
-) -> (Solution, Bool) {
+) -> BriefFinding {
   proved require tariff.aim is :fewest_flaws, best.is_costed(floor, shapes, tariff)
-  claim result.0.is_costed(floor, shapes, tariff) and result.0.cost <= best.cost
+  claim result.best is some(fewer)
+    and fewer.is_costed(floor, shapes, tariff)
+    and fewer.cost <= best.cost
   claim if succeeds { not has_sweep_overflowed<n>() }
-  claim if sweeps_missed_nothing<n>() and result.1 {
-    has_fewest_pieces(floor, shapes, tariff, result.0.pieces)
+  claim if sweeps_missed_nothing<n>() and result.has_fewest_pieces and result.best is some(fewer) {
+    has_fewest_pieces(floor, shapes, tariff, fewer.pieces)
   }
 
   var cuts_per_flaw = first_cuts_per_flaw
   loop {
-    (found, is_settled) = search_briefly<n>(floor, shapes, tariff, cuts_per_flaw, max_bytes, best)
-    fewer = found else return (best, false)
-    if fewer.cost <= best.cost { return (fewer, is_settled) }
+    found = search_briefly<n>(floor, shapes, tariff, cuts_per_flaw, max_bytes, best)
+    fewer = found.best else return BriefFinding { best, has_fewest_pieces: false }
+    if fewer.cost <= best.cost { return found }
     cuts_per_flaw *= 4
   }
 }
 
 // Looks for the fewest cuts and then the fewest pieces, with each flaw counted as this many cuts.
-// Returns what it found, at its cost by the given tariff, and whether nothing beats that.
+// What it finds is costed by the given tariff.
 fn search_briefly<n>(
   floor: Floor,
   shapes: [Shape],
@@ -291,51 +315,58 @@ fn search_briefly<n>(
   cuts_per_flaw: u32,
   max_bytes: Size,
   known: read Solution?,
-) -> (Solution?, Bool) {
+) -> BriefFinding {
   proved require tariff.aim is :fewest_flaws
   proved require if known is some(solution) { solution.is_costed(floor, shapes, tariff) }
-  claim if result.0 is some(solution) { solution.is_costed(floor, shapes, tariff) }
+  claim if result.best is some(solution) { solution.is_costed(floor, shapes, tariff) }
 
   // It can't cost the verdict. Without `succeeds`, this takes minutes to prove.
   claim if succeeds { not has_sweep_overflowed<n>() }
-  claim if sweeps_missed_nothing<n>() and result.1 and result.0 is some(solution) {
+  claim if sweeps_missed_nothing<n>()
+      and result.has_fewest_pieces
+      and result.best is some(solution) {
     has_fewest_pieces(floor, shapes, tariff, solution.pieces)
-      and if solution.cost >> 32 == 0 { has_fewest_flaws(floor, shapes, tariff, result.0) }
+      and if solution.cost >> 32 == 0 { has_fewest_flaws(floor, shapes, tariff, result.best) }
   }
 
   weighted = tariff.with_aim(:fewest_pieces(cuts_per_flaw))
-  if not bound.can_price(floor, weighted) { return (none, false) }
+  if not bound.can_price(floor, weighted) {
+    return BriefFinding { best: none, has_fewest_pieces: false }
+  }
+
   start = known.map(solution => Solution.of(solution.pieces, floor, weighted))
-  (found, _, is_settled) = search<n>(floor, shapes, weighted, max_bytes, start)
-  proof fewest_pieces_follow(floor, shapes, tariff, weighted.aim, found)
-  proof charges_add_up(tariff, floor, found?.pieces else [])
-  (found.map(solution => Solution.of(solution.pieces, floor, tariff)), is_settled)
+  found = search<n>(floor, shapes, weighted, max_bytes, start)
+  proof fewest_pieces_follow(floor, shapes, tariff, weighted.aim, found.best)
+  proof charges_add_up(tariff, floor, found.best?.pieces else [])
+  best = found.best.map(solution => Solution.of(solution.pieces, floor, tariff))
+  BriefFinding { best, has_fewest_pieces: found.is_cheapest }
 }
 
-// Returns the best solution, whether any sweep dropped states to save memory, and whether both
-// halves of its cost are settled.
+// The solution is the cheapest if both halves of its cost are settled, whatever the tariff counts.
+data SearchResult { best: Solution?, has_filled_memory: Bool, is_cheapest: Bool }
+
 fn search<n>(
   floor: Floor,
   shapes: [Shape],
   tariff: Tariff,
   max_bytes: Size,
   take start: Solution? = none,
-) -> (Solution?, Bool, Bool) {
+) -> SearchResult {
   proved require if start is some(solution) { solution.is_costed(floor, shapes, tariff) }
   claim before Frontier.new(states, _, _) { states * frontier.bytes_per_state(n) <= max_bytes }
-  claim if result.0 is some(solution) { solution.is_costed(floor, shapes, tariff) }
-  claim result.1 == has_sweep_overflowed<n>()
-  claim if tariff.aim is :fewest_pieces(_) { not result.1 }
-  claim is_as_cheap(result.0, old start)
-  claim if bond.is_possible(floor, shapes) { result.0 is not none }
+  claim if result.best is some(solution) { solution.is_costed(floor, shapes, tariff) }
+  claim result.has_filled_memory == has_sweep_overflowed<n>()
+  claim if tariff.aim is :fewest_pieces(_) { not result.has_filled_memory }
+  claim is_as_cheap(result.best, old start)
+  claim if bond.is_possible(floor, shapes) { result.best is not none }
 
-  // Unless it admits a drop, it never stops while there could be a layout with a better verdict.
-  claim if sweeps_missed_nothing<n>() and not result.1 {
-    rules_out(floor, shapes, tariff, cost_for_verdict(result.0, tariff))
+  // Unless it filled the memory, it never stops while a layout could have a better verdict.
+  claim if sweeps_missed_nothing<n>() and not result.has_filled_memory {
+    rules_out(floor, shapes, tariff, cost_for_verdict(result.best, tariff))
   }
 
-  claim if sweeps_missed_nothing<n>() and result.2 {
-    rules_out(floor, shapes, tariff, cost_below(result.0))
+  claim if sweeps_missed_nothing<n>() and result.is_cheapest {
+    rules_out(floor, shapes, tariff, cost_below(result.best))
   }
 
   var known = Search.new<n>(floor, shapes, tariff, max_bytes / frontier.bytes_per_state(n))
@@ -350,7 +381,8 @@ fn search<n>(
   known.use_all_memory_with_prices()
   known.use_all_memory_without_prices(unpriced_limit)
   if not known.has_filled_memory { known.look_for_fewer_pieces() }
-  (known.best, known.has_filled_memory, known.is_settled())
+  is_cheapest = known.is_settled()
+  SearchResult { best: known.best, has_filled_memory: known.has_filled_memory, is_cheapest }
 }
 
 // Once the verdict is settled, the search only looks briefly for fewer pieces. Its sweeps may keep
@@ -447,7 +479,7 @@ fn Search.look_near_bound(edit self) {
   var rounds = min(20 + (100 * pieces).isqrt(), 160)
   var market = Market.new(@floor, @shapes, @tariff, rounds)
   for attempt in Try.all {
-    // No try forgets a drop, or rules out a layout that exists.
+    // No try forgets that the memory was filled, or rules out a layout that exists.
     invariant @follows_from(old self)
 
     @set_bound(market.trade_until(rounds))
@@ -626,7 +658,7 @@ fn Search.sweep_and_record(edit self, wanted: Cost, widest: Breadth) -> Cost? {
     max_cost = min(wanted, @max_for_verdict())
   }
 
-  (found, has_dropped) = @sweep(max_cost, breadth, edit patience)
+  SweepResult { found, has_dropped } = @sweep(max_cost, breadth, edit patience)
   if is_brief { @patience = patience }
   if found is some(solution) and solution.cost <= (@best?.cost else cost.unlimited) {
     @best = solution
@@ -655,13 +687,16 @@ fn quick_sizes(max_states: Size) -> List<Size> {
   sizes.reversed()
 }
 
-// Returns the cheapest solution that it finds within max_cost, and whether it dropped states.
-// Ignoring a state that can't be finished within max_cost isn't a drop, since it can't hide such a
-// layout. Each state that it visits is taken from its patience, and it narrows when that runs out.
-fn Search.sweep(self, max_cost: Cost, breadth: Breadth, edit patience: Int) -> (Solution?, Bool) {
+// A sweep has dropped states if it left any out, whether to save time or memory. Ignoring one that
+// can't be finished within the sweep's cost isn't a drop, since it can't hide such a layout.
+data SweepResult { found: Solution?, has_dropped: Bool }
+
+// Looks for the cheapest solution within max_cost. Each state that it visits is taken from its
+// patience, and it narrows when that runs out.
+fn Search.sweep(self, max_cost: Cost, breadth: Breadth, edit patience: Int) -> SweepResult {
   proved require breadth.at_first < @max_states or @may_fill_memory_for(max_cost)
-  claim if result.0 is some(solution) { solution.is_costed(@floor, @shapes, @tariff) }
-  claim result.1 == has_any_step_dropped<n>()
+  claim if result.found is some(solution) { solution.is_costed(@floor, @shapes, @tariff) }
+  claim result.has_dropped == has_any_step_dropped<n>()
 
   var goal = Goal.unpriced(max_cost), ranking: Ranking<n> = :by_cost
   if @bound is some(bound) {
@@ -682,11 +717,14 @@ fn Search.sweep(self, max_cost: Cost, breadth: Breadth, edit patience: Int) -> (
       moves.clear()
       if frontier.has_bare(step) { @add_moves(row, column, goal, edit moves) }
       frontier.advance(step, moves, goal)
-      if frontier.is_empty() { return (none, frontier.has_dropped()) }
+      if frontier.is_empty() {
+        return SweepResult { found: none, has_dropped: frontier.has_dropped() }
+      }
+
       patience -= frontier.size()
       if patience < 0 { frontier.narrow_to(hasty_states) }
       if not frontier.has_dropped() { continue }
-      if breadth.after_drop == 0 { return (none, true) }
+      if breadth.after_drop == 0 { return SweepResult { found: none, has_dropped: true } }
       frontier.narrow_to(breadth.after_drop)
     }
   }
@@ -695,7 +733,7 @@ fn Search.sweep(self, max_cost: Cost, breadth: Breadth, edit patience: Int) -> (
     Solution.of(@floor.lay(laid.map(index => @shapes[index])), @floor, @tariff)
   })
 
-  (found, frontier.has_dropped())
+  SweepResult { found, has_dropped: frontier.has_dropped() }
 }
 
 spec fn has_any_step_dropped<n>() -> Bool {

@@ -17,7 +17,7 @@ fn bytes_for(states: Size) -> Size { states * frontier.bytes_per_state(1) }
 fn random_few_states(edit rng: random.Rng) -> Size { 1 + rng.below(1 << rng.below(7)) }
 
 // One sweep, with no prices to guide it.
-fn sweep(floor: Floor, shapes: [Shape], max_states: Size, max_cost: Cost) -> (Solution?, Bool) {
+fn sweep(floor: Floor, shapes: [Shape], max_states: Size, max_cost: Cost) -> SweepResult {
   breadth = Breadth { at_first: max_states, after_drop: max_states }
   var patience = Int.max_value()
   Search.new<1>(floor, shapes, by_cuts(), max_states).sweep(max_cost, breadth, edit patience)
@@ -33,7 +33,7 @@ fn counts(outcome: Outcome) -> Counts? {
 // Expects all three to be settled.
 fn settled_counts(drawing: Str, stock: [Tile], standard: Standard) -> Counts? {
   outcome = solve(Room.parse(drawing), stock, ample, standard)
-  expect not outcome.has_dropped and outcome.has_fewest_pieces
+  expect not outcome.has_filled_memory and outcome.has_fewest_pieces
   counts(outcome)
 }
 
@@ -74,7 +74,7 @@ test "with little memory, it finds the fewest flaws and cuts, or admits that it 
     for max_states in [1, 2, 3, 10, 30, 100] {
       outcome = solve(Room.parse(drawing), stock, [bytes_for(max_states)], standard)
       found = counts(outcome)
-      expect outcome.has_dropped or (found?.0, found?.1) == (fewest?.0, fewest?.1)
+      expect outcome.has_filled_memory or (found?.0, found?.1) == (fewest?.0, fewest?.1)
       expect not outcome.has_fewest_pieces or found == fewest
       if found is some(cost) { expect fewest is some(least) and cost >= least }
     }
@@ -88,9 +88,10 @@ test "the look for fewer pieces never takes on a flaw, and still finds the fewes
   (stock, standard) = (random_stock(edit rng) + [cuttable(2, 3)], random_standard(edit rng))
   (floor, shapes) = floor_and_shapes(drawing, stock)
   tariff = Tariff.new(:fewest_flaws, standard, stock)
-  best = search<1>(floor, shapes, tariff, top_budget).0 else panic("a 2x3 can be cut to fit")
-  (fewer, is_settled) = with_fewer_pieces<1>(floor, shapes, tariff, top_budget, best, 1)
-  expect is_settled
+  best = search<1>(floor, shapes, tariff, top_budget).best else panic("a 2x3 can be cut to fit")
+  found = with_fewer_pieces<1>(floor, shapes, tariff, top_budget, best, 1)
+  expect found.has_fewest_pieces
+  fewer = try found.best
   expect (cost.major(fewer.cost), cost.minor(fewer.cost), Int(fewer.pieces.size))
     == model.fewest_flaws(drawing, stock, standard)
 }
@@ -105,11 +106,11 @@ fn expect_plain_layout(drawing: Str, stock: [Tile]) {
   expected = plain.best_pieces(room, stock)
   least = expected.map(pieces => cost_of(pieces))
   outcome = solve(room, stock, ample)
-  expect not outcome.has_dropped
+  expect not outcome.has_filled_memory
   expect outcome.layout.map(layout => cost_of(layout.pieces)) == least
 
   (floor, shapes) = floor_and_shapes(drawing, stock)
-  (unpriced, _) = sweep(floor, shapes, 1 << 20, cost.unlimited)
+  unpriced = sweep(floor, shapes, 1 << 20, cost.unlimited).found
   expect unpriced.map(found => as_drawn(floor, found.pieces)) == expected
 
   var wide = Search.new<1>(floor, shapes, by_cuts(), 1 << 20)
@@ -180,7 +181,9 @@ test "the first brief search saves these rooms their verdicts" {
   )
   (drawing, stock, cuts) = tried
   outcome = solve(Room.parse(drawing), stock, [16 << 20], Standard { min_strip: 2 })
-  expect not outcome.has_dropped and outcome.layout?.flaws() == 0 and outcome.layout?.cuts() == cuts
+  expect not outcome.has_filled_memory
+    and outcome.layout?.flaws() == 0
+    and outcome.layout?.cuts() == cuts
 }
 
 // Sweeps that go by prices alone can end with dozens of cuts in rooms like these.
@@ -219,7 +222,7 @@ fn random_large_room(edit rng: random.Rng) -> List<List<u8>> {
 fn expect_no_layout(rows: [List<u8>], stock: [Tile]) {
   room = Room.parse(rows.map(row => row.utf8_lossy()).join("\n"))
   outcome = solve(room, stock, [bytes_for(1000)])
-  expect outcome.layout is none and not outcome.has_dropped
+  expect outcome.layout is none and not outcome.has_filled_memory
 }
 
 test "a room has no layout if a gap anywhere in it is narrower than every tile" (seed: u64) {
@@ -294,7 +297,7 @@ fn expect_nothing_missed<n>(
     if is_priced { known.set_bound(market.trade_until(10)) }
     for max_cost in [best - 1, best, cost.unlimited] {
       var patience = Int.max_value()
-      (found, has_dropped) = known.sweep(max_cost, breadth, edit patience)
+      SweepResult { found, has_dropped } = known.sweep(max_cost, breadth, edit patience)
       expect not has_dropped and found?.cost == if best <= max_cost { least } else { none }
     }
   }
@@ -370,10 +373,10 @@ test "with little memory, no answer has more cuts than the sweeps without prices
   var unpriced = Search.new<1>(floor, shapes, by_cuts(), max_states)
   max_cost = unpriced.widen_without_prices()
   unpriced.use_all_memory_without_prices(max_cost)
-  (best, has_dropped, _) = search<1>(floor, shapes, by_cuts(), bytes_for(max_states))
-  expect cost.major(best?.cost else cost.unlimited)
+  found = search<1>(floor, shapes, by_cuts(), bytes_for(max_states))
+  expect cost.major(found.best?.cost else cost.unlimited)
     <= cost.major(unpriced.best?.cost else cost.unlimited)
-  expect unpriced.has_filled_memory or not has_dropped
+  expect unpriced.has_filled_memory or not found.has_filled_memory
 }
 
 // A few states are seldom enough for an open floor with one or two small tiles.
@@ -400,7 +403,7 @@ test "more memory never loses a layout or a verdict, or gives more flaws or cuts
   budgets = [3, 5, 8, 12, 20].map(states => bytes_for(states))
   outcomes = List.filled_by(budgets.size, at => solve(room, stock, budgets[..at + 1], standard))
   for at in 1..outcomes.size {
-    expect outcomes[at - 1].has_dropped or not outcomes[at].has_dropped
+    expect outcomes[at - 1].has_filled_memory or not outcomes[at].has_filled_memory
     lower = flaws_and_cuts(outcomes[at - 1]) else continue
     expect flaws_and_cuts(outcomes[at]) is some(higher) and higher <= lower
   }
@@ -437,14 +440,14 @@ test "a sweep that fills the memory admits it, even if it's given up" {
 // The widest sweep with prices doesn't fit, so this takes a quick one without them.
 test "a room that a quick sweep can settle never fills the memory" {
   outcome = solve(Room.parse(rectangle(20, 20)), [whole(1, 2)], [bytes_for(17_000)])
-  expect not outcome.has_dropped and outcome.layout?.pieces.size == 200
+  expect not outcome.has_filled_memory and outcome.layout?.pieces.size == 200
 }
 
 test "a sweep that has run out of patience soon finishes, and admits what it left out" {
   (floor, shapes) = floor_and_shapes(rectangle(20, 20), [cuttable(2, 3)])
   breadth = Breadth { at_first: max_brief_states, after_drop: max_brief_states }
   var patience = 0
-  (found, has_dropped) =
+  SweepResult { found, has_dropped } =
     Search.new<1>(floor, shapes, by_cuts(), 1 << 20).sweep(cost.unlimited, breadth, edit patience)
   expect found is not none and has_dropped and -hasty_visits <= patience < 0
 }
@@ -455,7 +458,9 @@ test "the search for fewer pieces takes only a little of a large limit" {
     solve(room, [whole(2, 2), whole(2, 3)], [top_budget])
   })
 
-  expect outcome.layout?.cuts() == 0 and not outcome.has_dropped and not outcome.has_fewest_pieces
+  expect outcome.layout?.cuts() == 0
+    and not outcome.has_filled_memory
+    and not outcome.has_fewest_pieces
 }
 
 test "the sweeps widen up to the limit" {
@@ -470,19 +475,19 @@ test "ignoring dearer states doesn't change the best cost" (seed: u64) {
   drawing = random_drawing(edit rng, 8)
   stock = random_stock(edit rng)
   (floor, shapes) = floor_and_shapes(drawing, stock)
-  (unpriced, has_dropped) = sweep(floor, shapes, 1 << 20, cost.unlimited)
-  expect not has_dropped
+  unpriced = sweep(floor, shapes, 1 << 20, cost.unlimited)
+  expect not unpriced.has_dropped
 
   outcome = solve(Room.parse(drawing), stock, ample)
-  expect not outcome.has_dropped
-  expect outcome.layout.map(layout => cost_of(layout.pieces)) == unpriced?.cost
+  expect not outcome.has_filled_memory
+  expect outcome.layout.map(layout => cost_of(layout.pieces)) == unpriced.found?.cost
 }
 
 test "a narrow sweep's cost lets a wider one finish without dropping" {
   (drawing, stock) = (rectangle(10, 10), [cuttable(2, 3), whole(3, 3)])
   (floor, shapes) = floor_and_shapes(drawing, stock)
-  expect sweep(floor, shapes, 8000, cost.unlimited).1
-  expect not solve(Room.parse(drawing), stock, [bytes_for(8000)]).has_dropped
+  expect sweep(floor, shapes, 8000, cost.unlimited).has_dropped
+  expect not solve(Room.parse(drawing), stock, [bytes_for(8000)]).has_filled_memory
 }
 
 // The margin is for the moves, the pieces and their check, which memory.stet allows for separately.
@@ -492,13 +497,13 @@ test "a search that drops states stays within its bytes" {
   stock = [cuttable(2, 2)]
   max_bytes = 4 << 20
   limits = tasks.Limits { memory: max_bytes + (256 << 10) }
-  expect tasks.isolated(limits: limits, () => solve(room, stock, [max_bytes]).has_dropped)
+  expect tasks.isolated(limits: limits, () => solve(room, stock, [max_bytes]).has_filled_memory)
 }
 
 // So a layout that's called the fewest cuts comes from the very sweep that dropped nothing.
 test "a sweep finds a layout that costs exactly its limit, and none under the best" {
   (floor, shapes) = floor_and_shapes(rectangle(5, 5), [cuttable(1, 2)])
   best = cost.of(1, 13)
-  expect sweep(floor, shapes, 1000, best).0?.cost == best
-  expect sweep(floor, shapes, 1000, best - 1).0 is none
+  expect sweep(floor, shapes, 1000, best).found?.cost == best
+  expect sweep(floor, shapes, 1000, best - 1).found is none
 }

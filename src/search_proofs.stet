@@ -5,12 +5,12 @@ part of search
 // within its limit.
 spec fn sweeps_missed_nothing<n>() -> Bool {
   every Search<n>.sweep(searcher, max_cost, _, _) returned answer {
-    answer.1
+    answer.has_dropped
       or rules_out(
         searcher.floor,
         searcher.shapes,
         searcher.tariff,
-        min(max_cost, cost_below(answer.0)),
+        min(max_cost, cost_below(answer.found)),
       )
   }
 }
@@ -45,10 +45,12 @@ spec fn is_as_cheap(ours: Solution?, other: Solution?) -> Bool {
   if other is some(theirs) { ours is some(solution) and solution.cost <= theirs.cost } else { true }
 }
 
-// True if a drop is admitted, or each search that dropped states had less than the last budget.
-spec fn only_drops_with_memory_to_spare<n>(budgets: [Size], is_admitted: Bool) -> Bool {
+// True if it's admitted, or each search that filled its memory had less than the last budget.
+spec fn admits_filling_last_budget<n>(budgets: [Size], is_admitted: Bool) -> Bool {
   every search_in_stages<n>(_, _, _, bytes, _) returned answer {
-    budgets.last() is some(most) and bytes <= most and (is_admitted or not answer.1 or bytes < most)
+    budgets.last() is some(most)
+      and bytes <= most
+      and (is_admitted or not answer.has_filled_memory or bytes < most)
   }
 }
 
@@ -58,7 +60,8 @@ spec fn cost_for_verdict(found: Solution?, tariff: Tariff) -> Int {
   if tariff.aim is :fewest_flaws { solution.cost - 1 } else { ((solution.cost >> 32) << 32) - 1 }
 }
 
-// What every method keeps true: no drop is forgotten, and only what can't be done is ruled out.
+// What every method keeps true: filling the memory is never forgotten, and only what can't be done
+// is ruled out.
 spec fn Search.follows_from(self, before: Search<n>) -> Bool {
   identical(@floor, before.floor)
     and @shapes == before.shapes
@@ -74,8 +77,8 @@ spec fn Search.follows_from(self, before: Search<n>) -> Bool {
 
 // A sweep with fewer states than the memory holds only leaves some out to save time.
 spec fn has_sweep_overflowed<n>() -> Bool {
-  any Search<n>.sweep(searcher, _, breadth, _) returned (_, true) {
-    breadth.at_first >= searcher.max_states
+  any Search<n>.sweep(searcher, _, breadth, _) returned answer {
+    answer.has_dropped and breadth.at_first >= searcher.max_states
   }
 }
 
@@ -313,8 +316,8 @@ proof fn cuttable_tile_gives_a_bond(floor: Floor, shapes: [Shape], stock: [Tile]
 spec fn Outcome.is_from<n>(self, budgets: [Size]) -> Bool {
   any climb<n>(_, _, _, given) returned found {
     given == budgets
-      and (@layout is none) == (found.0 is none)
-      and @has_dropped == found.1
-      and @has_fewest_pieces == found.2
+      and (@layout is none) == (found.best is none)
+      and @has_filled_memory == found.has_filled_memory
+      and @has_fewest_pieces == found.has_fewest_pieces
   }
 }
