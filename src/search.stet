@@ -43,7 +43,7 @@ pub fn solve(
   standard: Standard = Standard {},
 ) -> Outcome {
   proved require budgets.size > 0 and memory.are_rising(budgets)
-  claim before search(_, _, _, bytes, _) { budgets.has(bytes) }
+  claim before search_by_tariff(_, _, _, bytes, _) { budgets.has(bytes) }
   claim if succeeds and result.layout is some(found) {
     found.room == room
       and found.standard == standard
@@ -85,9 +85,9 @@ pub fn solve(
   tariff = Tariff.new(if can_be_flawed { :fewest_flaws } else { :fewest_cuts }, standard, stock)
   per_word = edge.columns_per_word(shapes)
   Finding { best, has_filled_memory, has_fewest_pieces } = match floor.width.ceil_div(per_word) {
-    1 => climb<1>(floor, shapes, tariff, budgets)
-    2 => climb<2>(floor, shapes, tariff, budgets)
-    3 | 4 => climb<4>(floor, shapes, tariff, budgets)
+    1 => search_in_tiers<1>(floor, shapes, tariff, budgets)
+    2 => search_in_tiers<2>(floor, shapes, tariff, budgets)
+    3 | 4 => search_in_tiers<4>(floor, shapes, tariff, budgets)
     else => fail TooWide { width: floor.width, max_width: 4 * per_word }
   }
 
@@ -158,11 +158,11 @@ fn Finding.without_verdict(take best: Solution?) -> Finding {
 
 // Searches within each budget in turn, from the best solution so far, until one isn't
 // filled. A wide sweep can miss what a narrower one finds, so no budget is passed over.
-fn climb<n>(floor: Floor, shapes: [Shape], tariff: Tariff, budgets: [Size]) -> Finding {
+fn search_in_tiers<n>(floor: Floor, shapes: [Shape], tariff: Tariff, budgets: [Size]) -> Finding {
   proved require tariff.aim is :fewest_flaws
     or (tariff.aim is :fewest_cuts and finds_no_flaws(tariff, shapes))
   proved require memory.are_rising(budgets)
-  claim before search(_, _, _, bytes, _) { budgets.has(bytes) }
+  claim before search_by_tariff(_, _, _, bytes, _) { budgets.has(bytes) }
   claim if result.best is some(solution) { solution.is_costed(floor, shapes, tariff) }
   claim if budgets.size > 0 and bond.is_possible(floor, shapes) { result.best is not none }
   claim if sweeps_missed_nothing<n>()
@@ -180,7 +180,7 @@ fn climb<n>(floor: Floor, shapes: [Shape], tariff: Tariff, budgets: [Size]) -> F
 
   // More memory never loses a layout or a verdict, and never gives a dearer layout.
   claim every count in 0..budgets.size {
-    if climb<n>(floor, shapes, tariff, budgets[..count]) returns lower {
+    if search_in_tiers<n>(floor, shapes, tariff, budgets[..count]) returns lower {
       is_as_cheap(result.best, lower.best)
         and (lower.has_filled_memory or not result.has_filled_memory)
     }
@@ -189,13 +189,13 @@ fn climb<n>(floor: Floor, shapes: [Shape], tariff: Tariff, budgets: [Size]) -> F
   // Unless it has the fewest flaws, it's no dearer than the layout of a run that ignores them.
   claim if result.has_filled_memory
       and tariff.aim is :fewest_flaws
-      and climb<n>(floor, shapes, tariff.ignoring_flaws(), budgets) returns other
+      and search_in_tiers<n>(floor, shapes, tariff.ignoring_flaws(), budgets) returns other
       and other.best is some(plain) {
     result.best is some(ours) and ours.cost <= tariff.of_layout(floor, plain.pieces)
   }
 
   bytes = budgets.last() else return Finding.without_verdict(none)
-  lower = climb<n>(floor, shapes, tariff, budgets[..budgets.size - 1])
+  lower = search_in_tiers<n>(floor, shapes, tariff, budgets[..budgets.size - 1])
   if not lower.has_filled_memory { return lower }
   found = search_in_stages<n>(floor, shapes, tariff, bytes, lower.best)
   if not found.has_filled_memory or tariff.aim is :fewest_cuts or found.best?.cost == 0 {
@@ -203,7 +203,7 @@ fn climb<n>(floor: Floor, shapes: [Shape], tariff: Tariff, budgets: [Size]) -> F
   }
 
   // A search that ignores flaws keeps other edges, and may come on fewer flaws all the same.
-  plain = climb<n>(floor, shapes, tariff.ignoring_flaws(), budgets).best
+  plain = search_in_tiers<n>(floor, shapes, tariff.ignoring_flaws(), budgets).best
   other = plain.map(solution => Solution.of(solution.pieces, floor, tariff))
   Finding.without_verdict(if is_better(other, found.best) { other } else { found.best })
 }
@@ -224,7 +224,7 @@ fn search_in_stages<n>(
     or (tariff.aim is :fewest_cuts and finds_no_flaws(tariff, shapes))
   claim is_as_cheap(result.best, old start)
   claim if result.best is some(solution) { solution.is_costed(floor, shapes, tariff) }
-  claim result.has_filled_memory == has_sweep_overflowed<n>()
+  claim result.has_filled_memory == has_sweep_filled_memory<n>()
   claim if bond.is_possible(floor, shapes) { result.best is not none }
   claim if sweeps_missed_nothing<n>()
       and (not result.has_filled_memory or result.has_fewest_pieces) {
@@ -239,13 +239,13 @@ fn search_in_stages<n>(
 
   if tariff.aim is :fewest_cuts {
     SearchResult { best, has_filled_memory, is_cheapest } =
-      search<n>(floor, shapes, tariff, max_bytes, start)
+      search_by_tariff<n>(floor, shapes, tariff, max_bytes, start)
     proof verdict_follows(floor, shapes, tariff, best)
     proof fewest_pieces_follow(floor, shapes, tariff, tariff.aim, best)
     return Finding { best, has_filled_memory, has_fewest_pieces: is_cheapest }
   }
 
-  var first = search_briefly<n>(floor, shapes, tariff, few_cuts, max_bytes, start)
+  var first = search_brief_stage<n>(floor, shapes, tariff, few_cuts, max_bytes, start)
   if is_better(start, first.best) {
     first = BriefFinding { best: start, has_fewest_pieces: false }
   }
@@ -255,13 +255,13 @@ fn search_in_stages<n>(
   }
 
   SearchResult { best, has_filled_memory, is_cheapest } =
-    search<n>(floor, shapes, tariff, max_bytes, first.best)
+    search_by_tariff<n>(floor, shapes, tariff, max_bytes, first.best)
   proof verdict_follows(floor, shapes, tariff, best)
   found = best else return Finding { best: none, has_filled_memory, has_fewest_pieces: is_cheapest }
   last = if found.cost == first.best?.cost {
     first
   } else {
-    with_fewer_pieces<n>(floor, shapes, tariff, max_bytes, found)
+    search_pieces_stage<n>(floor, shapes, tariff, max_bytes, found)
   }
 
   Finding {
@@ -280,7 +280,7 @@ const few_cuts = 4
 
 // Finds a solution that's no worse. A brief search may take on a flaw to save cuts, but not once a
 // flaw counts as more than all of them.
-fn with_fewer_pieces<n>(
+fn search_pieces_stage<n>(
   floor: Floor,
   shapes: [Shape],
   tariff: Tariff,
@@ -292,14 +292,14 @@ fn with_fewer_pieces<n>(
   claim result.best is some(fewer)
     and fewer.is_costed(floor, shapes, tariff)
     and fewer.cost <= best.cost
-  claim if succeeds { not has_sweep_overflowed<n>() }
+  claim if succeeds { not has_sweep_filled_memory<n>() }
   claim if sweeps_missed_nothing<n>() and result.has_fewest_pieces and result.best is some(fewer) {
     has_fewest_pieces(floor, shapes, tariff, fewer.pieces)
   }
 
   var cuts_per_flaw = first_cuts_per_flaw
   loop {
-    found = search_briefly<n>(floor, shapes, tariff, cuts_per_flaw, max_bytes, best)
+    found = search_brief_stage<n>(floor, shapes, tariff, cuts_per_flaw, max_bytes, best)
     fewer = found.best else return BriefFinding { best, has_fewest_pieces: false }
     if fewer.cost <= best.cost { return found }
     cuts_per_flaw *= 4
@@ -308,7 +308,7 @@ fn with_fewer_pieces<n>(
 
 // Looks for the fewest cuts and then the fewest pieces, with each flaw counted as this many cuts.
 // What it finds is costed by the given tariff.
-fn search_briefly<n>(
+fn search_brief_stage<n>(
   floor: Floor,
   shapes: [Shape],
   tariff: Tariff,
@@ -321,7 +321,7 @@ fn search_briefly<n>(
   claim if result.best is some(solution) { solution.is_costed(floor, shapes, tariff) }
 
   // It can't cost the verdict. Without `succeeds`, this takes minutes to prove.
-  claim if succeeds { not has_sweep_overflowed<n>() }
+  claim if succeeds { not has_sweep_filled_memory<n>() }
   claim if sweeps_missed_nothing<n>()
       and result.has_fewest_pieces
       and result.best is some(solution) {
@@ -335,7 +335,7 @@ fn search_briefly<n>(
   }
 
   start = known.map(solution => Solution.of(solution.pieces, floor, weighted))
-  found = search<n>(floor, shapes, weighted, max_bytes, start)
+  found = search_by_tariff<n>(floor, shapes, weighted, max_bytes, start)
   proof fewest_pieces_follow(floor, shapes, tariff, weighted.aim, found.best)
   proof charges_add_up(tariff, floor, found.best?.pieces else [])
   best = found.best.map(solution => Solution.of(solution.pieces, floor, tariff))
@@ -345,7 +345,7 @@ fn search_briefly<n>(
 // The solution is the cheapest if both halves of its cost are settled, whatever the tariff counts.
 data SearchResult { best: Solution?, has_filled_memory: Bool, is_cheapest: Bool }
 
-fn search<n>(
+fn search_by_tariff<n>(
   floor: Floor,
   shapes: [Shape],
   tariff: Tariff,
@@ -355,7 +355,7 @@ fn search<n>(
   proved require if start is some(solution) { solution.is_costed(floor, shapes, tariff) }
   claim before Frontier.new(states, _, _) { states * frontier.bytes_per_state(n) <= max_bytes }
   claim if result.best is some(solution) { solution.is_costed(floor, shapes, tariff) }
-  claim result.has_filled_memory == has_sweep_overflowed<n>()
+  claim result.has_filled_memory == has_sweep_filled_memory<n>()
   claim if tariff.aim is :fewest_pieces(_) { not result.has_filled_memory }
   claim is_as_cheap(result.best, old start)
   claim if bond.is_possible(floor, shapes) { result.best is not none }
@@ -372,15 +372,15 @@ fn search<n>(
   var known = Search.new<n>(floor, shapes, tariff, max_bytes / frontier.bytes_per_state(n))
   known.best = start
 
-  known.look_quickly()
+  known.sweep_quickly()
   prove if sweeps_missed_nothing<n>() { rules_out(floor, shapes, tariff, known.ruled_out) }
-  unpriced_limit = known.widen_without_prices()
+  unpriced_limit = known.sweep_wider_without_prices()
   known.try_brick_bond()
 
   // Once a sweep has filled the memory, nothing can be called the fewest. So those come last.
-  known.use_all_memory_with_prices()
-  known.use_all_memory_without_prices(unpriced_limit)
-  if not known.has_filled_memory { known.look_for_fewer_pieces() }
+  known.sweep_all_memory_with_prices()
+  known.sweep_all_memory_without_prices(unpriced_limit)
+  if not known.has_filled_memory { known.sweep_for_fewer_pieces() }
   is_cheapest = known.is_settled()
   SearchResult { best: known.best, has_filled_memory: known.has_filled_memory, is_cheapest }
 }
@@ -446,19 +446,19 @@ fn Search.max_brief(self) -> Size { min(@max_states * 7 / 8, max_brief_states) }
 
 fn Search.can_cut(self) -> Bool { @shapes.any(shape => shape.cuts > 0) }
 
-fn Search.look_quickly(edit self) {
+fn Search.sweep_quickly(edit self) {
   // An easy room is done sooner than its prices could be found.
-  @look_for(cost.unlimited, Breadth { at_first: few_states, after_drop: 0 })
+  @sweep_for(cost.unlimited, Breadth { at_first: few_states, after_drop: 0 })
   if @is_settled() { return }
-  @look_for_obstacles()
+  @bound_by_obstacles()
   prove @follows_from(old self)
   if @is_settled() { return }
-  @look_near_bound()
+  @sweep_near_bound()
   prove @follows_from(old self)
-  if not @is_settled() { @widen_with_prices() }
+  if not @is_settled() { @sweep_wider_with_prices() }
 }
 
-fn Search.look_for_obstacles(edit self) {
+fn Search.bound_by_obstacles(edit self) {
   if not @can_cut() { @set_bound(obstacle.bound_for(@floor, @shapes, @tariff)) }
 }
 
@@ -473,7 +473,7 @@ table Try | states: Size | allowance: Cost {
   sixth   | 1024         | cost.of(0, 1)
 }
 
-fn Search.look_near_bound(edit self) {
+fn Search.sweep_near_bound(edit self) {
   // Each piece adds its own error to the bound, so a floor of many pieces needs finer prices.
   pieces = @floor.square_count / tiles.largest_area(@shapes)
   var rounds = min(20 + (100 * pieces).isqrt(), 160)
@@ -484,7 +484,7 @@ fn Search.look_near_bound(edit self) {
 
     @set_bound(market.trade_until(rounds))
     breadth = Breadth { at_first: max(attempt.states, few_states), after_drop: attempt.states }
-    @look_within(attempt.allowance, breadth)
+    @sweep_within(attempt.allowance, breadth)
     if @is_settled() { return }
     rounds += rounds / 5
   }
@@ -493,19 +493,19 @@ fn Search.look_near_bound(edit self) {
 // The wide sweeps take long enough to be worth the best prices.
 const patient_rounds = 500
 
-fn Search.widen_with_prices(edit self) {
+fn Search.sweep_wider_with_prices(edit self) {
   var market = Market.new(@floor, @shapes, @tariff, patient_rounds)
   @set_bound(market.trade_until(patient_rounds))
   for size in quick_sizes(@max_states) {
     breadth = Breadth { at_first: size, after_drop: size }
-    @look_within(0, breadth)
-    @look_for(cost.unlimited, breadth)
+    @sweep_within(0, breadth)
+    @sweep_for(cost.unlimited, breadth)
   }
 
   // Those have often found the best layout, and it then takes few states to rule out a better one.
   states = @max_brief()
   if states > 0 {
-    @look_for(cost.unlimited, Breadth { at_first: states, after_drop: 0 })
+    @sweep_for(cost.unlimited, Breadth { at_first: states, after_drop: 0 })
   }
 }
 
@@ -514,7 +514,7 @@ fn Search.widen_with_prices(edit self) {
 // layout that they'd find by themselves is ever lost.
 //
 // Returns the limit for the next of them.
-fn Search.widen_without_prices(edit self) -> Cost {
+fn Search.sweep_wider_without_prices(edit self) -> Cost {
   claim result >= @max_useful()
 
   bound = @bound.take()
@@ -540,11 +540,11 @@ fn Search.try_brick_bond(edit self) {
 }
 
 // This is only worth its time as a proof, so it stops if it has to drop states.
-fn Search.use_all_memory_with_prices(edit self) {
-  @look_for(@max_for_verdict(), Breadth { at_first: @max_states, after_drop: 0 })
+fn Search.sweep_all_memory_with_prices(edit self) {
+  @sweep_for(@max_for_verdict(), Breadth { at_first: @max_states, after_drop: 0 })
 }
 
-fn Search.use_all_memory_without_prices(edit self, max_cost: Cost) {
+fn Search.sweep_all_memory_without_prices(edit self, max_cost: Cost) {
   proved require max_cost >= @max_useful()
   claim @is_verdict_settled() or @has_filled_memory
 
@@ -555,43 +555,43 @@ fn Search.use_all_memory_without_prices(edit self, max_cost: Cost) {
 
 // Shunning seams keeps a sweep from dead ends, but it can lead one to fill the floor with small
 // tiles where large ones would go. So the last sweeps mind them less, each by a different amount.
-table Glance | states: Size | seam_quarters: Int {
-  first      | 1024         | 1
-  second     | 256          | 3
-  third      | 1024         | 0
-  fourth     | 1024         | 2
+table LastSweep | states: Size | seam_quarters: Int {
+  first         | 1024         | 1
+  second        | 256          | 3
+  third         | 1024         | 0
+  fourth        | 1024         | 2
 }
 
-fn Search.glance(edit self) {
+fn Search.sweep_minding_seams_less(edit self) {
   proved require @is_verdict_settled()
   claim @is_verdict_settled()
 
-  for glance in Glance.all {
-    (states, seam_quarters) = (glance.states, glance.seam_quarters)
-    @look_for(cost.unlimited, Breadth { at_first: states, after_drop: states, seam_quarters })
+  for last in LastSweep.all {
+    (states, seam_quarters) = (last.states, last.seam_quarters)
+    @sweep_for(cost.unlimited, Breadth { at_first: states, after_drop: states, seam_quarters })
   }
 }
 
 // The sweeps that could fill the memory have left the pieces open.
-fn Search.look_for_fewer_pieces(edit self) {
+fn Search.sweep_for_fewer_pieces(edit self) {
   proved require @is_verdict_settled()
   claim @is_verdict_settled()
 
-  @look_for(cost.unlimited, Breadth { at_first: max_brief_states, after_drop: max_brief_states })
-  @glance()
+  @sweep_for(cost.unlimited, Breadth { at_first: max_brief_states, after_drop: max_brief_states })
+  @sweep_minding_seams_less()
 
   // The far end takes new prices, which are only worth it if a tenth of the pieces might be saved.
   best = @best else return
   if @max_useful() - @ruled_out <= best.pieces.size / 10 { return }
-  other = @glance_from_far_end(best)
+  other = @sweep_from_far_end(best)
   if other.cost <= @max_useful() { @best = other }
 }
 
 // A sweep can't see an awkward corner that's ahead of it, but one from the far end begins there.
-fn Search.glance_from_far_end(self, best: Solution) -> Solution {
+fn Search.sweep_from_far_end(self, best: Solution) -> Solution {
   proved require @tariff.aim is not :fewest_flaws, best.is_costed(@floor, @shapes, @tariff)
   claim result.is_costed(@floor, @shapes, @tariff)
-  claim not has_sweep_overflowed<n>()
+  claim not has_sweep_filled_memory<n>()
 
   floor = @floor.turned()
   tariff = if @tariff.aim is :fewest_cuts { @tariff.with_aim(:fewest_pieces(0)) } else { @tariff }
@@ -600,7 +600,7 @@ fn Search.glance_from_far_end(self, best: Solution) -> Solution {
   far.best = Solution.of(best.pieces.map(piece => @floor.turn(piece)), floor, tariff)
   far.patience = @patience
   far.set_bound(market.trade_until(patient_rounds))
-  far.glance()
+  far.sweep_minding_seams_less()
   found = far.best else panic("a search keeps its best solution")
   Solution.of(found.pieces.map(piece => floor.turn(piece)), @floor, @tariff)
 }
@@ -633,12 +633,12 @@ fn Search.set_bound(edit self, take bound: Bound) {
 }
 
 // Sweeps for a better layout that's no more than this above the lowest cost that isn't ruled out.
-fn Search.look_within(edit self, allowance: Cost, breadth: Breadth) {
-  if not @is_settled() { @look_for(@ruled_out + 1 + allowance, breadth) }
+fn Search.sweep_within(edit self, allowance: Cost, breadth: Breadth) {
+  if not @is_settled() { @sweep_for(@ruled_out + 1 + allowance, breadth) }
 }
 
 // Sweeps for a better layout that costs no more than this, unless there can't be one.
-fn Search.look_for(edit self, wanted: Cost, breadth: Breadth) {
+fn Search.sweep_for(edit self, wanted: Cost, breadth: Breadth) {
   max_cost = min(wanted, @max_useful())
   if max_cost > @ruled_out { _ = @sweep_and_record(max_cost, breadth) }
 }

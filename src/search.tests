@@ -88,8 +88,9 @@ test "the look for fewer pieces never takes on a flaw, and still finds the fewes
   (stock, standard) = (random_stock(edit rng) + [cuttable(2, 3)], random_standard(edit rng))
   (floor, shapes) = floor_and_shapes(drawing, stock)
   tariff = Tariff.new(:fewest_flaws, standard, stock)
-  best = search<1>(floor, shapes, tariff, top_budget).best else panic("a 2x3 can be cut to fit")
-  found = with_fewer_pieces<1>(floor, shapes, tariff, top_budget, best, 1)
+  best = search_by_tariff<1>(floor, shapes, tariff, top_budget).best
+    else panic("a 2x3 can be cut to fit")
+  found = search_pieces_stage<1>(floor, shapes, tariff, top_budget, best, 1)
   expect found.has_fewest_pieces
   fewer = try found.best
   expect (cost.major(fewer.cost), cost.minor(fewer.cost), Int(fewer.pieces.size))
@@ -114,14 +115,14 @@ fn expect_plain_layout(drawing: Str, stock: [Tile]) {
   expect unpriced.map(found => as_drawn(floor, found.pieces)) == expected
 
   var wide = Search.new<1>(floor, shapes, by_cuts(), 1 << 20)
-  wide.widen_with_prices()
-  wide.use_all_memory_with_prices()
-  wide.look_for_fewer_pieces()
+  wide.sweep_wider_with_prices()
+  wide.sweep_all_memory_with_prices()
+  wide.sweep_for_fewer_pieces()
   expect wide.is_settled() and wide.best?.cost == least
 
   for max_states in [1, 5, 1000] {
     var near = Search.new<1>(floor, shapes, by_cuts(), max_states)
-    near.look_near_bound()
+    near.sweep_near_bound()
     if least is some(best) { expect near.ruled_out < best }
     if near.is_settled() { expect near.best?.cost == least }
   }
@@ -371,9 +372,9 @@ test "with little memory, no answer has more cuts than the sweeps without prices
   (floor, shapes) = floor_and_shapes(random_drawing(edit rng, 12), random_stock(edit rng))
   max_states = random_few_states(edit rng)
   var unpriced = Search.new<1>(floor, shapes, by_cuts(), max_states)
-  max_cost = unpriced.widen_without_prices()
-  unpriced.use_all_memory_without_prices(max_cost)
-  found = search<1>(floor, shapes, by_cuts(), bytes_for(max_states))
+  max_cost = unpriced.sweep_wider_without_prices()
+  unpriced.sweep_all_memory_without_prices(max_cost)
+  found = search_by_tariff<1>(floor, shapes, by_cuts(), bytes_for(max_states))
   expect cost.major(found.best?.cost else cost.unlimited)
     <= cost.major(unpriced.best?.cost else cost.unlimited)
   expect unpriced.has_filled_memory or not found.has_filled_memory
@@ -426,14 +427,14 @@ test "a sweep that fills the memory admits it, even if its layout meets the boun
   (floor, shapes) = floor_and_shapes(rectangle(5, 5), [cuttable(1, 2)])
   var known = Search.new<1>(floor, shapes, by_cuts(), 30)
   known.ruled_out = cost.of(1, 12)
-  known.use_all_memory_without_prices(cost.unlimited)
+  known.sweep_all_memory_without_prices(cost.unlimited)
   expect known.has_filled_memory and known.is_settled()
 }
 
 test "a sweep that fills the memory admits it, even if it's given up" {
   (floor, shapes) = floor_and_shapes(rectangle(5, 5), [cuttable(1, 2)])
   var known = Search.new<1>(floor, shapes, by_cuts(), 30)
-  known.use_all_memory_with_prices()
+  known.sweep_all_memory_with_prices()
   expect known.has_filled_memory and known.best is none
 }
 

@@ -68,7 +68,7 @@ spec fn Search.follows_from(self, before: Search<n>) -> Bool {
     and identical(@tariff, before.tariff)
     and @max_states == before.max_states
     and @max_useful() <= before.max_useful()
-    and @has_filled_memory == (before.has_filled_memory or has_sweep_overflowed<n>())
+    and @has_filled_memory == (before.has_filled_memory or has_sweep_filled_memory<n>())
     and (@tariff.aim is not :fewest_pieces(_) or @has_filled_memory == before.has_filled_memory)
     and if sweeps_missed_nothing<n>() and rules_out(@floor, @shapes, @tariff, before.ruled_out) {
       rules_out(@floor, @shapes, @tariff, @ruled_out)
@@ -76,7 +76,7 @@ spec fn Search.follows_from(self, before: Search<n>) -> Bool {
 }
 
 // A sweep with fewer states than the memory holds only leaves some out to save time.
-spec fn has_sweep_overflowed<n>() -> Bool {
+spec fn has_sweep_filled_memory<n>() -> Bool {
   any Search<n>.sweep(searcher, _, breadth, _) returned answer {
     answer.has_dropped and breadth.at_first >= searcher.max_states
   }
@@ -314,7 +314,7 @@ proof fn cuttable_tile_gives_a_bond(floor: Floor, shapes: [Shape], stock: [Tile]
 }
 
 spec fn Outcome.is_from<n>(self, budgets: [Size]) -> Bool {
-  any climb<n>(_, _, _, given) returned found {
+  any search_in_tiers<n>(_, _, _, given) returned found {
     given == budgets
       and (@layout is none) == (found.best is none)
       and @has_filled_memory == found.has_filled_memory
