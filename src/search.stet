@@ -156,7 +156,7 @@ fn Finding.without_verdict(take best: Solution?) -> Finding {
   Finding { best, has_filled_memory: true, has_fewest_pieces: false }
 }
 
-// Searches within each budget in turn, from the best solution so far, until one isn't
+// Searches within each budget in turn, from the best solution so far, until one of them isn't
 // filled. A wide sweep can miss what a narrower one finds, so no budget is passed over.
 fn search_in_tiers<n>(floor: Floor, shapes: [Shape], tariff: Tariff, budgets: [Size]) -> Finding {
   proved require tariff.aim is :fewest_flaws
@@ -194,6 +194,8 @@ fn search_in_tiers<n>(floor: Floor, shapes: [Shape], tariff: Tariff, budgets: [S
     result.best is some(ours) and ours.cost <= tariff.of_layout(floor, plain.pieces)
   }
 
+  // Below the lowest tier there's no memory, so it's as good as filled, with nothing found. That
+  // makes the lowest tier run like any other.
   bytes = budgets.last() else return Finding.without_verdict(none)
   lower = search_in_tiers<n>(floor, shapes, tariff, budgets[..budgets.size - 1])
   if not lower.has_filled_memory { return lower }
@@ -202,7 +204,10 @@ fn search_in_tiers<n>(floor: Floor, shapes: [Shape], tariff: Tariff, budgets: [S
     return found
   }
 
-  // A search that ignores flaws keeps other edges, and may come on fewer flaws all the same.
+  // A search that ignores flaws keeps other edges, and may come on fewer flaws all the same. It
+  // starts again from the lowest tier, with none of our layouts, since it has to find just what a
+  // run with neither option would print. The tiers that it repeats are smaller, and add little
+  // time.
   plain = search_in_tiers<n>(floor, shapes, tariff.ignoring_flaws(), budgets).best
   other = plain.map(solution => Solution.of(solution.pieces, floor, tariff))
   Finding.without_verdict(if is_better(other, found.best) { other } else { found.best })
@@ -258,6 +263,8 @@ fn search_in_stages<n>(
     search_by_tariff<n>(floor, shapes, tariff, max_bytes, first.best)
   proof verdict_follows(floor, shapes, tariff, best)
   found = best else return Finding { best: none, has_filled_memory, has_fewest_pieces: is_cheapest }
+
+  // The search for the verdict doesn't count pieces, so a layout of its own may have too many.
   last = if found.cost == first.best?.cost {
     first
   } else {
@@ -593,8 +600,11 @@ fn Search.sweep_from_far_end(self, best: Solution) -> Solution {
   claim result.is_costed(@floor, @shapes, @tariff)
   claim not has_sweep_filled_memory<n>()
 
-  floor = @floor.turned()
+  // A new search has ruled nothing out, so it would think that its verdict was open, and might fill
+  // the memory for it. With flaws counted as 0 cuts, the costs are the same, but there's no
+  // verdict.
   tariff = if @tariff.aim is :fewest_cuts { @tariff.with_aim(:fewest_pieces(0)) } else { @tariff }
+  floor = @floor.turned()
   var market = Market.new(floor, @shapes, tariff, patient_rounds)
   var far = Search.new<n>(floor, @shapes, tariff, @max_states)
   far.best = Solution.of(best.pieces.map(piece => @floor.turn(piece)), floor, tariff)
