@@ -1,7 +1,9 @@
 import random
 import ./flaws { Standard }
 import ./floor { Floor }
+import ./frontier
 import ./layout { Piece }
+import ./memory
 import ./room { Room }
 import ./tariff { Tariff }
 import ./tiles { Shape, Side, Tile, TileSize }
@@ -56,6 +58,14 @@ pub fn floor_and_shapes(drawing: Str, stock: [Tile]) -> (Floor, List<Shape>) {
   shapes = tiles.shapes(stock, floor.height, floor.width)
   (floor, shapes)
 }
+
+// The budgets of a high limit, which begin with the least that a search is ever given.
+pub const ample = memory.Limit { bytes: 256 << 20 }.budgets(2000, 1)
+pub const top_budget = ample[ample.size - 1]
+
+pub fn bytes_for(states: Size) -> Size { states * frontier.bytes_per_state(1) }
+
+pub fn random_few_states(edit rng: random.Rng) -> Size { 1 + rng.below(1 << rng.below(7)) }
 
 pub fn by_cuts() -> Tariff { Tariff.new(:fewest_cuts, Standard {}, []) }
 

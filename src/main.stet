@@ -10,7 +10,7 @@ import ./memory
 import ./offcuts
 import ./report
 import ./room { Room }
-import ./search
+import ./solver
 import ./tiles { Side, Tile, TileSize }
 
 // Lays tiles with the fewest cuts, so that four corners never meet.
@@ -73,22 +73,22 @@ fn read_room(file: cli.File?, max_squares: Size) -> Room {
 
 fn run(options: Options) {
   // The search is given no more than the program, the drawing and the tiles leave of the limit.
-  claim before search.solve(room, stock, budgets, _) {
+  claim before solver.solve(room, stock, budgets, _) {
     every bytes in budgets {
       options.memory.has_room_for(room.height() * room.width, stock.size, bytes)
     }
   }
 
   // The verdict is the search's own, and a room is only called impossible if nothing was dropped.
-  claim search.solve.calls.size <= 1
+  claim solver.solve.calls.size <= 1
   claim before report.write(layout, _, _, has_filled_memory, _) {
-    last search.solve returned outcome
+    last solver.solve returned outcome
       and outcome.layout == layout
       and outcome.has_filled_memory == has_filled_memory
   }
 
   claim if fails :no_layout {
-    last search.solve returned outcome and outcome.layout is none and not outcome.has_filled_memory
+    last solver.solve returned outcome and outcome.layout is none and not outcome.has_filled_memory
   }
 
   // A fitter who may cut a tile larger than 1x1 is never left without a layout.
@@ -98,7 +98,7 @@ fn run(options: Options) {
 
   // It lays the room that was drawn with the tiles and options that were given, and prints just
   // the report.
-  claim before search.solve(room, stock, _, standard) {
+  claim before solver.solve(room, stock, _, standard) {
     stock == options.stock()
       and standard.hides_cuts == options.hide_cuts
       and standard.min_strip == options.min_strip
@@ -107,7 +107,7 @@ fn run(options: Options) {
   }
 
   // The search is the same with --offcuts, and tiles are shared just when it's given.
-  claim before search.solve(room, stock, budgets, _) {
+  claim before solver.solve(room, stock, budgets, _) {
     budgets == options.memory.budgets(room.height() * room.width, stock.size)
   }
 
@@ -139,7 +139,7 @@ fn run(options: Options) {
   room = read_room(options.room, max_squares)
   budgets = limit.budgets(room.height() * room.width, stock.size)
   standard = Standard { hides_cuts: options.hide_cuts, min_strip: options.min_strip }
-  outcome = search.solve(room, stock, budgets, standard) catch e { fail Failure.bad_input("{e}") }
+  outcome = solver.solve(room, stock, budgets, standard) catch e { fail Failure.bad_input("{e}") }
   some(layout) = outcome.layout else {
     fail if outcome.has_filled_memory { Failure.none_found } else { Failure.no_layout }
   }

@@ -3,7 +3,7 @@ import ./flaws { Standard }
 import ./helpers { cuttable, random_drawing, random_standard }
 import ./layout { Piece }
 import ./room { Room }
-import ./search
+import ./solver
 import ./tiles { Side, Tile }
 
 // Lays the shapes in a row, with a gap after each.
@@ -144,7 +144,7 @@ test "it shares as the plain version does in a room, with any standard" (seed: u
   var rng = random.new(seed)
   room = Room.parse(random_drawing(edit rng, 6))
   stock = [cuttable(1 + rng.below(2), 4 + rng.below(12))]
-  layout = search.solve(room, stock, [1 << 20], random_standard(edit rng)).layout
+  layout = solver.solve(room, stock, [1 << 20], random_standard(edit rng)).layout
     else panic("a tile may be cut")
   expect offcuts_taken(layout) == plainly_taken(layout)
 }

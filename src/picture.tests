@@ -1,12 +1,12 @@
 import random
 import ./helpers { cuttable, rectangle, whole }
 import ./room { Room }
-import ./search
+import ./solver
 import ./tiles { Tile }
 
 fn picture_of(drawing: Str, stock: [Tile]) -> Text {
   draw(
-    search.solve(Room.parse(drawing), stock, [1 << 20]).layout else panic("the room can be tiled")
+    solver.solve(Room.parse(drawing), stock, [1 << 20]).layout else panic("the room can be tiled")
   )
 }
 

@@ -2,14 +2,14 @@ import random
 import ./flaws { Standard }
 import ./helpers { cuttable, random_drawing, random_stock }
 import ./room { Room }
-import ./search
+import ./solver
 
 test "the shopping list has one tile for each piece" (seed: u64) {
   var rng = random.new(seed)
   room = Room.parse(random_drawing(edit rng, 6))
   var stock = List<Tile>()
   for tile in random_stock(edit rng) { stock.push_unique(tile) }
-  layout = search.solve(room, stock, [1 << 20]).layout else return
+  layout = solver.solve(room, stock, [1 << 20]).layout else return
   purchases = shopping_list(layout.pieces, stock)
   expect purchases.sum(purchase => purchase.count) == layout.pieces.size
   expect purchases.all(purchase => purchase.tile.may_cut or purchase.to_cut == 0)

@@ -3,7 +3,7 @@ part of search
 
 // This is the part that's only tested: a sweep that dropped nothing found the best that there is
 // within its limit.
-spec fn sweeps_missed_nothing<n>() -> Bool {
+pub spec fn sweeps_missed_nothing<n>() -> Bool {
   every Search<n>.sweep(searcher, max_cost, _, _) returned answer {
     answer.has_dropped
       or rules_out(
@@ -13,10 +13,6 @@ spec fn sweeps_missed_nothing<n>() -> Bool {
         min(max_cost, cost_below(answer.found)),
       )
   }
-}
-
-spec fn no_sweep_missed_anything() -> Bool {
-  sweeps_missed_nothing<1>() and sweeps_missed_nothing<2>() and sweeps_missed_nothing<4>()
 }
 
 // True if no layout costs this or less.
@@ -46,7 +42,7 @@ spec fn is_as_cheap(ours: Solution?, other: Solution?) -> Bool {
 }
 
 // True if it's admitted, or each search that filled its memory had less than the last budget.
-spec fn admits_filling_last_budget<n>(budgets: [Size], is_admitted: Bool) -> Bool {
+pub spec fn admits_filling_last_budget<n>(budgets: [Size], is_admitted: Bool) -> Bool {
   every search_in_stages<n>(_, _, _, bytes, _) returned answer {
     budgets.last() is some(most)
       and bytes <= most
@@ -104,7 +100,7 @@ spec fn Solution.is_costed(self, floor: Floor, shapes: [Shape], tariff: Tariff) 
   @cost == tariff.of_layout(floor, @pieces) and every piece in @pieces { shapes.has(piece.shape) }
 }
 
-spec fn is_layout(floor: Floor, shapes: [Shape], pieces: [Piece]) -> Bool {
+pub spec fn is_layout(floor: Floor, shapes: [Shape], pieces: [Piece]) -> Bool {
   pieces.size > 0 and floor.is_tiled_by(pieces, shapes) and layout.has_no_crossroads(pieces)
 }
 
@@ -118,7 +114,12 @@ spec fn finds_no_flaws(tariff: Tariff, shapes: [Shape]) -> Bool {
 
 // True if no layout has fewer flaws than what was found, or as few with fewer cuts. If nothing was
 // found, there's no layout.
-spec fn has_fewest_flaws(floor: Floor, shapes: [Shape], tariff: Tariff, found: Solution?) -> Bool {
+pub spec fn has_fewest_flaws(
+  floor: Floor,
+  shapes: [Shape],
+  tariff: Tariff,
+  found: Solution?,
+) -> Bool {
   opaque
 
   every pieces: List<Piece> {
@@ -134,7 +135,12 @@ spec fn is_no_worse(floor: Floor, tariff: Tariff, ours: [Piece], other: [Piece])
 }
 
 // True if no layout with as few flaws and as few cuts has fewer pieces.
-spec fn has_fewest_pieces(floor: Floor, shapes: [Shape], tariff: Tariff, ours: [Piece]) -> Bool {
+pub spec fn has_fewest_pieces(
+  floor: Floor,
+  shapes: [Shape],
+  tariff: Tariff,
+  ours: [Piece],
+) -> Bool {
   opaque
 
   every pieces: List<Piece> {
@@ -221,103 +227,5 @@ proof fn fewest_pieces_follow(
       counts_fit(floor, shapes, weighted, pieces)
       charges_add_up(weighted, floor, pieces)
     }
-  }
-}
-
-spec fn is_made_as_charged(
-  floor: Floor,
-  room: Room,
-  tariff: Tariff,
-  laid: [Piece],
-  made: [Piece],
-) -> Bool {
-  made.size == laid.size
-    and layout.cuts_in(made) <= layout.cuts_in(laid)
-    and tariff.standard.flaws_in(room, made) <= tariff.flaws_in(floor, laid)
-}
-
-// True if no layout that keeps the rules has fewer flaws, or as few with fewer cuts. If nothing was
-// found, none keeps them.
-spec fn no_layout_is_better(room: Room, stock: [Tile], standard: Standard, found: Layout?) -> Bool {
-  every pieces: List<Piece> {
-    if pieces.size > 0 and layout.keeps_the_rules(room, stock, pieces) {
-      found is some(ours)
-        and (standard.flaws_in(room, ours.pieces), layout.cuts_in(ours.pieces))
-          <= (standard.flaws_in(room, pieces), layout.cuts_in(pieces))
-    }
-  }
-}
-
-spec fn no_layout_has_fewer_pieces(
-  room: Room,
-  stock: [Tile],
-  standard: Standard,
-  found: Layout?,
-) -> Bool {
-  every pieces: List<Piece> {
-    if pieces.size > 0
-        and layout.keeps_the_rules(room, stock, pieces)
-        and found is some(ours)
-        and standard.flaws_in(room, pieces) <= standard.flaws_in(room, ours.pieces)
-        and layout.cuts_in(pieces) <= layout.cuts_in(ours.pieces) {
-      ours.pieces.size <= pieces.size
-    }
-  }
-}
-
-proof fn floor_stands_for_room(
-  floor: Floor,
-  shapes: [Shape],
-  tariff: Tariff,
-  room: Room,
-  stock: [Tile],
-  best: Solution?,
-  checked: Layout?,
-) {
-  require floor.is_view_of(room), tiles.has_every_shape(shapes, stock, floor.height, floor.width)
-  require tariff.is_for(stock), (best is none) == (checked is none)
-  require if best is some(laid) and checked is some(made) {
-    is_made_as_charged(floor, room, tariff, laid.pieces, made.pieces)
-  }
-
-  claim if has_fewest_flaws(floor, shapes, tariff, best) {
-    no_layout_is_better(room, stock, tariff.standard, checked)
-  }
-
-  claim if best is some(laid) and has_fewest_pieces(floor, shapes, tariff, laid.pieces) {
-    no_layout_has_fewer_pieces(room, stock, tariff.standard, checked)
-  }
-
-  prove every pieces: List<Piece> {
-    if pieces.size > 0 and layout.keeps_the_rules(room, stock, pieces) {
-      seen = floor.view_all(pieces, shapes)
-      is_layout(floor, shapes, seen)
-        and layout.cuts_in(seen) <= layout.cuts_in(pieces)
-        and tariff.flaws_in(floor, seen) <= tariff.standard.flaws_in(room, pieces)
-    }
-  } by {
-    every_layout_can_be_swept(floor, shapes, room, stock, pieces)
-    no_layout_is_overcharged(tariff, floor, room, stock, pieces, floor.view_all(pieces, shapes))
-  }
-}
-
-proof fn cuttable_tile_gives_a_bond(floor: Floor, shapes: [Shape], stock: [Tile]) {
-  require floor.width <= floor.height
-  require tiles.has_every_shape(shapes, stock, floor.height, floor.width)
-  claim if floor.width > 0 and stock.any(tile => tile.may_cut and tile.size.long > 1) {
-    bond.is_possible(floor, shapes)
-  }
-
-  if stock.first_where(tile => tile.may_cut and tile.size.long > 1) is some(tile) {
-    prove tile.cuts_for(1, 1) is not none and tile.cuts_for(1, 2) is not none
-  }
-}
-
-spec fn Outcome.is_from<n>(self, budgets: [Size]) -> Bool {
-  any search_in_tiers<n>(_, _, _, given) returned found {
-    given == budgets
-      and (@layout is none) == (found.best is none)
-      and @has_filled_memory == found.has_filled_memory
-      and @has_fewest_pieces == found.has_fewest_pieces
   }
 }
