@@ -5,13 +5,13 @@ import ./bond
 import ./bound { Bound, Goal, no_layout_is_below_the_bound, whole_tiles_cost_less_than_a_cut }
 import ./cost { Cost }
 import ./edge { Move, Packing, Step }
-import ./floor { Floor, tiling_has_few_pieces }
+import ./floor { Floor }
 import ./frontier { Frontier, Ranking }
 import ./layout { Piece }
 import ./market { Market }
-import ./memory
 import ./obstacle
-import ./tariff { Aim, Tariff, aim_changes_no_flaws, charges_add_up }
+import ./solution { Solution, is_as_cheap }
+import ./tariff { Tariff }
 import ./tiles { Shape }
 
 // How many states a sweep keeps. Once it has dropped any it can't rule anything out, so it may go
@@ -23,229 +23,8 @@ data Breadth { at_first: Size, after_drop: Size, seam_quarters: Int = 6 }
 // doesn't depend on which were dropped.
 const few_states = 256
 
-// The pieces are in the floor's own coordinates.
-pub data Solution { cost: Cost, pieces: List<Piece> } where cost >= 0
-
-fn Solution.of(take pieces: List<Piece>, floor: Floor, tariff: Tariff) -> Solution {
-  claim result.cost == tariff.of_layout(floor, result.pieces) and result.pieces == old pieces
-
-  Solution { cost: tariff.cost_of(floor, pieces), pieces }
-}
-
-// Any solution is better than none.
-fn is_better(ours: read Solution?, other: read Solution?) -> Bool {
-  solution = ours else return false
-  if other is some(theirs) { solution.cost < theirs.cost } else { true }
-}
-
-// The best solution, and how sure it is. The memory is filled when a sweep has all of it and still
-// drops states, and that alone costs the verdict on flaws and cuts.
-pub data Finding { best: Solution?, has_filled_memory: Bool, has_fewest_pieces: Bool }
-
-fn Finding.without_verdict(take best: Solution?) -> Finding {
-  Finding { best, has_filled_memory: true, has_fewest_pieces: false }
-}
-
-// Searches within each budget in turn, from the best solution so far, until one of them isn't
-// filled. A wide sweep can miss what a narrower one finds, so no budget is passed over.
-pub fn search_in_tiers<n>(
-  floor: Floor,
-  shapes: [Shape],
-  tariff: Tariff,
-  budgets: [Size],
-) -> Finding {
-  proved require tariff.aim is :fewest_flaws
-    or (tariff.aim is :fewest_cuts and finds_no_flaws(tariff, shapes))
-  proved require memory.are_rising(budgets)
-  claim before search_by_tariff(_, _, _, bytes, _) { budgets.has(bytes) }
-  claim if result.best is some(solution) { solution.is_costed(floor, shapes, tariff) }
-  claim if budgets.size > 0 and bond.is_possible(floor, shapes) { result.best is not none }
-  claim if sweeps_missed_nothing<n>()
-      and (not result.has_filled_memory or result.has_fewest_pieces) {
-    has_fewest_flaws(floor, shapes, tariff, result.best)
-  }
-
-  claim if sweeps_missed_nothing<n>()
-      and result.has_fewest_pieces
-      and result.best is some(solution) {
-    has_fewest_pieces(floor, shapes, tariff, solution.pieces)
-  }
-
-  claim admits_filling_last_budget<n>(budgets, result.has_filled_memory)
-
-  // More memory never loses a layout or a verdict, and never gives a dearer layout.
-  claim every count in 0..budgets.size {
-    if search_in_tiers<n>(floor, shapes, tariff, budgets[..count]) returns lower {
-      is_as_cheap(result.best, lower.best)
-        and (lower.has_filled_memory or not result.has_filled_memory)
-    }
-  }
-
-  // Unless it has the fewest flaws, it's no dearer than the layout of a run that ignores them.
-  claim if result.has_filled_memory
-      and tariff.aim is :fewest_flaws
-      and search_in_tiers<n>(floor, shapes, tariff.ignoring_flaws(), budgets) returns other
-      and other.best is some(plain) {
-    result.best is some(ours) and ours.cost <= tariff.of_layout(floor, plain.pieces)
-  }
-
-  // Below the lowest tier there's no memory, so it's as good as filled, with nothing found. That
-  // makes the lowest tier run like any other.
-  bytes = budgets.last() else return Finding.without_verdict(none)
-  lower = search_in_tiers<n>(floor, shapes, tariff, budgets[..budgets.size - 1])
-  if not lower.has_filled_memory { return lower }
-  found = search_in_stages<n>(floor, shapes, tariff, bytes, lower.best)
-  if not found.has_filled_memory or tariff.aim is :fewest_cuts or found.best?.cost == 0 {
-    return found
-  }
-
-  // A search that ignores flaws keeps other edges, and may come on fewer flaws all the same. It
-  // starts again from the lowest tier, with none of our layouts, since it has to find just what a
-  // run with neither option would print. The tiers that it repeats are smaller, and add little
-  // time.
-  plain = search_in_tiers<n>(floor, shapes, tariff.ignoring_flaws(), budgets).best
-  other = plain.map(solution => Solution.of(solution.pieces, floor, tariff))
-  Finding.without_verdict(if is_better(other, found.best) { other } else { found.best })
-}
-
-// A cost only has room for two counts, so flaws take more than one search. It begins with a brief
-// one that counts a flaw as a few cuts. That settles most rooms, and since it prefers large pieces,
-// it comes to fewer dead ends than the search for the verdict would.
-fn search_in_stages<n>(
-  floor: Floor,
-  shapes: [Shape],
-  tariff: Tariff,
-  max_bytes: Size,
-  take start: Solution?,
-) -> Finding {
-  require bound.can_price(floor, tariff)
-  proved require if start is some(solution) { solution.is_costed(floor, shapes, tariff) }
-  proved require tariff.aim is :fewest_flaws
-    or (tariff.aim is :fewest_cuts and finds_no_flaws(tariff, shapes))
-  claim is_as_cheap(result.best, old start)
-  claim if result.best is some(solution) { solution.is_costed(floor, shapes, tariff) }
-  claim result.has_filled_memory == has_sweep_filled_memory<n>()
-  claim if bond.is_possible(floor, shapes) { result.best is not none }
-  claim if sweeps_missed_nothing<n>()
-      and (not result.has_filled_memory or result.has_fewest_pieces) {
-    has_fewest_flaws(floor, shapes, tariff, result.best)
-  }
-
-  claim if sweeps_missed_nothing<n>()
-      and result.has_fewest_pieces
-      and result.best is some(solution) {
-    has_fewest_pieces(floor, shapes, tariff, solution.pieces)
-  }
-
-  if tariff.aim is :fewest_cuts {
-    SearchResult { best, has_filled_memory, is_cheapest } =
-      search_by_tariff<n>(floor, shapes, tariff, max_bytes, start)
-    proof verdict_follows(floor, shapes, tariff, best)
-    proof fewest_pieces_follow(floor, shapes, tariff, tariff.aim, best)
-    return Finding { best, has_filled_memory, has_fewest_pieces: is_cheapest }
-  }
-
-  var first = search_brief_stage<n>(floor, shapes, tariff, few_cuts, max_bytes, start)
-  if is_better(start, first.best) {
-    first = BriefFinding { best: start, has_fewest_pieces: false }
-  }
-
-  if first.has_fewest_pieces and first.best is some(flawless) and cost.major(flawless.cost) == 0 {
-    return Finding { best: first.best, has_filled_memory: false, has_fewest_pieces: true }
-  }
-
-  SearchResult { best, has_filled_memory, is_cheapest } =
-    search_by_tariff<n>(floor, shapes, tariff, max_bytes, first.best)
-  proof verdict_follows(floor, shapes, tariff, best)
-  found = best else return Finding { best: none, has_filled_memory, has_fewest_pieces: is_cheapest }
-
-  // The search for the verdict doesn't count pieces, so a layout of its own may have too many.
-  last = if found.cost == first.best?.cost {
-    first
-  } else {
-    search_pieces_stage<n>(floor, shapes, tariff, max_bytes, found)
-  }
-
-  Finding {
-    best: last.best,
-    has_filled_memory,
-    has_fewest_pieces: is_cheapest and last.has_fewest_pieces,
-  }
-}
-
-// A brief search can't fill the memory. If it settled the pieces, no layout with as few flaws and
-// cuts has fewer.
-data BriefFinding { best: Solution?, has_fewest_pieces: Bool }
-
-// Prices are best if a flaw counts as no more than this.
-const few_cuts = 4
-
-// Finds a solution that's no worse. A brief search may take on a flaw to save cuts, but not once a
-// flaw counts as more than all of them.
-fn search_pieces_stage<n>(
-  floor: Floor,
-  shapes: [Shape],
-  tariff: Tariff,
-  max_bytes: Size,
-  best: Solution,
-  first_cuts_per_flaw: u32 = few_cuts,
-) -> BriefFinding {
-  proved require tariff.aim is :fewest_flaws, best.is_costed(floor, shapes, tariff)
-  claim result.best is some(fewer)
-    and fewer.is_costed(floor, shapes, tariff)
-    and fewer.cost <= best.cost
-  claim if succeeds { not has_sweep_filled_memory<n>() }
-  claim if sweeps_missed_nothing<n>() and result.has_fewest_pieces and result.best is some(fewer) {
-    has_fewest_pieces(floor, shapes, tariff, fewer.pieces)
-  }
-
-  var cuts_per_flaw = first_cuts_per_flaw
-  loop {
-    found = search_brief_stage<n>(floor, shapes, tariff, cuts_per_flaw, max_bytes, best)
-    fewer = found.best else return BriefFinding { best, has_fewest_pieces: false }
-    if fewer.cost <= best.cost { return found }
-    cuts_per_flaw *= 4
-  }
-}
-
-// Looks for the fewest cuts and then the fewest pieces, with each flaw counted as this many cuts.
-// What it finds is costed by the given tariff.
-fn search_brief_stage<n>(
-  floor: Floor,
-  shapes: [Shape],
-  tariff: Tariff,
-  cuts_per_flaw: u32,
-  max_bytes: Size,
-  known: read Solution?,
-) -> BriefFinding {
-  proved require tariff.aim is :fewest_flaws
-  proved require if known is some(solution) { solution.is_costed(floor, shapes, tariff) }
-  claim if result.best is some(solution) { solution.is_costed(floor, shapes, tariff) }
-
-  // It can't cost the verdict. Without `succeeds`, this takes minutes to prove.
-  claim if succeeds { not has_sweep_filled_memory<n>() }
-  claim if sweeps_missed_nothing<n>()
-      and result.has_fewest_pieces
-      and result.best is some(solution) {
-    has_fewest_pieces(floor, shapes, tariff, solution.pieces)
-      and if solution.cost >> 32 == 0 { has_fewest_flaws(floor, shapes, tariff, result.best) }
-  }
-
-  weighted = tariff.with_aim(:fewest_pieces(cuts_per_flaw))
-  if not bound.can_price(floor, weighted) {
-    return BriefFinding { best: none, has_fewest_pieces: false }
-  }
-
-  start = known.map(solution => Solution.of(solution.pieces, floor, weighted))
-  found = search_by_tariff<n>(floor, shapes, weighted, max_bytes, start)
-  proof fewest_pieces_follow(floor, shapes, tariff, weighted.aim, found.best)
-  proof charges_add_up(tariff, floor, found.best?.pieces else [])
-  best = found.best.map(solution => Solution.of(solution.pieces, floor, tariff))
-  BriefFinding { best, has_fewest_pieces: found.is_cheapest }
-}
-
 // The solution is the cheapest if both halves of its cost are settled, whatever the tariff counts.
-data SearchResult { best: Solution?, has_filled_memory: Bool, is_cheapest: Bool }
+pub data SearchResult { best: Solution?, has_filled_memory: Bool, is_cheapest: Bool }
 
 pub fn search_by_tariff<n>(
   floor: Floor,

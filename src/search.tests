@@ -4,12 +4,11 @@ import ./helpers {
   ample, as_drawn, by_cuts, bytes_for, cuttable, floor_and_shapes, house_room, house_stocks,
   random_drawing, random_few_states, random_standard, random_stock, rectangle, top_budget, whole,
 }
-import ./flaws { Standard }
 import ./layout { Piece }
 import ./model
 import ./plain
 import ./room { Room }
-import ./solver { Outcome, solve }
+import ./solver { solve }
 import ./tiles { Tile }
 
 // One sweep, with no prices to guide it.
@@ -17,22 +16,6 @@ fn sweep(floor: Floor, shapes: [Shape], max_states: Size, max_cost: Cost) -> Swe
   breadth = Breadth { at_first: max_states, after_drop: max_states }
   var patience = Int.max_value()
   Search.new<1>(floor, shapes, by_cuts(), max_states).sweep(max_cost, breadth, edit patience)
-}
-
-// At one cut for a flaw, many small rooms are cheaper with a flaw that they needn't have.
-test "the look for fewer pieces never takes on a flaw, and still finds the fewest" (seed: u64) {
-  var rng = random.new(seed)
-  drawing = random_drawing(edit rng, 5)
-  (stock, standard) = (random_stock(edit rng) + [cuttable(2, 3)], random_standard(edit rng))
-  (floor, shapes) = floor_and_shapes(drawing, stock)
-  tariff = Tariff.new(:fewest_flaws, standard, stock)
-  best = search_by_tariff<1>(floor, shapes, tariff, top_budget).best
-    else panic("a 2x3 can be cut to fit")
-  found = search_pieces_stage<1>(floor, shapes, tariff, top_budget, best, 1)
-  expect found.has_fewest_pieces
-  fewer = try found.best
-  expect (cost.major(fewer.cost), cost.minor(fewer.cost), Int(fewer.pieces.size))
-    == model.fewest_flaws(drawing, stock, standard)
 }
 
 fn cost_of(pieces: [Piece]) -> Cost { pieces.sum(piece => cost.of(piece.shape.cuts, 1)) }
@@ -80,20 +63,6 @@ test "it agrees with the plain sweep when only the crossroads rule out a layout"
 test "it agrees with the plain sweep in part of the cloakroom" {
   drawing = house_room("cloakroom").lines().map(line => line[5..]).join("\n")
   expect_plain_layout(drawing, house_stocks[each(0..3)])
-}
-
-// By itself, the search for the verdict only comes to dead ends in the first, and gets too low a
-// bound in the second.
-test "the first brief search saves these rooms their verdicts" {
-  tried: (Text, List<Tile>, Int) = each(
-    (house_room("l-hallway"), house_stocks[2], 13),
-    (rectangle(23, 23), [cuttable(3, 4), cuttable(6, 6)], 3),
-  )
-  (drawing, stock, cuts) = tried
-  outcome = solve(Room.parse(drawing), stock, [16 << 20], Standard { min_strip: 2 })
-  expect not outcome.has_filled_memory
-    and outcome.layout?.flaws() == 0
-    and outcome.layout?.cuts() == cuts
 }
 
 // Sweeps that go by prices alone can end with dozens of cuts in rooms like these.
@@ -174,49 +143,6 @@ test "with little memory, no answer has more cuts than the sweeps without prices
   expect cost.major(found.best?.cost else cost.unlimited)
     <= cost.major(unpriced.best?.cost else cost.unlimited)
   expect unpriced.has_filled_memory or not found.has_filled_memory
-}
-
-// A few states are seldom enough for an open floor with one or two small tiles.
-fn random_hard_case(edit rng: random.Rng) -> (Room, List<Tile>) {
-  (height, width, gap) = (7 + rng.below(6), 7 + rng.below(6), rng.below(4))
-  drawing = "{"#".repeat(gap)}{".".repeat(width - gap)}\n".repeat(1 + rng.below(3))
-    + rectangle(height, width)
-  stock = List.filled_by(1 + rng.below(2), _ => {
-    (a, b) = (1 + rng.below(3), 2 + rng.below(3))
-    if rng.below(4) == 0 { whole(a, b) } else { cuttable(a, b) }
-  })
-
-  (Room.parse(drawing), stock)
-}
-
-fn flaws_and_cuts(outcome: Outcome) -> (Int, Int)? {
-  outcome.layout.map(layout => (layout.flaws(), layout.cuts()))
-}
-
-test "more memory never loses a layout or a verdict, or gives more flaws or cuts" (seed: u64) {
-  var rng = random.new(seed)
-  (room, stock) = random_hard_case(edit rng)
-  standard = if rng.below(2) == 0 { Standard {} } else { random_standard(edit rng) }
-  budgets = [3, 5, 8, 12, 20].map(states => bytes_for(states))
-  outcomes = List.filled_by(budgets.size, at => solve(room, stock, budgets[..at + 1], standard))
-  for at in 1..outcomes.size {
-    expect outcomes[at - 1].has_filled_memory or not outcomes[at].has_filled_memory
-    lower = flaws_and_cuts(outcomes[at - 1]) else continue
-    expect flaws_and_cuts(outcomes[at]) is some(higher) and higher <= lower
-  }
-}
-
-test "asking for fewer flaws never gives more of them, or as many with more cuts" (seed: u64) {
-  var rng = random.new(seed)
-  (room, stock) = random_hard_case(edit rng)
-  standard = random_standard(edit rng)
-  budgets = [3, 8, 20].map(states => bytes_for(states))[..1 + rng.below(3)]
-  plain = solve(room, stock, budgets).layout else return
-  flaws = plain.pieces.sum(
-    piece => Int(standard.flaws(room, standard.with_best_tile(room, stock, piece)))
-  )
-  expect flaws_and_cuts(solve(room, stock, budgets, standard)) is some(asked)
-    and asked <= (flaws, plain.cuts())
 }
 
 test "a sweep that fills the memory admits it, even if its layout meets the bound" {

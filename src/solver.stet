@@ -1,5 +1,8 @@
 // Takes a room and its tiles to a checked layout. Everything below this works on the floor as the
-// sweep sees it.
+// sweep sees it, in these levels:
+// - tiers.stet searches within each tier of the memory in turn.
+// - stages.stet runs the searches that one tier takes.
+// - search.stet runs the sweeps that one search takes.
 part solver_proofs
 
 import system
@@ -10,11 +13,11 @@ import ./floor { Floor, every_layout_can_be_swept }
 import ./layout { Layout, Piece }
 import ./memory
 import ./room { Room }
-import ./search {
-  Solution, admits_filling_last_budget, has_fewest_flaws, has_fewest_pieces, is_layout,
-  search_by_tariff, search_in_tiers, sweeps_missed_nothing,
-}
+import ./search { search_by_tariff, sweeps_missed_nothing }
+import ./solution { Solution }
+import ./stages { has_fewest_flaws, has_fewest_pieces, is_layout }
 import ./tariff { Tariff, no_layout_is_overcharged, no_piece_is_undercharged }
+import ./tiers { admits_filling_last_budget, search_in_tiers }
 import ./tiles { Shape, Tile }
 
 pub data TooWide { width: Int, max_width: Int }
