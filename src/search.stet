@@ -1,5 +1,6 @@
-// Sweeps across the floor, and returns the best layout that it can find in the memory that it has.
-part search_proofs
+// One search, for the cheapest layout by one tariff within one budget. This file has what it knows,
+// and the order of its sweeps. Each is a pass across the floor, and they widen as they go.
+part search_pieces, search_proofs, search_sweep
 
 import ./bond
 import ./bound { Bound, Goal, no_layout_is_below_the_bound, whole_tiles_cost_less_than_a_cut }
@@ -13,15 +14,6 @@ import ./obstacle
 import ./solution { Solution, is_as_cheap }
 import ./tariff { Tariff }
 import ./tiles { Shape }
-
-// How many states a sweep keeps. Once it has dropped any it can't rule anything out, so it may go
-// on with fewer, just to find a layout. With 0, it stops there. In choosing which to keep, a sweep
-// with prices counts each seam as this many quarters of a minor.
-data Breadth { at_first: Size, after_drop: Size, seam_quarters: Int = 6 }
-
-// Enough for all of a small or narrow room's cheapest layouts, so that the choice among them
-// doesn't depend on which were dropped.
-const few_states = 256
 
 // The solution is the cheapest if both halves of its cost are settled, whatever the tariff counts.
 pub data SearchResult { best: Solution?, has_filled_memory: Bool, is_cheapest: Bool }
@@ -65,13 +57,6 @@ pub fn search_by_tariff<n>(
   is_cheapest = known.is_settled()
   SearchResult { best: known.best, has_filled_memory: known.has_filled_memory, is_cheapest }
 }
-
-// Once the verdict is settled, the search only looks briefly for fewer pieces. Its sweeps may keep
-// this many states, and go on as usual until they've visited this many in all, which takes about a
-// tenth of a second. After that, each is narrow enough to cross the floor in this many more.
-const max_brief_states = 1 << 16
-const patient_visits = 4_000_000
-const hasty_visits = 1_500_000
 
 // The search closes in from both sides. Only the bound, or a sweep that dropped nothing, may raise
 // ruled_out.
@@ -122,10 +107,34 @@ fn Search.max_for_verdict(self) -> Cost {
 
 fn Search.is_verdict_settled(self) -> Bool { @ruled_out >= @max_for_verdict() }
 
-// At a low limit, it can take most of the memory to settle even an easy room's pieces.
-fn Search.max_brief(self) -> Size { min(@max_states * 7 / 8, max_brief_states) }
-
 fn Search.can_cut(self) -> Bool { @shapes.any(shape => shape.cuts > 0) }
+
+fn Search.set_bound(edit self, take bound: Bound) {
+  proved require bound.is_safe(@floor, @shapes, @tariff)
+
+  spec given = bound
+  prove every pieces: List<Piece> {
+    if @floor.is_tiled_by(pieces, @shapes) {
+      if given.least_cost() returns least { least <= @tariff.of_layout(@floor, pieces) }
+    }
+  } by {
+    no_layout_is_below_the_bound(given, @floor, @shapes, @tariff, pieces)
+  }
+
+  prove every pieces: List<Piece> {
+    if @floor.is_tiled_by(pieces, @shapes) and not @can_cut() {
+      @tariff.of_layout(@floor, pieces) < cost.of(1, 0)
+    }
+  } by {
+    whole_tiles_cost_less_than_a_cut(given, @floor, @shapes, @tariff, pieces)
+  }
+
+  // A layout that needs a cut can't be made from whole tiles.
+  least_cost = bound.least_cost()
+  is_impossible = cost.major(least_cost) > 0 and not @can_cut()
+  @ruled_out = if is_impossible { cost.unlimited } else { max(@ruled_out, least_cost - 1) }
+  @bound = bound
+}
 
 fn Search.sweep_quickly(edit self) {
   // An easy room is done sooner than its prices could be found.
@@ -210,6 +219,24 @@ fn Search.sweep_wider_without_prices(edit self) -> Cost {
   max_cost
 }
 
+const min_sweep_size = 256
+const widening = 16
+
+// Narrower sweeps miss many rooms that this settles in a few hundredths of a second.
+const useful_sweep_size = 2700
+
+// Counts down from the limit, so that these sweeps add little to the time of one that reaches it.
+fn quick_sizes(max_states: Size) -> List<Size> {
+  var sizes = List<Size>()
+  var size = max(max_states / widening, min(max_states / 2, useful_sweep_size))
+  while size >= min_sweep_size {
+    sizes.push(size)
+    size /= widening
+  }
+
+  sizes.reversed()
+}
+
 // Every edge that a sweep keeps may come to a dead end, so this is the layout to fall back on. It
 // comes after the quick sweeps, which might do worse if its cost were their limit.
 fn Search.try_brick_bond(edit self) {
@@ -232,213 +259,4 @@ fn Search.sweep_all_memory_without_prices(edit self, max_cost: Cost) {
   if @is_verdict_settled() { return }
   @bound = none
   _ = @sweep_and_record(max_cost, Breadth { at_first: @max_states, after_drop: @max_states })
-}
-
-// Shunning seams keeps a sweep from dead ends, but it can lead one to fill the floor with small
-// tiles where large ones would go. So the last sweeps mind them less, each by a different amount.
-table LastSweep | states: Size | seam_quarters: Int {
-  first         | 1024         | 1
-  second        | 256          | 3
-  third         | 1024         | 0
-  fourth        | 1024         | 2
-}
-
-fn Search.sweep_minding_seams_less(edit self) {
-  proved require @is_verdict_settled()
-  claim @is_verdict_settled()
-
-  for last in LastSweep.all {
-    (states, seam_quarters) = (last.states, last.seam_quarters)
-    @sweep_for(cost.unlimited, Breadth { at_first: states, after_drop: states, seam_quarters })
-  }
-}
-
-// The sweeps that could fill the memory have left the pieces open.
-fn Search.sweep_for_fewer_pieces(edit self) {
-  proved require @is_verdict_settled()
-  claim @is_verdict_settled()
-
-  @sweep_for(cost.unlimited, Breadth { at_first: max_brief_states, after_drop: max_brief_states })
-  @sweep_minding_seams_less()
-
-  // The far end takes new prices, which are only worth it if a tenth of the pieces might be saved.
-  best = @best else return
-  if @max_useful() - @ruled_out <= best.pieces.size / 10 { return }
-  other = @sweep_from_far_end(best)
-  if other.cost <= @max_useful() { @best = other }
-}
-
-// A sweep can't see an awkward corner that's ahead of it, but one from the far end begins there.
-fn Search.sweep_from_far_end(self, best: Solution) -> Solution {
-  proved require @tariff.aim is not :fewest_flaws, best.is_costed(@floor, @shapes, @tariff)
-  claim result.is_costed(@floor, @shapes, @tariff)
-  claim not has_sweep_filled_memory<n>()
-
-  // A new search has ruled nothing out, so it would think that its verdict was open, and might fill
-  // the memory for it. With flaws counted as 0 cuts, the costs are the same, but there's no
-  // verdict.
-  tariff = if @tariff.aim is :fewest_cuts { @tariff.with_aim(:fewest_pieces(0)) } else { @tariff }
-  floor = @floor.turned()
-  var market = Market.new(floor, @shapes, tariff, patient_rounds)
-  var far = Search.new<n>(floor, @shapes, tariff, @max_states)
-  far.best = Solution.of(best.pieces.map(piece => @floor.turn(piece)), floor, tariff)
-  far.patience = @patience
-  far.set_bound(market.trade_until(patient_rounds))
-  far.sweep_minding_seams_less()
-  found = far.best else panic("a search keeps its best solution")
-  Solution.of(found.pieces.map(piece => floor.turn(piece)), @floor, @tariff)
-}
-
-fn Search.set_bound(edit self, take bound: Bound) {
-  proved require bound.is_safe(@floor, @shapes, @tariff)
-
-  spec given = bound
-  prove every pieces: List<Piece> {
-    if @floor.is_tiled_by(pieces, @shapes) {
-      if given.least_cost() returns least { least <= @tariff.of_layout(@floor, pieces) }
-    }
-  } by {
-    no_layout_is_below_the_bound(given, @floor, @shapes, @tariff, pieces)
-  }
-
-  prove every pieces: List<Piece> {
-    if @floor.is_tiled_by(pieces, @shapes) and not @can_cut() {
-      @tariff.of_layout(@floor, pieces) < cost.of(1, 0)
-    }
-  } by {
-    whole_tiles_cost_less_than_a_cut(given, @floor, @shapes, @tariff, pieces)
-  }
-
-  // A layout that needs a cut can't be made from whole tiles.
-  least_cost = bound.least_cost()
-  is_impossible = cost.major(least_cost) > 0 and not @can_cut()
-  @ruled_out = if is_impossible { cost.unlimited } else { max(@ruled_out, least_cost - 1) }
-  @bound = bound
-}
-
-// Sweeps for a better layout that's no more than this above the lowest cost that isn't ruled out.
-fn Search.sweep_within(edit self, allowance: Cost, breadth: Breadth) {
-  if not @is_settled() { @sweep_for(@ruled_out + 1 + allowance, breadth) }
-}
-
-// Sweeps for a better layout that costs no more than this, unless there can't be one.
-fn Search.sweep_for(edit self, wanted: Cost, breadth: Breadth) {
-  max_cost = min(wanted, @max_useful())
-  if max_cost > @ruled_out { _ = @sweep_and_record(max_cost, breadth) }
-}
-
-// Holds the sweep back as far as it must, so that pieces never cost the verdict or a long wait.
-// Returns the cost of the layout that it found.
-fn Search.sweep_and_record(edit self, wanted: Cost, widest: Breadth) -> Cost? {
-  claim if result is some(found) { @max_useful() < found }
-
-  is_brief = @is_verdict_settled()
-  var max_cost = wanted, breadth = widest, patience = Int.max_value()
-  if is_brief {
-    breadth.at_first = min(widest.at_first, @max_brief())
-    if breadth.at_first == 0 { return none }
-    patience = @patience
-  } else if widest.at_first >= @max_states and not @has_filled_memory {
-    max_cost = min(wanted, @max_for_verdict())
-  }
-
-  SweepResult { found, has_dropped } = @sweep(max_cost, breadth, edit patience)
-  if is_brief { @patience = patience }
-  if found is some(solution) and solution.cost <= (@best?.cost else cost.unlimited) {
-    @best = solution
-  }
-
-  if not has_dropped { @ruled_out = min(max_cost, @max_useful()) }
-  if has_dropped and breadth.at_first >= @max_states { @has_filled_memory = true }
-  found?.cost
-}
-
-const min_sweep_size = 256
-const widening = 16
-
-// Narrower sweeps miss many rooms that this settles in a few hundredths of a second.
-const useful_sweep_size = 2700
-
-// Counts down from the limit, so that these sweeps add little to the time of one that reaches it.
-fn quick_sizes(max_states: Size) -> List<Size> {
-  var sizes = List<Size>()
-  var size = max(max_states / widening, min(max_states / 2, useful_sweep_size))
-  while size >= min_sweep_size {
-    sizes.push(size)
-    size /= widening
-  }
-
-  sizes.reversed()
-}
-
-// A sweep has dropped states if it left any out, whether to save time or memory. Ignoring one that
-// can't be finished within the sweep's cost isn't a drop, since it can't hide such a layout.
-data SweepResult { found: Solution?, has_dropped: Bool }
-
-// Looks for the cheapest solution within max_cost. Each state that it visits is taken from its
-// patience, and it narrows when that runs out.
-fn Search.sweep(self, max_cost: Cost, breadth: Breadth, edit patience: Int) -> SweepResult {
-  proved require breadth.at_first < @max_states or @may_fill_memory_for(max_cost)
-  claim if result.found is some(solution) { solution.is_costed(@floor, @shapes, @tariff) }
-  claim result.has_dropped == has_any_step_dropped<n>()
-
-  var goal = Goal.unpriced(max_cost), ranking: Ranking<n> = :by_cost
-  if @bound is some(bound) {
-    goal = bound.goal(max_cost)
-    ranking =
-      :by_surcharge(@packing.all_seams(), bound.weight_of_minor() * breadth.seam_quarters / 4)
-  }
-
-  var frontier = Frontier.new<n>(min(breadth.at_first, @max_states), @floor.square_count, ranking)
-  var moves = List<Move<n>>()
-  hasty_states = max(hasty_visits / @floor.square_count, few_states)
-  for row in 0..@floor.height {
-    invariant frontier.has_dropped() == has_any_step_dropped<n>()
-
-    for column in 0..@floor.width {
-      if not @floor.has(row, column) { continue }
-      step = Step.new(@floor, @packing, column)
-      moves.clear()
-      if frontier.has_bare(step) { @add_moves(row, column, goal, edit moves) }
-      frontier.advance(step, moves, goal)
-      if frontier.is_empty() {
-        return SweepResult { found: none, has_dropped: frontier.has_dropped() }
-      }
-
-      patience -= frontier.size()
-      if patience < 0 { frontier.narrow_to(hasty_states) }
-      if not frontier.has_dropped() { continue }
-      if breadth.after_drop == 0 { return SweepResult { found: none, has_dropped: true } }
-      frontier.narrow_to(breadth.after_drop)
-    }
-  }
-
-  found = frontier.shapes().map(laid => {
-    Solution.of(@floor.lay(laid.map(index => @shapes[index])), @floor, @tariff)
-  })
-
-  SweepResult { found, has_dropped: frontier.has_dropped() }
-}
-
-spec fn has_any_step_dropped<n>() -> Bool {
-  any Frontier<n>.advance(moved, _, _, _) returned _ { moved.has_dropped() }
-}
-
-fn Search.add_moves(self, row: Int, column: Int, goal: Goal, edit moves: List<Move<n>>) {
-  proved require moves.is_empty(), @floor.is_floor(row, column)
-  claim @bound is not none or frontier.is_in_order(moves)
-
-  @floor.each_fitting(@shapes, @packing.widest, row, column, (index, shape) => {
-    charge = @tariff.charge(@floor, row, column, shape)
-    score = if @bound is some(bound) {
-      bound.score(row, column, shape, charge, goal) else return
-    } else {
-      charge.cost()
-    }
-
-    moves.push(Move.new(@floor, @packing, shape, u32(index), score, row, column))
-  })
-
-  // The shapes are only in order of their cuts, and a sweep by cost stops at the first dear move.
-  if @bound is none { moves.sort_by(move => move.score) }
 }

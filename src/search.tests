@@ -11,7 +11,9 @@ import ./room { Room }
 import ./solver { solve }
 import ./tiles { Tile }
 
-// One sweep, with no prices to guide it.
+// One sweep.
+
+// This has no prices to guide it.
 fn sweep(floor: Floor, shapes: [Shape], max_states: Size, max_cost: Cost) -> SweepResult {
   breadth = Breadth { at_first: max_states, after_drop: max_states }
   var patience = Int.max_value()
@@ -19,58 +21,6 @@ fn sweep(floor: Floor, shapes: [Shape], max_states: Size, max_cost: Cost) -> Swe
 }
 
 fn cost_of(pieces: [Piece]) -> Cost { pieces.sum(piece => cost.of(piece.shape.cuts, 1)) }
-
-// Each stage is run alone too, since the first would settle most small rooms. Prices can change
-// which of several equal layouts is found, so only the sweep without them has to lay the very same
-// pieces.
-fn expect_plain_layout(drawing: Str, stock: [Tile]) {
-  room = Room.parse(drawing)
-  expected = plain.best_pieces(room, stock)
-  least = expected.map(pieces => cost_of(pieces))
-  outcome = solve(room, stock, ample)
-  expect not outcome.has_filled_memory
-  expect outcome.layout.map(layout => cost_of(layout.pieces)) == least
-
-  (floor, shapes) = floor_and_shapes(drawing, stock)
-  unpriced = sweep(floor, shapes, 1 << 20, cost.unlimited).found
-  expect unpriced.map(found => as_drawn(floor, found.pieces)) == expected
-
-  var wide = Search.new<1>(floor, shapes, by_cuts(), 1 << 20)
-  wide.sweep_wider_with_prices()
-  wide.sweep_all_memory_with_prices()
-  wide.sweep_for_fewer_pieces()
-  expect wide.is_settled() and wide.best?.cost == least
-
-  for max_states in [1, 5, 1000] {
-    var near = Search.new<1>(floor, shapes, by_cuts(), max_states)
-    near.sweep_near_bound()
-    if least is some(best) { expect near.ruled_out < best }
-    if near.is_settled() { expect near.best?.cost == least }
-  }
-}
-
-test "it agrees with the plain sweep" (seed: u64) {
-  var rng = random.new(seed)
-  drawing = random_drawing(edit rng, 7)
-  expect_plain_layout(drawing, random_stock(edit rng))
-}
-
-test "it agrees with the plain sweep when only the crossroads rule out a layout" {
-  expect_plain_layout(rectangle(7, 10), [each(whole(1, 2), cuttable(1, 2))])
-}
-
-// The plain sweep is too slow for the whole width.
-test "it agrees with the plain sweep in part of the cloakroom" {
-  drawing = house_room("cloakroom").lines().map(line => line[5..]).join("\n")
-  expect_plain_layout(drawing, house_stocks[each(0..3)])
-}
-
-// Sweeps that go by prices alone can end with dozens of cuts in rooms like these.
-test "prices that mislead the sweep don't lose a layout" {
-  (side, cuts) = each((3, 4), (2, 16))
-  expect solve(Room.parse(rectangle(15, 15)), [cuttable(side, side)], [4 << 20]).layout?.cuts()
-    == cuts
-}
 
 // Expects what the proofs take as given of a sweep that drops nothing, with and without prices.
 fn expect_nothing_missed<n>(
@@ -132,6 +82,101 @@ test "a sweep for the fewest flaws that drops nothing misses nothing" (seed: u64
   expect_nothing_missed<1>(floor, shapes, least, tariff)
 }
 
+// So a layout that's called the fewest cuts comes from the very sweep that dropped nothing.
+test "a sweep finds a layout that costs exactly its limit, and none under the best" {
+  (floor, shapes) = floor_and_shapes(rectangle(5, 5), [cuttable(1, 2)])
+  best = cost.of(1, 13)
+  expect sweep(floor, shapes, 1000, best).found?.cost == best
+  expect sweep(floor, shapes, 1000, best - 1).found is none
+}
+
+// The model is too slow for rooms that take more than one sweep.
+test "ignoring dearer states doesn't change the best cost" (seed: u64) {
+  var rng = random.new(seed)
+  drawing = random_drawing(edit rng, 8)
+  stock = random_stock(edit rng)
+  (floor, shapes) = floor_and_shapes(drawing, stock)
+  unpriced = sweep(floor, shapes, 1 << 20, cost.unlimited)
+  expect not unpriced.has_dropped
+
+  outcome = solve(Room.parse(drawing), stock, ample)
+  expect not outcome.has_filled_memory
+  expect outcome.layout.map(layout => cost_of(layout.pieces)) == unpriced.found?.cost
+}
+
+// The order of the sweeps.
+
+// Each stage is run alone too, since the first would settle most small rooms. Prices can change
+// which of several equal layouts is found, so only the sweep without them has to lay the very same
+// pieces.
+fn expect_plain_layout(drawing: Str, stock: [Tile]) {
+  room = Room.parse(drawing)
+  expected = plain.best_pieces(room, stock)
+  least = expected.map(pieces => cost_of(pieces))
+  outcome = solve(room, stock, ample)
+  expect not outcome.has_filled_memory
+  expect outcome.layout.map(layout => cost_of(layout.pieces)) == least
+
+  (floor, shapes) = floor_and_shapes(drawing, stock)
+  unpriced = sweep(floor, shapes, 1 << 20, cost.unlimited).found
+  expect unpriced.map(found => as_drawn(floor, found.pieces)) == expected
+
+  var wide = Search.new<1>(floor, shapes, by_cuts(), 1 << 20)
+  wide.sweep_wider_with_prices()
+  wide.sweep_all_memory_with_prices()
+  wide.sweep_for_fewer_pieces()
+  expect wide.is_settled() and wide.best?.cost == least
+
+  for max_states in [1, 5, 1000] {
+    var near = Search.new<1>(floor, shapes, by_cuts(), max_states)
+    near.sweep_near_bound()
+    if least is some(best) { expect near.ruled_out < best }
+    if near.is_settled() { expect near.best?.cost == least }
+  }
+}
+
+test "it agrees with the plain sweep" (seed: u64) {
+  var rng = random.new(seed)
+  drawing = random_drawing(edit rng, 7)
+  expect_plain_layout(drawing, random_stock(edit rng))
+}
+
+test "it agrees with the plain sweep when only the crossroads rule out a layout" {
+  expect_plain_layout(rectangle(7, 10), [each(whole(1, 2), cuttable(1, 2))])
+}
+
+// The plain sweep is too slow for the whole width.
+test "it agrees with the plain sweep in part of the cloakroom" {
+  drawing = house_room("cloakroom").lines().map(line => line[5..]).join("\n")
+  expect_plain_layout(drawing, house_stocks[each(0..3)])
+}
+
+test "the sweeps widen up to the limit" {
+  expect quick_sizes(1).is_empty() and quick_sizes(511).is_empty()
+  expect quick_sizes(4095) == [2047] and quick_sizes(20_000) == [2700]
+  expect quick_sizes(700_000) == [2734, 43_750]
+}
+
+test "a narrow sweep's cost lets a wider one finish without dropping" {
+  (drawing, stock) = (rectangle(10, 10), [cuttable(2, 3), whole(3, 3)])
+  (floor, shapes) = floor_and_shapes(drawing, stock)
+  expect sweep(floor, shapes, 8000, cost.unlimited).has_dropped
+  expect not solve(Room.parse(drawing), stock, [bytes_for(8000)]).has_filled_memory
+}
+
+// The widest sweep with prices doesn't fit, so this takes a quick one without them.
+test "a room that a quick sweep can settle never fills the memory" {
+  outcome = solve(Room.parse(rectangle(20, 20)), [whole(1, 2)], [bytes_for(17_000)])
+  expect not outcome.has_filled_memory and outcome.layout?.pieces.size == 200
+}
+
+// Sweeps that go by prices alone can end with dozens of cuts in rooms like these.
+test "prices that mislead the sweep don't lose a layout" {
+  (side, cuts) = each((3, 4), (2, 16))
+  expect solve(Room.parse(rectangle(15, 15)), [cuttable(side, side)], [4 << 20]).layout?.cuts()
+    == cuts
+}
+
 test "with little memory, no answer has more cuts than the sweeps without prices give" (seed: u64) {
   var rng = random.new(seed)
   (floor, shapes) = floor_and_shapes(random_drawing(edit rng, 12), random_stock(edit rng))
@@ -160,11 +205,7 @@ test "a sweep that fills the memory admits it, even if it's given up" {
   expect known.has_filled_memory and known.best is none
 }
 
-// The widest sweep with prices doesn't fit, so this takes a quick one without them.
-test "a room that a quick sweep can settle never fills the memory" {
-  outcome = solve(Room.parse(rectangle(20, 20)), [whole(1, 2)], [bytes_for(17_000)])
-  expect not outcome.has_filled_memory and outcome.layout?.pieces.size == 200
-}
+// The look for fewer pieces.
 
 test "a sweep that has run out of patience soon finishes, and admits what it left out" {
   (floor, shapes) = floor_and_shapes(rectangle(20, 20), [cuttable(2, 3)])
@@ -184,39 +225,4 @@ test "the search for fewer pieces takes only a little of a large limit" {
   expect outcome.layout?.cuts() == 0
     and not outcome.has_filled_memory
     and not outcome.has_fewest_pieces
-}
-
-test "the sweeps widen up to the limit" {
-  expect quick_sizes(1).is_empty() and quick_sizes(511).is_empty()
-  expect quick_sizes(4095) == [2047] and quick_sizes(20_000) == [2700]
-  expect quick_sizes(700_000) == [2734, 43_750]
-}
-
-// The model is too slow for rooms that take more than one sweep.
-test "ignoring dearer states doesn't change the best cost" (seed: u64) {
-  var rng = random.new(seed)
-  drawing = random_drawing(edit rng, 8)
-  stock = random_stock(edit rng)
-  (floor, shapes) = floor_and_shapes(drawing, stock)
-  unpriced = sweep(floor, shapes, 1 << 20, cost.unlimited)
-  expect not unpriced.has_dropped
-
-  outcome = solve(Room.parse(drawing), stock, ample)
-  expect not outcome.has_filled_memory
-  expect outcome.layout.map(layout => cost_of(layout.pieces)) == unpriced.found?.cost
-}
-
-test "a narrow sweep's cost lets a wider one finish without dropping" {
-  (drawing, stock) = (rectangle(10, 10), [cuttable(2, 3), whole(3, 3)])
-  (floor, shapes) = floor_and_shapes(drawing, stock)
-  expect sweep(floor, shapes, 8000, cost.unlimited).has_dropped
-  expect not solve(Room.parse(drawing), stock, [bytes_for(8000)]).has_filled_memory
-}
-
-// So a layout that's called the fewest cuts comes from the very sweep that dropped nothing.
-test "a sweep finds a layout that costs exactly its limit, and none under the best" {
-  (floor, shapes) = floor_and_shapes(rectangle(5, 5), [cuttable(1, 2)])
-  best = cost.of(1, 13)
-  expect sweep(floor, shapes, 1000, best).found?.cost == best
-  expect sweep(floor, shapes, 1000, best - 1).found is none
 }
