@@ -72,32 +72,9 @@ fn read_room(file: cli.File?, max_squares: Size) -> Room {
 }
 
 fn run(options: Options) {
-  // The search is given no more than the program, the drawing and the tiles leave of the limit.
-  claim before solver.solve(room, stock, budgets, _) {
-    every bytes in budgets {
-      options.memory.has_room_for(room.height() * room.width, stock.size, bytes)
-    }
-  }
+  // What the search is given.
 
-  // The verdict is the search's own, and a room is only called impossible if nothing was dropped.
-  claim solver.solve.calls.size <= 1
-  claim before report.write(layout, _, _, has_filled_memory, _) {
-    last solver.solve returned outcome
-      and outcome.layout == layout
-      and outcome.has_filled_memory == has_filled_memory
-  }
-
-  claim if fails :no_layout {
-    last solver.solve returned outcome and outcome.layout is none and not outcome.has_filled_memory
-  }
-
-  // A fitter who may cut a tile larger than 1x1 is never left without a layout.
-  claim if fails :no_layout or fails :none_found {
-    every size in options.cuttable { size.long == 1 }
-  }
-
-  // It lays the room that was drawn with the tiles and options that were given, and prints just
-  // the report.
+  // It's the room that was drawn, with the tiles and the options about flaws that were given.
   claim before solver.solve(room, stock, _, standard) {
     stock == options.stock()
       and standard.hides_cuts == options.hide_cuts
@@ -106,11 +83,31 @@ fn run(options: Options) {
       and drawn == room
   }
 
-  // The search is the same with --offcuts, and tiles are shared just when it's given.
+  // Its budgets depend only on the limit, the drawing and the tiles, and not on --offcuts.
   claim before solver.solve(room, stock, budgets, _) {
     budgets == options.memory.budgets(room.height() * room.width, stock.size)
   }
 
+  // No budget is more than the program, the drawing and the tiles leave of the limit.
+  claim before solver.solve(room, stock, budgets, _) {
+    every bytes in budgets {
+      options.memory.has_room_for(room.height() * room.width, stock.size, bytes)
+    }
+  }
+
+  // It isn't run twice, so there's only one outcome to report.
+  claim solver.solve.calls.size <= 1
+
+  // What the report is given.
+
+  // The layout and the verdict are the search's own.
+  claim before report.write(layout, _, _, has_filled_memory, _) {
+    last solver.solve returned outcome
+      and outcome.layout == layout
+      and outcome.has_filled_memory == has_filled_memory
+  }
+
+  // Tiles are shared just when --offcuts is given.
   claim before report.write(layout, sources, _, _, _) {
     if options.offcuts {
       last offcuts.share(layout) returned shared and shared == sources
@@ -119,8 +116,7 @@ fn run(options: Options) {
     }
   }
 
-  // Where a sawn end that isn't listed would be on show, the fitter is told to keep the factory
-  // end.
+  // The fitter is told to keep the factory end wherever an unlisted sawn end would be on show.
   claim before report.write(layout, sources, _, _, _) {
     every at, source in sources {
       if source.offcut_of is not none
@@ -130,8 +126,21 @@ fn run(options: Options) {
     }
   }
 
+  // How the run ends.
+
+  // It prints just the report.
   claim if succeeds {
     last report.write returned text and io.printed() == text.bytes
+  }
+
+  // A room is only called impossible if the search found no layout, and didn't fill the memory.
+  claim if fails :no_layout {
+    last solver.solve returned outcome and outcome.layout is none and not outcome.has_filled_memory
+  }
+
+  // A fitter who may cut a tile larger than 1x1 is never left without a layout.
+  claim if fails :no_layout or fails :none_found {
+    every size in options.cuttable { size.long == 1 }
   }
 
   (stock, limit) = (options.stock(), options.memory)
