@@ -10,9 +10,10 @@ import ./tiles { Tile }
 
 // Returns the cuts and the pieces. Whatever is laid has to keep every rule.
 fn cuts_and_pieces(drawing: Str, stock: [Tile]) -> (Int, Int)? {
+  room = Room.parse(drawing)
   (floor, shapes) = floor_and_shapes(drawing, stock)
-  pieces = as_drawn(floor, try cheapest(floor, shapes, by_cuts()))
-  checked = Layout.checked(Room.parse(drawing), stock, pieces) else panic("the bond breaks a rule")
+  pieces = as_drawn(room, try cheapest(floor, shapes, by_cuts()))
+  checked = Layout.checked(room, stock, pieces) else panic("the bond breaks a rule")
   (checked.cuts(), pieces.size)
 }
 

@@ -65,7 +65,7 @@ test "a chessboard of prices shows that an odd room needs a cut" {
 
 test "a goal allows exactly the layouts that are within its cost" (a: [u8; 2], b: [u8; 2]) {
   (cuts, pieces) = (Int(a[0] % 4), Int(a[1]))
-  bound = guessed(Floor.of(Room.parse(".")), [], by_cuts(), (_, _) => 0.0)
+  bound = guessed(Floor.filled_by(1, 1, (_, _) => true), [], by_cuts(), (_, _) => 0.0)
   (unit, max_cost) = (bound.major.unit, cost.of(b[0] % 4, b[1]))
   finished = score_of(cuts * minors_per_major * unit, (cuts * minors_per_major + pieces) * unit)
   is_within = cost.of(cuts, pieces) <= max_cost

@@ -1,12 +1,13 @@
 import ./helpers { cuttable }
 import ./room { Room }
 import ./tiles
+import ./view { View }
 
 // Lays pieces of these heights and widths in turn. Returns the edge just after the last of them, or
 // none if one is refused. Each column is one octal digit: twice its depth, plus its seam.
 fn edge_after(drawing: Str, sizes: [(Int, Int)]) -> u64? {
   room = Room.parse(drawing)
-  floor = Floor.of(room)
+  floor = View.of(room).floor
   shapes = tiles.shapes([cuttable(3, 3)], 3, 3)
   packing = Packing.new<1>(shapes, floor.width)
   var edge = Bits.zero<1>(), laid = 0

@@ -1,17 +1,12 @@
-// The room as the sweep sees it: cropped to its floor, and flipped over its diagonal if that makes
-// the rows shorter. The edge runs along a row, and each column multiplies the number of edges.
+// The squares that a sweep crosses, a row at a time. A floor has its own coordinates, and only a
+// View knows where it lies in the drawing.
 part floor_proofs
 
-import ./flaws { is_beside_floor }
 import ./layout { Piece }
-import ./room { Room }
-import ./tiles { Shape, Side, Tile }
+import ./tiles { Shape, Side }
 
 pub type Floor {
   runs: List<u32>,  // for each square, how many floor squares start there and go straight down
-  top: Size,
-  left: Size,
-  pub readonly is_flipped: Bool,
   pub readonly height: Size,
   pub readonly width: Size,
   pub readonly square_count: Size,
@@ -29,31 +24,13 @@ spec fn is_run(runs: [u32], width: Int, at: Int) -> Bool {
     and (runs[at] == 0 or runs[at] == runs[at + width] + 1)
 }
 
-pub fn Floor.of(room: Room) -> Floor {
-  claim result.width <= result.height
-  claim result.is_view_of(room)
-
-  var top = room.height(), left = room.width, bottom = 0, right = 0
-  for row in 0..room.height() {
-    invariant every r: Int, c: Int {
-      if room.is_floor(r, c) and r < row { top <= r < bottom and left <= c < right }
-    }
-
-    for column in 0..room.width {
-      invariant every r: Int, c: Int {
-        if room.is_floor(r, c) and (r, c) < (row, column) {
-          top <= r < bottom and left <= c < right
-        }
-      }
-
-      if not room.is_floor(row, column) { continue }
-      (top, bottom) = (min(top, row), max(bottom, row + 1))
-      (left, right) = (min(left, column), max(right, column + 1))
-    }
+// Takes whether each square is floor.
+pub fn Floor.filled_by(height: Size, width: Size, is_floor: fn(Int, Int) -> Bool) -> Floor {
+  claim result.height == height and result.width == width
+  claim every row in 0..height {
+    every column in 0..width { result.is_floor(row, column) == is_floor(row, column) }
   }
 
-  (rows, columns) = (bottom - top, right - left)
-  (height, width, is_flipped) = (max(rows, columns), min(rows, columns), columns > rows)
   var runs = List.filled((height + 1) * width, u32(0))
   for row in reverse 0..height {
     invariant every at in 0..runs.size {
@@ -62,61 +39,29 @@ pub fn Floor.of(room: Room) -> Floor {
 
     invariant every r in row..height {
       every c in 0..width {
-        is_run(runs, width, r * width + c)
-          and (runs[r * width + c] > 0)
-            == if is_flipped {
-              room.is_floor(top + c, left + r)
-            } else {
-              room.is_floor(top + r, left + c)
-            }
+        is_run(runs, width, r * width + c) and (runs[r * width + c] > 0) == is_floor(r, c)
       }
     }
 
     for column in 0..width {
-      (down, across) = if is_flipped { (column, row) } else { (row, column) }
       at = row * width + column
-      if room.is_floor(top + down, left + across) { runs[at] = runs[at + width] + 1 }
+      if is_floor(row, column) { runs[at] = runs[at + width] + 1 }
     }
   }
 
   square_count = runs.count(run => run > 0)
-  Floor { runs, top, left, is_flipped, height, width, square_count }
+  Floor { runs, height, width, square_count }
 }
 
-// Returns the floor after a half turn, for a sweep to cross from its far end.
-pub fn Floor.turned(self) -> Floor {
-  var runs = List.filled((@height + 1) * @width, u32(0))
-  for row in reverse 0..@height {
-    invariant every at in 0..runs.size {
-      if at < row * @width or at >= @height * @width { runs[at] == 0 }
-    }
-
-    invariant every r in row..@height {
-      every c in 0..@width { is_run(runs, @width, r * @width + c) }
-    }
-
-    for column in 0..@width {
-      at = row * @width + column
-      if @has(@height - 1 - row, @width - 1 - column) { runs[at] = runs[at + @width] + 1 }
-    }
-  }
-
-  Floor { ..self, square_count: runs.count(run => run > 0), runs }
+// A sweep crosses this from the floor's far end.
+pub fn Floor.half_turned(self) -> Floor {
+  Floor.filled_by(@height, @width, (row, column) => @has(@height - 1 - row, @width - 1 - column))
 }
 
-// Returns where a piece lies after a half turn of the floor.
-pub fn Floor.turn(self, piece: Piece) -> Piece {
+// Returns the piece at the opposite place, which is where it lies on the half-turned floor.
+pub fn Floor.opposite_of(self, piece: Piece) -> Piece {
   Piece { row, column, shape } = piece
   Piece { row: @height - row - shape.height, column: @width - column - shape.width, shape }
-}
-
-// True if no floor square is lost or added.
-pub spec fn Floor.is_view_of(self, room: Room) -> Bool {
-  every row: Int, column: Int {
-    (down, across) = (row - @top, column - @left)
-    room.is_floor(row, column)
-      == if @is_flipped { @is_floor(across, down) } else { @is_floor(down, across) }
-  }
 }
 
 pub spec fn Floor.is_floor(self, row: Int, column: Int) -> Bool { @run_at(row, column) > 0 }
@@ -245,19 +190,4 @@ pub fn Floor.lay(self, shapes: [Shape]) -> List<Piece> {
   }
 
   pieces
-}
-
-// Returns a piece in the drawing's coordinates.
-pub fn Floor.as_drawn(self, piece: Piece) -> Piece {
-  claim @shows(result, piece)
-    and result.shape.tile == piece.shape.tile
-    and result.shape.cuts == piece.shape.cuts
-
-  Piece { row, column, shape } = piece
-  if not @is_flipped {
-    return Piece { row: @top + row, column: @left + column, shape }
-  }
-
-  flipped = Shape { ..shape, height: shape.width, width: shape.height }
-  Piece { row: @top + column, column: @left + row, shape: flipped }
 }

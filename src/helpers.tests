@@ -7,9 +7,14 @@ import ./memory
 import ./room { Room }
 import ./tariff { Tariff }
 import ./tiles { Shape, Side, Tile, TileSize }
+import ./view { View }
 
 pub fn whole(a: Side, b: Side) -> Tile { Tile { size: TileSize.of_sides(a, b), may_cut: false } }
 pub fn cuttable(a: Side, b: Side) -> Tile { Tile { size: TileSize.of_sides(a, b), may_cut: true } }
+
+pub fn whole_shape(height: Side, width: Side) -> Shape {
+  Shape { height, width, tile: whole(height, width), cuts: 0 }
+}
 
 pub fn rectangle(height: Int, width: Int) -> Text { "{".".repeat(width)}\n".repeat(height) }
 
@@ -54,7 +59,7 @@ pub fn random_standard(edit rng: random.Rng) -> Standard {
 
 // Returns what a search is given for this drawing and these tiles.
 pub fn floor_and_shapes(drawing: Str, stock: [Tile]) -> (Floor, List<Shape>) {
-  floor = Floor.of(Room.parse(drawing))
+  floor = View.of(Room.parse(drawing)).floor
   shapes = tiles.shapes(stock, floor.height, floor.width)
   (floor, shapes)
 }
@@ -69,9 +74,10 @@ pub fn random_few_states(edit rng: random.Rng) -> Size { 1 + rng.below(1 << rng.
 
 pub fn by_cuts() -> Tariff { Tariff.new(:fewest_cuts, Standard {}, []) }
 
-// Returns the pieces in the drawing's coordinates and reading order.
-pub fn as_drawn(floor: Floor, pieces: [Piece]) -> List<Piece> {
-  pieces.map(piece => floor.as_drawn(piece)).sorted_by(piece => (piece.row, piece.column))
+// Takes pieces from the room's floor to the drawing's coordinates and reading order.
+pub fn as_drawn(room: Room, pieces: [Piece]) -> List<Piece> {
+  view = View.of(room)
+  pieces.map(piece => view.as_drawn(piece)).sorted_by(piece => (piece.row, piece.column))
 }
 
 pub const house_stocks: List<List<Tile>> = [

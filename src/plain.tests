@@ -5,6 +5,7 @@ import ./helpers { as_drawn }
 import ./layout { Piece }
 import ./room { Room }
 import ./tiles { Shape, Tile }
+import ./view { View }
 
 // The depth counts from the next square that the sweep will visit in the column.
 data Column { depth: Int = 0, has_seam: Bool = false }
@@ -12,7 +13,7 @@ data State { edge: List<Column>, cuts: Int = 0, shapes: List<Shape> = [] }
 
 // Returns the layout with the fewest cuts and then the fewest pieces, or none if there's no layout.
 pub fn best_pieces(room: Room, stock: [Tile]) -> List<Piece>? {
-  floor = Floor.of(room)
+  floor = View.of(room).floor
   shapes = tiles.shapes(stock, floor.height, floor.width)
   var states: List<State> = [State { edge: List.filled(floor.width + 1, Column {}) }]
   for row in 0..floor.height {
@@ -35,7 +36,7 @@ pub fn best_pieces(room: Room, stock: [Tile]) -> List<Piece>? {
     }
   }
 
-  as_drawn(floor, floor.lay((try states.first()).shapes))
+  as_drawn(room, floor.lay((try states.first()).shapes))
 }
 
 fn step_past(take state: State, column: Int, edit next: Map<List<Column>, State>) {

@@ -10,6 +10,7 @@ import ./plain
 import ./room { Room }
 import ./solver { solve }
 import ./tiles { Tile }
+import ./view { View }
 
 // One sweep.
 
@@ -62,7 +63,7 @@ test "a sweep that drops nothing misses nothing, with long tiles and an edge of 
   (corner_cuts, _) = model.fewest(".", stock) else panic("a 1x2 can be cut to fit")
   least =
     model.fewest(small, stock).map(((cuts, pieces)) => cost.of(cuts + corner_cuts, pieces + 1))
-  floor = Floor.of(Room.parse(drawing))
+  floor = View.of(Room.parse(drawing)).floor
   match floor.width.ceil_div(per_word) {
     1 => expect_nothing_missed<1>(floor, shapes, least)
     2 => expect_nothing_missed<2>(floor, shapes, least)
@@ -119,7 +120,7 @@ fn expect_plain_layout(drawing: Str, stock: [Tile]) {
 
   (floor, shapes) = floor_and_shapes(drawing, stock)
   unpriced = sweep(floor, shapes, 1 << 20, cost.unlimited).found
-  expect unpriced.map(found => as_drawn(floor, found.pieces)) == expected
+  expect unpriced.map(found => as_drawn(room, found.pieces)) == expected
 
   var wide = Search.new<1>(floor, shapes, by_cuts(), 1 << 20)
   wide.sweep_wider_with_prices()

@@ -55,13 +55,13 @@ fn Search.sweep_from_far_end(self, best: Solution) -> Solution {
   // the memory for it. With flaws counted as 0 cuts, the costs are the same, but there's no
   // verdict.
   tariff = if @tariff.aim is :fewest_cuts { @tariff.with_aim(:fewest_pieces(0)) } else { @tariff }
-  floor = @floor.turned()
+  floor = @floor.half_turned()
   var market = Market.new(floor, @shapes, tariff, patient_rounds)
   var far = Search.new<n>(floor, @shapes, tariff, @max_states)
-  far.best = Solution.of(best.pieces.map(piece => @floor.turn(piece)), floor, tariff)
+  far.best = Solution.of(best.pieces.map(piece => @floor.opposite_of(piece)), floor, tariff)
   far.patience = @patience
   far.set_bound(market.trade_until(patient_rounds))
   far.sweep_minding_seams_less()
   found = far.best else panic("a search keeps its best solution")
-  Solution.of(found.pieces.map(piece => floor.turn(piece)), @floor, @tariff)
+  Solution.of(found.pieces.map(piece => floor.opposite_of(piece)), @floor, @tariff)
 }

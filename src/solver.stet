@@ -9,7 +9,7 @@ import system
 import ./bond
 import ./edge
 import ./flaws { Standard }
-import ./floor { Floor, every_layout_can_be_swept }
+import ./floor { Floor }
 import ./layout { Layout, Piece }
 import ./memory
 import ./room { Room }
@@ -19,6 +19,7 @@ import ./stages { has_fewest_flaws, has_fewest_pieces, is_layout }
 import ./tariff { Tariff, no_layout_is_overcharged, no_piece_is_undercharged }
 import ./tiers { admits_filling_last_budget, search_in_tiers }
 import ./tiles { Shape, Tile }
+import ./view { View, every_layout_can_be_swept }
 
 pub data TooWide { width: Int, max_width: Int }
 
@@ -78,7 +79,8 @@ pub fn solve(
     no_layout_has_fewer_pieces(room, stock, standard, result.layout)
   }
 
-  floor = Floor.of(room)
+  view = View.of(room)
+  floor = view.floor
   shapes = tiles.shapes(stock, floor.height, floor.width)
   proof cuttable_tile_gives_a_bond(floor, shapes, stock)
   can_be_flawed = standard.can_find_flaws() and shapes.any(shape => shape.cuts > 0)
@@ -92,11 +94,11 @@ pub fn solve(
   }
 
   checked = finding.best.map(solution => {
-    pieces = make_pieces(floor, room, stock, tariff, solution.pieces)
+    pieces = make_pieces(view, room, stock, tariff, solution.pieces)
     Layout.checked(room, stock, pieces, standard) else panic("the sweep's layout breaks a rule")
   })
 
-  proof floor_stands_for_room(floor, shapes, tariff, room, stock, finding.best, checked)
+  proof floor_stands_for_room(view, shapes, tariff, room, stock, finding.best, checked)
   Outcome {
     layout: checked,
     has_filled_memory: finding.has_filled_memory,
@@ -106,22 +108,22 @@ pub fn solve(
 
 // Returns the pieces as the drawing has them, each from the tile that gives it the fewest flaws.
 fn make_pieces(
-  floor: Floor,
+  view: View,
   room: Room,
   stock: [Tile],
   tariff: Tariff,
   laid: [Piece],
 ) -> List<Piece> {
-  proved require floor.is_view_of(room), tariff.is_for(stock)
+  proved require view.is_of(room), tariff.is_for(stock)
   proved require every piece in laid { piece.shape.is_from(stock) }
-  claim is_made_as_charged(floor, room, tariff, laid, result)
+  claim is_made_as_charged(view.floor, room, tariff, laid, result)
 
   var pieces = List<Piece>()
   for at, seen in laid {
-    invariant is_made_as_charged(floor, room, tariff, laid[..at], pieces)
+    invariant is_made_as_charged(view.floor, room, tariff, laid[..at], pieces)
 
-    drawn = floor.as_drawn(seen)
-    proof no_piece_is_undercharged(tariff, floor, room, stock, drawn, seen)
+    drawn = view.as_drawn(seen)
+    proof no_piece_is_undercharged(tariff, view, room, stock, drawn, seen)
     pieces.push(tariff.standard.with_best_tile(room, stock, drawn))
   }
 

@@ -56,7 +56,7 @@ spec fn no_layout_has_fewer_pieces(
 }
 
 proof fn floor_stands_for_room(
-  floor: Floor,
+  view: View,
   shapes: [Shape],
   tariff: Tariff,
   room: Room,
@@ -64,30 +64,31 @@ proof fn floor_stands_for_room(
   best: Solution?,
   checked: Layout?,
 ) {
-  require floor.is_view_of(room), tiles.has_every_shape(shapes, stock, floor.height, floor.width)
+  require view.is_of(room),
+    tiles.has_every_shape(shapes, stock, view.floor.height, view.floor.width)
   require tariff.is_for(stock), (best is none) == (checked is none)
   require if best is some(laid) and checked is some(made) {
-    is_made_as_charged(floor, room, tariff, laid.pieces, made.pieces)
+    is_made_as_charged(view.floor, room, tariff, laid.pieces, made.pieces)
   }
 
-  claim if has_fewest_flaws(floor, shapes, tariff, best) {
+  claim if has_fewest_flaws(view.floor, shapes, tariff, best) {
     no_layout_is_better(room, stock, tariff.standard, checked)
   }
 
-  claim if best is some(laid) and has_fewest_pieces(floor, shapes, tariff, laid.pieces) {
+  claim if best is some(laid) and has_fewest_pieces(view.floor, shapes, tariff, laid.pieces) {
     no_layout_has_fewer_pieces(room, stock, tariff.standard, checked)
   }
 
   prove every pieces: List<Piece> {
     if pieces.size > 0 and layout.keeps_the_rules(room, stock, pieces) {
-      seen = floor.view_all(pieces, shapes)
-      is_layout(floor, shapes, seen)
+      seen = view.see_all(pieces, shapes)
+      is_layout(view.floor, shapes, seen)
         and layout.cuts_in(seen) <= layout.cuts_in(pieces)
-        and tariff.flaws_in(floor, seen) <= tariff.standard.flaws_in(room, pieces)
+        and tariff.flaws_in(view.floor, seen) <= tariff.standard.flaws_in(room, pieces)
     }
   } by {
-    every_layout_can_be_swept(floor, shapes, room, stock, pieces)
-    no_layout_is_overcharged(tariff, floor, room, stock, pieces, floor.view_all(pieces, shapes))
+    every_layout_can_be_swept(view, shapes, room, stock, pieces)
+    no_layout_is_overcharged(tariff, view, room, stock, pieces, view.see_all(pieces, shapes))
   }
 }
 

@@ -4,10 +4,11 @@ part tariff_proofs
 
 import ./cost { Cost }
 import ./flaws { Flaws, Standard, shows_across, shows_down }
-import ./floor { Floor, sides_look_the_same }
+import ./floor { Floor }
 import ./layout { Piece }
 import ./room { Room }
 import ./tiles { Cuts, Shape, Side, Tile }
+import ./view { View, sides_look_the_same }
 
 pub type Aim =
   | fewest_cuts                        // and then the fewest pieces

@@ -75,80 +75,80 @@ pub proof fn aim_changes_no_flaws(tariff: Tariff, aim: Aim, floor: Floor, pieces
 }
 
 // Cropping and flipping the floor changes no flaw.
-proof fn flaws_look_the_same(tariff: Tariff, floor: Floor, room: Room, drawn: Piece, seen: Piece) {
-  require floor.is_view_of(room), floor.shows(drawn, seen)
+proof fn flaws_look_the_same(tariff: Tariff, view: View, room: Room, drawn: Piece, seen: Piece) {
+  require view.is_of(room), view.shows(drawn, seen)
 
   spec down = tariff.standard.hides_cuts and shows_down(room, drawn)
   spec across = tariff.standard.hides_cuts and shows_across(room, drawn)
-  claim tariff.flaws_at(floor, seen.row, seen.column, seen.shape)
-    == if floor.is_flipped {
+  claim tariff.flaws_at(view.floor, seen.row, seen.column, seen.shape)
+    == if view.is_flipped {
       tariff.flaws_if(seen.shape, across, down)
     } else {
       tariff.flaws_if(seen.shape, down, across)
     }
 
-  sides_look_the_same(floor, room, drawn, seen)
+  sides_look_the_same(view, room, drawn, seen)
 }
 
 // No way to make a piece has fewer flaws than it's charged for.
 proof fn no_piece_is_overcharged(
   tariff: Tariff,
-  floor: Floor,
+  view: View,
   room: Room,
   stock: [Tile],
   drawn: Piece,
   seen: Piece,
 ) {
   require tariff.is_for(stock),
-    floor.is_view_of(room),
-    floor.shows(drawn, seen),
+    view.is_of(room),
+    view.shows(drawn, seen),
     drawn.shape.is_from(stock)
-  claim tariff.flaws_at(floor, seen.row, seen.column, seen.shape)
+  claim tariff.flaws_at(view.floor, seen.row, seen.column, seen.shape)
     <= tariff.standard.least_flaws(room, drawn)
 
-  flaws_look_the_same(tariff, floor, room, drawn, seen)
+  flaws_look_the_same(tariff, view, room, drawn, seen)
 }
 
 pub proof fn no_layout_is_overcharged(
   tariff: Tariff,
-  floor: Floor,
+  view: View,
   room: Room,
   stock: [Tile],
   drawn: [Piece],
   seen: [Piece],
 ) {
-  require tariff.is_for(stock), floor.is_view_of(room), seen.size == drawn.size
+  require tariff.is_for(stock), view.is_of(room), seen.size == drawn.size
   require every i in 0..drawn.size {
-    floor.shows(drawn[i], seen[i]) and drawn[i].shape.is_from(stock)
+    view.shows(drawn[i], seen[i]) and drawn[i].shape.is_from(stock)
   }
 
-  claim tariff.flaws_in(floor, seen) <= tariff.standard.flaws_in(room, drawn)
+  claim tariff.flaws_in(view.floor, seen) <= tariff.standard.flaws_in(room, drawn)
 
   if drawn.size > 0 {
-    no_piece_is_overcharged(tariff, floor, room, stock, drawn[0], seen[0])
-    no_layout_is_overcharged(tariff, floor, room, stock, drawn[1..], seen[1..])
+    no_piece_is_overcharged(tariff, view, room, stock, drawn[0], seen[0])
+    no_layout_is_overcharged(tariff, view, room, stock, drawn[1..], seen[1..])
   }
 }
 
 // The best tile gives a piece no more flaws than it's charged for.
 pub proof fn no_piece_is_undercharged(
   tariff: Tariff,
-  floor: Floor,
+  view: View,
   room: Room,
   stock: [Tile],
   drawn: Piece,
   seen: Piece,
 ) {
-  require tariff.is_for(stock), floor.is_view_of(room), floor.shows(drawn, seen)
+  require tariff.is_for(stock), view.is_of(room), view.shows(drawn, seen)
   require seen.shape.is_from(stock),
     drawn.shape.tile == seen.shape.tile,
     drawn.shape.cuts == seen.shape.cuts
   claim if tariff.standard.with_best_tile(room, stock, drawn) returns made {
     tariff.standard.least_flaws(room, made)
-      <= tariff.flaws_at(floor, seen.row, seen.column, seen.shape)
+      <= tariff.flaws_at(view.floor, seen.row, seen.column, seen.shape)
   }
 
-  flaws_look_the_same(tariff, floor, room, drawn, seen)
+  flaws_look_the_same(tariff, view, room, drawn, seen)
   (tile, height, width) = (drawn.shape.tile, drawn.shape.height, drawn.shape.width)
   prove if drawn.shape.cuts == 1 {
     tile.can_shorten_to(height, width) or tile.can_shorten_to(width, height)
