@@ -76,6 +76,11 @@ type Search<n> {
   claim if @best is some(best) { best.is_costed(@floor, @shapes, @tariff) }
   claim every method { @follows_from(old self) }
 
+  // With this, the claim on search_by_tariff's memory is proved in seconds and not minutes.
+  claim every method {
+    before Frontier.new(states, _, _) { states <= old @max_states }
+  }
+
 fn Search.new<n>(
   floor: Floor,
   shapes: [Shape],

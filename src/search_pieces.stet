@@ -50,6 +50,7 @@ fn Search.sweep_from_far_end(self, best: Solution) -> Solution {
   proved require @tariff.aim is not :fewest_flaws, best.is_costed(@floor, @shapes, @tariff)
   claim result.is_costed(@floor, @shapes, @tariff)
   claim not has_sweep_filled_memory<n>()
+  claim before Frontier.new(states, _, _) { states <= @max_states }
 
   // A new search has ruled nothing out, so it would think that its verdict was open, and might fill
   // the memory for it. With flaws counted as 0 cuts, the costs are the same, but there's no
