@@ -42,7 +42,11 @@ pub fn share(layout: Layout) -> List<Source> {
   var sources = List<Source>(), ends = Pile.new(), middles = Pile.new()
   for at, piece in layout.pieces {
     invariant sources.size == at and are_in_order(sources, at) and takes_no_offcut_twice(sources)
+
+    // Each piece so far fits its source.
     invariant every each in 0..at { is_cut_from_source(layout.pieces, sources, each) }
+
+    // No piece so far could have taken a shorter offcut.
     invariant every each in 0..at { takes_the_best(layout, sources, each) }
     invariant adds_no_flaw(layout, sources)
     invariant ends.has_only_unused(layout.pieces, sources, true)
@@ -71,6 +75,8 @@ pub fn share(layout: Layout) -> List<Source> {
     source = Source { offcut_of: offcut?.left_by, spare_length }
     proof earlier_choices_stand(layout, sources, source)
     sources.push(source)
+
+    // Nothing unused is shorter than the better of the two piles' shortest.
     prove takes_the_best(layout, sources, at)
 
     spare = Offcut { length: spare_length, left_by: at }

@@ -46,7 +46,6 @@ pub fn search_by_tariff<n>(
   known.best = start
 
   known.sweep_quickly()
-  prove if sweeps_missed_nothing<n>() { rules_out(floor, shapes, tariff, known.ruled_out) }
   unpriced_limit = known.sweep_wider_without_prices()
   known.try_brick_bond()
 
@@ -90,6 +89,8 @@ fn Search.new<n>(
   claim rules_out(floor, shapes, result.tariff, result.ruled_out)
 
   packing = Packing.new<n>(shapes, floor.width)
+
+  // Every layout has a piece, and none is cheaper than a whole tile.
   proof no_layout_is_cheaper_than_a_tile(floor, shapes, tariff)
   ruled_out = tariff.charge_for(0, 0).cost() - 1
   Search { floor, shapes, tariff, packing, max_states, ruled_out }

@@ -72,6 +72,8 @@ pub fn search_in_stages<n>(
 
   SearchResult { best, has_filled_memory, is_cheapest } =
     search_by_tariff<n>(floor, shapes, tariff, max_bytes, first.best)
+
+  // Here a cost is the flaws and then the cuts, so the cheapest layout has the fewest.
   proof verdict_follows(floor, shapes, tariff, best)
   found = best else return Finding { best: none, has_filled_memory, has_fewest_pieces: is_cheapest }
 

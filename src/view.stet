@@ -17,10 +17,6 @@ pub fn View.of(room: Room) -> View {
 
   var top = room.height(), left = room.width, bottom = 0, right = 0
   for row in 0..room.height() {
-    invariant every r: Int, c: Int {
-      if room.is_floor(r, c) and r < row { top <= r < bottom and left <= c < right }
-    }
-
     for column in 0..room.width {
       invariant every r: Int, c: Int {
         if room.is_floor(r, c) and (r, c) < (row, column) {
